@@ -1,0 +1,51 @@
+# Notes
+
+## Open questions about the spec
+
+Each has an answer for now, which the owner may want to change.
+
+1. **Who employs an unaffiliated volunteer?** The chair records them as independent, and each independent counts as an employer of their own. Otherwise a project of hobbyists could never pass anything.
+2. **What if someone changes jobs while a proposal is open?** The roll is fixed with its employers, so the old one counts, and the chair can't swing a vote by editing a record. This means that a proposal can pass after all its supporters have moved to one employer. Its page warns of that, so that someone can raise a concern.
+3. **Does the comment period wait for a second employer?** No, since the spec says that a majority starts it. If it runs out first, the proposal stays open, can still be blocked, and passes the moment that a second employer endorses it. That person is told so beforehand.
+4. **Does a concern pause the comment period, or reset it?** It resets it, since passing takes a *full* period with no live concern.
+5. **Can a maintainer who isn't on the roll block a proposal?** Yes. Someone who comes back may know why it's a bad idea. They can't endorse it.
+
+## Rules that must always hold
+
+### Who may see and do what
+
+- A **visitor** can only sign in or create an account. A **newcomer**, who has an account, sees nothing of the project until the chair admits them.
+- A **maintainer** sees every proposal and every maintainer. They can post proposals, comment and raise concerns, and endorse the proposals whose roll they're on.
+- A **retired** maintainer can still read everything, but only takes part in proposals whose roll they're already on.
+- Only a **chair** admits, retires or reinstates a maintainer, records an employer, or changes the two time limits. Only a chair sees email addresses. Being chair gives no vote, but a chair can also be a maintainer.
+
+### The roll
+
+- A proposal's roll is its author and every other maintainer who joined or took part within the activity window, apart from those who have retired.
+- The roll, its employers and the length of the comment period are fixed when the proposal opens.
+- Nobody can make someone else look active, except that the chair's admitting or reinstating them counts as joining.
+
+### Endorsements and concerns
+
+- Only someone on the roll can endorse, once, and only for themselves.
+- Nobody is counted as endorsing words that they haven't seen. Only the author can revise a proposal, and that clears every endorsement.
+- Only a concern's author or the chair can clear it. It's never deleted, reworded or raised in someone else's name.
+
+### Passing
+
+- The final comment period runs only while more than half of the roll endorses and no concern is live. If either stops being true, it starts again from the beginning.
+- A proposal passes only with a majority of its roll, support from at least two employers, and a full comment period with no live concern.
+- Only its author or the chair can withdraw a proposal.
+- A proposal that has passed or been withdrawn never changes, and none is ever deleted. Nor is anything in its history.
+
+## Other rules that a user would notice
+
+- The activity window starts at 90 days and the comment period at 10. A day is 24 hours. Someone whose last activity was exactly one window ago is away.
+- Taking part means posting, revising or withdrawing a proposal, endorsing or taking that back, raising or clearing a concern, or commenting. Reading and signing in don't count.
+- A maintainer who is away can also press "I'm back", which counts as joining again. It puts them on later rolls only.
+- Posting a proposal doesn't endorse it.
+- A concern that arrives at or after the end of the comment period is too late, if the proposal had all else that it needed. That's so even if the server was down at the time.
+- A proposal whose roll has only one employer can be posted and discussed, but can't pass. The form and the proposal both say so.
+- Employers' names that differ only in case or spacing are one employer. "Acme" and "Acme Inc." are two, so the form suggests the names in use.
+- A chair has to give a reason for clearing someone else's concern, and anyone has to for withdrawing a proposal.
+- Disabling an account also retires its maintainer. Their seats, endorsements and concerns stay.
