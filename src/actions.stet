@@ -1,0 +1,53 @@
+// What someone can do to a proposal, who may do it, and what it changes.
+import ./proposal { Concern, Proposal, Remark }
+
+pub type Action =
+  | endorse
+  | take_back
+  | raise_concern(Remark)
+  | clear_concern(position: Int, note: Remark?)
+
+// `is_serving` means that they're a maintainer who hasn't retired.
+pub data Actor { id: Text, is_chair: Bool, is_serving: Bool }
+
+// Returns why the actor may not do this, or none if they may. The page's buttons come from this
+// too, so it offers only what the server would allow.
+pub fn refusal(proposal: Proposal, actor: Actor, action: Action) -> Str? {
+  match proposal.outcome {
+    :passed(_) => return "This proposal has already passed."
+    :withdrawn(_) => return "This proposal has been withdrawn."
+    :open => {}
+  }
+
+  (is_on_roll, has_endorsed) = (proposal.roll.has(actor.id), proposal.endorsers.has(actor.id))
+  match action {
+    :endorse if not is_on_roll =>
+      "You aren't on this proposal's roll, which was fixed when it opened."
+    :endorse if has_endorsed => "You've already endorsed this proposal."
+    :take_back if not has_endorsed => "You aren't endorsing this proposal."
+    :raise_concern(_) if not is_on_roll and not actor.is_serving =>
+      "Only a current maintainer can raise a concern."
+    :clear_concern(position, _) => clearing_refusal(proposal, actor, position)
+    else => none
+  }
+}
+
+fn clearing_refusal(proposal: Proposal, actor: Actor, position: Int) -> Str? {
+  concern = proposal.concerns.get(position) else return "There's no such concern."
+  if not concern.is_live { return "That concern has already been cleared." }
+  if concern.author_id == actor.id or actor.is_chair { return none }
+  "Only its author or the chair can clear a concern."
+}
+
+// Does an action that hasn't been refused, to a proposal that has caught up with the time.
+pub fn apply(edit proposal: Proposal, actor_id: Str, action: Action, now: Moment) {
+  match action {
+    :endorse => _ = proposal.endorsers.add(actor_id)
+    :take_back => _ = proposal.endorsers.swap_remove(actor_id)
+    :raise_concern(text) =>
+      proposal.concerns.push(Concern { author_id: actor_id, text, raised_at: now })
+    :clear_concern(position, _) => proposal.concerns[position].is_live = false
+  }
+
+  proposal.reconsider(now)
+}

@@ -1,0 +1,75 @@
+import ./policy { usual_policy }
+import ./proposal { Roll, Wording }
+
+fn day(number: Int) -> Moment { Moment.epoch() + 24h * number }
+
+// Acme, however it's spelled, has four of the six seats, which is just a majority.
+fn sample() -> Proposal {
+  var roll: Roll = Map()
+  roll["ann"] = :company("Acme Labs")
+  roll["bo"] = :company("ACME LABS ")
+  roll["cy"] = :company("AcmeLabs")
+  roll["di"] = :company("Acme Labs")
+  roll["ed"] = :company("Birch")
+  roll["flo"] = :independent
+  wording = Wording { title: "Use tabs", body: "Everywhere." }
+  Proposal { author_id: "ann", opened_at: day(0), policy: usual_policy, roll, wording }
+}
+
+// Returns whether it was allowed.
+fn attempt(edit proposal: Proposal, id: Str, action: Action, now: Moment) -> Bool {
+  proposal.catch_up(now)
+  actor = Actor { id, is_chair: id == "chair", is_serving: id != "chair" }
+  if refusal(proposal, actor, action) is not none { return false }
+  apply(edit proposal, id, action, now)
+  true
+}
+
+fn endorsed_by(ids: [Str]) -> Proposal {
+  var proposal = sample()
+  for id in ids { expect attempt(edit proposal, id, :endorse, day(0)) }
+  proposal
+}
+
+test "half of the roll isn't a majority" {
+  expect endorsed_by(["ann", "ed", "flo"]).period is :stopped
+  expect endorsed_by(["ann", "bo", "ed", "flo"]).period == :running(day(10))
+}
+
+test "a concern blocks until the last instant of the period, and no later" {
+  var in_time = endorsed_by(["ann", "bo", "cy", "ed"]), late = copy in_time
+  expect attempt(edit in_time, "flo", :raise_concern("No."), day(10) - 1ms)
+  in_time.catch_up(day(9_000))
+  expect in_time.outcome is :open
+
+  expect not attempt(edit late, "flo", :raise_concern("No."), each(day(10), day(9_000)))
+  expect late.outcome == :passed(day(10))
+}
+
+test "the period starts over once the last concern is cleared" {
+  var proposal = endorsed_by(["ann", "bo", "cy", "ed"])
+  expect attempt(edit proposal, "flo", :raise_concern("No."), day(9))
+  expect attempt(edit proposal, "di", :raise_concern("Not yet."), day(9))
+  expect not attempt(edit proposal, each("ann", "di"), :clear_concern(0, none), day(11))
+  expect attempt(edit proposal, "flo", :clear_concern(0, none), day(11))
+  expect proposal.period is :stopped
+  expect attempt(edit proposal, "chair", :clear_concern(1, "Settled."), day(12))
+  expect proposal.period == :running(day(22))
+}
+
+test "one employer's majority waits for a second employer, however long that takes" {
+  var proposal = endorsed_by(["ann", "bo", "cy", "di"])
+  proposal.catch_up(day(500))
+  expect proposal.period == :complete(day(10)) and proposal.outcome is :open
+  expect attempt(edit proposal, each("ed", "flo"), :endorse, day(501))
+  expect proposal.outcome == :passed(day(501))
+}
+
+test "two independents are two employers, and one is not" {
+  var roll: Roll = Map()
+  expect not proposal.spans_two_employers(roll)
+  roll["ann"] = :independent
+  expect not proposal.spans_two_employers(roll)
+  roll["bo"] = :independent
+  expect proposal.spans_two_employers(roll)
+}

@@ -1,0 +1,12 @@
+// The two time limits that the chair sets.
+pub type WindowDays = Int where 7 <= it <= 730, "Choose from 7 to 730 days."
+pub type CommentDays = Int where 1 <= it <= 90, "Choose from 1 to 90 days."
+
+pub data Policy { window_days: WindowDays, comment_days: CommentDays }
+
+pub const usual_policy = Policy { window_days: 90, comment_days: 10 }
+
+// How long a maintainer counts as active after joining or taking part.
+pub fn Policy.window(self) -> Duration { 24h * @window_days }
+
+pub fn Policy.comment_period(self) -> Duration { 24h * @comment_days }

@@ -1,0 +1,93 @@
+// A proposal, and how it comes to pass. These functions know nothing of the store or the clock, and
+// are told the time.
+import ./maintainer { Employer, bloc_of }
+import ./policy { Policy }
+
+pub type Title = Text
+  where not it.is_blank() and it.char_count() <= 120, "Enter a title of up to 120 characters."
+
+pub type Body = Text
+  where not it.is_blank() and it.char_count() <= 20_000, "Describe it, in up to 20,000 characters."
+
+pub type Remark = Text
+  where not it.is_blank() and it.char_count() <= 5_000,
+    "Write something, in up to 5,000 characters."
+
+pub data Wording { title: Title, body: Body }
+
+// Each voter's employer on the day that the proposal opened, by account id.
+pub type Roll = Map<Text, Employer>
+
+pub data Concern { author_id: Text, text: Remark, raised_at: Moment, is_live: Bool = true }
+
+// A period can be complete while its proposal still waits for a second employer.
+pub type CommentPeriod = stopped | running(ends_at: Moment) | complete(ended_at: Moment)
+
+pub type Outcome = open | passed(at: Moment) | withdrawn(at: Moment)
+
+pub data Proposal {
+  author_id: Text,
+  opened_at: Moment,
+  policy: Policy,  // as it was when this opened
+  roll: Roll,
+  wording: Wording,
+  version: Int = 1,
+  endorsers: Set<Text> = Set(),
+  concerns: List<Concern> = [],
+  period: CommentPeriod = :stopped,
+  outcome: Outcome = :open,
+}
+
+// ## Counting
+
+// The fewest people who are more than half of a roll.
+pub fn majority_of(roll_size: Size) -> Int {
+  claim 2 * result > roll_size and 2 * (result - 1) <= roll_size
+
+  roll_size / 2 + 1
+}
+
+pub fn Proposal.support(self) -> Int { @roll.count((id, _) => @endorsers.has(id)) }
+
+pub fn Proposal.has_majority(self) -> Bool { @support() >= majority_of(@roll.size) }
+
+pub fn Proposal.has_two_employers(self) -> Bool {
+  supporters = @roll.filter((id, _) => @endorsers.has(id))
+  spans_two_employers(supporters)
+}
+
+pub fn spans_two_employers(people: Roll) -> Bool {
+  claim result == (any one, first in people {
+    any other, second in people { bloc_of(one, first) != bloc_of(other, second) }
+  })
+
+  blocs = people.map((id, employer) => bloc_of(id, employer))
+  blocs.any(bloc => bloc != blocs[0])
+}
+
+pub fn Proposal.is_blocked(self) -> Bool { @concerns.any(concern => concern.is_live) }
+
+// ## The comment period
+
+// Ends the comment period if its time is up. The proposal is dated by that end, so the result is
+// the same however late this is called.
+pub fn Proposal.catch_up(edit self, now: Moment) {
+  if @outcome is :open and @period is :running(ends_at) and ends_at <= now {
+    ended_at = copy ends_at
+    @period = :complete(ended_at)
+    if @has_two_employers() { @outcome = :passed(ended_at) }
+  }
+}
+
+// Starts or stops the comment period, or passes the proposal, after someone has acted on it.
+pub fn Proposal.reconsider(edit self, now: Moment) {
+  if @outcome is not :open { return }
+
+  if not @has_majority() or @is_blocked() {
+    @period = :stopped
+  } else if @period is :stopped {
+    @period = :running(now + @policy.comment_period())
+  } else if @period is :complete(_) and @has_two_employers() {
+    @outcome = :passed(now)
+  }
+}
