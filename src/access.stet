@@ -1,5 +1,5 @@
-// Who may see what. Everything about the project is shared among its maintainers and its chairs,
-// and hidden from anyone else.
+// Who may see and do what. Everything about the project is shared among its maintainers and its
+// chairs, and hidden from anyone else.
 part of state
 
 // A caller who has been let in. Only this module can make one, so a query can't skip the check.
@@ -29,4 +29,15 @@ fn State.name(self, id: Str) -> Text { @names.get(id) else "" }
 
 pub fn State.all_maintainers(self, _viewer: Viewer) -> Map<Text, Maintainer> {
   @maintainers.all().to_map()
+}
+
+fn State.is_serving(self, id: Str) -> Bool { @maintainers.get(id)?.is_retired == false }
+
+fn check_is_chair(tx: Tx) {
+  if not roles.is_chair(tx.role) { fail calls.forbidden("Only the chair can do that.") }
+}
+
+fn State.maintainer_to_change(self, tx: Tx, id: Str) -> Maintainer {
+  check_is_chair(tx)
+  @maintainers.get(id) else fail calls.not_found("They aren't a maintainer.")
 }

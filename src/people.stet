@@ -76,13 +76,14 @@ export mutation set_role(chair: Staff, edit _db: State, edit tx: Tx, id: Text, r
 // For someone who has left. They're signed out and can't sign in, and their rows stay.
 export mutation set_disabled(
   chair: Staff,
-  edit _db: State,
+  edit db: State,
   edit tx: Tx,
   id: Text,
   is_disabled: Bool,
 ) {
   if is_disabled {
     members.disable(edit tx, id, members.as_staff(chair), database)
+    db.retire(tx, id)  // so that new rolls don't wait for someone who can't sign in
   } else {
     members.enable(edit tx, id, members.as_staff(chair), database)
   }

@@ -1,5 +1,5 @@
 import test_tabs { css }
-import server/scenarios { TestClient }
+import server/scenarios { TestClient, wait }
 import ./account { joined, signed_in }
 import ./main { play }
 import ./people { id_of }
@@ -26,5 +26,53 @@ test "a newcomer sees the maintainers only once the chair admits them" with scen
     expect bo.send(Server.roster.list()).map(it => it.name).sorted() == ["Ann", "Bo"]
     expect chair.send(admitting) fails e and e.message == "They've already been admitted."
     expect chair.send(Server.roster.admit("nobody", :independent)) fails e and e.kind is :not_found
+  })
+}
+
+// This signs in afresh, since a session only lasts 30 days.
+pub fn listed(name: Str) -> ListedMaintainer {
+  everyone = the_chair().send(Server.roster.list())
+  copy (everyone.first_where(it => it.name == name) else panic("not a maintainer"))
+}
+
+test "a maintainer is away after 90 days, however often they look in, until they come back"
+    with scenarios {
+  play(() => {
+    _ = admitted("Ann", "Acme")
+    wait(24h * 90 - 1m)
+    _ = signed_in("Ann").send(Server.roster.list())
+    expect listed("Ann").standing is :active
+    wait(1m)
+    expect listed("Ann").standing is :away
+    signed_in("Ann").send(Server.roster.come_back())
+    expect listed("Ann").standing is :active
+  })
+}
+
+test "only the chair can undo a retirement, which disabling an account also causes" with scenarios {
+  play(() => {
+    (_, chair) = (admitted("Ann", "Acme"), the_chair())
+    id = listed("Ann").id
+    expect chair.send(Server.roster.reinstate(id)) fails e and e.message == "They aren't retired."
+    chair.send(Server.people.set_disabled(id, true))
+    chair.send(Server.people.set_disabled(id, false))
+    expect signed_in("Ann").send(Server.roster.come_back()) fails e and e.kind is :forbidden
+    expect listed("Ann").standing is :retired
+    chair.send(Server.roster.reinstate(id))
+    expect listed("Ann").standing is :active
+  })
+}
+
+test "an employer keeps the spelling that colleagues have, and a stale edit is refused"
+    with scenarios {
+  play(() => {
+    (_, _, chair) = (admitted("Ann", " Red Oak "), admitted("Bo", "redoak"), the_chair())
+    bo = listed("Bo")
+    expect bo.employer == :company("Red Oak")
+
+    _ = chair.send(Server.roster.record_employer(bo.id, Edit.of(bo.employer, :independent)))
+    stale = Server.roster.record_employer(bo.id, Edit.of(bo.employer, :company("Birch")))
+    expect chair.send(stale) fails _
+    expect listed("Bo").employer is :independent
   })
 }

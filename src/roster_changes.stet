@@ -12,14 +12,53 @@ pub fn State.forget_invitee(edit self, id: Str) {
   @names.remove(id)
 }
 
-pub fn State.admit(edit self, tx: Tx, id: Str, employer: Employer) {
+pub fn State.admit(edit self, tx: Tx, id: Str, typed: Employer) {
   check_is_chair(tx)
   if not @names.has(id) { fail calls.not_found("That account no longer exists.") }
   if @maintainers.has(id) { fail calls.invalid("They've already been admitted.") }
 
+  employer = @as_colleagues_spell_it(id, typed)
   @maintainers.insert(id, Maintainer { employer, joined_at: tx.now, last_active_at: tx.now })
 }
 
-fn check_is_chair(tx: Tx) {
-  if not roles.is_chair(tx.role) { fail calls.forbidden("Only the chair can do that.") }
+// Returns the employer as it was saved.
+pub fn State.record_employer(edit self, tx: Tx, id: Str, change: Edit<Employer>) -> Employer {
+  saved = @maintainer_to_change(tx, id)
+  employer = @as_colleagues_spell_it(id, change.over(saved.employer))
+  @maintainers.put(id, Maintainer { ..saved, employer })
+  employer
+}
+
+// Does nothing to someone who was never a maintainer.
+pub fn State.retire(edit self, tx: Tx, id: Str) {
+  check_is_chair(tx)
+  _ = @maintainers.update(id, saved => { saved.is_retired = true })
+}
+
+pub fn State.reinstate(edit self, tx: Tx, id: Str) {
+  saved = @maintainer_to_change(tx, id)
+  if not saved.is_retired { fail calls.invalid("They aren't retired.") }
+  @maintainers.put(id, Maintainer { ..saved, is_retired: false, last_active_at: tx.now })
+}
+
+pub fn State.come_back(edit self, tx: Tx) {
+  if not @is_serving(tx.user_id) {
+    fail calls.forbidden("Only the chair can make you a maintainer.")
+  }
+
+  @note_activity(tx)
+}
+
+fn State.note_activity(edit self, tx: Tx) {
+  _ = @maintainers.update(tx.user_id, saved => { saved.last_active_at = tx.now })
+}
+
+fn State.as_colleagues_spell_it(self, id: Str, typed: Employer) -> Employer {
+  :company(name) = typed else return :independent
+  bloc = bloc_of(id, typed)
+  for other_id, other in @maintainers.all().to_map() {
+    if other_id != id and bloc_of(other_id, other.employer) == bloc { return other.employer }
+  }
+
+  :company(unicode.trim(name))
 }

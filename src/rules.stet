@@ -9,7 +9,7 @@ pub State is saved_state.Stored {
 
   fn rules(before: State, after: State, edit tx: Tx) {
     // A new table won't compile until it's listed here.
-    State { names, maintainers } = after
+    State { policy, names, maintainers } = after
     is_chair = roles.is_chair(tx.role)
 
     only_own_name = names.all_changes(before.names, (id, _, _) => id == tx.user_id)
@@ -24,5 +24,19 @@ pub State is saved_state.Stored {
       is_chair or roster_is_same,
     )
     proved require kept_roster
+
+    only_own_activity = maintainers.all_changes(before.maintainers, (id, was, now) => {
+      saved = now else return false
+      is_joining = was?.is_retired != false and not saved.is_retired
+      was?.last_active_at == saved.last_active_at
+        or (saved.last_active_at == tx.now and (id == tx.user_id or is_joining))
+    })
+
+    kept_activity = tx.keeps_rule("nobody's activity is made up or erased", only_own_activity)
+    proved require kept_activity
+
+    kept_policy =
+      tx.keeps_rule("only a chair changes the time limits", is_chair or policy == before.policy)
+    proved require kept_policy
   }
 }

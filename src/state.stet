@@ -1,15 +1,17 @@
 // What the server saves. The tables are private to this module, so all other code goes through its
 // parts.
-part access          // who may see what
+part access          // who may see and do what
 part roster_changes  // changes to maintainers
 part rules           // what has to be true of every change
 
-import calls
+import calls { Edit }
+import unicode
 import server/backend { Staff, User }
 import server/members
 import server/saved_state { Tx }
 import server/store
-import ./maintainer { Employer, Maintainer }
+import ./maintainer { Employer, Maintainer, bloc_of }
+import ./policy { Policy, usual_policy }
 import ./roles { Role }
 
 // A form shows the message that follows each `where`.
@@ -17,6 +19,7 @@ pub type UserName = Text
   where not it.is_blank() and it.char_count() <= 100, "Enter a name of up to 100 characters."
 
 pub type State {
+  pub readonly policy: Policy = usual_policy,
   names: store.Table<Text, UserName> = store.Table(),          // by account id
   maintainers: store.Table<Text, Maintainer> = store.Table(),  // by account id
 }

@@ -41,3 +41,17 @@ test "only a chair admits or retires a maintainer, or records an employer" {
   expect broken_rule(each("ann", "ed"), db => db.maintainers.put(id, row))
     .contains("only a chair admits")
 }
+
+test "nobody's activity is made up or erased" {
+  (back, postdated) = (active_at(today, :independent), active_at(today + 1h, :independent))
+  expect broken_rule("di", db => db.maintainers.put("di", back)) == ""
+  expect broken_rule(each("ann", "chair"), db => db.maintainers.put("di", back))
+    .contains("activity")
+  expect broken_rule("di", db => db.maintainers.put("di", postdated)).contains("activity")
+  expect broken_rule("chair", db => db.maintainers.remove("ann")).contains("activity")
+}
+
+test "only a chair changes the time limits" {
+  expect broken_rule("chair", db => { db.policy.comment_days = 1 }) == ""
+  expect broken_rule("ann", db => { db.policy.comment_days = 1 }).contains("time limits")
+}
