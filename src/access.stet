@@ -12,14 +12,18 @@ fn State.let_in(self, id: Str, rank: Int) -> Viewer {
 
   is_chair = roles.is_chair(rank)
   if not is_chair and not @maintainers.has(id) {
-    fail calls.forbidden("The chair hasn't admitted you as a maintainer yet.")
+    fail calls.forbidden("The chair hasn't admitted you as a maintainer yet.").with_code("newcomer")
   }
 
   Viewer { id, is_chair }
 }
 
-// This is all that a newcomer may see.
+// These two are all that a newcomer may see.
 pub fn State.own_name(self, user: User) -> Text { @name(user.id) }
+
+pub fn State.own_standing(self, user: User, now: Moment) -> Standing? {
+  @maintainers.get(user.id)?.standing(@policy, now)
+}
 
 pub fn State.name_of(self, _viewer: Viewer, id: Str) -> Text { @name(id) }
 

@@ -49,7 +49,7 @@ fn set_up_users(name: Str) -> Customer {
       (user, only_for_chairs),
       (newcomer, not_for_newcomers),
       (disabled, not_for_newcomers),
-      (signed_out, "/_calls/account/my_name"),
+      (signed_out, "/_calls/account/me"),
     ],
   }
 }

@@ -1,16 +1,24 @@
 // Joining, signing in, and a user's own account.
 import calls
-import server/backend { Password, Session, User }
+import server/backend { Now, Password, Session, User }
 import ../share/joining { anyone_may_join }
 import ./account_mail
+import ./maintainer { Standing }
 import ./roles
 import ./state { database, State }
 
 pub type UserName = state.UserName
 
-export query my_name(user: User, db: State) -> Text { db.own_name(user) }
+// `standing` is none for someone who isn't a maintainer.
+pub data Me { name: Text, is_chair: Bool, standing: Standing? }
 
-export query is_chair(user: User) -> Bool { roles.is_chair(user.role) }
+export query me(user: User, now: Now, db: State) -> Me {
+  Me {
+    name: db.own_name(user),
+    is_chair: roles.is_chair(user.role),
+    standing: db.own_standing(user, now),
+  }
+}
 
 // The page calls this twice: the first call mails a code, and the second brings it. Without that, a
 // stranger could take someone's address, and be admitted by a chair who goes by it. The

@@ -1,5 +1,5 @@
 import test_tabs { css }
-import server/scenarios { TestClient, wait }
+import server/scenarios { TestClient, becomes_true, wait }
 import ./account { joined, signed_in }
 import ./main { play }
 import ./people { id_of }
@@ -55,6 +55,8 @@ test "only the chair can undo a retirement, which disabling an account also caus
     id = listed("Ann").id
     expect chair.send(Server.roster.reinstate(id)) fails e and e.message == "They aren't retired."
     chair.send(Server.people.set_disabled(id, true))
+    expect chair.send(Server.roster.reinstate(id)) fails e
+      and e.message == "Enable their account first."
     chair.send(Server.people.set_disabled(id, false))
     expect signed_in("Ann").send(Server.roster.come_back()) fails e and e.kind is :forbidden
     expect listed("Ann").standing is :retired
@@ -74,5 +76,52 @@ test "an employer keeps the spelling that colleagues have, and a stale edit is r
     stale = Server.roster.record_employer(bo.id, Edit.of(bo.employer, :company("Birch")))
     expect chair.send(stale) fails _
     expect listed("Bo").employer is :independent
+  })
+}
+
+// ## Through the page
+
+test "the chair admits a newcomer, whose page then opens by itself" with scenarios, test_tabs {
+  play(() => {
+    _ = admitted("Ann", "Acme")
+    (bo, chair) = (joined("Bo").open_tab("/"), the_chair().open_tab("/"))
+    expect bo.is_visible("You're nearly in")
+    chair.click("Admit Bo")
+    chair.click("An employer")
+    chair.click("Admit")
+    expect chair.count(css(".field-error")) == 1
+    chair.type("Employer's name", "ac")
+    chair.click(css("[role=option]", text: "Acme"))
+    chair.click("Admit")
+    expect chair.texts(css("td .employer")) == ["Acme", "Acme"]
+    expect chair.count(css("dialog")) == 0 and not chair.is_visible("Admit Bo")
+    expect becomes_true(15s, () => not bo.is_visible("You're nearly in"))
+  })
+}
+
+test "the table shows each employer and standing, which only the chair can change"
+    with scenarios, test_tabs {
+  play(() => {
+    _ = admitted("Ann", "Acme")
+    wait(24h * 100)
+    (bo, _) = (admitted("Bo", "Birch"), admitted("Cy", "Acme"))
+    tab = the_chair().open_tab("/")
+    tab.click("Change Bo")
+    tab.click("Change employer…")
+    tab.click("They're independent")
+    tab.click("Save")
+    tab.click("Change Cy")
+    tab.click("Retire…")
+    tab.click("Retire")
+
+    expect tab.texts(css("td .name")) == ["Bo", "Ann", "Cy"]
+    expect tab.texts(css("td .employer")) == ["Independent", "Acme", "Acme"]
+    expect tab.texts(css("td .status")) == ["Active until Sep 7, 2027", "Away", "Retired"]
+    expect tab.has_text(css("main"), "1 active and 1 away.")
+    expect not bo.open_tab("/").is_visible("Change Bo")
+
+    tab.click("Change Cy")
+    tab.click("Reinstate")
+    expect tab.has_text(css("main"), "2 active and 1 away.")
   })
 }

@@ -10,7 +10,7 @@ import server/backend { Staff, User }
 import server/members
 import server/saved_state { Tx }
 import server/store
-import ./maintainer { Employer, Maintainer, bloc_of }
+import ./maintainer { Employer, Maintainer, Standing, bloc_of }
 import ./policy { Policy, usual_policy }
 import ./roles { Role }
 

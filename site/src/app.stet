@@ -18,8 +18,26 @@ view ErrorPage(error: CallError) at else in Doorway {
   // If a session has just ended, the layout is already offering a sign-in.
   if error.kind is :signed_out and not Server.session_ended {
     <SignInForm/>
+  } else if error.code == "newcomer" {
+    <WaitingRoom/>
   } else {
     <h1>{error.message}</h1>
     <a href="/">"Go to the first page"</a>
   }
+}
+
+view WaitingRoom() {
+  // The screen that was refused appears as soon as the chair admits them.
+  task live { await Server.follow_changes() }
+
+  <div class="card stack">
+    <h1>"You're nearly in"</h1>
+    <p>
+      "You have an account. The chair now has to record who you work for, and admit you as a maintainer."
+    </p>
+    <div class="row">
+      <a class="button" href="/account">"Your account"</a>
+      <button class="ghost" on.click={Server.sign_out("/")}>"Sign out"</button>
+    </div>
+  </div>
 }

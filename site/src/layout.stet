@@ -30,8 +30,7 @@ pub view Doorway(children: view()) in Layout {
 
 // Goes around the screens that need an account.
 pub view Shell(children: view()) in Layout {
-  live name = await Server.account.my_name()
-  live is_chair = await Server.account.is_chair()
+  live me = await Server.account.me()
   live section = router.segments().first() else ""
 
   task live { await Server.follow_changes() }
@@ -43,7 +42,7 @@ pub view Shell(children: view()) in Layout {
         <a href="/" aria-current={if @section == "maintainers" { "page" }}>
           <Icon name={icons.users}/>"Maintainers"
         </a>
-        if @is_chair {
+        if @me.is_chair {
           <a href="/people" aria-current={if @section == "people" { "page" }}>
             <Icon name={icons.key_round}/>"Accounts"
           </a>
@@ -51,7 +50,7 @@ pub view Shell(children: view()) in Layout {
       </nav>
       <div class="row">
         <a class="button ghost" href="/account" aria-label="Your account">
-          <Avatar name={@name}/><span class="wide-only">{@name}</span>
+          <Avatar name={@me.name}/><span class="wide-only">{@me.name}</span>
         </a>
         // This waits for unfinished saves itself, and holds even if the tab is closed meanwhile.
         <button class="ghost" on.click={Server.sign_out("/")}>"Sign out"</button>
