@@ -35,6 +35,21 @@ pub fn State.all_maintainers(self, _viewer: Viewer) -> Map<Text, Maintainer> {
   @maintainers.all().to_map()
 }
 
+// The job that ends a comment period may run late, so this doesn't wait for it.
+pub fn State.proposal(self, _viewer: Viewer, number: Int, now: Moment) -> Proposal {
+  var found = @proposals.get(number) else fail calls.not_found("There's no such proposal.")
+  found.catch_up(now)
+  found
+}
+
+// ## Permission to change things
+
+fn State.check_may_post(self, tx: Tx) {
+  if not @is_serving(tx.user_id) {
+    fail calls.forbidden("Only a current maintainer can post a proposal.")
+  }
+}
+
 fn State.is_serving(self, id: Str) -> Bool { @maintainers.get(id)?.is_retired == false }
 
 fn check_is_chair(tx: Tx) {

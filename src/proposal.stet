@@ -1,6 +1,6 @@
 // A proposal, and how it comes to pass. These functions know nothing of the store or the clock, and
 // are told the time.
-import ./maintainer { Employer, bloc_of }
+import ./maintainer { Employer, Maintainer, bloc_of }
 import ./policy { Policy }
 
 pub type Title = Text
@@ -39,6 +39,15 @@ pub data Proposal {
 }
 
 // ## Counting
+
+pub fn roll_of(maintainers: Map<Text, Maintainer>, policy: Policy, now: Moment) -> Roll {
+  var roll: Roll = Map()
+  for id, person in maintainers {
+    if person.standing(policy, now) is :active { roll[id] = person.employer }
+  }
+
+  roll
+}
 
 // The fewest people who are more than half of a roll.
 pub fn majority_of(roll_size: Size) -> Int {

@@ -4,9 +4,12 @@ import server/http
 import ./account
 import ./account_mail
 import ./people
+import ./proposals
 import ./reset
+import ./rolls
 import ./roster
 import ./state { database }
+import ./taking_part
 
 // To keep one user from filling the server, add `calls_per_tenant` (`stet doc OVERLOAD`).
 pub fn config() -> http.Config {
@@ -19,8 +22,11 @@ pub fn config() -> http.Config {
 pub fn add(edit router: backend.Router) {
   account.add_routes(edit router)
   people.add_routes(edit router)
+  proposals.add_routes(edit router)
   reset.add_routes(edit router)
+  rolls.add_routes(edit router)
   roster.add_routes(edit router)
+  taking_part.add_routes(edit router)
   backend.add_sign_out(edit router, database)
   router.background(() => account_mail.send_codes(database))
   router.background(() => account_mail.send_links(database))

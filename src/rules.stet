@@ -9,7 +9,7 @@ pub State is saved_state.Stored {
 
   fn rules(before: State, after: State, edit tx: Tx) {
     // A new table won't compile until it's listed here.
-    State { policy, names, maintainers } = after
+    State { policy, names, maintainers, proposals } = after
     is_chair = roles.is_chair(tx.role)
 
     only_own_name = names.all_changes(before.names, (id, _, _) => id == tx.user_id)
@@ -38,5 +38,30 @@ pub State is saved_state.Stored {
     kept_policy =
       tx.keeps_rule("only a chair changes the time limits", is_chair or policy == before.policy)
     proved require kept_policy
+
+    open_fairly = proposals.all_changes(before.proposals, (_, was, now) => {
+      new = now else return false
+      was is not none
+        or proposal_rules.opens_fairly(new, maintainers.all().to_map(), policy, tx.user_id, tx.now)
+    })
+
+    kept_opening = tx.keeps_rule(
+      "a proposal opens with the active maintainers, and is never deleted",
+      open_fairly,
+    )
+    proved require kept_opening
+
+    keep_rolls = after.all_edits(before, proposal_rules.keeps_its_roll)
+    kept_rolls = tx.keeps_rule("a roll is fixed when its proposal opens", keep_rolls)
+    proved require kept_rolls
   }
+}
+
+// Whether `rule` holds of each proposal that was edited, as it was and as it is now.
+fn State.all_edits(self, before: State, rule: fn(Proposal, Proposal) -> Bool) -> Bool {
+  @proposals.all_changes(before.proposals, (_, old_row, new_row) => {
+    was = old_row else return true
+    new = new_row else return true
+    rule(was, new)
+  })
 }

@@ -1,8 +1,9 @@
 // What the server saves. The tables are private to this module, so all other code goes through its
 // parts.
-part access          // who may see and do what
-part roster_changes  // changes to maintainers
-part rules           // what has to be true of every change
+part access            // who may see and do what
+part roster_changes    // changes to maintainers
+part proposal_changes  // changes to proposals
+part rules             // what has to be true of every change
 
 import calls { Edit }
 import unicode
@@ -12,6 +13,8 @@ import server/saved_state { Tx }
 import server/store
 import ./maintainer { Employer, Maintainer, Standing, bloc_of }
 import ./policy { Policy, usual_policy }
+import ./proposal { Proposal, Wording }
+import ./proposal_rules
 import ./roles { Role }
 
 // A form shows the message that follows each `where`.
@@ -22,6 +25,7 @@ pub type State {
   pub readonly policy: Policy = usual_policy,
   names: store.Table<Text, UserName> = store.Table(),          // by account id
   maintainers: store.Table<Text, Maintainer> = store.Table(),  // by account id
+  proposals: store.Table<Int, Proposal> = store.Table(),       // by number, from 1
 }
 
 pub State is store.Tables

@@ -55,3 +55,50 @@ test "only a chair changes the time limits" {
   expect broken_rule("chair", db => { db.policy.comment_days = 1 }) == ""
   expect broken_rule("ann", db => { db.policy.comment_days = 1 }).contains("time limits")
 }
+
+// ## Proposals
+
+fn anns_proposal() -> Proposal {
+  var roll: proposal.Roll = Map()
+  roll["ann"] = :company("Acme")
+  roll["bo"] = :company("Acme")
+  roll["cy"] = :company("Birch")
+  wording = Wording { title: "Use tabs", body: "Everywhere." }
+  Proposal { author_id: "ann", opened_at: today, policy: usual_policy, roll, wording }
+}
+
+fn broken_by_posting(user_id: Str, tamper: fn(edit Proposal)) -> Text {
+  var new = anns_proposal()
+  tamper(edit new)
+  broken_rule(user_id, db => db.proposals.put(1, new))
+}
+
+fn broken_by_editing(user_id: Str, was: Proposal, tamper: fn(edit Proposal)) -> Text {
+  var before = sample_state(), new = copy was
+  before.proposals.put(1, was)
+  tamper(edit new)
+  broken_rule(user_id, before, db => db.proposals.put(1, new))
+}
+
+test "a proposal opens with the active maintainers, and is never deleted" {
+  rule = "a proposal opens with the active maintainers, and is never deleted"
+  expect broken_by_posting("ann", _ => {}) == ""
+  expect broken_by_posting("bo", _ => {}) == rule
+  expect broken_by_posting("ann", new => { _ = new.roll.swap_remove("cy") }) == rule
+  expect broken_by_posting("ann", new => { _ = new.endorsers.add("cy") }) == rule
+  expect broken_by_posting("ann", new => { new.outcome = :passed(today) }) == rule
+  for id in ["bo", "di", "stranger"] {
+    expect broken_by_posting("ann", new => { new.roll[id] = :independent }) == rule
+  }
+
+  var before = sample_state()
+  before.proposals.put(1, anns_proposal())
+  expect broken_rule("chair", before, db => db.proposals.remove(1)) == rule
+}
+
+test "a roll is fixed when its proposal opens" {
+  (rule, was) = ("a roll is fixed when its proposal opens", anns_proposal())
+  expect broken_by_editing("chair", was, new => { new.roll["di"] = :independent }) == rule
+  expect broken_by_editing("chair", was, new => { new.roll["bo"] = :independent }) == rule
+  expect broken_by_editing("chair", was, new => { new.policy.comment_days = 1 }) == rule
+}

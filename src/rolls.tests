@@ -1,0 +1,59 @@
+import calls { Edit }
+import server/scenarios { TestClient, wait }
+import ./account { signed_in }
+import ./main { play }
+import ./proposal { Wording }
+import ./proposals
+import ./roster { admitted, listed, the_chair }
+import ./taking_part
+
+pub fn post(author: TestClient, title: Str = "Use tabs") -> Int {
+  author.send(Server.taking_part.post(Wording { title, body: "Everywhere." }))
+}
+
+fn roll_of(number: Int) -> ShownRoll { the_chair().send(Server.proposals.one(number)).roll }
+
+fn names_on(roll: ShownRoll) -> List<Text> {
+  roll.delegations.flat_map(it => it.seats.map(seat => seat.name)).sorted()
+}
+
+test "a roll has those who recently joined or took part, and its author" with scenarios {
+  play(() => {
+    for name in ["Author", "Drifter", "Poster"] { _ = admitted(name) }
+    wait(24h * 80)
+    _ = post(signed_in("Poster"))
+    wait(24h * 20)
+    _ = (admitted("Newbie"), admitted("Retiree"))
+    the_chair().send(Server.roster.retire(listed("Retiree").id))
+
+    author = signed_in("Author")
+    expect names_on(author.send(Server.rolls.next(false))) == ["Newbie", "Poster"]
+    preview = author.send(Server.rolls.next(true))
+    expect names_on(preview) == ["Author", "Newbie", "Poster"]
+    expect roll_of(post(author)) == preview
+  })
+}
+
+test "a roll stays as it was, whoever joins, retires, drifts away or changes jobs" with scenarios {
+  play(() => {
+    (ann, _, _) = (admitted("Ann", "Acme"), admitted("Bo", "Acme"), admitted("Cy"))
+    (number, chair, bo) = (post(ann), the_chair(), listed("Bo"))
+    at_opening = roll_of(number)
+
+    _ = admitted("Di")
+    chair.send(Server.roster.retire(listed("Cy").id))
+    _ = chair.send(Server.roster.record_employer(bo.id, Edit.of(bo.employer, :independent)))
+    wait(24h * 100)
+    expect roll_of(number) == at_opening and names_on(at_opening) == ["Ann", "Bo", "Cy"]
+  })
+}
+
+test "neither a retired maintainer nor a chair who isn't one can post" with scenarios {
+  play(() => {
+    (ann, chair) = (admitted("Ann"), the_chair())
+    chair.send(Server.roster.retire(listed("Ann").id))
+    for person in [ann, chair] {
+      expect post(person) fails e and e.message == "Only a current maintainer can post a proposal."
+    }
+  })
+}
