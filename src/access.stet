@@ -44,6 +44,17 @@ pub fn State.proposal(self, _viewer: Viewer, number: Int, now: Moment) -> Propos
 
 // ## Permission to change things
 
+pub fn State.actor(self, viewer: Viewer) -> Actor {
+  Actor { id: viewer.id, is_chair: viewer.is_chair, is_serving: @is_serving(viewer.id) }
+}
+
+fn State.proposal_to_act_on(self, tx: Tx, number: Int, action: Action) -> Proposal {
+  viewer = @let_in(tx.user_id, tx.role)
+  found = @proposal(viewer, number, tx.now)
+  if actions.refusal(found, @actor(viewer), action) is some(reason) { fail calls.forbidden(reason) }
+  found
+}
+
 fn State.check_may_post(self, tx: Tx) {
   if not @is_serving(tx.user_id) {
     fail calls.forbidden("Only a current maintainer can post a proposal.")

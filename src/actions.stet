@@ -27,16 +27,17 @@ pub fn refusal(proposal: Proposal, actor: Actor, action: Action) -> Str? {
     :take_back if not has_endorsed => "You aren't endorsing this proposal."
     :raise_concern(_) if not is_on_roll and not actor.is_serving =>
       "Only a current maintainer can raise a concern."
-    :clear_concern(position, _) => clearing_refusal(proposal, actor, position)
+    :clear_concern(position, note) => clearing_refusal(proposal, actor, position, note is not none)
     else => none
   }
 }
 
-fn clearing_refusal(proposal: Proposal, actor: Actor, position: Int) -> Str? {
+fn clearing_refusal(proposal: Proposal, actor: Actor, position: Int, has_note: Bool) -> Str? {
   concern = proposal.concerns.get(position) else return "There's no such concern."
   if not concern.is_live { return "That concern has already been cleared." }
-  if concern.author_id == actor.id or actor.is_chair { return none }
-  "Only its author or the chair can clear a concern."
+  if concern.author_id == actor.id { return none }
+  if not actor.is_chair { return "Only its author or the chair can clear a concern." }
+  if has_note { none } else { "Say why you're clearing someone else's concern." }
 }
 
 // Does an action that hasn't been refused, to a proposal that has caught up with the time.

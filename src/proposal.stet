@@ -41,6 +41,15 @@ pub data Proposal {
 // ## Counting
 
 pub fn roll_of(maintainers: Map<Text, Maintainer>, policy: Policy, now: Moment) -> Roll {
+  claim every id, _ in result { maintainers.has(id) }
+  claim every id, person in maintainers {
+    if person.standing(policy, now) is :active {
+      result.get(id) == person.employer
+    } else {
+      not result.has(id)
+    }
+  }
+
   var roll: Roll = Map()
   for id, person in maintainers {
     if person.standing(policy, now) is :active { roll[id] = person.employer }
@@ -84,7 +93,7 @@ pub fn Proposal.catch_up(edit self, now: Moment) {
   if @outcome is :open and @period is :running(ends_at) and ends_at <= now {
     ended_at = copy ends_at
     @period = :complete(ended_at)
-    if @has_two_employers() { @outcome = :passed(ended_at) }
+    @reconsider(ended_at)
   }
 }
 

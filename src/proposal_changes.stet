@@ -18,3 +18,23 @@ pub fn State.post(edit self, edit tx: Tx, take wording: Wording) -> Int {
 
   number
 }
+
+pub fn State.act(edit self, edit tx: Tx, number: Int, action: Action) {
+  // The job that ends a comment period may run late, and that mustn't let in a late concern.
+  catch_up(edit self, edit tx, number)
+
+  var changed = @proposal_to_act_on(tx, number, action)
+  actions.apply(edit changed, tx.user_id, action, tx.now)
+  @note_activity(tx)
+  @proposals.put(number, changed)
+}
+
+// A job runs this at the end of each comment period.
+pub fn catch_up(edit db: State, edit tx: Tx, number: Int) {
+  was = db.proposals.get(number) else return
+  var current = copy was
+  current.catch_up(tx.now)
+  if current.period != was.period { db.proposals.put(number, current) }
+}
+
+pub fn State.period_ends(self) -> store.Times<Int> { @proposals.times(it => it.period_ends) }

@@ -1,9 +1,9 @@
 // The rules about a change to one proposal, which rules.stet applies. They're written from
 // NOTES.md, and on purpose don't call the functions that they check, so that one slip can't change
 // both.
-import ./maintainer { Maintainer }
+import ./maintainer { Maintainer, bloc_of }
 import ./policy { Policy }
-import ./proposal { Proposal }
+import ./proposal { Concern, Proposal }
 
 pub fn opens_fairly(
   new: Proposal,
@@ -31,4 +31,50 @@ pub fn keeps_its_roll(was: Proposal, new: Proposal) -> Bool {
     and new.policy == was.policy
     and new.author_id == was.author_id
     and new.opened_at == was.opened_at
+}
+
+pub fn only_own_endorsement(was: Proposal, new: Proposal, user_id: Str) -> Bool {
+  (new.endorsers.all(id => was.endorsers.has(id) or (id == user_id and new.roll.has(id))))
+    and (was.endorsers.all(id => new.endorsers.has(id) or id == user_id))
+}
+
+pub fn respects_concerns(was: Proposal, new: Proposal, user_id: Str, is_chair: Bool) -> Bool {
+  new.concerns.size >= was.concerns.size
+    and (every position in 0..new.concerns.size {
+      concern = new.concerns[position]
+      if was.concerns.get(position) is some(earlier) {
+        may_clear = is_chair or earlier.author_id == user_id
+        concern == earlier or (may_clear and concern == Concern { ..earlier, is_live: false })
+      } else {
+        concern.author_id == user_id
+      }
+    })
+}
+
+// With this, a period is only ever complete after its whole length with a majority and no concern.
+pub fn times_period_fairly(was: Proposal, new: Proposal, now: Moment) -> Bool {
+  match new.period {
+    :stopped => true
+    :running(ends_at) => has_quiet_majority(new)
+      and (new.period == was.period or ends_at == now + 24h * new.policy.comment_days)
+    :complete(ended_at) => has_quiet_majority(new)
+      and (new.period == was.period or (was.period == :running(ended_at) and ended_at <= now))
+  }
+}
+
+pub fn has_earned_passing(new: Proposal) -> Bool {
+  has_two_employers = any one, first in new.roll {
+    any other, second in new.roll {
+      new.endorsers.has(one)
+        and new.endorsers.has(other)
+        and bloc_of(one, first) != bloc_of(other, second)
+    }
+  }
+
+  has_quiet_majority(new) and has_two_employers and new.period is :complete(_)
+}
+
+fn has_quiet_majority(new: Proposal) -> Bool {
+  2 * new.roll.count((id, _) => new.endorsers.has(id)) > new.roll.size
+    and (new.concerns.all(concern => not concern.is_live))
 }

@@ -54,6 +54,40 @@ pub State is saved_state.Stored {
     keep_rolls = after.all_edits(before, proposal_rules.keeps_its_roll)
     kept_rolls = tx.keeps_rule("a roll is fixed when its proposal opens", keep_rolls)
     proved require kept_rolls
+
+    own_endorsements = after.all_edits(
+      before,
+      (was, new) => proposal_rules.only_own_endorsement(was, new, tx.user_id),
+    )
+    kept_endorsements =
+      tx.keeps_rule("people on the roll endorse only for themselves", own_endorsements)
+    proved require kept_endorsements
+
+    respect_concerns = after.all_edits(
+      before,
+      (was, new) => proposal_rules.respects_concerns(was, new, tx.user_id, is_chair),
+    )
+    kept_concerns =
+      tx.keeps_rule("a concern stands until its author or a chair clears it", respect_concerns)
+    proved require kept_concerns
+
+    fair_periods =
+      after.all_edits(before, (was, new) => proposal_rules.times_period_fairly(was, new, tx.now))
+    kept_periods =
+      tx.keeps_rule("a comment period runs in full, with a majority and no concern", fair_periods)
+    proved require kept_periods
+
+    earn_passing = after.all_edits(
+      before,
+      (_, new) => new.outcome is not :passed(_) or proposal_rules.has_earned_passing(new),
+    )
+    kept_passing =
+      tx.keeps_rule("passing takes a majority, two employers and a full period", earn_passing)
+    proved require kept_passing
+
+    only_open_change = proposals.all_old_rows(before.proposals, was => was.outcome is :open)
+    kept_decisions = tx.keeps_rule("a proposal that's decided never changes", only_open_change)
+    proved require kept_decisions
   }
 }
 

@@ -11,6 +11,7 @@ import server/backend { Staff, User }
 import server/members
 import server/saved_state { Tx }
 import server/store
+import ./actions { Action, Actor }
 import ./maintainer { Employer, Maintainer, Standing, bloc_of }
 import ./policy { Policy, usual_policy }
 import ./proposal { Proposal, Wording }
@@ -25,10 +26,20 @@ pub type State {
   pub readonly policy: Policy = usual_policy,
   names: store.Table<Text, UserName> = store.Table(),          // by account id
   maintainers: store.Table<Text, Maintainer> = store.Table(),  // by account id
-  proposals: store.Table<Int, Proposal> = store.Table(),       // by number, from 1
+
+  // By number, from 1.
+  proposals: store.Table<Int, Proposal, store.InMemory, ProposalIndexes> = store.Table(),
 }
 
 pub State is store.Tables
+
+pub data ProposalIndexes { period_ends: store.Due }
+
+pub ProposalIndexes is store.Indexes<Int, Proposal> {
+  fn add_keys(edit self, _number: Int, saved: Proposal) {
+    if saved.outcome is :open and saved.period is :running(ends_at) { @period_ends.add(ends_at) }
+  }
+}
 
 pub const database = saved_state.Database<State>.new()
 

@@ -102,3 +102,61 @@ test "a roll is fixed when its proposal opens" {
   expect broken_by_editing("chair", was, new => { new.roll["bo"] = :independent }) == rule
   expect broken_by_editing("chair", was, new => { new.policy.comment_days = 1 }) == rule
 }
+
+fn endorsed_by(ids: [Text], period: proposal.CommentPeriod = :stopped) -> Proposal {
+  Proposal { ..anns_proposal(), endorsers: Set.of(ids), period }
+}
+
+fn bos_concern() -> proposal.Concern {
+  proposal.Concern { author_id: "bo", text: "No.", raised_at: today }
+}
+
+test "people on the roll endorse only for themselves" {
+  (rule, was) = ("people on the roll endorse only for themselves", endorsed_by(["cy"]))
+  expect broken_by_editing("bo", was, new => { _ = new.endorsers.add("bo") }) == ""
+  expect broken_by_editing("di", was, new => { _ = new.endorsers.add("di") }) == rule
+  meddler = each("ann", "chair")
+  expect broken_by_editing(meddler, was, new => { _ = new.endorsers.add("bo") }) == rule
+  expect broken_by_editing(meddler, was, new => { new.endorsers = Set() }) == rule
+}
+
+test "a concern stands until its author or a chair clears it" {
+  rule = "a concern stands until its author or a chair clears it"
+  was = Proposal { ..anns_proposal(), concerns: [bos_concern()] }
+  expect broken_by_editing(each("bo", "chair"), was, new => { new.concerns[0].is_live = false })
+    == ""
+  expect broken_by_editing("ann", was, new => { new.concerns[0].is_live = false }) == rule
+  expect broken_by_editing("chair", was, new => { new.concerns[0].text = "Yes." }) == rule
+  expect broken_by_editing("chair", was, new => new.concerns.clear()) == rule
+  expect broken_by_editing("ann", was, new => new.concerns.push(bos_concern())) == rule
+}
+
+test "a comment period runs in full, with a majority and no concern" {
+  rule = "a comment period runs in full, with a majority and no concern"
+  (short, enough) = (endorsed_by(["ann"]), endorsed_by(["ann", "cy"]))
+  expect broken_by_editing("cy", enough, new => { new.period = :running(today + 240h) }) == ""
+  expect broken_by_editing("cy", enough, new => { new.period = :running(today + 239h) }) == rule
+  expect broken_by_editing("cy", enough, new => { new.period = :complete(today) }) == rule
+  expect broken_by_editing("cy", short, new => { new.period = :running(today + 240h) }) == rule
+
+  running = endorsed_by(["ann", "cy"], :running(today + 1ms))
+  expect broken_by_editing("", running, new => { new.period = :complete(today + 1ms) }) == rule
+  expect broken_by_editing("bo", running, new => new.concerns.push(bos_concern())) == rule
+}
+
+test "passing takes a majority, two employers and a full period" {
+  rule = "passing takes a majority, two employers and a full period"
+  ready = endorsed_by(["ann", "cy"], :complete(today))
+  expect broken_by_editing("", ready, new => { new.outcome = :passed(today) }) == ""
+  unready = each(
+    endorsed_by(["ann", "bo"], :complete(today)),
+    endorsed_by(["ann", "cy"], :running(today + 1ms)),
+    endorsed_by([]),
+  )
+  expect broken_by_editing("chair", unready, new => { new.outcome = :passed(today) }) == rule
+}
+
+test "a proposal that's decided never changes" {
+  was = Proposal { ..anns_proposal(), outcome: :withdrawn(today) }
+  expect broken_by_editing("chair", was, new => { new.outcome = :open }).contains("never changes")
+}

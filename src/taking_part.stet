@@ -1,8 +1,38 @@
-// Posting proposals and acting on them.
-import server/backend { Tx }
-import ./proposal { Wording }
+// Posting proposals and acting on them. actions.stet says who may do what.
+import calls { Seen }
+import server/backend { Tx, User }
+import ./proposal { Remark, Wording }
+import ./proposals { Ballot }
 import ./state { State }
 
 export mutation post(edit db: State, edit tx: Tx, wording: Wording) -> Int {
   db.post(edit tx, wording)
+}
+
+export mutation endorse(user: User, edit db: State, edit tx: Tx, seen: Seen<Ballot>) {
+  number = seen.value.number
+  current = Ballot(number, db.proposal(db.viewer(user), number, tx.now), user.id, tx.now)
+
+  // The action comes first because its refusals say more. If the check fails, nothing is saved.
+  db.act(edit tx, number, :endorse)
+  seen.check_unchanged(current)
+}
+
+export mutation take_back(edit db: State, edit tx: Tx, number: Int) {
+  db.act(edit tx, number, :take_back)
+}
+
+export mutation raise_concern(edit db: State, edit tx: Tx, number: Int, text: Remark) {
+  db.act(edit tx, number, :raise_concern(text))
+}
+
+// A concern's words and position never change, so a page that's behind can't clear the wrong one.
+export mutation clear_concern(
+  edit db: State,
+  edit tx: Tx,
+  number: Int,
+  position: Int,
+  note: Remark?,
+) {
+  db.act(edit tx, number, :clear_concern(position, note))
 }
