@@ -33,3 +33,42 @@ fieldset[name=code] { display: contents }
 }
 
 .person { display: inline-flex; align-items: center; gap: .6rem }
+
+/* Layout */
+.with-sidebar { display: grid; grid-template-columns: minmax(0, 1fr); gap: 2rem; align-items: start }
+.with-sidebar :is(h1, h2, p, dd) { overflow-wrap: anywhere }
+@media (min-width: 60rem) { .with-sidebar { grid-template-columns: minmax(0, 1fr) 22rem } }
+
+.welcome-back { display: flex; flex-wrap: wrap; align-items: center; justify-content: space-between; gap: .75rem }
+.count { padding-inline: .45em; border-radius: 1em; background: var(--muted); font-size: .85em }
+
+/* A proposal's card */
+.proposal-card { position: relative; display: grid; gap: .75rem }
+.proposal-card:hover { border-color: var(--primary) }
+.proposal-card > * { margin: 0 }
+.proposal-card .heading { display: flex; flex-wrap: wrap; align-items: baseline; justify-content: space-between; gap: .25rem 1rem }
+.proposal-card h2 a { color: inherit; text-decoration: none }
+.proposal-card h2 a::after { content: ""; position: absolute; inset: 0 }
+.proposal-card .byline { margin-top: -.6rem }
+.tally { display: flex; flex-wrap: wrap; align-items: center; gap: .5rem .9rem }
+.tally .seats { flex: 1 1 10rem; max-width: 22rem }
+.tally .my-vote { margin-inline-start: auto }
+
+.needs { display: flex; flex-wrap: wrap; align-items: baseline; gap: .4rem; font-size: .93em }
+.needs ul { display: contents }
+.needs li { display: block; padding: .1rem .6rem; border: 1px dashed var(--input); border-radius: 1em }
+.needs .blocking { border-color: currentColor; color: var(--destructive) }
+.needs .ticking { border-color: currentColor; color: var(--primary-text) }
+
+/* Rolls */
+.seats { display: flex; gap: min(3px, .8%) }
+.seat { position: relative; flex: 1; height: .85rem; border-radius: 3px; background: var(--border); print-color-adjust: exact }
+.seat.filled { background: var(--employer) }
+.seat.makes-majority { margin-inline-end: 7px }
+.seat.makes-majority::after { content: ""; position: absolute; inset-block: -4px; inset-inline-end: -6px; width: 2px; background: var(--foreground) }
+
+.roll { display: grid; grid-template-columns: minmax(0, 1fr); gap: 1rem }
+.roll > div { display: flex; flex-wrap: wrap; gap: .35rem }
+.roll dt { display: flex; justify-content: space-between; width: 100%; color: inherit; font-weight: 500 }
+.roll dd { display: flex; align-items: center; gap: .3rem; margin: 0; padding: .1rem .6rem; border: 1px solid var(--border); border-radius: 1em; font-size: .93em }
+.roll dd.endorsing { border-color: var(--employer); background: color-mix(in srgb, var(--employer) 13%, transparent) }

@@ -42,6 +42,14 @@ pub fn State.proposal(self, _viewer: Viewer, number: Int, now: Moment) -> Propos
   found
 }
 
+// By number.
+pub fn State.open_proposals(self, viewer: Viewer, now: Moment) -> Map<Int, Proposal> {
+  numbers = @proposals.all_by(it => it.open_since).keys()
+  Map
+    .of(numbers, number => (number, @proposal(viewer, number, now)))
+    .filter((_, it) => it.outcome is :open)
+}
+
 // ## Permission to change things
 
 pub fn State.actor(self, viewer: Viewer) -> Actor {

@@ -69,10 +69,9 @@ pub fn Proposal.support(self) -> Int { @roll.count((id, _) => @endorsers.has(id)
 
 pub fn Proposal.has_majority(self) -> Bool { @support() >= majority_of(@roll.size) }
 
-pub fn Proposal.has_two_employers(self) -> Bool {
-  supporters = @roll.filter((id, _) => @endorsers.has(id))
-  spans_two_employers(supporters)
-}
+pub fn Proposal.supporters(self) -> Roll { @roll.filter((id, _) => @endorsers.has(id)) }
+
+pub fn Proposal.has_two_employers(self) -> Bool { spans_two_employers(@supporters()) }
 
 pub fn spans_two_employers(people: Roll) -> Bool {
   claim result == (any one, first in people {

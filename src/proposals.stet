@@ -1,9 +1,53 @@
 // Reading proposals.
 import server/backend { Now, User }
 import ./actions
-import ./proposal { CommentPeriod, Outcome, Proposal }
+import ./progress { Progress }
+import ./proposal { Outcome, Proposal }
 import ./rolls { ShownRoll }
-import ./state { State }
+import ./state { State, Viewer }
+
+pub type Vote = off_roll | not_endorsing | endorsing
+
+pub data Summary {
+  key number: Int,
+  title: Text,
+  author: Text,
+  opened_at: Moment,
+  outcome: Outcome,
+  roll: ShownRoll,
+  progress: Progress,
+  my_vote: Vote,
+  would_gain_from_me: Bool,
+}
+
+fn summarize(db: State, viewer: Viewer, number: Int, current: Proposal) -> Summary {
+  Summary {
+    number,
+    title: current.wording.title,
+    author: db.name_of(viewer, current.author_id),
+    opened_at: current.opened_at,
+    outcome: current.outcome,
+    roll: rolls.show(db, viewer, current.roll, current.endorsers),
+    progress: Progress(current),
+    my_vote: vote_of(current, viewer.id),
+    would_gain_from_me: progress.would_gain_from(current, viewer.id),
+  }
+}
+
+fn vote_of(current: Proposal, id: Str) -> Vote {
+  if not current.roll.has(id) { return :off_roll }
+  if current.endorsers.has(id) { :endorsing } else { :not_endorsing }
+}
+
+// Those whose comment period ends soonest come first, and then the newest.
+export query open(user: User, now: Now, db: State) -> List<Summary> {
+  viewer = db.viewer(user)
+  summaries = db.open_proposals(viewer, now).map((number, it) => summarize(db, viewer, number, it))
+  summaries.sorted_by(summary => match summary.progress.period {
+    :running(ends_at) => (0, ends_at.ms())
+    else => (1, -summary.number)
+  })
+}
 
 // What someone knew when they endorsed: which words, and whether that would pass them at once.
 pub data Ballot { number: Int, version: Int, is_decisive: Bool }
@@ -14,26 +58,13 @@ pub fn Ballot.new(number: Int, current: Proposal, voter_id: Str, now: Moment) ->
   Ballot { number, version: current.version, is_decisive: endorsed.outcome != current.outcome }
 }
 
-pub data Summary {
-  key number: Int,
-  title: Text,
-  author: Text,
-  roll: ShownRoll,
-  period: CommentPeriod,
-  outcome: Outcome,
-  ballot: Ballot,
-}
+pub data Details { summary: Summary, ballot: Ballot }
 
-export query one(user: User, now: Now, db: State, number: Int) -> Summary {
+export query one(user: User, now: Now, db: State, number: Int) -> Details {
   viewer = db.viewer(user)
-  saved = db.proposal(viewer, number, now)
-  Summary {
-    number,
-    title: saved.wording.title,
-    author: db.name_of(viewer, saved.author_id),
-    roll: rolls.show(db, viewer, saved.roll, saved.endorsers),
-    period: saved.period,
-    outcome: saved.outcome,
-    ballot: Ballot(number, saved, viewer.id, now),
+  current = db.proposal(viewer, number, now)
+  Details {
+    summary: summarize(db, viewer, number, current),
+    ballot: Ballot(number, current, viewer.id, now),
   }
 }

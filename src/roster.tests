@@ -84,7 +84,7 @@ test "an employer keeps the spelling that colleagues have, and a stale edit is r
 test "the chair admits a newcomer, whose page then opens by itself" with scenarios, test_tabs {
   play(() => {
     _ = admitted("Ann", "Acme")
-    (bo, chair) = (joined("Bo").open_tab("/"), the_chair().open_tab("/"))
+    (bo, chair) = (joined("Bo").open_tab("/maintainers"), the_chair().open_tab("/maintainers"))
     expect bo.is_visible("You're nearly in")
     chair.click("Admit Bo")
     chair.click("An employer")
@@ -105,7 +105,7 @@ test "the table shows each employer and standing, which only the chair can chang
     _ = admitted("Ann", "Acme")
     wait(24h * 100)
     (bo, _) = (admitted("Bo", "Birch"), admitted("Cy", "Acme"))
-    tab = the_chair().open_tab("/")
+    tab = the_chair().open_tab("/maintainers")
     tab.click("Change Bo")
     tab.click("Change employer…")
     tab.click("They're independent")
@@ -118,7 +118,7 @@ test "the table shows each employer and standing, which only the chair can chang
     expect tab.texts(css("td .employer")) == ["Independent", "Acme", "Acme"]
     expect tab.texts(css("td .status")) == ["Active until Sep 7, 2027", "Away", "Retired"]
     expect tab.has_text(css("main"), "1 active and 1 away.")
-    expect not bo.open_tab("/").is_visible("Change Bo")
+    expect not bo.open_tab("/maintainers").is_visible("Change Bo")
 
     tab.click("Change Cy")
     tab.click("Reinstate")

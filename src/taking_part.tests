@@ -19,7 +19,7 @@ pub fn all_endorse(voters: [TestClient], number: Int = 1) {
 }
 
 pub fn outcome(number: Int = 1) -> Outcome {
-  the_chair().send(Server.proposals.one(number)).outcome
+  the_chair().send(Server.proposals.one(number)).summary.outcome
 }
 
 test "a proposal passes ten days after it gets a majority from two employers" with scenarios {
@@ -95,7 +95,8 @@ test "a period that ends while the server is down is dated by its deadline" with
   play(() => {
     (ann, _, cy) = three_with_a_proposal()
     all_endorse([ann, cy])
-    :running(ends_at) = ann.send(Server.proposals.one(1)).period else panic("it has a majority")
+    :running(ends_at) =
+      ann.send(Server.proposals.one(1)).summary.progress.period else panic("it has a majority")
     kill()
     move_clock(24h * 14)
     start([])

@@ -4,6 +4,7 @@ import calls { CallError }
 import site
 import ./layout { Doorway }
 import ./account_screen
+import ./board_screen
 import ./roster_screen
 import ./people_screen
 import ./reset_screens
@@ -22,7 +23,7 @@ view ErrorPage(error: CallError) at else in Doorway {
     <WaitingRoom/>
   } else {
     <h1>{error.message}</h1>
-    <a href="/">"Go to the first page"</a>
+    <a href="/">"Go to the proposals"</a>
   }
 }
 

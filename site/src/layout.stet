@@ -39,7 +39,10 @@ pub view Shell(children: view()) in Layout {
     <header>
       <a class="brand" href="/"><Icon name={icons.git_merge}/>"Consensus"</a>
       <nav>
-        <a href="/" aria-current={if @section == "maintainers" { "page" }}>
+        <a href="/" aria-current={if @section is "" | "proposals" { "page" }}>
+          <Icon name={icons.git_pull_request}/>"Proposals"
+        </a>
+        <a href="/maintainers" aria-current={if @section == "maintainers" { "page" }}>
           <Icon name={icons.users}/>"Maintainers"
         </a>
         if @me.is_chair {

@@ -7,7 +7,7 @@ import ./layout { Shell }
 import ./roster_dialogs { AdmitDialog }
 import ./roster_table { RosterTable }
 
-view RosterScreen() at "/" in Shell {
+view RosterScreen() at "/maintainers" in Shell {
   live me = await Server.account.me()
   live maintainers = await Server.roster.list()
   live companies = companies_of(@maintainers)
