@@ -72,3 +72,25 @@ fieldset[name=code] { display: contents }
 .roll dt { display: flex; justify-content: space-between; width: 100%; color: inherit; font-weight: 500 }
 .roll dd { display: flex; align-items: center; gap: .3rem; margin: 0; padding: .1rem .6rem; border: 1px solid var(--border); border-radius: 1em; font-size: .93em }
 .roll dd.endorsing { border-color: var(--employer); background: color-mix(in srgb, var(--employer) 13%, transparent) }
+
+/* A proposal's own screen. On a phone, the sidebar comes between the wording and the discussion. */
+.proposal-heading h1 { overflow-wrap: anywhere }
+.proposal-heading h1 .muted { font-size: inherit; font-weight: 400 }
+.proposal-heading .stage { margin-inline-end: .3rem }
+.wording { font-size: 1.1em; line-height: 1.6 }
+textarea.tall { min-height: 18rem }
+@media (min-width: 60rem) {
+  .proposal { grid-template-rows: auto 1fr }
+  .proposal > aside { grid-area: 1 / 2 / span 2 }
+}
+
+.requirements { display: grid; gap: 1rem; padding: 0 }
+.requirements li { display: grid; grid-template-columns: auto minmax(0, 1fr); gap: .7rem; margin: 0 }
+.requirements svg { width: 1.35rem; height: 1.35rem; color: var(--muted-foreground) }
+.requirements .is-met svg { color: var(--success) }
+.requirements .is-under_way svg { color: var(--primary-text) }
+.requirements .is-blocking svg { color: var(--destructive) }
+.requirements h3 { margin: 0; font-size: 1em }
+.requirements p { margin: .1rem 0 0; color: var(--muted-foreground) }
+.requirements .seats { margin-block: .6rem .25rem }
+.vote { display: grid; gap: .75rem }

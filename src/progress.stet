@@ -1,5 +1,5 @@
 // How far a proposal has got, and so what it still needs.
-import ./maintainer { Bloc, bloc_of }
+import ./maintainer { Bloc, Maintainer, bloc_of }
 import ./proposal { CommentPeriod, Proposal }
 
 pub type Stage =
@@ -40,6 +40,13 @@ pub fn would_gain_from(current: Proposal, id: Str) -> Bool {
   if current.endorsers.has(id) { return false }
   blocs = supporting_blocs(current)
   not current.has_majority() or (blocs.size < 2 and not blocs.has(bloc_of(id, employer)))
+}
+
+// Whether the endorsers are from two employers by the roll, but from only one by today's records.
+pub fn supporters_are_now_colleagues(current: Proposal, today: Map<Text, Maintainer>) -> Bool {
+  supporters = today.filter((id, _) => current.endorsers.has(id))
+  blocs = Set.of(supporters.map((id, person) => bloc_of(id, person.employer)))
+  current.has_two_employers() and blocs.size < 2
 }
 
 fn supporting_blocs(current: Proposal) -> Set<Bloc> {

@@ -2,7 +2,7 @@
 import server/backend { Now, User }
 import ./actions
 import ./progress { Progress }
-import ./proposal { Outcome, Proposal }
+import ./proposal { Outcome, Proposal, Wording }
 import ./rolls { ShownRoll }
 import ./state { State, Viewer }
 
@@ -58,7 +58,13 @@ pub fn Ballot.new(number: Int, current: Proposal, voter_id: Str, now: Moment) ->
   Ballot { number, version: current.version, is_decisive: endorsed.outcome != current.outcome }
 }
 
-pub data Details { summary: Summary, ballot: Ballot }
+pub data Details {
+  summary: Summary,
+  wording: Wording,
+  ballot: Ballot,
+  window_days: Int,
+  supporters_are_now_colleagues: Bool,
+}
 
 export query one(user: User, now: Now, db: State, number: Int) -> Details {
   viewer = db.viewer(user)
@@ -66,5 +72,11 @@ export query one(user: User, now: Now, db: State, number: Int) -> Details {
   Details {
     summary: summarize(db, viewer, number, current),
     ballot: Ballot(number, current, viewer.id, now),
+    wording: current.wording,
+    window_days: current.policy.window_days,
+    supporters_are_now_colleagues: progress.supporters_are_now_colleagues(
+      current,
+      db.all_maintainers(viewer),
+    ),
   }
 }

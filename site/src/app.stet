@@ -7,8 +7,10 @@ import ./account_screen
 import ./board_screen
 import ./roster_screen
 import ./people_screen
+import ./proposal_screen
 import ./reset_screens
 import ./sign_in { SignInForm }
+import ./writing_screens
 
 // The page's settings, which an ordinary app leaves as they are.
 const config = site.Config {}

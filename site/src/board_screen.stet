@@ -41,6 +41,9 @@ view BoardScreen(edit show: Filter = :open) at "/" in Shell {
         "Each needs a majority of its roll, two employers, and a comment period with no concern."
       </p>
     </hgroup>
+    if @me.standing is some(:active | :away) {
+      <a class="button primary" href="/new"><Icon name={icons.plus}/>"New proposal"</a>
+    }
   </header>
   if @me.standing is some(:away) { <WelcomeBack/> }
   <div class="with-sidebar">

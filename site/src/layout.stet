@@ -1,5 +1,6 @@
 // What the screens share.
 import avatar { Avatar }
+import drafts
 import icons { Icon }
 import router
 import widgets/dialog
@@ -39,7 +40,7 @@ pub view Shell(children: view()) in Layout {
     <header>
       <a class="brand" href="/"><Icon name={icons.git_merge}/>"Consensus"</a>
       <nav>
-        <a href="/" aria-current={if @section is "" | "proposals" { "page" }}>
+        <a href="/" aria-current={if @section is "" | "new" | "proposals" { "page" }}>
           <Icon name={icons.git_pull_request}/>"Proposals"
         </a>
         <a href="/maintainers" aria-current={if @section == "maintainers" { "page" }}>
@@ -59,7 +60,10 @@ pub view Shell(children: view()) in Layout {
         <button class="ghost" on.click={Server.sign_out("/")}>"Sign out"</button>
       </div>
     </header>
-    <main class="flow">children()</main>
+    <main class="flow">
+      children()
+      <drafts.UnsavedDrafts/>
+    </main>
   </div>
 }
 

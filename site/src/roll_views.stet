@@ -43,8 +43,10 @@ pub view RollList(roll: ShownRoll) {
         </dt>
         for seat in delegation.seats {
           <dd class="color-{delegation.color}" class.endorsing={seat.has_endorsed}>
-            if seat.has_endorsed { <Icon name={icons.check} aria-label="Endorses"/> }
-            {seat.name}
+            if seat.has_endorsed {
+              <Icon name={icons.check}/><span class="sr-only">"Endorsed by "</span>
+            }
+            <span class="name">{seat.name}</span>
           </dd>
         }
       </div>

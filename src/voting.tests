@@ -1,0 +1,94 @@
+// Posting a proposal and voting on it, through the page.
+import calls
+import test_tabs { css }
+import server/scenarios { becomes_true, wait }
+import ./main { play }
+import ./roster { admitted, listed, the_chair }
+import ./taking_part { all_endorse, outcome, three_with_a_proposal }
+import ./rolls
+import ./proposals
+
+test "a proposal is posted, endorsed and passed, and shows its needs all the way"
+    with scenarios, test_tabs {
+  play(() => {
+    (ann, _, cy) = (admitted("Ann", "Acme"), admitted("Bo", "Acme"), admitted("Cy", "Birch"))
+    tab = ann.open_tab("/")
+    tab.click("New proposal")
+    expect tab.has_text(css("aside"), "You'll need 2 of these 3.")
+    tab.type("Title", " ")
+    tab.type("What do you propose, and why?", "They're smaller.")
+    tab.click("Post proposal")
+    expect tab.is_visible("Enter a title of up to 120 characters.")
+    tab.type("Title", "Use tabs")
+    tab.click("Post proposal")
+    expect tab.address() == "/proposals/1" and tab.is_visible("They're smaller.")
+
+    tab.click("Endorse")
+    expect tab.texts(css(".is-met h3")) == ["No live concern"]
+    expect tab.texts(css(".endorsing .name")) == ["Ann"]
+    expect tab.texts(css(".requirements p")) == [
+      "Endorsed by 1 of 3. It needs 1 more.",
+      "All its support is from one employer.",
+      "Nobody is blocking it.",
+      "Starts once it has a majority and no concern.",
+    ]
+    tab.click("Take back my endorsement")
+    expect tab.is_visible("Endorsed by 0 of 3. It needs 2 more.")
+
+    all_endorse([cy])
+    tab.click("Endorse")
+    expect tab.texts(css(".is-under_way h3")) == ["10 days of final comment"]
+    expect tab.has_text(css(".is-under_way"), "on Mar 11, 2027")
+    expect tab.is_visible("Its support comes from 2 employers.")
+    tab.close()
+
+    wait(24h * 12)
+    later = cy.open_tab("/proposals/1")
+    expect later.is_visible("Passed on Mar 11, 2027") and later.count(css(".is-met")) == 4
+    expect not later.is_visible("Take back my endorsement")
+  })
+}
+
+test "one employer can't pass a proposal, and whoever could is told so first"
+    with scenarios, test_tabs {
+  play(() => {
+    (ann, bo, cy) = three_with_a_proposal()
+    all_endorse([ann, bo])
+    unwarned = calls.Seen.of(cy.send(Server.proposals.one(1)).ballot)
+    wait(24h * 20)
+    expect cy.send(Server.taking_part.endorse(unwarned)) fails e and e.code == "changed_elsewhere"
+    expect outcome() is :open
+
+    tab = cy.open_tab("/proposals/1")
+    expect tab.texts(css(".is-missing h3")) == ["Two employers"]
+    expect tab.has_text(css(".vote"), "your endorsement would pass this at once")
+    tab.click("Endorse")
+    expect tab.is_visible("Passed on Mar 21, 2027")
+  })
+}
+
+test "a roll with one employer is pointed out before posting and after" with scenarios, test_tabs {
+  play(() => {
+    (ann, _) = (admitted("Ann", "Acme"), admitted("Bo", "acme"))
+    expect ann.open_tab("/new").has_text(css("aside"), "a proposal that's posted now can't pass")
+    number = rolls.post(ann)
+    tab = admitted("Cy").open_tab("/proposals/{number}")
+    expect tab.texts(css(".stage")) == ["Can't pass"]
+    expect tab.texts(css(".is-blocking h3")) == ["Two employers"] and not tab.is_visible("Endorse")
+    tab.visit("/proposals/2")
+    expect tab.is_visible("There's no such proposal.")
+  })
+}
+
+test "the page warns when a change of job leaves all the support with one employer"
+    with scenarios, test_tabs {
+  play(() => {
+    (ann, bo, cy) = three_with_a_proposal()
+    all_endorse([ann, cy])
+    (tab, mover) = (bo.open_tab("/proposals/1"), listed("Cy"))
+    expect not tab.has_text(css("aside"), "now all work for one employer")
+    new_job = calls.Edit.of(mover.employer, :company("Acme"))
+    _ = the_chair().send(Server.roster.record_employer(mover.id, new_job))
+    expect becomes_true(10s, () => tab.has_text(css("aside"), "now all work for one employer"))
+  })
+}
