@@ -50,6 +50,10 @@ pub fn State.open_proposals(self, viewer: Viewer, now: Moment) -> Map<Int, Propo
     .filter((_, it) => it.outcome is :open)
 }
 
+pub fn State.history_of(self, _viewer: Viewer, number: Int) -> List<Event> {
+  @events.all().under(number).values()
+}
+
 // ## Permission to change things
 
 pub fn State.actor(self, viewer: Viewer) -> Actor {

@@ -4,6 +4,7 @@ import ./proposal { Concern, Proposal, Remark }
 pub type Action =
   | endorse
   | take_back
+  | comment(Remark)
   | raise_concern(Remark)
   | clear_concern(position: Int, note: Remark?)
 
@@ -27,10 +28,19 @@ pub fn refusal(proposal: Proposal, actor: Actor, action: Action) -> Str? {
     :take_back if not has_endorsed => "You aren't endorsing this proposal."
     :raise_concern(_) if not is_on_roll and not actor.is_serving =>
       "Only a current maintainer can raise a concern."
+    :comment(_) if not (is_on_roll or actor.is_serving or actor.is_chair) =>
+      "Only a current maintainer can comment."
     :clear_concern(position, note) => clearing_refusal(proposal, actor, position, note is not none)
     else => none
   }
 }
+
+pub fn allows(proposal: Proposal, actor: Actor, action: Action) -> Bool {
+  refusal(proposal, actor, action) is none
+}
+
+// For asking whether an action would be allowed, before its words have been typed.
+pub const any_remark: Remark = "…"
 
 fn clearing_refusal(proposal: Proposal, actor: Actor, position: Int, has_note: Bool) -> Str? {
   concern = proposal.concerns.get(position) else return "There's no such concern."
@@ -45,6 +55,7 @@ pub fn apply(edit proposal: Proposal, actor_id: Str, action: Action, now: Moment
   match action {
     :endorse => _ = proposal.endorsers.add(actor_id)
     :take_back => _ = proposal.endorsers.swap_remove(actor_id)
+    :comment(_) => {}  // It only goes in the history.
     :raise_concern(text) =>
       proposal.concerns.push(Concern { author_id: actor_id, text, raised_at: now })
     :clear_concern(position, _) => proposal.concerns[position].is_live = false

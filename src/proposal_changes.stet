@@ -16,6 +16,7 @@ pub fn State.post(edit self, edit tx: Tx, take wording: Wording) -> Int {
     wording,
   })
 
+  @record(number, Event { at: tx.now, what: :posted(tx.user_id, wording) })
   number
 }
 
@@ -23,18 +24,33 @@ pub fn State.act(edit self, edit tx: Tx, number: Int, action: Action) {
   // The job that ends a comment period may run late, and that mustn't let in a late concern.
   catch_up(edit self, edit tx, number)
 
-  var changed = @proposal_to_act_on(tx, number, action)
+  was = @proposal_to_act_on(tx, number, action)
+  var changed = copy was
   actions.apply(edit changed, tx.user_id, action, tx.now)
   @note_activity(tx)
   @proposals.put(number, changed)
+  @record(number, Event { at: tx.now, what: :acted(tx.user_id, action) })
+  @record_milestone(number, was, changed, tx.now)
 }
 
 // A job runs this at the end of each comment period.
 pub fn catch_up(edit db: State, edit tx: Tx, number: Int) {
   was = db.proposals.get(number) else return
+  :running(ends_at) = was.period else return
   var current = copy was
   current.catch_up(tx.now)
-  if current.period != was.period { db.proposals.put(number, current) }
+  if current.period == was.period { return }
+  db.proposals.put(number, current)
+  db.record_milestone(number, was, current, ends_at)
 }
 
 pub fn State.period_ends(self) -> store.Times<Int> { @proposals.times(it => it.period_ends) }
+
+fn State.record_milestone(edit self, number: Int, was: Proposal, new: Proposal, at: Moment) {
+  milestone = history.milestone_between(was, new) else return
+  @record(number, Event { at, what: :reached(milestone) })
+}
+
+fn State.record(edit self, number: Int, take event: Event) {
+  @events.insert((number, @events.count_under(number)), event)
+}

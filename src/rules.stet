@@ -9,7 +9,7 @@ pub State is saved_state.Stored {
 
   fn rules(before: State, after: State, edit tx: Tx) {
     // A new table won't compile until it's listed here.
-    State { policy, names, maintainers, proposals } = after
+    State { policy, names, maintainers, proposals, events } = after
     is_chair = roles.is_chair(tx.role)
 
     only_own_name = names.all_changes(before.names, (id, _, _) => id == tx.user_id)
@@ -88,6 +88,15 @@ pub State is saved_state.Stored {
     only_open_change = proposals.all_old_rows(before.proposals, was => was.outcome is :open)
     kept_decisions = tx.keeps_rule("a proposal that's decided never changes", only_open_change)
     proved require kept_decisions
+
+    true_history = events.all_old_rows(before.events, _ => false)
+      and events.all_new_values(
+        before.events,
+        event => event.person_id(),
+        id => id is none or id == tx.user_id,
+      )
+    kept_history = tx.keeps_rule("history is only added to, and in one's own name", true_history)
+    proved require kept_history
   }
 }
 

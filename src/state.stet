@@ -12,6 +12,7 @@ import server/members
 import server/saved_state { Tx }
 import server/store
 import ./actions { Action, Actor }
+import ./history { Event }
 import ./maintainer { Employer, Maintainer, Standing, bloc_of }
 import ./policy { Policy, usual_policy }
 import ./proposal { Proposal, Wording }
@@ -29,6 +30,9 @@ pub type State {
 
   // By number, from 1.
   proposals: store.Table<Int, Proposal, store.InMemory, ProposalIndexes> = store.Table(),
+
+  // By the proposal's number, and then in order from 0.
+  events: store.Table<(Int, Int), Event> = store.Table(),
 }
 
 pub State is store.Tables

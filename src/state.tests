@@ -160,3 +160,12 @@ test "a proposal that's decided never changes" {
   was = Proposal { ..anns_proposal(), outcome: :withdrawn(today) }
   expect broken_by_editing("chair", was, new => { new.outcome = :open }).contains("never changes")
 }
+
+test "history is only added to, and in one's own name" {
+  event = Event { at: today, what: :acted("ann", :endorse) }
+  var before = sample_state()
+  before.events.put((1, 0), event)
+  expect broken_rule("ann", before, db => db.events.put((1, 1), event)) == ""
+  expect broken_rule("chair", before, db => db.events.put((1, 1), event)).contains("history")
+  expect broken_rule("ann", before, db => db.events.remove((1, 0))).contains("history")
+}

@@ -22,6 +22,10 @@ export mutation take_back(edit db: State, edit tx: Tx, number: Int) {
   db.act(edit tx, number, :take_back)
 }
 
+export mutation comment(edit db: State, edit tx: Tx, number: Int, text: Remark) {
+  db.act(edit tx, number, :comment(text))
+}
+
 export mutation raise_concern(edit db: State, edit tx: Tx, number: Int, text: Remark) {
   db.act(edit tx, number, :raise_concern(text))
 }
