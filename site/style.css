@@ -94,3 +94,23 @@ textarea.tall { min-height: 18rem }
 .requirements p { margin: .1rem 0 0; color: var(--muted-foreground) }
 .requirements .seats { margin-block: .6rem .25rem }
 .vote { display: grid; gap: .75rem }
+
+/* The discussion */
+.discussion { --gap: 1.5rem }
+.prose { display: grid; grid-template-columns: minmax(0, 1fr); gap: .75em; overflow-wrap: anywhere }
+.prose > * { margin: 0 }
+.prose p { white-space: pre-wrap }
+.concern { display: grid; gap: .5rem; padding: .9rem 1rem; border-radius: var(--radius); background: var(--destructive-soft) }
+button.blocking { color: var(--destructive) }
+
+.timeline { padding: 0 }
+.timeline > li { position: relative; display: grid; grid-template-columns: auto minmax(0, 1fr); gap: .75rem; margin: 0; padding-bottom: .9rem }
+.timeline > li:not(:last-child)::before { content: ""; position: absolute; inset-block: 1.75rem 0; inset-inline-start: calc(.875rem - 1px); width: 2px; background: var(--border) }
+.timeline .line { display: flex; flex-wrap: wrap; gap: 0 .6rem; margin: .2rem 0 0 }
+.timeline .said { margin-top: .4rem; padding: .7rem .9rem; border: 1px solid var(--border); border-radius: var(--radius) }
+.timeline .quoted { margin: .1rem 0 0; overflow: hidden; text-overflow: ellipsis; white-space: nowrap }
+.marker { display: grid; place-items: center; width: 1.75rem; height: 1.75rem; border-radius: 50%; background: var(--secondary); color: var(--muted-foreground) }
+.marker svg { width: .95rem; height: .95rem }
+.marker.is-good { background: var(--success-soft); color: var(--success) }
+.marker.is-blocking { background: var(--destructive-soft); color: var(--destructive) }
+.marker.is-milestone { background: var(--selected); color: var(--primary-text) }

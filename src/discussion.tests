@@ -1,4 +1,5 @@
-import server/scenarios { wait }
+import test_tabs { BrowserTab, css }
+import server/scenarios { becomes_true, wait }
 import ./main { play }
 import ./rolls
 import ./roster { listed, the_chair }
@@ -30,5 +31,60 @@ test "the chair can comment, but a retiree can't on a proposal that opened witho
     expect bo.send(commenting) fails e and e.message == "Only a current maintainer can comment."
     expect not bo.send(Server.discussion.thread(2)).may_comment
     expect bo.send(Server.discussion.thread(1)).may_comment
+  })
+}
+
+// ## Through the page
+
+fn raise(tab: BrowserTab, text: Str) {
+  tab.type("Your reply", text)
+  tab.click("Raise as a blocking concern")
+}
+
+test "a concern stops the clock for everyone, until its author withdraws it"
+    with scenarios, test_tabs {
+  play(() => {
+    (ann, bo, cy) = three_with_a_proposal()
+    all_endorse([ann, cy])
+    wait(24h * 4)
+    (author, critic) = (ann.open_tab("/proposals/1"), bo.open_tab("/proposals/1"))
+    raise(critic, "It breaks the build.")
+    expect becomes_true(10s, () => author.is_visible("1 concern has to be cleared."))
+    expect author.texts(css(".concern .prose")) == ["It breaks the build."]
+    expect author.count(css(".concern button")) == 0
+
+    critic.type("Your reply", "Or does it?")
+    critic.click("Comment")
+    critic.click("Withdraw my concern…")
+    critic.click("Withdraw concern")
+    expect critic.count(css(".concern")) == 0 and critic.value("Your reply") == ""
+    expect critic.texts(css(".said")) == ["It breaks the build.", "Or does it?"]
+    expect critic.texts(css(".deed")) == [
+      "Ann posted this proposal",
+      "Ann endorsed it",
+      "Cy endorsed it",
+      "The final comment period began, to end on Mar 11, 2027",
+      "Bo raised a concern",
+      "The final comment period was reset",
+      "Bo commented",
+      "Bo withdrew their concern",
+      "The final comment period began, to end on Mar 15, 2027",
+    ]
+  })
+}
+
+test "the chair clears a concern, and the record says whose and why" with scenarios, test_tabs {
+  play(() => {
+    (ann, bo, _) = three_with_a_proposal()
+    ann.send(Server.taking_part.raise_concern(1, "An earlier one."))
+    ann.send(Server.taking_part.clear_concern(1, 0, none))
+    raise(bo.open_tab("/proposals/1"), "No.")
+    tab = the_chair().open_tab("/proposals/1")
+    expect not tab.is_visible("Raise as a blocking concern")
+    tab.click("Clear as chair…")
+    tab.type("Your reason, for the record", "Bo can't be reached.")
+    tab.click("Clear concern")
+    expect tab.is_visible("Chair cleared Bo's concern, as chair")
+    expect tab.is_visible("Bo can't be reached.") and tab.is_visible("Nobody is blocking it.")
   })
 }

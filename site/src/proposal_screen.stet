@@ -1,14 +1,20 @@
 // One proposal, in full.
 import locale
+import ../../src/discussion { Thread }
 import ../../src/proposals { Details, Summary }
+import ./concerns { LiveConcerns }
 import ./layout { Shell }
 import ./needs { StageBadge }
+import ./prose { Prose }
+import ./reply_form { ReplyForm }
 import ./requirements { Requirements }
 import ./roll_views { RollList }
+import ./timeline { Timeline }
 import ./voting { VoteButton }
 
 view ProposalScreen(number: Int) at "/proposals/{number}" in Shell {
   live details = await Server.proposals.one(number)
+  live thread = await Server.discussion.thread(number)
   live summary = @details.summary
 
   <title>"#{number} {@summary.title}"</title>
@@ -22,11 +28,25 @@ view ProposalScreen(number: Int) at "/proposals/{number}" in Shell {
     </hgroup>
   </header>
   <div class="with-sidebar proposal">
-    <div class="wording">{@details.wording.body}</div>
+    <div class="wording"><Prose text={@details.wording.body}/></div>
     <aside class="stack">
       <Standing details={@details}/>
       <VotingRoll summary={@summary} window_days={@details.window_days}/>
     </aside>
+    <Discussion number={number} thread={@thread} is_open={@summary.outcome is :open}/>
+  </div>
+}
+
+view Discussion(number: Int, thread: Thread, is_open: Bool) {
+  <div class="stack discussion" tabindex="-1">
+    if is_open and not thread.concerns.is_empty() {
+      <LiveConcerns number={number} concerns={thread.concerns}/>
+    }
+    <h2>"Discussion"</h2>
+    <Timeline entries={thread.entries}/>
+    if thread.may_comment {
+      <ReplyForm number={number} may_raise_concern={thread.may_raise_concern}/>
+    }
   </div>
 }
 

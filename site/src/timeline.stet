@@ -1,0 +1,74 @@
+// All that has been said and done about a proposal, oldest first.
+import icons { Icon }
+import locale
+import widgets/relative_time { RelativeTime }
+import ../../src/discussion { Deed, Entry }
+import ./prose { Prose }
+
+pub view Timeline(entries: List<Entry>) {
+  <ol class="timeline">
+    for entry in entries {
+      <li>
+        <span class="marker is-{tone_of(entry.deed)}"><Icon name={icon_for(entry.deed)}/></span>
+        <div>
+          <p class="line">
+            <span class="deed"><strong>{entry.who}</strong>" {sentence_for(entry.deed)}"</span>
+            <RelativeTime class="muted" at={entry.at} is_past={true}/>
+          </p>
+          <Words deed={entry.deed}/>
+        </div>
+      </li>
+    }
+  </ol>
+}
+
+view Words(deed: Deed) {
+  match deed {
+    :commented(text) | :raised_concern(text) => <div class="said"><Prose text={text}/></div>
+    :cleared_concern(_, text, note) => {
+      <p class="muted quoted">"“{text}”"</p>
+      if note is some(reason) { <div class="said"><Prose text={reason}/></div> }
+    }
+    else => {}
+  }
+}
+
+fn sentence_for(deed: Deed) -> Text {
+  match deed {
+    :posted => "posted this proposal"
+    :endorsed => "endorsed it"
+    :took_back => "took back their endorsement"
+    :commented(_) => "commented"
+    :raised_concern(_) => "raised a concern"
+    :cleared_concern(none, _, _) => "withdrew their concern"
+    :cleared_concern(some(whose), _, _) => "cleared {whose}'s concern, as chair"
+    :reached(:period_started(ends_at)) =>
+      "The final comment period began, to end on {locale.moment_date(ends_at)}"
+    :reached(:period_stopped) => "The final comment period was reset"
+    :reached(:period_ended) => "The final comment period ended, with support from only one employer"
+    :reached(:passed) => "The proposal passed"
+  }
+}
+
+fn icon_for(deed: Deed) -> icons.Drawing {
+  match deed {
+    :posted => icons.git_pull_request
+    :endorsed => icons.thumbs_up
+    :took_back => icons.undo_2
+    :commented(_) => icons.message_square
+    :raised_concern(_) => icons.octagon_alert
+    :cleared_concern(_, _, _) => icons.check
+    :reached(:period_stopped) => icons.timer_reset
+    :reached(:passed) => icons.git_merge
+    :reached(_) => icons.hourglass
+  }
+}
+
+fn tone_of(deed: Deed) -> Literal {
+  match deed {
+    :raised_concern(_) => "blocking"
+    :endorsed | :reached(:passed) => "good"
+    :reached(_) => "milestone"
+    else => "plain"
+  }
+}
