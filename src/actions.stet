@@ -1,5 +1,5 @@
 // What someone can do to a proposal, who may do it, and what it changes.
-import ./proposal { Concern, Proposal, Remark }
+import ./proposal { Concern, Proposal, Remark, Wording }
 
 pub type Action =
   | endorse
@@ -7,6 +7,8 @@ pub type Action =
   | comment(Remark)
   | raise_concern(Remark)
   | clear_concern(position: Int, note: Remark?)
+  | revise(Wording)
+  | withdraw(reason: Remark)
 
 // `is_serving` means that they're a maintainer who hasn't retired.
 pub data Actor { id: Text, is_chair: Bool, is_serving: Bool }
@@ -21,6 +23,7 @@ pub fn refusal(proposal: Proposal, actor: Actor, action: Action) -> Str? {
   }
 
   (is_on_roll, has_endorsed) = (proposal.roll.has(actor.id), proposal.endorsers.has(actor.id))
+  is_author = proposal.author_id == actor.id
   match action {
     :endorse if not is_on_roll =>
       "You aren't on this proposal's roll, which was fixed when it opened."
@@ -31,6 +34,9 @@ pub fn refusal(proposal: Proposal, actor: Actor, action: Action) -> Str? {
     :comment(_) if not (is_on_roll or actor.is_serving or actor.is_chair) =>
       "Only a current maintainer can comment."
     :clear_concern(position, note) => clearing_refusal(proposal, actor, position, note is not none)
+    :revise(_) if not is_author => "Only its author can revise a proposal."
+    :withdraw(_) if not is_author and not actor.is_chair =>
+      "Only its author or the chair can withdraw a proposal."
     else => none
   }
 }
@@ -59,6 +65,12 @@ pub fn apply(edit proposal: Proposal, actor_id: Str, action: Action, now: Moment
     :raise_concern(text) =>
       proposal.concerns.push(Concern { author_id: actor_id, text, raised_at: now })
     :clear_concern(position, _) => proposal.concerns[position].is_live = false
+    :withdraw(_) => proposal.outcome = :withdrawn(now)
+    :revise(wording) => {
+      proposal.wording = wording
+      proposal.version += 1
+      proposal.endorsers = Set()
+    }
   }
 
   proposal.reconsider(now)

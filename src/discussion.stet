@@ -2,16 +2,18 @@
 import server/backend { Now, User }
 import ./actions { Action }
 import ./history { Milestone }
-import ./proposal { Proposal }
+import ./proposal { Proposal, Wording }
 import ./state { State, Viewer }
 
 pub type Deed =
-  | posted
+  | posted(Wording)
   | endorsed
   | took_back
   | commented(Text)
   | raised_concern(Text)
   | cleared_concern(whose: Text?, text: Text, note: Text?)  // `whose` is none for their own.
+  | revised(Wording)
+  | withdrew(reason: Text)
   | reached(Milestone)
 
 // `who` is "" for a milestone.
@@ -66,7 +68,7 @@ fn entries(db: State, viewer: Viewer, number: Int, current: Proposal) -> List<En
   var found = List<Entry>()
   for position, event in db.history_of(viewer, number) {
     deed: Deed = match event.what {
-      :posted(_, _) => :posted
+      :posted(_, wording) => :posted(wording)
       :acted(actor_id, action) => deed_for(db, viewer, current, actor_id, action)
       :reached(milestone) => :reached(milestone)
     }
@@ -84,6 +86,8 @@ fn deed_for(db: State, viewer: Viewer, current: Proposal, actor_id: Str, action:
     :take_back => :took_back
     :comment(text) => :commented(text)
     :raise_concern(text) => :raised_concern(text)
+    :revise(wording) => :revised(wording)
+    :withdraw(reason) => :withdrew(reason)
     :clear_concern(position, note) => {
       concern = current.concerns[position]
       whose = if concern.author_id == actor_id {

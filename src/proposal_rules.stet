@@ -34,8 +34,17 @@ pub fn keeps_its_roll(was: Proposal, new: Proposal) -> Bool {
 }
 
 pub fn only_own_endorsement(was: Proposal, new: Proposal, user_id: Str) -> Bool {
+  if new.version != was.version { return new.endorsers.size == 0 }
+
   (new.endorsers.all(id => was.endorsers.has(id) or (id == user_id and new.roll.has(id))))
     and (was.endorsers.all(id => new.endorsers.has(id) or id == user_id))
+}
+
+pub fn respects_author(was: Proposal, new: Proposal, user_id: Str, is_chair: Bool) -> Bool {
+  is_author = was.author_id == user_id
+  is_unrevised = new.wording == was.wording and new.version == was.version
+  (is_unrevised or (is_author and new.version > was.version))
+    and (new.outcome is not :withdrawn(_) or is_author or is_chair)
 }
 
 pub fn respects_concerns(was: Proposal, new: Proposal, user_id: Str, is_chair: Bool) -> Bool {

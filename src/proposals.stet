@@ -63,6 +63,8 @@ pub data Details {
   wording: Wording,
   ballot: Ballot,
   window_days: Int,
+  may_revise: Bool,
+  may_withdraw: Bool,
   supporters_are_now_colleagues: Bool,
 }
 
@@ -74,6 +76,8 @@ export query one(user: User, now: Now, db: State, number: Int) -> Details {
     ballot: Ballot(number, current, viewer.id, now),
     wording: current.wording,
     window_days: current.policy.window_days,
+    may_revise: actions.allows(current, db.actor(viewer), :revise(current.wording)),
+    may_withdraw: actions.allows(current, db.actor(viewer), :withdraw(actions.any_remark)),
     supporters_are_now_colleagues: progress.supporters_are_now_colleagues(
       current,
       db.all_maintainers(viewer),

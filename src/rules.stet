@@ -89,6 +89,16 @@ pub State is saved_state.Stored {
     kept_decisions = tx.keeps_rule("a proposal that's decided never changes", only_open_change)
     proved require kept_decisions
 
+    respect_authors = after.all_edits(
+      before,
+      (was, new) => proposal_rules.respects_author(was, new, tx.user_id, is_chair),
+    )
+    kept_authors = tx.keeps_rule(
+      "only its author revises a proposal, and they or a chair withdraw it",
+      respect_authors,
+    )
+    proved require kept_authors
+
     true_history = events.all_old_rows(before.events, _ => false)
       and events.all_new_values(
         before.events,

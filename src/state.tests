@@ -169,3 +169,19 @@ test "history is only added to, and in one's own name" {
   expect broken_rule("chair", before, db => db.events.put((1, 1), event)).contains("history")
   expect broken_rule("ann", before, db => db.events.remove((1, 0))).contains("history")
 }
+
+fn reword(edit new: Proposal) {
+  new.wording.body = "Nowhere."
+  new.version += 1
+}
+
+test "only its author revises a proposal, and they or a chair withdraw it" {
+  (rule, was) =
+    ("only its author revises a proposal, and they or a chair withdraw it", anns_proposal())
+  expect broken_by_editing("ann", was, reword) == ""
+  expect broken_by_editing("chair", was, reword) == rule
+  expect broken_by_editing("ann", was, new => { new.wording.body = "Unnoticed." }) == rule
+  expect broken_by_editing("ann", endorsed_by(["cy"]), reword).contains("endorse")
+  expect broken_by_editing("chair", was, new => { new.outcome = :withdrawn(today) }) == ""
+  expect broken_by_editing("bo", was, new => { new.outcome = :withdrawn(today) }) == rule
+}

@@ -1,5 +1,5 @@
 // Posting proposals and acting on them. actions.stet says who may do what.
-import calls { Seen }
+import calls { Edit, Seen }
 import server/backend { Tx, User }
 import ./proposal { Remark, Wording }
 import ./proposals { Ballot }
@@ -39,4 +39,23 @@ export mutation clear_concern(
   note: Remark?,
 ) {
   db.act(edit tx, number, :clear_concern(position, note))
+}
+
+export mutation revise(
+  user: User,
+  edit db: State,
+  edit tx: Tx,
+  number: Int,
+  change: Edit<Wording>,
+) -> Wording {
+  saved = db.proposal(db.viewer(user), number, tx.now).wording
+  wording = change.over(saved)
+
+  // Saving the form as it was mustn't cost the author their endorsements.
+  if wording != saved { db.act(edit tx, number, :revise(wording)) }
+  wording
+}
+
+export mutation withdraw(edit db: State, edit tx: Tx, number: Int, reason: Remark) {
+  db.act(edit tx, number, :withdraw(reason))
 }

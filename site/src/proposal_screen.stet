@@ -1,4 +1,5 @@
 // One proposal, in full.
+import icons { Icon }
 import locale
 import ../../src/discussion { Thread }
 import ../../src/proposals { Details, Summary }
@@ -11,6 +12,7 @@ import ./requirements { Requirements }
 import ./roll_views { RollList }
 import ./timeline { Timeline }
 import ./voting { VoteButton }
+import ./withdrawing { WithdrawButton }
 
 view ProposalScreen(number: Int) at "/proposals/{number}" in Shell {
   live details = await Server.proposals.one(number)
@@ -24,8 +26,13 @@ view ProposalScreen(number: Int) at "/proposals/{number}" in Shell {
       <p>
         <StageBadge stage={@summary.progress.stage}/>
         " Posted by {@summary.author} on {locale.moment_date(@summary.opened_at)}"
+        if @details.ballot.version > 1 { " · version {@details.ballot.version}" }
       </p>
     </hgroup>
+    if @details.may_withdraw { <WithdrawButton number={number}/> }
+    if @details.may_revise {
+      <a class="button" href="/proposals/{number}/revise"><Icon name={icons.pencil}/>"Revise"</a>
+    }
   </header>
   <div class="with-sidebar proposal">
     <div class="wording"><Prose text={@details.wording.body}/></div>

@@ -1,8 +1,11 @@
 // All that has been said and done about a proposal, oldest first.
 import icons { Icon }
 import locale
+import extra/diff_view
+import extra/prose_diff { Paragraph, Span }
 import widgets/relative_time { RelativeTime }
 import ../../src/discussion { Deed, Entry }
+import ../../src/proposal { Wording }
 import ./prose { Prose }
 
 pub view Timeline(entries: List<Entry>) {
@@ -16,6 +19,7 @@ pub view Timeline(entries: List<Entry>) {
             <RelativeTime class="muted" at={entry.at} is_past={true}/>
           </p>
           <Words deed={entry.deed}/>
+          if entry.deed is :revised(_) { <Changes versions={versions_through(entry, entries)}/> }
         </div>
       </li>
     }
@@ -24,7 +28,9 @@ pub view Timeline(entries: List<Entry>) {
 
 view Words(deed: Deed) {
   match deed {
-    :commented(text) | :raised_concern(text) => <div class="said"><Prose text={text}/></div>
+    :commented(text) | :raised_concern(text) | :withdrew(text) => <div class="said">
+      <Prose text={text}/>
+    </div>
     :cleared_concern(_, text, note) => {
       <p class="muted quoted">"“{text}”"</p>
       if note is some(reason) { <div class="said"><Prose text={reason}/></div> }
@@ -33,9 +39,38 @@ view Words(deed: Deed) {
   }
 }
 
+fn versions_through(last: Entry, entries: [Entry]) -> List<Wording> {
+  entries.filter(entry => entry.position <= last.position).filter_map(entry => match entry.deed {
+    :posted(wording) | :revised(wording) => some(wording)
+    else => none
+  })
+}
+
+// Compares the last two versions, once someone asks.
+view Changes(versions: List<Wording>) {
+  var is_shown = false
+
+  <button class="link" aria-expanded={@is_shown} on.click={@is_shown = not @is_shown}>
+    "What changed in version {versions.size}"
+  </button>
+  if @is_shown
+      and versions.get(versions.size - 2) is some(before)
+      and versions.last() is some(after) {
+    <diff_view.Prose before={paragraphs_of(before)} after={paragraphs_of(after)}/>
+  }
+}
+
+fn paragraphs_of(wording: Wording) -> List<Paragraph> {
+  var paragraphs = prose_diff.from_text(wording.body)
+  paragraphs.insert(0, Paragraph { kind: :heading(3), spans: [Span { text: wording.title }] })
+  paragraphs
+}
+
 fn sentence_for(deed: Deed) -> Text {
   match deed {
-    :posted => "posted this proposal"
+    :posted(_) => "posted this proposal"
+    :revised(_) => "revised it, which cleared any endorsements"
+    :withdrew(_) => "withdrew this proposal"
     :endorsed => "endorsed it"
     :took_back => "took back their endorsement"
     :commented(_) => "commented"
@@ -52,7 +87,9 @@ fn sentence_for(deed: Deed) -> Text {
 
 fn icon_for(deed: Deed) -> icons.Drawing {
   match deed {
-    :posted => icons.git_pull_request
+    :posted(_) => icons.git_pull_request
+    :revised(_) => icons.pencil
+    :withdrew(_) => icons.git_pull_request_closed
     :endorsed => icons.thumbs_up
     :took_back => icons.undo_2
     :commented(_) => icons.message_square

@@ -1,8 +1,9 @@
-// Writing a proposal.
+// Writing a proposal, and revising one.
 import drafts
 import editing { Draft }
 import router
 import ../../src/proposal { Wording }
+import ../../src/proposals
 import ../../src/rolls { ShownRoll }
 import ../../src/taking_part
 import ./layout { Field, Shell }
@@ -29,6 +30,45 @@ view NewProposalScreen() at "/new" in Shell {
       <footer><button class="primary">"Post proposal"</button></footer>
     </form>
     <RollPreview roll={@roll}/>
+  </div>
+}
+
+view ReviseScreen(number: Int) at "/proposals/{number}/revise" in Shell {
+  live details = await Server.proposals.one(number)
+  live support = @details.summary.progress.support
+  var draft = Draft.of(@details.wording)
+
+  <title>"Revise #{number}"</title>
+  <h1>"Revise proposal #{number}"</h1>
+  <div class="with-sidebar">
+    <form
+      edits={edit @draft}
+      key={number}
+      on.submit={
+        await Server.taking_part.revise(number, form)
+        router.push("/proposals/{number}")
+      }
+    >
+      <WordingFields wording={edit @draft}/>
+      <drafts.Autosave name="revision"/>
+      if @support > 0 {
+        <p class="alert warning">
+          "This will clear its {@support.with_noun("endorsement", "endorsements")} of the old words. The roll and any concerns stay."
+        </p>
+      }
+      <footer>
+        <button
+          type="button"
+          on.click={
+            form.reset()
+            router.push("/proposals/{number}")
+          }
+        >
+          "Cancel"
+        </button>
+        <button class="primary">"Save revision"</button>
+      </footer>
+    </form>
   </div>
 }
 
