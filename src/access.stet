@@ -50,6 +50,8 @@ pub fn State.open_proposals(self, viewer: Viewer, now: Moment) -> Map<Int, Propo
     .filter((_, it) => it.outcome is :open)
 }
 
+pub fn State.proposal_numbers(self, _viewer: Viewer) -> List<Int> { @proposals.all().keys() }
+
 pub fn State.history_of(self, _viewer: Viewer, number: Int) -> List<Event> {
   @events.all().under(number).values()
 }

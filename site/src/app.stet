@@ -6,6 +6,7 @@ import ./layout { Doorway }
 import ./account_screen
 import ./board_screen
 import ./roster_screen
+import ./decisions_screen
 import ./people_screen
 import ./proposal_screen
 import ./reset_screens

@@ -40,16 +40,31 @@ pub view Shell(children: view()) in Layout {
     <header>
       <a class="brand" href="/"><Icon name={icons.git_merge}/>"Consensus"</a>
       <nav>
-        <a href="/" aria-current={if @section is "" | "new" | "proposals" { "page" }}>
-          <Icon name={icons.git_pull_request}/>"Proposals"
-        </a>
-        <a href="/maintainers" aria-current={if @section == "maintainers" { "page" }}>
-          <Icon name={icons.users}/>"Maintainers"
-        </a>
+        <NavLink
+          href="/"
+          icon={icons.git_pull_request}
+          label="Proposals"
+          is_current={@section is "" | "new" | "proposals"}
+        />
+        <NavLink
+          href="/decisions"
+          icon={icons.gavel}
+          label="Decisions"
+          is_current={@section == "decisions"}
+        />
+        <NavLink
+          href="/maintainers"
+          icon={icons.users}
+          label="Maintainers"
+          is_current={@section == "maintainers"}
+        />
         if @me.is_chair {
-          <a href="/people" aria-current={if @section == "people" { "page" }}>
-            <Icon name={icons.key_round}/>"Accounts"
-          </a>
+          <NavLink
+            href="/people"
+            icon={icons.key_round}
+            label="Accounts"
+            is_current={@section == "people"}
+          />
         }
       </nav>
       <div class="row">
@@ -65,6 +80,12 @@ pub view Shell(children: view()) in Layout {
       <drafts.UnsavedDrafts/>
     </main>
   </div>
+}
+
+view NavLink(icon: icons.Drawing, label: Str, is_current: Bool, ...a) {
+  <a aria-current={if is_current { "page" }} ...>
+    <Icon name={icon}/>{label}
+  </a>
 }
 
 // An input and its label. If what's typed is refused, Stet puts the reason after the label, inside
