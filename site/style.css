@@ -114,3 +114,10 @@ button.blocking { color: var(--destructive) }
 .marker.is-good { background: var(--success-soft); color: var(--success) }
 .marker.is-blocking { background: var(--destructive-soft); color: var(--destructive) }
 .marker.is-milestone { background: var(--selected); color: var(--primary-text) }
+
+/* How a proposal passes */
+.steps { display: grid; gap: 1.75rem; max-width: 42rem; padding: 0; counter-reset: step }
+.steps li { display: grid; grid-template-columns: auto 1fr; gap: .3rem 1rem; margin: 0; counter-increment: step }
+.steps li::before { content: counter(step); grid-row: span 2; display: grid; place-items: center; width: 2.25rem; height: 2.25rem; border-radius: 50%; background: var(--selected); color: var(--primary-text); font-weight: 600 }
+.steps :is(h2, p) { margin: 0 }
+.steps p { color: var(--muted-foreground); font-size: 1.05em }

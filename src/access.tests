@@ -32,7 +32,8 @@ const not_for_newcomers = """
   """
 
 const only_for_chairs = """
-  /_calls/people/* /_calls/roster/* except /_calls/roster/list /_calls/roster/come_back
+  /_calls/people/* /_calls/time_limits/change /_calls/roster/*
+  except /_calls/roster/list /_calls/roster/come_back
   """
 
 // This is called for each of two users, on one server.

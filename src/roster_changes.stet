@@ -1,4 +1,4 @@
-// Changes to people's names and to the list of maintainers.
+// Changes to people's names, to the list of maintainers, and to the time limits.
 part of state
 
 pub fn State.set_name(edit self, id: Str, take name: UserName) { @names.put(id, name) }
@@ -10,6 +10,11 @@ pub fn State.forget_invitee(edit self, id: Str) {
   }
 
   @names.remove(id)
+}
+
+pub fn State.set_policy(edit self, tx: Tx, limits: Policy) {
+  check_is_chair(tx)
+  @policy = limits
 }
 
 pub fn State.admit(edit self, tx: Tx, id: Str, typed: Employer) {

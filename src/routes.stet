@@ -13,6 +13,7 @@ import ./rolls
 import ./roster
 import ./state { database }
 import ./taking_part
+import ./time_limits
 
 // To keep one user from filling the server, add `calls_per_tenant` (`stet doc OVERLOAD`).
 pub fn config() -> http.Config {
@@ -32,6 +33,7 @@ pub fn add(edit router: backend.Router) {
   rolls.add_routes(edit router)
   roster.add_routes(edit router)
   taking_part.add_routes(edit router)
+  time_limits.add_routes(edit router)
   backend.add_sign_out(edit router, database)
   router.background(() => account_mail.send_codes(database))
   router.background(() => account_mail.send_links(database))

@@ -8,6 +8,7 @@ import ./board_screen
 import ./roster_screen
 import ./decisions_screen
 import ./people_screen
+import ./process_screen
 import ./proposal_screen
 import ./reset_screens
 import ./sign_in { SignInForm }

@@ -58,6 +58,12 @@ pub view Shell(children: view()) in Layout {
           label="Maintainers"
           is_current={@section == "maintainers"}
         />
+        <NavLink
+          href="/process"
+          icon={icons.scale}
+          label="Process"
+          is_current={@section == "process"}
+        />
         if @me.is_chair {
           <NavLink
             href="/people"

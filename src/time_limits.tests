@@ -1,0 +1,39 @@
+import test_tabs { css }
+import server/scenarios { wait }
+import ./main { play }
+import ./rolls
+import ./roster { listed, the_chair }
+import ./taking_part { all_endorse, outcome, three_with_a_proposal }
+
+test "the chair's new limits apply to later proposals, and not to open ones"
+    with scenarios, test_tabs {
+  play(() => {
+    (ann, _, cy) = three_with_a_proposal()
+    tab = the_chair().open_tab("/process")
+    tab.type("Activity window, in days", "7")
+    tab.type("Comment period, in days", "0")
+    tab.click("Save")
+    expect tab.is_visible("Choose from 1 to 90 days.")
+    tab.type("Comment period, in days", "3")
+    tab.click("Save")
+    expect tab.has_text(css(".steps"), "in the last 7 days")
+      and tab.has_text(css(".steps"), "has 3 days to object")
+    tab.close()
+
+    all_endorse([ann, cy], 1)
+    all_endorse([ann, cy], rolls.post(ann))
+    wait(24h * 8)
+    expect outcome(1) is :open and outcome(2) is :passed(_)
+    expect listed("Bo").standing is :away
+  })
+}
+
+test "a maintainer can't change the limits" with scenarios, test_tabs {
+  play(() => {
+    (ann, _, _) = three_with_a_proposal()
+    expect not ann.open_tab("/process").is_visible("Save")
+    shorter =
+      Edit.of(ann.send(Server.time_limits.current()), Limits { window_days: 7, comment_days: 1 })
+    expect ann.send(Server.time_limits.change(shorter)) fails e and e.kind is :forbidden
+  })
+}
