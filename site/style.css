@@ -4,6 +4,9 @@
 @palette { color: #4f46b8 }
 
 /* Signing in */
+.introduction { display: grid; gap: .5rem; max-width: 24rem; margin: 6vh auto 1rem; text-align: center }
+.wordmark { display: flex; align-items: center; justify-content: center; gap: .6rem; font-size: 1.8rem; font-weight: 700 }
+.wordmark svg { width: 2.5rem; height: 2.5rem; padding: .45rem; border-radius: .6rem; background: var(--primary); color: var(--primary-foreground) }
 .sign-in { width: 100%; max-width: 24rem; margin-inline: auto }
 .signed-out { visibility: hidden }
 .sign-in-again { width: 26rem; border: 0; background: none; box-shadow: none }
@@ -39,6 +42,7 @@ fieldset[name=code] { display: contents }
 .with-sidebar :is(h1, h2, p, dd) { overflow-wrap: anywhere }
 @media (min-width: 60rem) { .with-sidebar { grid-template-columns: minmax(0, 1fr) 22rem } }
 
+.account { max-width: 32rem }
 .welcome-back { display: flex; flex-wrap: wrap; align-items: center; justify-content: space-between; gap: .75rem }
 .count { padding-inline: .45em; border-radius: 1em; background: var(--muted); font-size: .85em }
 

@@ -19,7 +19,7 @@ fn State.let_in(self, id: Str, rank: Int) -> Viewer {
 }
 
 // These two are all that a newcomer may see.
-pub fn State.own_name(self, user: User) -> Text { @name(user.id) }
+pub fn State.own_name(self, user: User) -> UserName { @name(user.id) }
 
 pub fn State.own_standing(self, user: User, now: Moment) -> Standing? {
   @maintainers.get(user.id)?.standing(@policy, now)
@@ -29,7 +29,7 @@ pub fn State.name_of(self, _viewer: Viewer, id: Str) -> Text { @name(id) }
 
 pub fn State.name_for_chair(self, _chair: Staff, id: Str) -> Text { @name(id) }
 
-fn State.name(self, id: Str) -> Text { @names.get(id) else "" }
+fn State.name(self, id: Str) -> UserName { @names.get(id) else "Someone" }
 
 pub fn State.all_maintainers(self, _viewer: Viewer) -> Map<Text, Maintainer> {
   @maintainers.all().to_map()

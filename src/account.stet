@@ -1,5 +1,5 @@
 // Joining, signing in, and a user's own account.
-import calls
+import calls { Edit }
 import server/backend { Now, Password, Session, User }
 import ../share/joining { anyone_may_join }
 import ./account_mail
@@ -10,7 +10,7 @@ import ./state { database, State }
 pub type UserName = state.UserName
 
 // `standing` is none for someone who isn't a maintainer.
-pub data Me { name: Text, is_chair: Bool, standing: Standing? }
+pub data Me { name: UserName, is_chair: Bool, standing: Standing? }
 
 export query me(user: User, now: Now, db: State) -> Me {
   Me {
@@ -18,6 +18,12 @@ export query me(user: User, now: Now, db: State) -> Me {
     is_chair: roles.is_chair(user.role),
     standing: db.own_standing(user, now),
   }
+}
+
+export mutation rename(user: User, edit db: State, change: Edit<UserName>) -> UserName {
+  name = change.over(db.own_name(user))
+  db.set_name(user.id, name)
+  name
 }
 
 // The page calls this twice: the first call mails a code, and the second brings it. Without that, a

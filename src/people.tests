@@ -5,6 +5,7 @@ import ./main { play }
 import ./people
 import ./reset
 import ./roles { Role }
+import ./roster
 
 // Returns someone whom the chair has invited, and their account's id.
 pub fn invited(name: Str, role: Role = :member) -> (TestClient, Text) {
@@ -31,9 +32,11 @@ test "a chair invites someone as chair, demotes them, and disables them" with sc
 
     ann = signed_in("ann")
     expect ann.send(Server.people.list()).size == 2
-    office.click("Make ann@example.com member")
+    office.click("Change ann@example.com")
+    office.click("Remove as chair")
     expect ann.send(Server.people.list()) fails e and e.kind is :forbidden
-    office.click("Disable ann@example.com")
+    office.click("Change ann@example.com")
+    office.click("Disable and retire")
     expect ann.send(Server.people.list()) fails e and e.kind is :signed_out
   })
 }
@@ -54,5 +57,20 @@ test "a chair can disable another, even the first, but not themselves" with scen
     ann.send(Server.people.set_disabled(id_of(ann, "chair"), true))
     expect first.send(Server.people.list()) fails e and e.kind is :signed_out
     expect ann.send(Server.people.set_disabled(ann_id, true)) fails e and e.kind is :forbidden
+  })
+}
+
+test "an invitation can be deleted, unless the invitee may already be on a roll" with scenarios {
+  play(() => {
+    chair = signed_in("chair")
+    for name in ["ann", "bo"] {
+      chair.send(Server.people.invite(name, "{name}@example.com", :member))
+    }
+
+    chair.send(Server.roster.admit(id_of(chair, "bo"), :independent))
+    chair.send(Server.people.withdraw(id_of(chair, "ann")))
+    expect chair.send(Server.people.withdraw(id_of(chair, "bo"))) fails e
+      and e.message.contains("disable their account")
+    expect chair.send(Server.people.list()).map(it => it.name) == ["Chair", "bo"]
   })
 }

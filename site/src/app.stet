@@ -1,6 +1,7 @@
 // The page. Each screen is a view with an address. To add one, write it in a file of its own and
 // import that file here.
 import calls { CallError }
+import icons { Icon }
 import site
 import ./layout { Doorway }
 import ./account_screen
@@ -22,6 +23,7 @@ const config = site.Config {}
 view ErrorPage(error: CallError) at else in Doorway {
   // If a session has just ended, the layout is already offering a sign-in.
   if error.kind is :signed_out and not Server.session_ended {
+    <Introduction/>
     <SignInForm/>
   } else if error.code == "newcomer" {
     <WaitingRoom/>
@@ -29,6 +31,15 @@ view ErrorPage(error: CallError) at else in Doorway {
     <h1>{error.message}</h1>
     <a href="/">"Go to the proposals"</a>
   }
+}
+
+view Introduction() {
+  <div class="introduction">
+    <p class="wordmark"><Icon name={icons.git_merge}/>"Consensus"</p>
+    <p class="muted">
+      "Know when a proposal has passed. Only active maintainers count, and no employer decides alone."
+    </p>
+  </div>
 }
 
 view WaitingRoom() {
