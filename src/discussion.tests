@@ -88,3 +88,13 @@ test "the chair clears a concern, and the record says whose and why" with scenar
     expect tab.is_visible("Bo can't be reached.") and tab.is_visible("Nobody is blocking it.")
   })
 }
+
+test "a link can be followed, but markup is only shown as text" with scenarios, test_tabs {
+  play(() => {
+    (ann, _, _) = three_with_a_proposal()
+    ann.send(Server.taking_part.comment(1, "<b>See</b> https://forge.example/pull/7, and `make`."))
+    tab = ann.open_tab("/proposals/1")
+    expect tab.attribute(css(".said a"), "href") == "https://forge.example/pull/7"
+    expect tab.texts(css(".said code")) == ["make"] and tab.has_text(css(".said"), "<b>See</b>")
+  })
+}

@@ -77,8 +77,16 @@ view WordingFields(edit wording: Draft<Wording>) {
   <div>
     <label>
       "What do you propose, and why?"
-      <textarea class="tall" value={edit @wording.body} required></textarea>
+      <textarea
+        class="tall"
+        value={edit @wording.body}
+        required
+        aria-describedby="formatting-hint"
+      ></textarea>
     </label>
+    <small class="muted" id="formatting-hint">
+      "You can use links, lists that start with “- ”, `code`, and blocks between lines of ```."
+    </small>
   </div>
 }
 

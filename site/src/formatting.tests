@@ -1,0 +1,52 @@
+test "text is split into paragraphs, bullets and code" {
+  expect blocks_of(" \n").is_empty()
+  expect blocks_of("One\ntwo\n\nWhy:\n- a\n* é\n```sh\n- x\n\ny\n```\nEnd") == [
+    :paragraph("One\ntwo"),
+    :paragraph("Why:"),
+    :bullets(["a", "é"]),
+    :code("sh", "- x\n\ny"),
+    :paragraph("End"),
+  ]
+  expect blocks_of("```\nunclosed") == [:code("", "unclosed")]
+}
+
+test "a link leaves out its sentence's punctuation, and isn't looked for in code" {
+  expect pieces_of("(see https://a.example/é).")
+    == [:words("(see "), :link("https://a.example/é"), :words(").")]
+  expect pieces_of("https://a.example/Go_(game)") == [:link("https://a.example/Go_(game)")]
+  expect pieces_of("`https://a.example` or `b")
+    == [:code("https://a.example"), :words(" or "), :words("`b")]
+}
+
+type Token = fence | tick | bullet | newline | space | scheme | stop | letter
+
+table spelling(token: Token) -> Str {
+  :fence   => "```"
+  :tick    => "`"
+  :bullet  => "- "
+  :newline => "\n"
+  :space   => " "
+  :scheme  => "https://"
+  :stop    => "."
+  :letter  => "é"
+}
+
+fn letters_in(text: Str) -> Int { text.split_text("é").list().size - 1 }
+
+fn letters_shown(text: Str) -> Int {
+  pieces_of(text).sum(piece => match piece {
+    :words(shown) | :code(shown) | :link(shown) => letters_in(shown)
+  })
+}
+
+// People endorse what they're shown, so formatting mustn't hide any of it.
+test "no letter is lost, however the formatting is jumbled" (tokens: List<Token>) {
+  text = tokens.map(token => Text(spelling(token))).join("")
+  shown = blocks_of(text).sum(block => match block {
+    :paragraph(words) => letters_shown(words)
+    :bullets(items) => items.sum(item => letters_shown(item))
+    :code(language, source) => letters_in(language) + letters_in(source)
+  })
+
+  expect shown == letters_in(text)
+}
