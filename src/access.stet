@@ -18,8 +18,10 @@ fn State.let_in(self, id: Str, rank: Int) -> Viewer {
   Viewer { id, is_chair }
 }
 
-// These two are all that a newcomer may see.
+// These three are all that a newcomer may see.
 pub fn State.own_name(self, user: User) -> UserName { @name(user.id) }
+
+pub fn State.own_mail_choice(self, user: User) -> Bool { @gets_mail(user.id) }
 
 pub fn State.own_standing(self, user: User, now: Moment) -> Standing? {
   @maintainers.get(user.id)?.standing(@policy, now)
@@ -30,6 +32,8 @@ pub fn State.name_of(self, _viewer: Viewer, id: Str) -> Text { @name(id) }
 pub fn State.name_for_chair(self, _chair: Staff, id: Str) -> Text { @name(id) }
 
 fn State.name(self, id: Str) -> UserName { @names.get(id) else "Someone" }
+
+fn State.gets_mail(self, id: Str) -> Bool { @wants_mail.get(id) != false }
 
 pub fn State.all_maintainers(self, _viewer: Viewer) -> Map<Text, Maintainer> {
   @maintainers.all().to_map()

@@ -1,6 +1,6 @@
 // Joining, signing in, and a user's own account.
 import calls { Edit }
-import server/backend { Now, Password, Session, User }
+import server/backend { Now, Password, Session, Tx, User }
 import ../share/joining { anyone_may_join }
 import ./account_mail
 import ./maintainer { Standing }
@@ -10,13 +10,14 @@ import ./state { database, State }
 pub type UserName = state.UserName
 
 // `standing` is none for someone who isn't a maintainer.
-pub data Me { name: UserName, is_chair: Bool, standing: Standing? }
+pub data Me { name: UserName, is_chair: Bool, standing: Standing?, wants_mail: Bool }
 
 export query me(user: User, now: Now, db: State) -> Me {
   Me {
     name: db.own_name(user),
     is_chair: roles.is_chair(user.role),
     standing: db.own_standing(user, now),
+    wants_mail: db.own_mail_choice(user),
   }
 }
 
@@ -24,6 +25,10 @@ export mutation rename(user: User, edit db: State, change: Edit<UserName>) -> Us
   name = change.over(db.own_name(user))
   db.set_name(user.id, name)
   name
+}
+
+export mutation choose_mail(edit db: State, edit tx: Tx, is_wanted: Bool) {
+  db.choose_mail(tx, is_wanted)
 }
 
 // The page calls this twice: the first call mails a code, and the second brings it. Without that, a

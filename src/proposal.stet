@@ -3,8 +3,11 @@
 import ./maintainer { Employer, Maintainer, bloc_of }
 import ./policy { Policy }
 
+// A title goes in a mail's subject, so it has no control characters.
 pub type Title = Text
-  where not it.is_blank() and it.char_count() <= 120, "Enter a title of up to 120 characters."
+  where not it.is_blank()
+      and it.char_count() <= 120
+      and it.bytes.all(byte => byte >= 32 and byte != 127), "Enter a title of up to 120 characters."
 
 pub type Body = Text
   where not it.is_blank() and it.char_count() <= 20_000, "Describe it, in up to 20,000 characters."

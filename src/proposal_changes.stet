@@ -1,6 +1,8 @@
 // Changes to proposals.
 part of state
 
+import server/jobs { Queue }
+
 // Returns its number.
 pub fn State.post(edit self, edit tx: Tx, take wording: Wording) -> Int {
   @check_may_post(tx)
@@ -16,7 +18,7 @@ pub fn State.post(edit self, edit tx: Tx, take wording: Wording) -> Int {
     wording,
   })
 
-  @record(number, Event { at: tx.now, what: :posted(tx.user_id, wording) })
+  @record(edit tx, number, Event { at: tx.now, what: :posted(tx.user_id, wording) })
   number
 }
 
@@ -29,8 +31,8 @@ pub fn State.act(edit self, edit tx: Tx, number: Int, action: Action) {
   actions.apply(edit changed, tx.user_id, action, tx.now)
   @note_activity(tx)
   @proposals.put(number, changed)
-  @record(number, Event { at: tx.now, what: :acted(tx.user_id, action) })
-  @record_milestone(number, was, changed, tx.now)
+  @record(edit tx, number, Event { at: tx.now, what: :acted(tx.user_id, action) })
+  @record_milestone(edit tx, number, was, changed, tx.now)
 }
 
 // A job runs this at the end of each comment period.
@@ -41,16 +43,41 @@ pub fn catch_up(edit db: State, edit tx: Tx, number: Int) {
   current.catch_up(tx.now)
   if current.period == was.period { return }
   db.proposals.put(number, current)
-  db.record_milestone(number, was, current, ends_at)
+  db.record_milestone(edit tx, number, was, current, ends_at)
 }
 
 pub fn State.period_ends(self) -> store.Times<Int> { @proposals.times(it => it.period_ends) }
 
-fn State.record_milestone(edit self, number: Int, was: Proposal, new: Proposal, at: Moment) {
+fn State.record_milestone(
+  edit self,
+  edit tx: Tx,
+  number: Int,
+  was: Proposal,
+  new: Proposal,
+  at: Moment,
+) {
   milestone = history.milestone_between(was, new) else return
-  @record(number, Event { at, what: :reached(milestone) })
+  @record(edit tx, number, Event { at, what: :reached(milestone) })
 }
 
-fn State.record(edit self, number: Int, take event: Event) {
+fn State.record(edit self, edit tx: Tx, number: Int, take event: Event) {
+  @announce(edit tx, number, event)
   @events.insert((number, @events.count_under(number)), event)
+}
+
+// Tells everyone who could still object, including those who are away.
+fn State.announce(self, edit tx: Tx, number: Int, event: Event) {
+  item = news.news_of(event.what) else return
+  subject = @proposals.get(number) else panic("a proposal is saved before its events")
+  for id in @maintainers.all().keys() {
+    has_a_say = @is_serving(id) or subject.roll.has(id)
+    if has_a_say and @gets_mail(id) and event.person_id() != id {
+      Outbox {}.add(edit tx, "maintainers", Letter {
+        recipient_id: id,
+        number,
+        title: subject.wording.title,
+        news: item,
+      })
+    }
+  }
 }

@@ -1,7 +1,11 @@
-// Changes to people's names, to the list of maintainers, and to the time limits.
+// Changes to people's own settings, to the list of maintainers, and to the time limits.
 part of state
 
 pub fn State.set_name(edit self, id: Str, take name: UserName) { @names.put(id, name) }
+
+pub fn State.choose_mail(edit self, tx: Tx, is_wanted: Bool) {
+  @wants_mail.put(tx.user_id, is_wanted)
+}
 
 // Rolls and histories refer to maintainers, so only someone who was never one can be forgotten.
 pub fn State.forget_invitee(edit self, id: Str) {

@@ -6,6 +6,7 @@ import ./account
 import ./account_mail
 import ./decisions
 import ./discussion
+import ./news
 import ./people
 import ./proposals
 import ./reset
@@ -37,6 +38,7 @@ pub fn add(edit router: backend.Router) {
   backend.add_sign_out(edit router, database)
   router.background(() => account_mail.send_codes(database))
   router.background(() => account_mail.send_links(database))
+  router.background(() => news.send_letters())
   router.background(() => {
     jobs.when_due(database, db => db.period_ends(), state.catch_up)
   })

@@ -9,11 +9,14 @@ pub State is saved_state.Stored {
 
   fn rules(before: State, after: State, edit tx: Tx) {
     // A new table won't compile until it's listed here.
-    State { policy, names, maintainers, proposals, events } = after
+    State { policy, names, wants_mail, maintainers, proposals, events } = after
     is_chair = roles.is_chair(tx.role)
 
     only_own_name = names.all_changes(before.names, (id, _, _) => id == tx.user_id)
     tx.guard_rule("only a chair can set someone else's name", only_own_name or is_chair)
+
+    only_own_choice = wants_mail.all_changes(before.wants_mail, (id, _, _) => id == tx.user_id)
+    tx.guard_rule("people choose for themselves whether to get mail", only_own_choice)
 
     roster_is_same = maintainers.all_changes(before.maintainers, (_, was, now) => {
       was?.employer == now?.employer and was?.is_retired == now?.is_retired

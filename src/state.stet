@@ -14,6 +14,7 @@ import server/store
 import ./actions { Action, Actor }
 import ./history { Event }
 import ./maintainer { Employer, Maintainer, Standing, bloc_of }
+import ./news { Letter, Outbox }
 import ./policy { Policy, usual_policy }
 import ./proposal { Proposal, Wording }
 import ./proposal_rules
@@ -26,6 +27,7 @@ pub type UserName = Text
 pub type State {
   pub readonly policy: Policy = usual_policy,
   names: store.Table<Text, UserName> = store.Table(),          // by account id
+  wants_mail: store.Table<Text, Bool> = store.Table(),         // by account id
   maintainers: store.Table<Text, Maintainer> = store.Table(),  // by account id
 
   // By number, from 1.

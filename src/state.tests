@@ -31,6 +31,11 @@ test "only a chair can set someone else's name" {
   expect broken_rule("bo", db => db.names.put("ann", "Ann")).contains("someone else's name")
 }
 
+test "people choose for themselves whether to get mail" {
+  expect broken_rule("ann", db => db.wants_mail.put("ann", false)) == ""
+  expect broken_rule("chair", db => db.wants_mail.put("ann", false)).contains("mail")
+}
+
 test "only a chair admits or retires a maintainer, or records an employer" {
   (id, row) = each(
     ("ed", active_at(today, :independent)),

@@ -10,6 +10,7 @@ view AccountScreen() at "/account" in Shell {
   <h1>"Your account"</h1>
   <div class="stack account">
     <NameForm name={@me.name}/>
+    <MailSwitch wants_mail={@me.wants_mail}/>
     <PasswordForm/>
   </div>
 }
@@ -21,6 +22,23 @@ view NameForm(name: UserName) {
     <Field label="Your name" value={edit @draft} required autocomplete="name"/>
     <button>"Change name"</button>
   </form>
+}
+
+view MailSwitch(wants_mail: Bool) {
+  <div class="card stack">
+    <label>
+      <input
+        type="checkbox"
+        role="switch"
+        checked={wants_mail}
+        on.change={await Server.account.choose_mail(checked)}
+      />
+      "Email me about proposals"
+    </label>
+    <p class="muted">
+      "Maintainers hear when one is posted or revised, enters final comment, or passes."
+    </p>
+  </div>
 }
 
 view PasswordForm() {

@@ -1,0 +1,72 @@
+import test_tabs
+import server/scenarios { Checkpoint, checkpoint, kill, last_as_reply, set_peer, start, wait }
+import ./account { joined }
+import ./main { play }
+import ./people
+import ./revising { revise }
+import ./rolls
+import ./roster { admitted, listed, the_chair }
+import ./taking_part { all_endorse, three_with_a_proposal }
+import ./proposal
+
+fn mail_count(name: Str, since: Checkpoint) -> Int {
+  wait(10s)
+  since.outgoing_calls("MAIL {name}@example.com").size
+}
+
+fn last_mail(name: Str, since: Checkpoint) -> Text {
+  wait(10s)
+  copy last_as_reply(since.outgoing_calls("MAIL {name}@example.com")).body
+}
+
+test "a maintainer who is away hears of a proposal, its revision, its final comment and its passing"
+    with scenarios {
+  play(() => {
+    _ = admitted("away")
+    wait(24h * 100)
+    (ann, bo, since) = (admitted("ann"), admitted("bo"), checkpoint())
+    _ = rolls.post(ann, "Use tabs — everywhere")
+    expect last_mail("away", since).contains("https://app.example/proposals/1")
+    revise(ann, "Nearly everywhere.")
+    expect last_mail("away", since).contains("has been revised")
+    all_endorse([ann, bo])
+    expect last_mail("away", since).contains("raise it before 2027-06-19")
+    wait(240h)
+    expect last_mail("away", since).contains("Proposal #1 has passed.")
+    expect mail_count("away", since) == 4 and mail_count("ann", since) == 2
+  })
+}
+
+test "no news goes to a newcomer, a disabled account, or someone who has turned it off"
+    with scenarios, test_tabs {
+  play(() => {
+    (ann, quiet, _, _) = (admitted("ann"), admitted("quiet"), admitted("gone"), joined("new"))
+    _ = rolls.post(ann)
+    quiet.open_tab("/account").click("Email me about proposals")
+    the_chair().send(Server.people.set_disabled(listed("gone").id, true))
+    wait(1m)
+    since = checkpoint()
+    all_endorse([ann, quiet])
+    expect ["ann", "quiet", "gone", "new"].map(name => mail_count(name, since)) == [1, 0, 0, 0]
+  })
+}
+
+test "news waits through a mail outage and a restart" with scenarios {
+  play(() => {
+    (ann, _) = (admitted("ann"), admitted("bo"))
+    set_peer("smtp", :down)
+    _ = rolls.post(ann)
+    wait(1m)
+    kill()
+    set_peer("smtp", :ok)
+    since = checkpoint()
+    start([])
+    wait(15m)
+    expect mail_count("bo", since) == 1
+  })
+}
+
+// A mail's subject can't have one, so an author could otherwise keep a proposal quiet.
+test "a title can't have a line break" {
+  expect proposal.Title.of(each("One\ntwo", "One\rtwo")) is none
+}
