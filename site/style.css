@@ -25,9 +25,10 @@ fieldset[name=code] { display: contents }
 .color-6 { --employer: light-dark(#65a30d, #a3e635) }
 .color-7 { --employer: light-dark(#92400e, #d6a77a) }
 
+.employer { display: inline-flex; align-items: baseline }
 .employer::before {
   content: "";
-  display: inline-block;
+  flex: none;
   width: .65em;
   height: .65em;
   margin-inline-end: .5em;
@@ -36,27 +37,33 @@ fieldset[name=code] { display: contents }
 }
 
 .person { display: inline-flex; align-items: center; gap: .6rem }
+.person .avatar { width: 1.6rem; height: 1.6rem; font-size: .65rem }
 
 /* Layout */
+.my-name { max-width: 10rem; overflow: hidden; text-overflow: ellipsis }
+@media (width < 66rem) { .my-name { display: none } }
+@media (48rem <= width < 58rem) { .shell > header nav svg { display: none } }
+
 .with-sidebar { display: grid; grid-template-columns: minmax(0, 1fr); gap: 2rem; align-items: start }
 .with-sidebar :is(h1, h2, p, dd) { overflow-wrap: anywhere }
 @media (min-width: 60rem) { .with-sidebar { grid-template-columns: minmax(0, 1fr) 22rem } }
 
 .account { max-width: 32rem }
-.welcome-back { display: flex; flex-wrap: wrap; align-items: center; justify-content: space-between; gap: .75rem }
-.count { padding-inline: .45em; border-radius: 1em; background: var(--muted); font-size: .85em }
+.call-to-action { display: flex; flex-wrap: wrap; align-items: center; justify-content: space-between; gap: .75rem }
+@media (width < 28rem) { #filters { justify-content: space-between; gap: .25rem } }
+.count { padding-inline: .45em; border-radius: 1em; background: var(--secondary); font-size: .85em }
 
 /* A proposal's card */
 .proposal-card { position: relative; display: grid; gap: .75rem }
 .proposal-card:hover { border-color: var(--primary) }
-.proposal-card > * { margin: 0 }
+.proposal-card > *, .proposal-card h2 { margin: 0 }
 .proposal-card .heading { display: flex; flex-wrap: wrap; align-items: baseline; justify-content: space-between; gap: .25rem 1rem }
 .proposal-card h2 a { color: inherit; text-decoration: none }
 .proposal-card h2 a::after { content: ""; position: absolute; inset: 0 }
 .proposal-card .byline { margin-top: -.6rem }
 .tally { display: flex; flex-wrap: wrap; align-items: center; gap: .5rem .9rem }
 .tally .seats { flex: 1 1 10rem; max-width: 22rem }
-.tally .my-vote { margin-inline-start: auto }
+@media (min-width: 40rem) { .tally .my-vote { margin-inline-start: auto } }
 
 .needs { display: flex; flex-wrap: wrap; align-items: baseline; gap: .4rem; font-size: .93em }
 .needs ul { display: contents }
@@ -105,6 +112,7 @@ textarea.tall { min-height: 18rem }
 .prose > * { margin: 0 }
 .prose p { white-space: pre-wrap }
 .concern { display: grid; gap: .5rem; padding: .9rem 1rem; border-radius: var(--radius); background: var(--destructive-soft) }
+.concern button { background: var(--background) }
 button.blocking { color: var(--destructive) }
 
 .timeline { padding: 0 }

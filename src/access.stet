@@ -31,6 +31,8 @@ pub fn State.name_of(self, _viewer: Viewer, id: Str) -> Text { @name(id) }
 
 pub fn State.name_for_chair(self, _chair: Staff, id: Str) -> Text { @name(id) }
 
+pub fn State.has_admitted(self, _chair: Staff, id: Str) -> Bool { @maintainers.has(id) }
+
 fn State.name(self, id: Str) -> UserName { @names.get(id) else "Someone" }
 
 fn State.gets_mail(self, id: Str) -> Bool { @wants_mail.get(id) != false }

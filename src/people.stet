@@ -31,17 +31,20 @@ pub data Person {
   is_invited: Bool,
   is_disabled: Bool,
   may_change: Bool,
+  may_admit: Bool,
 }
 
 export query list(chair: Staff) -> List<Person> {
+  db = database.state()
   database.members().list().items.map(member => Person {
     id: member.id,
-    name: database.state().name_for_chair(chair, member.id),
+    name: db.name_for_chair(chair, member.id),
     email: member.name,
     role: roles.with_rank(member.role),
     is_invited: member.invited,
     is_disabled: member.disabled,
     may_change: member.id != chair.id,
+    may_admit: not member.disabled and not db.has_admitted(chair, member.id),
   })
 }
 

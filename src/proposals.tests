@@ -43,7 +43,7 @@ test "each open proposal shows its stage, its count and what it still needs"
     expect tab.attribute(css("#proposal-2 .filled.makes-majority"), "data-tip")
       == "Di · Independent"
 
-    tab.click("Waiting on you 2")
+    tab.click("For you 2")
     expect tab.texts(css("article h2")) == ["Fresh", "Acme's own"]
     tab.click("Final comment 1")
     expect tab.texts(css("article h2")) == ["Closing"]

@@ -84,7 +84,9 @@ test "an employer keeps the spelling that colleagues have, and a stale edit is r
 test "the chair admits a newcomer, whose page then opens by itself" with scenarios, test_tabs {
   play(() => {
     _ = admitted("Ann", "Acme")
-    (bo, chair) = (joined("Bo").open_tab("/maintainers"), the_chair().open_tab("/maintainers"))
+    (bo, chair) = (joined("Bo").open_tab("/maintainers"), the_chair().open_tab("/"))
+    expect chair.is_visible("1 person is waiting to be admitted.")
+    chair.click("See who")
     expect bo.is_visible("You're nearly in")
     chair.click("Admit Bo")
     chair.click("An employer")

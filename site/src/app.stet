@@ -42,18 +42,12 @@ view Introduction() {
   </div>
 }
 
+// The screen that was refused takes this one's place as soon as the chair admits them.
 view WaitingRoom() {
-  // The screen that was refused appears as soon as the chair admits them.
-  task live { await Server.follow_changes() }
-
-  <div class="card stack">
+  <div class="introduction">
     <h1>"You're nearly in"</h1>
-    <p>
-      "You have an account. The chair now has to record who you work for, and admit you as a maintainer."
+    <p class="muted">
+      "The chair has to record who you work for, and admit you as a maintainer. This page will open when they have."
     </p>
-    <div class="row">
-      <a class="button" href="/account">"Your account"</a>
-      <button class="ghost" on.click={Server.sign_out("/")}>"Sign out"</button>
-    </div>
   </div>
 }

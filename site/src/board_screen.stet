@@ -3,6 +3,7 @@ import icons { Icon }
 import widgets/relative_time { RelativeTime }
 import widgets/tabs
 import ../../src/account
+import ../../src/people
 import ../../src/proposals { Summary }
 import ../../src/rolls { ShownRoll }
 import ../../src/roster
@@ -10,11 +11,11 @@ import ./layout { Shell }
 import ./needs { NeedsInBrief, StageBadge }
 import ./roll_views { RollList, SeatMeter }
 
-table Filter | label: Str       | if_empty: Str {
-  open       | "Open"           | "No proposals are open."
-  mine       | "Waiting on you" | "Nothing is waiting for your endorsement."
-  closing    | "Final comment"  | "Nothing is in its final comment period."
-  blocked    | "Blocked"        | "Nothing is blocked."
+table Filter | label: Str      | if_empty: Str {
+  open       | "Open"          | "No proposals are open."
+  mine       | "For you"       | "Nothing is waiting for your endorsement."
+  closing    | "Final comment" | "Nothing is in its final comment period."
+  blocked    | "Blocked"       | "Nothing is blocked."
 }
 
 fn Filter.keeps(self, summary: Summary) -> Bool {
@@ -46,6 +47,7 @@ view BoardScreen(edit show: Filter = :open) at "/" in Shell {
     }
   </header>
   if @me.standing is some(:away) { <WelcomeBack/> }
+  if @me.is_chair { <NewcomerNotice/> }
   <div class="with-sidebar">
     <div class="stack">
       <tabs.Tabs
@@ -70,13 +72,26 @@ view BoardScreen(edit show: Filter = :open) at "/" in Shell {
 }
 
 view WelcomeBack() {
-  <div class="alert warning welcome-back">
+  <div class="alert warning call-to-action">
     <p>
       <strong>"Welcome back. "</strong>
       "You've been away, so new rolls leave you out until you take part again."
     </p>
     <button on.click={await Server.roster.come_back()}>"I'm back"</button>
   </div>
+}
+
+view NewcomerNotice() {
+  live accounts = Server.people.list()
+  live waiting =
+    (@accounts else []).count(it => it.may_admit and it.role is :member and not it.is_invited)
+
+  if @waiting > 0 {
+    <div class="alert primary call-to-action">
+      <p>"{@waiting.with_noun("person is", "people are")} waiting to be admitted."</p>
+      <a class="button" href="/maintainers">"See who"</a>
+    </div>
+  }
 }
 
 view ProposalCard(summary: Summary) {
@@ -114,7 +129,7 @@ view NextRoll(roll: ShownRoll) {
         <p>"A proposal that opened now would need {roll.majority} of these {roll.size}."</p>
       }
     </hgroup>
-    <RollList roll={roll}/>
+    if roll.size > 0 { <RollList roll={roll}/> }
     <a href="/maintainers">"All maintainers"</a>
   </aside>
 }

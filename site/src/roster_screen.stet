@@ -22,7 +22,7 @@ view RosterScreen() at "/maintainers" in Shell {
     </hgroup>
   </header>
   if @me.is_chair {
-    <Newcomers maintainers={@maintainers} companies={@companies}/>
+    <Newcomers companies={@companies}/>
   }
   <RosterTable maintainers={@maintainers} companies={@companies} is_chair={@me.is_chair}/>
 }
@@ -36,16 +36,14 @@ fn companies_of(maintainers: [ListedMaintainer]) -> List<Text> {
   companies.sorted()
 }
 
-view Newcomers(maintainers: List<ListedMaintainer>, companies: List<Text>) {
+view Newcomers(companies: List<Text>) {
   live accounts = Server.people.list()
-  live waiting = (@accounts else []).filter(person => {
-    not person.is_disabled and not maintainers.any(it => it.id == person.id)
-  })
+  live waiting = (@accounts else []).filter(person => person.may_admit)
 
   var admitting_id: Text? = none
 
   if not @waiting.is_empty() {
-    <div class="card newcomers">
+    <div class="card">
       <h2>"Not maintainers yet"</h2>
       <ul class="list">
         for person in @waiting {
@@ -55,8 +53,8 @@ view Newcomers(maintainers: List<ListedMaintainer>, companies: List<Text>) {
               {person.name}
               <small>
                 {person.email}
-                if person.is_invited { " · hasn't accepted their invitation" }
-                if person.role is :chair { " · a chair, with no vote unless admitted" }
+                if person.is_invited { " · invited" }
+                if person.role is :chair { " · chair" }
               </small>
             </div>
             <button aria-label="Admit {person.name}" on.click={@admitting_id = person.id}>

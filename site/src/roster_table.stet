@@ -38,7 +38,7 @@ fn columns_for(is_chair: Bool) -> List<data_table.Column> {
     data_table.column("name", "Name"),
     data_table.column("employer", "Employer", filter: true),
     data_table.column("standing", "Standing", filter: true),
-    data_table.column("last_active_at", "Last active"),
+    data_table.column("last_active_at", "Last active", cell_class: "wide-only"),
   ]
   if is_chair { columns.push(data_table.actions_column("Changes")) }
   columns
