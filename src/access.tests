@@ -1,11 +1,14 @@
 // These tests find each export by themselves, so they cover any that's added later.
 import server/access_test { Customer }
-import server/scenarios { anonymous }
+import server/scenarios { TestClient, anonymous }
 import server/two_worlds
 import ./account { joined }
 import ./main { play }
 import ./people { id_of }
+import ./revising { revise }
+import ./rolls
 import ./roster { admitted, the_chair }
+import ./taking_part { all_endorse }
 
 // Maintainers all work on the same data, so what's tested is who is kept out of it.
 test "each route refuses those that it isn't for" with scenarios {
@@ -26,6 +29,20 @@ test "only a chair can tell what someone's email address is" with scenarios {
   })
 }
 
+test "a newcomer or a visitor can't tell that there's a proposal" with scenarios {
+  set_time_limit(5m)
+  two_worlds.run(play, worlds => {
+    (ann, newcomer) = (admitted("ann"), joined("mal"))
+    posting =
+      Server.taking_part.post(Wording { title: "Fix the hole", body: "It's in the parser." })
+    _ = worlds.secretly(
+      owner: ann,
+      outsiders: [newcomer, anonymous()],
+      () => ann.post_call(posting),
+    )
+  })
+}
+
 // Each lists what may be used after `except`, so that a route that's added later is refused too.
 const not_for_newcomers = """
   /_calls/* except /_calls/account/* /_calls/reset/* /_calls/session /_calls/sign_out
@@ -42,6 +59,7 @@ fn set_up_users(name: Str) -> Customer {
   (signed_out, disabled) = (admitted("old-{name}"), admitted("left-{name}"))
   expect signed_out.post("/_calls/sign_out", "").status() == 204
   chair.send(Server.people.set_disabled(id_of(chair, "left-{name}"), true))
+  take_part(user)
   Customer {
     people: [copy user],
     staff: [chair],
@@ -53,4 +71,13 @@ fn set_up_users(name: Str) -> Customer {
       (signed_out, "/_calls/account/me"),
     ],
   }
+}
+
+// Gives each route a proposal or a concern to work on.
+fn take_part(author: TestClient) {
+  number = rolls.post(author)
+  revise(author, "Nowhere.", number)
+  all_endorse([author], number)
+  author.send(Server.taking_part.raise_concern(number, "No."))
+  _ = rolls.post(author)
 }

@@ -73,3 +73,56 @@ test "two independents are two employers, and one is not" {
   roll["bo"] = :independent
   expect proposal.spans_two_employers(roll)
 }
+
+// ## Against a plain model
+
+type Voter = ann | bo | cy | di | ed | flo
+type DaysToWait = Int where 0 <= it <= 11
+type Step = endorse(Voter) | take_back(Voter) | raise | clear_oldest | revise | wait(DaysToWait)
+
+// This has no deadlines. It just counts the days in a row that had a majority and no concern.
+type Model { endorsers: Set<Voter> = Set(), raised: Int = 0, cleared: Int = 0, quiet_days: Int = 0 }
+
+fn Model.is_quiet(self) -> Bool { @endorsers.size >= 4 and @cleared == @raised }
+
+fn Model.has_passed(self) -> Bool {
+  @quiet_days >= 10 and (@endorsers.has(:ed) or @endorsers.has(:flo))
+}
+
+fn Model.follow(edit self, step: Step) {
+  if @has_passed() { return }
+
+  match step {
+    :endorse(voter) => _ = @endorsers.add(voter)
+    :take_back(voter) => _ = @endorsers.swap_remove(voter)
+    :raise => @raised += 1
+    :clear_oldest => @cleared = min(@cleared + 1, @raised)
+    :revise => @endorsers = Set()
+    :wait(days) => @quiet_days += days
+  }
+
+  if not @is_quiet() { @quiet_days = 0 }
+}
+
+test "a proposal passes just when a count of its quiet days says so" (
+  first: List<Voter>,
+  later: List<Step>,
+) {
+  var real = sample(), model = Model {}, today = 0
+  for step in first.map(voter => Step.endorse(voter)) + later {
+    now = day(today)
+    match step {
+      :endorse(voter) => _ = attempt(edit real, voter.name, :endorse, now)
+      :take_back(voter) => _ = attempt(edit real, voter.name, :take_back, now)
+      :raise => _ = attempt(edit real, "di", :raise_concern("No."), now)
+      :clear_oldest => _ = attempt(edit real, "di", :clear_concern(model.cleared, none), now)
+      :revise => _ = attempt(edit real, "ann", :revise(Wording { title: "New", body: "New." }), now)
+      :wait(days) => today += days
+    }
+
+    model.follow(step)
+    real.catch_up(day(today))
+    expect (real.outcome is :passed(_)) == model.has_passed()
+    expect (real.period is not :stopped) == model.is_quiet()
+  }
+}
