@@ -16,6 +16,16 @@ pub data Actor { id: Text, is_chair: Bool, is_serving: Bool }
 // Returns why the actor may not do this, or none if they may. The page's buttons come from this
 // too, so it offers only what the server would allow.
 pub fn refusal(proposal: Proposal, actor: Actor, action: Action) -> Str? {
+  // Nobody on an open proposal's roll is ever silenced, or held to an endorsement.
+  claim if proposal.outcome is :open and proposal.roll.has(actor.id) {
+    match action {
+      :comment(_) | :raise_concern(_) => result is none
+      :endorse => (result is none) == (not proposal.endorsers.has(actor.id))
+      :take_back => (result is none) == proposal.endorsers.has(actor.id)
+      else => true
+    }
+  }
+
   match proposal.outcome {
     :passed(_) => return "This proposal has already passed."
     :withdrawn(_) => return "This proposal has been withdrawn."
@@ -58,6 +68,16 @@ fn clearing_refusal(proposal: Proposal, actor: Actor, position: Int, has_note: B
 
 // Does an action that hasn't been refused, to a proposal that has caught up with the time.
 pub fn apply(edit proposal: Proposal, actor_id: Str, action: Action, now: Moment) {
+  // A majority that nobody opposes is never left waiting for its comment period to begin.
+  claim if proposal.outcome is :open and proposal.has_majority() and not proposal.is_blocked() {
+    proposal.period is not :stopped
+  }
+
+  // Objecting to a proposal, or rewording it, can never be what passes it.
+  claim if old proposal.outcome is :open and action is :raise_concern(_) | :revise(_) {
+    proposal.outcome is :open and proposal.period is :stopped
+  }
+
   match action {
     :endorse => _ = proposal.endorsers.add(actor_id)
     :take_back => _ = proposal.endorsers.swap_remove(actor_id)
@@ -65,7 +85,10 @@ pub fn apply(edit proposal: Proposal, actor_id: Str, action: Action, now: Moment
     :raise_concern(text) =>
       proposal.concerns.push(Concern { author_id: actor_id, text, raised_at: now })
     :clear_concern(position, _) => proposal.concerns[position].is_live = false
-    :withdraw(_) => proposal.outcome = :withdrawn(now)
+    :withdraw(_) => {
+      proposal.outcome = :withdrawn(now)
+      proposal.period = :stopped
+    }
     :revise(wording) => {
       proposal.wording = wording
       proposal.version += 1

@@ -20,7 +20,7 @@ pub fn Event.person_id(self) -> Text? {
 
 pub fn milestone_between(was: Proposal, new: Proposal) -> Milestone? {
   if was.outcome is :open and new.outcome is :passed(_) { return :passed }
-  if was.period == new.period { return none }
+  if was.period == new.period or new.outcome is :withdrawn(_) { return none }
 
   match new.period {
     :stopped => :period_stopped

@@ -92,6 +92,13 @@ pub fn Proposal.is_blocked(self) -> Bool { @concerns.any(concern => concern.is_l
 // Ends the comment period if its time is up. The proposal is dated by that end, so the result is
 // the same however late this is called.
 pub fn Proposal.catch_up(edit self, now: Moment) {
+  // The rules would all hold if nothing ever passed, so this claims that an earned pass happens.
+  claim if old @outcome is :open and old @period is :running(deadline) and deadline <= now {
+    if @has_majority() and @has_two_employers() and not @is_blocked() {
+      @outcome == :passed(deadline)
+    }
+  }
+
   if @outcome is :open and @period is :running(ends_at) and ends_at <= now {
     ended_at = copy ends_at
     @period = :complete(ended_at)

@@ -9,15 +9,12 @@ pub fn State.post(edit self, edit tx: Tx, take wording: Wording) -> Int {
   @note_activity(tx)  // This puts an author who was away on their own roll.
 
   number = @proposals.size() + 1
-  roll = proposal.roll_of(@maintainers.all().to_map(), @policy, tx.now)
-  @proposals.insert(number, Proposal {
-    author_id: tx.user_id,
-    opened_at: tx.now,
-    policy: @policy,
-    roll,
-    wording,
-  })
+  everyone = @maintainers.all().to_map()
+  roll = proposal.roll_of(everyone, @policy, tx.now)
+  new = Proposal { author_id: tx.user_id, opened_at: tx.now, policy: @policy, roll, wording }
+  prove proposal_rules.opens_fairly(new, everyone, @policy, tx.user_id, tx.now)
 
+  @proposals.insert(number, new)
   @record(edit tx, number, Event { at: tx.now, what: :posted(tx.user_id, wording) })
   number
 }

@@ -1,7 +1,7 @@
 // The rules about a change to one proposal, which rules.stet applies. They're written from
 // NOTES.md, and on purpose don't call the functions that they check, so that one slip can't change
 // both.
-import ./maintainer { Maintainer, bloc_of }
+import ./maintainer { CompanyName, Maintainer, bloc_of }
 import ./policy { Policy }
 import ./proposal { Concern, Proposal }
 
@@ -86,4 +86,14 @@ pub fn has_earned_passing(new: Proposal) -> Bool {
 fn has_quiet_majority(new: Proposal) -> Bool {
   2 * new.roll.count((id, _) => new.endorsers.has(id)) > new.roll.size
     and (new.concerns.all(concern => not concern.is_live))
+}
+
+// However many seats it has, one company never decides alone. Nor does one person.
+pub proof fn nobody_decides_alone(passed: Proposal, company: CompanyName, person_id: Text) {
+  require has_earned_passing(passed)
+  claim any id, employer in passed.roll {
+    passed.endorsers.has(id) and employer != :company(company)
+  }
+
+  claim any id, _ in passed.roll { passed.endorsers.has(id) and id != person_id }
 }
