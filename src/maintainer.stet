@@ -23,7 +23,6 @@ pub fn company_key(name: Str) -> Text { unicode.name_key(name).replace(" ", "") 
 
 pub data Maintainer {
   employer: Employer,
-  joined_at: Moment,
   last_active_at: Moment,  // when they last joined or took part
   is_retired: Bool = false,
 }

@@ -27,7 +27,7 @@ pub fn State.admit(edit self, tx: Tx, id: Str, typed: Employer) {
   if @maintainers.has(id) { fail calls.invalid("They've already been admitted.") }
 
   employer = @as_colleagues_spell_it(id, typed)
-  @maintainers.insert(id, Maintainer { employer, joined_at: tx.now, last_active_at: tx.now })
+  @maintainers.insert(id, Maintainer { employer, last_active_at: tx.now })
 }
 
 // Returns the employer as it was saved.

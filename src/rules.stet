@@ -9,8 +9,10 @@ pub State is saved_state.Stored {
 
   fn rules(before: State, after: State, edit tx: Tx) {
     // A new table won't compile until it's listed here.
-    State { policy, names, wants_mail, maintainers, proposals, events } = after
+    State { policy, names, wants_mail, proposals, maintainers: _, events: _ } = after
     is_chair = roles.is_chair(tx.role)
+
+    // ## Accounts
 
     only_own_name = names.all_changes(before.names, (id, _, _) => id == tx.user_id)
     tx.guard_rule("only a chair can set someone else's name", only_own_name or is_chair)
@@ -18,45 +20,35 @@ pub State is saved_state.Stored {
     only_own_choice = wants_mail.all_changes(before.wants_mail, (id, _, _) => id == tx.user_id)
     tx.guard_rule("people choose for themselves whether to get mail", only_own_choice)
 
-    roster_is_same = maintainers.all_changes(before.maintainers, (_, was, now) => {
-      was?.employer == now?.employer and was?.is_retired == now?.is_retired
-    })
+    // ## Maintainers
 
     kept_roster = tx.keeps_rule(
       "only a chair admits or retires a maintainer, or records an employer",
-      is_chair or roster_is_same,
+      is_chair or after.has_same_roster(before),
     )
     proved require kept_roster
 
-    only_own_activity = maintainers.all_changes(before.maintainers, (id, was, now) => {
-      saved = now else return false
-      is_joining = was?.is_retired != false and not saved.is_retired
-      was?.last_active_at == saved.last_active_at
-        or (saved.last_active_at == tx.now and (id == tx.user_id or is_joining))
-    })
-
-    kept_activity = tx.keeps_rule("nobody's activity is made up or erased", only_own_activity)
+    kept_activity =
+      tx.keeps_rule("nobody's activity is made up or erased", after.has_true_activity(before, tx))
     proved require kept_activity
 
     kept_policy =
       tx.keeps_rule("only a chair changes the time limits", is_chair or policy == before.policy)
     proved require kept_policy
 
-    open_fairly = proposals.all_changes(before.proposals, (_, was, now) => {
-      new = now else return false
-      was is not none
-        or proposal_rules.opens_fairly(new, maintainers.all().to_map(), policy, tx.user_id, tx.now)
-    })
+    // ## Rolls
 
     kept_opening = tx.keeps_rule(
       "a proposal opens with the active maintainers, and is never deleted",
-      open_fairly,
+      after.opens_proposals_fairly(before, tx),
     )
     proved require kept_opening
 
     keep_rolls = after.all_edits(before, proposal_rules.keeps_its_roll)
     kept_rolls = tx.keeps_rule("a roll is fixed when its proposal opens", keep_rolls)
     proved require kept_rolls
+
+    // ## Taking part
 
     own_endorsements = after.all_edits(
       before,
@@ -74,6 +66,18 @@ pub State is saved_state.Stored {
       tx.keeps_rule("a concern stands until its author or a chair clears it", respect_concerns)
     proved require kept_concerns
 
+    respect_authors = after.all_edits(
+      before,
+      (was, new) => proposal_rules.respects_author(was, new, tx.user_id, is_chair),
+    )
+    kept_authors = tx.keeps_rule(
+      "only its author revises a proposal, and they or a chair withdraw it",
+      respect_authors,
+    )
+    proved require kept_authors
+
+    // ## Passing
+
     fair_periods =
       after.all_edits(before, (was, new) => proposal_rules.times_period_fairly(was, new, tx.now))
     kept_periods =
@@ -88,27 +92,16 @@ pub State is saved_state.Stored {
       tx.keeps_rule("passing takes a majority, two employers and a full period", earn_passing)
     proved require kept_passing
 
+    // ## The record
+
     only_open_change = proposals.all_old_rows(before.proposals, was => was.outcome is :open)
     kept_decisions = tx.keeps_rule("a proposal that's decided never changes", only_open_change)
     proved require kept_decisions
 
-    respect_authors = after.all_edits(
-      before,
-      (was, new) => proposal_rules.respects_author(was, new, tx.user_id, is_chair),
+    kept_history = tx.keeps_rule(
+      "history is only added to, and in one's own name",
+      after.has_true_history(before, tx),
     )
-    kept_authors = tx.keeps_rule(
-      "only its author revises a proposal, and they or a chair withdraw it",
-      respect_authors,
-    )
-    proved require kept_authors
-
-    true_history = events.all_old_rows(before.events, _ => false)
-      and events.all_new_values(
-        before.events,
-        event => event.person_id(),
-        id => id is none or id == tx.user_id,
-      )
-    kept_history = tx.keeps_rule("history is only added to, and in one's own name", true_history)
     proved require kept_history
   }
 }
@@ -120,4 +113,36 @@ fn State.all_edits(self, before: State, rule: fn(Proposal, Proposal) -> Bool) ->
     new = new_row else return true
     rule(was, new)
   })
+}
+
+fn State.has_same_roster(self, before: State) -> Bool {
+  @maintainers.all_changes(before.maintainers, (_, was, row) => {
+    was?.employer == row?.employer and was?.is_retired == row?.is_retired
+  })
+}
+
+fn State.has_true_activity(self, before: State, tx: Tx) -> Bool {
+  @maintainers.all_changes(before.maintainers, (id, was, row) => {
+    saved = row else return false
+    is_joining = was?.is_retired != false and not saved.is_retired
+    was?.last_active_at == saved.last_active_at
+      or (saved.last_active_at == tx.now and (id == tx.user_id or is_joining))
+  })
+}
+
+fn State.opens_proposals_fairly(self, before: State, tx: Tx) -> Bool {
+  @proposals.all_changes(before.proposals, (_, was, row) => {
+    new = row else return false
+    was is not none
+      or proposal_rules.opens_fairly(new, @maintainers.all().to_map(), @policy, tx.user_id, tx.now)
+  })
+}
+
+fn State.has_true_history(self, before: State, tx: Tx) -> Bool {
+  @events.all_old_rows(before.events, _ => false)
+    and @events.all_new_values(
+      before.events,
+      event => event.person_id(),
+      id => id is none or id == tx.user_id,
+    )
 }

@@ -14,7 +14,7 @@ fn sample_state() -> State {
 }
 
 fn active_at(last_active_at: Moment, employer: Employer) -> Maintainer {
-  Maintainer { employer, joined_at: Moment.epoch(), last_active_at }
+  Maintainer { employer, last_active_at }
 }
 
 // Returns the name of the rule that the edit breaks, or "" if `user_id` may make it.
