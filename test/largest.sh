@@ -1,0 +1,65 @@
+#!/bin/sh
+# Gives the built server years' worth of the longest proposals, kills it, and reads them back.
+exec python3 - "$PROGRAM" <<'END'
+import http.cookiejar, json, os, socket, subprocess, sys, tempfile, time, urllib.request, uuid
+from contextlib import contextmanager
+
+with socket.socket() as probe:
+    probe.bind(("127.0.0.1", 0))
+    port = probe.getsockname()[1]
+
+site = f"http://127.0.0.1:{port}"
+cookies = urllib.request.HTTPCookieProcessor(http.cookiejar.CookieJar())
+browser = urllib.request.build_opener(urllib.request.ProxyHandler({}), cookies)
+email, password = "chair@example.com", str(uuid.uuid4())
+
+
+def call(name, **arguments):
+    headers = {"content-type": "application/json", "origin": site}
+    body = json.dumps(arguments, ensure_ascii=False).encode()
+    request = urllib.request.Request(f"{site}/_calls/{name}", body, headers)
+    return json.load(browser.open(request, timeout=30))
+
+
+def wait_until_up():
+    for _ in range(300):
+        try:
+            return browser.open(f"{site}/healthz", timeout=5)
+        except OSError:
+            time.sleep(0.1)
+    sys.exit("The server didn't start.")
+
+
+@contextmanager
+def running(folder):
+    settings = {"PORT": str(port), "DATA": folder, "ADMIN_EMAIL": email, "ADMIN_PASSWORD": password}
+    server = subprocess.Popen([sys.argv[1]], env=os.environ | settings)
+    try:
+        wait_until_up()
+        yield
+    finally:
+        server.kill()
+        server.wait()
+
+
+# Each of these characters takes four bytes.
+wording, remark = {"title": "🦀" * 120, "body": "🦀" * 20_000}, "🦀" * 5_000
+
+with tempfile.TemporaryDirectory() as folder:
+    with running(folder):
+        call("account/sign_in", email=email, password=password)
+        call("roster/admit", id=call("people/list")[0]["id"], employer="independent")
+        for _ in range(300):
+            call("taking_part/post", wording=wording)
+        for number in range(1, 251):
+            call("taking_part/withdraw", number=number, reason=remark)
+        for _ in range(100):
+            call("taking_part/raise_concern", number=300, text=remark)
+
+    with running(folder):
+        assert len(call("proposals/open")) == 50
+        assert len(call("decisions/list")) == 250
+        assert call("proposals/one", number=300)["wording"] == wording
+        concerns = call("discussion/thread", number=300)["concerns"]
+        assert [concern["text"] for concern in concerns] == [remark] * 100
+END
