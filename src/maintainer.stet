@@ -19,7 +19,14 @@ pub fn bloc_of(maintainer_id: Str, employer: Employer) -> Bloc {
 }
 
 // A slip such as "RedHat" for "Red Hat" mustn't make a second employer.
-pub fn company_key(name: Str) -> Text { unicode.name_key(name).replace(" ", "") }
+pub fn company_key(name: Str) -> Text {
+  var key = ""
+  for character in unicode.name_key(name).chars {
+    if not character.is_space() { key.push_char(character) }
+  }
+
+  key
+}
 
 pub data Maintainer {
   employer: Employer,

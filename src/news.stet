@@ -71,7 +71,7 @@ fn body(letter: Letter, site_url: Href) -> Text {
     :posted => "is open."
     :revised => "has been revised, so it needs to be endorsed afresh."
     :final_comment(ends_at) =>
-      "has a majority. If you have a concern, raise it before {time.date(ends_at)} (UTC)."
+      "has a majority. If you have a concern, raise it before {time.format_http(ends_at)}."
     :passed => "has passed."
   }
 

@@ -30,7 +30,7 @@ test "a maintainer who is away hears of a proposal, its revision, its final comm
     revise(ann, "Nearly everywhere.")
     expect last_mail("away", since).contains("has been revised")
     all_endorse([ann, bo])
-    expect last_mail("away", since).contains("raise it before 2027-06-19")
+    expect last_mail("away", since).contains("raise it before Sat, 19 Jun 2027 09:00")
     wait(240h)
     expect last_mail("away", since).contains("Proposal #1 has passed.")
     expect mail_count("away", since) == 4 and mail_count("ann", since) == 2
