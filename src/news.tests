@@ -51,6 +51,20 @@ test "no news goes to a newcomer, a disabled account, or someone who has turned 
   })
 }
 
+test "no news goes to an address that isn't confirmed, or to a retiree with no seat"
+    with scenarios {
+  play(() => {
+    (ann, _, _, chair) = (admitted("ann"), admitted("bo"), admitted("old"), the_chair())
+    chair.send(Server.roster.retire(listed("old").id))
+    chair.send(Server.people.invite("typo", "typo@example.com", :member))
+    chair.send(Server.roster.admit(people.id_of(chair, "typo"), :independent))
+    wait(1m)
+    since = checkpoint()
+    _ = rolls.post(ann)
+    expect ["bo", "old", "typo"].map(name => mail_count(name, since)) == [1, 0, 0]
+  })
+}
+
 test "news waits through a mail outage and a restart" with scenarios {
   play(() => {
     (ann, _) = (admitted("ann"), admitted("bo"))

@@ -60,7 +60,8 @@ test "only the chair can undo a retirement, which disabling an account also caus
     chair.send(Server.people.set_disabled(id, false))
     expect signed_in("Ann").send(Server.roster.come_back()) fails e and e.kind is :forbidden
     expect listed("Ann").standing is :retired
-    chair.send(Server.roster.reinstate(id))
+    wait(24h * 100)
+    the_chair().send(Server.roster.reinstate(id))
     expect listed("Ann").standing is :active
   })
 }

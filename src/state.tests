@@ -190,3 +190,23 @@ test "only its author revises a proposal, and they or a chair withdraw it" {
   expect broken_by_editing("chair", was, new => { new.outcome = :withdrawn(today) }) == ""
   expect broken_by_editing("bo", was, new => { new.outcome = :withdrawn(today) }) == rule
 }
+
+// ## Before the job has run
+
+test "a proposal reads as passed from its deadline on, with no help from the job" {
+  var db = sample_state()
+  db.proposals.put(1, endorsed_by(["ann", "cy"], :running(today)))
+  viewer = db.let_in("bo", Role.member.rank())
+  expect db.proposal(viewer, 1, today).outcome == :passed(today)
+  expect db.open_proposals(viewer, today).size == 0
+}
+
+test "the end of a period goes in the history before whatever is done after it" {
+  var db = sample_state(), tx = saved_state.fake_tx("cy", today)
+  db.proposals.put(1, endorsed_by(["ann", "bo"], :running(today - 1h)))
+  db.act(edit tx, 1, :comment("Hello."))
+  expect db.events.all().values() == [
+    Event { at: today - 1h, what: :reached(:period_ended) },
+    Event { at: today, what: :acted("cy", :comment("Hello.")) },
+  ]
+}

@@ -4,6 +4,7 @@ import ./main { play }
 import ./rolls
 import ./roster { listed, the_chair }
 import ./taking_part { all_endorse, outcome, three_with_a_proposal }
+import ./proposals
 
 test "the chair's new limits apply to later proposals, and not to open ones"
     with scenarios, test_tabs {
@@ -22,6 +23,17 @@ test "the chair's new limits apply to later proposals, and not to open ones"
 
     all_endorse([ann, cy], 1)
     all_endorse([ann, cy], rolls.post(ann))
+
+    // The second ends sooner.
+    expect ann.send(Server.proposals.open()).map(it => it.number) == [2, 1]
+    page = ann.open_tab("/proposals/1")
+    expect page.is_visible("10 days of final comment")
+      and page.has_text(css("aside"), "the 90 days before")
+    page.visit("/proposals/2")
+    expect page.is_visible("3 days of final comment")
+      and page.has_text(css("aside"), "the 7 days before")
+    page.close()
+
     wait(24h * 8)
     expect outcome(1) is :open and outcome(2) is :passed(_)
     expect listed("Bo").standing is :away
