@@ -20,12 +20,28 @@ pub fn bloc_of(maintainer_id: Str, employer: Employer) -> Bloc {
 
 // A slip such as "RedHat" for "Red Hat" mustn't make a second employer.
 pub fn company_key(name: Str) -> Text {
-  var key = ""
-  for character in unicode.name_key(name).chars {
-    if not character.is_space() { key.push_char(character) }
+  var letters = List<Char>()
+  for character in name.chars {
+    if is_visible(character) { letters.push(unicode.fold_char(character)) }
   }
 
-  key
+  standard_form(letters)
+}
+
+const braille_blank: Char = '\u{2800}'
+
+fn is_visible(character: Char) -> Bool {
+  not character.is_space()
+    and not unicode.is_default_ignorable(character)
+    and not character.is_unsafe_to_print()
+    and character != braille_blank
+}
+
+// A letter may be typed wide, or apart from its accent. And Turkish pairs I with ı, and İ with i.
+fn standard_form(letters: [Char]) -> Text {
+  unicode.name_key(unicode.nfkc(Text.from_chars(letters)))
+    .replace("ı", "i")
+    .replace("i\u{307}", "i")
 }
 
 pub data Maintainer {

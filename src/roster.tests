@@ -80,6 +80,17 @@ test "an employer keeps the spelling that colleagues have, and a stale edit is r
   })
 }
 
+test "an employer's name has to have something in it that can be seen" with scenarios {
+  play(() => {
+    (_, _, chair) = (admitted("Ann", "Acme"), joined("Bo"), the_chair())
+    (ann, unseen) = (listed("Ann"), Employer.company("\u{200b}"))
+    expect chair.send(Server.roster.admit(id_of(chair, "Bo"), unseen)) fails e
+      and e.message == "Enter the employer's name."
+    expect chair.send(Server.roster.record_employer(ann.id, Edit.of(ann.employer, unseen))) fails e
+      and e.message == "Enter the employer's name."
+  })
+}
+
 // ## Through the page
 
 test "the chair admits a newcomer, whose page then opens by itself" with scenarios, test_tabs {

@@ -64,6 +64,8 @@ fn State.note_activity(edit self, tx: Tx) {
 
 fn State.as_colleagues_spell_it(self, id: Str, typed: Employer) -> Employer {
   :company(name) = typed else return :independent
+  if maintainer.company_key(name).is_empty() { fail calls.invalid("Enter the employer's name.") }
+
   bloc = bloc_of(id, typed)
   for other_id, other in @maintainers.all().to_map() {
     if other_id != id and bloc_of(other_id, other.employer) == bloc { return other.employer }

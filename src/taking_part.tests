@@ -39,6 +39,16 @@ test "a proposal passes ten days after it gets a majority from two employers" wi
   })
 }
 
+test "two colleagues can't pass a proposal by a zero-width space in their employer's name"
+    with scenarios {
+  play(() => {
+    (ann, bo) = (admitted("Ann", "Red Hat"), admitted("Bo", "Red\u{200b}Hat"))
+    all_endorse([ann, bo], rolls.post(ann))
+    wait(24h * 11)
+    expect outcome() is :open
+  })
+}
+
 test "losing the majority, even briefly, starts the period over" with scenarios {
   play(() => {
     (ann, _, cy) = three_with_a_proposal()
