@@ -20,12 +20,22 @@ pub fn bloc_of(maintainer_id: Str, employer: Employer) -> Bloc {
 
 // A slip such as "RedHat" for "Red Hat" mustn't make a second employer.
 pub fn company_key(name: Str) -> Text {
-  var letters = List<Char>()
-  for character in name.chars {
-    if is_visible(character) { letters.push(unicode.fold_char(character)) }
-  }
+  claim result == standard_form(bare_letters(name))
 
-  standard_form(letters)
+  standard_form(name.chars.list().filter(is_visible).map(unicode.fold_char))
+}
+
+// What's left of a name without its case, its spacing and whatever can't be seen. This is the
+// claims' own account of that, so it mustn't call `is_visible`.
+pub spec fn bare_letters(name: Str) -> [Char] {
+  name.chars.list()
+    .filter(
+      it => not (it.is_space()
+        or it.is_unsafe_to_print()
+        or unicode.is_default_ignorable(it)
+        or it == '\u{2800}')
+    )
+    .map(it => unicode.fold_char(it))
 }
 
 const braille_blank: Char = '\u{2800}'

@@ -2,6 +2,7 @@
 // are told the time.
 import ./maintainer { Employer, Maintainer, bloc_of }
 import ./policy { Policy }
+import ./proposal_rules
 
 // A title goes in a mail's subject, so it has no control characters.
 pub type Title = Text
@@ -74,11 +75,17 @@ pub fn Proposal.has_majority(self) -> Bool { @support() >= majority_of(@roll.siz
 
 pub fn Proposal.supporters(self) -> Roll { @roll.filter((id, _) => @endorsers.has(id)) }
 
-pub fn Proposal.has_two_employers(self) -> Bool { spans_two_employers(@supporters()) }
+pub fn Proposal.has_two_employers(self) -> Bool {
+  claim result == proposal_rules.has_broad_support(self)
+
+  spans_two_employers(@supporters())
+}
 
 pub fn spans_two_employers(people: Roll) -> Bool {
   claim result == (any one, first in people {
-    any other, second in people { bloc_of(one, first) != bloc_of(other, second) }
+    any other, second in people {
+      not proposal_rules.share_an_employer(one, first, other, second)
+    }
   })
 
   blocs = people.map((id, employer) => bloc_of(id, employer))

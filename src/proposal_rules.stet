@@ -1,7 +1,7 @@
 // The rules about a change to one proposal, which rules.stet applies. They're written from
 // NOTES.md, and on purpose don't call the functions that they check, so that one slip can't change
-// both.
-import ./maintainer { CompanyName, Maintainer, bloc_of }
+// both. They do share `company_key`, which has a claim of its own.
+import ./maintainer { Employer, Maintainer, bare_letters, company_key }
 import ./policy { Policy }
 import ./proposal { Concern, Proposal }
 
@@ -72,15 +72,25 @@ pub fn times_period_fairly(was: Proposal, new: Proposal, now: Moment) -> Bool {
 }
 
 pub fn has_earned_passing(new: Proposal) -> Bool {
-  has_two_employers = any one, first in new.roll {
+  has_quiet_majority(new) and has_broad_support(new) and new.period is :complete(_)
+}
+
+pub fn has_broad_support(new: Proposal) -> Bool {
+  any one, first in new.roll {
     any other, second in new.roll {
       new.endorsers.has(one)
         and new.endorsers.has(other)
-        and bloc_of(one, first) != bloc_of(other, second)
+        and not share_an_employer(one, first, other, second)
     }
   }
+}
 
-  has_quiet_majority(new) and has_two_employers and new.period is :complete(_)
+pub fn share_an_employer(one: Str, first: Employer, other: Str, second: Employer) -> Bool {
+  match first {
+    :company(name) => second is :company(other_name)
+      and (name == other_name or company_key(name) == company_key(other_name))
+    :independent => second is :independent and one == other
+  }
 }
 
 fn has_quiet_majority(new: Proposal) -> Bool {
@@ -88,11 +98,13 @@ fn has_quiet_majority(new: Proposal) -> Bool {
     and (new.concerns.all(concern => not concern.is_live))
 }
 
-// However many seats it has, one company never decides alone. Nor does one person.
-pub proof fn nobody_decides_alone(passed: Proposal, company: CompanyName, person_id: Text) {
+// However many seats it has, and in whatever case and spacing each spells its name, one company
+// never decides alone. Nor does one person.
+pub proof fn nobody_decides_alone(passed: Proposal, company: Text, person_id: Text) {
   require has_earned_passing(passed)
   claim any id, employer in passed.roll {
-    passed.endorsers.has(id) and employer != :company(company)
+    passed.endorsers.has(id)
+      and not (employer is :company(name) and bare_letters(name) == bare_letters(company))
   }
 
   claim any id, _ in passed.roll { passed.endorsers.has(id) and id != person_id }

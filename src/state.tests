@@ -161,6 +161,18 @@ test "passing takes a majority, two employers and a full period" {
   expect broken_by_editing("chair", unready, new => { new.outcome = :passed(today) }) == rule
 }
 
+test "the rule for passing tells employers apart by itself" {
+  (first, second, are_two) = each(
+    (Employer.company("Red Hat"), Employer.company("RED\u{200b}HAT"), false),
+    (Employer.company("Red Hat"), Employer.independent, true),
+    (Employer.independent, Employer.independent, true),
+  )
+  var ready = endorsed_by(["ann", "cy"], :complete(today))
+  ready.roll["ann"] = first
+  ready.roll["cy"] = second
+  expect (broken_by_editing("", ready, new => { new.outcome = :passed(today) }) == "") == are_two
+}
+
 test "a proposal that's decided never changes" {
   was = Proposal { ..anns_proposal(), outcome: :withdrawn(today) }
   expect broken_by_editing("chair", was, new => { new.outcome = :open }).contains("never changes")
