@@ -9,6 +9,7 @@ Each has an answer for now, which the owner may want to change.
 3. **Does the comment period wait for a second employer?** No, since the spec says that a majority starts it. If it runs out first, the proposal stays open, can still be blocked, and passes the moment that a second employer endorses it. That person is told so beforehand.
 4. **Does a concern pause the comment period, or reset it?** It resets it, since passing takes a *full* period with no live concern.
 5. **Can a maintainer who isn't on the roll block a proposal?** Yes. Someone who comes back may know why it's a bad idea. They can't endorse it.
+6. **Can someone who has retired, and has no seat, still clear a concern of their own?** Yes, since the spec gives that to its author. It's the one exception to the rule for retirees below.
 
 ## Rules that must always hold
 

@@ -26,6 +26,30 @@ pub fn refusal(proposal: Proposal, actor: Actor, action: Action) -> Str? {
     }
   }
 
+  // Nor is a current maintainer who has no seat.
+  claim if proposal.outcome is :open
+      and actor.is_serving
+      and action is :comment(_) | :raise_concern(_) {
+    result is none
+  }
+
+  // No concern blocks for ever. Its author can clear it, even after retiring, and so can a chair
+  // who says why.
+  claim if proposal.outcome is :open and action is :clear_concern(position, note) {
+    (result is none)
+      == (proposal.concerns.get(position) is some(concern)
+        and concern.is_live
+        and (concern.author_id == actor.id or (actor.is_chair and note is not none)))
+  }
+
+  claim if proposal.outcome is :open {
+    match action {
+      :revise(_) => (result is none) == (proposal.author_id == actor.id)
+      :withdraw(_) => (result is none) == (proposal.author_id == actor.id or actor.is_chair)
+      else => true
+    }
+  }
+
   match proposal.outcome {
     :passed(_) => return "This proposal has already passed."
     :withdrawn(_) => return "This proposal has been withdrawn."

@@ -55,9 +55,14 @@ pub fn respects_concerns(was: Proposal, new: Proposal, user_id: Str, is_chair: B
         may_clear = is_chair or earlier.author_id == user_id
         concern == earlier or (may_clear and concern == Concern { ..earlier, is_live: false })
       } else {
-        concern.author_id == user_id
+        concern.author_id == user_id and concern.is_live
       }
     })
+}
+
+// `record` is the user's, or none if they were never admitted.
+pub fn has_a_say(subject: Proposal, user_id: Str, record: Maintainer?) -> Bool {
+  subject.roll.has(user_id) or (record is some(person) and not person.is_retired)
 }
 
 // With this, a period is only ever complete after its whole length with a majority and no concern.

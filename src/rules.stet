@@ -66,6 +66,15 @@ pub State is saved_state.Stored {
       tx.keeps_rule("a concern stands until its author or a chair clears it", respect_concerns)
     proved require kept_concerns
 
+    may_object = after.all_edits(before, (was, new) => {
+      new.concerns.size <= was.concerns.size
+        or proposal_rules.has_a_say(was, tx.user_id, before.maintainers.get(tx.user_id))
+    })
+
+    kept_objectors =
+      tx.keeps_rule("only a current maintainer or someone on the roll raises a concern", may_object)
+    proved require kept_objectors
+
     respect_authors = after.all_edits(
       before,
       (was, new) => proposal_rules.respects_author(was, new, tx.user_id, is_chair),

@@ -134,6 +134,25 @@ test "a concern stands until its author or a chair clears it" {
   expect broken_by_editing("chair", was, new => { new.concerns[0].text = "Yes." }) == rule
   expect broken_by_editing("chair", was, new => new.concerns.clear()) == rule
   expect broken_by_editing("ann", was, new => new.concerns.push(bos_concern())) == rule
+  already_cleared = proposal.Concern { ..bos_concern(), is_live: false }
+  expect broken_by_editing("bo", was, new => new.concerns.push(already_cleared)) == rule
+}
+
+test "only a current maintainer or someone on the roll raises a concern" {
+  var before = sample_state()
+  for id in ["bo", "ed"] {
+    before.maintainers.put(id, Maintainer { ..active_at(today, :independent), is_retired: true })
+  }
+
+  before.proposals.put(1, anns_proposal())
+  id = each("bo", "di", "ed", "newcomer", "chair", "")
+  new = Proposal {
+    ..anns_proposal(),
+    concerns: [proposal.Concern { ..bos_concern(), author_id: id }],
+  }
+
+  broken = broken_rule(id, before, db => db.proposals.put(1, new))
+  expect if id is "bo" | "di" { broken == "" } else { broken.contains("raises a concern") }
 }
 
 test "a comment period runs in full, with a majority and no concern" {

@@ -101,6 +101,17 @@ test "a later arrival can block but not endorse, and a retiree keeps their seat"
   })
 }
 
+test "a retiree with no seat can still withdraw a concern that they raised" with scenarios {
+  play(() => {
+    (_, di) = (three_with_a_proposal(), admitted("Di"))
+    di.send(Server.taking_part.raise_concern(1, "We tried that."))
+    the_chair().send(Server.roster.retire(listed("Di").id))
+    di.send(Server.taking_part.clear_concern(1, 0, none))
+    expect di.send(Server.proposals.one(1)).summary.progress.live_concerns == 0
+    expect listed("Di").standing is :retired
+  })
+}
+
 test "a period that ends while the server is down is dated by its deadline" with scenarios {
   play(() => {
     (ann, _, cy) = three_with_a_proposal()
