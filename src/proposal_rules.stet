@@ -14,6 +14,7 @@ pub fn opens_fairly(
 ) -> Bool {
   new.author_id == user_id
     and new.roll.has(user_id)
+    and new.opened_at == now
     and new.policy == policy
     and new.endorsers.size == 0
     and new.concerns.is_empty()
@@ -73,6 +74,29 @@ pub fn times_period_fairly(was: Proposal, new: Proposal, now: Moment) -> Bool {
       and (new.period == was.period or ends_at == now + 24h * new.policy.comment_days)
     :complete(ended_at) => has_quiet_majority(new)
       and (new.period == was.period or (was.period == :running(ended_at) and ended_at <= now))
+  }
+}
+
+pub fn is_dated_truly(was: Proposal, new: Proposal, now: Moment) -> Bool {
+  has_true_outcome = match new.outcome {
+    :open => true
+    :withdrawn(at) => at == now
+    :passed(at) => at == (passing_time(was, now) else now)
+  }
+
+  has_true_outcome
+    and (every position in was.concerns.size..new.concerns.size {
+      new.concerns[position].raised_at == now
+    })
+}
+
+// The end of its comment period, if that has come and it had all else that it needed by then.
+pub fn passing_time(saved: Proposal, now: Moment) -> Moment? {
+  :running(ends_at) = saved.period else return none
+  if ends_at <= now and has_quiet_majority(saved) and has_broad_support(saved) {
+    ends_at
+  } else {
+    none
   }
 }
 

@@ -107,6 +107,11 @@ pub State is saved_state.Stored {
     kept_decisions = tx.keeps_rule("a proposal that's decided never changes", only_open_change)
     proved require kept_decisions
 
+    true_dates =
+      after.all_edits(before, (was, new) => proposal_rules.is_dated_truly(was, new, tx.now))
+    kept_dates = tx.keeps_rule("a decision or a concern is dated when it happened", true_dates)
+    proved require kept_dates
+
     kept_history = tx.keeps_rule(
       "history is only added to, and in one's own name",
       after.has_true_history(before, tx),

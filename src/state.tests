@@ -92,6 +92,7 @@ test "a proposal opens with the active maintainers, and is never deleted" {
   expect broken_by_posting("ann", new => { _ = new.roll.swap_remove("cy") }) == rule
   expect broken_by_posting("ann", new => { _ = new.endorsers.add("cy") }) == rule
   expect broken_by_posting("ann", new => { new.outcome = :passed(today) }) == rule
+  expect broken_by_posting("ann", new => { new.opened_at = today - 1ms }) == rule
   for id in ["bo", "di", "stranger"] {
     expect broken_by_posting("ann", new => { new.roll[id] = :independent }) == rule
   }
@@ -195,6 +196,28 @@ test "the rule for passing tells employers apart by itself" {
 test "a proposal that's decided never changes" {
   was = Proposal { ..anns_proposal(), outcome: :withdrawn(today) }
   expect broken_by_editing("chair", was, new => { new.outcome = :open }).contains("never changes")
+}
+
+test "a decision or a concern is dated when it happened" {
+  (rule, was) = ("a decision or a concern is dated when it happened", anns_proposal())
+  wrong = each(today - 1ms, today + 1ms)
+  misdated = proposal.Concern { ..bos_concern(), raised_at: wrong }
+  expect broken_by_editing("bo", was, new => new.concerns.push(misdated)) == rule
+  expect broken_by_editing("ann", was, new => { new.outcome = :withdrawn(wrong) }) == rule
+}
+
+test "a pass is dated by its deadline, or by the later endorsement that decided it" {
+  (rule, deadline) = ("a decision or a concern is dated when it happened", today - 1h)
+  at = each(deadline, today)
+  passed = Proposal {
+    ..endorsed_by(["ann", "bo", "cy"], :complete(deadline)),
+    outcome: :passed(at),
+  }
+
+  due = endorsed_by(["ann", "bo", "cy"], :running(deadline))
+  expect (broken_by_editing("", due, new => { new = passed }) == rule) == (at != deadline)
+  waiting = endorsed_by(["ann", "bo"], each(:running(deadline), :complete(deadline)))
+  expect (broken_by_editing("cy", waiting, new => { new = passed }) == rule) == (at != today)
 }
 
 test "history is only added to, and in one's own name" {
