@@ -36,6 +36,7 @@ Each has an answer for now, which the owner may want to change.
 
 - The final comment period runs only while more than half of the roll endorses and no concern is live. If either stops being true, it starts again from the beginning.
 - A proposal passes only with a majority of its roll, support from at least two employers, and a full comment period with no live concern.
+- Nothing else holds a proposal up. Its period begins as soon as it may, and it passes as soon as it has all three.
 - Only its author or the chair can withdraw a proposal.
 - A proposal that has passed or been withdrawn never changes, and none is ever deleted. Nor is anything in its history.
 

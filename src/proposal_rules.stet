@@ -77,6 +77,23 @@ pub fn times_period_fairly(was: Proposal, new: Proposal, now: Moment) -> Bool {
   }
 }
 
+// The other rules would all hold if nothing ever passed.
+pub fn is_not_held_up(was: Proposal, new: Proposal, now: Moment) -> Bool {
+  if passing_time(was, now) is not none { return new.outcome is :passed(_) }
+
+  is_restarted = has_quiet_majority(was)
+    and was.period is not :stopped
+    and new.period is :running(_)
+    and new.period != was.period
+  not is_restarted and has_its_due(new)
+}
+
+// Whether a proposal has got just as far as its endorsements and concerns entitle it to.
+pub fn has_its_due(saved: Proposal) -> Bool {
+  if saved.outcome is not :open { return true }
+  (saved.period is not :stopped) == has_quiet_majority(saved) and not has_earned_passing(saved)
+}
+
 pub fn is_dated_truly(was: Proposal, new: Proposal, now: Moment) -> Bool {
   has_true_outcome = match new.outcome {
     :open => true

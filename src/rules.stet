@@ -101,6 +101,10 @@ pub State is saved_state.Stored {
       tx.keeps_rule("passing takes a majority, two employers and a full period", earn_passing)
     proved require kept_passing
 
+    move_on = after.all_edits(before, (was, new) => proposal_rules.is_not_held_up(was, new, tx.now))
+    kept_moving = tx.keeps_rule("a period or a pass that's earned isn't held up", move_on)
+    proved require kept_moving
+
     // ## The record
 
     only_open_change = proposals.all_old_rows(before.proposals, was => was.outcome is :open)

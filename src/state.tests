@@ -119,7 +119,8 @@ fn bos_concern() -> proposal.Concern {
 
 test "people on the roll endorse only for themselves" {
   (rule, was) = ("people on the roll endorse only for themselves", endorsed_by(["cy"]))
-  expect broken_by_editing("bo", was, new => { _ = new.endorsers.add("bo") }) == ""
+  with_majority = endorsed_by(["cy", "bo"], :running(today + 240h))
+  expect broken_by_editing("bo", was, new => { new = with_majority }) == ""
   expect broken_by_editing("di", was, new => { _ = new.endorsers.add("di") }) == rule
   meddler = each("ann", "chair")
   expect broken_by_editing(meddler, was, new => { _ = new.endorsers.add("bo") }) == rule
@@ -191,6 +192,21 @@ test "the rule for passing tells employers apart by itself" {
   ready.roll["ann"] = first
   ready.roll["cy"] = second
   expect (broken_by_editing("", ready, new => { new.outcome = :passed(today) }) == "") == are_two
+}
+
+test "a period or a pass that's earned isn't held up" {
+  rule = "a period or a pass that's earned isn't held up"
+  short = each(endorsed_by(["ann"]), endorsed_by(["ann", "bo"], :complete(today)))
+  expect broken_by_editing("cy", short, new => { _ = new.endorsers.add("cy") }) == rule
+
+  running = endorsed_by(["ann", "cy"], :running(today + 1h))
+  expect broken_by_editing("chair", running, new => { new.period = :stopped }) == rule
+  expect broken_by_editing("chair", running, new => { new.period = :running(today + 240h) }) == rule
+
+  due = endorsed_by(["ann", "cy"], :running(today))
+  blocked = Proposal { ..endorsed_by(["ann", "cy"]), concerns: [bos_concern()] }
+  expect broken_by_editing("bo", due, new => { new = blocked }) == rule
+  expect broken_by_editing("chair", due, new => { new.outcome = :withdrawn(today) }) == rule
 }
 
 test "a proposal that's decided never changes" {
