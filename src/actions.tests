@@ -25,7 +25,7 @@ fn attempt(edit proposal: Proposal, id: Str, action: Action, now: Moment) -> Boo
   true
 }
 
-fn endorsed_by(ids: [Str]) -> Proposal {
+pub fn endorsed_by(ids: [Str]) -> Proposal {
   var proposal = sample()
   for id in ids { expect attempt(edit proposal, id, :endorse, day(0)) }
   proposal

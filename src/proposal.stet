@@ -99,12 +99,21 @@ pub fn Proposal.is_blocked(self) -> Bool { @concerns.any(concern => concern.is_l
 // Ends the comment period if its time is up. The proposal is dated by that end, so the result is
 // the same however late this is called.
 pub fn Proposal.catch_up(edit self, now: Moment) {
-  // The rules would all hold if nothing ever passed, so this claims that an earned pass happens.
+  // The rules only judge what's changed, so this claims that an earned pass happens.
   claim if old @outcome is :open and old @period is :running(deadline) and deadline <= now {
     if @has_majority() and @has_two_employers() and not @is_blocked() {
       @outcome == :passed(deadline)
     }
   }
+
+  // Queries call this too, on a copy that the rules never see.
+  claim if proposal_rules.has_its_due(old self) { proposal_rules.has_its_due(self) }
+  claim @outcome == old @outcome
+    or (old @outcome is :open
+      and proposal_rules.passing_time(old self, now) is some(at)
+      and @outcome == :passed(at))
+  claim @period == old @period or (old @period is :running(deadline) and deadline <= now)
+  claim identical(self, Proposal { ..old self, period: @period, outcome: @outcome })
 
   if @outcome is :open and @period is :running(ends_at) and ends_at <= now {
     ended_at = copy ends_at

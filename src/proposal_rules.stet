@@ -139,7 +139,7 @@ pub fn share_an_employer(one: Str, first: Employer, other: Str, second: Employer
   }
 }
 
-fn has_quiet_majority(new: Proposal) -> Bool {
+pub fn has_quiet_majority(new: Proposal) -> Bool {
   2 * new.roll.count((id, _) => new.endorsers.has(id)) > new.roll.size
     and (new.concerns.all(concern => not concern.is_live))
 }

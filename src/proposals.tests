@@ -59,6 +59,8 @@ test "a proposal isn't waiting on someone whose endorsement would add nothing" w
     all_endorse(staff[..3], rolls.post(ed))
     expect not staff[3].send(Server.proposals.open())[0].would_gain_from_me
     expect ed.send(Server.proposals.open())[0].would_gain_from_me
+    ed.send(Server.taking_part.withdraw(1, "Never mind."))
+    expect not ed.send(Server.proposals.one(1)).summary.would_gain_from_me
   })
 }
 
