@@ -118,9 +118,18 @@ pub State is saved_state.Stored {
 
     kept_history = tx.keeps_rule(
       "history is only added to, and in one's own name",
-      after.has_true_history(before, tx),
+      after.only_adds_own_entries(before, tx),
     )
     proved require kept_history
+
+    kept_entries = tx.keeps_rule(
+      "each new entry in a history comes last, and is true",
+      after.has_true_entries(before, tx),
+    )
+    proved require kept_entries
+
+    kept_once = tx.keeps_rule("nothing goes in a history twice", after.repeats_no_entry(before))
+    proved require kept_once
   }
 }
 
@@ -156,11 +165,28 @@ fn State.opens_proposals_fairly(self, before: State, tx: Tx) -> Bool {
   })
 }
 
-fn State.has_true_history(self, before: State, tx: Tx) -> Bool {
+fn State.only_adds_own_entries(self, before: State, tx: Tx) -> Bool {
   @events.all_old_rows(before.events, _ => false)
     and @events.all_new_values(
       before.events,
       event => event.person_id(),
       id => id is none or id == tx.user_id,
     )
+}
+
+fn State.has_true_entries(self, before: State, tx: Tx) -> Bool {
+  @events.all_changes(before.events, ((number, position), _, row) => {
+    event = row else return true
+    new = @proposals.get(number) else return false
+    before.events.count_under(number) <= position < @events.count_under(number)
+      and history_rules.is_true(event, before.proposals.get(number), new, tx.now)
+  })
+}
+
+fn State.repeats_no_entry(self, before: State) -> Bool {
+  @events.all_changes(before.events, ((number, position), _, row) => {
+    every earlier in before.events.count_under(number)..position {
+      @events.get((number, earlier)) != row
+    }
+  })
 }

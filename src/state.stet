@@ -13,6 +13,7 @@ import server/saved_state { Tx }
 import server/store
 import ./actions { Action, Actor }
 import ./history { Event }
+import ./history_rules
 import ./maintainer { Employer, Maintainer, Standing, bloc_of }
 import ./news { Letter, Outbox }
 import ./policy { Policy, usual_policy }

@@ -17,10 +17,14 @@ fn active_at(last_active_at: Moment, employer: Employer) -> Maintainer {
   Maintainer { employer, last_active_at }
 }
 
+fn tx_of(user_id: Str) -> Tx {
+  role: Role = if user_id == "chair" { :chair } else { :member }
+  saved_state.fake_tx(user_id, today, role.rank())
+}
+
 // Returns the name of the rule that the edit breaks, or "" if `user_id` may make it.
 fn broken_rule(user_id: Str, before: State = sample_state(), make_edit: fn(edit State)) -> Text {
-  role: Role = if user_id == "chair" { :chair } else { :member }
-  var after = copy before, tx = saved_state.fake_tx(user_id, today, role.rank())
+  var after = copy before, tx = tx_of(user_id)
   make_edit(edit after)
   saved_state.run_rules(before, after, edit tx)
   if tx.broken_rule is some(rule) { "{rule.text()}" } else { "" }
@@ -237,8 +241,9 @@ test "a pass is dated by its deadline, or by the later endorsement that decided 
 }
 
 test "history is only added to, and in one's own name" {
-  event = Event { at: today, what: :acted("ann", :endorse) }
+  event = Event { at: today, what: :acted("ann", :comment("Hello.")) }
   var before = sample_state()
+  before.proposals.put(1, anns_proposal())
   before.events.put((1, 0), event)
   expect broken_rule("ann", before, db => db.events.put((1, 1), event)) == ""
   expect broken_rule("chair", before, db => db.events.put((1, 1), event)).contains("history")
@@ -259,6 +264,111 @@ test "only its author revises a proposal, and they or a chair withdraw it" {
   expect broken_by_editing("ann", endorsed_by(["cy"]), reword).contains("endorse")
   expect broken_by_editing("chair", was, new => { new.outcome = :withdrawn(today) }) == ""
   expect broken_by_editing("bo", was, new => { new.outcome = :withdrawn(today) }) == rule
+}
+
+// ## Histories
+
+// `told` is what should go in the history.
+data Deed { user_id: Text, was: Proposal, action: Action, told: List<Event> }
+
+// Between them, these have every action and every milestone.
+fn sample_deeds() -> List<Deed> {
+  (fresh, running) = (anns_proposal(), endorsed_by(["ann", "cy"], :running(today + 1h)))
+  blocked = Proposal { ..endorsed_by(["ann", "cy"]), concerns: [bos_concern()] }
+  started: history.Milestone = :period_started(today + 240h)
+  var deciding = deed("cy", endorsed_by(["ann", "bo"], :running(today - 1h)), :endorse, :passed)
+  deciding.told.insert(0, Event { at: today - 1h, what: :reached(:period_ended) })
+  [
+    deed("cy", endorsed_by(["ann"]), :endorse, started),
+    deed("cy", running, :take_back, :period_stopped),
+    deed("di", running, :comment("Hello.")),
+    deed("di", running, :raise_concern("No."), :period_stopped),
+    deed("bo", blocked, :clear_concern(0, none), started),
+    deed("chair", blocked, :clear_concern(0, "Settled."), started),
+    deed("ann", running, :revise(Wording { ..fresh.wording, body: "Nowhere." }), :period_stopped),
+    deed("ann", running, :withdraw("Never mind.")),
+    deciding,
+  ]
+}
+
+fn deed(user_id: Str, was: Proposal, action: Action, milestone: history.Milestone? = none) -> Deed {
+  var told: List<Event> = [Event { at: today, what: :acted(user_id, action) }]
+  if milestone is some(reached) { told.push(Event { at: today, what: :reached(reached) }) }
+  Deed { user_id, was, action, told }
+}
+
+fn Deed.state_before(self) -> State {
+  var before = sample_state()
+  before.proposals.put(1, @was)
+  before
+}
+
+fn Deed.carry_out(self, edit db: State) {
+  var tx = tx_of(@user_id)
+  db.act(edit tx, 1, @action)
+}
+
+// Does the deed as the server would, but saves these entries in place of its own.
+fn Deed.broken_by_telling(self, entries: [Event]) -> Text {
+  broken_rule(@user_id, @state_before(), db => {
+    @carry_out(edit db)
+    db.events.clear()
+    for position, event in entries { db.events.put((1, position), event) }
+  })
+}
+
+const entries_rule = "each new entry in a history comes last, and is true"
+
+test "each deed goes in the history, with its milestones in order" {
+  for sample in sample_deeds() {
+    var db = sample.state_before()
+    sample.carry_out(edit db)
+    expect db.events.all().values() == sample.told
+    expect sample.broken_by_telling(sample.told) == ""
+  }
+}
+
+test "an entry can't be misdated, repeated or made up" {
+  for sample in sample_deeds() {
+    for position, event in sample.told {
+      var misdated = copy sample.told
+      misdated[position].at = event.at - 1ms
+      expect sample.broken_by_telling(misdated) == entries_rule
+      expect sample.broken_by_telling(sample.told + [event]) == "nothing goes in a history twice"
+
+      // These two are true even if the proposal is left as it was.
+      if event.what is :acted(_, :comment(_)) | :reached(:period_ended) { continue }
+      expect broken_rule(sample.user_id, sample.state_before(), db => db.events.put((1, 0), event))
+        == entries_rule
+    }
+
+    posted_again = Event { at: today, what: :posted(sample.user_id, sample.was.wording) }
+    ended_early = Event { at: today + 1h, what: :reached(:period_ended) }
+    expect sample.broken_by_telling(sample.told + [posted_again]) == entries_rule
+    expect sample.broken_by_telling(sample.told + [ended_early]) == entries_rule
+  }
+}
+
+test "an entry has the words that were used, and a chair's reason" {
+  for sample in sample_deeds() {
+    misquoted: Action = match sample.action {
+      :raise_concern(_) => :raise_concern("Yes.")
+      :revise(_) => :revise(sample.was.wording)
+      :clear_concern(position, some(_)) => :clear_concern(position, none)
+      else => continue
+    }
+
+    var told = copy sample.told
+    told[0].what = :acted(sample.user_id, misquoted)
+    expect sample.broken_by_telling(told) == entries_rule
+  }
+}
+
+test "an entry goes at the end of a history that exists" {
+  remark = deed("ann", anns_proposal(), :comment("Hello."))
+  key = each((1, -1), (1, 1), (2, 0))
+  expect broken_rule("ann", remark.state_before(), db => db.events.put(key, remark.told[0]))
+    == entries_rule
 }
 
 // ## Before the job has run
