@@ -40,6 +40,11 @@ Each has an answer for now, which the owner may want to change.
 - Only its author or the chair can withdraw a proposal.
 - A proposal that has passed or been withdrawn never changes, and none is ever deleted. Nor is anything in its history.
 
+### The record
+
+- A proposal's history has all that was done to it, each start, reset and end of its comment period, and its passing. It has nothing else, and nothing twice.
+- Every opening, concern, decision and entry is dated when it happened. A pass is dated by the end of its period, or by the later endorsement that decided it.
+
 ## Other rules that a user would notice
 
 - The activity window starts at 90 days and the comment period at 10. A day is 24 hours. Someone whose last activity was exactly one window ago is away.

@@ -5,6 +5,8 @@ import ./history { Event, Milestone }
 import ./proposal { Proposal }
 import ./proposal_rules { has_quiet_majority, passing_time }
 
+// ## Nothing is made up
+
 // Whether the event happened in the change that took its proposal from `earlier` to `new`.
 pub fn is_true(event: Event, earlier: Proposal?, new: Proposal, now: Moment) -> Bool {
   was = earlier else return event.at == now and event.what == :posted(new.author_id, new.wording)
@@ -44,10 +46,80 @@ fn was_reached(
     :passed => new.outcome == :passed(at)
     :period_started(ends_at) =>
       at == now and new.period == :running(ends_at) and new.period != was.period
-    :period_ended => was.period == :running(at) and at <= now and passing_time(was, now) is none
+    :period_ended => was.period == :running(at)
+      and at <= now
+      and passing_time(was, now) is none
+      and new.period != was.period
 
     // No change saves a period that lacks a quiet majority, but a proof starts from any row at all.
     :period_stopped => was.period is not :stopped
       and (not has_quiet_majority(was) or (at == now and new.period is :stopped))
+  }
+}
+
+// ## Nothing is left out
+
+// What an entry is about. `is_true` sees to its details.
+pub type Topic =
+  | posting
+  | endorsement
+  | taking_back
+  | comment
+  | concern
+  | clearing(position: Int)
+  | revision
+  | withdrawal
+  | milestone(Milestone)
+
+pub fn topic_of(event: Event) -> Topic {
+  match event.what {
+    :posted(_, _) => :posting
+    :acted(_, :endorse) => :endorsement
+    :acted(_, :take_back) => :taking_back
+    :acted(_, :comment(_)) => :comment
+    :acted(_, :raise_concern(_)) => :concern
+    :acted(_, :clear_concern(position, _)) => :clearing(position)
+    :acted(_, :revise(_)) => :revision
+    :acted(_, :withdraw(_)) => :withdrawal
+    :reached(milestone) => :milestone(milestone)
+  }
+}
+
+// `is_told` says whether the change added an entry on that topic.
+pub fn tells_each_deed(was: Proposal, new: Proposal, is_told: fn(Topic) -> Bool) -> Bool {
+  is_revised = new.version != was.version
+  added_concerns = new.concerns.size - was.concerns.size
+  (new.endorsers.all(id => was.endorsers.has(id)) or is_told(:endorsement))
+    and (is_revised or was.endorsers.all(id => new.endorsers.has(id)) or is_told(:taking_back))
+    and (not is_revised or is_told(:revision))
+    and (new.outcome is not :withdrawn(_) or is_told(:withdrawal))
+    and (added_concerns == 0 or (added_concerns == 1 and is_told(:concern)))
+    and (every position, concern in was.concerns {
+      new.concerns.get(position)?.is_live == concern.is_live or is_told(:clearing(position))
+    })
+}
+
+// Of the entries that a change adds, the end of a period that had run out comes `first`, and
+// whatever the change led to comes `last`.
+pub fn tells_each_milestone(
+  was: Proposal,
+  new: Proposal,
+  now: Moment,
+  first: Topic?,
+  last: Topic?,
+) -> Bool {
+  has_ended_short = was.period is :running(ends_at)
+    and ends_at <= now
+    and has_quiet_majority(was)
+    and passing_time(was, now) is none
+  if has_ended_short and first is not some(:milestone(:period_ended)) { return false }
+  if new.outcome is :passed(_) { return last is some(:milestone(:passed)) }
+  if new.outcome is :withdrawn(_) or new.period == was.period { return true }
+
+  match new.period {
+    :running(_) => last is some(:milestone(:period_started(_)))
+    :stopped =>
+      last is some(:milestone(:period_stopped)) or first is some(:milestone(:period_stopped))
+    :complete(_) => first is some(:milestone(:period_ended))
   }
 }

@@ -130,6 +130,16 @@ pub State is saved_state.Stored {
 
     kept_once = tx.keeps_rule("nothing goes in a history twice", after.repeats_no_entry(before))
     proved require kept_once
+
+    kept_deeds =
+      tx.keeps_rule("whatever is done to a proposal goes in its history", after.tells_deeds(before))
+    proved require kept_deeds
+
+    kept_milestones = tx.keeps_rule(
+      "each milestone goes in its proposal's history",
+      after.tells_milestones(before, tx),
+    )
+    proved require kept_milestones
   }
 }
 
@@ -189,4 +199,32 @@ fn State.repeats_no_entry(self, before: State) -> Bool {
       @events.get((number, earlier)) != row
     }
   })
+}
+
+fn State.tells_deeds(self, before: State) -> Bool {
+  @proposals.all_changes(before.proposals, (number, old_row, new_row) => {
+    new = new_row else return true
+    was = old_row else return @has_new_entry(before, number, :posting)
+    history_rules.tells_each_deed(was, new, topic => @has_new_entry(before, number, topic))
+  })
+}
+
+fn State.tells_milestones(self, before: State, tx: Tx) -> Bool {
+  @proposals.all_changes(before.proposals, (number, old_row, new_row) => {
+    was = old_row else return true
+    new = new_row else return true
+    (start, end) = (before.events.count_under(number), @events.count_under(number))
+    last = if end > start { @topic_at(number, end - 1) } else { none }
+    history_rules.tells_each_milestone(was, new, tx.now, @topic_at(number, start), last)
+  })
+}
+
+fn State.has_new_entry(self, before: State, number: Int, topic: history_rules.Topic) -> Bool {
+  any position in before.events.count_under(number)..@events.count_under(number) {
+    @topic_at(number, position) == topic
+  }
+}
+
+fn State.topic_at(self, number: Int, position: Int) -> history_rules.Topic? {
+  history_rules.topic_of(try @events.get((number, position)))
 }

@@ -1,5 +1,6 @@
 // These tests break each rule in rules.stet on purpose. The mutations never do, so nothing else
 // would notice if a rule were weakened or removed.
+import ./history { Happening }
 
 const today = Moment.epoch() + 24h * 1_000
 
@@ -79,14 +80,24 @@ fn anns_proposal() -> Proposal {
 fn broken_by_posting(user_id: Str, tamper: fn(edit Proposal)) -> Text {
   var new = anns_proposal()
   tamper(edit new)
-  broken_rule(user_id, db => db.proposals.put(1, new))
+  broken_rule(user_id, db => db.save(new, [:posted(user_id, new.wording)]))
 }
 
-fn broken_by_editing(user_id: Str, was: Proposal, tamper: fn(edit Proposal)) -> Text {
+fn broken_by_editing(
+  user_id: Str,
+  was: Proposal,
+  told: [Happening] = [],
+  tamper: fn(edit Proposal),
+) -> Text {
   var before = sample_state(), new = copy was
   before.proposals.put(1, was)
   tamper(edit new)
-  broken_rule(user_id, before, db => db.proposals.put(1, new))
+  broken_rule(user_id, before, db => db.save(new, told))
+}
+
+fn State.save(edit self, new: Proposal, told: [Happening]) {
+  @proposals.put(1, new)
+  for position, what in told { @events.put((1, position), Event { at: today, what }) }
 }
 
 test "a proposal opens with the active maintainers, and is never deleted" {
@@ -124,7 +135,8 @@ fn bos_concern() -> proposal.Concern {
 test "people on the roll endorse only for themselves" {
   (rule, was) = ("people on the roll endorse only for themselves", endorsed_by(["cy"]))
   with_majority = endorsed_by(["cy", "bo"], :running(today + 240h))
-  expect broken_by_editing("bo", was, new => { new = with_majority }) == ""
+  told: List<Happening> = [:acted("bo", :endorse), :reached(:period_started(today + 240h))]
+  expect broken_by_editing("bo", was, told, new => { new = with_majority }) == ""
   expect broken_by_editing("di", was, new => { _ = new.endorsers.add("di") }) == rule
   meddler = each("ann", "chair")
   expect broken_by_editing(meddler, was, new => { _ = new.endorsers.add("bo") }) == rule
@@ -134,8 +146,9 @@ test "people on the roll endorse only for themselves" {
 test "a concern stands until its author or a chair clears it" {
   rule = "a concern stands until its author or a chair clears it"
   was = Proposal { ..anns_proposal(), concerns: [bos_concern()] }
-  expect broken_by_editing(each("bo", "chair"), was, new => { new.concerns[0].is_live = false })
-    == ""
+  id = each("bo", "chair")
+  told: List<Happening> = [:acted(id, :clear_concern(0, "Settled."))]
+  expect broken_by_editing(id, was, told, new => { new.concerns[0].is_live = false }) == ""
   expect broken_by_editing("ann", was, new => { new.concerns[0].is_live = false }) == rule
   expect broken_by_editing("chair", was, new => { new.concerns[0].text = "Yes." }) == rule
   expect broken_by_editing("chair", was, new => new.concerns.clear()) == rule
@@ -157,14 +170,15 @@ test "only a current maintainer or someone on the roll raises a concern" {
     concerns: [proposal.Concern { ..bos_concern(), author_id: id }],
   }
 
-  broken = broken_rule(id, before, db => db.proposals.put(1, new))
+  broken = broken_rule(id, before, db => db.save(new, [:acted(id, :raise_concern("No."))]))
   expect if id is "bo" | "di" { broken == "" } else { broken.contains("raises a concern") }
 }
 
 test "a comment period runs in full, with a majority and no concern" {
   rule = "a comment period runs in full, with a majority and no concern"
   (short, enough) = (endorsed_by(["ann"]), endorsed_by(["ann", "cy"]))
-  expect broken_by_editing("cy", enough, new => { new.period = :running(today + 240h) }) == ""
+  told: List<Happening> = [:reached(:period_started(today + 240h))]
+  expect broken_by_editing("cy", enough, told, new => { new.period = :running(today + 240h) }) == ""
   expect broken_by_editing("cy", enough, new => { new.period = :running(today + 239h) }) == rule
   expect broken_by_editing("cy", enough, new => { new.period = :complete(today) }) == rule
   expect broken_by_editing("cy", short, new => { new.period = :running(today + 240h) }) == rule
@@ -177,7 +191,8 @@ test "a comment period runs in full, with a majority and no concern" {
 test "passing takes a majority, two employers and a full period" {
   rule = "passing takes a majority, two employers and a full period"
   ready = endorsed_by(["ann", "cy"], :complete(today))
-  expect broken_by_editing("", ready, new => { new.outcome = :passed(today) }) == ""
+  expect broken_by_editing("", ready, [:reached(:passed)], new => { new.outcome = :passed(today) })
+    == ""
   unready = each(
     endorsed_by(["ann", "bo"], :complete(today)),
     endorsed_by(["ann", "cy"], :running(today + 1ms)),
@@ -195,7 +210,9 @@ test "the rule for passing tells employers apart by itself" {
   var ready = endorsed_by(["ann", "cy"], :complete(today))
   ready.roll["ann"] = first
   ready.roll["cy"] = second
-  expect (broken_by_editing("", ready, new => { new.outcome = :passed(today) }) == "") == are_two
+  broken =
+    broken_by_editing("", ready, [:reached(:passed)], new => { new.outcome = :passed(today) })
+  expect if are_two { broken == "" } else { broken.contains("two employers") }
 }
 
 test "a period or a pass that's earned isn't held up" {
@@ -258,11 +275,13 @@ fn reword(edit new: Proposal) {
 test "only its author revises a proposal, and they or a chair withdraw it" {
   (rule, was) =
     ("only its author revises a proposal, and they or a chair withdraw it", anns_proposal())
-  expect broken_by_editing("ann", was, reword) == ""
+  revision: Action = :revise(Wording { ..was.wording, body: "Nowhere." })
+  expect broken_by_editing("ann", was, [:acted("ann", revision)], reword) == ""
   expect broken_by_editing("chair", was, reword) == rule
   expect broken_by_editing("ann", was, new => { new.wording.body = "Unnoticed." }) == rule
   expect broken_by_editing("ann", endorsed_by(["cy"]), reword).contains("endorse")
-  expect broken_by_editing("chair", was, new => { new.outcome = :withdrawn(today) }) == ""
+  told: List<Happening> = [:acted("chair", :withdraw("Superseded."))]
+  expect broken_by_editing("chair", was, told, new => { new.outcome = :withdrawn(today) }) == ""
   expect broken_by_editing("bo", was, new => { new.outcome = :withdrawn(today) }) == rule
 }
 
@@ -328,6 +347,21 @@ test "each deed goes in the history, with its milestones in order" {
   }
 }
 
+test "no entry can be left out" {
+  deeds_rule = "whatever is done to a proposal goes in its history"
+  milestones_rule = "each milestone goes in its proposal's history"
+  expect broken_rule("ann", db => db.save(anns_proposal(), [])) == deeds_rule
+  for sample in sample_deeds() {
+    for event in sample.told {
+      rule = if event.what is :reached(_) { milestones_rule } else { deeds_rule }
+      broken = sample.broken_by_telling(sample.told.filter(other => other != event))
+
+      // Without its entry, a comment is no change at all.
+      expect broken == if sample.action is :comment(_) { "" } else { rule }
+    }
+  }
+}
+
 test "an entry can't be misdated, repeated or made up" {
   for sample in sample_deeds() {
     for position, event in sample.told {
@@ -336,8 +370,8 @@ test "an entry can't be misdated, repeated or made up" {
       expect sample.broken_by_telling(misdated) == entries_rule
       expect sample.broken_by_telling(sample.told + [event]) == "nothing goes in a history twice"
 
-      // These two are true even if the proposal is left as it was.
-      if event.what is :acted(_, :comment(_)) | :reached(:period_ended) { continue }
+      // Only a comment leaves its proposal as it was.
+      if event.what is :acted(_, :comment(_)) { continue }
       expect broken_rule(sample.user_id, sample.state_before(), db => db.events.put((1, 0), event))
         == entries_rule
     }
