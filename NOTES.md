@@ -24,6 +24,7 @@ Each has an answer for now, which the owner may want to change.
 
 - A proposal's roll is its author and every other maintainer who joined or took part within the activity window, apart from those who have retired.
 - The roll, its employers and the length of the comment period are fixed when the proposal opens.
+- Joining, and every way of taking part, is recorded as activity.
 - Nobody can make someone else look active, except that the chair's admitting or reinstating them counts as joining.
 
 ### Endorsements and concerns

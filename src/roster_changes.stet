@@ -51,6 +51,9 @@ pub fn State.reinstate(edit self, tx: Tx, id: Str) {
 }
 
 pub fn State.come_back(edit self, tx: Tx) {
+  claim succeeds == ((old @maintainers).row(tx.user_id)?.is_retired == false)
+  claim if succeeds { @maintainers.row(tx.user_id)?.last_active_at == tx.now }
+
   if not @is_serving(tx.user_id) {
     fail calls.forbidden("Only the chair can make you a maintainer.")
   }

@@ -9,7 +9,7 @@ pub State is saved_state.Stored {
 
   fn rules(before: State, after: State, edit tx: Tx) {
     // A new table won't compile until it's listed here.
-    State { policy, names, wants_mail, proposals, maintainers: _, events: _ } = after
+    State { policy, names, wants_mail, proposals, maintainers, events } = after
     is_chair = roles.is_chair(tx.role)
 
     // ## Accounts
@@ -140,6 +140,30 @@ pub State is saved_state.Stored {
       after.tells_milestones(before, tx),
     )
     proved require kept_milestones
+
+    // ## Who is in the record
+
+    may_speak = events.all_changes(before.events, ((number, _), _, row) => {
+      row?.what is not some(:acted(_, :comment(_)))
+        or is_chair
+        or before.gives_a_say(number, tx.user_id)
+    })
+
+    kept_speakers = tx.keeps_rule("only a chair or someone who could object comments", may_speak)
+    proved require kept_speakers
+
+    // Every way of taking part leaves an entry, so this covers them all.
+    notes_activity = events.all_new_values(
+      before.events,
+      event => event.person_id(),
+      person => {
+        id = person else return true
+        saved = maintainers.get(id) else return true
+        saved.last_active_at == tx.now
+      },
+    )
+    kept_active = tx.keeps_rule("whoever takes part is recorded as active", notes_activity)
+    proved require kept_active
   }
 }
 
@@ -152,6 +176,11 @@ fn State.all_edits(self, before: State, rule: fn(Proposal, Proposal) -> Bool) ->
   })
 }
 
+fn State.gives_a_say(self, number: Int, id: Str) -> Bool {
+  @proposals.get(number) is some(subject)
+    and proposal_rules.has_a_say(subject, id, @maintainers.get(id))
+}
+
 fn State.has_same_roster(self, before: State) -> Bool {
   @maintainers.all_changes(before.maintainers, (_, was, row) => {
     was?.employer == row?.employer and was?.is_retired == row?.is_retired
@@ -162,8 +191,9 @@ fn State.has_true_activity(self, before: State, tx: Tx) -> Bool {
   @maintainers.all_changes(before.maintainers, (id, was, row) => {
     saved = row else return false
     is_joining = was?.is_retired != false and not saved.is_retired
+    if is_joining { return saved.last_active_at == tx.now }
     was?.last_active_at == saved.last_active_at
-      or (saved.last_active_at == tx.now and (id == tx.user_id or is_joining))
+      or (saved.last_active_at == tx.now and id == tx.user_id)
   })
 }
 

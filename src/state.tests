@@ -61,6 +61,15 @@ test "nobody's activity is made up or erased" {
   expect broken_rule("chair", db => db.maintainers.remove("ann")).contains("activity")
 }
 
+test "being admitted or reinstated counts as activity" {
+  var before = sample_state(), long_away = active_at(Moment.epoch(), :independent)
+  before.maintainers.put("di", Maintainer { ..long_away, is_retired: true })
+  id = each("di", "ed")
+  expect broken_rule("chair", before, db => db.maintainers.put(id, long_away)).contains("activity")
+  expect broken_rule("chair", before, db => db.maintainers.put(id, active_at(today, :independent)))
+    == ""
+}
+
 test "only a chair changes the time limits" {
   expect broken_rule("chair", db => { db.policy.comment_days = 1 }) == ""
   expect broken_rule("ann", db => { db.policy.comment_days = 1 }).contains("time limits")
@@ -157,8 +166,9 @@ test "a concern stands until its author or a chair clears it" {
   expect broken_by_editing("bo", was, new => new.concerns.push(already_cleared)) == rule
 }
 
-test "only a current maintainer or someone on the roll raises a concern" {
+test "only a current maintainer or someone on the roll objects, and a chair can also comment" {
   var before = sample_state()
+  before.maintainers.put("di", active_at(today, :independent))
   for id in ["bo", "ed"] {
     before.maintainers.put(id, Maintainer { ..active_at(today, :independent), is_retired: true })
   }
@@ -172,6 +182,9 @@ test "only a current maintainer or someone on the roll raises a concern" {
 
   broken = broken_rule(id, before, db => db.save(new, [:acted(id, :raise_concern("No."))]))
   expect if id is "bo" | "di" { broken == "" } else { broken.contains("raises a concern") }
+
+  silenced = broken_rule(id, before, db => db.save(anns_proposal(), [:acted(id, :comment("Hi."))]))
+  expect if id is "bo" | "di" | "chair" { silenced == "" } else { silenced.contains("comments") }
 }
 
 test "a comment period runs in full, with a majority and no concern" {
@@ -395,6 +408,23 @@ test "an entry has the words that were used, and a chair's reason" {
     var told = copy sample.told
     told[0].what = :acted(sample.user_id, misquoted)
     expect sample.broken_by_telling(told) == entries_rule
+  }
+}
+
+test "whoever takes part is recorded as active" {
+  for sample in sample_deeds() {
+    var before = sample.state_before()
+    var stale = before.maintainers.get(sample.user_id) else continue
+    stale.last_active_at = today - 1h
+    before.maintainers.put(sample.user_id, stale)
+    expect broken_rule(sample.user_id, before, db => sample.carry_out(edit db)) == ""
+
+    broken = broken_rule(sample.user_id, before, db => {
+      sample.carry_out(edit db)
+      db.maintainers.put(sample.user_id, stale)
+    })
+
+    expect broken == "whoever takes part is recorded as active"
   }
 }
 
