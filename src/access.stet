@@ -91,3 +91,32 @@ fn State.maintainer_to_change(self, tx: Tx, id: Str) -> Maintainer {
   check_is_chair(tx)
   @maintainers.get(id) else fail calls.not_found("They aren't a maintainer.")
 }
+
+// ## For claims in other modules
+
+pub spec fn State.saved(self, number: Int) -> Proposal? { @proposals.row(number) }
+
+pub spec fn State.is_insider(self, id: Text, rank: Int) -> Bool {
+  @maintainers.row(id) is not none or rank >= Role.chair.rank()
+}
+
+// Whether the user has been let in, is in time, and may do this. The claims on `actions.refusal`
+// say who may do what.
+pub spec fn State.should_accept(self, tx: Tx, number: Int, action: Action) -> Bool {
+  subject = @saved(number) else return false
+  actor = Actor {
+    id: tx.user_id,
+    is_chair: tx.role >= Role.chair.rank(),
+    is_serving: @maintainers.row(tx.user_id)?.is_retired == false,
+  }
+
+  @is_insider(tx.user_id, tx.role)
+    and proposal_rules.passing_time(subject, tx.now) is none
+    and actions.refusal(subject, actor, action) is none
+}
+
+pub spec fn State.has_recorded(self, before: State, tx: Tx, number: Int, action: Action) -> Bool {
+  any position in before.events.count_under(number)..@events.count_under(number) {
+    @events.row((number, position))?.what == :acted(tx.user_id, action)
+  }
+}

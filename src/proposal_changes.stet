@@ -5,6 +5,11 @@ import server/jobs { Queue }
 
 // Returns its number.
 pub fn State.post(edit self, edit tx: Tx, take wording: Wording) -> Int {
+  claim succeeds == ((old @maintainers).row(tx.user_id)?.is_retired == false)
+  claim if succeeds {
+    (old self).saved(result) is none and @saved(result)?.wording == old wording
+  }
+
   @check_may_post(tx)
   @note_activity(tx)  // This puts an author who was away on their own roll.
 
@@ -20,6 +25,9 @@ pub fn State.post(edit self, edit tx: Tx, take wording: Wording) -> Int {
 }
 
 pub fn State.act(edit self, edit tx: Tx, number: Int, action: Action) {
+  claim succeeds == (old self).should_accept(old tx, number, action)
+  claim if succeeds { @has_recorded(old self, old tx, number, action) }
+
   // The job that ends a comment period may run late, and that mustn't let in a late concern.
   catch_up(edit self, edit tx, number)
 
@@ -34,6 +42,12 @@ pub fn State.act(edit self, edit tx: Tx, number: Int, action: Action) {
 
 // A job runs this at the end of each comment period.
 pub fn catch_up(edit db: State, edit tx: Tx, number: Int) {
+  claim if (old db).saved(number) is some(saved)
+      and saved.outcome is :open
+      and proposal_rules.passing_time(saved, tx.now) is some(at) {
+    db.saved(number)?.outcome == :passed(at)
+  }
+
   was = db.proposals.get(number) else return
   :running(ends_at) = was.period else return
   var current = copy was

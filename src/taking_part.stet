@@ -10,6 +10,13 @@ export mutation post(edit db: State, edit tx: Tx, wording: Wording) -> Int {
 }
 
 export mutation endorse(user: User, edit db: State, edit tx: Tx, seen: Seen<Ballot>) {
+  // Nobody endorses a version other than the one that they were shown.
+  claim if succeeds {
+    db.saved(seen.value.number) is some(endorsed)
+      and endorsed.endorsers.has(tx.user_id)
+      and endorsed.version == seen.value.version
+  }
+
   number = seen.value.number
   current = Ballot(number, db.proposal(db.viewer(user), number, tx.now), user.id, tx.now)
 
@@ -27,6 +34,14 @@ export mutation comment(edit db: State, edit tx: Tx, number: Int, text: Remark) 
 }
 
 export mutation raise_concern(edit db: State, edit tx: Tx, number: Int, text: Remark) {
+  claim succeeds == (old db).should_accept(old tx, number, :raise_concern(text))
+  claim if succeeds {
+    db.saved(number) is some(saved)
+      and saved.outcome is :open
+      and saved.period is :stopped
+      and saved.concerns.last()?.text == text
+  }
+
   db.act(edit tx, number, :raise_concern(text))
 }
 
@@ -38,6 +53,11 @@ export mutation clear_concern(
   position: Int,
   note: Remark?,
 ) {
+  claim succeeds == (old db).should_accept(old tx, number, :clear_concern(position, note))
+  claim if succeeds {
+    db.saved(number) is some(saved) and saved.concerns.get(position)?.is_live == false
+  }
+
   db.act(edit tx, number, :clear_concern(position, note))
 }
 
