@@ -11,11 +11,13 @@ fn State.let_in(self, id: Str, rank: Int) -> Viewer {
   claim succeeds == (@maintainers.has(id) or rank >= Role.chair.rank())
 
   is_chair = roles.is_chair(rank)
-  if not is_chair and not @maintainers.has(id) {
-    fail calls.forbidden("The chair hasn't admitted you as a maintainer yet.").with_code("newcomer")
-  }
+  if not is_chair and not @maintainers.has(id) { fail not_admitted() }
 
   Viewer { id, is_chair }
+}
+
+fn not_admitted() -> calls.CallError {
+  calls.forbidden("The chair hasn't admitted you as a maintainer yet.").with_code("newcomer")
 }
 
 // These three are all that a newcomer may see.

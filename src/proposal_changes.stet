@@ -27,6 +27,9 @@ pub fn State.post(edit self, edit tx: Tx, take wording: Wording) -> Int {
 pub fn State.act(edit self, edit tx: Tx, number: Int, action: Action) {
   claim succeeds == (old self).should_accept(old tx, number, action)
   claim if succeeds { @has_recorded(old self, old tx, number, action) }
+  claim if not (old self).is_insider(tx.user_id, tx.role) {
+    fails calls.CallError(e) and identical(e, not_admitted())
+  }
 
   // The job that ends a comment period may run late, and that mustn't let in a late concern.
   catch_up(edit self, edit tx, number)
