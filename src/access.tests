@@ -1,14 +1,15 @@
 // These tests find each export by themselves, so they cover any that's added later.
 import server/access_test { Customer }
-import server/scenarios { TestClient, anonymous }
+import server/scenarios { TestClient, anonymous, checkpoint }
 import server/two_worlds
-import ./account { joined }
+import ./account { joined, mailed_code }
 import ./main { play }
 import ./people { id_of }
 import ./revising { revise }
 import ./rolls
 import ./roster { admitted, the_chair }
 import ./taking_part { all_endorse }
+import ./reset
 
 // Maintainers all work on the same data, so what's tested is who is kept out of it.
 test "each route refuses those that it isn't for" with scenarios {
@@ -26,6 +27,7 @@ test "only a chair can tell what someone's email address is" with scenarios {
       () => chair.post_call(Server.people.invite("Ann", "ann@example.com", :member)),
       () => chair.post_call(Server.people.invite("Ann", "amy@example.com", :member)),
     )
+    try_resets([bo, anonymous()])
   })
 }
 
@@ -40,7 +42,23 @@ test "a newcomer or a visitor can't tell that there's a proposal" with scenarios
       outsiders: [newcomer, anonymous()],
       () => ann.post_call(posting),
     )
+    try_resets([newcomer, anonymous()])
   })
+}
+
+// two_worlds can't make up a mailed code. So each outsider asks for Ann's link and guesses at it,
+// and then uses a real one. That's for a spare account, since it signs its owner out.
+fn try_resets(outsiders: [TestClient]) {
+  for position, outsider in outsiders {
+    outsider.send(Server.reset.send_link("ann@example.com"))
+    expect outsider.send(Server.reset.set_password("ann@example.com", "a-password")) fails e
+      and e.kind is :invalid
+
+    spare: Text = "spare{position}"
+    (_, since) = (joined(spare), checkpoint())
+    outsider.send(Server.reset.send_link("{spare}@example.com"))
+    outsider.send(Server.reset.set_password(mailed_code(spare, since), "another-password"))
+  }
 }
 
 // Each lists what may be used after `except`, so that a route that's added later is refused too.
