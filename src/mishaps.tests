@@ -1,10 +1,13 @@
 // People acting at the same moment, stale screens, bad networks and crashes.
-import calls { Seen }
+import calls { Edit, Seen }
 import tasks
 import test_tabs { css }
-import server/scenarios { TestClient, becomes_true, kill, move_clock, start, wait }
+import server/scenarios {
+  Call, TestClient, becomes_true, checkpoint, kill, move_clock, start, wait,
+}
 import ./discussion { Deed }
 import ./main { play }
+import ./proposal { Wording }
 import ./proposals
 import ./revising { revise }
 import ./rolls
@@ -15,40 +18,84 @@ fn deeds(reader: TestClient) -> List<Deed> {
   reader.send(Server.discussion.thread(1)).entries.map(entry => entry.deed)
 }
 
-test "five people endorse at once, and the period begins once" with scenarios {
+// A simulation of the whole server only gets a few orders. So each race also takes generated
+// delays, which are short enough for the calls to overlap, and each of those runs has an order of
+// its own.
+type Delay = Int where 0 <= it <= 8
+
+// Returns the status of each call. It's 400 if what was seen has changed, and 403 if it came too
+// late.
+fn race(racers: [Call], delays: [Delay]) -> List<Int> {
+  simulate(only: [], () => {
+    tasks.map_index(racers.size, i => {
+      wait(1ms * delays[i])
+      racers[i].send().status()
+    })
+  })
+}
+
+fn endorsement(voter: TestClient) -> Call {
+  ballot = voter.send(Server.proposals.one(1)).ballot
+  voter.new_call(Server.taking_part.endorse(Seen.of(ballot)))
+}
+
+test "five people endorse at once, and the period begins once" (delays: [Delay; 5]) with scenarios {
+  set_time_limit(5m)
   play(() => {
     voters = ["Ann", "Bo", "Cy", "Di", "Ed"].map(name => admitted(name))
-    ballot = voters[0].send(Server.proposals.one(rolls.post(voters[0]))).ballot
-    endorsing = Server.taking_part.endorse(Seen.of(ballot))
-    simulate(only: [], () => {
-      replies = tasks.map_index(voters.size, i => voters[i].post_call(endorsing))
-      expect replies.all(reply => reply.status() == 200)
-    })
-
+    _ = rolls.post(voters[0])
+    expect race(voters.map(endorsement), delays).all(status => status == 200)
     expect voters[0].send(Server.proposals.one(1)).summary.progress.support == 5
     expect deeds(voters[0]).count(deed => deed is :reached(_)) == 1
   })
 }
 
-test "of a deciding endorsement and a concern that race, exactly one wins" with scenarios {
+test "of a deciding endorsement and a concern that race, exactly one wins" (delays: [Delay; 2])
+    with scenarios {
+  set_time_limit(5m)
   play(() => {
     (ann, bo, cy) = three_with_a_proposal()
     all_endorse([ann, bo])
     wait(24h * 11)
-    ballot = cy.send(Server.proposals.one(1)).ballot
-    racers = [
-      (cy, Server.taking_part.endorse(Seen.of(ballot))),
-      (bo, Server.taking_part.raise_concern(1, "Stop!")),
-    ]
-    first = each(0, 1)
-    simulate(only: [], () => {
-      replies =
-        tasks.map_index(2, i => racers[(first + i) % 2].0.post_call(racers[(first + i) % 2].1))
-      (has_endorsed, has_blocked) =
-        (replies[first].status() == 200, replies[1 - first].status() == 200)
-      expect has_endorsed != has_blocked
-      expect (outcome() is :passed(_)) == has_endorsed
-    })
+    objection = bo.new_call(Server.taking_part.raise_concern(1, "Stop!"))
+    statuses = race([endorsement(cy), objection], delays)
+    expect statuses == if outcome() is :passed(_) { [200, 403] } else { [400, 200] }
+  })
+}
+
+test "an endorsement that races a revision never counts for the new words" (delays: [Delay; 2])
+    with scenarios {
+  set_time_limit(5m)
+  play(() => {
+    (ann, bo, _) = three_with_a_proposal()
+    seen = ann.send(Server.proposals.one(1)).wording
+    revising = Server.taking_part.revise(1, Edit.of(seen, Wording { ..seen, body: "Nowhere." }))
+    statuses = race([endorsement(bo), ann.new_call(revising)], delays)
+    expect statuses == if deeds(bo).has(:endorsed) { [200, 200] } else { [400, 200] }
+    revised = ann.send(Server.proposals.one(1))
+    expect revised.wording.body == "Nowhere." and revised.summary.progress.support == 0
+  })
+}
+
+test "a concern that races the deadline either blocks the proposal or is refused" (
+  delays: [Delay; 1],
+) with scenarios {
+  set_time_limit(5m)
+  play(() => {
+    (ann, bo, cy) = three_with_a_proposal()
+    all_endorse([ann, cy])
+    :running(ends_at) =
+      ann.send(Server.proposals.one(1)).summary.progress.period else panic("it has a majority")
+    wait(ends_at - Moment.from_ms(checkpoint().at) - 8ms)
+    statuses = race([bo.new_call(Server.taking_part.raise_concern(1, "Stop!"))], delays)
+    wait(1m)
+
+    last = copy (bo.send(Server.discussion.thread(1)).entries.last() else panic("it was posted"))
+    if statuses == [200] {
+      expect outcome() is :open and last.deed == :reached(:period_stopped) and last.at < ends_at
+    } else {
+      expect statuses == [403] and outcome() == :passed(ends_at) and last.deed == :reached(:passed)
+    }
   })
 }
 
