@@ -18,7 +18,9 @@ pub State is saved_state.Stored {
     tx.guard_rule("only a chair can set someone else's name", only_own_name or is_chair)
 
     only_own_choice = wants_mail.all_changes(before.wants_mail, (id, _, _) => id == tx.user_id)
-    tx.guard_rule("people choose for themselves whether to get mail", only_own_choice)
+    kept_choices =
+      tx.keeps_rule("people choose for themselves whether to get mail", only_own_choice)
+    proved require kept_choices
 
     // ## Maintainers
 
