@@ -22,12 +22,15 @@ pub fn bloc_of(maintainer_id: Str, employer: Employer) -> Bloc {
 pub fn company_key(name: Str) -> Text {
   claim result == standard_form(bare_letters(name))
 
-  standard_form(name.chars.list().filter(is_visible).map(unicode.fold_char))
+  var letters = name.chars.list()
+  letters.retain(is_visible)
+  standard_form(letters.map(unicode.fold_char))
 }
 
 // What's left of a name without its case, its spacing and whatever can't be seen. This is the
 // claims' own account of that, so it mustn't call `is_visible`.
 pub spec fn bare_letters(name: Str) -> [Char] {
+  opaque
   name.chars.list()
     .filter(
       it => not (it.is_space()
@@ -49,9 +52,11 @@ fn is_visible(character: Char) -> Bool {
 
 // A letter may be typed wide, or apart from its accent. And Turkish pairs I with ı, and İ with i.
 fn standard_form(letters: [Char]) -> Text {
-  unicode.name_key(unicode.nfkc(Text.from_chars(letters)))
-    .replace("ı", "i")
-    .replace("i\u{307}", "i")
+  joined = Text.from_chars(letters)
+
+  // This saves time, as every seat that's shown needs a key.
+  if joined.bytes.is_ascii() { return joined }
+  unicode.name_key(unicode.nfkc(joined)).replace("ı", "i").replace("i\u{307}", "i")
 }
 
 pub data Maintainer {
