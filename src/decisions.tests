@@ -19,6 +19,7 @@ test "the record lists what has been decided, newest first, and nothing that's o
     wait(48h)
     bo.send(Server.taking_part.withdraw(1, "Tabs are winning."))
     wait(240h)
+    _ = admitted("Ed")  // The record counts each proposal's roll, and not today's maintainers.
 
     tab = di.open_tab("/decisions")
     expect tab.texts(css("td")) == [

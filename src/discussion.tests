@@ -1,6 +1,7 @@
 import test_tabs { BrowserTab, css }
 import server/scenarios { becomes_true, wait }
 import ./main { play }
+import ./proposals
 import ./rolls
 import ./roster { listed, the_chair }
 import ./taking_part { all_endorse, three_with_a_proposal }
@@ -31,6 +32,18 @@ test "the chair can comment, but a retiree can't on a proposal that opened witho
     expect bo.send(commenting) fails e and e.message == "Only a current maintainer can comment."
     expect not bo.send(Server.discussion.thread(2)).may_comment
     expect bo.send(Server.discussion.thread(1)).may_comment
+  })
+}
+
+test "a proposal and a concern are shown with the dates that the history has" with scenarios {
+  play(() => {
+    (_, bo, _) = three_with_a_proposal()
+    wait(48h)
+    bo.send(Server.taking_part.raise_concern(1, "No."))
+    wait(48h)
+    shown = bo.send(Server.discussion.thread(1))
+    opened_at = bo.send(Server.proposals.one(1)).summary.opened_at
+    expect shown.entries.map(entry => entry.at) == [opened_at, shown.concerns[0].raised_at]
   })
 }
 

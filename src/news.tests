@@ -65,6 +65,18 @@ test "no news goes to an address that isn't confirmed, or to a retiree with no s
   })
 }
 
+test "a retiree who still has a seat hears that its comment period has begun" with scenarios {
+  play(() => {
+    (ann, bo, _) = (admitted("ann"), admitted("bo"), admitted("old"))
+    _ = rolls.post(ann)
+    the_chair().send(Server.roster.retire(listed("old").id))
+    wait(1m)
+    since = checkpoint()
+    all_endorse([ann, bo])
+    expect mail_count("old", since) == 1
+  })
+}
+
 test "news waits through a mail outage and a restart" with scenarios {
   play(() => {
     (ann, _) = (admitted("ann"), admitted("bo"))

@@ -40,7 +40,9 @@ test "a maintainer is away after 90 days, however often they look in, until they
   play(() => {
     _ = admitted("Ann", "Acme")
     wait(24h * 90 - 1m)
-    _ = signed_in("Ann").send(Server.roster.list())
+    ann = signed_in("Ann")
+    _ = ann.send(Server.roster.list())
+    ann.send(Server.account.choose_mail(false))
     expect listed("Ann").standing is :active
     wait(1m)
     expect listed("Ann").standing is :away
@@ -63,6 +65,16 @@ test "only the chair can undo a retirement, which disabling an account also caus
     wait(24h * 100)
     the_chair().send(Server.roster.reinstate(id))
     expect listed("Ann").standing is :active
+  })
+}
+
+test "someone who can't sign in isn't admitted, since they'd only fill seats" with scenarios {
+  play(() => {
+    (_, chair) = (joined("Bo"), the_chair())
+    id = id_of(chair, "Bo")
+    chair.send(Server.people.set_disabled(id, true))
+    expect chair.send(Server.roster.admit(id, :independent)) fails e
+      and e.message == "Enable their account first."
   })
 }
 

@@ -67,6 +67,16 @@ test "one employer can't pass a proposal, and whoever could is told so first"
   })
 }
 
+test "another of the same employer's people isn't told that they would decide it" with scenarios {
+  play(() => {
+    (staff, ed) = (["Ann", "Bo", "Cy", "Di"].map(name => admitted(name, "Acme")), admitted("Ed"))
+    all_endorse(staff[..3], rolls.post(ed))
+    wait(24h * 11)
+    expect not staff[3].send(Server.proposals.one(1)).ballot.is_decisive
+    expect ed.send(Server.proposals.one(1)).ballot.is_decisive
+  })
+}
+
 test "a roll with one employer is pointed out before posting and after" with scenarios, test_tabs {
   play(() => {
     (ann, _) = (admitted("Ann", "Acme"), admitted("Bo", "acme"))
@@ -84,7 +94,9 @@ test "the page warns when a change of job leaves all the support with one employ
     with scenarios, test_tabs {
   play(() => {
     (ann, bo, cy) = three_with_a_proposal()
-    all_endorse([ann, cy])
+    all_endorse([ann])
+    expect not bo.send(Server.proposals.one(1)).supporters_are_now_colleagues
+    all_endorse([cy])
     (tab, mover) = (bo.open_tab("/proposals/1"), listed("Cy"))
     expect not tab.has_text(css("aside"), "now all work for one employer")
     new_job = calls.Edit.of(mover.employer, :company("Acme"))
