@@ -45,9 +45,13 @@ pub fn State.all_maintainers(self, _viewer: Viewer) -> Map<Text, Maintainer> {
 
 // The job that ends a comment period may run late, so this doesn't wait for it.
 pub fn State.proposal(self, _viewer: Viewer, number: Int, now: Moment) -> Proposal {
-  var found = @proposals.get(number) else fail calls.not_found("There's no such proposal.")
+  var found = @proposal_as_saved(number)
   found.catch_up(now)
   found
+}
+
+fn State.proposal_as_saved(self, number: Int) -> Proposal {
+  @proposals.get(number) else fail calls.not_found("There's no such proposal.")
 }
 
 // By number.
@@ -70,9 +74,10 @@ pub fn State.actor(self, viewer: Viewer) -> Actor {
   Actor { id: viewer.id, is_chair: viewer.is_chair, is_serving: @is_serving(viewer.id) }
 }
 
+// The saved proposal has to have caught up with the time.
 fn State.proposal_to_act_on(self, tx: Tx, number: Int, action: Action) -> Proposal {
   viewer = @let_in(tx.user_id, tx.role)
-  found = @proposal(viewer, number, tx.now)
+  found = @proposal_as_saved(number)
   if actions.refusal(found, @actor(viewer), action) is some(reason) { fail calls.forbidden(reason) }
   found
 }

@@ -17,12 +17,12 @@ export mutation endorse(user: User, edit db: State, edit tx: Tx, seen: Seen<Ball
       and endorsed.version == seen.value.version
   }
 
-  number = seen.value.number
-  current = Ballot(number, db.proposal(db.viewer(user), number, tx.now), user.id, tx.now)
-
   // The action comes first because its refusals say more. If the check fails, nothing is saved.
+  number = seen.value.number
   db.act(edit tx, number, :endorse)
-  seen.check_unchanged(current)
+  current = db.proposal(db.viewer(user), number, tx.now)
+  is_decisive = current.outcome is :passed(_)
+  seen.check_unchanged(Ballot { number, version: current.version, is_decisive })
 }
 
 export mutation take_back(edit db: State, edit tx: Tx, number: Int) {
