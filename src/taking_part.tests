@@ -49,6 +49,16 @@ test "two colleagues can't pass a proposal by a zero-width space in their employ
   })
 }
 
+test "nor by a curly apostrophe, a comma or a Cyrillic letter that looks Latin" with scenarios {
+  play(() => {
+    (hers, his) = each(("O'Reilly", "O’Reilly"), ("Acme, Inc.", "Acme Inc"), ("Acme", "A\u{441}me"))
+    (ann, bo) = (admitted("Ann", hers), admitted("Bo", his))
+    all_endorse([ann, bo], rolls.post(ann))
+    wait(24h * 11)
+    expect outcome() is :open
+  })
+}
+
 test "losing the majority, even briefly, starts the period over" with scenarios {
   play(() => {
     (ann, _, cy) = three_with_a_proposal()
