@@ -27,8 +27,8 @@ pub fn company_key(name: Str) -> Text {
   standard_form(letters.map(unicode.fold_char))
 }
 
-// What's left of a name without its case, its spacing and whatever can't be seen. This is the
-// claims' own account of that, so it mustn't call `is_visible`.
+// What's left of a name without its case, spacing and punctuation, and whatever can't be seen. This
+// is the claims' own account of that, so it mustn't call the code's helpers.
 pub spec fn bare_letters(name: Str) -> [Char] {
   opaque
   name.chars.list()
@@ -36,7 +36,9 @@ pub spec fn bare_letters(name: Str) -> [Char] {
       it => not (it.is_space()
         or it.is_unsafe_to_print()
         or unicode.is_default_ignorable(it)
-        or it == '\u{2800}')
+        or it == '\u{2800}'
+        or unicode.category(it).label.starts_with("P")
+        or it is '`' | '´' | 'ʻ' | 'ʼ' | '−' | '©' | '®' | '™')
     )
     .map(it => unicode.fold_char(it))
 }

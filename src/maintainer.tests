@@ -19,6 +19,51 @@ test "nor do wide letters, or another language's capitals" {
   expect company_key(one) == company_key(other)
 }
 
+test "nor does punctuation, what's typed in its place, or a trademark sign" {
+  for mark in "'’‘`´ʻʼ\"“”-‐‑–—−_.,·・&!()©®™".chars {
+    for name in ["{mark}O Reilly", "O{mark}Reilly", "OReilly{mark}"] {
+      expect company_key(name) == company_key("O'Reilly")
+    }
+  }
+}
+
+// Each row has a Latin capital, and then the Greek and Cyrillic ones that are drawn like it.
+const twins: List<Text> = [
+  "A\u{391}\u{410}",
+  "B\u{392}\u{412}",
+  "C\u{421}",
+  "E\u{395}\u{415}",
+  "Ë\u{401}",
+  "H\u{397}\u{41d}\u{4ba}",
+  "I\u{399}\u{406}\u{4c0}",
+  "Ï\u{3aa}\u{407}",
+  "J\u{408}",
+  "K\u{39a}\u{41a}",
+  "M\u{39c}\u{41c}",
+  "N\u{39d}",
+  "O\u{39f}\u{41e}",
+  "P\u{3a1}\u{420}",
+  "Q\u{51a}",
+  "S\u{405}",
+  "T\u{3a4}\u{422}",
+  "W\u{51c}",
+  "X\u{3a7}\u{425}",
+  "Y\u{3a5}\u{423}\u{4ae}",
+  "Z\u{396}",
+]
+
+test "nor does any mix of letters that look alike, in either case" (picks: List<(u8, u8)>) {
+  var latin = "", mixed = ""
+  for (row, column) in picks {
+    letters = twins[Int(row) % twins.size].chars.list()
+    latin.push_char(letters[0])
+    mixed.push_char(letters[Int(column) % letters.size])
+  }
+
+  expect company_key(mixed) == company_key(latin)
+  expect company_key(unicode.lower(mixed)) == company_key(latin)
+}
+
 test "every letter that has two cases makes one employer in both" {
   for code in unicode.case_pairs() {
     name: Text = "A{Char.of(u32(code)) else panic("these are characters")}"
@@ -32,6 +77,7 @@ test "names that differ in a letter, an accent, a digit or a sign are different 
     "Acme", "Acme Inc.", "Acmé", "Came", "Acme 2", "Acme+", "华为", "小米", "Яндекс", "🦀",
   ]
   expect Set.of(names.map(name => company_key(name))).size == names.size
+  expect Set.of(twins.map(row => company_key("{row.chars.list()[1]}"))).size == twins.size
 }
 
 test "someone is away from the instant that their window ends" {

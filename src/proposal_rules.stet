@@ -144,7 +144,7 @@ pub fn has_quiet_majority(new: Proposal) -> Bool {
     and (new.concerns.all(concern => not concern.is_live))
 }
 
-// However many seats it has, and in whatever case and spacing each spells its name, one company
+// However many seats it has, and however each cases, spaces and punctuates its name, one company
 // never decides alone. Nor does one person.
 pub proof fn nobody_decides_alone(passed: Proposal, company: Text, person_id: Text) {
   require has_earned_passing(passed)
