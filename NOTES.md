@@ -54,7 +54,7 @@ Each has an answer for now, which the owner may want to change.
 - Posting a proposal doesn't endorse it.
 - A concern that arrives at or after the end of the comment period is too late, if the proposal had all else that it needed. That's so even if the server was down at the time.
 - A proposal whose roll has only one employer can be posted and discussed, but can't pass. The form and the proposal both say so.
-- Employers' names that differ only in case, spacing, invisible characters or the width of their letters are one employer. "Acme" and "Acme Inc." are two, and so are lookalikes from different alphabets, so the form suggests the names in use. A name with nothing visible in it is refused.
+- Employers' names that differ only in case, spacing, punctuation, trademark signs, invisible characters or the width of their letters are one employer, as are those with Greek or Cyrillic letters whose capitals look Latin. Such a name is saved as colleagues already have it. "Acme" and "Acme Inc." are two, so the form suggests the names in use. A name with nothing but what's ignored is refused.
 - A chair has to give a reason for clearing someone else's concern, and anyone has to for withdrawing a proposal.
 - "For you" lists the proposals to which your endorsement would add something that's missing: a vote toward the majority, or another employer.
 - Anyone can change their own name, and old rolls and discussions then show the new one.

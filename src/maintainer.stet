@@ -23,7 +23,7 @@ pub fn company_key(name: Str) -> Text {
   claim result == standard_form(bare_letters(name))
 
   var letters = name.chars.list()
-  letters.retain(is_visible)
+  letters.retain(it => is_visible(it) and not is_punctuation(it))
   standard_form(letters.map(unicode.fold_char))
 }
 
@@ -52,13 +52,45 @@ fn is_visible(character: Char) -> Bool {
     and character != braille_blank
 }
 
+// This includes what's typed in place of an apostrophe or a dash, and a brand's signs.
+fn is_punctuation(character: Char) -> Bool {
+  unicode.category(character).label.starts_with("P")
+    or character is '`' | '´' | 'ʻ' | 'ʼ' | '−' | '©' | '®' | '™'
+}
+
 // A letter may be typed wide, or apart from its accent. And Turkish pairs I with ı, and İ with i.
 fn standard_form(letters: [Char]) -> Text {
   joined = Text.from_chars(letters)
 
   // This saves time, as every seat that's shown needs a key.
   if joined.bytes.is_ascii() { return joined }
-  unicode.name_key(unicode.nfkc(joined)).replace("ı", "i").replace("i\u{307}", "i")
+  var apart = unicode.nfd(unicode.name_key(unicode.nfkc(joined))).chars.list()
+  apart.retain(it => not is_punctuation(it))  // A sign such as ㈱ has brackets inside it.
+  Text.from_chars(apart.map(latin_twin)).replace("i\u{307}", "i")
+}
+
+// The Turkish, Greek and Cyrillic letters whose capitals can't be told from Latin ones.
+table latin_twin(letter: Char) -> Char {
+  'α' or 'а'               => 'a'
+  'β' or 'в'               => 'b'
+  'с'                      => 'c'
+  'ε' or 'е'               => 'e'
+  'η' or 'н' or 'һ'        => 'h'
+  'ı' or 'ι' or 'і' or 'ӏ' => 'i'
+  'ј'                      => 'j'
+  'κ' or 'к'               => 'k'
+  'μ' or 'м'               => 'm'
+  'ν'                      => 'n'
+  'ο' or 'о'               => 'o'
+  'ρ' or 'р'               => 'p'
+  'ԛ'                      => 'q'
+  'ѕ'                      => 's'
+  'τ' or 'т'               => 't'
+  'ԝ'                      => 'w'
+  'χ' or 'х'               => 'x'
+  'υ' or 'у' or 'ү'        => 'y'
+  'ζ'                      => 'z'
+  else                     => letter
 }
 
 pub data Maintainer {

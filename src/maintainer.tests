@@ -14,8 +14,13 @@ test "nor does a character that can't be seen, wherever it is" {
 }
 
 test "nor do wide letters, or another language's capitals" {
-  (one, other) =
-    each(("ＮＥＣ", "nec"), ("TÜBİTAK", "Tübitak"), ("IŞIK", "Işık"), ("STRASSE", "Straße"))
+  (one, other) = each(
+    ("ＮＥＣ", "nec"),
+    ("㈱日立", "(株)日立"),
+    ("TÜBİTAK", "Tübitak"),
+    ("IŞIK", "Işık"),
+    ("STRASSE", "Straße"),
+  )
   expect company_key(one) == company_key(other)
 }
 
