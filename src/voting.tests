@@ -104,3 +104,20 @@ test "the page warns when a change of job leaves all the support with one employ
     expect becomes_true(10s, () => tab.has_text(css("aside"), "now all work for one employer"))
   })
 }
+
+test "that warning doesn't wait for the endorsement that would pass the proposal at once"
+    with scenarios, test_tabs {
+  play(() => {
+    ((ann, bo, cy), mover) = (three_with_a_proposal(), listed("Cy"))
+    expect bo.open_tab("/proposals/1").count(css("aside .alert")) == 0
+    new_job = calls.Edit.of(mover.employer, :company("Acme"))
+    _ = the_chair().send(Server.roster.record_employer(mover.id, new_job))
+    all_endorse([ann, bo])
+    wait(each(0s, 24h * 11))
+    for reader in [bo, cy] {
+      tab = reader.open_tab("/proposals/1")
+      expect tab.has_text(css("aside"), "One employer could now pass this alone.")
+      expect tab.has_text(css("aside"), "Cy now works for Acme.")
+    }
+  })
+}
