@@ -5,7 +5,7 @@
 Each has an answer for now, which the owner may want to change.
 
 1. **Who employs an unaffiliated volunteer?** The chair records them as independent, and each independent counts as an employer of their own. Otherwise a project of hobbyists could never pass anything.
-2. **What if someone changes jobs while a proposal is open?** The roll is fixed with its employers, so the old one counts, and the chair can't swing a vote by editing a record. This means that a proposal can pass after all its supporters have moved to one employer. Its page warns of that, so that someone can raise a concern.
+2. **What if someone changes jobs while a proposal is open?** The roll is fixed with its employers, so the old one counts, and the chair can't swing a vote by editing a record. This means that a proposal can pass after all its supporters have moved to one employer. Its page warns as soon as that's possible, so that someone can raise a concern.
 3. **Does the comment period wait for a second employer?** No, since the spec says that a majority starts it. If it runs out first, the proposal stays open, can still be blocked, and passes the moment that a second employer endorses it. That person is told so beforehand.
 4. **Does a concern pause the comment period, or reset it?** It resets it, since passing takes a *full* period with no live concern.
 5. **Can a maintainer who isn't on the roll block a proposal?** Yes. Someone who comes back may know why it's a bad idea. They can't endorse it.

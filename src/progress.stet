@@ -1,6 +1,6 @@
 // How far a proposal has got, and so what it still needs.
 import ./maintainer { Bloc, Maintainer, bloc_of }
-import ./proposal { CommentPeriod, Proposal }
+import ./proposal { CommentPeriod, Proposal, Roll }
 import ./proposal_rules {
   has_broad_support, has_earned_passing, has_its_due, has_quiet_majority, share_an_employer,
 }
@@ -103,6 +103,19 @@ pub fn supporters_are_now_colleagues(current: Proposal, today: Map<Text, Maintai
   supporters = today.filter((id, _) => current.endorsers.has(id))
   blocs = Set.of(supporters.map((id, person) => bloc_of(id, person.employer)))
   current.has_two_employers() and blocs.size < 2
+}
+
+// Whether some who are colleagues by today's records have a majority and two employers by the roll.
+// This ignores who has endorsed, since the next endorsement may leave no time to object.
+pub fn one_employer_could_pass(roll: Roll, today: Map<Text, Maintainer>) -> Bool {
+  var seats_by_bloc = Map<Bloc, Roll>()
+  for id, person in today {
+    at_opening = roll.get(id) else continue
+    seats_by_bloc.get_or_insert(bloc_of(id, person.employer), Map())[id] = at_opening
+  }
+
+  majority = proposal.majority_of(roll.size)
+  seats_by_bloc.any((_, seats) => seats.size >= majority and proposal.spans_two_employers(seats))
 }
 
 fn supporting_blocs(current: Proposal) -> Set<Bloc> {

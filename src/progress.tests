@@ -35,5 +35,5 @@ test "there's a warning just when some of today's colleagues could pass a propos
     has_earned_passing(Proposal { ..current, endorsers, period: :complete(Moment.epoch()) })
   })
 
-  expect supporters_are_now_colleagues(current, today) == could_pass
+  expect one_employer_could_pass(current.roll, today) == could_pass
 }

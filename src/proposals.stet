@@ -1,8 +1,9 @@
 // Reading proposals.
 import server/backend { Now, User }
 import ./actions
+import ./maintainer { Employer, bloc_of }
 import ./progress { Progress }
-import ./proposal { Outcome, Proposal, Wording }
+import ./proposal { Outcome, Proposal, Roll, Wording }
 import ./rolls { ShownRoll }
 import ./state { State, Viewer }
 
@@ -58,6 +59,15 @@ pub fn Ballot.new(number: Int, current: Proposal, voter_id: Str, now: Moment) ->
   Ballot { number, version: current.version, is_decisive: endorsed.outcome != current.outcome }
 }
 
+// Someone who has left the employer that a roll has for them.
+pub data Mover { key id: Text, name: Text, employer: Employer }
+
+fn movers_on(db: State, viewer: Viewer, roll: Roll) -> List<Mover> {
+  db.all_maintainers(viewer)
+    .filter((id, it) => roll.get(id) is some(was) and bloc_of(id, was) != bloc_of(id, it.employer))
+    .map((id, it) => Mover { id, name: db.name_of(viewer, id), employer: it.employer })
+}
+
 pub data Details {
   summary: Summary,
   wording: Wording,
@@ -65,12 +75,15 @@ pub data Details {
   window_days: Int,
   may_revise: Bool,
   may_withdraw: Bool,
+  movers: List<Mover>,
+  one_employer_could_pass: Bool,
   supporters_are_now_colleagues: Bool,
 }
 
 export query one(user: User, now: Now, db: State, number: Int) -> Details {
   viewer = db.viewer(user)
   current = db.proposal(viewer, number, now)
+  today = db.all_maintainers(viewer)
   Details {
     summary: summarize(db, viewer, number, current),
     ballot: Ballot(number, current, viewer.id, now),
@@ -78,9 +91,8 @@ export query one(user: User, now: Now, db: State, number: Int) -> Details {
     window_days: current.policy.window_days,
     may_revise: actions.allows(current, db.actor(viewer), :revise(current.wording)),
     may_withdraw: actions.allows(current, db.actor(viewer), :withdraw(actions.any_remark)),
-    supporters_are_now_colleagues: progress.supporters_are_now_colleagues(
-      current,
-      db.all_maintainers(viewer),
-    ),
+    movers: movers_on(db, viewer, current.roll),
+    one_employer_could_pass: progress.one_employer_could_pass(current.roll, today),
+    supporters_are_now_colleagues: progress.supporters_are_now_colleagues(current, today),
   }
 }

@@ -109,7 +109,10 @@ test "that warning doesn't wait for the endorsement that would pass the proposal
     with scenarios, test_tabs {
   play(() => {
     ((ann, bo, cy), mover) = (three_with_a_proposal(), listed("Cy"))
-    expect bo.open_tab("/proposals/1").count(css("aside .alert")) == 0
+    earlier = bo.open_tab("/proposals/1")
+    expect earlier.count(css("aside .alert")) == 0
+    earlier.close()
+
     new_job = calls.Edit.of(mover.employer, :company("Acme"))
     _ = the_chair().send(Server.roster.record_employer(mover.id, new_job))
     all_endorse([ann, bo])

@@ -70,14 +70,26 @@ view Standing(details: Details) {
       <Requirements progress={@summary.progress} roll={@summary.roll}/>
     }
     if @summary.outcome is :open {
-      if details.supporters_are_now_colleagues {
-        <p class="alert warning">
-          "Its endorsers now all work for one employer. The roll still counts the ones that they had when it opened, so raise a concern if that isn't enough."
-        </p>
+      if details.one_employer_could_pass or details.supporters_are_now_colleagues {
+        <JobChangeWarning details={details}/>
       }
       <VoteButton ballot={details.ballot} my_vote={@summary.my_vote}/>
     }
   </div>
+}
+
+view JobChangeWarning(details: Details) {
+  <p class="alert warning">
+    if details.one_employer_could_pass { <strong>"One employer could now pass this alone. "</strong> }
+    if details.supporters_are_now_colleagues { "Its endorsers now all work for one employer. " }
+    for mover in details.movers {
+      match mover.employer {
+        :company(name) => "{mover.name} now works for {name}. "
+        :independent => "{mover.name} is now independent. "
+      }
+    }
+    "The roll still counts the employers that people had when it opened, so raise a concern if that isn't enough."
+  </p>
 }
 
 view VotingRoll(summary: Summary, window_days: Int) {
