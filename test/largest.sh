@@ -56,10 +56,15 @@ with tempfile.TemporaryDirectory() as folder:
         for _ in range(100):
             call("taking_part/raise_concern", number=300, text=remark)
 
+        # More than one request has the memory to read.
+        for _ in range(7_000):
+            call("taking_part/comment", number=299, text=remark)
+
     with running(folder):
         assert len(call("proposals/open")) == 50
         assert len(call("decisions/list")) == 250
         assert call("proposals/one", number=300)["wording"] == wording
         concerns = call("discussion/thread", number=300)["concerns"]
         assert [concern["text"] for concern in concerns] == [remark] * 100
+        assert call("discussion/thread", number=299)["may_raise_concern"]
 END
