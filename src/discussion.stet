@@ -36,6 +36,9 @@ pub data Thread {
 }
 
 export query thread(user: User, now: Now, db: State, number: Int) -> Thread {
+  // The screen on which people object waits for this, so nobody may be able to flood it.
+  claim if succeeds { result.entries.size <= 50 }
+
   viewer = db.viewer(user)
   (current, actor) = (db.proposal(viewer, number, now), db.actor(viewer))
   Thread {
