@@ -64,8 +64,32 @@ pub fn State.open_proposals(self, viewer: Viewer, now: Moment) -> Map<Int, Propo
 
 pub fn State.proposal_numbers(self, _viewer: Viewer) -> List<Int> { @proposals.all().keys() }
 
-pub fn State.history_of(self, _viewer: Viewer, number: Int) -> List<Event> {
-  @events.all().under(number).values()
+// A history can be longer than a request's memory, so these never hold all of it.
+pub fn State.history_size(self, _viewer: Viewer, number: Int) -> Int { @events.count_under(number) }
+
+pub fn State.event(self, _viewer: Viewer, number: Int, position: Int) -> Event {
+  @events.get((number, position)) else panic("a history has no gaps")
+}
+
+pub fn State.revisions_from(self, _viewer: Viewer, number: Int, position: Int) -> Int {
+  var count = 0
+  for row in @events.all().under(number).from((number, position)) {
+    if row.value().what is :acted(_, :revise(_)) { count += 1 }
+  }
+
+  count
+}
+
+pub fn State.wording_of(self, _viewer: Viewer, number: Int, version: Int) -> Wording {
+  var reached = 0
+  for row in @events.all().under(number) {
+    if row.value().what is :posted(_, wording) | :acted(_, :revise(wording)) {
+      reached += 1
+      if reached == version { return wording }
+    }
+  }
+
+  fail calls.not_found("There's no such version.")
 }
 
 // ## Permission to change things

@@ -6,13 +6,13 @@ import ./proposal { Proposal, Wording }
 import ./state { State, Viewer }
 
 pub type Deed =
-  | posted(Wording)
+  | posted
   | endorsed
   | took_back
   | commented(Text)
   | raised_concern(Text)
   | cleared_concern(whose: Text?, text: Text, note: Text?)  // `whose` is none for their own.
-  | revised(Wording)
+  | revised(version: Int)
   | withdrew(reason: Text)
   | reached(Milestone)
 
@@ -28,25 +28,38 @@ pub data LiveConcern {
   may_clear: Bool,
 }
 
+const page_size = 50
+
 pub data Thread {
   concerns: List<LiveConcern>,
-  entries: List<Entry>,
+  entries: List<Entry>,  // one page of them, oldest first
+  pages_back: Int,       // from the newest page
   may_comment: Bool,
   may_raise_concern: Bool,
 }
 
-export query thread(user: User, now: Now, db: State, number: Int) -> Thread {
+export query thread(user: User, now: Now, db: State, number: Int, pages_back: Int = 0) -> Thread {
   // The screen on which people object waits for this, so nobody may be able to flood it.
   claim if succeeds { result.entries.size <= 50 }
 
   viewer = db.viewer(user)
   (current, actor) = (db.proposal(viewer, number, now), db.actor(viewer))
+  shown_page = max(0, min(pages_back, (db.history_size(viewer, number) - 1) / page_size))
   Thread {
     concerns: live_concerns(db, viewer, current),
-    entries: entries(db, viewer, number, current),
+    entries: entries(db, viewer, number, current, shown_page),
+    pages_back: shown_page,
     may_comment: actions.allows(current, actor, :comment(actions.any_remark)),
     may_raise_concern: actions.allows(current, actor, :raise_concern(actions.any_remark)),
   }
+}
+
+pub data Revision { before: Wording, after: Wording }
+
+export query revision(user: User, db: State, number: Int, version: Int) -> Revision {
+  viewer = db.viewer(user)
+  after = db.wording_of(viewer, number, version)
+  Revision { before: db.wording_of(viewer, number, version - 1), after }
 }
 
 fn live_concerns(db: State, viewer: Viewer, current: Proposal) -> List<LiveConcern> {
@@ -67,12 +80,24 @@ fn live_concerns(db: State, viewer: Viewer, current: Proposal) -> List<LiveConce
   found
 }
 
-fn entries(db: State, viewer: Viewer, number: Int, current: Proposal) -> List<Entry> {
-  var found = List<Entry>()
-  for position, event in db.history_of(viewer, number) {
+fn entries(
+  db: State,
+  viewer: Viewer,
+  number: Int,
+  current: Proposal,
+  pages_back: Int,
+) -> List<Entry> {
+  claim result.size <= page_size
+
+  end = db.history_size(viewer, number) - pages_back * page_size
+  start = max(0, end - page_size)
+  var found = List<Entry>(), version = current.version - db.revisions_from(viewer, number, start)
+  for position in start..end {
+    event = db.event(viewer, number, position)
+    if event.what is :acted(_, :revise(_)) { version += 1 }
     deed: Deed = match event.what {
-      :posted(_, wording) => :posted(wording)
-      :acted(actor_id, action) => deed_for(db, viewer, current, actor_id, action)
+      :posted(_, _) => :posted
+      :acted(actor_id, action) => deed_for(db, viewer, current, version, actor_id, action)
       :reached(milestone) => :reached(milestone)
     }
 
@@ -83,13 +108,20 @@ fn entries(db: State, viewer: Viewer, number: Int, current: Proposal) -> List<En
   found
 }
 
-fn deed_for(db: State, viewer: Viewer, current: Proposal, actor_id: Str, action: Action) -> Deed {
+fn deed_for(
+  db: State,
+  viewer: Viewer,
+  current: Proposal,
+  version: Int,
+  actor_id: Str,
+  action: Action,
+) -> Deed {
   match action {
     :endorse => :endorsed
     :take_back => :took_back
     :comment(text) => :commented(text)
     :raise_concern(text) => :raised_concern(text)
-    :revise(wording) => :revised(wording)
+    :revise(_) => :revised(version)
     :withdraw(reason) => :withdrew(reason)
     :clear_concern(position, note) => {
       concern = current.concerns[position]

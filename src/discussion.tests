@@ -2,6 +2,7 @@ import test_tabs { BrowserTab, css }
 import server/scenarios { becomes_true, wait }
 import ./main { play }
 import ./proposals
+import ./revising { revise }
 import ./rolls
 import ./roster { listed, the_chair }
 import ./taking_part { all_endorse, three_with_a_proposal }
@@ -44,6 +45,24 @@ test "a proposal and a concern are shown with the dates that the history has" wi
     shown = bo.send(Server.discussion.thread(1))
     opened_at = bo.send(Server.proposals.one(1)).summary.opened_at
     expect shown.entries.map(entry => entry.at) == [opened_at, shown.concerns[0].raised_at]
+  })
+}
+
+test "a history's pages have each entry once, with the right versions" with scenarios {
+  play(() => {
+    ((ann, _, _), size) = (three_with_a_proposal(), each(1, 50, 51, 101))
+    for version in 2..=size { revise(ann, "Version {version}.") }
+    _ = rolls.post(ann)
+    revise(ann, "Another proposal's.", number: 2)
+
+    pages = List.filled_by(size.ceil_div(50), back => ann.send(Server.discussion.thread(1, back)))
+    expect pages.reversed().flat_map(page => page.entries.map(entry => entry.deed))
+      == List.filled_by(size, at => if at == 0 { Deed.posted } else { Deed.revised(at + 1) })
+    expect ann.send(Server.discussion.thread(1, -1)) == pages[0]
+    expect ann.send(Server.discussion.thread(1, 1 << 50)) == pages[pages.size - 1]
+    for version in [-1, 1, size + 1] {
+      expect ann.send(Server.discussion.revision(1, version)) fails e and e.kind is :not_found
+    }
   })
 }
 
@@ -109,5 +128,22 @@ test "a link can be followed, but markup is only shown as text" with scenarios, 
     tab = ann.open_tab("/proposals/1")
     expect tab.attribute(css(".said a"), "href") == "https://forge.example/pull/7"
     expect tab.texts(css(".said code")) == ["make"] and tab.has_text(css(".said"), "<b>See</b>")
+  })
+}
+
+test "a long discussion is read a page at a time, and a reply turns to the newest"
+    with scenarios, test_tabs {
+  play(() => {
+    (ann, bo, _) = three_with_a_proposal()
+    for _ in 0..100 { ann.send(Server.taking_part.comment(1, "Me too.")) }
+    tab = bo.open_tab("/proposals/1")
+    expect tab.count(css(".deed")) == 50 and not tab.is_visible("Later entries")
+    tab.type("Your reply", "No.")
+    for _ in 0..2 { tab.click("Earlier entries") }
+    expect tab.texts(css(".deed")) == ["Ann posted this proposal"]
+    expect not tab.is_visible("Earlier entries")
+    tab.click("Later entries")
+    tab.click("Raise as a blocking concern")
+    expect tab.is_visible("Bo raised a concern") and not tab.is_visible("Later entries")
   })
 }

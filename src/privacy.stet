@@ -16,7 +16,15 @@ import ./taking_part
 import ./time_limits
 
 // Every export about the project that doesn't take `Staff`. Add a case for each new one.
-pub type Query = decisions | thread(Int) | open | one(Int) | next_roll(Bool) | roster | time_limits
+pub type Query =
+  | decisions
+  | thread(Int, Int)
+  | revision(Int, Int)
+  | open
+  | one(Int)
+  | next_roll(Bool)
+  | roster
+  | time_limits
 
 pub type Mutation =
   | come_back
@@ -35,7 +43,8 @@ fn refusal_to_read(db: State, user: User, now: Now, asked: Query) -> Refusal? {
   {
     match asked {
       :decisions => _ = decisions.list(user, now, db)
-      :thread(number) => _ = discussion.thread(user, now, db, number)
+      :thread(number, pages_back) => _ = discussion.thread(user, now, db, number, pages_back)
+      :revision(number, version) => _ = discussion.revision(user, db, number, version)
       :open => _ = proposals.open(user, now, db)
       :one(number) => _ = proposals.one(user, now, db, number)
       :next_roll(as_author) => _ = rolls.next(user, now, db, as_author)

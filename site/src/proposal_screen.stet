@@ -14,9 +14,9 @@ import ./timeline { Timeline }
 import ./voting { VoteButton }
 import ./withdrawing { WithdrawButton }
 
-view ProposalScreen(number: Int) at "/proposals/{number}" in Shell {
+view ProposalScreen(number: Int, edit pages_back: Int = 0) at "/proposals/{number}" in Shell {
   live details = await Server.proposals.one(number)
-  live thread = await Server.discussion.thread(number)
+  live thread = await Server.discussion.thread(number, @pages_back)
   live summary = @details.summary
 
   <title>"#{number} {@summary.title}"</title>
@@ -40,19 +40,24 @@ view ProposalScreen(number: Int) at "/proposals/{number}" in Shell {
       <Standing details={@details}/>
       <VotingRoll summary={@summary} window_days={@details.window_days}/>
     </aside>
-    <Discussion number={number} thread={@thread} is_open={@summary.outcome is :open}/>
+    <Discussion
+      number={number}
+      thread={@thread}
+      is_open={@summary.outcome is :open}
+      on.turn={@pages_back = value}
+    />
   </div>
 }
 
-view Discussion(number: Int, thread: Thread, is_open: Bool) {
+view Discussion(number: Int, thread: Thread, is_open: Bool, on.turn: Int) {
   <div class="stack discussion" tabindex="-1">
     if is_open and not thread.concerns.is_empty() {
       <LiveConcerns number={number} concerns={thread.concerns}/>
     }
     <h2>"Discussion"</h2>
-    <Timeline entries={thread.entries}/>
+    <Timeline number={number} thread={thread} on.turn={on.turn(value)}/>
     if thread.may_comment {
-      <ReplyForm number={number} may_raise_concern={thread.may_raise_concern}/>
+      <ReplyForm number={number} may_raise_concern={thread.may_raise_concern} on.sent={on.turn(0)}/>
     }
   </div>
 }
@@ -80,7 +85,9 @@ view Standing(details: Details) {
 
 view JobChangeWarning(details: Details) {
   <p class="alert warning">
-    if details.one_employer_could_pass { <strong>"One employer could now pass this alone. "</strong> }
+    if details.one_employer_could_pass {
+      <strong>"One employer could now pass this alone. "</strong>
+    }
     if details.supporters_are_now_colleagues { "Its endorsers now all work for one employer. " }
     for mover in details.movers {
       match mover.employer {

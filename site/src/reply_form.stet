@@ -5,7 +5,7 @@ import icons { Icon }
 import ../../src/proposal { Remark }
 import ../../src/taking_part
 
-pub view ReplyForm(number: Int, may_raise_concern: Bool) {
+pub view ReplyForm(number: Int, may_raise_concern: Bool, on.sent) {
   var draft = Draft<Remark>.blank()
   var is_concern = false
 
@@ -19,6 +19,7 @@ pub view ReplyForm(number: Int, may_raise_concern: Bool) {
         await Server.taking_part.comment(number, form)
       }
       form.reset()
+      on.sent()
     }
   >
     <div>

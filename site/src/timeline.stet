@@ -1,14 +1,24 @@
-// All that has been said and done about a proposal, oldest first.
+// All that has been said and done about a proposal, oldest first and a page at a time.
 import icons { Icon }
 import locale
 import extra/diff_view
 import extra/prose_diff { Paragraph, Span }
 import widgets/relative_time { RelativeTime }
-import ../../src/discussion { Deed, Entry }
+import ../../src/discussion { Deed, Entry, Thread }
 import ../../src/proposal { Wording }
 import ./prose { Prose }
 
-pub view Timeline(entries: List<Entry>) {
+pub view Timeline(number: Int, thread: Thread, on.turn: Int) {
+  if thread.entries.first()?.position != 0 {
+    <button on.click={on.turn(thread.pages_back + 1)}>"Earlier entries"</button>
+  }
+  <Entries number={number} entries={thread.entries}/>
+  if thread.pages_back > 0 {
+    <button on.click={on.turn(thread.pages_back - 1)}>"Later entries"</button>
+  }
+}
+
+view Entries(number: Int, entries: List<Entry>) {
   <ol class="timeline">
     for entry in entries {
       <li>
@@ -19,7 +29,7 @@ pub view Timeline(entries: List<Entry>) {
             <RelativeTime class="muted" at={entry.at} is_past={true}/>
           </p>
           <Words deed={entry.deed}/>
-          if entry.deed is :revised(_) { <Changes versions={versions_through(entry, entries)}/> }
+          if entry.deed is :revised(version) { <Changes number={number} version={version}/> }
         </div>
       </li>
     }
@@ -39,24 +49,20 @@ view Words(deed: Deed) {
   }
 }
 
-fn versions_through(last: Entry, entries: [Entry]) -> List<Wording> {
-  entries.filter(entry => entry.position <= last.position).filter_map(entry => match entry.deed {
-    :posted(wording) | :revised(wording) => some(wording)
-    else => none
-  })
-}
-
-// Compares the last two versions, once someone asks.
-view Changes(versions: List<Wording>) {
+view Changes(number: Int, version: Int) {
   var is_shown = false
 
   <button class="link" aria-expanded={@is_shown} on.click={@is_shown = not @is_shown}>
-    "What changed in version {versions.size}"
+    "What changed in version {version}"
   </button>
-  if @is_shown
-      and versions.get(versions.size - 2) is some(before)
-      and versions.last() is some(after) {
-    <diff_view.Prose before={paragraphs_of(before)} after={paragraphs_of(after)}/>
+  if @is_shown { <Comparison number={number} version={version}/> }
+}
+
+view Comparison(number: Int, version: Int) {
+  live revision = Server.discussion.revision(number, version)
+
+  if @revision is some(revision) {
+    <diff_view.Prose before={paragraphs_of(revision.before)} after={paragraphs_of(revision.after)}/>
   }
 }
 
@@ -68,7 +74,7 @@ fn paragraphs_of(wording: Wording) -> List<Paragraph> {
 
 fn sentence_for(deed: Deed) -> Text {
   match deed {
-    :posted(_) => "posted this proposal"
+    :posted => "posted this proposal"
     :revised(_) => "revised it, which cleared any endorsements"
     :withdrew(_) => "withdrew this proposal"
     :endorsed => "endorsed it"
@@ -87,7 +93,7 @@ fn sentence_for(deed: Deed) -> Text {
 
 fn icon_for(deed: Deed) -> icons.Drawing {
   match deed {
-    :posted(_) => icons.git_pull_request
+    :posted => icons.git_pull_request
     :revised(_) => icons.pencil
     :withdrew(_) => icons.git_pull_request_closed
     :endorsed => icons.thumbs_up
