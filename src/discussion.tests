@@ -147,3 +147,12 @@ test "a long discussion is read a page at a time, and a reply turns to the newes
     expect tab.is_visible("Bo raised a concern") and not tab.is_visible("Later entries")
   })
 }
+
+test "a comment of hundreds of code blocks is shown as plain text" with scenarios, test_tabs {
+  play(() => {
+    (ann, bo, _) = three_with_a_proposal()
+    ann.send(Server.taking_part.comment(1, "```\n```\n".repeat(600) + "The end."))
+    tab = bo.open_tab("/proposals/1")
+    expect tab.count(css(".said .prose *")) == 1 and tab.has_text(css(".said"), "The end.")
+  })
+}
