@@ -50,3 +50,16 @@ test "no letter is lost, however the formatting is jumbled" (tokens: List<Token>
 
   expect shown == letters_in(text)
 }
+
+test "no comment has too much to draw, whatever it repeats" (tokens: [Token; 4]) {
+  pattern = tokens.map(token => Text(spelling(token))).join("")
+  blocks = blocks_of(pattern.repeat(5_000 / pattern.char_count()))
+  expect blocks.count(block => block is :code(_, _)) <= 50
+  parts = blocks.sum(block => match block {
+    :paragraph(words) => pieces_of(words).size
+    :bullets(items) => items.sum(item => max(1, pieces_of(item).size))
+    :code(_, source) => source.lines().size
+  })
+
+  expect parts <= 1_000
+}
