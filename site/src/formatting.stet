@@ -1,9 +1,31 @@
 // Reads the little formatting that a proposal needs: paragraphs, bullets, code and links.
-pub type Block = paragraph(Text) | bullets(List<Text>) | code(language: Text, source: Text)
+pub type Block =
+  | paragraph(Text)
+  | bullets(List<Text>)
+  | code(language: Text, source: Text)
+  | plain(Text)
 
 pub type Piece = words(Text) | code(Text) | link(Text)
 
+// A text with far more formatting than anyone would write is left plain. Otherwise a few comments
+// could freeze the screen on which people object.
 pub fn blocks_of(text: Str) -> List<Block> {
+  blocks = split_into_blocks(text)
+  if blocks.sum(cost_to_draw) > 500 + text.char_count() / 10 { return [:plain(text)] }
+  blocks
+}
+
+// This is roughly in elements. A block of code has a frame and a button.
+fn cost_to_draw(block: Block) -> Int {
+  match block {
+    :paragraph(words) => 1 + pieces_of(words).size
+    :bullets(items) => items.sum(item => 1 + pieces_of(item).size)
+    :code(_, source) => 20 + source.lines().size
+    :plain(_) => 1
+  }
+}
+
+fn split_into_blocks(text: Str) -> List<Block> {
   lines = text.lines()
   var blocks = List<Block>(), done = 0
   while done < lines.size {

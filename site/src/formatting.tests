@@ -46,6 +46,7 @@ test "no letter is lost, however the formatting is jumbled" (tokens: List<Token>
     :paragraph(words) => letters_shown(words)
     :bullets(items) => items.sum(item => letters_shown(item))
     :code(language, source) => letters_in(language) + letters_in(source)
+    :plain(words) => letters_in(words)
   })
 
   expect shown == letters_in(text)
@@ -59,7 +60,18 @@ test "no comment has too much to draw, whatever it repeats" (tokens: [Token; 4])
     :paragraph(words) => pieces_of(words).size
     :bullets(items) => items.sum(item => max(1, pieces_of(item).size))
     :code(_, source) => source.lines().size
+    :plain(_) => 1
   })
 
   expect parts <= 1_000
+}
+
+test "a long proposal that's full of code and links keeps its formatting" {
+  section = "Use `tabs` here, for the reasons that are given at https://a.example/why.\n".repeat(4)
+    + "- They're smaller than `spaces` are.\n".repeat(5)
+    + "```sh\n"
+    + "make format && make check\n".repeat(20)
+    + "```\n"
+  blocks = blocks_of(section.repeat(20))
+  expect blocks.count(block => block is :code(_, _)) == 20
 }

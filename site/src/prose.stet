@@ -7,6 +7,7 @@ pub view Prose(text: Str) {
     for position, block in formatting.blocks_of(text) key position {
       match block {
         :paragraph(words) => <p><Inline text={words}/></p>
+        :plain(words) => <p>{words}</p>
         :bullets(items) => <ul>
           for index, item in items key index { <li><Inline text={item}/></li> }
         </ul>
