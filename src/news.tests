@@ -92,6 +92,25 @@ test "news waits through a mail outage and a restart" with scenarios {
   })
 }
 
+test "turning mail off also stops what's waiting to be sent" with scenarios {
+  play(() => {
+    (ann, bo) = (admitted("ann"), admitted("bo"))
+    set_peer("smtp", :down)
+    _ = rolls.post(ann)
+    bo.send(Server.account.choose_mail(false))
+    expect mail_after_outage("bo").is_empty()
+  })
+}
+
+// Returns the first line of each.
+fn mail_after_outage(name: Str) -> List<Text> {
+  wait(1m)
+  since = checkpoint()
+  set_peer("smtp", :ok)
+  wait(15m)
+  since.outgoing_calls("MAIL {name}@example.com").map(sent => Text(sent.body.lines()[0]))
+}
+
 // A mail's subject can't have one, so an author could otherwise keep a proposal quiet.
 test "a title can't have a line break" {
   expect proposal.Title.of(each("One\ntwo", "One\rtwo")) is none
