@@ -1,3 +1,4 @@
+import calls { Edit }
 import test_tabs
 import server/scenarios { Checkpoint, checkpoint, kill, last_as_reply, set_peer, start, wait }
 import ./account { joined }
@@ -7,6 +8,7 @@ import ./revising { revise }
 import ./rolls
 import ./roster { admitted, listed, the_chair }
 import ./taking_part { all_endorse, three_with_a_proposal }
+import ./time_limits { Limits }
 import ./proposal
 
 fn mail_count(name: Str, since: Checkpoint) -> Int {
@@ -102,13 +104,53 @@ test "turning mail off also stops what's waiting to be sent" with scenarios {
   })
 }
 
-// Returns the first line of each.
+type Meanwhile = nothing | mail_off | retirement | concern | new_period | withdrawal | passing
+
+test "news that was held up is sent only if it's still true and wanted" with scenarios {
+  play(() => {
+    (ann, bo, chair) = (admitted("ann"), admitted("bo"), the_chair())
+    limits = chair.send(Server.time_limits.current())
+    _ = chair.send(Server.time_limits.change(Edit.of(limits, Limits { ..limits, comment_days: 1 })))
+    _ = rolls.post(ann)
+    cy = admitted("cy")
+    set_peer("smtp", :down)
+    revise(ann, "Nearly everywhere.")
+    all_endorse([ann, bo])
+    wait(1h)
+
+    var expected: List<Text> = []
+    match each(Meanwhile.all) {
+      :nothing => expected = ["revised", "before Tue, 02 Mar 2027 09:00"]
+      :mail_off => cy.send(Server.account.choose_mail(false))
+      :retirement => chair.send(Server.roster.retire(listed("cy").id))
+      :concern => {
+        bo.send(Server.taking_part.raise_concern(1, "No."))
+        expected = ["revised"]
+      }
+      :new_period => {
+        bo.send(Server.taking_part.take_back(1))
+        all_endorse([bo])
+        expected = ["revised", "before Tue, 02 Mar 2027 10:00"]
+      }
+      :withdrawal => ann.send(Server.taking_part.withdraw(1, "Never mind."))
+      :passing => {
+        wait(24h)
+        expected = ["has passed"]
+      }
+    }
+
+    got = mail_after_outage("cy")
+    expect got.size == expected.size and expected.all(words => got.any(it => it.contains(words)))
+  })
+}
+
+// Returns each one's text, with its long lines joined up again.
 fn mail_after_outage(name: Str) -> List<Text> {
   wait(1m)
   since = checkpoint()
   set_peer("smtp", :ok)
   wait(15m)
-  since.outgoing_calls("MAIL {name}@example.com").map(sent => Text(sent.body.lines()[0]))
+  since.outgoing_calls("MAIL {name}@example.com").map(sent => sent.body.replace("=\r\n", ""))
 }
 
 // A mail's subject can't have one, so an author could otherwise keep a proposal quiet.
