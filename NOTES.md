@@ -60,6 +60,6 @@ Each has an answer for now, which the owner may want to change.
 - Anyone can change their own name, and old rolls and discussions then show the new one.
 - A discussion is shown 50 entries at a time, and opens at the newest. A text with far more formatting than anyone would write, such as a comment with 50 code blocks, is shown plain.
 - A decided proposal takes no more comments.
-- Every maintainer who could object, even one who is away, is emailed when someone else posts or revises a proposal, when its comment period begins and when it passes. Each can turn that off.
+- Every maintainer who could object, even one who is away, is emailed when someone else posts or revises a proposal, when its comment period begins and when it passes. Each can turn that off. A mail that's held up is dropped if it's unwanted or out of date by then.
 - An invitation can't be deleted once the invitee has been admitted as a maintainer.
 - Disabling an account also retires its maintainer. Their seats, endorsements and concerns stay.

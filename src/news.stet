@@ -41,6 +41,7 @@ pub fn send_letters() { Outbox {}.run_calls(database, :one_peer, send) }
 
 fn send(job: jobs.Job<Letter>) {
   letter = job.value
+  if not database.state().is_still_news(letter) { return }
   member = database.members().get(letter.recipient_id) else return
 
   // An invitee hasn't yet shown that the address is theirs.

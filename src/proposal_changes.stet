@@ -79,13 +79,11 @@ fn State.record(edit self, edit tx: Tx, number: Int, take event: Event) {
   @events.insert((number, @events.count_under(number)), event)
 }
 
-// Tells everyone who could still object, including those who are away.
 fn State.announce(self, edit tx: Tx, number: Int, event: Event) {
   item = news.news_of(event.what) else return
   subject = @proposals.get(number) else panic("a proposal is saved before its events")
   for id in @maintainers.all().keys() {
-    has_a_say = @is_serving(id) or subject.roll.has(id)
-    if has_a_say and @gets_mail(id) and event.person_id() != id {
+    if @hears_of(subject, id) and event.person_id() != id {
       Outbox {}.add(edit tx, "maintainers", Letter {
         recipient_id: id,
         number,
@@ -94,4 +92,23 @@ fn State.announce(self, edit tx: Tx, number: Int, event: Event) {
       })
     }
   }
+}
+
+// News is for everyone who could still object, including those who are away.
+fn State.hears_of(self, subject: Proposal, id: Str) -> Bool {
+  (@is_serving(id) or subject.roll.has(id)) and @gets_mail(id)
+}
+
+// A letter can wait for days, and by then it may be untrue or unwanted.
+pub fn State.is_still_news(self, letter: Letter) -> Bool {
+  subject = @proposals.get(letter.number) else panic("a proposal is never deleted")
+  is_open = subject.outcome is :open
+  is_true = match letter.news {
+    :posted | :revised => is_open
+    :final_comment(ends_at) =>
+      is_open and (subject.period == :running(ends_at) or subject.period == :complete(ends_at))
+    :passed => true
+  }
+
+  is_true and @hears_of(subject, letter.recipient_id)
 }
