@@ -144,13 +144,34 @@ test "news that was held up is sent only if it's still true and wanted" with sce
   })
 }
 
-// Returns each one's text, with its long lines joined up again.
 fn mail_after_outage(name: Str) -> List<Text> {
   wait(1m)
   since = checkpoint()
   set_peer("smtp", :ok)
   wait(15m)
-  since.outgoing_calls("MAIL {name}@example.com").map(sent => sent.body.replace("=\r\n", ""))
+  since.outgoing_calls("MAIL {name}@example.com").map(sent => sent.body)
+}
+
+test "no backlog of other news holds up the notice of a comment period" with scenarios {
+  play(() => {
+    (ann, bo, _) = (admitted("ann"), admitted("bo"), admitted("cy"))
+    for _ in 0..2 { all_endorse([bo], rolls.post(ann)) }
+    set_peer("smtp", :slow(20s))
+    (since, floods_by_posting) = (checkpoint(), each(false, true))
+    for round in 0..80 {
+      if floods_by_posting {
+        _ = rolls.post(ann)
+      } else {
+        revise(ann, "Version {round}.", number: 2)
+      }
+
+      if round == 40 { all_endorse([ann]) }
+    }
+
+    wait(90s)
+    expect since.outgoing_calls("MAIL cy@example.com")
+      .any(sent => sent.body.starts_with("Proposal #1 has a majority."))
+  })
 }
 
 // A mail's subject can't have one, so an author could otherwise keep a proposal quiet.
