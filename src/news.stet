@@ -25,6 +25,11 @@ pub Outbox is jobs.Queue {
   Value = Letter
 }
 
+// Lines take turns, so no flood of posts or revisions holds up the notice of a deadline.
+pub fn News.line(self) -> Str {
+  if self is :final_comment(_) { "deadlines" } else { "maintainers" }
+}
+
 // Returns none for what isn't worth a mail.
 pub fn news_of(what: Happening) -> News? {
   match what {

@@ -84,7 +84,7 @@ fn State.announce(self, edit tx: Tx, number: Int, event: Event) {
   subject = @proposals.get(number) else panic("a proposal is saved before its events")
   for id in @maintainers.all().keys() {
     if @hears_of(subject, id) and event.person_id() != id {
-      Outbox {}.add(edit tx, "maintainers", Letter {
+      Outbox {}.add(edit tx, item.line(), Letter {
         recipient_id: id,
         number,
         title: subject.wording.title,
