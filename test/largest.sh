@@ -1,5 +1,6 @@
 #!/bin/sh
 # Gives the built server years' worth of the longest proposals, kills it, and reads them back.
+# Then fills another server's memory, which no scene can do.
 exec python3 - "$PROGRAM" <<'END'
 import http.cookiejar, json, os, socket, subprocess, sys, tempfile, time, urllib.request, uuid
 from contextlib import contextmanager
@@ -31,9 +32,9 @@ def wait_until_up():
 
 
 @contextmanager
-def running(folder):
+def running(folder, **other_settings):
     settings = {"PORT": str(port), "DATA": folder, "ADMIN_EMAIL": email, "ADMIN_PASSWORD": password}
-    server = subprocess.Popen([sys.argv[1]], env=os.environ | settings)
+    server = subprocess.Popen([sys.argv[1]], env=os.environ | settings | other_settings)
     try:
         wait_until_up()
         yield
@@ -67,4 +68,38 @@ with tempfile.TemporaryDirectory() as folder:
         concerns = call("discussion/thread", number=300)["concerns"]
         assert [concern["text"] for concern in concerns] == [remark] * 100
         assert call("discussion/thread", number=299)["may_raise_concern"]
+
+
+def fill_with_comments(number, text):
+    for _ in range(20_000):
+        try:
+            call("taking_part/comment", number=number, text=text)
+        except urllib.error.HTTPError as refusal:
+            assert refusal.code == 507
+            return
+    sys.exit("The server didn't fill up.")
+
+
+# The store's reserve only takes small changes, so these proposals aren't the longest (NOTES.md).
+# A chair may always use it, so Ann is demoted once she has admitted herself.
+with tempfile.TemporaryDirectory() as folder:
+    with running(folder, ADMIN_EMAIL="ann@example.com"):
+        call("account/sign_in", email="ann@example.com", password=password)
+        ann = call("people/list")[0]["id"]
+        call("roster/admit", id=ann, employer="independent")
+        for _ in range(3):
+            number = call("taking_part/post", wording={"title": "Use tabs", "body": "Yes. " * 1_600})
+            call("taking_part/endorse", seen=call("proposals/one", number=number)["ballot"])
+
+    with running(folder, STET_MEMORY="128M"):
+        call("account/sign_in", email=email, password=password)
+        call("people/set_role", id=ann, role="member")
+        call("account/sign_in", email="ann@example.com", password=password)
+        fill_with_comments(1, remark)
+        fill_with_comments(1, "+1")
+
+        call("taking_part/raise_concern", number=1, text="No. " * 125)
+        call("taking_part/take_back", number=2)
+        call("taking_part/withdraw", number=3, reason="Never mind.")
+        assert [it["progress"]["period"] for it in call("proposals/open")] == ["stopped"] * 2
 END
