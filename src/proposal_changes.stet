@@ -37,14 +37,17 @@ pub fn State.act(edit self, edit tx: Tx, number: Int, action: Action) {
   was = @proposal_to_act_on(tx, number, action)
   var changed = copy was
   actions.apply(edit changed, tx.user_id, action, tx.now)
-
-  // A deadline comes even when the server is full, so filling it mustn't shut out an objection.
-  if was.period is not :stopped and changed.period is :stopped { tx.allow_when_full() }
-
   @note_activity(tx)
   @proposals.put(number, changed)
   @record(edit tx, number, Event { at: tx.now, what: :acted(tx.user_id, action) })
   @record_milestone(edit tx, number, was, changed, tx.now)
+}
+
+// A deadline comes even when the server is full, so filling it mustn't shut out an objection.
+pub fn State.make_room_to_stop(self, edit tx: Tx, number: Int) {
+  claim tx.user_id == old tx.user_id and tx.role == old tx.role and tx.now == old tx.now
+
+  if @proposals.get(number)?.period is some(:running(_) | :complete(_)) { tx.allow_when_full() }
 }
 
 // A job runs this at the end of each comment period.

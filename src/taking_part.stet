@@ -26,6 +26,7 @@ export mutation endorse(user: User, edit db: State, edit tx: Tx, seen: Seen<Ball
 }
 
 export mutation take_back(edit db: State, edit tx: Tx, number: Int) {
+  db.make_room_to_stop(edit tx, number)
   db.act(edit tx, number, :take_back)
 }
 
@@ -42,6 +43,7 @@ export mutation raise_concern(edit db: State, edit tx: Tx, number: Int, text: Re
       and saved.concerns.last()?.text == text
   }
 
+  db.make_room_to_stop(edit tx, number)
   db.act(edit tx, number, :raise_concern(text))
 }
 
@@ -77,5 +79,6 @@ export mutation revise(
 }
 
 export mutation withdraw(edit db: State, edit tx: Tx, number: Int, reason: Remark) {
+  db.make_room_to_stop(edit tx, number)
   db.act(edit tx, number, :withdraw(reason))
 }
