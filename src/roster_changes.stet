@@ -66,6 +66,12 @@ fn State.note_activity(edit self, tx: Tx) {
 }
 
 fn State.as_colleagues_spell_it(self, id: Str, typed: Employer) -> Employer {
+  // The rules believe whatever is recorded, so respelling mustn't change whose vote it is.
+  claim if succeeds {
+    proposal_rules.share_an_employer(id, result, id, typed)
+      or (typed is :company(name) and result is :company(saved) and saved == unicode.trim(name))
+  }
+
   :company(name) = typed else return :independent
   if maintainer.company_key(name).is_empty() { fail calls.invalid("Enter the employer's name.") }
 
