@@ -156,3 +156,13 @@ test "a comment of hundreds of code blocks is shown as plain text" with scenario
     expect tab.count(css(".said .prose *")) == 1 and tab.has_text(css(".said"), "The end.")
   })
 }
+
+test "the time of an entry, and of someone's last activity, can be read with no mouse"
+    with scenarios, test_tabs {
+  play(() => {
+    (ann, _, _) = three_with_a_proposal()
+    wait(24h * 20)
+    expect ann.open_tab("/proposals/1").has_text(css(".timeline"), "Mar 1, 2027, 9:00")
+    expect ann.open_tab("/maintainers").has_text(css("table"), "Mar 1, 2027, 9:00")
+  })
+}
