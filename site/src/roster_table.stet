@@ -6,7 +6,6 @@ import locale
 import extra/data_table
 import widgets/dialog
 import widgets/menus
-import widgets/relative_time { RelativeTime }
 import ../../src/maintainer { Standing }
 import ../../src/roster { ListedMaintainer }
 import ./employers { EmployerTag, employer_name }
@@ -66,7 +65,7 @@ pub view RosterTable(maintainers: List<ListedMaintainer>, companies: List<Text>,
         </span>
         "employer" => <EmployerTag employer={person.employer} color={person.color}/>
         "standing" => <StandingCell person={person}/>
-        "last_active_at" => <RelativeTime at={row.last_active_at} is_past={true}/>
+        "last_active_at" => "{locale.date_time(row.last_active_at)}"
         else => <ChairMenu person={person} on.change_employer={@editing_id = row.id}/>
       }
     }

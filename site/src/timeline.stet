@@ -3,7 +3,6 @@ import icons { Icon }
 import locale
 import extra/diff_view
 import extra/prose_diff { Paragraph, Span }
-import widgets/relative_time { RelativeTime }
 import ../../src/discussion { Deed, Entry, Thread }
 import ../../src/proposal { Wording }
 import ./prose { Prose }
@@ -26,7 +25,7 @@ view Entries(number: Int, entries: List<Entry>) {
         <div>
           <p class="line">
             <span class="deed"><strong>{entry.who}</strong>" {sentence_for(entry.deed)}"</span>
-            <RelativeTime class="muted" at={entry.at} is_past={true}/>
+            <span class="muted">{locale.date_time(entry.at)}</span>
           </p>
           <Words deed={entry.deed}/>
           if entry.deed is :revised(version) { <Changes number={number} version={version}/> }
