@@ -84,19 +84,21 @@ view Standing(details: Details) {
 }
 
 view JobChangeWarning(details: Details) {
-  <p class="alert warning">
-    if details.one_employer_could_pass {
-      <strong>"One employer could now pass this alone. "</strong>
-    }
-    if details.supporters_are_now_colleagues { "Its endorsers now all work for one employer. " }
-    for mover in details.movers {
-      match mover.employer {
-        :company(name) => "{mover.name} now works for {name}. "
-        :independent => "{mover.name} is now independent. "
+  <div class="alert warning">
+    <p>
+      if details.one_employer_could_pass {
+        <strong>"One employer could now pass this alone. "</strong>
       }
-    }
-    "The roll still counts the employers that people had when it opened, so raise a concern if that isn't enough."
-  </p>
+      if details.supporters_are_now_colleagues { "Its endorsers now all work for one employer. " }
+      for mover in details.movers {
+        match mover.employer {
+          :company(name) => "{mover.name} now works for {name}. "
+          :independent => "{mover.name} is now independent. "
+        }
+      }
+      "The roll still counts the employers that people had when it opened, so raise a concern if that isn't enough."
+    </p>
+  </div>
 }
 
 view VotingRoll(summary: Summary, window_days: Int) {
