@@ -2,14 +2,19 @@
 
 ## Open questions about the spec
 
-Each has an answer for now, which the owner may want to change.
+Each has an answer for now, which the owner may want to change. **Settle 2, 3 and 7 to 11 before a release,** since each of those answers permits a harm.
 
 1. **Who employs an unaffiliated volunteer?** The chair records them as independent, and each independent counts as an employer of their own. Otherwise a project of hobbyists could never pass anything.
-2. **What if someone changes jobs while a proposal is open?** The roll is fixed with its employers, so the old one counts, and the chair can't swing a vote by editing a record. This means that a proposal can pass after all its supporters have moved to one employer. Its page warns as soon as that's possible, so that someone can raise a concern.
-3. **Does the comment period wait for a second employer?** No, since the spec says that a majority starts it. If it runs out first, the proposal stays open, can still be blocked, and passes the moment that a second employer endorses it. That person is told so beforehand.
+2. **What if someone changes jobs while a proposal is open?** The roll is fixed with its employers, so the old one counts, and the chair can't swing a vote by editing a record. This means that a proposal can pass after all its supporters have moved to one employer. Its page warns as soon as that's possible, so that someone can raise a concern. The alternative is to ask for two employers by today's records as well.
+3. **Does the comment period wait for a second employer?** No, since the spec says that a majority starts it. If it runs out first, the proposal stays open, can still be blocked, and passes the moment that a second employer endorses it. That person is told so beforehand. This can be years later, with no new notice, when the other endorsers have all left. The alternative is a fresh period from that endorsement.
 4. **Does a concern pause the comment period, or reset it?** It resets it, since passing takes a *full* period with no live concern.
 5. **Can a maintainer who isn't on the roll block a proposal?** Yes. Someone who comes back may know why it's a bad idea. They can't endorse it.
 6. **Can someone who has retired, and has no seat, still clear a concern of their own?** Yes, since the spec gives that to its author. It's the one exception to the rule for retirees below.
+7. **May a chair shape a roll unseen?** Yes, since changes to the roster and the time limits leave no record. A chair can retire three of five maintainers, and reinstate them once the other two have posted and endorsed. The three get no mail until it has passed. The alternative is a log that all maintainers see, and a mail to whoever is retired.
+8. **Is there a limit on what one maintainer can post?** No. So a script can fill the server's memory, break the first screen with some 30,000 open proposals, or fill one proposal with some 3,300 long concerns. A full proposal takes no more concerns. A full server keeps a small reserve for stopping a comment period, which is enough for a proposal of 8,000 characters, but not for the longest. The alternative is a quota for each account.
+9. **Does a comment period run while nobody can object, or hear of it?** Yes, even if the server or its mail is down throughout. The alternative is to start it again after an outage.
+10. **May two people have the same name?** Yes, and anyone can change theirs. So one can appear to comment, object or endorse as another, though each vote counts for its real account. The alternative is unique names, or a chair's approval of a change.
+11. **Does an invitee who hasn't accepted get a seat?** Yes, once the chair admits them. A mistyped address then raises the majority on each new roll for one activity window. The alternative is to wait until they accept.
 
 ## Rules that must always hold
 
@@ -31,7 +36,7 @@ Each has an answer for now, which the owner may want to change.
 
 - Only someone on the roll can endorse, once, and only for themselves.
 - Nobody is counted as endorsing words that they haven't seen. Only the author can revise a proposal, and that clears every endorsement.
-- Only a concern's author or the chair can clear it. It's never deleted, reworded or raised in someone else's name.
+- Only a concern's author or the chair can clear it. It's never deleted, reworded or raised from someone else's account.
 
 ### Passing
 
