@@ -2,11 +2,10 @@
 
 ## Open questions about the spec
 
-Each has an answer for now, which the owner may want to change. **Settle 2, 3 and 7 to 11 before a release,** since each of those answers permits a harm.
+Each has an answer for now, which the owner may want to change. **Settle 2 and 7 to 11 before a release,** since each of those answers permits a harm.
 
 1. **Who employs an unaffiliated volunteer?** The chair records them as independent, and each independent counts as an employer of their own. Otherwise a project of hobbyists could never pass anything.
 2. **What if someone changes jobs while a proposal is open?** The roll is fixed with its employers, so the old one counts, and the chair can't swing a vote by editing a record. This means that a proposal can pass after all its supporters have moved to one employer. Its page warns as soon as that's possible, so that someone can raise a concern. The alternative is to ask for two employers by today's records as well.
-3. **Does the comment period wait for a second employer?** No, since the spec says that a majority starts it. If it runs out first, the proposal stays open, can still be blocked, and passes the moment that a second employer endorses it. That person is told so beforehand. This can be years later, with no new notice, when the other endorsers have all left. The alternative is a fresh period from that endorsement.
 4. **Does a concern pause the comment period, or reset it?** It resets it, since passing takes a *full* period with no live concern.
 5. **Can a maintainer who isn't on the roll block a proposal?** Yes. Someone who comes back may know why it's a bad idea. They can't endorse it.
 6. **Can someone who has retired, and has no seat, still clear a concern of their own?** Yes, since the spec gives that to its author. It's the one exception to the rule for retirees below.
@@ -41,15 +40,16 @@ Each has an answer for now, which the owner may want to change. **Settle 2, 3 an
 ### Passing
 
 - The final comment period runs only while more than half of the roll endorses and no concern is live. If either stops being true, it starts again from the beginning.
-- A proposal passes only with a majority of its roll, support from at least two employers, and a full comment period with no live concern.
-- Nothing else holds a proposal up. Its period begins as soon as it may, and it passes as soon as it has all three.
+- A proposal passes only at the end of a full, unopposed comment period, with a majority of its roll that then spans two employers.
+- A majority starts the period. If that runs out short of two employers, whatever later supplies the second starts a fresh, full period. A second employer that comes during a period restarts nothing.
+- Nothing else holds a proposal up. Its period begins as soon as it may, and it passes as soon as a period ends with all that it needs.
 - Only its author or the chair can withdraw a proposal.
 - A proposal that has passed or been withdrawn never changes, and none is ever deleted. Nor is anything in its history.
 
 ### The record
 
 - A proposal's history has all that was done to it, each start, reset and end of its comment period, and its passing. It has nothing else, and nothing twice.
-- Every opening, concern, decision and entry is dated when it happened. A pass is dated by the end of its period, or by the later endorsement that decided it.
+- Every opening, concern, decision and entry is dated when it happened. A pass is dated by the end of its period.
 
 ## Other rules that a user would notice
 

@@ -80,18 +80,20 @@ type Voter = ann | bo | cy | di | ed | flo
 type DaysToWait = Int where 0 <= it <= 11
 type Step = endorse(Voter) | take_back(Voter) | raise | clear_oldest | revise | wait(DaysToWait)
 
-// This has no deadlines. It just counts the days in a row that had a majority and no concern.
+// This has no deadlines. It just counts the days in a row that had a majority and no concern, and
+// counts again if the tenth goes by before there's a second employer.
 type Model { endorsers: Set<Voter> = Set(), raised: Int = 0, cleared: Int = 0, quiet_days: Int = 0 }
 
 fn Model.is_quiet(self) -> Bool { @endorsers.size >= 4 and @cleared == @raised }
 
-fn Model.has_passed(self) -> Bool {
-  @quiet_days >= 10 and (@endorsers.has(:ed) or @endorsers.has(:flo))
-}
+fn Model.has_two_employers(self) -> Bool { @endorsers.has(:ed) or @endorsers.has(:flo) }
+
+fn Model.has_passed(self) -> Bool { @quiet_days >= 10 and @has_two_employers() }
 
 fn Model.follow(edit self, step: Step) {
   if @has_passed() { return }
 
+  has_run_out = @quiet_days >= 10
   match step {
     :endorse(voter) => _ = @endorsers.add(voter)
     :take_back(voter) => _ = @endorsers.swap_remove(voter)
@@ -101,15 +103,21 @@ fn Model.follow(edit self, step: Step) {
     :wait(days) => @quiet_days += days
   }
 
-  if not @is_quiet() { @quiet_days = 0 }
+  if not @is_quiet() or (has_run_out and @has_two_employers()) { @quiet_days = 0 }
 }
+
+// Drawn steps seldom get this far by themselves.
+const acme_runs_out: List<Step> = [
+  :endorse(:ann), :endorse(:bo), :endorse(:cy), :endorse(:di), :wait(10),
+]
 
 test "a proposal passes just when a count of its quiet days says so" (
   first: List<Voter>,
   later: List<Step>,
 ) {
   var real = sample(), model = Model {}, today = 0
-  for step in first.map(voter => Step.endorse(voter)) + later {
+  opening = each(first.map(voter => Step.endorse(voter)), acme_runs_out)
+  for step in opening + later {
     now = day(today)
     match step {
       :endorse(voter) => _ = attempt(edit real, voter.name, :endorse, now)

@@ -77,6 +77,11 @@ pub fn times_period_fairly(was: Proposal, new: Proposal, now: Moment) -> Bool {
   }
 }
 
+// A proposal passes only as a period ends, and only with what it already had by then.
+pub fn passes_fairly(was: Proposal, new: Proposal, now: Moment) -> Bool {
+  new.outcome is not :passed(_) or (passing_time(was, now) is not none and has_earned_passing(new))
+}
+
 // The other rules would all hold if nothing ever passed.
 pub fn is_not_held_up(was: Proposal, new: Proposal, now: Moment) -> Bool {
   if passing_time(was, now) is not none { return new.outcome is :passed(_) }
@@ -85,7 +90,8 @@ pub fn is_not_held_up(was: Proposal, new: Proposal, now: Moment) -> Bool {
     and was.period is not :stopped
     and new.period is :running(_)
     and new.period != was.period
-  not is_restarted and has_its_due(new)
+  has_run_out = was.period is :complete(_) or (was.period is :running(ends_at) and ends_at <= now)
+  (not is_restarted or (has_run_out and has_broad_support(new))) and has_its_due(new)
 }
 
 // Whether a proposal has got just as far as its endorsements and concerns entitle it to.
@@ -98,7 +104,7 @@ pub fn is_dated_truly(was: Proposal, new: Proposal, now: Moment) -> Bool {
   has_true_outcome = match new.outcome {
     :open => true
     :withdrawn(at) => at == now
-    :passed(at) => at == (passing_time(was, now) else now)
+    :passed(at) => passing_time(was, now) == at
   }
 
   has_true_outcome

@@ -95,10 +95,8 @@ pub State is saved_state.Stored {
       tx.keeps_rule("a comment period runs in full, with a majority and no concern", fair_periods)
     proved require kept_periods
 
-    earn_passing = after.all_edits(
-      before,
-      (_, new) => new.outcome is not :passed(_) or proposal_rules.has_earned_passing(new),
-    )
+    earn_passing =
+      after.all_edits(before, (was, new) => proposal_rules.passes_fairly(was, new, tx.now))
     kept_passing =
       tx.keeps_rule("passing takes a majority, two employers and a full period", earn_passing)
     proved require kept_passing
