@@ -97,7 +97,10 @@ pub fn apply(edit proposal: Proposal, actor_id: Str, action: Action, now: Moment
     proposal.period is not :stopped
   }
 
-  // Objecting to a proposal, or rewording it, can never be what passes it.
+  // Nothing that anyone does passes a proposal, so there's always time to object to it.
+  claim if old proposal.outcome is :open { proposal.outcome is not :passed(_) }
+
+  // Objecting to a proposal, or rewording it, stops the clock.
   claim if old proposal.outcome is :open and action is :raise_concern(_) | :revise(_) {
     proposal.outcome is :open and proposal.period is :stopped
   }

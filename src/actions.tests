@@ -62,7 +62,9 @@ test "one employer's majority waits for a second employer, however long that tak
   proposal.catch_up(day(500))
   expect proposal.period == :complete(day(10)) and proposal.outcome is :open
   expect attempt(edit proposal, each("ed", "flo"), :endorse, day(501))
-  expect proposal.outcome == :passed(day(501))
+  expect proposal.period == :running(day(511)) and proposal.outcome is :open
+  proposal.catch_up(day(9_000))
+  expect proposal.outcome == :passed(day(511))
 }
 
 test "two independents are two employers, and one is not" {

@@ -50,7 +50,7 @@ test "five people endorse at once, and the period begins once" (delays: [Delay; 
   })
 }
 
-test "of a deciding endorsement and a concern that race, exactly one wins" (delays: [Delay; 2])
+test "a late endorsement never shuts out a concern that it races" (delays: [Delay; 2])
     with scenarios {
   set_time_limit(5m)
   play(() => {
@@ -58,8 +58,9 @@ test "of a deciding endorsement and a concern that race, exactly one wins" (dela
     all_endorse([ann, bo])
     wait(24h * 11)
     objection = bo.new_call(Server.taking_part.raise_concern(1, "Stop!"))
-    statuses = race([endorsement(cy), objection], delays)
-    expect statuses == if outcome() is :passed(_) { [200, 403] } else { [400, 200] }
+    expect race([endorsement(cy), objection], delays) == [200, 200]
+    progress = ann.send(Server.proposals.one(1)).summary.progress
+    expect progress.stage is :blocked and progress.period is :stopped
   })
 }
 

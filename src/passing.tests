@@ -20,7 +20,7 @@ fn milestones() -> List<Deed> {
 
 fn all_were_mailed_once(since: Checkpoint, words: Str) -> Bool {
   wait(10s)
-  ["ann", "bo", "cy"].all(name => {
+  ["Ann", "Bo", "Cy"].all(name => {
     since.outgoing_calls("MAIL {name}@example.com").map(it => it.body.contains(words)) == [true]
   })
 }

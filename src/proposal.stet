@@ -24,7 +24,7 @@ pub type Roll = Map<Text, Employer>
 
 pub data Concern { author_id: Text, text: Remark, raised_at: Moment, is_live: Bool = true }
 
-// A period can be complete while its proposal still waits for a second employer.
+// An open proposal's period is complete if it ran out short of two employers.
 pub type CommentPeriod = stopped | running(ends_at: Moment) | complete(ended_at: Moment)
 
 pub type Outcome = open | passed(at: Moment) | withdrawn(at: Moment)
@@ -118,19 +118,21 @@ pub fn Proposal.catch_up(edit self, now: Moment) {
   if @outcome is :open and @period is :running(ends_at) and ends_at <= now {
     ended_at = copy ends_at
     @period = :complete(ended_at)
+    if @has_majority() and @has_two_employers() and not @is_blocked() {
+      @outcome = :passed(ended_at)
+    }
+
     @reconsider(ended_at)
   }
 }
 
-// Starts or stops the comment period, or passes the proposal, after someone has acted on it.
+// Starts or stops the comment period after a change. No change passes a proposal.
 pub fn Proposal.reconsider(edit self, now: Moment) {
   if @outcome is not :open { return }
 
   if not @has_majority() or @is_blocked() {
     @period = :stopped
-  } else if @period is :stopped {
+  } else if @period is :stopped or (@period is :complete(_) and @has_two_employers()) {
     @period = :running(now + @policy.comment_period())
-  } else if @period is :complete(_) and @has_two_employers() {
-    @outcome = :passed(now)
   }
 }

@@ -50,14 +50,8 @@ export query open(user: User, now: Now, db: State) -> List<Summary> {
   })
 }
 
-// What someone knew when they endorsed: which words, and whether that would pass them at once.
-pub data Ballot { number: Int, version: Int, is_decisive: Bool }
-
-pub fn Ballot.new(number: Int, current: Proposal, voter_id: Str, now: Moment) -> Ballot {
-  var endorsed = copy current
-  actions.apply(edit endorsed, voter_id, :endorse, now)
-  Ballot { number, version: current.version, is_decisive: endorsed.outcome != current.outcome }
-}
+// Which words someone saw when they endorsed.
+pub data Ballot { number: Int, version: Int }
 
 // Someone who has left the employer that a roll has for them.
 pub data Mover { key id: Text, name: Text, employer: Employer }
@@ -86,7 +80,7 @@ export query one(user: User, now: Now, db: State, number: Int) -> Details {
   today = db.all_maintainers(viewer)
   Details {
     summary: summarize(db, viewer, number, current),
-    ballot: Ballot(number, current, viewer.id, now),
+    ballot: Ballot { number, version: current.version },
     wording: current.wording,
     window_days: current.policy.window_days,
     may_revise: actions.allows(current, db.actor(viewer), :revise(current.wording)),

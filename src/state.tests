@@ -201,11 +201,16 @@ test "a comment period runs in full, with a majority and no concern" {
   expect broken_by_editing("bo", running, new => new.concerns.push(bos_concern())) == rule
 }
 
+fn pass_today(edit new: Proposal) {
+  new.period = :complete(today)
+  new.outcome = :passed(today)
+}
+
 test "passing takes a majority, two employers and a full period" {
   rule = "passing takes a majority, two employers and a full period"
-  ready = endorsed_by(["ann", "cy"], :complete(today))
-  expect broken_by_editing("", ready, [:reached(:passed)], new => { new.outcome = :passed(today) })
-    == ""
+  ready = endorsed_by(["ann", "cy"], :running(today))
+  expect broken_by_editing("", ready, [:reached(:passed)], pass_today) == ""
+  expect broken_by_editing("", endorsed_by(["ann", "bo"], :running(today)), pass_today) == rule
   unready = each(
     endorsed_by(["ann", "bo"], :complete(today)),
     endorsed_by(["ann", "cy"], :running(today + 1ms)),
@@ -214,17 +219,26 @@ test "passing takes a majority, two employers and a full period" {
   expect broken_by_editing("chair", unready, new => { new.outcome = :passed(today) }) == rule
 }
 
+test "an endorsement that comes once the period has run out can't pass a proposal" {
+  waiting = endorsed_by(["ann", "bo"], each(:running(today), :complete(today)))
+  broken = broken_by_editing("cy", waiting, new => {
+    _ = new.endorsers.add("cy")
+    pass_today(edit new)
+  })
+
+  expect broken == "passing takes a majority, two employers and a full period"
+}
+
 test "the rule for passing tells employers apart by itself" {
   (first, second, are_two) = each(
     (Employer.company("Red Hat"), Employer.company("RED\u{200b}HAT"), false),
     (Employer.company("Red Hat"), Employer.independent, true),
     (Employer.independent, Employer.independent, true),
   )
-  var ready = endorsed_by(["ann", "cy"], :complete(today))
+  var ready = endorsed_by(["ann", "cy"], :running(today))
   ready.roll["ann"] = first
   ready.roll["cy"] = second
-  broken =
-    broken_by_editing("", ready, [:reached(:passed)], new => { new.outcome = :passed(today) })
+  broken = broken_by_editing("", ready, [:reached(:passed)], pass_today)
   expect if are_two { broken == "" } else { broken.contains("two employers") }
 }
 
@@ -256,7 +270,7 @@ test "a decision or a concern is dated when it happened" {
   expect broken_by_editing("ann", was, new => { new.outcome = :withdrawn(wrong) }) == rule
 }
 
-test "a pass is dated by its deadline, or by the later endorsement that decided it" {
+test "a pass is dated by its deadline" {
   (rule, deadline) = ("a decision or a concern is dated when it happened", today - 1h)
   at = each(deadline, today)
   passed = Proposal {
@@ -266,8 +280,6 @@ test "a pass is dated by its deadline, or by the later endorsement that decided 
 
   due = endorsed_by(["ann", "bo", "cy"], :running(deadline))
   expect (broken_by_editing("", due, new => { new = passed }) == rule) == (at != deadline)
-  waiting = endorsed_by(["ann", "bo"], each(:running(deadline), :complete(deadline)))
-  expect (broken_by_editing("cy", waiting, new => { new = passed }) == rule) == (at != today)
 }
 
 test "history is only added to, and in one's own name" {
@@ -303,13 +315,13 @@ test "only its author revises a proposal, and they or a chair withdraw it" {
 // `told` is what should go in the history.
 data Deed { user_id: Text, was: Proposal, action: Action, told: List<Event> }
 
-// Between them, these have every action and every milestone.
+// Between them, these have every action, and every milestone but a pass.
 fn sample_deeds() -> List<Deed> {
   (fresh, running) = (anns_proposal(), endorsed_by(["ann", "cy"], :running(today + 1h)))
   blocked = Proposal { ..endorsed_by(["ann", "cy"]), concerns: [bos_concern()] }
   started: history.Milestone = :period_started(today + 240h)
-  var deciding = deed("cy", endorsed_by(["ann", "bo"], :running(today - 1h)), :endorse, :passed)
-  deciding.told.insert(0, Event { at: today - 1h, what: :reached(:period_ended) })
+  var late = deed("cy", endorsed_by(["ann", "bo"], :running(today - 1h)), :endorse, started)
+  late.told.insert(0, Event { at: today - 1h, what: :reached(:period_ended) })
   [
     deed("cy", endorsed_by(["ann"]), :endorse, started),
     deed("cy", running, :take_back, :period_stopped),
@@ -319,7 +331,7 @@ fn sample_deeds() -> List<Deed> {
     deed("chair", blocked, :clear_concern(0, "Settled."), started),
     deed("ann", running, :revise(Wording { ..fresh.wording, body: "Nowhere." }), :period_stopped),
     deed("ann", running, :withdraw("Never mind.")),
-    deciding,
+    late,
   ]
 }
 
@@ -364,6 +376,8 @@ test "no entry can be left out" {
   deeds_rule = "whatever is done to a proposal goes in its history"
   milestones_rule = "each milestone goes in its proposal's history"
   expect broken_rule("ann", db => db.save(anns_proposal(), [])) == deeds_rule
+  expect broken_by_editing("", endorsed_by(["ann", "cy"], :running(today)), pass_today)
+    == milestones_rule
   for sample in sample_deeds() {
     for event in sample.told {
       rule = if event.what is :reached(_) { milestones_rule } else { deeds_rule }
@@ -394,6 +408,25 @@ test "an entry can't be misdated, repeated or made up" {
     expect sample.broken_by_telling(sample.told + [posted_again]) == entries_rule
     expect sample.broken_by_telling(sample.told + [ended_early]) == entries_rule
   }
+}
+
+test "nor can the entry for a pass" {
+  var before = sample_state(), tx = tx_of("")
+  before.proposals.put(1, endorsed_by(["ann", "cy"], :running(today - 1h)))
+  passed = Event { at: today - 1h, what: :reached(:passed) }
+  expect broken_rule("", before, db => db.events.put((1, 0), passed)) == entries_rule
+
+  (position, at, rule) = each(
+    (0, passed.at, ""),
+    (0, today, entries_rule),
+    (1, passed.at, "nothing goes in a history twice"),
+  )
+  broken = broken_rule("", before, db => {
+    catch_up(edit db, edit tx, 1)
+    db.events.put((1, position), Event { ..passed, at })
+  })
+
+  expect broken == rule
 }
 
 test "an entry has the words that were used, and a chair's reason" {

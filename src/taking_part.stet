@@ -21,8 +21,7 @@ export mutation endorse(user: User, edit db: State, edit tx: Tx, seen: Seen<Ball
   number = seen.value.number
   db.act(edit tx, number, :endorse)
   current = db.proposal(db.viewer(user), number, tx.now)
-  is_decisive = current.outcome is :passed(_)
-  seen.check_unchanged(Ballot { number, version: current.version, is_decisive })
+  seen.check_unchanged(Ballot { number, version: current.version })
 }
 
 export mutation take_back(edit db: State, edit tx: Tx, number: Int) {

@@ -49,31 +49,29 @@ test "a proposal is posted, endorsed and passed, and shows its needs all the way
   })
 }
 
-test "one employer can't pass a proposal, and whoever could is told so first"
+test "one employer can't pass a proposal, which then needs a fresh period as well"
     with scenarios, test_tabs {
   play(() => {
     (ann, bo, cy) = three_with_a_proposal()
     all_endorse([ann, bo])
-    unwarned = calls.Seen.of(cy.send(Server.proposals.one(1)).ballot)
     wait(24h * 20)
-    expect cy.send(Server.taking_part.endorse(unwarned)) fails e and e.code == "changed_elsewhere"
     expect outcome() is :open
 
     tab = cy.open_tab("/proposals/1")
-    expect tab.texts(css(".is-missing h3")) == ["Two employers"]
-    expect tab.has_text(css(".vote"), "your endorsement would pass this at once")
+    expect tab.texts(css(".is-missing h3")) == ["Two employers", "10 days of final comment"]
+    expect tab.has_text(css(".requirements"), "A second employer would start it afresh.")
     tab.click("Endorse")
-    expect tab.is_visible("Passed on Mar 21, 2027")
+    expect tab.has_text(css(".is-under_way"), "on Mar 31, 2027")
   })
 }
 
-test "another of the same employer's people isn't told that they would decide it" with scenarios {
+test "another of the same employer's people doesn't start that fresh period" with scenarios {
   play(() => {
     (staff, ed) = (["Ann", "Bo", "Cy", "Di"].map(name => admitted(name, "Acme")), admitted("Ed"))
     all_endorse(staff[..3], rolls.post(ed))
     wait(24h * 11)
-    expect not staff[3].send(Server.proposals.one(1)).ballot.is_decisive
-    expect ed.send(Server.proposals.one(1)).ballot.is_decisive
+    all_endorse(staff[3..])
+    expect ed.send(Server.proposals.one(1)).summary.progress.stage is :needs_employer
   })
 }
 

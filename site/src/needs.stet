@@ -44,7 +44,7 @@ pub view NeedsInBrief(progress: Progress) {
         :running(ends_at) => <li class="ticking">
           "its comment period, which ends " <RelativeTime at={ends_at}/>
         </li>
-        :complete(_) => {}
+        :complete(_) => <li>"a fresh comment period"</li>
       }
     </ul>
   </div>

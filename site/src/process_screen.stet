@@ -35,7 +35,7 @@ view Steps(limits: Limits) {
     </Step>
     <Step title="No employer decides alone">
       "It passes when the period ends, if its endorsers have at least two employers between them. "
-      "If they don't, it waits for a second. "
+      "If they don't, it waits for a second, and then has a fresh comment period. "
       "Each independent maintainer counts as an employer of their own."
     </Step>
   </ol>

@@ -71,7 +71,7 @@ view FullPeriod(progress: Progress) {
   live status: Status = match progress.period {
     :stopped => :missing
     :running(_) => :under_way
-    :complete(_) => :met
+    :complete(_) => if progress.stage is :passed { :met } else { :missing }
   }
 
   <Requirement
@@ -84,7 +84,10 @@ view FullPeriod(progress: Progress) {
         :running(ends_at) => {
           "Ends " <RelativeTime at={ends_at}/> ", on {locale.date_time(ends_at)}."
         }
-        :complete(ended_at) => "Ended on {locale.date_time(ended_at)}."
+        :complete(ended_at) => {
+          "Ended on {locale.date_time(ended_at)}."
+          if @status is :missing { " A second employer would start it afresh." }
+        }
       }
     </p>
   </Requirement>

@@ -11,11 +11,6 @@ pub view VoteButton(ballot: Ballot, my_vote: Vote) {
     match my_vote {
       :off_roll => <p class="muted">"You aren't on this roll, so you can't endorse it."</p>
       :not_endorsing => {
-        if ballot.is_decisive {
-          <p class="alert warning">
-            "The comment period is over, so your endorsement would pass this at once."
-          </p>
-        }
         <button class="primary" on.click={await Server.taking_part.endorse(@decision.seen)}>
           <Icon name={icons.thumbs_up}/>"Endorse"
         </button>
