@@ -1,10 +1,12 @@
 // How a proposal gets its second employer, and what that does to its comment period.
-import server/scenarios { Checkpoint, checkpoint, wait }
+import test_tabs { css }
+import server/scenarios { Checkpoint, checkpoint, move_clock, wait }
 import ./account { signed_in }
+import ./decisions
 import ./discussion { Deed }
 import ./main { play }
 import ./proposals
-import ./roster { the_chair }
+import ./roster { record_at, the_chair }
 import ./taking_part { all_endorse, outcome, three_with_a_proposal }
 
 fn deadline() -> Moment {
@@ -64,5 +66,85 @@ test "one that comes 690 days after it starts a fresh period, in which anyone ca
 
     wait(1m)
     expect outcome() == if is_opposed { :open } else { :passed(day_710) }
+  })
+}
+
+// ## Changes of job
+
+test "endorsers who have become colleagues wait for a second employer, and then a fresh period"
+    with scenarios, test_tabs {
+  play(() => {
+    (ann, bo, cy) = three_with_a_proposal()
+    all_endorse([ann, cy])
+    day_10 = deadline()
+    wait(24h * 4)
+    record_at("Cy", "Acme")
+    wait(24h * 6)
+    expect outcome() is :open
+    tab = bo.open_tab("/proposals/1")
+    expect tab.texts(css(".stage")) == ["Needs a second employer"]
+    expect tab.texts(css(".is-missing h3")) == ["Two employers", "10 days of final comment"]
+    expect tab.has_text(css("aside"), "Cy now works for Acme.")
+    tab.visit("/")
+    expect tab.texts(css(".needs li")) == ["a second employer", "a fresh comment period"]
+    expect tab.is_visible("For you 0")
+    tab.close()
+
+    wait(48h)
+    since = checkpoint()
+    record_at("Cy", "Birch")
+    expect all_were_mailed_once(since, "raise it before Tue, 23 Mar 2027 09:00")
+    day_22 = deadline()
+    wait(240h)
+    expect outcome() == :passed(day_22)
+    expect milestones() == [
+      :reached(:period_started(day_10)),
+      :reached(:period_ended),
+      :reached(:period_started(day_22)),
+      :reached(:passed),
+    ]
+  })
+}
+
+test "a move that's undone during the period restarts nothing" with scenarios {
+  play(() => {
+    (ann, _, cy) = three_with_a_proposal()
+    all_endorse([ann, cy])
+    day_10 = deadline()
+    for company in ["Acme", "Cedar"] {
+      wait(24h * 4)
+      record_at("Cy", company)
+    }
+
+    wait(48h)
+    expect outcome() == :passed(day_10)
+  })
+}
+
+test "a move that's recorded after the deadline is too late, whether or not the job has run"
+    with scenarios {
+  play(() => {
+    (ann, _, cy) = three_with_a_proposal()
+    all_endorse([ann, cy])
+    day_10 = deadline()
+    if each(true, false) { wait(240h) } else { move_clock(240h) }
+    record_at("Cy", "Acme")
+    expect outcome() == :passed(day_10)
+    expect ann.send(Server.proposals.one(1)).summary.progress.employers == 2
+    expect ann.send(Server.decisions.list())[0].employers == 2
+  })
+}
+
+test "colleagues on the roll can't pass a proposal by one of them moving"
+    with scenarios, test_tabs {
+  play(() => {
+    (ann, bo, cy) = three_with_a_proposal()
+    all_endorse([ann, bo])
+    wait(24h * 4)
+    record_at("Bo", "Cedar")
+    wait(24h * 6)
+    tab = cy.open_tab("/")
+    tab.click("For you 1")
+    expect tab.texts(css(".stage")) == ["Needs a second employer"]
   })
 }

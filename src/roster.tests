@@ -35,6 +35,12 @@ pub fn listed(name: Str) -> ListedMaintainer {
   copy (everyone.first_where(it => it.name == name) else panic("not a maintainer"))
 }
 
+pub fn record_at(name: Str, company: Str) {
+  mover = listed(name)
+  new_job = Edit.of(mover.employer, :company(company))
+  _ = the_chair().send(Server.roster.record_employer(mover.id, new_job))
+}
+
 test "a maintainer is away after 90 days, however often they look in, until they come back"
     with scenarios {
   play(() => {
