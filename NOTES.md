@@ -2,10 +2,9 @@
 
 ## Open questions about the spec
 
-Each has an answer for now, which the owner may want to change. **Settle 2 and 7 to 11 before a release,** since each of those answers permits a harm.
+Each has an answer for now, which the owner may want to change. **Settle 7 to 11 before a release,** since each of those answers permits a harm.
 
 1. **Who employs an unaffiliated volunteer?** The chair records them as independent, and each independent counts as an employer of their own. Otherwise a project of hobbyists could never pass anything.
-2. **What if someone changes jobs while a proposal is open?** The roll is fixed with its employers, so the old one counts, and the chair can't swing a vote by editing a record. This means that a proposal can pass after all its supporters have moved to one employer. Its page warns as soon as that's possible, so that someone can raise a concern. The alternative is to ask for two employers by today's records as well.
 4. **Does a concern pause the comment period, or reset it?** It resets it, since passing takes a *full* period with no live concern.
 5. **Can a maintainer who isn't on the roll block a proposal?** Yes. Someone who comes back may know why it's a bad idea. They can't endorse it.
 6. **Can someone who has retired, and has no seat, still clear a concern of their own?** Yes, since the spec gives that to its author. It's the one exception to the rule for retirees below.
@@ -40,8 +39,8 @@ Each has an answer for now, which the owner may want to change. **Settle 2 and 7
 ### Passing
 
 - The final comment period runs only while more than half of the roll endorses and no concern is live. If either stops being true, it starts again from the beginning.
-- A proposal passes only at the end of a full, unopposed comment period, with a majority of its roll that then spans two employers.
-- A majority starts the period. If that runs out short of two employers, whatever later supplies the second starts a fresh, full period. A second employer that comes during a period restarts nothing.
+- A proposal passes only at the end of a full, unopposed comment period, with a majority of its roll that then spans two employers, both by the roll and by the chair's records. A change of record at or after the deadline is too late to stop a pass.
+- A majority starts the period. If that runs out short of two employers, whatever later supplies the second, an endorsement or a changed record, starts a fresh, full period. A second employer that comes during a period restarts nothing.
 - Nothing else holds a proposal up. Its period begins as soon as it may, and it passes as soon as a period ends with all that it needs.
 - Only its author or the chair can withdraw a proposal.
 - A proposal that has passed or been withdrawn never changes, and none is ever deleted. Nor is anything in its history.
@@ -61,7 +60,8 @@ Each has an answer for now, which the owner may want to change. **Settle 2 and 7
 - A proposal whose roll has only one employer can be posted and discussed, but can't pass. The form and the proposal both say so.
 - Employers' names that differ only in case, spacing, punctuation, trademark signs, invisible characters or the width of their letters are one employer, as are those with Greek or Cyrillic letters whose capitals look Latin. Such a name is saved as colleagues already have it. "Acme" and "Acme Inc." are two, so the form suggests the names in use. A name with nothing but what's ignored is refused.
 - A chair has to give a reason for clearing someone else's concern, and anyone has to for withdrawing a proposal.
-- "For you" lists the proposals to which your endorsement would add something that's missing: a vote toward the majority, or another employer.
+- "For you" lists the proposals to which your endorsement would add something that's missing: a vote toward the majority, or a second employer by the roll or by the records. Nobody is asked for an employer while the whole roll has only one, by either count.
+- An open proposal shows the smaller of its two counts of employers, and names everyone on its roll who has moved. A decided one shows the roll's count, whoever moves later.
 - Anyone can change their own name, and old rolls and discussions then show the new one.
 - A discussion is shown 50 entries at a time, and opens at the newest. A text with far more formatting than anyone would write, such as a comment with 50 code blocks, is shown plain.
 - A decided proposal takes no more comments.

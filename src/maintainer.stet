@@ -1,5 +1,6 @@
 // A maintainer, who they work for, and whether they're active.
 import unicode
+import server/store
 import ./policy { Policy }
 
 pub type CompanyName = Text
@@ -98,6 +99,9 @@ pub data Maintainer {
   last_active_at: Moment,  // when they last joined or took part
   is_retired: Bool = false,
 }
+
+// The chair's records, by account id.
+pub type Records = store.Table<Text, Maintainer>
 
 pub type Standing = active | away | retired
 

@@ -1,7 +1,7 @@
 // The rules about a change to one proposal, which rules.stet applies. They're written from
 // NOTES.md, and on purpose don't call the functions that they check, so that one slip can't change
 // both. They do share `company_key`, which has a claim of its own.
-import ./maintainer { Employer, Maintainer, bare_letters, company_key }
+import ./maintainer { Employer, Maintainer, Records, bare_letters, company_key }
 import ./policy { Policy }
 import ./proposal { Concern, Proposal }
 
@@ -78,8 +78,8 @@ pub fn times_period_fairly(was: Proposal, new: Proposal, now: Moment) -> Bool {
 }
 
 // A proposal passes only as a period ends, and only with what it already had by then.
-pub fn passes_fairly(was: Proposal, new: Proposal, now: Moment) -> Bool {
-  new.outcome is not :passed(_) or (passing_time(was, now) is not none and has_earned_passing(new))
+pub fn passes_fairly(was: Proposal, new: Proposal, records: Records, now: Moment) -> Bool {
+  new.outcome is not :passed(_) or (passing_time(was, now) is not none and has_earned_passing(new) and is_broad_by_records(was, records))
 }
 
 // The other rules would all hold if nothing ever passed.
@@ -135,6 +135,22 @@ pub fn has_broad_support(new: Proposal) -> Bool {
         and not share_an_employer(one, first, other, second)
     }
   }
+}
+
+pub fn is_broad_by_records(new: Proposal, records: Records) -> Bool {
+  any one, _ in new.roll {
+    any other, _ in new.roll {
+      new.endorsers.has(one)
+        and new.endorsers.has(other)
+        and are_recorded_apart(one, other, records)
+    }
+  }
+}
+
+pub fn are_recorded_apart(one: Text, other: Text, records: Records) -> Bool {
+  records.get(one) is some(first)
+    and records.get(other) is some(second)
+    and not share_an_employer(one, first.employer, other, second.employer)
 }
 
 pub fn share_an_employer(one: Str, first: Employer, other: Str, second: Employer) -> Bool {

@@ -95,8 +95,10 @@ pub State is saved_state.Stored {
       tx.keeps_rule("a comment period runs in full, with a majority and no concern", fair_periods)
     proved require kept_periods
 
-    earn_passing =
-      after.all_edits(before, (was, new) => proposal_rules.passes_fairly(was, new, tx.now))
+    earn_passing = after.all_edits(
+      before,
+      (was, new) => proposal_rules.passes_fairly(was, new, before.maintainers, tx.now),
+    )
     kept_passing =
       tx.keeps_rule("passing takes a majority, two employers and a full period", earn_passing)
     proved require kept_passing

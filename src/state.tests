@@ -487,3 +487,82 @@ test "the end of a period goes in the history before whatever is done after it" 
     Event { at: today, what: :acted("cy", :comment("Hello.")) },
   ]
 }
+
+// ## Changes of job, against a plain model
+
+type Voter = ann | bo | cy
+type Job = acme | birch | independent
+type DaysToWait = Int where 0 <= it <= 11
+type Step = toggle_vote(Voter, is_second: Bool) | move(Voter, Job) | wait(DaysToWait) | run_job
+
+table Job.employer(self) -> Employer {
+  :acme        => :company("Acme")
+  :birch       => :company("Birch")
+  :independent => :independent
+}
+
+// These are in the order of the Voters.
+const first_jobs: List<Job> = [:acme, :acme, :birch]
+
+// `days_left` is 0 once a period has run out, and none while there's no majority.
+type Model { endorsers: Set<Voter> = Set(), days_left: Int? = none, passed_on: Int? = none }
+
+fn Model.spans_two(self, jobs: [Job]) -> Bool {
+  [Job.acme, Job.birch].all(company => @endorsers.any(voter => jobs[Int(voter)] != company))
+}
+
+fn Model.is_broad(self, jobs: [Job]) -> Bool { @spans_two(first_jobs) and @spans_two(jobs) }
+
+fn Model.settle(edit self, jobs: [Job]) {
+  if @passed_on is not none { return }
+  if @days_left is none or (@days_left == 0 and @is_broad(jobs)) { @days_left = 10 }
+  if @endorsers.size < 2 { @days_left = none }
+}
+
+fn Model.reach_day(edit self, day: Int, jobs: [Job]) {
+  if @days_left == 1 and @is_broad(jobs) { @passed_on = day }
+  @days_left = @days_left.map(days => max(0, days - 1))
+}
+
+test "proposals pass just when a countdown says so, whoever moves and however late the job runs" (
+  steps: [Step; 40],
+) {
+  var db = sample_state(), models = [Model {}, Model {}], jobs = copy first_jobs, day = 0
+  for number in 1..=2 { db.proposals.put(number, anns_proposal()) }
+  for step in steps {
+    user_id = if step is :toggle_vote(voter, _) { voter.name } else { "chair" }
+    var tx = saved_state.fake_tx(user_id, today + 24h * day, tx_of(user_id).role)
+    match step {
+      :toggle_vote(voter, is_second) => {
+        number = if is_second { 2 } else { 1 }
+        edit model = models[number - 1]
+        if model.passed_on is not none { continue }
+        is_endorsing = model.endorsers.add(voter)
+        if not is_endorsing { _ = model.endorsers.swap_remove(voter) }
+        db.act(edit tx, number, if is_endorsing { :endorse } else { :take_back })
+      }
+      :move(voter, job) => {
+        change = Edit.of(jobs[Int(voter)].employer(), job.employer())
+        _ = db.record_employer(tx, voter.name, change)
+        jobs[Int(voter)] = job
+      }
+      :wait(days) => for _ in 0..days {
+        day += 1
+        for edit model in models { model.reach_day(day, jobs) }
+      }
+      :run_job => for number in 1..=2 { catch_up(edit db, edit tx, number) }
+    }
+
+    for position, edit model in models {
+      model.settle(jobs)
+      real = db.proposal(db.let_in("bo", 0), position + 1, today + 24h * day)
+      expect real.outcome
+        == if model.passed_on is some(on) { :passed(today + 24h * on) } else { :open }
+      expect model.days_left == match real.period {
+        :stopped => none
+        :running(ends_at) => some((ends_at - today).ms() / 24h.ms() - day)
+        :complete(_) => some(0)
+      }
+    }
+  }
+}
