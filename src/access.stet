@@ -43,10 +43,16 @@ pub fn State.all_maintainers(self, _viewer: Viewer) -> Map<Text, Maintainer> {
   @maintainers.all().to_map()
 }
 
+pub fn State.records(self, _viewer: Viewer) -> read Records {
+  from self
+
+  @maintainers
+}
+
 // The job that ends a comment period may run late, so this doesn't wait for it.
 pub fn State.proposal(self, _viewer: Viewer, number: Int, now: Moment) -> Proposal {
   var found = @proposal_as_saved(number)
-  found.catch_up(now)
+  found.catch_up(@maintainers, now)
   found
 }
 
@@ -56,11 +62,12 @@ fn State.proposal_as_saved(self, number: Int) -> Proposal {
 
 // By number.
 pub fn State.open_proposals(self, viewer: Viewer, now: Moment) -> Map<Int, Proposal> {
-  numbers = @proposals.all_by(it => it.open_since).keys()
   Map
-    .of(numbers, number => (number, @proposal(viewer, number, now)))
+    .of(@open_numbers(), number => (number, @proposal(viewer, number, now)))
     .filter((_, it) => it.outcome is :open)
 }
+
+fn State.open_numbers(self) -> List<Int> { @proposals.all_by(it => it.open_since).keys() }
 
 pub fn State.proposal_numbers(self, _viewer: Viewer) -> List<Int> { @proposals.all().keys() }
 
@@ -142,7 +149,7 @@ pub spec fn State.should_accept(self, tx: Tx, number: Int, action: Action) -> Bo
   }
 
   @is_insider(tx.user_id, tx.role)
-    and proposal_rules.passing_time(subject, tx.now) is none
+    and proposal_rules.passing_time(subject, @maintainers, tx.now) is none
     and actions.refusal(subject, actor, action) is none
 }
 

@@ -1,4 +1,5 @@
 // What someone can do to a proposal, who may do it, and what it changes.
+import ./maintainer { Records }
 import ./proposal { Concern, Proposal, Remark, Wording }
 
 pub type Action =
@@ -91,7 +92,13 @@ fn clearing_refusal(proposal: Proposal, actor: Actor, position: Int, has_note: B
 }
 
 // Does an action that hasn't been refused, to a proposal that has caught up with the time.
-pub fn apply(edit proposal: Proposal, actor_id: Str, action: Action, now: Moment) {
+pub fn apply(
+  edit proposal: Proposal,
+  actor_id: Str,
+  action: Action,
+  records: Records,
+  now: Moment,
+) {
   // A majority that nobody opposes is never left waiting for its comment period to begin.
   claim if proposal.outcome is :open and proposal.has_majority() and not proposal.is_blocked() {
     proposal.period is not :stopped
@@ -123,5 +130,5 @@ pub fn apply(edit proposal: Proposal, actor_id: Str, action: Action, now: Moment
     }
   }
 
-  proposal.reconsider(now)
+  proposal.reconsider(records, now)
 }

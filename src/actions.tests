@@ -1,3 +1,5 @@
+import server/store
+import ./maintainer { Maintainer }
 import ./policy { usual_policy }
 import ./proposal { Roll, Wording }
 
@@ -16,12 +18,21 @@ fn sample() -> Proposal {
   Proposal { author_id: "ann", opened_at: day(0), policy: usual_policy, roll, wording }
 }
 
+pub fn no_moves() -> Records {
+  var records: Records = store.Table()
+  for id, employer in sample().roll {
+    records.put(id, Maintainer { employer, last_active_at: day(0) })
+  }
+
+  records
+}
+
 // Returns whether it was allowed.
 fn attempt(edit proposal: Proposal, id: Str, action: Action, now: Moment) -> Bool {
-  proposal.catch_up(now)
+  proposal.catch_up(no_moves(), now)
   actor = Actor { id, is_chair: id == "chair", is_serving: id != "chair" }
   if refusal(proposal, actor, action) is not none { return false }
-  apply(edit proposal, id, action, now)
+  apply(edit proposal, id, action, no_moves(), now)
   true
 }
 
@@ -39,7 +50,7 @@ test "half of the roll isn't a majority" {
 test "a concern blocks until the last instant of the period, and no later" {
   var in_time = endorsed_by(["ann", "bo", "cy", "ed"]), late = copy in_time
   expect attempt(edit in_time, "flo", :raise_concern("No."), day(10) - 1ms)
-  in_time.catch_up(day(9_000))
+  in_time.catch_up(no_moves(), day(9_000))
   expect in_time.outcome is :open
 
   expect not attempt(edit late, "flo", :raise_concern("No."), each(day(10), day(9_000)))
@@ -59,11 +70,11 @@ test "the period starts over once the last concern is cleared" {
 
 test "one employer's majority waits for a second employer, however long that takes" {
   var proposal = endorsed_by(["ann", "bo", "cy", "di"])
-  proposal.catch_up(day(500))
+  proposal.catch_up(no_moves(), day(500))
   expect proposal.period == :complete(day(10)) and proposal.outcome is :open
   expect attempt(edit proposal, each("ed", "flo"), :endorse, day(501))
   expect proposal.period == :running(day(511)) and proposal.outcome is :open
-  proposal.catch_up(day(9_000))
+  proposal.catch_up(no_moves(), day(9_000))
   expect proposal.outcome == :passed(day(511))
 }
 
@@ -131,7 +142,7 @@ test "a proposal passes just when a count of its quiet days says so" (
     }
 
     model.follow(step)
-    real.catch_up(day(today))
+    real.catch_up(no_moves(), day(today))
     expect (real.outcome is :passed(_)) == model.has_passed()
     expect (real.period is not :stopped) == model.is_quiet()
   }

@@ -24,7 +24,7 @@ export query list(user: User, now: Now, db: State) -> List<Decision> {
       :open => continue
     }
 
-    tally = Progress(current)
+    tally = Progress(current, db.records(viewer))
     found.push(Decision {
       number,
       title: current.wording.title,

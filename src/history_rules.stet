@@ -1,22 +1,30 @@
 // The rules that tie a proposal's history to what happened to it, which rules.stet applies. Like
-// proposal_rules.stet, they don't call the functions that they check.
+// proposal_rules.stet, they don't call the functions that they check. `records` are the chair's,
+// from before the change.
 import ./actions { Action }
 import ./history { Event, Milestone }
+import ./maintainer { Records }
 import ./proposal { Proposal }
 import ./proposal_rules { has_quiet_majority, passing_time }
 
 // ## Nothing is made up
 
 // Whether the event happened in the change that took its proposal from `earlier` to `new`.
-pub fn is_true(event: Event, earlier: Proposal?, new: Proposal, now: Moment) -> Bool {
+pub fn is_true(
+  event: Event,
+  earlier: Proposal?,
+  new: Proposal,
+  records: Records,
+  now: Moment,
+) -> Bool {
   was = earlier else return event.at == now and event.what == :posted(new.author_id, new.wording)
   if was.outcome is not :open { return false }
 
   match event.what {
     :posted(_, _) => false
     :acted(id, action) =>
-      event.at == now and passing_time(was, now) is none and was_done(action, id, was, new)
-    :reached(milestone) => was_reached(milestone, event.at, was, new, now)
+      event.at == now and passing_time(was, records, now) is none and was_done(action, id, was, new)
+    :reached(milestone) => was_reached(milestone, event.at, was, new, records, now)
   }
 }
 
@@ -40,6 +48,7 @@ fn was_reached(
   at: Moment,
   was: Proposal,
   new: Proposal,
+  records: Records,
   now: Moment,
 ) -> Bool {
   match milestone {
@@ -48,7 +57,7 @@ fn was_reached(
       at == now and new.period == :running(ends_at) and new.period != was.period
     :period_ended => was.period == :running(at)
       and at <= now
-      and passing_time(was, now) is none
+      and passing_time(was, records, now) is none
       and new.period != was.period
 
     // No change saves a period that lacks a quiet majority, but a proof starts from any row at all.
@@ -104,6 +113,7 @@ pub fn tells_each_deed(was: Proposal, new: Proposal, is_told: fn(Topic) -> Bool)
 pub fn tells_each_milestone(
   was: Proposal,
   new: Proposal,
+  records: Records,
   now: Moment,
   first: Topic?,
   last: Topic?,
@@ -111,7 +121,7 @@ pub fn tells_each_milestone(
   has_ended_short = was.period is :running(ends_at)
     and ends_at <= now
     and has_quiet_majority(was)
-    and passing_time(was, now) is none
+    and passing_time(was, records, now) is none
   if has_ended_short and first is not some(:milestone(:period_ended)) { return false }
   if new.outcome is :passed(_) { return last is some(:milestone(:passed)) }
   if new.outcome is :withdrawn(_) or new.period == was.period { return true }

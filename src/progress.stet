@@ -1,8 +1,9 @@
 // How far a proposal has got, and so what it still needs.
-import ./maintainer { Bloc, Maintainer, bloc_of }
-import ./proposal { CommentPeriod, Proposal, Roll }
+import ./maintainer { Bloc, Records, bloc_of }
+import ./proposal { CommentPeriod, Proposal, Roll, as_recorded, spans_two_employers }
 import ./proposal_rules {
-  has_broad_support, has_earned_passing, has_its_due, has_quiet_majority, share_an_employer,
+  are_now_colleagues, has_broad_support, has_earned_passing, has_its_due, has_quiet_majority,
+  is_broad_by_records, is_broad_by_roll, share_an_employer,
 }
 
 pub type Stage =
@@ -14,7 +15,8 @@ pub type Stage =
   | passed
   | withdrawn
 
-// `employers` counts those of the endorsers.
+// `employers` counts those of the endorsers. While a proposal is open, that's by the roll or by the
+// records, whichever has fewer.
 pub data Progress {
   stage: Stage,
   support: Int,
@@ -25,29 +27,38 @@ pub data Progress {
   comment_days: Int,
 }
 
-pub fn Progress.new(current: Proposal) -> Progress {
+pub fn Progress.new(current: Proposal, records: Records) -> Progress {
   claim result.support == current.roll.count((id, _) => current.endorsers.has(id))
   claim result.endorsements_needed == endorsements_needed(current)
   claim 0 <= result.employers <= result.support and (result.employers == 0) == (result.support == 0)
-  claim (result.employers >= 2) == has_broad_support(current)
+  claim (result.employers >= 2)
+    == (is_broad_by_roll(current)
+      and (current.outcome is not :open or is_broad_by_records(current, records)))
   claim result.live_concerns == current.concerns.count(concern => concern.is_live)
   claim result.period == current.period and result.comment_days == current.policy.comment_days
 
-  // Nothing is shown as missing just when the rule for passing is met.
-  claim has_earned_passing(current)
-    == (result.endorsements_needed == 0
-      and result.employers >= 2
-      and result.live_concerns == 0
-      and result.period is :complete(_))
+  // Nothing is shown as missing just when the rule for passing is met. Later moves don't count.
+  spec lacks_nothing = result.endorsements_needed == 0
+    and result.employers >= 2
+    and result.live_concerns == 0
+    and result.period is :complete(_)
+  claim if current.outcome is :open {
+    lacks_nothing == has_earned_passing(current, records)
+  } else {
+    lacks_nothing
+      == (has_quiet_majority(current)
+        and is_broad_by_roll(current)
+        and current.period is :complete(_))
+  }
 
   // The rules see to it that whatever is saved has its due.
-  claim if has_its_due(current) { is_true_of(result.stage, current) }
+  claim if has_its_due(current, records) { is_true_of(result.stage, current, records) }
 
   Progress {
     stage: stage_of(current),
     support: current.support(),
     endorsements_needed: endorsements_needed(current),
-    employers: supporting_blocs(current).size,
+    employers: supporting_employers(current, records),
     live_concerns: current.concerns.count(concern => concern.is_live),
     period: current.period,
     comment_days: current.policy.comment_days,
@@ -55,7 +66,7 @@ pub fn Progress.new(current: Proposal) -> Progress {
 }
 
 // What each stage tells its reader. Just one of these is true of a proposal that has its due.
-spec fn is_true_of(stage: Stage, current: Proposal) -> Bool {
+spec fn is_true_of(stage: Stage, current: Proposal, records: Records) -> Bool {
   is_one_employers = every one, first in current.roll {
     every other, second in current.roll { share_an_employer(one, first, other, second) }
   }
@@ -70,81 +81,90 @@ spec fn is_true_of(stage: Stage, current: Proposal) -> Bool {
     :blocked => may_pass and is_opposed
     :gathering => may_pass and not is_opposed and not is_quiet
     :final_comment => may_pass and is_quiet and current.period is :running(_)
-    :needs_employer =>
-      may_pass and is_quiet and current.period is :complete(_) and not has_broad_support(current)
+    :needs_employer => may_pass
+      and is_quiet
+      and current.period is :complete(_)
+      and not has_broad_support(current, records)
   }
 }
 
 // Nobody is told to give up on a proposal that any later change could pass.
-pub proof fn lost_cause_never_passes(current: Proposal, later: Proposal) {
-  require is_true_of(:cannot_pass, current), proposal_rules.keeps_its_roll(current, later)
-  claim not has_earned_passing(later)
+pub proof fn lost_cause_never_passes(
+  current: Proposal,
+  later: Proposal,
+  records: Records,
+  later_records: Records,
+) {
+  require is_true_of(:cannot_pass, current, records), proposal_rules.keeps_its_roll(current, later)
+  claim not has_earned_passing(later, later_records)
 }
 
-// Whether this person's endorsement would supply something that's missing.
-pub fn would_gain_from(current: Proposal, id: Str) -> Bool {
+// Whether this person's endorsement would supply something that's missing. It may take two people
+// to supply a second employer, one by the roll and one by the records.
+pub fn would_gain_from(current: Proposal, records: Records, id: Text) -> Bool {
   claim result
     == (current.outcome is :open
       and not current.endorsers.has(id)
-      and current.roll.get(id) is some(own)
+      and current.roll.has(id)
       and (2 * current.support() <= current.roll.size
-        or (not has_broad_support(current) and any other, theirs in current.roll {
-          current.endorsers.has(other) and not share_an_employer(id, own, other, theirs)
-        })))
+        or (spans_two_employers(current.roll)
+          and spans_two_employers(as_recorded(current.roll, records))
+          and (is_second_by_roll(current, id) or is_second_by_records(current, records, id)))))
 
-  employer = current.roll.get(id) else return false
-  if current.outcome is not :open or current.endorsers.has(id) { return false }
-  blocs = supporting_blocs(current)
-  not current.has_majority() or (blocs.size < 2 and not blocs.has(bloc_of(id, employer)))
-}
-
-// Whether the endorsers are from two employers by the roll, but from only one by today's records.
-pub fn supporters_are_now_colleagues(current: Proposal, today: Map<Text, Maintainer>) -> Bool {
-  supporters = today.filter((id, _) => current.endorsers.has(id))
-  blocs = Set.of(supporters.map((id, person) => bloc_of(id, person.employer)))
-  current.has_two_employers() and blocs.size < 2
-}
-
-// Whether some who are colleagues by today's records have a majority and two employers by the roll.
-// This ignores who has endorsed, since the next endorsement may leave no time to object.
-pub fn one_employer_could_pass(roll: Roll, today: Map<Text, Maintainer>) -> Bool {
-  var seats_by_bloc = Map<Bloc, Roll>()
-  for id, person in today {
-    at_opening = roll.get(id) else continue
-    seats_by_bloc.get_or_insert(bloc_of(id, person.employer), Map())[id] = at_opening
+  if current.outcome is not :open or not current.roll.has(id) or current.endorsers.has(id) {
+    return false
   }
 
-  majority = proposal.majority_of(roll.size)
-  seats_by_bloc.any((_, seats) => seats.size >= majority and proposal.spans_two_employers(seats))
+  if not current.has_majority() { return true }
+  (roll, today) = (current.roll, as_recorded(current.roll, records))
+  spans_two_employers(roll)
+    and spans_two_employers(today)
+    and (is_second(roll, current.endorsers, id) or is_second(today, current.endorsers, id))
 }
 
-fn supporting_blocs(current: Proposal) -> Set<Bloc> {
-  claim (result.size >= 2) == has_broad_support(current)
+// Whether the endorsers all share an employer, and this person has another.
+fn is_second(people: Roll, endorsers: Set<Text>, id: Str) -> Bool {
+  blocs = blocs_of(people.filter((other, _) => endorsers.has(other)))
+  blocs.size == 1 and people.get(id) is some(own) and not blocs.has(bloc_of(id, own))
+}
 
+spec fn is_second_by_roll(current: Proposal, id: Text) -> Bool {
+  own = current.roll.get(id) else return false
+  not is_broad_by_roll(current) and any other, theirs in current.roll {
+    current.endorsers.has(other) and not share_an_employer(id, own, other, theirs)
+  }
+}
+
+spec fn is_second_by_records(current: Proposal, records: Records, id: Text) -> Bool {
+  own = current.roll.get(id) else return false
+  not is_broad_by_records(current, records) and any other, theirs in current.roll {
+    current.endorsers.has(other) and not are_now_colleagues(id, own, other, theirs, records)
+  }
+}
+
+// Whether the endorsers are from two employers by the roll, but from only one by the records.
+pub fn supporters_are_now_colleagues(current: Proposal, records: Records) -> Bool {
+  spans_two_employers(current.supporters()) and not current.has_two_employers(records)
+}
+
+fn supporting_employers(current: Proposal, records: Records) -> Int {
   supporters = current.supporters()
-  blocs = Set.of(supporters.map((id, employer) => bloc_of(id, employer)))
+  by_roll = blocs_of(supporters).size
+  if current.outcome is not :open { return by_roll }
+  min(by_roll, blocs_of(as_recorded(supporters, records)).size)
+}
+
+fn blocs_of(people: Roll) -> Set<Bloc> {
+  claim (result.size >= 2) == spans_two_employers(people)
+
+  blocs = Set.of(people.map((id, employer) => bloc_of(id, employer)))
   prove if blocs.size < 2 {
     every one in blocs {
       every other in blocs { one == other }
     }
   }
 
-  prove every one, first in supporters {
-    every other, second in supporters {
-      share_an_employer(one, first, other, second) or has_broad_support(current)
-    }
-  } by {
-    two_make_it_broad(current, one, other)
-  }
-
   blocs
-}
-
-proof fn two_make_it_broad(current: Proposal, one: Text, other: Text) {
-  require current.endorsers.has(one), current.endorsers.has(other)
-  claim if current.roll.get(one) is some(first) and current.roll.get(other) is some(second) {
-    share_an_employer(one, first, other, second) or has_broad_support(current)
-  }
 }
 
 fn endorsements_needed(current: Proposal) -> Int {
@@ -156,11 +176,9 @@ fn endorsements_needed(current: Proposal) -> Int {
 }
 
 fn stage_of(current: Proposal) -> Stage {
-  claim if has_its_due(current) { is_true_of(result, current) }
-
   if current.outcome is :passed(_) { return :passed }
   if current.outcome is :withdrawn(_) { return :withdrawn }
-  if not proposal.spans_two_employers(current.roll) { return :cannot_pass }
+  if not spans_two_employers(current.roll) { return :cannot_pass }
   if current.is_blocked() { return :blocked }
 
   match current.period {

@@ -1,39 +1,39 @@
-import ./actions { endorsed_by }
-import ./maintainer { Employer }
+import ./actions { endorsed_by, no_moves }
 
 // The claims only tell none, one and more apart.
 test "each supporting employer is counted once, however many there are" {
-  expect Progress(endorsed_by(["ann", "bo", "cy", "di"])).employers == 1
-  expect Progress(endorsed_by(["ann", "bo", "cy", "ed"])).employers == 2
-  expect Progress(endorsed_by(["ann", "bo", "cy", "ed", "flo"])).employers == 3
+  expect Progress(endorsed_by(["ann", "bo", "cy", "di"]), no_moves()).employers == 1
+  expect Progress(endorsed_by(["ann", "bo", "cy", "ed"]), no_moves()).employers == 2
+  expect Progress(endorsed_by(["ann", "bo", "cy", "ed", "flo"]), no_moves()).employers == 3
 }
 
-type Job = acme | birch | independent
-
-fn Job.employer(self) -> Employer {
-  match self {
-    :acme => :company("Acme")
-    :birch => :company("Birch")
-    :independent => :independent
+fn after_moves(moves: [(Str, Str)]) -> Records {
+  var records = no_moves()
+  for (id, company) in moves {
+    _ = records.update(id, it => { it.employer = :company(company) })
   }
+
+  records
 }
 
-test "there's a warning just when some of today's colleagues could pass a proposal by themselves" (
-  jobs: [(Job, Job); 5],
-) {
-  var current = Proposal { ..endorsed_by([]), roll: Map() }, today = Map<Text, Maintainer>()
-  for seat, (at_opening, now) in jobs[..each(2..=5)] {
-    current.roll["{seat}"] = at_opening.employer()
-    today["{seat}"] = Maintainer { employer: now.employer(), last_active_at: Moment.epoch() }
-  }
+test "an open proposal has the smaller of its two counts of employers" {
+  current = endorsed_by(["ann", "bo", "cy", "ed", "flo"])
+  expect Progress(current, after_moves([("flo", "Birch")])).employers == 2
+  expect Progress(current, after_moves([("bo", "Cedar")])).employers == 3
+}
 
-  could_pass = today.any((id, person) => {
-    colleagues = today.filter(
-      (other_id, other) => share_an_employer(id, person.employer, other_id, other.employer)
-    )
-    endorsers = Set.of(colleagues.keys())
-    has_earned_passing(Proposal { ..current, endorsers, period: :complete(Moment.epoch()) })
-  })
+fn waiting_on(endorsers: [Str], moves: [(Str, Str)]) -> List<Text> {
+  current = endorsed_by(endorsers)
+  current.roll.keys().filter(id => would_gain_from(current, after_moves(moves), id))
+}
 
-  expect one_employer_could_pass(current.roll, today) == could_pass
+test "a majority waits on those who could supply the employer that it lacks" {
+  with_ed: [Str] = ["ann", "bo", "cy", "ed"]
+  expect waiting_on(with_ed, [("di", "Cedar")]).is_empty()
+  expect waiting_on(with_ed, [("ed", "Acme Labs")]) == ["flo"]
+  expect waiting_on(with_ed, [("ed", "Acme Labs"), ("di", "Cedar")]) == ["di", "flo"]
+
+  acme: [Str] = ["ann", "bo", "cy", "di"]
+  expect waiting_on(acme, [("ed", "Acme Labs"), ("di", "Cedar")]) == ["ed", "flo"]
+  expect waiting_on(acme, [("ed", "Acme Labs"), ("flo", "Acme Labs")]).is_empty()
 }

@@ -1,6 +1,6 @@
-// A proposal, and how it comes to pass. These functions know nothing of the store or the clock, and
-// are told the time.
-import ./maintainer { Employer, Maintainer, bloc_of }
+// A proposal, and how it comes to pass. These functions save nothing, and are given the chair's
+// records and the time.
+import ./maintainer { Employer, Maintainer, Records, bloc_of }
 import ./policy { Policy }
 import ./proposal_rules
 
@@ -75,10 +75,21 @@ pub fn Proposal.has_majority(self) -> Bool { @support() >= majority_of(@roll.siz
 
 pub fn Proposal.supporters(self) -> Roll { @roll.filter((id, _) => @endorsers.has(id)) }
 
-pub fn Proposal.has_two_employers(self) -> Bool {
-  claim result == proposal_rules.has_broad_support(self)
+pub fn Proposal.has_two_employers(self, records: Records) -> Bool {
+  claim result == proposal_rules.has_broad_support(self, records)
 
-  spans_two_employers(@supporters())
+  supporters = @supporters()
+  spans_two_employers(supporters) and spans_two_employers(as_recorded(supporters, records))
+}
+
+// The same people, with the employers that the records now have for them.
+pub fn as_recorded(people: Roll, records: Records) -> Roll {
+  claim every id, _ in result { people.has(id) }
+  claim every id, on_roll in people { result.get(id) == (records.row(id)?.employer else on_roll) }
+
+  var today: Roll = Map()
+  for id, on_roll in people { today[id] = records.get(id)?.employer else on_roll }
+  today
 }
 
 pub fn spans_two_employers(people: Roll) -> Bool {
@@ -98,19 +109,22 @@ pub fn Proposal.is_blocked(self) -> Bool { @concerns.any(concern => concern.is_l
 
 // Ends the comment period if its time is up. The proposal is dated by that end, so the result is
 // the same however late this is called.
-pub fn Proposal.catch_up(edit self, now: Moment) {
+pub fn Proposal.catch_up(edit self, records: Records, now: Moment) {
   // The rules only judge what's changed, so this claims that an earned pass happens.
   claim if old @outcome is :open and old @period is :running(deadline) and deadline <= now {
-    if @has_majority() and @has_two_employers() and not @is_blocked() {
+    if @has_majority() and @has_two_employers(records) and not @is_blocked() {
       @outcome == :passed(deadline)
     }
   }
 
   // Queries call this too, on a copy that the rules never see.
-  claim if proposal_rules.has_its_due(old self) { proposal_rules.has_its_due(self) }
+  claim if proposal_rules.has_its_due(old self, records) {
+    proposal_rules.has_its_due(self, records)
+  }
+
   claim @outcome == old @outcome
     or (old @outcome is :open
-      and proposal_rules.passing_time(old self, now) is some(at)
+      and proposal_rules.passing_time(old self, records, now) is some(at)
       and @outcome == :passed(at))
   claim @period == old @period or (old @period is :running(deadline) and deadline <= now)
   claim identical(self, Proposal { ..old self, period: @period, outcome: @outcome })
@@ -118,21 +132,21 @@ pub fn Proposal.catch_up(edit self, now: Moment) {
   if @outcome is :open and @period is :running(ends_at) and ends_at <= now {
     ended_at = copy ends_at
     @period = :complete(ended_at)
-    if @has_majority() and @has_two_employers() and not @is_blocked() {
+    if @has_majority() and @has_two_employers(records) and not @is_blocked() {
       @outcome = :passed(ended_at)
     }
 
-    @reconsider(ended_at)
+    @reconsider(records, ended_at)
   }
 }
 
 // Starts or stops the comment period after a change. No change passes a proposal.
-pub fn Proposal.reconsider(edit self, now: Moment) {
+pub fn Proposal.reconsider(edit self, records: Records, now: Moment) {
   if @outcome is not :open { return }
 
   if not @has_majority() or @is_blocked() {
     @period = :stopped
-  } else if @period is :stopped or (@period is :complete(_) and @has_two_employers()) {
+  } else if @period is :stopped or (@period is :complete(_) and @has_two_employers(records)) {
     @period = :running(now + @policy.comment_period())
   }
 }

@@ -36,8 +36,8 @@ pub fn State.act(edit self, edit tx: Tx, number: Int, action: Action) {
 
   was = @proposal_to_act_on(tx, number, action)
   var changed = copy was
-  actions.apply(edit changed, tx.user_id, action, tx.now)
   @note_activity(tx)
+  actions.apply(edit changed, tx.user_id, action, @maintainers, tx.now)
   @proposals.put(number, changed)
   @record(edit tx, number, Event { at: tx.now, what: :acted(tx.user_id, action) })
   @record_milestone(edit tx, number, was, changed, tx.now)
@@ -54,17 +54,27 @@ pub fn State.make_room_to_stop(self, edit tx: Tx, number: Int) {
 pub fn catch_up(edit db: State, edit tx: Tx, number: Int) {
   claim if (old db).saved(number) is some(saved)
       and saved.outcome is :open
-      and proposal_rules.passing_time(saved, tx.now) is some(at) {
+      and proposal_rules.passing_time(saved, db.maintainers, tx.now) is some(at) {
     db.saved(number)?.outcome == :passed(at)
   }
 
   was = db.proposals.get(number) else return
   :running(ends_at) = was.period else return
   var current = copy was
-  current.catch_up(tx.now)
+  current.catch_up(db.maintainers, tx.now)
   if current.period == was.period { return }
   db.proposals.put(number, current)
   db.record_milestone(edit tx, number, was, current, ends_at)
+}
+
+// After a change of job, which may have supplied a second employer.
+fn State.reconsider(edit self, edit tx: Tx, number: Int) {
+  was = @proposals.get(number) else panic("a proposal is never deleted")
+  var current = copy was
+  current.reconsider(@maintainers, tx.now)
+  if current.period == was.period { return }
+  @proposals.put(number, current)
+  @record_milestone(edit tx, number, was, current, tx.now)
 }
 
 pub fn State.period_ends(self) -> store.Times<Int> { @proposals.times(it => it.period_ends) }

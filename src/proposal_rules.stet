@@ -79,32 +79,46 @@ pub fn times_period_fairly(was: Proposal, new: Proposal, now: Moment) -> Bool {
 
 // A proposal passes only as a period ends, and only with what it already had by then.
 pub fn passes_fairly(was: Proposal, new: Proposal, records: Records, now: Moment) -> Bool {
-  new.outcome is not :passed(_) or (passing_time(was, now) is not none and has_earned_passing(new) and is_broad_by_records(was, records))
+  new.outcome is not :passed(_)
+    or (passing_time(was, records, now) is not none and has_earned_passing(new, records))
 }
 
-// The other rules would all hold if nothing ever passed.
-pub fn is_not_held_up(was: Proposal, new: Proposal, now: Moment) -> Bool {
-  if passing_time(was, now) is not none { return new.outcome is :passed(_) }
+// The other rules would all hold if nothing ever passed. `earlier` and `records` are the chair's,
+// before and after the change.
+pub fn is_not_held_up(
+  was: Proposal,
+  new: Proposal,
+  earlier: Records,
+  records: Records,
+  now: Moment,
+) -> Bool {
+  if passing_time(was, earlier, now) is not none { return new.outcome is :passed(_) }
 
   is_restarted = has_quiet_majority(was)
     and was.period is not :stopped
     and new.period is :running(_)
     and new.period != was.period
-  has_run_out = was.period is :complete(_) or (was.period is :running(ends_at) and ends_at <= now)
-  (not is_restarted or (has_run_out and has_broad_support(new))) and has_its_due(new)
+  has_run_out = was.period is :complete(_) or is_overdue(was, now)
+  (not is_restarted or (has_run_out and has_broad_support(new, records)))
+    and has_its_due(new, records)
+}
+
+pub fn is_overdue(saved: Proposal, now: Moment) -> Bool {
+  saved.period is :running(ends_at) and ends_at <= now
 }
 
 // Whether a proposal has got just as far as its endorsements and concerns entitle it to.
-pub fn has_its_due(saved: Proposal) -> Bool {
+pub fn has_its_due(saved: Proposal, records: Records) -> Bool {
   if saved.outcome is not :open { return true }
-  (saved.period is not :stopped) == has_quiet_majority(saved) and not has_earned_passing(saved)
+  (saved.period is not :stopped) == has_quiet_majority(saved)
+    and not (saved.period is :complete(_) and has_broad_support(saved, records))
 }
 
-pub fn is_dated_truly(was: Proposal, new: Proposal, now: Moment) -> Bool {
+pub fn is_dated_truly(was: Proposal, new: Proposal, records: Records, now: Moment) -> Bool {
   has_true_outcome = match new.outcome {
     :open => true
     :withdrawn(at) => at == now
-    :passed(at) => passing_time(was, now) == at
+    :passed(at) => passing_time(was, records, now) == at
   }
 
   has_true_outcome
@@ -114,20 +128,24 @@ pub fn is_dated_truly(was: Proposal, new: Proposal, now: Moment) -> Bool {
 }
 
 // The end of its comment period, if that has come and it had all else that it needed by then.
-pub fn passing_time(saved: Proposal, now: Moment) -> Moment? {
+pub fn passing_time(saved: Proposal, records: Records, now: Moment) -> Moment? {
   :running(ends_at) = saved.period else return none
-  if ends_at <= now and has_quiet_majority(saved) and has_broad_support(saved) {
+  if ends_at <= now and has_quiet_majority(saved) and has_broad_support(saved, records) {
     ends_at
   } else {
     none
   }
 }
 
-pub fn has_earned_passing(new: Proposal) -> Bool {
-  has_quiet_majority(new) and has_broad_support(new) and new.period is :complete(_)
+pub fn has_earned_passing(new: Proposal, records: Records) -> Bool {
+  has_quiet_majority(new) and has_broad_support(new, records) and new.period is :complete(_)
 }
 
-pub fn has_broad_support(new: Proposal) -> Bool {
+pub fn has_broad_support(new: Proposal, records: Records) -> Bool {
+  is_broad_by_roll(new) and is_broad_by_records(new, records)
+}
+
+pub fn is_broad_by_roll(new: Proposal) -> Bool {
   any one, first in new.roll {
     any other, second in new.roll {
       new.endorsers.has(one)
@@ -138,19 +156,28 @@ pub fn has_broad_support(new: Proposal) -> Bool {
 }
 
 pub fn is_broad_by_records(new: Proposal, records: Records) -> Bool {
-  any one, _ in new.roll {
-    any other, _ in new.roll {
+  any one, first in new.roll {
+    any other, second in new.roll {
       new.endorsers.has(one)
         and new.endorsers.has(other)
-        and are_recorded_apart(one, other, records)
+        and not are_now_colleagues(one, first, other, second, records)
     }
   }
 }
 
-pub fn are_recorded_apart(one: Text, other: Text, records: Records) -> Bool {
-  records.get(one) is some(first)
-    and records.get(other) is some(second)
-    and not share_an_employer(one, first.employer, other, second.employer)
+pub fn are_now_colleagues(
+  one: Text,
+  first: Employer,
+  other: Text,
+  second: Employer,
+  records: Records,
+) -> Bool {
+  share_an_employer(one, recorded(one, first, records), other, recorded(other, second, records))
+}
+
+// Everyone on a roll has a record, but a proof starts from any rows at all.
+fn recorded(id: Text, on_roll: Employer, records: Records) -> Employer {
+  records.get(id)?.employer else on_roll
 }
 
 pub fn share_an_employer(one: Str, first: Employer, other: Str, second: Employer) -> Bool {
@@ -167,12 +194,23 @@ pub fn has_quiet_majority(new: Proposal) -> Bool {
 }
 
 // However many seats it has, and however each cases, spaces and punctuates its name, one company
-// never decides alone. Nor does one person.
-pub proof fn nobody_decides_alone(passed: Proposal, company: Text, person_id: Text) {
-  require has_earned_passing(passed)
+// never decides alone, by the roll or by the records. Nor does one person.
+pub proof fn nobody_decides_alone(
+  passed: Proposal,
+  records: Records,
+  company: Text,
+  person_id: Text,
+) {
+  require has_earned_passing(passed, records)
   claim any id, employer in passed.roll {
     passed.endorsers.has(id)
       and not (employer is :company(name) and bare_letters(name) == bare_letters(company))
+  }
+
+  claim any id, employer in passed.roll {
+    passed.endorsers.has(id)
+      and not (recorded(id, employer, records) is :company(name)
+        and bare_letters(name) == bare_letters(company))
   }
 
   claim any id, _ in passed.roll { passed.endorsers.has(id) and id != person_id }

@@ -29,9 +29,9 @@ fn summarize(db: State, viewer: Viewer, number: Int, current: Proposal) -> Summa
     opened_at: current.opened_at,
     outcome: current.outcome,
     roll: rolls.show(db, viewer, current.roll, current.endorsers),
-    progress: Progress(current),
+    progress: Progress(current, db.records(viewer)),
     my_vote: vote_of(current, viewer.id),
-    would_gain_from_me: progress.would_gain_from(current, viewer.id),
+    would_gain_from_me: progress.would_gain_from(current, db.records(viewer), viewer.id),
   }
 }
 
@@ -70,14 +70,12 @@ pub data Details {
   may_revise: Bool,
   may_withdraw: Bool,
   movers: List<Mover>,
-  one_employer_could_pass: Bool,
   supporters_are_now_colleagues: Bool,
 }
 
 export query one(user: User, now: Now, db: State, number: Int) -> Details {
   viewer = db.viewer(user)
   current = db.proposal(viewer, number, now)
-  today = db.all_maintainers(viewer)
   Details {
     summary: summarize(db, viewer, number, current),
     ballot: Ballot { number, version: current.version },
@@ -86,7 +84,9 @@ export query one(user: User, now: Now, db: State, number: Int) -> Details {
     may_revise: actions.allows(current, db.actor(viewer), :revise(current.wording)),
     may_withdraw: actions.allows(current, db.actor(viewer), :withdraw(actions.any_remark)),
     movers: movers_on(db, viewer, current.roll),
-    one_employer_could_pass: progress.one_employer_could_pass(current.roll, today),
-    supporters_are_now_colleagues: progress.supporters_are_now_colleagues(current, today),
+    supporters_are_now_colleagues: progress.supporters_are_now_colleagues(
+      current,
+      db.records(viewer),
+    ),
   }
 }

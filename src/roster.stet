@@ -41,7 +41,7 @@ export mutation record_employer(
   id: Text,
   employer: Edit<Employer>,
 ) -> Employer {
-  db.record_employer(tx, id, employer)
+  db.record_employer(edit tx, id, employer)
 }
 
 export mutation retire(_chair: Staff, edit db: State, edit tx: Tx, id: Text) { db.retire(tx, id) }

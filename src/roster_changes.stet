@@ -31,10 +31,15 @@ pub fn State.admit(edit self, tx: Tx, id: Str, typed: Employer) {
 }
 
 // Returns the employer as it was saved.
-pub fn State.record_employer(edit self, tx: Tx, id: Str, change: Edit<Employer>) -> Employer {
+pub fn State.record_employer(edit self, edit tx: Tx, id: Str, change: Edit<Employer>) -> Employer {
   saved = @maintainer_to_change(tx, id)
   employer = @as_colleagues_spell_it(id, change.over(saved.employer))
+
+  // The job that ends a comment period may run late, and that mustn't let in a late record.
+  numbers = @open_numbers()
+  for number in numbers { catch_up(edit self, edit tx, number) }
   @maintainers.put(id, Maintainer { ..saved, employer })
+  for number in numbers { @reconsider(edit tx, number) }
   employer
 }
 

@@ -103,9 +103,18 @@ pub State is saved_state.Stored {
       tx.keeps_rule("passing takes a majority, two employers and a full period", earn_passing)
     proved require kept_passing
 
-    move_on = after.all_edits(before, (was, new) => proposal_rules.is_not_held_up(was, new, tx.now))
+    move_on = after.all_edits(before, (was, new) => {
+      proposal_rules.is_not_held_up(was, new, before.maintainers, maintainers, tx.now)
+    })
+
     kept_moving = tx.keeps_rule("a period or a pass that's earned isn't held up", move_on)
     proved require kept_moving
+
+    kept_moves = tx.keeps_rule(
+      "a change of job counts at once, but not for a period that has ended",
+      after.follows_moves(before, tx),
+    )
+    proved require kept_moves
 
     // ## The record
 
@@ -113,8 +122,10 @@ pub State is saved_state.Stored {
     kept_decisions = tx.keeps_rule("a proposal that's decided never changes", only_open_change)
     proved require kept_decisions
 
-    true_dates =
-      after.all_edits(before, (was, new) => proposal_rules.is_dated_truly(was, new, tx.now))
+    true_dates = after.all_edits(
+      before,
+      (was, new) => proposal_rules.is_dated_truly(was, new, before.maintainers, tx.now),
+    )
     kept_dates = tx.keeps_rule("a decision or a concern is dated when it happened", true_dates)
     proved require kept_dates
 
@@ -207,6 +218,18 @@ fn State.opens_proposals_fairly(self, before: State, tx: Tx) -> Bool {
   })
 }
 
+// The other rules only look at the proposals that were edited.
+fn State.follows_moves(self, before: State, tx: Tx) -> Bool {
+  nobody_moved = @maintainers.all_changes(before.maintainers, (_, was, row) => {
+    was is none or was?.employer == row?.employer
+  })
+
+  nobody_moved or @open_numbers().all(number => {
+    saved = @proposals.get(number) else return true
+    proposal_rules.has_its_due(saved, @maintainers) and not proposal_rules.is_overdue(saved, tx.now)
+  })
+}
+
 fn State.only_adds_own_entries(self, before: State, tx: Tx) -> Bool {
   @events.all_old_rows(before.events, _ => false)
     and @events.all_new_values(
@@ -221,7 +244,13 @@ fn State.has_true_entries(self, before: State, tx: Tx) -> Bool {
     event = row else return true
     new = @proposals.get(number) else return false
     before.events.count_under(number) <= position < @events.count_under(number)
-      and history_rules.is_true(event, before.proposals.get(number), new, tx.now)
+      and history_rules.is_true(
+        event,
+        before.proposals.get(number),
+        new,
+        before.maintainers,
+        tx.now,
+      )
   })
 }
 
@@ -247,7 +276,14 @@ fn State.tells_milestones(self, before: State, tx: Tx) -> Bool {
     new = new_row else return true
     (start, end) = (before.events.count_under(number), @events.count_under(number))
     last = if end > start { @topic_at(number, end - 1) } else { none }
-    history_rules.tells_each_milestone(was, new, tx.now, @topic_at(number, start), last)
+    history_rules.tells_each_milestone(
+      was,
+      new,
+      before.maintainers,
+      tx.now,
+      @topic_at(number, start),
+      last,
+    )
   })
 }
 

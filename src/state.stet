@@ -14,7 +14,7 @@ import server/store
 import ./actions { Action, Actor }
 import ./history { Event }
 import ./history_rules
-import ./maintainer { Employer, Maintainer, Standing, bloc_of }
+import ./maintainer { Employer, Maintainer, Records, Standing, bloc_of }
 import ./news { Letter, Outbox }
 import ./policy { Policy, usual_policy }
 import ./proposal { Proposal, Wording }

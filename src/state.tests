@@ -257,6 +257,29 @@ test "a period or a pass that's earned isn't held up" {
   expect broken_by_editing("chair", due, new => { new.outcome = :withdrawn(today) }) == rule
 }
 
+test "passing takes two employers by the records too" {
+  var before = sample_state(), passed = endorsed_by(["ann", "cy"], :running(today))
+  before.proposals.put(1, passed)
+  before.maintainers.put("cy", active_at(today, :company("ACME")))
+  pass_today(edit passed)
+  expect broken_rule("", before, db => db.save(passed, [:reached(:passed)]))
+    .contains("two employers")
+}
+
+test "a change of job counts at once, but not for a period that has ended" {
+  var before = sample_state()
+  before.maintainers.put("cy", active_at(today, :company("Acme")))
+  period: proposal.CommentPeriod = each(:running(today + 1ms), :running(today), :complete(today))
+  before.proposals.put(1, endorsed_by(["ann", "cy"], period))
+  broken =
+    broken_rule("chair", before, db => db.maintainers.put("cy", active_at(today, :independent)))
+  expect if period == :running(today + 1ms) {
+    broken == ""
+  } else {
+    broken.contains("change of job")
+  }
+}
+
 test "a proposal that's decided never changes" {
   was = Proposal { ..anns_proposal(), outcome: :withdrawn(today) }
   expect broken_by_editing("chair", was, new => { new.outcome = :open }).contains("never changes")
@@ -488,6 +511,15 @@ test "the end of a period goes in the history before whatever is done after it" 
   ]
 }
 
+test "a move stops a pass until the last instant of the period, and no later" {
+  var db = sample_state(), tx = tx_of("chair")
+  ends_at = each(today + 1ms, today)
+  db.proposals.put(1, endorsed_by(["ann", "cy"], :running(ends_at)))
+  _ = db.record_employer(edit tx, "cy", Edit.of(Employer.company("Birch"), :company("Acme")))
+  outcome = db.proposal(db.let_in("bo", 0), 1, today + 24h).outcome
+  expect outcome == if ends_at == today { :passed(today) } else { :open }
+}
+
 // ## Changes of job, against a plain model
 
 type Voter = ann | bo | cy
@@ -530,6 +562,7 @@ test "proposals pass just when a countdown says so, whoever moves and however la
   var db = sample_state(), models = [Model {}, Model {}], jobs = copy first_jobs, day = 0
   for number in 1..=2 { db.proposals.put(number, anns_proposal()) }
   for step in steps {
+    before = copy db
     user_id = if step is :toggle_vote(voter, _) { voter.name } else { "chair" }
     var tx = saved_state.fake_tx(user_id, today + 24h * day, tx_of(user_id).role)
     match step {
@@ -543,7 +576,7 @@ test "proposals pass just when a countdown says so, whoever moves and however la
       }
       :move(voter, job) => {
         change = Edit.of(jobs[Int(voter)].employer(), job.employer())
-        _ = db.record_employer(tx, voter.name, change)
+        _ = db.record_employer(edit tx, voter.name, change)
         jobs[Int(voter)] = job
       }
       :wait(days) => for _ in 0..days {
@@ -553,6 +586,8 @@ test "proposals pass just when a countdown says so, whoever moves and however la
       :run_job => for number in 1..=2 { catch_up(edit db, edit tx, number) }
     }
 
+    saved_state.run_rules(before, db, edit tx)
+    expect tx.broken_rule is none
     for position, edit model in models {
       model.settle(jobs)
       real = db.proposal(db.let_in("bo", 0), position + 1, today + 24h * day)

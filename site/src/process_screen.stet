@@ -34,7 +34,7 @@ view Steps(limits: Limits) {
       "Only the concern's author or the chair can clear it, and the chair has to say why."
     </Step>
     <Step title="No employer decides alone">
-      "It passes when the period ends, if its endorsers have at least two employers between them. "
+      "It passes when the period ends, if its endorsers have at least two employers between them, both by its roll and by the chair's records. "
       "If they don't, it waits for a second, and then has a fresh comment period. "
       "Each independent maintainer counts as an employer of their own."
     </Step>

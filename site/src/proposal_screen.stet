@@ -75,20 +75,17 @@ view Standing(details: Details) {
       <Requirements progress={@summary.progress} roll={@summary.roll}/>
     }
     if @summary.outcome is :open {
-      if details.one_employer_could_pass or details.supporters_are_now_colleagues {
-        <JobChangeWarning details={details}/>
+      if not details.movers.is_empty() {
+        <Movers details={details}/>
       }
       <VoteButton ballot={details.ballot} my_vote={@summary.my_vote}/>
     }
   </div>
 }
 
-view JobChangeWarning(details: Details) {
-  <div class="alert warning">
+view Movers(details: Details) {
+  <div class="alert" class.warning={details.supporters_are_now_colleagues}>
     <p>
-      if details.one_employer_could_pass {
-        <strong>"One employer could now pass this alone. "</strong>
-      }
       if details.supporters_are_now_colleagues { "Its endorsers now all work for one employer. " }
       for mover in details.movers {
         match mover.employer {
@@ -96,7 +93,7 @@ view JobChangeWarning(details: Details) {
           :independent => "{mover.name} is now independent. "
         }
       }
-      "The roll still counts the employers that people had when it opened, so raise a concern if that isn't enough."
+      "It needs two employers both by its roll and by today's records."
     </p>
   </div>
 }

@@ -45,7 +45,7 @@ pub view EmployerDialog(person: ListedMaintainer, companies: List<Text>, on.clos
     >
       <hgroup>
         <h2>"{person.name}'s employer"</h2>
-        <p>"Proposals that are already open keep the employer that's on their roll."</p>
+        <p>"Open proposals keep their rolls, but need two employers by this record too."</p>
       </hgroup>
       <EmployerFields employer={edit @draft} companies={companies}/>
       <footer>
