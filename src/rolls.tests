@@ -1,9 +1,11 @@
 import calls { Edit }
-import server/scenarios { TestClient, wait }
-import ./account { signed_in }
+import server/scenarios { TestClient, anonymous, checkpoint, wait }
+import ./account { mailed_code, signed_in }
 import ./main { play }
+import ./people { admitted_invitee, invitation_for, set_password }
 import ./proposal { Wording }
 import ./proposals
+import ./reset
 import ./roster { admitted, listed, the_chair }
 import ./taking_part
 
@@ -55,5 +57,29 @@ test "neither a retired maintainer nor a chair who isn't one can post" with scen
     for person in [ann, chair] {
       expect post(person) fails e and e.message == "Only a current maintainer can post a proposal."
     }
+  })
+}
+
+test "an invitee has no seat until they accept, which counts as joining as a reset doesn't"
+    with scenarios {
+  play(() => {
+    (ann, _) = (admitted("Ann", "Acme"), admitted("Cy", "Birch"))
+    for name in ["di", "ed"] { _ = admitted_invitee(name) }
+    since = checkpoint()
+    expect names_on(ann.send(Server.rolls.next(true))) == ["Ann", "Cy"]
+    expect names_on(roll_of(post(ann))) == ["Ann", "Cy"]
+    wait(24h * 100)
+    expect since.outgoing_calls("MAIL").size == 1
+    expect since.outgoing_calls("MAIL Cy@example.com").size == 1
+
+    set_password(invitation_for("di"))  // Her first invitation only lasted a week.
+    wait(24h * 50)
+    later = checkpoint()
+    anonymous().send(Server.reset.send_link("di@example.com"))
+    set_password(mailed_code("di", later))
+    wait(24h * 39)
+    expect names_on(roll_of(post(signed_in("Ann")))) == ["Ann", "di"]
+    wait(48h)
+    expect names_on(roll_of(post(signed_in("Ann")))) == ["Ann"]
   })
 }
