@@ -2,7 +2,7 @@
 
 ## Open questions about the spec
 
-Each has an answer for now, which the owner may want to change. **Settle 7 to 11 before a release,** since each of those answers permits a harm.
+Each has an answer for now, which the owner may want to change. **Settle 7 to 10 before a release,** since each of those answers permits a harm.
 
 1. **Who employs an unaffiliated volunteer?** The chair records them as independent, and each independent counts as an employer of their own. Otherwise a project of hobbyists could never pass anything.
 4. **Does a concern pause the comment period, or reset it?** It resets it, since passing takes a *full* period with no live concern.
@@ -12,7 +12,6 @@ Each has an answer for now, which the owner may want to change. **Settle 7 to 11
 8. **Is there a limit on what one maintainer can post?** No. So a script can fill the server's memory, break the first screen with some 30,000 open proposals, or fill one proposal with some 3,300 long concerns. A full proposal takes no more concerns. A full server keeps a small reserve for stopping a comment period, which is enough for a proposal of 8,000 characters, but not for the longest. The alternative is a quota for each account.
 9. **Does a comment period run while nobody can object, or hear of it?** Yes, even if the server or its mail is down throughout. The alternative is to start it again after an outage.
 10. **May two people have the same name?** Yes, and anyone can change theirs. So one can appear to comment, object or endorse as another, though each vote counts for its real account. The alternative is unique names, or a chair's approval of a change.
-11. **Does an invitee who hasn't accepted get a seat?** Yes, once the chair admits them. A mistyped address then raises the majority on each new roll for one activity window. The alternative is to wait until they accept.
 
 ## Rules that must always hold
 
@@ -25,9 +24,9 @@ Each has an answer for now, which the owner may want to change. **Settle 7 to 11
 
 ### The roll
 
-- A proposal's roll is its author and every other maintainer who joined or took part within the activity window, apart from those who have retired.
+- A proposal's roll is its author and every other maintainer who joined or took part within the activity window, apart from those who have retired, and invitees who haven't accepted.
 - The roll, its employers and the length of the comment period are fixed when the proposal opens.
-- Joining, and every way of taking part, is recorded as activity.
+- Joining, and every way of taking part, is recorded as activity. Accepting an invitation counts as joining, and an ordinary password reset doesn't.
 - Nobody can make someone else look active, except that the chair's admitting or reinstating them counts as joining.
 
 ### Endorsements and concerns
@@ -66,5 +65,6 @@ Each has an answer for now, which the owner may want to change. **Settle 7 to 11
 - A discussion is shown 50 entries at a time, and opens at the newest. A text with far more formatting than anyone would write, such as a comment with 50 code blocks, is shown plain.
 - A decided proposal takes no more comments.
 - Every maintainer who could object, even one who is away, is emailed when someone else posts or revises a proposal, when its comment period begins and when it passes. Each can turn that off. A mail that's held up is dropped if it's unwanted or out of date by then.
+- An admitted invitee is listed as invited, and gets no news, until they accept. One who already has a seat keeps it, since rolls are fixed. One who is retired is listed as retired, and accepting doesn't undo that.
 - An invitation can't be deleted once the invitee has been admitted as a maintainer.
 - Disabling an account also retires its maintainer. Their seats, endorsements and concerns stay.

@@ -66,8 +66,8 @@ test "an invitee has no seat until they accept, which counts as joining as a res
     (ann, _) = (admitted("Ann", "Acme"), admitted("Cy", "Birch"))
     for name in ["di", "ed"] { _ = admitted_invitee(name) }
     since = checkpoint()
-    expect names_on(ann.send(Server.rolls.next(true))) == ["Ann", "Cy"]
     expect names_on(roll_of(post(ann))) == ["Ann", "Cy"]
+    expect names_on(ann.send(Server.rolls.next(true))) == ["Ann", "Cy"]
     wait(24h * 100)
     expect since.outgoing_calls("MAIL").size == 1
     expect since.outgoing_calls("MAIL Cy@example.com").size == 1

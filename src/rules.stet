@@ -46,6 +46,14 @@ pub State is saved_state.Stored {
     )
     proved require kept_opening
 
+    // This reads the accounts themselves, of which a proof knows too little.
+    seat_no_invitee = proposals.all_changes(before.proposals, (_, was, row) => {
+      new = row else return true
+      was is not none or new.roll.all((id, _) => tx.members.get(id)?.invited != true)
+    })
+
+    tx.guard_rule("nobody gets a seat before they've accepted their invitation", seat_no_invitee)
+
     keep_rolls = after.all_edits(before, proposal_rules.keeps_its_roll)
     kept_rolls = tx.keeps_rule("a roll is fixed when its proposal opens", keep_rolls)
     proved require kept_rolls
