@@ -119,7 +119,7 @@ fn State.check_may_post(self, tx: Tx) {
   }
 }
 
-fn State.is_serving(self, id: Str) -> Bool { @maintainers.get(id)?.is_retired == false }
+fn State.is_serving(self, id: Str) -> Bool { @maintainers.get(id)?.is_serving() == true }
 
 fn check_is_chair(tx: Tx) {
   if not roles.is_chair(tx.role) { fail calls.forbidden("Only the chair can do that.") }
@@ -138,6 +138,10 @@ pub spec fn State.is_insider(self, id: Text, rank: Int) -> Bool {
   @maintainers.row(id) is not none or rank >= Role.chair.rank()
 }
 
+spec fn State.is_current(self, id: Text) -> Bool {
+  @maintainers.row(id) is some(person) and not person.is_retired and not person.is_invited
+}
+
 // Whether the user has been let in, is in time, and may do this. The claims on `actions.refusal`
 // say who may do what.
 pub spec fn State.should_accept(self, tx: Tx, number: Int, action: Action) -> Bool {
@@ -145,7 +149,7 @@ pub spec fn State.should_accept(self, tx: Tx, number: Int, action: Action) -> Bo
   actor = Actor {
     id: tx.user_id,
     is_chair: tx.role >= Role.chair.rank(),
-    is_serving: @maintainers.row(tx.user_id)?.is_retired == false,
+    is_serving: @is_current(tx.user_id),
   }
 
   @is_insider(tx.user_id, tx.role)

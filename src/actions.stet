@@ -11,7 +11,7 @@ pub type Action =
   | revise(Wording)
   | withdraw(reason: Remark)
 
-// `is_serving` means that they're a maintainer who hasn't retired.
+// `is_serving` means that they're a maintainer who is neither retired nor still invited.
 pub data Actor { id: Text, is_chair: Bool, is_serving: Bool }
 
 // Returns why the actor may not do this, or none if they may. The page's buttons come from this

@@ -98,19 +98,23 @@ pub data Maintainer {
   employer: Employer,
   last_active_at: Moment,  // when they last joined or took part
   is_retired: Bool = false,
+  is_invited: Bool = false,  // This copies their account's, which a query can't read.
 }
 
 // The chair's records, by account id.
 pub type Records = store.Table<Text, Maintainer>
 
-pub type Standing = active | away | retired
+pub type Standing = active | away | invited | retired
+
+pub fn Maintainer.is_serving(self) -> Bool { not @is_retired and not @is_invited }
 
 pub fn Maintainer.active_until(self, policy: Policy) -> Moment { @last_active_at + policy.window() }
 
 pub fn Maintainer.standing(self, policy: Policy, now: Moment) -> Standing {
   claim (result == :active)
-    == (not @is_retired and now < @last_active_at + 24h * policy.window_days)
+    == (not @is_retired and not @is_invited and now < @last_active_at + 24h * policy.window_days)
 
   if @is_retired { return :retired }
+  if @is_invited { return :invited }
   if now < @active_until(policy) { :active } else { :away }
 }

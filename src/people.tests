@@ -26,7 +26,9 @@ pub fn invitation_for(name: Str, role: Role = :member) -> Text {
   mailed_code(name, since)
 }
 
-pub fn set_password(code: Str) { anonymous().send(Server.reset.set_password(code, "a-password")) }
+pub fn set_password(code: Str) {
+  anonymous().send(Server.reset.set_password(code, "a-password"))
+}
 
 pub fn id_of(chair: TestClient, name: Str) -> Text {
   everyone = chair.send(Server.people.list())

@@ -5,7 +5,7 @@ import server/jobs { Queue }
 
 // Returns its number.
 pub fn State.post(edit self, edit tx: Tx, take wording: Wording) -> Int {
-  claim succeeds == ((old @maintainers).row(tx.user_id)?.is_retired == false)
+  claim succeeds == (old self).is_current(tx.user_id)
   claim if succeeds {
     (old self).saved(result) is none and @saved(result)?.wording == old wording
   }
@@ -113,7 +113,9 @@ fn State.announce(self, edit tx: Tx, number: Int, event: Event) {
 
 // News is for everyone who could still object, including those who are away.
 fn State.hears_of(self, subject: Proposal, id: Str) -> Bool {
-  (@is_serving(id) or subject.roll.has(id)) and @gets_mail(id)
+  (@is_serving(id) or subject.roll.has(id))
+    and @gets_mail(id)
+    and @maintainers.get(id)?.is_invited != true
 }
 
 // A letter can wait for days, and by then it may be untrue or unwanted.

@@ -22,7 +22,9 @@ pub fn opens_fairly(
     and new.outcome is :open
     and (every id, _ in new.roll { maintainers.has(id) })
     and (every id, person in maintainers {
-      is_active = not person.is_retired and now < person.last_active_at + 24h * policy.window_days
+      is_active = not person.is_retired
+        and not person.is_invited
+        and now < person.last_active_at + 24h * policy.window_days
       if is_active { new.roll.get(id) == person.employer } else { not new.roll.has(id) }
     })
 }

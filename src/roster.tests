@@ -2,7 +2,7 @@ import test_tabs { css }
 import server/scenarios { TestClient, becomes_true, wait }
 import ./account { joined, signed_in }
 import ./main { play }
-import ./people { id_of }
+import ./people { admitted_invitee, id_of, set_password }
 
 pub fn the_chair() -> TestClient { signed_in("chair") }
 
@@ -109,7 +109,33 @@ test "an employer's name has to have something in it that can be seen" with scen
   })
 }
 
+test "neither being reinstated nor accepting does the other's work" with scenarios {
+  play(() => {
+    (code, chair) = (admitted_invitee("di"), the_chair())
+    id = listed("di").id
+    chair.send(Server.roster.retire(id))
+    chair.send(Server.roster.reinstate(id))
+    expect listed("di").standing is :invited
+    chair.send(Server.roster.retire(id))
+    set_password(code)
+    expect listed("di").standing is :retired
+  })
+}
+
 // ## Through the page
+
+test "an admitted invitee is listed as invited until they accept" with scenarios, test_tabs {
+  play(() => {
+    (ann, code) = (admitted("Ann"), admitted_invitee("di"))
+    wait(48h)
+    tab = ann.open_tab("/maintainers")
+    expect tab.texts(css("td .status")) == ["Active until May 30, 2027", "Invited"]
+    expect tab.has_text(css("main"), "1 active and 0 away.")
+    set_password(code)
+    tab.reload()
+    expect tab.texts(css("td .status")) == ["Active until May 30, 2027", "Active until Jun 1, 2027"]
+  })
+}
 
 test "the chair admits a newcomer, whose page then opens by itself" with scenarios, test_tabs {
   play(() => {

@@ -27,7 +27,27 @@ pub fn State.admit(edit self, tx: Tx, id: Str, typed: Employer) {
   if @maintainers.has(id) { fail calls.invalid("They've already been admitted.") }
 
   employer = @as_colleagues_spell_it(id, typed)
-  @maintainers.insert(id, Maintainer { employer, last_active_at: tx.now })
+  is_invited = is_invitee(tx, id)
+  @maintainers.insert(id, Maintainer { employer, last_active_at: tx.now, is_invited })
+}
+
+fn is_invitee(tx: Tx, id: Str) -> Bool { tx.members.get(id)?.invited == true }
+
+// Does nothing at an ordinary password reset, or to an invitee who hasn't been admitted.
+pub fn State.accept_invitation(edit self, tx: Tx) {
+  saved = @maintainers.get(tx.user_id) else return
+  if not saved.is_invited { return }
+  @maintainers.put(tx.user_id, Maintainer { ..saved, is_invited: false, last_active_at: tx.now })
+}
+
+// Earlier releases admitted invitees without marking them, so the server runs this as it starts.
+pub fn mark_invitees(edit db: State, edit tx: Tx) {
+  tx.allow_when_full()
+  for id in db.maintainers.all().keys() {
+    if is_invitee(tx, id) and db.maintainers.get(id) is some(saved) and not saved.is_invited {
+      db.maintainers.put(id, Maintainer { ..saved, is_invited: true })
+    }
+  }
 }
 
 // Returns the employer as it was saved.
@@ -56,7 +76,7 @@ pub fn State.reinstate(edit self, tx: Tx, id: Str) {
 }
 
 pub fn State.come_back(edit self, tx: Tx) {
-  claim succeeds == ((old @maintainers).row(tx.user_id)?.is_retired == false)
+  claim succeeds == (old self).is_current(tx.user_id)
   claim if succeeds { @maintainers.row(tx.user_id)?.last_active_at == tx.now }
 
   if not @is_serving(tx.user_id) {

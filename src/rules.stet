@@ -34,6 +34,12 @@ pub State is saved_state.Stored {
       tx.keeps_rule("nobody's activity is made up or erased", after.has_true_activity(before, tx))
     proved require kept_activity
 
+    marks_truly = maintainers.all_changes(before.maintainers, (id, was, row) => {
+      row?.is_invited != true or was?.is_invited == true or tx.members.get(id)?.invited == true
+    })
+
+    tx.guard_rule("only an invitee is listed as invited", marks_truly)
+
     kept_policy =
       tx.keeps_rule("only a chair changes the time limits", is_chair or policy == before.policy)
     proved require kept_policy
@@ -211,6 +217,8 @@ fn State.has_same_roster(self, before: State) -> Bool {
 fn State.has_true_activity(self, before: State, tx: Tx) -> Bool {
   @maintainers.all_changes(before.maintainers, (id, was, row) => {
     saved = row else return false
+    is_accepting = was?.is_invited == true and not saved.is_invited
+    if is_accepting { return saved.last_active_at == tx.now and id == tx.user_id }
     is_joining = was?.is_retired != false and not saved.is_retired
     if is_joining { return saved.last_active_at == tx.now }
     was?.last_active_at == saved.last_active_at

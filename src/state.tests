@@ -70,6 +70,38 @@ test "being admitted or reinstated counts as activity" {
     == ""
 }
 
+test "only an invitee is listed as invited, and only they accept, which counts as activity" {
+  away = active_at(Moment.epoch(), :independent)
+  invitee = Maintainer { ..away, is_invited: true }
+  expect broken_rule("chair", db => db.maintainers.put("di", invitee)).contains("only an invitee")
+
+  var before = sample_state()
+  before.maintainers.put("di", invitee)
+  joined = active_at(today, :independent)
+  expect broken_rule("di", before, db => db.maintainers.put("di", joined)) == ""
+  expect broken_rule("di", before, db => db.maintainers.put("di", away)).contains("activity")
+  expect broken_rule("chair", before, db => db.maintainers.put("di", joined)).contains("activity")
+}
+
+// As the first release did it. Returns their id.
+pub fn admit_unmarked_invitee(edit db: State, edit tx: Tx, name: Str) -> Text {
+  invitee = members.add_account(edit tx, "{name}@example.com", members.no_password(), database)
+  db.names.put(invitee.id, name)
+  db.maintainers.put(invitee.id, active_at(tx.now, :independent))
+  invitee.id
+}
+
+test "nobody gets a seat before they've accepted their invitation" {
+  var before = sample_state(), tx = tx_of("ann")
+  _ = admit_unmarked_invitee(edit before, edit tx, "ed")
+  is_marked = each(false, true)
+  if is_marked { mark_invitees(edit before, edit tx) }
+  var after = copy before
+  _ = after.post(edit tx, anns_proposal().wording)
+  saved_state.run_rules(before, after, edit tx)
+  expect (tx.broken_rule is none) == is_marked
+}
+
 test "only a chair changes the time limits" {
   expect broken_rule("chair", db => { db.policy.comment_days = 1 }) == ""
   expect broken_rule("ann", db => { db.policy.comment_days = 1 }).contains("time limits")

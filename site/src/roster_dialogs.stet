@@ -20,7 +20,11 @@ pub view AdmitDialog(person: Person, companies: List<Text>, on.close) {
     >
       <hgroup>
         <h2>"Admit {person.name} as a maintainer"</h2>
-        <p>"They'll be on the roll of proposals that open from now on."</p>
+        if person.is_invited {
+          <p>"They'll be on the roll of proposals that open once they've accepted."</p>
+        } else {
+          <p>"They'll be on the roll of proposals that open from now on."</p>
+        }
       </hgroup>
       <EmployerFields employer={edit @draft} companies={companies}/>
       <footer>

@@ -29,6 +29,7 @@ fn row_for(person: ListedMaintainer) -> Row {
 table standing_name(standing: Standing) -> Str {
   :active  => "Active"
   :away    => "Away"
+  :invited => "Invited"
   :retired => "Retired"
 }
 
