@@ -174,6 +174,19 @@ test "no backlog of other news holds up the notice of a comment period" with sce
   })
 }
 
+test "whoever is retired gets one mail, even if they're reinstated before it's sent"
+    with scenarios {
+  play(() => {
+    (_, chair) = (admitted("bo"), the_chair())
+    set_peer("smtp", :down)
+    for _ in 0..2 { chair.send(Server.roster.retire(listed("bo").id)) }
+    chair.send(Server.roster.reinstate(listed("bo").id))
+    expect mail_after_outage("bo")
+        .map(it => it.contains("retired you as a maintainer on Mon, 01 Mar 2027"))
+      == [true]
+  })
+}
+
 // A mail's subject can't have one, so an author could otherwise keep a proposal quiet.
 test "a title can't have a line break" {
   expect proposal.Title.of(each("One\ntwo", "One\rtwo")) is none
