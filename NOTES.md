@@ -2,13 +2,12 @@
 
 ## Open questions about the spec
 
-Each has an answer for now, which the owner may want to change. **Settle 7 to 10 before a release,** since each of those answers permits a harm.
+Each has an answer for now, which the owner may want to change. **Settle 8 to 10 before a release,** since each of those answers permits a harm.
 
 1. **Who employs an unaffiliated volunteer?** The chair records them as independent, and each independent counts as an employer of their own. Otherwise a project of hobbyists could never pass anything.
 4. **Does a concern pause the comment period, or reset it?** It resets it, since passing takes a *full* period with no live concern.
 5. **Can a maintainer who isn't on the roll block a proposal?** Yes. Someone who comes back may know why it's a bad idea. They can't endorse it.
 6. **Can someone who has retired, and has no seat, still clear a concern of their own?** Yes, since the spec gives that to its author. It's the one exception to the rule for retirees below.
-7. **May a chair shape a roll unseen?** Yes, since changes to the roster and the time limits leave no record. A chair can retire three of five maintainers, and reinstate them once the other two have posted and endorsed. The three get no mail until it has passed. The alternative is a log that all maintainers see, and a mail to whoever is retired.
 8. **Is there a limit on what one maintainer can post?** No. So a script can fill the server's memory, break the first screen with some 30,000 open proposals, or fill one proposal with some 3,300 long concerns. A full proposal takes no more concerns. A full server keeps a small reserve for stopping a comment period, which is enough for a proposal of 8,000 characters, but not for the longest. The alternative is a quota for each account.
 9. **Does a comment period run while nobody can object, or hear of it?** Yes, even if the server or its mail is down throughout. The alternative is to start it again after an outage.
 10. **May two people have the same name?** Yes, and anyone can change theirs. So one can appear to comment, object or endorse as another, though each vote counts for its real account. The alternative is unique names, or a chair's approval of a change.
@@ -49,6 +48,11 @@ Each has an answer for now, which the owner may want to change. **Settle 7 to 10
 - A proposal's history has all that was done to it, each start, reset and end of its comment period, and its passing. It has nothing else, and nothing twice.
 - Every opening, concern, decision and entry is dated when it happened. A pass is dated by the end of its period.
 
+### The log
+
+- Every maintainer and chair can read the log. It has each admission, retirement (also by disabling) and reinstatement, and each change to an employer, a limit, or a maintainer's or chair's name. Each is in it once, and a request that changes nothing adds nothing.
+- An entry says who did it, to whom and when, with the old and new values, and no email address. None is ever altered or removed.
+
 ## Other rules that a user would notice
 
 - The activity window starts at 90 days and the comment period at 10. A day is 24 hours. Someone whose last activity was exactly one window ago is away.
@@ -63,6 +67,8 @@ Each has an answer for now, which the owner may want to change. **Settle 7 to 10
 - An open proposal shows the smaller of its two counts of employers, and names everyone on its roll who has moved. A decided one shows the roll's count, whoever moves later.
 - Anyone can change their own name, and old rolls and discussions then show the new one.
 - A discussion is shown 50 entries at a time, and opens at the newest. A text with far more formatting than anyone would write, such as a comment with 50 code blocks, is shown plain.
+- The log is shown 50 entries at a time, newest first. An entry keeps the names that people had then, and each limit that changes gets its own. Changes from before there was a log aren't in it.
+- Whoever is retired is mailed, even if they've been disabled, or reinstated before it's sent. That's unless their mail is off, or they're an invitee, whose address may be a stranger's.
 - A decided proposal takes no more comments.
 - Every maintainer who could object, even one who is away, is emailed when someone else posts or revises a proposal, when its comment period begins and when it passes. Each can turn that off. A mail that's held up is dropped if it's unwanted or out of date by then.
 - An admitted invitee is listed as invited, and gets no news, until they accept. One who already has a seat keeps it, since rolls are fixed. One who is retired is listed as retired, and accepting doesn't undo that.

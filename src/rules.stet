@@ -9,7 +9,7 @@ pub State is saved_state.Stored {
 
   fn rules(before: State, after: State, edit tx: Tx) {
     // A new table won't compile until it's listed here.
-    State { policy, names, wants_mail, proposals, maintainers, events } = after
+    State { policy, names, wants_mail, proposals, maintainers, events, log } = after
     is_chair = roles.is_chair(tx.role)
 
     // ## Accounts
@@ -191,6 +191,24 @@ pub State is saved_state.Stored {
     )
     kept_active = tx.keeps_rule("whoever takes part is recorded as active", notes_activity)
     proved require kept_active
+
+    // ## The log
+
+    kept_log = tx.keeps_rule("the log is only added to", log.all_old_rows(before.log, _ => false))
+    proved require kept_log
+
+    kept_true_log =
+      tx.keeps_rule("each new entry in the log comes last, and is true", after.has_true_log(before, tx))
+    proved require kept_true_log
+
+    kept_logged_once = tx.keeps_rule("nothing is logged twice", after.logs_nothing_twice(before))
+    proved require kept_logged_once
+
+    kept_all_logged = tx.keeps_rule(
+      "each change to the roster, a name or a limit is logged",
+      after.logs_roster(before) and after.logs_names(before, tx) and after.logs_limits(before),
+    )
+    proved require kept_all_logged
   }
 }
 

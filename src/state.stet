@@ -4,6 +4,7 @@ part access            // who may see and do what
 part roster_changes    // changes to maintainers
 part proposal_changes  // changes to proposals
 part rules             // what has to be true of every change
+part log_rules         // what those rules ask of the log
 
 import calls { Edit }
 import unicode
@@ -14,6 +15,7 @@ import server/store
 import ./actions { Action, Actor }
 import ./history { Event }
 import ./history_rules
+import ./log_entry { Change, Limit, LogEntry, Named }
 import ./maintainer { Employer, Maintainer, Records, Standing, bloc_of }
 import ./news { Letter, Outbox }
 import ./policy { Policy, usual_policy }
@@ -36,6 +38,7 @@ pub type State {
 
   // By the proposal's number, and then in order from 0.
   events: store.Table<(Int, Int), Event> = store.Table(),
+  log: store.Table<Int, LogEntry> = store.Table(),  // in order from 0
 }
 
 pub State is store.Tables

@@ -1,0 +1,17 @@
+// An entry in the log of changes to the maintainers, their names and the limits.
+import ./maintainer { Employer }
+
+// The name is the one that they had just before the change, so no later rename alters an entry.
+pub data Named { id: Text, name: Text }
+
+pub type Limit = window_days | comment_days
+
+pub type Change =
+  | admitted(Named, Employer)
+  | retired(Named)
+  | reinstated(Named)
+  | moved(person: Named, was: Employer, new: Employer)
+  | renamed(person: Named, new: Text)
+  | set_limit(limit: Limit, was: Int, new: Int)
+
+pub data LogEntry { at: Moment, actor: Named, change: Change }
