@@ -48,6 +48,7 @@ fieldset[name=code] { display: contents }
 .with-sidebar :is(h1, h2, p, dd) { overflow-wrap: anywhere }
 @media (min-width: 60rem) { .with-sidebar { grid-template-columns: minmax(0, 1fr) 22rem } }
 
+.log { overflow-wrap: anywhere }
 .account { max-width: 32rem }
 .call-to-action { display: flex; flex-wrap: wrap; align-items: center; justify-content: space-between; gap: .75rem }
 @media (width < 28rem) { #filters { justify-content: space-between; gap: .25rem } }

@@ -99,6 +99,12 @@ pub fn State.wording_of(self, _viewer: Viewer, number: Int, version: Int) -> Wor
   fail calls.not_found("There's no such version.")
 }
 
+pub fn State.log_size(self, _viewer: Viewer) -> Size { @log.size() }
+
+pub fn State.log_entry(self, _viewer: Viewer, position: Int) -> LogEntry {
+  @log.get(position) else panic("the log has no gaps")
+}
+
 // ## Permission to change things
 
 pub fn State.actor(self, viewer: Viewer) -> Actor {

@@ -21,9 +21,14 @@ export query me(user: User, now: Now, db: State) -> Me {
   }
 }
 
-export mutation rename(user: User, edit db: State, change: Edit<UserName>) -> UserName {
+export mutation rename(
+  user: User,
+  edit db: State,
+  edit tx: Tx,
+  change: Edit<UserName>,
+) -> UserName {
   name = change.over(db.own_name(user))
-  db.set_name(user.id, name)
+  db.set_name(tx, user.id, name)
   name
 }
 
@@ -47,7 +52,7 @@ export mutation join(
   if not anyone_may_join { fail calls.forbidden("You need an invitation to join.") }
   account_mail.check_can_send()
   backend.sign_up_with_code(edit session, email, password, code, database, (draft, user) => {
-    draft.state.set_name(user.id, name)
+    draft.state.set_name(draft.tx, user.id, name)
   })
 }
 

@@ -56,6 +56,11 @@ pub fn sign_in_by_form(tab: BrowserTab, name: Str, password: Str) {
   tab.click("Sign in")
 }
 
+pub fn rename_to(client: TestClient, name: Str) {
+  saved = client.send(Server.account.me()).name
+  _ = client.send(Server.account.rename(Edit.of(saved, name)))
+}
+
 test "signing in takes the right password, which its owner can change" with scenarios, test_tabs {
   play(() => {
     (_, tab) = (joined("ann"), open_tab("/"))

@@ -1,5 +1,5 @@
-// The rules that tie the log to what was changed, which rules.stet applies. They compare the tables,
-// and don't call the functions that write the log.
+// The rules that tie the log to what was changed, which rules.stet applies. They compare the
+// tables, and don't call the functions that write the log.
 part of state
 
 // ## Nothing is made up

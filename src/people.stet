@@ -19,7 +19,7 @@ pub fn add_first_chair() {
     "ADMIN_PASSWORD",
     database,
     Role.chair.rank(),
-    (draft, chair) => { draft.state.set_name(chair.id, "Chair") },
+    (draft, chair) => { draft.state.set_name(draft.tx, chair.id, "Chair") },
   )
 }
 
@@ -62,7 +62,7 @@ Invitation is backend.Change {
   fn save(self, chair: Staff, edit db: State, edit tx: Tx) {
     member = password_reset.invite(edit tx, @email, members.as_staff(chair), database)
     members.set_role(edit tx, member.id, @role.rank(), members.as_staff(chair), database)
-    db.set_name(member.id, @name)
+    db.set_name(tx, member.id, @name)
   }
 }
 

@@ -5,6 +5,7 @@ import error
 import server/backend { Now, Tx, User }
 import ./account
 import ./actions { Action }
+import ./change_log
 import ./decisions
 import ./discussion
 import ./proposal { Remark, Wording }
@@ -25,6 +26,7 @@ pub type Query =
   | next_roll(Bool)
   | roster
   | time_limits
+  | log(Int)
 
 pub type Mutation =
   | come_back
@@ -50,6 +52,7 @@ fn refusal_to_read(db: State, user: User, now: Now, asked: Query) -> Refusal? {
       :next_roll(as_author) => _ = rolls.next(user, now, db, as_author)
       :roster => _ = roster.list(user, now, db)
       :time_limits => _ = time_limits.current(user, db)
+      :log(number) => _ = change_log.page(user, db, number)
     }
   } catch refusal {
     return match refusal {

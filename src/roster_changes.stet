@@ -1,7 +1,15 @@
 // Changes to people's own settings, to the list of maintainers, and to the time limits.
 part of state
 
-pub fn State.set_name(edit self, id: Str, take name: UserName) { @names.put(id, name) }
+pub fn State.set_name(edit self, tx: Tx, id: Str, take name: UserName) {
+  is_rename = @names.get(id) is some(saved) and saved != name
+  if is_rename and @is_maintainer_or_chair(tx, id) { @add_to_log(tx, :renamed(@named(id), name)) }
+  @names.put(id, name)
+}
+
+fn State.is_maintainer_or_chair(self, tx: Tx, id: Str) -> Bool {
+  @maintainers.has(id) or (tx.members.get(id) is some(member) and roles.is_chair(member.role))
+}
 
 pub fn State.choose_mail(edit self, tx: Tx, is_wanted: Bool) {
   @wants_mail.put(tx.user_id, is_wanted)
@@ -18,6 +26,8 @@ pub fn State.forget_invitee(edit self, id: Str) {
 
 pub fn State.set_policy(edit self, tx: Tx, limits: Policy) {
   check_is_chair(tx)
+  @log_limit(tx, :window_days, @policy.window_days, limits.window_days)
+  @log_limit(tx, :comment_days, @policy.comment_days, limits.comment_days)
   @policy = limits
 }
 
@@ -29,6 +39,7 @@ pub fn State.admit(edit self, tx: Tx, id: Str, typed: Employer) {
   employer = @as_colleagues_spell_it(id, typed)
   is_invited = is_invitee(tx, id)
   @maintainers.insert(id, Maintainer { employer, last_active_at: tx.now, is_invited })
+  @add_to_log(tx, :admitted(@named(id), employer))
 }
 
 fn is_invitee(tx: Tx, id: Str) -> Bool { tx.members.get(id)?.invited == true }
@@ -54,25 +65,31 @@ pub fn mark_invitees(edit db: State, edit tx: Tx) {
 pub fn State.record_employer(edit self, edit tx: Tx, id: Str, change: Edit<Employer>) -> Employer {
   saved = @maintainer_to_change(tx, id)
   employer = @as_colleagues_spell_it(id, change.over(saved.employer))
+  if employer == saved.employer { return employer }
 
   // The job that ends a comment period may run late, and that mustn't let in a late record.
   numbers = @open_numbers()
   for number in numbers { catch_up(edit self, edit tx, number) }
   @maintainers.put(id, Maintainer { ..saved, employer })
   for number in numbers { @reconsider(edit tx, number) }
+  @add_to_log(tx, :moved(@named(id), saved.employer, employer))
   employer
 }
 
-// Does nothing to someone who was never a maintainer.
+// Does nothing to someone who has already retired, or was never a maintainer.
 pub fn State.retire(edit self, tx: Tx, id: Str) {
   check_is_chair(tx)
-  _ = @maintainers.update(id, saved => { saved.is_retired = true })
+  saved = @maintainers.get(id) else return
+  if saved.is_retired { return }
+  @maintainers.put(id, Maintainer { ..saved, is_retired: true })
+  @add_to_log(tx, :retired(@named(id)))
 }
 
 pub fn State.reinstate(edit self, tx: Tx, id: Str) {
   saved = @maintainer_to_change(tx, id)
   if not saved.is_retired { fail calls.invalid("They aren't retired.") }
   @maintainers.put(id, Maintainer { ..saved, is_retired: false, last_active_at: tx.now })
+  @add_to_log(tx, :reinstated(@named(id)))
 }
 
 pub fn State.come_back(edit self, tx: Tx) {
@@ -89,6 +106,16 @@ pub fn State.come_back(edit self, tx: Tx) {
 fn State.note_activity(edit self, tx: Tx) {
   _ = @maintainers.update(tx.user_id, saved => { saved.last_active_at = tx.now })
 }
+
+fn State.add_to_log(edit self, tx: Tx, take change: Change) {
+  @log.insert(@log.size(), LogEntry { at: tx.now, actor: @named(tx.user_id), change })
+}
+
+fn State.log_limit(edit self, tx: Tx, limit: Limit, was: Int, new: Int) {
+  if new != was { @add_to_log(tx, :set_limit(limit, was, new)) }
+}
+
+fn State.named(self, id: Str) -> Named { Named { id, name: @name(id) } }
 
 fn State.as_colleagues_spell_it(self, id: Str, typed: Employer) -> Employer {
   // The rules believe whatever is recorded, so respelling mustn't change whose vote it is.

@@ -197,8 +197,10 @@ pub State is saved_state.Stored {
     kept_log = tx.keeps_rule("the log is only added to", log.all_old_rows(before.log, _ => false))
     proved require kept_log
 
-    kept_true_log =
-      tx.keeps_rule("each new entry in the log comes last, and is true", after.has_true_log(before, tx))
+    kept_true_log = tx.keeps_rule(
+      "each new entry in the log comes last, and is true",
+      after.has_true_log(before, tx),
+    )
     proved require kept_true_log
 
     kept_logged_once = tx.keeps_rule("nothing is logged twice", after.logs_nothing_twice(before))

@@ -31,6 +31,10 @@ fn broken_rule(user_id: Str, before: State = sample_state(), make_edit: fn(edit 
   if tx.broken_rule is some(rule) { "{rule.text()}" } else { "" }
 }
 
+fn State.log_for_chair(edit self, change: Change) { @add_to_log(tx_of("chair"), change) }
+
+fn someone(id: Str) -> Named { Named { id, name: "Someone" } }
+
 test "only a chair can set someone else's name" {
   expect broken_rule(each("ann", "chair"), db => db.names.put("ann", "Ann")) == ""
   expect broken_rule("bo", db => db.names.put("ann", "Ann")).contains("someone else's name")
@@ -42,12 +46,24 @@ test "people choose for themselves whether to get mail" {
 }
 
 test "only a chair admits or retires a maintainer, or records an employer" {
-  (id, row) = each(
-    ("ed", active_at(today, :independent)),
-    ("ann", active_at(today, :independent)),
-    ("bo", Maintainer { ..active_at(today, :company("Acme")), is_retired: true }),
+  (id, row, change) = each(
+    ("ed", active_at(today, :independent), Change.admitted(someone("ed"), :independent)),
+    (
+      "ann",
+      active_at(today, :independent),
+      Change.moved(someone("ann"), :company("Acme"), :independent),
+    ),
+    (
+      "bo",
+      Maintainer { ..active_at(today, :company("Acme")), is_retired: true },
+      Change.retired(someone("bo")),
+    ),
   )
-  expect broken_rule("chair", db => db.maintainers.put(id, row)) == ""
+  expect broken_rule("chair", db => {
+    db.maintainers.put(id, row)
+    db.log_for_chair(change)
+  }) == ""
+
   expect broken_rule(each("ann", "ed"), db => db.maintainers.put(id, row))
     .contains("only a chair admits")
 }
@@ -64,10 +80,15 @@ test "nobody's activity is made up or erased" {
 test "being admitted or reinstated counts as activity" {
   var before = sample_state(), long_away = active_at(Moment.epoch(), :independent)
   before.maintainers.put("di", Maintainer { ..long_away, is_retired: true })
-  id = each("di", "ed")
+  (id, change) = each(
+    ("di", Change.reinstated(someone("di"))),
+    ("ed", Change.admitted(someone("ed"), :independent)),
+  )
   expect broken_rule("chair", before, db => db.maintainers.put(id, long_away)).contains("activity")
-  expect broken_rule("chair", before, db => db.maintainers.put(id, active_at(today, :independent)))
-    == ""
+  expect broken_rule("chair", before, db => {
+    db.maintainers.put(id, active_at(today, :independent))
+    db.log_for_chair(change)
+  }) == ""
 }
 
 test "only an invitee is listed as invited, and only they accept, which counts as activity" {
@@ -83,17 +104,17 @@ test "only an invitee is listed as invited, and only they accept, which counts a
   expect broken_rule("chair", before, db => db.maintainers.put("di", joined)).contains("activity")
 }
 
-// As the first release did it. Returns their id.
-pub fn admit_unmarked_invitee(edit db: State, edit tx: Tx, name: Str) -> Text {
+// The first release had no mark for an invitee.
+pub fn admit_unmarked_invitee(edit db: State, edit tx: Tx, name: Str) {
   invitee = members.add_account(edit tx, "{name}@example.com", members.no_password(), database)
   db.names.put(invitee.id, name)
   db.maintainers.put(invitee.id, active_at(tx.now, :independent))
-  invitee.id
+  db.add_to_log(tx, :admitted(someone(invitee.id), :independent))
 }
 
 test "nobody gets a seat before they've accepted their invitation" {
   var before = sample_state(), tx = tx_of("ann")
-  _ = admit_unmarked_invitee(edit before, edit tx, "ed")
+  admit_unmarked_invitee(edit before, edit tx, "ed")
   is_marked = each(false, true)
   if is_marked { mark_invitees(edit before, edit tx) }
   var after = copy before
@@ -103,7 +124,11 @@ test "nobody gets a seat before they've accepted their invitation" {
 }
 
 test "only a chair changes the time limits" {
-  expect broken_rule("chair", db => { db.policy.comment_days = 1 }) == ""
+  expect broken_rule("chair", db => db.set_policy(tx_of("chair"), Policy {
+    ..usual_policy,
+    comment_days: 1,
+  })) == ""
+
   expect broken_rule("ann", db => { db.policy.comment_days = 1 }).contains("time limits")
 }
 
@@ -303,8 +328,11 @@ test "a change of job counts at once, but not for a period that has ended" {
   before.maintainers.put("cy", active_at(today, :company("Acme")))
   period: proposal.CommentPeriod = each(:running(today + 1ms), :running(today), :complete(today))
   before.proposals.put(1, endorsed_by(["ann", "cy"], period))
-  broken =
-    broken_rule("chair", before, db => db.maintainers.put("cy", active_at(today, :independent)))
+  broken = broken_rule("chair", before, db => {
+    db.maintainers.put("cy", active_at(today, :independent))
+    db.log_for_chair(:moved(someone("cy"), :company("Acme"), :independent))
+  })
+
   expect if period == :running(today + 1ms) {
     broken == ""
   } else {
@@ -521,6 +549,53 @@ test "an entry goes at the end of a history that exists" {
   key = each((1, -1), (1, 1), (2, 0))
   expect broken_rule("ann", remark.state_before(), db => db.events.put(key, remark.told[0]))
     == entries_rule
+}
+
+// ## The log
+
+type Logged = admission | retirement | reinstatement | move | rename | window | period
+
+// Has the chair make the change as the server would, and then tampers with its entry.
+fn broken_by_logging(kind: Logged, tamper: fn(edit State, LogEntry)) -> Text {
+  var before = sample_state(), tx = tx_of("chair")
+  before.names.put("bo", "Bo")
+  before.retire(tx, "di")
+  broken_rule("chair", before, db => {
+    match kind {
+      :admission => {
+        db.maintainers.put("ed", active_at(today, :independent))
+        db.log_for_chair(:admitted(someone("ed"), :independent))
+      }
+      :retirement => db.retire(tx, "bo")
+      :reinstatement => db.reinstate(tx, "di")
+      :move =>
+        _ = db.record_employer(edit tx, "bo", Edit.of(Employer.company("Acme"), :independent))
+      :rename => db.set_name(tx, "bo", "BO")
+      :window => db.set_policy(tx, Policy { ..usual_policy, window_days: 7 })
+      :period => db.set_policy(tx, Policy { ..usual_policy, comment_days: 7 })
+    }
+
+    entry = db.log.get(1) else panic("it wasn't logged")
+    tamper(edit db, entry)
+  })
+}
+
+test "each change is logged once, truly and for good" {
+  (kind, untrue) = (each(Logged.all), "each new entry in the log comes last, and is true")
+  expect broken_by_logging(kind, (_, _) => {}) == ""
+  expect broken_by_logging(kind, (db, _) => db.log.remove(1)).contains("or a limit is logged")
+  expect broken_by_logging(kind, (db, it) => db.log.put(2, it)) == "nothing is logged twice"
+  expect broken_by_logging(kind, (db, it) => db.log.put(0, it)) == "the log is only added to"
+  expect broken_by_logging(kind, (db, _) => db.log.remove(0)) == "the log is only added to"
+  expect broken_by_logging(kind, (db, it) => db.log.put(3, it)) == untrue
+  expect broken_by_logging(kind, (db, it) => db.log.put(1, LogEntry { ..it, at: today - 1ms }))
+    == untrue
+  expect broken_by_logging(kind, (db, it) => db.log.put(1, LogEntry {
+    ..it,
+    actor: someone("ann"),
+  })) == untrue
+
+  expect broken_by_logging(kind, (db, _) => db.log_for_chair(:retired(someone("ann")))) == untrue
 }
 
 // ## Before the job has run

@@ -15,7 +15,7 @@ fn save_old_data() {
       database,
       Role.chair.rank(),
       (draft, _) => {
-        _ = admit_unmarked_invitee(edit draft.state, edit draft.tx, "di")
+        admit_unmarked_invitee(edit draft.state, edit draft.tx, "di")
       },
     )
     database.close()

@@ -8,6 +8,7 @@ import ./account_screen
 import ./board_screen
 import ./roster_screen
 import ./decisions_screen
+import ./log_screen
 import ./people_screen
 import ./process_screen
 import ./proposal_screen

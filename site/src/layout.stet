@@ -64,6 +64,7 @@ pub view Shell(children: view()) in Layout {
           label="Process"
           is_current={@section == "process"}
         />
+        <NavLink href="/log" icon={icons.scroll_text} label="Log" is_current={@section == "log"}/>
         if @me.is_chair {
           <NavLink
             href="/people"

@@ -1,0 +1,50 @@
+// The log of changes to the maintainers, their names and the limits.
+import locale
+import extra/data_table/pagination { Pagination }
+import ../../src/change_log
+import ../../src/log_entry { Change }
+import ./employers { employer_name }
+import ./layout { Shell }
+
+view LogScreen(edit page: Int = 1) at "/log" in Shell {
+  live shown = await Server.change_log.page(@page)
+
+  <title>"Log"</title>
+  <header>
+    <hgroup>
+      <h1>"Log"</h1>
+      <p>"Changes to the maintainers and the limits, with the names that people had then."</p>
+    </hgroup>
+  </header>
+  if @shown.entries.is_empty() {
+    <p class="empty">"Nothing has been logged yet."</p>
+  } else {
+    <ul class="list log">
+      for entry in @shown.entries {
+        <li>
+          <div>
+            <span class="change"><strong>{entry.who}</strong>" {sentence_for(entry.change)}"</span>
+            <small>{locale.date_time(entry.at)}</small>
+          </div>
+        </li>
+      }
+    </ul>
+  }
+  if @shown.page_count > 1 {
+    <Pagination page={@shown.number} page_count={@shown.page_count} on.change={@page = value}/>
+  }
+}
+
+fn sentence_for(change: Change) -> Text {
+  match change {
+    :admitted(person, employer) => "admitted {person.name} ({employer_name(employer)})"
+    :retired(person) => "retired {person.name}"
+    :reinstated(person) => "reinstated {person.name}"
+    :moved(person, was, new) =>
+      "changed {person.name}'s employer from {employer_name(was)} to {employer_name(new)}"
+    :renamed(person, new) => "renamed “{person.name}” to “{new}”"
+    :set_limit(:window_days, was, new) => "changed the activity window from {was} to {new} days"
+    :set_limit(:comment_days, was, new) =>
+      "changed the comment period from {was} to {new.with_noun("day", "days")}"
+  }
+}
