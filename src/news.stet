@@ -1,11 +1,13 @@
 // The mail that tells maintainers about a proposal. Volunteers don't look in every day, and a
-// comment period is no use to someone who doesn't know that it has begun.
+// comment period is no use to someone who doesn't know that it has begun. Whoever is retired is
+// told too.
 import error
 import json { Json }
 import smtp
 import time
 import server/jobs
 import server/mail
+import server/members { Member }
 import ./history { Happening }
 import ./mail_settings
 import ./state { database }
@@ -48,21 +50,26 @@ fn send(job: jobs.Job<Letter>) {
   letter = job.value
   if not database.state().is_still_news(letter) { return }
   member = database.members().get(letter.recipient_id) else return
+  if member.disabled { return }
+  subject: Text = "{headline(letter.news)}: {letter.title}"
+  send_to(member, subject, body(letter, mail_settings.site_url()), job.idempotency_key)
+}
 
+fn send_to(member: Member, subject: Str, text: Str, idempotency_key: Str) {
   // An invitee hasn't yet shown that the address is theirs.
-  if member.disabled or member.invited { return }
+  if member.invited { return }
 
-  (mailer, site_url) = (mail_settings.mailer(), mail_settings.site_url())
+  mailer = mail_settings.mailer()
   address =
     smtp.Address.parse_international(member.name) else fail jobs.give_up(error.other("bad address"))
   message = smtp.Mail {
     sender: smtp.Mailbox { name: "Consensus", address: mailer.sender },
     to: [smtp.Mailbox { name: "", address }],
-    subject: "{headline(letter.news)}: {letter.title}",
-    text: body(letter, site_url),
+    subject,
+    text,
   }
 
-  jobs.require_sent(mail.try_send_smtp(mailer.relay, job.idempotency_key, message))
+  jobs.require_sent(mail.try_send_smtp(mailer.relay, idempotency_key, message))
 }
 
 table headline(news: News) -> Str {
@@ -84,4 +91,38 @@ fn body(letter: Letter, site_url: Href) -> Text {
   link: Href = "{site_url}/proposals/{letter.number}"
   account: Href = "{site_url}/account"
   "Proposal #{letter.number} {sentence}\n\n{link}\n\nTo stop these emails, go to {account}\n"
+}
+
+// ## Retirements
+
+pub data Retirement { retiree_id: Text, chair_name: Text, at: Moment }
+
+pub Retirement is Json { is_saved = true }
+
+pub data Retirements {}
+
+pub Retirements is jobs.Queue {
+  name = "retirements"
+  Value = Retirement
+}
+
+// Tells retirees until the server stops.
+pub fn send_retirements() { Retirements {}.run_calls(database, :one_peer, tell_retiree) }
+
+// This goes even to someone who has since been reinstated or disabled, or a chair could hide it.
+fn tell_retiree(job: jobs.Job<Retirement>) {
+  Retirement { retiree_id, chair_name, at } = job.value
+  if not database.state().still_wants(job.value) { return }
+  member = database.members().get(retiree_id) else return
+
+  link: Href = "{mail_settings.site_url()}/log"
+  text: Text = """
+    {chair_name} retired you as a maintainer on {time.format_http(at)}.
+
+    While you're retired, new voting rolls leave you out. You keep the seats that you have.
+
+    {link}
+
+    """
+  send_to(member, "You were retired as a maintainer", text, job.idempotency_key)
 }

@@ -122,7 +122,10 @@ test "news that was held up is sent only if it's still true and wanted" with sce
     match each(Meanwhile.all) {
       :nothing => expected = ["revised", "before Tue, 02 Mar 2027 09:00"]
       :mail_off => cy.send(Server.account.choose_mail(false))
-      :retirement => chair.send(Server.roster.retire(listed("cy").id))
+      :retirement => {
+        chair.send(Server.roster.retire(listed("cy").id))
+        expected = ["retired you"]
+      }
       :concern => {
         bo.send(Server.taking_part.raise_concern(1, "No."))
         expected = ["revised"]
@@ -184,6 +187,27 @@ test "whoever is retired gets one mail, even if they're reinstated before it's s
     expect mail_after_outage("bo")
         .map(it => it.contains("retired you as a maintainer on Mon, 01 Mar 2027"))
       == [true]
+  })
+}
+
+test "so does someone who is disabled, but not an invitee, or someone whose mail is off"
+    with scenarios {
+  play(() => {
+    (_, quiet, later, _) = (admitted("gone"), admitted("quiet"), admitted("later"), joined("new"))
+    (_, chair) = (people.admitted_invitee("typo"), the_chair())
+    quiet.send(Server.account.choose_mail(false))
+    set_peer("smtp", :down)
+    names = ["gone", "quiet", "later", "new", "typo"]
+    for name in ["gone", "new"] {
+      chair.send(Server.people.set_disabled(people.id_of(chair, name), true))
+    }
+
+    for name in ["quiet", "later", "typo"] { chair.send(Server.roster.retire(listed(name).id)) }
+    later.send(Server.account.choose_mail(false))
+
+    since = checkpoint()
+    expect mail_after_outage("gone").map(it => it.starts_with("Chair retired you")) == [true]
+    expect names.map(name => mail_count(name, since)) == [1, 0, 0, 0, 0]
   })
 }
 

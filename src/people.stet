@@ -86,7 +86,7 @@ export mutation set_disabled(
 ) {
   if is_disabled {
     members.disable(edit tx, id, members.as_staff(chair), database)
-    db.retire(tx, id)  // so that new rolls don't wait for someone who can't sign in
+    db.retire(edit tx, id)  // so that new rolls don't wait for someone who can't sign in
   } else {
     members.enable(edit tx, id, members.as_staff(chair), database)
   }

@@ -44,7 +44,9 @@ export mutation record_employer(
   db.record_employer(edit tx, id, employer)
 }
 
-export mutation retire(_chair: Staff, edit db: State, edit tx: Tx, id: Text) { db.retire(tx, id) }
+export mutation retire(_chair: Staff, edit db: State, edit tx: Tx, id: Text) {
+  db.retire(edit tx, id)
+}
 
 export mutation reinstate(_chair: Staff, edit db: State, edit tx: Tx, id: Text) {
   check_can_sign_in(tx, id)

@@ -1,6 +1,8 @@
 // Changes to people's own settings, to the list of maintainers, and to the time limits.
 part of state
 
+import server/jobs { Queue }
+
 pub fn State.set_name(edit self, tx: Tx, id: Str, take name: UserName) {
   is_rename = @names.get(id) is some(saved) and saved != name
   if is_rename and @is_maintainer_or_chair(tx, id) { @add_to_log(tx, :renamed(@named(id), name)) }
@@ -77,13 +79,19 @@ pub fn State.record_employer(edit self, edit tx: Tx, id: Str, change: Edit<Emplo
 }
 
 // Does nothing to someone who has already retired, or was never a maintainer.
-pub fn State.retire(edit self, tx: Tx, id: Str) {
+pub fn State.retire(edit self, edit tx: Tx, id: Str) {
   check_is_chair(tx)
   saved = @maintainers.get(id) else return
   if saved.is_retired { return }
   @maintainers.put(id, Maintainer { ..saved, is_retired: true })
   @add_to_log(tx, :retired(@named(id)))
+  if @gets_mail(id) {
+    notice = Retirement { retiree_id: id, chair_name: @name(tx.user_id), at: tx.now }
+    Retirements {}.add(edit tx, id, notice)
+  }
 }
+
+pub fn State.still_wants(self, notice: Retirement) -> Bool { @gets_mail(notice.retiree_id) }
 
 pub fn State.reinstate(edit self, tx: Tx, id: Str) {
   saved = @maintainer_to_change(tx, id)

@@ -41,6 +41,7 @@ pub fn add(edit router: backend.Router) {
   router.background(() => account_mail.send_codes(database))
   router.background(() => account_mail.send_links(database))
   router.background(() => news.send_letters())
+  router.background(() => news.send_retirements())
   router.background(() => {
     jobs.when_due(database, db => db.period_ends(), state.catch_up)
   })

@@ -17,7 +17,7 @@ import ./history { Event }
 import ./history_rules
 import ./log_entry { Change, Limit, LogEntry, Named }
 import ./maintainer { Employer, Maintainer, Records, Standing, bloc_of }
-import ./news { Letter, Outbox }
+import ./news { Letter, Outbox, Retirement, Retirements }
 import ./policy { Policy, usual_policy }
 import ./proposal { Proposal, Wording }
 import ./proposal_rules

@@ -559,14 +559,14 @@ type Logged = admission | retirement | reinstatement | move | rename | window | 
 fn broken_by_logging(kind: Logged, tamper: fn(edit State, LogEntry)) -> Text {
   var before = sample_state(), tx = tx_of("chair")
   before.names.put("bo", "Bo")
-  before.retire(tx, "di")
+  before.retire(edit tx, "di")
   broken_rule("chair", before, db => {
     match kind {
       :admission => {
         db.maintainers.put("ed", active_at(today, :independent))
         db.log_for_chair(:admitted(someone("ed"), :independent))
       }
-      :retirement => db.retire(tx, "bo")
+      :retirement => db.retire(edit tx, "bo")
       :reinstatement => db.reinstate(tx, "di")
       :move =>
         _ = db.record_employer(edit tx, "bo", Edit.of(Employer.company("Acme"), :independent))

@@ -36,7 +36,8 @@ view MailSwitch(wants_mail: Bool) {
       "Email me about proposals"
     </label>
     <p class="muted">
-      "Maintainers hear when one is posted or revised, enters final comment, or passes."
+      "Maintainers hear when one is posted or revised, enters final comment, or passes. "
+      "They also hear if they're retired."
     </p>
   </div>
 }
