@@ -2,13 +2,12 @@
 
 ## Open questions about the spec
 
-Each has an answer for now, which the owner may want to change. **Settle 8 to 10 before a release,** since each of those answers permits a harm.
+Each has an answer for now, which the owner may want to change. **Settle 9 and 10 before a release,** since each of those answers permits a harm.
 
 1. **Who employs an unaffiliated volunteer?** The chair records them as independent, and each independent counts as an employer of their own. Otherwise a project of hobbyists could never pass anything.
 4. **Does a concern pause the comment period, or reset it?** It resets it, since passing takes a *full* period with no live concern.
 5. **Can a maintainer who isn't on the roll block a proposal?** Yes. Someone who comes back may know why it's a bad idea. They can't endorse it.
 6. **Can someone who has retired, and has no seat, still clear a concern of their own?** Yes, since the spec gives that to its author. It's the one exception to the rule for retirees below.
-8. **Is there a limit on what one maintainer can post?** No. So a script can fill the server's memory, break the first screen with some 30,000 open proposals, or fill one proposal with some 3,300 long concerns. A full proposal takes no more concerns. A full server keeps a small reserve for stopping a comment period, which is enough for a proposal of 8,000 characters, but not for the longest. The alternative is a quota for each account.
 9. **Does a comment period run while nobody can object, or hear of it?** Yes, even if the server or its mail is down throughout. The alternative is to start it again after an outage.
 10. **May two people have the same name?** Yes, and anyone can change theirs. So one can appear to comment, object or endorse as another, though each vote counts for its real account. The alternative is unique names, or a chair's approval of a change.
 
@@ -19,7 +18,7 @@ Each has an answer for now, which the owner may want to change. **Settle 8 to 10
 - A **visitor** can only sign in or create an account. A **newcomer**, who has an account, sees nothing of the project until the chair admits them.
 - A **maintainer** sees every proposal and every maintainer. They can post proposals, comment and raise concerns, and endorse the proposals whose roll they're on.
 - A **retired** maintainer can still read everything, but only takes part in proposals whose roll they're already on.
-- Only a **chair** admits, retires or reinstates a maintainer, records an employer, or changes the two time limits. Only a chair sees email addresses. Being chair gives no vote, but a chair can also be a maintainer.
+- Only a **chair** admits, retires or reinstates a maintainer, records an employer, or changes the two time limits or the allowance. Only a chair sees email addresses. Being chair gives no vote, but a chair can also be a maintainer.
 
 ### The roll
 
@@ -53,9 +52,17 @@ Each has an answer for now, which the owner may want to change. **Settle 8 to 10
 - Every maintainer and chair can read the log. It has each admission, retirement (also by disabling) and reinstatement, and each change to an employer, a limit, or a maintainer's or chair's name. Each is in it once, and a request that changes nothing adds nothing.
 - An entry says who did it, to whom and when, with the old and new values, and no email address. None is ever altered or removed.
 
+### The allowance
+
+- Each account has a daily allowance. Each accepted proposal, revision, comment, concern, endorsement and rename uses one, and once it's spent those are refused. Taking back, clearing and withdrawing are free.
+- The allowance never stops anyone's first concern on a proposal.
+- It renews at midnight UTC, and not on a restart.
+
 ## Other rules that a user would notice
 
 - The activity window starts at 90 days and the comment period at 10. A day is 24 hours. Someone whose last activity was exactly one window ago is away.
+- The allowance starts at 100. A chair can set it for everyone, from 20 to 100,000, and that applies at once. A refusal says when it renews, and keeps what was typed.
+- A first concern uses one too, even if it goes over. Saving the same words or name uses none. A chair who invites someone again under another name uses one of their own.
 - Taking part means posting, revising or withdrawing a proposal, endorsing or taking that back, raising or clearing a concern, or commenting. Reading and signing in don't count.
 - A maintainer who is away can also press "I'm back", which counts as joining again. It puts them on later rolls only.
 - Posting a proposal doesn't endorse it.

@@ -86,5 +86,6 @@ fn State.value_of(self, limit: Limit) -> Int {
   match limit {
     :window_days => @policy.window_days
     :comment_days => @policy.comment_days
+    :daily_allowance => @daily_allowance
   }
 }

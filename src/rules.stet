@@ -9,7 +9,7 @@ pub State is saved_state.Stored {
 
   fn rules(before: State, after: State, edit tx: Tx) {
     // A new table won't compile until it's listed here.
-    State { policy, names, wants_mail, proposals, maintainers, events, log } = after
+    State { policy, daily_allowance, names, wants_mail, usage, proposals, maintainers, events, log } = after
     is_chair = roles.is_chair(tx.role)
 
     // ## Accounts
@@ -192,6 +192,25 @@ pub State is saved_state.Stored {
     kept_active = tx.keeps_rule("whoever takes part is recorded as active", notes_activity)
     proved require kept_active
 
+    // ## The allowance
+
+    kept_allowance = tx.keeps_rule(
+      "only a chair changes the allowance",
+      is_chair or daily_allowance == before.daily_allowance,
+    )
+    proved require kept_allowance
+
+    uses_own = usage.all_changes(before.usage, (id, _, _) => {
+      id == tx.user_id and after.has_used_one(before, tx)
+    })
+
+    kept_usage = tx.keeps_rule("an allowance is only used by its owner, one at a time", uses_own)
+    proved require kept_usage
+
+    kept_charges =
+      tx.keeps_rule("what someone adds comes out of their allowance", after.charges_fairly(before, tx))
+    proved require kept_charges
+
     // ## The log
 
     kept_log = tx.keeps_rule("the log is only added to", log.all_old_rows(before.log, _ => false))
@@ -331,4 +350,34 @@ fn State.has_new_entry(self, before: State, number: Int, topic: history_rules.To
 
 fn State.topic_at(self, number: Int, position: Int) -> history_rules.Topic? {
   history_rules.topic_of(try @events.get((number, position)))
+}
+
+fn State.charges_fairly(self, before: State, tx: Tx) -> Bool {
+  used = before.count_for_today(tx)
+  (is_charged, had_some) = (@has_used_one(before, tx), used < before.daily_allowance)
+  charges_renames = @names.all_changes(before.names, (_, was, row) => {
+    was is none or row is none or (is_charged and had_some)
+  })
+
+  charges_renames and @events.all_changes(before.events, ((number, _), _, row) => {
+    event = row else return true
+    match event.what {
+      :posted(_, _) | :acted(_, :revise(_) | :comment(_) | :endorse) => is_charged and had_some
+      :acted(_, :raise_concern(_)) => is_charged and (had_some or before.has_no_concern_by(number, tx.user_id))
+      :acted(_, :take_back | :clear_concern(_, _) | :withdraw(_)) => @count_for_today(tx) == used
+      :reached(_) => true
+    }
+  })
+}
+
+fn State.has_no_concern_by(self, number: Int, id: Str) -> Bool {
+  @proposals.get(number) is some(subject) and subject.concerns.all(it => it.author_id != id)
+}
+
+fn State.has_used_one(self, before: State, tx: Tx) -> Bool {
+  i128(@count_for_today(tx)) == i128(before.count_for_today(tx)) + 1
+}
+
+fn State.count_for_today(self, tx: Tx) -> Int {
+  if @usage.get(tx.user_id) is some(saved) and saved.day == time.date(tx.now) { saved.count } else { 0 }
 }

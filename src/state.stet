@@ -7,6 +7,7 @@ part rules             // what has to be true of every change
 part log_rules         // what those rules ask of the log
 
 import calls { Edit }
+import time
 import unicode
 import server/backend { Staff, User }
 import server/members
@@ -18,7 +19,7 @@ import ./history_rules
 import ./log_entry { Change, Limit, LogEntry, Named }
 import ./maintainer { Employer, Maintainer, Records, Standing, bloc_of }
 import ./news { Letter, Outbox, Retirement, Retirements }
-import ./policy { Policy, usual_policy }
+import ./policy { Allowance, Policy, Usage, usual_policy }
 import ./proposal { Proposal, Wording }
 import ./proposal_rules
 import ./roles { Role }
@@ -29,8 +30,10 @@ pub type UserName = Text
 
 pub type State {
   pub readonly policy: Policy = usual_policy,
+  pub readonly daily_allowance: Allowance = 100,
   names: store.Table<Text, UserName> = store.Table(),          // by account id
   wants_mail: store.Table<Text, Bool> = store.Table(),         // by account id
+  usage: store.Table<Text, Usage> = store.Table(),  // by account id
   maintainers: store.Table<Text, Maintainer> = store.Table(),  // by account id
 
   // By number, from 1.
