@@ -148,9 +148,18 @@ spec fn State.is_current(self, id: Text) -> Bool {
   @maintainers.row(id) is some(person) and not person.is_retired and not person.is_invited
 }
 
+spec fn State.has_allowance(self, tx: Tx) -> Bool { @count_for_today(tx) < @daily_allowance }
+
+pub spec fn State.should_accept(self, tx: Tx, number: Int, action: Action) -> Bool {
+  @permits(tx, number, action)
+    and (@has_allowance(tx)
+      or action is :take_back | :clear_concern(_, _) | :withdraw(_)
+      or (action is :raise_concern(_) and @has_no_concern_by(number, tx.user_id)))
+}
+
 // Whether the user has been let in, is in time, and may do this. The claims on `actions.refusal`
 // say who may do what.
-pub spec fn State.should_accept(self, tx: Tx, number: Int, action: Action) -> Bool {
+pub spec fn State.permits(self, tx: Tx, number: Int, action: Action) -> Bool {
   subject = @saved(number) else return false
   actor = Actor {
     id: tx.user_id,

@@ -67,7 +67,7 @@ const not_for_newcomers = """
   """
 
 const only_for_chairs = """
-  /_calls/people/* /_calls/time_limits/change /_calls/roster/*
+  /_calls/people/* /_calls/time_limits/change /_calls/allowance/change /_calls/roster/*
   except /_calls/roster/list /_calls/roster/come_back
   """
 

@@ -52,7 +52,7 @@ export mutation join(
   if not anyone_may_join { fail calls.forbidden("You need an invitation to join.") }
   account_mail.check_can_send()
   backend.sign_up_with_code(edit session, email, password, code, database, (draft, user) => {
-    draft.state.set_name(draft.tx, user.id, name)
+    draft.state.name_new_account(user.id, name)
   })
 }
 

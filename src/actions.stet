@@ -91,6 +91,18 @@ fn clearing_refusal(proposal: Proposal, actor: Actor, position: Int, has_note: B
   if has_note { none } else { "Say why you're clearing someone else's concern." }
 }
 
+// What something takes from the daily allowance.
+pub type Cost = free | one | one_even_if_spent
+
+pub fn cost_of(proposal: Proposal, actor_id: Str, action: Action) -> Cost {
+  match action {
+    :take_back | :clear_concern(_, _) | :withdraw(_) => :free
+    :raise_concern(_) if not proposal.concerns.any(it => it.author_id == actor_id) =>
+      :one_even_if_spent
+    :endorse | :comment(_) | :raise_concern(_) | :revise(_) => :one
+  }
+}
+
 // Does an action that hasn't been refused, to a proposal that has caught up with the time.
 pub fn apply(
   edit proposal: Proposal,

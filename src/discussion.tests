@@ -1,5 +1,6 @@
 import test_tabs { BrowserTab, css }
 import server/scenarios { becomes_true, wait }
+import ./allowance { set_allowance }
 import ./main { play }
 import ./proposals
 import ./revising { revise }
@@ -51,6 +52,7 @@ test "a proposal and a concern are shown with the dates that the history has" wi
 test "a history's pages have each entry once, with the right versions" with scenarios {
   play(() => {
     ((ann, _, _), size) = (three_with_a_proposal(), each(1, 50, 51, 101))
+    set_allowance(200)
     for version in 2..=size { revise(ann, "Version {version}.") }
     _ = rolls.post(ann)
     revise(ann, "Another proposal's.", number: 2)
@@ -135,6 +137,7 @@ test "a long discussion is read a page at a time, and a reply turns to the newes
     with scenarios, test_tabs {
   play(() => {
     (ann, bo, _) = three_with_a_proposal()
+    set_allowance(200)
     for _ in 0..100 { ann.send(Server.taking_part.comment(1, "Me too.")) }
     tab = bo.open_tab("/proposals/1")
     expect tab.count(css(".deed")) == 50 and not tab.is_visible("Later entries")

@@ -5,6 +5,7 @@ import test_tabs { css }
 import server/scenarios {
   Call, TestClient, becomes_true, checkpoint, kill, move_clock, start, wait,
 }
+import ./allowance { comment, set_allowance }
 import ./discussion { Deed }
 import ./main { play }
 import ./proposal { Wording }
@@ -75,6 +76,18 @@ test "an endorsement that races a revision never counts for the new words" (dela
     expect statuses == if deeds(bo).has(:endorsed) { [200, 200] } else { [400, 200] }
     revised = ann.send(Server.proposals.one(1))
     expect revised.wording.body == "Nowhere." and revised.summary.progress.support == 0
+  })
+}
+
+test "of three comments that race for the last of an allowance, one is taken" (delays: [Delay; 3])
+    with scenarios {
+  set_time_limit(5m)
+  play(() => {
+    (_, bo, _) = three_with_a_proposal()
+    set_allowance(20)
+    comment(bo, times: 19)
+    racers = List.filled_by(3, _ => bo.new_call(Server.taking_part.comment(1, "Me too.")))
+    expect race(racers, delays).sorted() == [200, 403, 403]
   })
 }
 

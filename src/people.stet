@@ -19,7 +19,7 @@ pub fn add_first_chair() {
     "ADMIN_PASSWORD",
     database,
     Role.chair.rank(),
-    (draft, chair) => { draft.state.set_name(draft.tx, chair.id, "Chair") },
+    (draft, chair) => { draft.state.name_new_account(chair.id, "Chair") },
   )
 }
 

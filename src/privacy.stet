@@ -5,6 +5,7 @@ import error
 import server/backend { Now, Tx, User }
 import ./account
 import ./actions { Action }
+import ./allowance
 import ./change_log
 import ./decisions
 import ./discussion
@@ -26,6 +27,7 @@ pub type Query =
   | next_roll(Bool)
   | roster
   | time_limits
+  | allowance
   | log(Int)
 
 pub type Mutation =
@@ -52,6 +54,7 @@ fn refusal_to_read(db: State, user: User, now: Now, asked: Query) -> Refusal? {
       :next_roll(as_author) => _ = rolls.next(user, now, db, as_author)
       :roster => _ = roster.list(user, now, db)
       :time_limits => _ = time_limits.current(user, db)
+      :allowance => _ = allowance.current(user, db)
       :log(number) => _ = change_log.page(user, db, number)
     }
   } catch refusal {

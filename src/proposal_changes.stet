@@ -5,12 +5,13 @@ import server/jobs { Queue }
 
 // Returns its number.
 pub fn State.post(edit self, edit tx: Tx, take wording: Wording) -> Int {
-  claim succeeds == (old self).is_current(tx.user_id)
+  claim succeeds == ((old self).is_current(tx.user_id) and (old self).has_allowance(old tx))
   claim if succeeds {
     (old self).saved(result) is none and @saved(result)?.wording == old wording
   }
 
   @check_may_post(tx)
+  @charge(tx, :one)
   @note_activity(tx)  // This puts an author who was away on their own roll.
 
   number = @proposals.size() + 1
@@ -35,8 +36,9 @@ pub fn State.act(edit self, edit tx: Tx, number: Int, action: Action) {
   catch_up(edit self, edit tx, number)
 
   was = @proposal_to_act_on(tx, number, action)
-  var changed = copy was
+  @charge(tx, actions.cost_of(was, tx.user_id, action))
   @note_activity(tx)
+  var changed = copy was
   actions.apply(edit changed, tx.user_id, action, @maintainers, tx.now)
   @proposals.put(number, changed)
   @record(edit tx, number, Event { at: tx.now, what: :acted(tx.user_id, action) })

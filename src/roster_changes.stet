@@ -3,9 +3,14 @@ part of state
 
 import server/jobs { Queue }
 
+pub fn State.name_new_account(edit self, id: Str, take name: UserName) { @names.insert(id, name) }
+
 pub fn State.set_name(edit self, tx: Tx, id: Str, take name: UserName) {
-  is_rename = @names.get(id) is some(saved) and saved != name
-  if is_rename and @is_maintainer_or_chair(tx, id) { @add_to_log(tx, :renamed(@named(id), name)) }
+  if @names.get(id) is some(saved) and saved != name {
+    @charge(tx, :one)
+    if @is_maintainer_or_chair(tx, id) { @add_to_log(tx, :renamed(@named(id), name)) }
+  }
+
   @names.put(id, name)
 }
 

@@ -4,6 +4,7 @@ import server/http
 import server/jobs
 import ./account
 import ./account_mail
+import ./allowance
 import ./change_log
 import ./decisions
 import ./discussion
@@ -27,6 +28,7 @@ pub fn config() -> http.Config {
 // A file's add_routes serves its queries and mutations.
 pub fn add(edit router: backend.Router) {
   account.add_routes(edit router)
+  allowance.add_routes(edit router)
   change_log.add_routes(edit router)
   decisions.add_routes(edit router)
   discussion.add_routes(edit router)

@@ -9,7 +9,18 @@ pub State is saved_state.Stored {
 
   fn rules(before: State, after: State, edit tx: Tx) {
     // A new table won't compile until it's listed here.
-    State { policy, daily_allowance, names, wants_mail, usage, proposals, maintainers, events, log } = after
+    State {
+      policy,
+      daily_allowance,
+      names,
+      wants_mail,
+      usage,
+      proposals,
+      maintainers,
+      events,
+      log,
+    } = after
+
     is_chair = roles.is_chair(tx.role)
 
     // ## Accounts
@@ -207,8 +218,10 @@ pub State is saved_state.Stored {
     kept_usage = tx.keeps_rule("an allowance is only used by its owner, one at a time", uses_own)
     proved require kept_usage
 
-    kept_charges =
-      tx.keeps_rule("what someone adds comes out of their allowance", after.charges_fairly(before, tx))
+    kept_charges = tx.keeps_rule(
+      "what someone adds comes out of their allowance",
+      after.charges_fairly(before, tx),
+    )
     proved require kept_charges
 
     // ## The log
@@ -363,7 +376,8 @@ fn State.charges_fairly(self, before: State, tx: Tx) -> Bool {
     event = row else return true
     match event.what {
       :posted(_, _) | :acted(_, :revise(_) | :comment(_) | :endorse) => is_charged and had_some
-      :acted(_, :raise_concern(_)) => is_charged and (had_some or before.has_no_concern_by(number, tx.user_id))
+      :acted(_, :raise_concern(_)) =>
+        is_charged and (had_some or before.has_no_concern_by(number, tx.user_id))
       :acted(_, :take_back | :clear_concern(_, _) | :withdraw(_)) => @count_for_today(tx) == used
       :reached(_) => true
     }
@@ -379,5 +393,9 @@ fn State.has_used_one(self, before: State, tx: Tx) -> Bool {
 }
 
 fn State.count_for_today(self, tx: Tx) -> Int {
-  if @usage.get(tx.user_id) is some(saved) and saved.day == time.date(tx.now) { saved.count } else { 0 }
+  if @usage.get(tx.user_id) is some(saved) and saved.day == time.date(tx.now) {
+    saved.count
+  } else {
+    0
+  }
 }

@@ -3,6 +3,7 @@
 part access            // who may see and do what
 part roster_changes    // changes to maintainers
 part proposal_changes  // changes to proposals
+part spending          // the daily allowance
 part rules             // what has to be true of every change
 part log_rules         // what those rules ask of the log
 
@@ -13,7 +14,7 @@ import server/backend { Staff, User }
 import server/members
 import server/saved_state { Tx }
 import server/store
-import ./actions { Action, Actor }
+import ./actions { Action, Actor, Cost }
 import ./history { Event }
 import ./history_rules
 import ./log_entry { Change, Limit, LogEntry, Named }
@@ -33,7 +34,7 @@ pub type State {
   pub readonly daily_allowance: Allowance = 100,
   names: store.Table<Text, UserName> = store.Table(),          // by account id
   wants_mail: store.Table<Text, Bool> = store.Table(),         // by account id
-  usage: store.Table<Text, Usage> = store.Table(),  // by account id
+  usage: store.Table<Text, Usage> = store.Table(),             // by account id
   maintainers: store.Table<Text, Maintainer> = store.Table(),  // by account id
 
   // By number, from 1.

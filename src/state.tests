@@ -163,7 +163,11 @@ fn broken_by_editing(
 
 fn State.save(edit self, new: Proposal, told: [Happening]) {
   @proposals.put(1, new)
-  for position, what in told { @events.put((1, position), Event { at: today, what }) }
+  for position, what in told {
+    @events.put((1, position), Event { at: today, what })
+    if what is :posted(id, _) { @charge(tx_of(id), :one) }
+    if what is :acted(id, action) { @charge(tx_of(id), actions.cost_of(new, id, action)) }
+  }
 }
 
 test "a proposal opens with the active maintainers, and is never deleted" {
@@ -370,7 +374,11 @@ test "history is only added to, and in one's own name" {
   var before = sample_state()
   before.proposals.put(1, anns_proposal())
   before.events.put((1, 0), event)
-  expect broken_rule("ann", before, db => db.events.put((1, 1), event)) == ""
+  expect broken_rule("ann", before, db => {
+    db.events.put((1, 1), event)
+    db.charge(tx_of("ann"), :one)
+  }) == ""
+
   expect broken_rule("chair", before, db => db.events.put((1, 1), event)).contains("history")
   expect broken_rule("ann", before, db => db.events.remove((1, 0))).contains("history")
 }
@@ -551,9 +559,54 @@ test "an entry goes at the end of a history that exists" {
     == entries_rule
 }
 
+// ## The allowance
+
+fn used_today(count: Int) -> Usage { Usage { day: time.date(today), count } }
+
+test "only a chair changes the allowance" {
+  expect broken_rule("ann", db => { db.daily_allowance = 20 })
+    == "only a chair changes the allowance"
+}
+
+test "nobody uses another's allowance, or renews their own" {
+  var before = sample_state()
+  before.usage.put("bo", used_today(5))
+  rule = "an allowance is only used by its owner, one at a time"
+  expect broken_rule("chair", before, db => db.usage.put("bo", used_today(6))) == rule
+  expect broken_rule("bo", before, db => db.usage.put("bo", used_today(7))) == rule
+  expect broken_rule("bo", before, db => db.usage.remove("bo")) == rule
+}
+
+test "what someone adds comes out of their allowance, and nothing else that they do" {
+  rule = "what someone adds comes out of their allowance"
+  for sample in sample_deeds() {
+    for (was, new) in [(5, 5), (5, 6), (100, 101)] {
+      var before = sample.state_before()
+      before.usage.put(sample.user_id, used_today(was))
+      broken = broken_rule(sample.user_id, before, db => {
+        db.usage.remove(sample.user_id)
+        sample.carry_out(edit db)
+        db.usage.put(sample.user_id, used_today(new))
+      })
+
+      is_fair = match sample.action {
+        :take_back | :clear_concern(_, _) | :withdraw(_) => new == 5
+        :raise_concern(_) => new > 5
+        else => new == 6
+      }
+
+      expect broken == if is_fair { "" } else { rule }
+    }
+  }
+
+  var named = sample_state()
+  named.names.put("bo", "Bo")
+  expect broken_rule("bo", named, db => db.names.put("bo", "BO")) == rule
+}
+
 // ## The log
 
-type Logged = admission | retirement | reinstatement | move | rename | window | period
+type Logged = admission | retirement | reinstatement | move | rename | window | period | allowance
 
 // Has the chair make the change as the server would, and then tampers with its entry.
 fn broken_by_logging(kind: Logged, tamper: fn(edit State, LogEntry)) -> Text {
@@ -573,6 +626,7 @@ fn broken_by_logging(kind: Logged, tamper: fn(edit State, LogEntry)) -> Text {
       :rename => db.set_name(tx, "bo", "BO")
       :window => db.set_policy(tx, Policy { ..usual_policy, window_days: 7 })
       :period => db.set_policy(tx, Policy { ..usual_policy, comment_days: 7 })
+      :allowance => db.set_allowance(tx, 20)
     }
 
     entry = db.log.get(1) else panic("it wasn't logged")

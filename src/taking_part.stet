@@ -42,6 +42,13 @@ export mutation raise_concern(edit db: State, edit tx: Tx, number: Int, text: Re
       and saved.concerns.last()?.text == text
   }
 
+  // The allowance never stops anyone's first concern on a proposal.
+  claim if (old db).permits(old tx, number, :raise_concern(text))
+      and (old db).saved(number) is some(was)
+      and (every concern in was.concerns { concern.author_id != tx.user_id }) {
+    succeeds
+  }
+
   db.make_room_to_stop(edit tx, number)
   db.act(edit tx, number, :raise_concern(text))
 }

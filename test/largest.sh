@@ -50,6 +50,7 @@ with tempfile.TemporaryDirectory() as folder:
     with running(folder):
         call("account/sign_in", email=email, password=password)
         call("roster/admit", id=call("people/list")[0]["id"], employer="independent")
+        call("allowance/change", allowance={"was": 100, "now": 100_000})
         for _ in range(300):
             call("taking_part/post", wording=wording)
         for number in range(1, 251):
@@ -87,6 +88,7 @@ with tempfile.TemporaryDirectory() as folder:
         call("account/sign_in", email="ann@example.com", password=password)
         ann = call("people/list")[0]["id"]
         call("roster/admit", id=ann, employer="independent")
+        call("allowance/change", allowance={"was": 100, "now": 100_000})
         for _ in range(3):
             number = call("taking_part/post", wording={"title": "Use tabs", "body": "Yes. " * 1_600})
             call("taking_part/endorse", seen=call("proposals/one", number=number)["ballot"])

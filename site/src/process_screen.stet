@@ -1,23 +1,31 @@
-// Explains how proposals pass. The chair sets the two time limits here.
+// Explains how proposals pass. The chair sets the limits here.
 import editing { Draft }
 import widgets/toasts
 import ../../src/account
+import ../../src/allowance
+import ../../src/policy { Allowance }
 import ../../src/time_limits { Limits }
 import ./layout { Field, Shell }
 
 view ProcessScreen() at "/process" in Shell {
   live me = await Server.account.me()
   live limits = await Server.time_limits.current()
+  live daily_allowance = await Server.allowance.current()
 
   <title>"How a proposal passes"</title>
   <h1>"How a proposal passes"</h1>
   <div class="with-sidebar">
-    <Steps limits={@limits}/>
-    if @me.is_chair { <LimitsForm limits={@limits}/> }
+    <Steps limits={@limits} daily_allowance={@daily_allowance}/>
+    if @me.is_chair {
+      <div class="stack">
+        <LimitsForm limits={@limits}/>
+        <AllowanceForm daily_allowance={@daily_allowance}/>
+      </div>
+    }
   </div>
 }
 
-view Steps(limits: Limits) {
+view Steps(limits: Limits, daily_allowance: Allowance) {
   <ol class="steps">
     <Step title="Its roll is fixed when it opens">
       "The roll is every maintainer who joined or took part in the last {limits.window_days} days. "
@@ -37,6 +45,10 @@ view Steps(limits: Limits) {
       "It passes when the period ends, if its endorsers have at least two employers between them, both by its roll and by the chair's records. "
       "If they don't, it waits for a second, and then has a fresh comment period. "
       "Each independent maintainer counts as an employer of their own."
+    </Step>
+    <Step title="Everyone has a daily allowance">
+      "You can make {daily_allowance.with_commas()} proposals, revisions, comments, concerns, endorsements and renames in all, each day from midnight UTC. "
+      "Your first concern on a proposal is taken even if you've used that up."
     </Step>
   </ol>
 }
@@ -64,5 +76,26 @@ view LimitsForm(limits: Limits) {
     <Field label="Activity window, in days" inputmode="numeric" value={edit @draft.window_days}/>
     <Field label="Comment period, in days" inputmode="numeric" value={edit @draft.comment_days}/>
     <footer><button class="primary">"Save"</button></footer>
+  </form>
+}
+
+view AllowanceForm(daily_allowance: Allowance) {
+  var draft = Draft.of(daily_allowance)
+
+  <form
+    class="card"
+    edits={edit @draft}
+    key={0}
+    on.submit={
+      await Server.allowance.change(form)
+      toasts.show("The allowance has been saved.", kind: :success)
+    }
+  >
+    <hgroup>
+      <h2>"Allowance"</h2>
+      <p>"A change applies to everyone at once."</p>
+    </hgroup>
+    <Field label="Daily allowance" inputmode="numeric" value={edit @draft}/>
+    <footer><button>"Save allowance"</button></footer>
   </form>
 }

@@ -1,0 +1,21 @@
+// The daily allowance, which keeps one account from filling the server.
+part of state
+
+pub fn State.set_allowance(edit self, tx: Tx, allowance: Allowance) {
+  check_is_chair(tx)
+  @log_limit(tx, :daily_allowance, @daily_allowance, allowance)
+  @daily_allowance = allowance
+}
+
+fn State.charge(edit self, tx: Tx, cost: Cost) {
+  if cost is :free { return }
+
+  day = time.date(tx.now)
+  used = if @usage.get(tx.user_id) is some(saved) and saved.day == day { saved.count } else { 0 }
+  if cost is :one and used >= @daily_allowance {
+    // This leaves out the number, since a newcomer can get it too.
+    fail calls.forbidden("You've used up today's allowance. It renews at midnight UTC.")
+  }
+
+  @usage.put(tx.user_id, Usage { day, count: used + 1 })
+}
