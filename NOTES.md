@@ -2,14 +2,13 @@
 
 ## Open questions about the spec
 
-Each has an answer for now, which the owner may want to change. **Settle 9 and 10 before a release,** since each of those answers permits a harm.
+Each has an answer for now, which the owner may want to change. **Settle 9 before a release,** since each of those answers permits a harm.
 
 1. **Who employs an unaffiliated volunteer?** The chair records them as independent, and each independent counts as an employer of their own. Otherwise a project of hobbyists could never pass anything.
 4. **Does a concern pause the comment period, or reset it?** It resets it, since passing takes a *full* period with no live concern.
 5. **Can a maintainer who isn't on the roll block a proposal?** Yes. Someone who comes back may know why it's a bad idea. They can't endorse it.
 6. **Can someone who has retired, and has no seat, still clear a concern of their own?** Yes, since the spec gives that to its author. It's the one exception to the rule for retirees below.
 9. **Does a comment period run while nobody can object, or hear of it?** Yes, even if the server or its mail is down throughout. The alternative is to start it again after an outage.
-10. **May two people have the same name?** Yes, and anyone can change theirs. So one can appear to comment, object or endorse as another, though each vote counts for its real account. The alternative is unique names, or a chair's approval of a change.
 
 ## Rules that must always hold
 
@@ -19,6 +18,7 @@ Each has an answer for now, which the owner may want to change. **Settle 9 and 1
 - A **maintainer** sees every proposal and every maintainer. They can post proposals, comment and raise concerns, and endorse the proposals whose roll they're on.
 - A **retired** maintainer can still read everything, but only takes part in proposals whose roll they're already on.
 - Only a **chair** admits, retires or reinstates a maintainer, records an employer, or changes the two time limits or the allowance. Only a chair sees email addresses. Being chair gives no vote, but a chair can also be a maintainer.
+- A maintainer's or chair's rename, or an admission, is refused if another maintainer (even a retired one) or chair has that name. Names are compared as employers are. A newcomer's own choice is never refused for this, and names already shared stay.
 
 ### The roll
 
@@ -72,7 +72,7 @@ Each has an answer for now, which the owner may want to change. **Settle 9 and 1
 - A chair has to give a reason for clearing someone else's concern, and anyone has to for withdrawing a proposal.
 - "For you" lists the proposals to which your endorsement would add something that's missing: a vote toward the majority, or a second employer by the roll or by the records. Nobody is asked for an employer while the whole roll has only one, by either count.
 - An open proposal shows the smaller of its two counts of employers, and names everyone on its roll who has moved. A decided one shows the roll's count, whoever moves later.
-- Anyone can change their own name, and old rolls and discussions then show the new one.
+- When someone changes their name, old rolls and discussions show the new one.
 - A discussion is shown 50 entries at a time, and opens at the newest. A text with far more formatting than anyone would write, such as a comment with 50 code blocks, is shown plain.
 - The log is shown 50 entries at a time, newest first. An entry keeps the names that people had then, and each limit that changes gets its own. Changes from before there was a log aren't in it.
 - Whoever is retired is mailed, even if they've been disabled, or reinstated before it's sent. That's unless their mail is off, or they're an invitee, whose address may be a stranger's.

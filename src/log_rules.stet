@@ -43,8 +43,7 @@ fn State.logs_roster(self, before: State) -> Bool {
 
 fn State.logs_names(self, before: State, tx: Tx) -> Bool {
   @names.all_changes(before.names, (id, _, _) => {
-    is_chair = tx.members.get(id) is some(member) and member.role >= Role.chair.rank()
-    not (is_chair or @maintainers.has(id)) or @has_logged(@change_of_name(before, id), before)
+    not @speaks_here(tx, id) or @has_logged(@change_of_name(before, id), before)
   })
 }
 

@@ -28,6 +28,12 @@ pub State is saved_state.Stored {
     only_own_name = names.all_changes(before.names, (id, _, _) => id == tx.user_id)
     tx.guard_rule("only a chair can set someone else's name", only_own_name or is_chair)
 
+    kept_names = tx.keeps_rule(
+      "no maintainer or chair takes another's name",
+      after.keeps_names_apart(before, tx),
+    )
+    proved require kept_names
+
     only_own_choice = wants_mail.all_changes(before.wants_mail, (id, _, _) => id == tx.user_id)
     kept_choices =
       tx.keeps_rule("people choose for themselves whether to get mail", only_own_choice)
@@ -258,6 +264,26 @@ fn State.all_edits(self, before: State, rule: fn(Proposal, Proposal) -> Bool) ->
 fn State.gives_a_say(self, number: Int, id: Str) -> Bool {
   @proposals.get(number) is some(subject)
     and proposal_rules.has_a_say(subject, id, @maintainers.get(id))
+}
+
+fn State.speaks_here(self, tx: Tx, id: Text) -> Bool {
+  @maintainers.has(id) or (tx.members.get(id) is some(member) and member.role >= Role.chair.rank())
+}
+
+fn State.keeps_names_apart(self, before: State, tx: Tx) -> Bool {
+  by_renaming = @names.all_changes(before.names, (id, was, _) => {
+    was is none or not @speaks_here(tx, id) or @has_own_name(tx, id)
+  })
+
+  by_renaming
+    and @maintainers.all_changes(before.maintainers, (id, was, _) => was is not none or @has_own_name(tx, id))
+}
+
+fn State.has_own_name(self, tx: Tx, id: Text) -> Bool {
+  name = @names.get(id) else return true
+  @names.all().to_map().all((other, theirs) => {
+    other == id or not @speaks_here(tx, other) or company_key(theirs) != company_key(name)
+  })
 }
 
 fn State.has_same_roster(self, before: State) -> Bool {

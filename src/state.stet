@@ -18,7 +18,7 @@ import ./actions { Action, Actor, Cost }
 import ./history { Event }
 import ./history_rules
 import ./log_entry { Change, Limit, LogEntry, Named }
-import ./maintainer { Employer, Maintainer, Records, Standing, bloc_of }
+import ./maintainer { Employer, Maintainer, Records, Standing, bloc_of, company_key }
 import ./news { Letter, Outbox, Retirement, Retirements }
 import ./policy { Allowance, Policy, Usage, usual_policy }
 import ./proposal { Proposal, Wording }
