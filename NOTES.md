@@ -2,21 +2,19 @@
 
 ## Open questions about the spec
 
-Each has an answer for now, which the owner may want to change. **Settle 9 before a release,** since each of those answers permits a harm.
+Each has an answer for now, which the owner may want to change.
 
-1. **Who employs an unaffiliated volunteer?** The chair records them as independent, and each independent counts as an employer of their own. Otherwise a project of hobbyists could never pass anything.
-4. **Does a concern pause the comment period, or reset it?** It resets it, since passing takes a *full* period with no live concern.
-5. **Can a maintainer who isn't on the roll block a proposal?** Yes. Someone who comes back may know why it's a bad idea. They can't endorse it.
-6. **Can someone who has retired, and has no seat, still clear a concern of their own?** Yes, since the spec gives that to its author. It's the one exception to the rule for retirees below.
-9. **Does a comment period run while nobody can object, or hear of it?** Yes, even if the server or its mail is down throughout. The alternative is to start it again after an outage.
+1. **May a newcomer be made a chair under a name that's taken?** No. The ticket only lists renames and admissions, but a chair can comment, so they could speak as someone else. ADMIN_EMAIL is never refused, so it can add a second "Chair".
+2. **Is an invitee mailed when they're retired?** No. The ticket mails whoever is retired, but gives invitees no news, and their address may be a stranger's.
+3. **May a former chair take a maintainer's name?** Yes, if they were never a maintainer, since they're a newcomer again. Their old comments then show that name. The alternative is for a discussion to keep the names that people had, as the log does.
 
 ## Rules that must always hold
 
 ### Who may see and do what
 
 - A **visitor** can only sign in or create an account. A **newcomer**, who has an account, sees nothing of the project until the chair admits them.
-- A **maintainer** sees every proposal and every maintainer. They can post proposals, comment and raise concerns, and endorse the proposals whose roll they're on.
-- A **retired** maintainer can still read everything, but only takes part in proposals whose roll they're already on.
+- A **maintainer** sees every proposal and every maintainer. They can post proposals, comment and raise concerns on any of them, and endorse the proposals whose roll they're on.
+- A **retired** maintainer can still read everything, but only takes part in proposals whose roll they're already on. They can always clear a concern of their own.
 - Only a **chair** admits, retires or reinstates a maintainer, records an employer, or changes the two time limits or the allowance. Only a chair sees email addresses. Being chair gives no vote, but a chair can also be a maintainer.
 - A maintainer's or chair's rename, or an admission, is refused if another maintainer (even a retired one) or chair has that name. Names are compared as employers are. A newcomer's own choice is never refused for this, and names already shared stay.
 
@@ -66,6 +64,8 @@ Each has an answer for now, which the owner may want to change. **Settle 9 befor
 - Taking part means posting, revising or withdrawing a proposal, endorsing or taking that back, raising or clearing a concern, or commenting. Reading and signing in don't count.
 - A maintainer who is away can also press "I'm back", which counts as joining again. It puts them on later rolls only.
 - Posting a proposal doesn't endorse it.
+- The chair records an unaffiliated volunteer as independent, and each independent counts as an employer of their own.
+- A comment period runs even while the server or its mail is down.
 - A concern that arrives at or after the end of the comment period is too late, if the proposal had all else that it needed. That's so even if the server was down at the time.
 - A proposal whose roll has only one employer can be posted and discussed, but can't pass. The form and the proposal both say so.
 - Employers' names that differ only in case, spacing, punctuation, trademark signs, invisible characters or the width of their letters are one employer, as are those with Greek or Cyrillic letters whose capitals look Latin. Such a name is saved as colleagues already have it. "Acme" and "Acme Inc." are two, so the form suggests the names in use. A name with nothing but what's ignored is refused.
@@ -75,7 +75,7 @@ Each has an answer for now, which the owner may want to change. **Settle 9 befor
 - When someone changes their name, old rolls and discussions show the new one.
 - A discussion is shown 50 entries at a time, and opens at the newest. A text with far more formatting than anyone would write, such as a comment with 50 code blocks, is shown plain.
 - The log is shown 50 entries at a time, newest first. An entry keeps the names that people had then, and each limit that changes gets its own. Changes from before there was a log aren't in it.
-- Whoever is retired is mailed, even if they've been disabled, or reinstated before it's sent. That's unless their mail is off, or they're an invitee, whose address may be a stranger's.
+- Whoever is retired is mailed, even if they've been disabled, or reinstated before it's sent. That's unless their mail is off, or they're an invitee.
 - A decided proposal takes no more comments.
 - Every maintainer who could object, even one who is away, is emailed when someone else posts or revises a proposal, when its comment period begins and when it passes. Each can turn that off. A mail that's held up is dropped if it's unwanted or out of date by then.
 - An admitted invitee is listed as invited, and gets no news, until they accept. One who already has a seat keeps it, since rolls are fixed. One who is retired is listed as retired, and accepting doesn't undo that.

@@ -16,7 +16,8 @@ pub fn joined(name: Str, called: Str? = none) -> TestClient {
 }
 
 fn post_join(name: Str, code: Text?, called: Str? = none) -> Reply {
-  anonymous().post_call(Server.account.join(called else name, "{name}@example.com", "a-password", code))
+  anonymous()
+    .post_call(Server.account.join(called else name, "{name}@example.com", "a-password", code))
 }
 
 // Returns the code in the newest mail to them, which starts with that or with a link that ends in

@@ -5,6 +5,7 @@ import test_tabs { css }
 import server/scenarios {
   Call, TestClient, becomes_true, checkpoint, kill, move_clock, start, wait,
 }
+import ./account
 import ./allowance { comment, set_allowance }
 import ./discussion { Deed }
 import ./main { play }
@@ -88,6 +89,15 @@ test "of three comments that race for the last of an allowance, one is taken" (d
     comment(bo, times: 19)
     racers = List.filled_by(3, _ => bo.new_call(Server.taking_part.comment(1, "Me too.")))
     expect race(racers, delays).sorted() == [200, 403, 403]
+  })
+}
+
+test "of two maintainers who race for a name, one gets it" (delays: [Delay; 2]) with scenarios {
+  set_time_limit(5m)
+  play(() => {
+    racers =
+      ["Ann", "Bo"].map(name => admitted(name).new_call(Server.account.rename(Edit.of(name, "Cy"))))
+    expect race(racers, delays).sorted() == [200, 400]
   })
 }
 

@@ -1,9 +1,11 @@
 // No maintainer or chair takes another's name.
 import test_tabs { css }
-import server/scenarios
-import ./account { joined, rename_to }
+import server/scenarios { kill, start }
+import ./account { joined, rename_to, signed_in }
 import ./change_log { log_read_by }
 import ./main { play }
+import ./people { admitted_invitee, id_of }
+import ./roles { Role }
 import ./roster { listed, the_chair }
 import ./taking_part { three_with_a_proposal }
 
@@ -36,5 +38,38 @@ test "a newcomer can choose any name, but isn't admitted with one that's taken"
     rename_to(newcomer, "Cy Young")
     tab.click("Admit")
     expect listed("Cy Young").standing is :active
+  })
+}
+
+test "a retiree's name stays theirs, and a newcomer's is anyone's" with scenarios {
+  play(() => {
+    ((_, bo, cy), _, chair) = (three_with_a_proposal(), joined("Di"), the_chair())
+    chair.send(Server.roster.retire(listed("Cy").id))
+    expect rename_to(each(bo, chair), "Cy") fails e and e.message == taken
+    expect rename_to(cy, "Bo") fails e and e.message == taken
+    rename_to(bo, "Di")
+  })
+}
+
+test "no invitation or appointment lets someone in under a name that's taken" with scenarios {
+  play(() => {
+    (_, _, chair) = (three_with_a_proposal(), admitted_invitee("di"), the_chair())
+    for (email, role) in [("di@example.com", Role.member), ("ed@example.com", Role.chair)] {
+      expect chair.send(Server.people.invite("Cy", email, role)) fails e and e.message == taken
+    }
+
+    chair.send(Server.people.invite("Cy", "ed@example.com", :member))
+    expect chair.send(Server.people.set_role(id_of(chair, "ed"), :chair)) fails e
+      and e.message == taken
+    chair.send(Server.people.invite("Ed", "ed@example.com", :chair))
+  })
+}
+
+test "a name that's already shared stays" with scenarios {
+  play(() => {
+    kill()
+    start(["ADMIN_EMAIL=spare@example.com"])
+    rename_to(signed_in("spare"), "Chair")
+    expect the_chair().send(Server.people.list()).map(it => it.name) == ["Chair", "Chair"]
   })
 }

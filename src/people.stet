@@ -61,6 +61,7 @@ data Invitation { name: UserName, email: Text, role: Role }
 Invitation is backend.Change {
   fn save(self, chair: Staff, edit db: State, edit tx: Tx) {
     member = password_reset.invite(edit tx, @email, members.as_staff(chair), database)
+    db.check_name_for_role(tx, member.id, @name, @role)
     members.set_role(edit tx, member.id, @role.rank(), members.as_staff(chair), database)
     db.set_name(tx, member.id, @name)
   }
@@ -72,7 +73,8 @@ export mutation withdraw(chair: Staff, edit db: State, edit tx: Tx, id: Text) {
   db.forget_invitee(id)
 }
 
-export mutation set_role(chair: Staff, edit _db: State, edit tx: Tx, id: Text, role: Role) {
+export mutation set_role(chair: Staff, edit db: State, edit tx: Tx, id: Text, role: Role) {
+  db.check_name_for_role(tx, id, db.name_for_chair(chair, id), role)
   members.set_role(edit tx, id, role.rank(), members.as_staff(chair), database)
 }
 

@@ -8,10 +8,29 @@ pub fn State.name_new_account(edit self, id: Str, take name: UserName) { @names.
 pub fn State.set_name(edit self, tx: Tx, id: Str, take name: UserName) {
   if @names.get(id) is some(saved) and saved != name {
     @charge(tx, :one)
-    if @is_maintainer_or_chair(tx, id) { @add_to_log(tx, :renamed(@named(id), name)) }
+    if @is_maintainer_or_chair(tx, id) {
+      @check_name_is_free(tx, id, name)
+      @add_to_log(tx, :renamed(@named(id), name))
+    }
   }
 
   @names.put(id, name)
+}
+
+// Making a newcomer a chair lets them speak, as admitting them would.
+pub fn State.check_name_for_role(self, tx: Tx, id: Str, name: Str, role: Role) {
+  if role is :chair and not @is_maintainer_or_chair(tx, id) { @check_name_is_free(tx, id, name) }
+}
+
+fn State.check_name_is_free(self, tx: Tx, id: Str, name: Str) {
+  key = company_key(name)
+  is_taken = @names.all().to_map().any((other, theirs) => {
+    other != id and @is_maintainer_or_chair(tx, other) and company_key(theirs) == key
+  })
+
+  if is_taken {
+    fail calls.invalid("Another maintainer or chair has that name, or one that looks like it.")
+  }
 }
 
 fn State.is_maintainer_or_chair(self, tx: Tx, id: Str) -> Bool {
@@ -40,8 +59,9 @@ pub fn State.set_policy(edit self, tx: Tx, limits: Policy) {
 
 pub fn State.admit(edit self, tx: Tx, id: Str, typed: Employer) {
   check_is_chair(tx)
-  if not @names.has(id) { fail calls.not_found("That account no longer exists.") }
+  name = @names.get(id) else fail calls.not_found("That account no longer exists.")
   if @maintainers.has(id) { fail calls.invalid("They've already been admitted.") }
+  @check_name_is_free(tx, id, name)
 
   employer = @as_colleagues_spell_it(id, typed)
   is_invited = is_invitee(tx, id)

@@ -276,7 +276,10 @@ fn State.keeps_names_apart(self, before: State, tx: Tx) -> Bool {
   })
 
   by_renaming
-    and @maintainers.all_changes(before.maintainers, (id, was, _) => was is not none or @has_own_name(tx, id))
+    and @maintainers.all_changes(
+      before.maintainers,
+      (id, was, _) => was is not none or @has_own_name(tx, id),
+    )
 }
 
 fn State.has_own_name(self, tx: Tx, id: Text) -> Bool {

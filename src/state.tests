@@ -40,6 +40,19 @@ test "only a chair can set someone else's name" {
   expect broken_rule("bo", db => db.names.put("ann", "Ann")).contains("someone else's name")
 }
 
+test "no maintainer or chair takes another's name" {
+  var before = sample_state()
+  for (id, name) in [("bo", "Bo"), ("cy", "Cy"), ("ed", "CY")] { before.names.put(id, name) }
+  rule = "no maintainer or chair takes another's name"
+  expect broken_rule("bo", before, db => db.names.put("bo", "c y.")) == rule
+  expect broken_rule(
+    "chair",
+    before,
+    db => db.maintainers.put("ed", active_at(today, :independent)),
+  ) == rule
+  expect broken_rule("ed", before, db => db.set_name(tx_of("ed"), "ed", "Bo")) == ""
+}
+
 test "people choose for themselves whether to get mail" {
   expect broken_rule("ann", db => db.wants_mail.put("ann", false)) == ""
   expect broken_rule("chair", db => db.wants_mail.put("ann", false)).contains("mail")
