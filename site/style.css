@@ -41,8 +41,9 @@ fieldset[name=code] { display: contents }
 
 /* Layout */
 .my-name { max-width: 10rem; overflow: hidden; text-overflow: ellipsis }
-@media (width < 66rem) { .my-name { display: none } }
-@media (48rem <= width < 58rem) { .shell > header nav svg { display: none } }
+@media (width < 72rem) { .my-name { display: none } }
+@media (48rem <= width < 63rem) { .shell > header nav svg { display: none } }
+@media (48rem <= width < 53rem) { .shell > header nav a { padding-inline: .25rem } }
 
 .with-sidebar { display: grid; grid-template-columns: minmax(0, 1fr); gap: 2rem; align-items: start }
 .with-sidebar :is(h1, h2, p, dd) { overflow-wrap: anywhere }
