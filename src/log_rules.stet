@@ -27,9 +27,13 @@ fn State.has_made(self, change: Change, before: State) -> Bool {
 }
 
 fn State.logs_nothing_twice(self, before: State) -> Bool {
-  @log.all_changes(before.log, (position, _, row) => {
-    every earlier in before.log.size()..position { @log.get(earlier) != row }
-  })
+  @log.all_changes(before.log, (position, _, _) => not @repeats_in_log(before.log.size(), position))
+}
+
+fn State.repeats_in_log(self, start: Int, position: Int) -> Bool {
+  claim if result { position > start }
+
+  any earlier in start..position { @log.get(earlier) == @log.get(position) }
 }
 
 // ## Nothing is left out

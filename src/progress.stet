@@ -1,9 +1,9 @@
 // How far a proposal has got, and so what it still needs.
-import ./maintainer { Bloc, Records, bloc_of }
-import ./proposal { CommentPeriod, Proposal, Roll, as_recorded, spans_two_employers }
+import ./maintainer { Bloc, Employer, Records, bloc_of }
+import ./proposal { CommentPeriod, Proposal, are_several, bloc_today, spans_two_employers }
 import ./proposal_rules {
-  are_now_colleagues, has_broad_support, has_earned_passing, has_its_due, has_quiet_majority,
-  is_broad_by_records, is_broad_by_roll, share_an_employer,
+  are_now_colleagues, has_broad_support, has_earned_passing, has_its_due, has_its_period,
+  has_quiet_majority, is_broad_by_records, is_broad_by_roll, share_an_employer,
 }
 
 pub type Stage =
@@ -52,7 +52,10 @@ pub fn Progress.new(current: Proposal, records: Records) -> Progress {
   }
 
   // The rules see to it that whatever is saved has its due.
-  claim if has_its_due(current, records) { is_true_of(result.stage, current, records) }
+  claim if has_its_due(current, records) { is_true_of(result.stage, current) }
+  claim if has_its_due(current, records) and result.stage is :needs_employer {
+    not has_broad_support(current, records)
+  }
 
   Progress {
     stage: stage_of(current),
@@ -66,7 +69,7 @@ pub fn Progress.new(current: Proposal, records: Records) -> Progress {
 }
 
 // What each stage tells its reader. Just one of these is true of a proposal that has its due.
-spec fn is_true_of(stage: Stage, current: Proposal, records: Records) -> Bool {
+spec fn is_true_of(stage: Stage, current: Proposal) -> Bool {
   is_one_employers = every one, first in current.roll {
     every other, second in current.roll { share_an_employer(one, first, other, second) }
   }
@@ -81,21 +84,13 @@ spec fn is_true_of(stage: Stage, current: Proposal, records: Records) -> Bool {
     :blocked => may_pass and is_opposed
     :gathering => may_pass and not is_opposed and not is_quiet
     :final_comment => may_pass and is_quiet and current.period is :running(_)
-    :needs_employer => may_pass
-      and is_quiet
-      and current.period is :complete(_)
-      and not has_broad_support(current, records)
+    :needs_employer => may_pass and is_quiet and current.period is :complete(_)
   }
 }
 
 // Nobody is told to give up on a proposal that any later change could pass.
-pub proof fn lost_cause_never_passes(
-  current: Proposal,
-  later: Proposal,
-  records: Records,
-  later_records: Records,
-) {
-  require is_true_of(:cannot_pass, current, records), proposal_rules.keeps_its_roll(current, later)
+pub proof fn lost_cause_never_passes(current: Proposal, later: Proposal, later_records: Records) {
+  require is_true_of(:cannot_pass, current), proposal_rules.keeps_its_roll(current, later)
   claim not has_earned_passing(later, later_records)
 }
 
@@ -105,66 +100,77 @@ pub fn would_gain_from(current: Proposal, records: Records, id: Text) -> Bool {
   claim result
     == (current.outcome is :open
       and not current.endorsers.has(id)
-      and current.roll.has(id)
+      and current.roll.get(id) is some(own)
       and (2 * current.support() <= current.roll.size
-        or (spans_two_employers(current.roll)
-          and spans_two_employers(as_recorded(current.roll, records))
-          and (is_second_by_roll(current, id) or is_second_by_records(current, records, id)))))
+        or (could_have_two_employers(current, records)
+          and (is_second_by_roll(current, id, own)
+            or is_second_by_records(current, records, id, own)))))
 
-  if current.outcome is not :open or not current.roll.has(id) or current.endorsers.has(id) {
-    return false
-  }
-
+  own = current.roll.get(id) else return false
+  if current.outcome is not :open or current.endorsers.has(id) { return false }
   if not current.has_majority() { return true }
-  (roll, today) = (current.roll, as_recorded(current.roll, records))
-  spans_two_employers(roll)
-    and spans_two_employers(today)
-    and (is_second(roll, current.endorsers, id) or is_second(today, current.endorsers, id))
+
+  could_have_two_employers(current, records)
+    and (is_second_by_roll(current, id, own) or is_second_by_records(current, records, id, own))
 }
 
-// Whether the endorsers all share an employer, and this person has another.
-fn is_second(people: Roll, endorsers: Set<Text>, id: Str) -> Bool {
-  blocs = blocs_of(people.filter((other, _) => endorsers.has(other)))
-  blocs.size == 1 and people.get(id) is some(own) and not blocs.has(bloc_of(id, own))
+fn could_have_two_employers(current: Proposal, records: Records) -> Bool {
+  claim result
+    == (spans_two_employers(current.roll) and any one, first in current.roll {
+      any other, second in current.roll {
+        not are_now_colleagues(one, first, other, second, records)
+      }
+    })
+
+  spans_two_employers(current.roll)
+    and are_several(current.roll.map((id, on_roll) => bloc_today(id, on_roll, records)))
 }
 
-spec fn is_second_by_roll(current: Proposal, id: Text) -> Bool {
-  own = current.roll.get(id) else return false
-  not is_broad_by_roll(current) and any other, theirs in current.roll {
-    current.endorsers.has(other) and not share_an_employer(id, own, other, theirs)
-  }
+fn is_second_by_roll(current: Proposal, id: Text, own: Employer) -> Bool {
+  claim result
+    == (not is_broad_by_roll(current) and any other, theirs in current.roll {
+      current.endorsers.has(other) and not share_an_employer(id, own, other, theirs)
+    })
+
+  (blocs, new) = (current.blocs_by_roll(), bloc_of(id, own))
+  not are_several(blocs) and blocs.any(bloc => bloc != new)
 }
 
-spec fn is_second_by_records(current: Proposal, records: Records, id: Text) -> Bool {
-  own = current.roll.get(id) else return false
-  not is_broad_by_records(current, records) and any other, theirs in current.roll {
-    current.endorsers.has(other) and not are_now_colleagues(id, own, other, theirs, records)
-  }
+fn is_second_by_records(current: Proposal, records: Records, id: Text, own: Employer) -> Bool {
+  claim result
+    == (not is_broad_by_records(current, records) and any other, theirs in current.roll {
+      current.endorsers.has(other) and not are_now_colleagues(id, own, other, theirs, records)
+    })
+
+  bloc = bloc_today(id, own, records)
+  not are_several(current.blocs_by_records(records))
+    and current.roll.any(
+      (other, theirs) => current.endorsers.has(other) and bloc_today(other, theirs, records) != bloc
+    )
 }
 
 // Whether the endorsers are from two employers by the roll, but from only one by the records.
 pub fn supporters_are_now_colleagues(current: Proposal, records: Records) -> Bool {
-  spans_two_employers(current.supporters()) and not current.has_two_employers(records)
+  are_several(current.blocs_by_roll()) and not are_several(current.blocs_by_records(records))
 }
 
 fn supporting_employers(current: Proposal, records: Records) -> Int {
-  supporters = current.supporters()
-  by_roll = blocs_of(supporters).size
+  by_roll = count_distinct(current.blocs_by_roll())
   if current.outcome is not :open { return by_roll }
-  min(by_roll, blocs_of(as_recorded(supporters, records)).size)
+  min(by_roll, count_distinct(current.blocs_by_records(records)))
 }
 
-fn blocs_of(people: Roll) -> Set<Bloc> {
-  claim (result.size >= 2) == spans_two_employers(people)
+fn count_distinct(blocs: [Bloc]) -> Int {
+  claim (result >= 2) == are_several(blocs)
 
-  blocs = Set.of(people.map((id, employer) => bloc_of(id, employer)))
-  prove if blocs.size < 2 {
-    every one in blocs {
-      every other in blocs { one == other }
+  distinct = Set.of(blocs)
+  prove if distinct.size < 2 {
+    every one in distinct {
+      every other in distinct { one == other }
     }
   }
 
-  blocs
+  distinct.size
 }
 
 fn endorsements_needed(current: Proposal) -> Int {
@@ -176,6 +182,8 @@ fn endorsements_needed(current: Proposal) -> Int {
 }
 
 fn stage_of(current: Proposal) -> Stage {
+  claim if has_its_period(current) { is_true_of(result, current) }
+
   if current.outcome is :passed(_) { return :passed }
   if current.outcome is :withdrawn(_) { return :withdrawn }
   if not spans_two_employers(current.roll) { return :cannot_pass }

@@ -1,6 +1,6 @@
 // A proposal, and how it comes to pass. These functions save nothing, and are given the chair's
 // records and the time.
-import ./maintainer { Employer, Maintainer, Records, bloc_of }
+import ./maintainer { Bloc, Employer, Maintainer, Records, bloc_of }
 import ./policy { Policy }
 import ./proposal_rules
 
@@ -78,19 +78,52 @@ pub fn Proposal.supporters(self) -> Roll { @roll.filter((id, _) => @endorsers.ha
 pub fn Proposal.has_two_employers(self, records: Records) -> Bool {
   claim result == proposal_rules.has_broad_support(self, records)
 
+  are_several(@blocs_by_roll()) and are_several(@blocs_by_records(records))
+}
+
+// These two have an item for each endorser.
+pub fn Proposal.blocs_by_roll(self) -> List<Bloc> {
+  claim are_several(result) == proposal_rules.is_broad_by_roll(self)
+
+  @supporters().map((id, employer) => bloc_of(id, employer))
+}
+
+pub fn Proposal.blocs_by_records(self, records: Records) -> List<Bloc> {
+  claim are_several(result) == proposal_rules.is_broad_by_records(self, records)
+
   supporters = @supporters()
-  spans_two_employers(supporters) and spans_two_employers(as_recorded(supporters, records))
+  blocs = supporters.map((id, on_roll) => bloc_today(id, on_roll, records))
+  prove every one, first in supporters {
+    every other, second in supporters {
+      proposal_rules.are_now_colleagues(one, first, other, second, records)
+        or proposal_rules.is_broad_by_records(self, records)
+    }
+  } by {
+    two_make_it_broad(self, records, one, other)
+  }
+
+  blocs
 }
 
-// The same people, with the employers that the records now have for them.
-pub fn as_recorded(people: Roll, records: Records) -> Roll {
-  claim every id, _ in result { people.has(id) }
-  claim every id, on_roll in people { result.get(id) == (records.row(id)?.employer else on_roll) }
-
-  var today: Roll = Map()
-  for id, on_roll in people { today[id] = records.get(id)?.employer else on_roll }
-  today
+proof fn two_make_it_broad(current: Proposal, records: Records, one: Text, other: Text) {
+  require current.endorsers.has(one), current.endorsers.has(other)
+  claim if current.roll.get(one) is some(first) and current.roll.get(other) is some(second) {
+    proposal_rules.are_now_colleagues(one, first, other, second, records)
+      or proposal_rules.is_broad_by_records(current, records)
+  }
 }
+
+pub fn bloc_today(id: Text, on_roll: Employer, records: Records) -> Bloc {
+  bloc_of(id, employer_today(id, on_roll, records))
+}
+
+fn employer_today(id: Text, on_roll: Employer, records: Records) -> Employer {
+  claim identical(result, proposal_rules.recorded(id, on_roll, records))
+
+  records.get(id)?.employer else on_roll
+}
+
+pub fn are_several(blocs: [Bloc]) -> Bool { blocs.any(bloc => bloc != blocs[0]) }
 
 pub fn spans_two_employers(people: Roll) -> Bool {
   claim result == (any one, first in people {
@@ -99,11 +132,16 @@ pub fn spans_two_employers(people: Roll) -> Bool {
     }
   })
 
-  blocs = people.map((id, employer) => bloc_of(id, employer))
-  blocs.any(bloc => bloc != blocs[0])
+  are_several(people.map((id, employer) => bloc_of(id, employer)))
 }
 
 pub fn Proposal.is_blocked(self) -> Bool { @concerns.any(concern => concern.is_live) }
+
+fn Proposal.has_unopposed_majority(self) -> Bool {
+  claim result == proposal_rules.has_quiet_majority(self)
+
+  @has_majority() and not @is_blocked()
+}
 
 // ## The comment period
 
@@ -127,16 +165,14 @@ pub fn Proposal.catch_up(edit self, records: Records, now: Moment) {
       and proposal_rules.passing_time(old self, records, now) is some(at)
       and @outcome == :passed(at))
   claim @period == old @period or (old @period is :running(deadline) and deadline <= now)
+  claim @outcome is not :open or not proposal_rules.is_overdue(self, now)
   claim identical(self, Proposal { ..old self, period: @period, outcome: @outcome })
 
   if @outcome is :open and @period is :running(ends_at) and ends_at <= now {
     ended_at = copy ends_at
-    @period = :complete(ended_at)
-    if @has_majority() and @has_two_employers(records) and not @is_blocked() {
-      @outcome = :passed(ended_at)
-    }
-
-    @reconsider(records, ended_at)
+    is_unopposed = @has_unopposed_majority()
+    if is_unopposed and @has_two_employers(records) { @outcome = :passed(ended_at) }
+    @period = if is_unopposed { :complete(ended_at) } else { :stopped }
   }
 }
 
@@ -144,7 +180,7 @@ pub fn Proposal.catch_up(edit self, records: Records, now: Moment) {
 pub fn Proposal.reconsider(edit self, records: Records, now: Moment) {
   if @outcome is not :open { return }
 
-  if not @has_majority() or @is_blocked() {
+  if not @has_unopposed_majority() {
     @period = :stopped
   } else if @period is :stopped or (@period is :complete(_) and @has_two_employers(records)) {
     @period = :running(now + @policy.comment_period())

@@ -32,6 +32,41 @@ pub fn State.act(edit self, edit tx: Tx, number: Int, action: Action) {
     fails calls.CallError(e) and identical(e, not_admitted())
   }
 
+  // These rules are slow to prove, so that's done once here, and not for each mutation.
+  claim if succeeds {
+    (start, end) = ((old @events).count_in(:under(number)), @events.count_in(:under(number)))
+    (old self).saved(number) is some(was)
+      and @saved(number) is some(new)
+      and start < end
+      and @events.row((number, start)) is some(first)
+      and @events.row((number, end - 1)) is some(last)
+      and history_rules.tells_each_milestone(
+        was,
+        new,
+        old @maintainers,
+        tx.now,
+        history_rules.topic_of(first),
+        history_rules.topic_of(last),
+      )
+  }
+
+  claim if succeeds { @tells_milestones_of(old self, number, tx.now) }
+  claim if succeeds {
+    topic = history_rules.topic_of(Event { at: tx.now, what: :acted(tx.user_id, action) })
+    (old self).saved(number) is some(was)
+      and @saved(number) is some(new)
+      and history_rules.tells_each_deed(was, new, told => told == topic)
+  }
+
+  claim if succeeds {
+    every position: Int {
+      identical(@events.row((number, position)), (old @events).row((number, position)))
+        or @has_true_entry(old self, number, position, tx.now)
+    }
+  }
+
+  claim if succeeds { @tells_deeds_of(old self, number) }
+
   // The job that ends a comment period may run late, and that mustn't let in a late concern.
   catch_up(edit self, edit tx, number)
 
@@ -69,8 +104,41 @@ pub fn catch_up(edit db: State, edit tx: Tx, number: Int) {
   db.record_milestone(edit tx, number, was, current, ends_at)
 }
 
+fn State.catch_up_all(edit self, edit tx: Tx) {
+  claim every number: Int { @has_at_most_ended(old self, number, tx.now) }
+  claim every number: Int { @is_caught_up(number, tx.now) }
+
+  numbers = @open_numbers()
+  for done, number in numbers {
+    invariant every other: Int { @has_at_most_ended(old self, other, tx.now) }
+    invariant every i in 0..done { @is_caught_up(numbers[i], tx.now) }
+
+    spec earlier = self
+    catch_up(edit self, edit tx, number)
+    prove @is_caught_up(number, tx.now)
+    prove every other: Int { other == number or @has_left_alone(earlier, other) }
+    prove @has_at_most_ended(earlier, number, tx.now)
+  }
+}
+
 // After a change of job, which may have supplied a second employer.
+fn State.reconsider_all(edit self, edit tx: Tx) {
+  claim every number: Int { @has_at_most_reconsidered(old self, number, tx.now) }
+  claim every number: Int { @has_given_its_due(number) }
+
+  numbers = @open_numbers()
+  for done, number in numbers {
+    invariant every other: Int { @has_at_most_reconsidered(old self, other, tx.now) }
+    invariant every i in 0..done { @has_given_its_due(numbers[i]) }
+
+    @reconsider(edit tx, number)
+  }
+}
+
 fn State.reconsider(edit self, edit tx: Tx, number: Int) {
+  claim @has_at_most_reconsidered(old self, number, tx.now) and @has_given_its_due(number)
+  claim every other: Int { other == number or @has_left_alone(old self, other) }
+
   was = @proposals.get(number) else panic("a proposal is never deleted")
   var current = copy was
   current.reconsider(@maintainers, tx.now)

@@ -112,8 +112,11 @@ pub fn is_overdue(saved: Proposal, now: Moment) -> Bool {
 // Whether a proposal has got just as far as its endorsements and concerns entitle it to.
 pub fn has_its_due(saved: Proposal, records: Records) -> Bool {
   if saved.outcome is not :open { return true }
-  (saved.period is not :stopped) == has_quiet_majority(saved)
-    and not (saved.period is :complete(_) and has_broad_support(saved, records))
+  has_its_period(saved) and not (saved.period is :complete(_) and has_broad_support(saved, records))
+}
+
+pub fn has_its_period(saved: Proposal) -> Bool {
+  saved.outcome is not :open or (saved.period is not :stopped) == has_quiet_majority(saved)
 }
 
 pub fn is_dated_truly(was: Proposal, new: Proposal, records: Records, now: Moment) -> Bool {
@@ -178,7 +181,7 @@ pub fn are_now_colleagues(
 }
 
 // Everyone on a roll has a record, but a proof starts from any rows at all.
-fn recorded(id: Text, on_roll: Employer, records: Records) -> Employer {
+pub fn recorded(id: Text, on_roll: Employer, records: Records) -> Employer {
   records.get(id)?.employer else on_roll
 }
 

@@ -23,6 +23,12 @@ pub fn State.check_name_for_role(self, tx: Tx, id: Str, name: Str, role: Role) {
 }
 
 fn State.check_name_is_free(self, tx: Tx, id: Str, name: Str) {
+  claim succeeds == every other: Text {
+    if @names.row(other) is some(theirs) and other != id and @speaks_here(tx, other) {
+      company_key(theirs) != company_key(name)
+    }
+  }
+
   key = company_key(name)
   is_taken = @names.all().to_map().any((other, theirs) => {
     other != id and @is_maintainer_or_chair(tx, other) and company_key(theirs) == key
@@ -82,6 +88,8 @@ pub fn State.accept_invitation(edit self, tx: Tx) {
 pub fn mark_invitees(edit db: State, edit tx: Tx) {
   tx.allow_when_full()
   for id in db.maintainers.all().keys() {
+    invariant every other: Text { db.maintainers.has(other) == (old db).maintainers.has(other) }
+
     if is_invitee(tx, id) and db.maintainers.get(id) is some(saved) and not saved.is_invited {
       db.maintainers.put(id, Maintainer { ..saved, is_invited: true })
     }
@@ -95,10 +103,9 @@ pub fn State.record_employer(edit self, edit tx: Tx, id: Str, change: Edit<Emplo
   if employer == saved.employer { return employer }
 
   // The job that ends a comment period may run late, and that mustn't let in a late record.
-  numbers = @open_numbers()
-  for number in numbers { catch_up(edit self, edit tx, number) }
+  @catch_up_all(edit tx)
   @maintainers.put(id, Maintainer { ..saved, employer })
-  for number in numbers { @reconsider(edit tx, number) }
+  @reconsider_all(edit tx)
   @add_to_log(tx, :moved(@named(id), saved.employer, employer))
   employer
 }

@@ -283,6 +283,14 @@ fn State.keeps_names_apart(self, before: State, tx: Tx) -> Bool {
 }
 
 fn State.has_own_name(self, tx: Tx, id: Text) -> Bool {
+  claim result
+    or (@names.row(id) is some(own) and any other: Text {
+      @names.row(other) is some(theirs)
+        and other != id
+        and @speaks_here(tx, other)
+        and company_key(theirs) == company_key(own)
+    })
+
   name = @names.get(id) else return true
   @names.all().to_map().all((other, theirs) => {
     other == id or not @speaks_here(tx, other) or company_key(theirs) != company_key(name)
@@ -337,54 +345,69 @@ fn State.only_adds_own_entries(self, before: State, tx: Tx) -> Bool {
 }
 
 fn State.has_true_entries(self, before: State, tx: Tx) -> Bool {
-  @events.all_changes(before.events, ((number, position), _, row) => {
-    event = row else return true
-    new = @proposals.get(number) else return false
-    before.events.count_under(number) <= position < @events.count_under(number)
-      and history_rules.is_true(
-        event,
-        before.proposals.get(number),
-        new,
-        before.maintainers,
-        tx.now,
-      )
+  @events.all_changes(before.events, ((number, position), _, _) => {
+    @has_true_entry(before, number, position, tx.now)
   })
+}
+
+fn State.has_true_entry(self, before: State, number: Int, position: Int, now: Moment) -> Bool {
+  event = @events.get((number, position)) else return true
+  new = @proposals.get(number) else return false
+  before.events.count_under(number) <= position < @events.count_under(number)
+    and history_rules.is_true(event, before.proposals.get(number), new, before.maintainers, now)
 }
 
 fn State.repeats_no_entry(self, before: State) -> Bool {
-  @events.all_changes(before.events, ((number, position), _, row) => {
-    every earlier in before.events.count_under(number)..position {
-      @events.get((number, earlier)) != row
-    }
+  @events.all_changes(before.events, ((number, position), _, _) => {
+    not @has_repeat_at(number, before.events.count_under(number), position)
   })
+}
+
+fn State.has_repeat_at(self, number: Int, start: Int, position: Int) -> Bool {
+  // No change adds more than three entries, and spelling those out keeps each route's proof short.
+  claim if result and position <= start + 2 {
+    row = @events.row((number, position))
+    (position > start and @events.row((number, start)) == row)
+      or (position > start + 1 and @events.row((number, position - 1)) == row)
+  }
+
+  any earlier in start..position {
+    @events.get((number, earlier)) == @events.get((number, position))
+  }
 }
 
 fn State.tells_deeds(self, before: State) -> Bool {
-  @proposals.all_changes(before.proposals, (number, old_row, new_row) => {
-    new = new_row else return true
-    was = old_row else return @has_new_entry(before, number, :posting)
-    history_rules.tells_each_deed(was, new, topic => @has_new_entry(before, number, topic))
-  })
+  @proposals.all_changes(before.proposals, (number, _, _) => @tells_deeds_of(before, number))
+}
+
+fn State.tells_deeds_of(self, before: State, number: Int) -> Bool {
+  new = @proposals.get(number) else return true
+  was = before.proposals.get(number) else return @has_new_entry(before, number, :posting)
+  history_rules.tells_each_deed(was, new, topic => @has_new_entry(before, number, topic))
 }
 
 fn State.tells_milestones(self, before: State, tx: Tx) -> Bool {
-  @proposals.all_changes(before.proposals, (number, old_row, new_row) => {
-    was = old_row else return true
-    new = new_row else return true
-    (start, end) = (before.events.count_under(number), @events.count_under(number))
-    last = if end > start { @topic_at(number, end - 1) } else { none }
-    history_rules.tells_each_milestone(
-      was,
-      new,
-      before.maintainers,
-      tx.now,
-      @topic_at(number, start),
-      last,
-    )
-  })
+  @proposals.all_changes(
+    before.proposals,
+    (number, _, _) => @tells_milestones_of(before, number, tx.now),
+  )
+}
+
+fn State.tells_milestones_of(self, before: State, number: Int, now: Moment) -> Bool {
+  was = before.proposals.get(number) else return true
+  new = @proposals.get(number) else return true
+  (start, end) = (before.events.count_under(number), @events.count_under(number))
+  (first, last) =
+    (@topic_at(number, start), if end > start { @topic_at(number, end - 1) } else { none })
+  history_rules.tells_each_milestone(was, new, before.maintainers, now, first, last)
 }
 
 fn State.has_new_entry(self, before: State, number: Int, topic: history_rules.Topic) -> Bool {
+  claim result
+    or every position in before.events.count_in(:under(number))..@events.count_in(:under(number)) {
+      @events.row((number, position)).map(history_rules.topic_of) != topic
+    }
+
   any position in before.events.count_under(number)..@events.count_under(number) {
     @topic_at(number, position) == topic
   }
