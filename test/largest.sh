@@ -49,7 +49,8 @@ wording, remark = {"title": "🦀" * 120, "body": "🦀" * 20_000}, "🦀" * 5_0
 with tempfile.TemporaryDirectory() as folder:
     with running(folder):
         call("account/sign_in", email=email, password=password)
-        call("roster/admit", id=call("people/list")[0]["id"], employer="independent")
+        chair = call("people/list")[0]["id"]
+        call("roster/admit", id=chair, employer="independent")
         call("allowance/change", allowance={"was": 100, "now": 100_000})
         for _ in range(300):
             call("taking_part/post", wording=wording)
@@ -62,6 +63,10 @@ with tempfile.TemporaryDirectory() as folder:
         for _ in range(7_000):
             call("taking_part/comment", number=299, text=remark)
 
+        # This looks at every open proposal.
+        new_job = {"was": "independent", "now": {"company": "🦀" * 60}}
+        call("roster/record_employer", id=chair, employer=new_job)
+
     with running(folder):
         assert len(call("proposals/open")) == 50
         assert len(call("decisions/list")) == 250
@@ -69,6 +74,7 @@ with tempfile.TemporaryDirectory() as folder:
         concerns = call("discussion/thread", number=300)["concerns"]
         assert [concern["text"] for concern in concerns] == [remark] * 100
         assert call("discussion/thread", number=299)["may_raise_concern"]
+        assert len(call("change_log/page", number=1)["entries"]) == 3
 
 
 def fill_with_comments(number, text):
