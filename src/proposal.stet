@@ -117,6 +117,7 @@ pub fn bloc_today(id: Text, on_roll: Employer, records: Records) -> Bloc {
   bloc_of(id, employer_today(id, on_roll, records))
 }
 
+// Everyone on a roll has a record, since no maintainer is ever deleted.
 fn employer_today(id: Text, on_roll: Employer, records: Records) -> Employer {
   claim identical(result, proposal_rules.recorded(id, on_roll, records))
 

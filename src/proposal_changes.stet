@@ -32,7 +32,8 @@ pub fn State.act(edit self, edit tx: Tx, number: Int, action: Action) {
     fails calls.CallError(e) and identical(e, not_admitted())
   }
 
-  // These rules are slow to prove, so that's done once here, and not for each mutation.
+  // These rules are slow to prove, so that's done once here, and not for each mutation. The
+  // claims before `tells_milestones_of` and `tells_deeds_of` are steps toward them.
   claim if succeeds {
     (start, end) = ((old @events).count_in(:under(number)), @events.count_in(:under(number)))
     (old self).saved(number) is some(was)
