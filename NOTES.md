@@ -4,24 +4,24 @@
 
 Each has an answer for now, which the owner may want to change.
 
-1. **May a newcomer be made a chair under a name that's taken?** No. The ticket only lists renames and admissions, but a chair can comment, so they could speak as someone else. ADMIN_EMAIL is never refused, so it can add a second "Chair".
-2. **Is an invitee mailed when they're retired?** No. The ticket mails whoever is retired, but gives invitees no news, and their address may be a stranger's.
-3. **May a former chair take a maintainer's name?** Yes, if they were never a maintainer, since they're a newcomer again. Their old comments then show that name. The alternative is for a discussion to keep the names that people had, as the log does.
+1. **Does a concern that lapses a proposal get a mail of its own?** Yes. The author is mailed about the concern as well as the lapse, since it's still live and would carry over.
+2. **Is someone whose account is disabled told that their concern was cleared?** No. The ticket mails "even a retired one", and disabling retires, but a disabled account gets no news of proposals.
+3. **Is a reminder out of date once a comment period has begun?** Yes, if it's still waiting to be sent. So is one to someone who has since endorsed or cleared their concern, and has no other reason to get it.
 
 ## Rules that must always hold
 
 ### Who may see and do what
 
 - A **visitor** can only sign in or create an account. A **newcomer**, who has an account, sees nothing of the project until the chair admits them.
-- A **maintainer** sees every proposal and every maintainer. They can post proposals, comment and raise concerns on any of them, and endorse the proposals whose roll they're on.
+- A **maintainer** sees every proposal and every maintainer. They can post proposals, reopen lapsed ones, comment and raise concerns on any that's open, and endorse the proposals whose roll they're on.
 - A **retired** maintainer can still read everything, but only takes part in proposals whose roll they're already on. They can always clear a concern of their own.
-- Only a **chair** admits, retires or reinstates a maintainer, records an employer, or changes the two time limits or the allowance. Only a chair sees email addresses. Being chair gives no vote, but a chair can also be a maintainer.
+- Only a **chair** admits, retires or reinstates a maintainer, records an employer, or changes the three time limits or the allowance. Only a chair sees email addresses. Being chair gives no vote, but a chair can also be a maintainer.
 - A maintainer's or chair's rename, or an admission, is refused if another maintainer (even a retired one) or chair has that name. Names are compared as employers are. A newcomer's own choice is never refused for this, and names already shared stay.
 
 ### The roll
 
 - A proposal's roll is its author and every other maintainer who joined or took part within the activity window, apart from those who have retired, and invitees who haven't accepted.
-- The roll, its employers and the length of the comment period are fixed when the proposal opens.
+- The roll, its employers, the term and the length of the comment period are fixed when the proposal opens.
 - Joining, and every way of taking part, is recorded as activity. Accepting an invitation counts as joining, and an ordinary password reset doesn't.
 - Nobody can make someone else look active, except that the chair's admitting or reinstating them counts as joining.
 
@@ -29,21 +29,29 @@ Each has an answer for now, which the owner may want to change.
 
 - Only someone on the roll can endorse, once, and only for themselves.
 - Nobody is counted as endorsing words that they haven't seen. Only the author can revise a proposal, and that clears every endorsement.
-- Only a concern's author or the chair can clear it. It's never deleted, reworded or raised from someone else's account.
+- Only a concern's author or the chair can clear it. It's never deleted or reworded, and never raised from someone else's account, though a reopening carries it over.
 
 ### Passing
 
 - The final comment period runs only while more than half of the roll endorses and no concern is live. If either stops being true, it starts again from the beginning.
 - A proposal passes only at the end of a full, unopposed comment period, with a majority of its roll that then spans two employers, both by the roll and by the chair's records. A change of record at or after the deadline is too late to stop a pass.
 - A majority starts the period. If that runs out short of two employers, whatever later supplies the second, an endorsement or a changed record, starts a fresh, full period. A second employer that comes during a period restarts nothing.
-- Nothing else holds a proposal up. Its period begins as soon as it may, and it passes as soon as a period ends with all that it needs.
+- Until it lapses, nothing else holds a proposal up. Its period begins as soon as it may, and it passes as soon as a period ends with all that it needs.
 - Only its author or the chair can withdraw a proposal.
-- A proposal that has passed or been withdrawn never changes, and none is ever deleted. Nor is anything in its history.
+- A proposal that has passed, lapsed or been withdrawn never changes, and none is ever deleted. Nor is anything in its history.
+
+### Lapsing and reopening
+
+- An open proposal lapses at the first moment, at or after the end of its term, when no comment period is running. It never lapses before that, and once lapsed it never passes.
+- Whatever is done or recorded from that moment is too late, even if the server was down.
+- Only a current maintainer reopens a proposal, and only one that has lapsed. No proposal is reopened twice.
+- Reopening makes a new proposal with the same final words, the reopener as author, that day's roll and limits, and no endorsements.
+- Each concern that was live at the lapse is live on the new proposal, once, with its author, words and date. No other is.
 
 ### The record
 
-- A proposal's history has all that was done to it, each start, reset and end of its comment period, and its passing. It has nothing else, and nothing twice.
-- Every opening, concern, decision and entry is dated when it happened. A pass is dated by the end of its period.
+- A proposal's history has all that was done to it, each start, reset and end of its comment period, and its passing or lapse. It has nothing else, and nothing twice.
+- Every opening, concern, decision and entry is dated when it happened. A pass is dated by the end of its period, and a lapse by when it was due.
 
 ### The log
 
@@ -52,32 +60,41 @@ Each has an answer for now, which the owner may want to change.
 
 ### The allowance
 
-- Each account has a daily allowance. Each accepted proposal, revision, comment, concern, endorsement and rename uses one, and once it's spent those are refused. Taking back, clearing and withdrawing are free.
-- The allowance never stops anyone's first concern on a proposal.
+- Each account has a daily allowance. Each accepted proposal, reopening, revision, comment, concern, endorsement and rename uses one, and once it's spent those are refused. Taking back, clearing and withdrawing are free.
+- The allowance never stops anyone's first concern on a proposal. One that was carried over uses none of theirs, and isn't their first.
 - It renews at midnight UTC, and not on a restart.
 
 ## Other rules that a user would notice
 
 - The activity window starts at 90 days and the comment period at 10. A day is 24 hours. Someone whose last activity was exactly one window ago is away.
+- The term starts at 60 days, and a chair can set it from 14 to 365. A proposal that was open before there were terms has 60 days from when this version first started.
 - The allowance starts at 100. A chair can set it for everyone, from 20 to 100,000, and that applies at once. A refusal says when it renews, and keeps what was typed.
 - A first concern uses one too, even if it goes over. Saving the same words or name uses none. A chair who invites someone again under another name uses one of their own.
-- Taking part means posting, revising or withdrawing a proposal, endorsing or taking that back, raising or clearing a concern, or commenting. Reading and signing in don't count.
+- Taking part means posting, reopening, revising or withdrawing a proposal, endorsing or taking that back, raising or clearing a concern, or commenting. Reading and signing in don't count, and nor does having a concern carried over.
 - A maintainer who is away can also press "I'm back", which counts as joining again. It puts them on later rolls only.
 - Posting a proposal doesn't endorse it.
 - The chair records an unaffiliated volunteer as independent, and each independent counts as an employer of their own.
 - A comment period runs even while the server or its mail is down.
 - A concern that arrives at or after the end of the comment period is too late, if the proposal had all else that it needed. That's so even if the server was down at the time.
+- After the term, a concern, a revision or a taken-back endorsement that stops the period is accepted, and the proposal lapses with it. Its history shows the period's reset or end, and then the lapse.
+- Reopening shows the roll first, and is stopped once if that has changed since it was shown. A second reopening is refused with the new proposal's number.
 - A proposal whose roll has only one employer can be posted and discussed, but can't pass. The form and the proposal both say so.
 - Employers' names that differ only in case, spacing, punctuation, trademark signs, invisible characters or the width of their letters are one employer, as are those with Greek or Cyrillic letters whose capitals look Latin. Such a name is saved as colleagues already have it. "Acme" and "Acme Inc." are two, so the form suggests the names in use. A name with nothing but what's ignored is refused.
 - A chair has to give a reason for clearing someone else's concern, and anyone has to for withdrawing a proposal.
 - "For you" lists the proposals to which your endorsement would add something that's missing: a vote toward the majority, or a second employer by the roll or by the records. Nobody is asked for an employer while the whole roll has only one, by either count.
 - An open proposal shows the smaller of its two counts of employers, and names everyone on its roll who has moved. A decided one shows the roll's count, whoever moves later.
 - When someone changes their name, old rolls and discussions show the new one.
+- A newcomer can't be made a chair under a name that's taken. ADMIN_EMAIL is never refused, so it can add a second "Chair".
+- A former chair who was never a maintainer is a newcomer again, and can take any name. A discussion marks them as "former chair".
+- What people write can have headings, bold, lists, code and links. Only an http or https address makes a link, and any other is shown as typed.
 - A discussion is shown 50 entries at a time, and opens at the newest. A text with far more formatting than anyone would write, such as a comment with 50 code blocks, is shown plain.
 - The log is shown 50 entries at a time, newest first. An entry keeps the names that people had then, and each limit that changes gets its own. Changes from before there was a log aren't in it.
 - Whoever is retired is mailed, even if they've been disabled, or reinstated before it's sent. That's unless their mail is off, or they're an invitee.
 - A decided proposal takes no more comments.
-- Every maintainer who could object, even one who is away, is emailed when someone else posts or revises a proposal, when its comment period begins and when it passes. Each can turn that off. A mail that's held up is dropped if it's unwanted or out of date by then.
+- Every maintainer who could object, even one who is away, is emailed when someone else posts, reopens or revises a proposal, when its comment period begins and when it passes or lapses.
+- Seven days before a term ends, unless a period is running then, one reminder goes to the author, to anyone with a live concern, and to anyone who has the proposal in "For you". If the server was down, it goes late, unless the proposal has been decided.
+- An author is mailed when someone else raises a concern. A concern's author, even a retired one, is mailed when someone else clears it.
+- Anyone can turn their mail off. A mail that's held up is dropped if it's unwanted or out of date by then, as is one about a concern that has been cleared.
 - An admitted invitee is listed as invited, and gets no news, until they accept. One who already has a seat keeps it, since rolls are fixed. One who is retired is listed as retired, and accepting doesn't undo that.
 - An invitation can't be deleted once the invitee has been admitted as a maintainer.
 - Disabling an account also retires its maintainer. Their seats, endorsements and concerns stay.
