@@ -11,7 +11,7 @@ import ./time_limits { Limits }
 fn set_limits(window_days: Int, comment_days: Int) {
   saved = the_chair().send(Server.time_limits.current())
   _ = the_chair()
-    .send(Server.time_limits.change(Edit.of(saved, Limits { window_days, comment_days })))
+    .send(Server.time_limits.change(Edit.of(saved, Limits { ..saved, window_days, comment_days })))
 }
 
 pub fn log_read_by(reader: TestClient) -> List<Text> {

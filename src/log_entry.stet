@@ -4,7 +4,7 @@ import ./maintainer { Employer }
 // The name is the one that they had just before the change, so no later rename alters an entry.
 pub data Named { id: Text, name: Text }
 
-pub type Limit = window_days | comment_days | daily_allowance
+pub type Limit = window_days | comment_days | daily_allowance | term_days
 
 pub type Change =
   | admitted(Named, Employer)

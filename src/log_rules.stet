@@ -89,6 +89,7 @@ fn State.value_of(self, limit: Limit) -> Int {
   match limit {
     :window_days => @policy.window_days
     :comment_days => @policy.comment_days
+    :term_days => @policy.term_days
     :daily_allowance => @daily_allowance
   }
 }

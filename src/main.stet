@@ -28,6 +28,9 @@ fn main() {
     earlier_pages.remember(edit page, database.upload_folder().path)
     people.add_first_chair()
     database.change(rules.no_caller(), state.mark_invitees)
+    for number in database.change(rules.no_caller(), state.begin_terms) {
+      database.change(rules.no_caller(), (db, tx) => state.give_term(edit db, edit tx, number))
+    }
 
     // Up to four cores serve requests. They share what's provided above, and each has its own
     // copy of anything that's created inside this call (stet doc SERVICE.cores).

@@ -3,9 +3,10 @@ import time
 
 pub type WindowDays = Int where 7 <= it <= 730, "Choose from 7 to 730 days."
 pub type CommentDays = Int where 1 <= it <= 90, "Choose from 1 to 90 days."
+pub type TermDays = Int where 14 <= it <= 365, "Choose from 14 to 365 days."
 
-// The two time limits. Each proposal keeps the ones that it opened with.
-pub data Policy { window_days: WindowDays, comment_days: CommentDays }
+// The time limits. Each proposal keeps the ones that it opened with.
+pub data Policy { window_days: WindowDays, comment_days: CommentDays, term_days: TermDays = 60 }
 
 pub const usual_policy = Policy { window_days: 90, comment_days: 10 }
 
@@ -13,6 +14,8 @@ pub const usual_policy = Policy { window_days: 90, comment_days: 10 }
 pub fn Policy.window(self) -> Duration { 24h * @window_days }
 
 pub fn Policy.comment_period(self) -> Duration { 24h * @comment_days }
+
+pub fn Policy.term(self) -> Duration { 24h * @term_days }
 
 pub type Allowance = Int where 20 <= it <= 100_000, "Choose from 20 to 100,000."
 

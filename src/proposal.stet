@@ -32,7 +32,8 @@ pub type Outcome = open | passed(at: Moment) | withdrawn(at: Moment)
 pub data Proposal {
   author_id: Text,
   opened_at: Moment,
-  policy: Policy,  // as it was when this opened
+  policy: Policy,                // as it was when this opened
+  term_ends_at: Moment? = none,  // Earlier releases saved none (see `give_term`).
   roll: Roll,
   wording: Wording,
   version: Int = 1,

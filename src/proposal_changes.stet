@@ -17,7 +17,15 @@ pub fn State.post(edit self, edit tx: Tx, take wording: Wording) -> Int {
   number = @proposals.size() + 1
   everyone = @maintainers.all().to_map()
   roll = proposal.roll_of(everyone, @policy, tx.now)
-  new = Proposal { author_id: tx.user_id, opened_at: tx.now, policy: @policy, roll, wording }
+  new = Proposal {
+    author_id: tx.user_id,
+    opened_at: tx.now,
+    policy: @policy,
+    term_ends_at: tx.now + @policy.term(),
+    roll,
+    wording,
+  }
+
   prove proposal_rules.opens_fairly(new, everyone, @policy, tx.user_id, tx.now)
 
   @proposals.insert(number, new)
@@ -146,6 +154,24 @@ fn State.reconsider(edit self, edit tx: Tx, number: Int) {
   if current.period == was.period { return }
   @proposals.put(number, current)
   @record_milestone(edit tx, number, was, current, tx.now)
+}
+
+// Returns the numbers of the open proposals that an earlier release left without a term.
+pub fn begin_terms(edit db: State, edit tx: Tx) -> List<Int> {
+  tx.allow_when_full()
+  if db.terms_began_at is none { db.terms_began_at = tx.now }
+  db.open_numbers().filter(number => db.proposals.get(number)?.term_ends_at is none)
+}
+
+// Each has a change of its own, since together they may be more than one change can save.
+pub fn give_term(edit db: State, edit tx: Tx, number: Int) {
+  tx.allow_when_full()
+  began_at = db.terms_began_at else panic("begin_terms comes first")
+  catch_up(edit db, edit tx, number)
+  db.reconsider(edit tx, number)
+  saved = db.proposals.get(number) else panic("a proposal is never deleted")
+  if saved.outcome is not :open or saved.term_ends_at is not none { return }
+  db.proposals.put(number, Proposal { ..saved, term_ends_at: began_at + saved.policy.term() })
 }
 
 pub fn State.period_ends(self) -> store.Times<Int> { @proposals.times(it => it.period_ends) }

@@ -16,6 +16,7 @@ pub fn opens_fairly(
     and new.roll.has(user_id)
     and new.opened_at == now
     and new.policy == policy
+    and new.term_ends_at == now + 24h * policy.term_days
     and new.endorsers.size == 0
     and new.concerns.is_empty()
     and new.period is :stopped
@@ -34,6 +35,14 @@ pub fn keeps_its_roll(was: Proposal, new: Proposal) -> Bool {
     and new.policy == was.policy
     and new.author_id == was.author_id
     and new.opened_at == was.opened_at
+}
+
+// One that was saved without a term gets it from when terms began.
+pub fn keeps_its_term(was: Proposal, new: Proposal, terms_began_at: Moment?) -> Bool {
+  new.term_ends_at == was.term_ends_at
+    or (was.term_ends_at is none
+      and terms_began_at is some(began_at)
+      and new.term_ends_at == began_at + 24h * was.policy.term_days)
 }
 
 pub fn only_own_endorsement(was: Proposal, new: Proposal, user_id: Str) -> Bool {

@@ -14,6 +14,7 @@ pub data Summary {
   title: Text,
   author: Text,
   opened_at: Moment,
+  term_ends_at: Moment?,
   outcome: Outcome,
   roll: ShownRoll,
   progress: Progress,
@@ -27,6 +28,7 @@ fn summarize(db: State, viewer: Viewer, number: Int, current: Proposal) -> Summa
     title: current.wording.title,
     author: db.name_of(viewer, current.author_id),
     opened_at: current.opened_at,
+    term_ends_at: current.term_ends_at,
     outcome: current.outcome,
     roll: rolls.show(db, viewer, current.roll, current.endorsers),
     progress: Progress(current, db.records(viewer)),

@@ -60,6 +60,7 @@ pub fn State.set_policy(edit self, tx: Tx, limits: Policy) {
   check_is_chair(tx)
   @log_limit(tx, :window_days, @policy.window_days, limits.window_days)
   @log_limit(tx, :comment_days, @policy.comment_days, limits.comment_days)
+  @log_limit(tx, :term_days, @policy.term_days, limits.term_days)
   @policy = limits
 }
 

@@ -12,6 +12,7 @@ pub State is saved_state.Stored {
     State {
       policy,
       daily_allowance,
+      terms_began_at,
       names,
       wants_mail,
       usage,
@@ -80,6 +81,13 @@ pub State is saved_state.Stored {
     keep_rolls = after.all_edits(before, proposal_rules.keeps_its_roll)
     kept_rolls = tx.keeps_rule("a roll is fixed when its proposal opens", keep_rolls)
     proved require kept_rolls
+
+    begin_once = terms_began_at == before.terms_began_at
+      or (before.terms_began_at is none and terms_began_at == tx.now)
+    keep_terms =
+      after.all_edits(before, (was, new) => proposal_rules.keeps_its_term(was, new, terms_began_at))
+    kept_terms = tx.keeps_rule("a proposal keeps the term that it has", begin_once and keep_terms)
+    proved require kept_terms
 
     // ## Taking part
 

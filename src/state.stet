@@ -33,9 +33,10 @@ pub type UserName = Text
 pub type State {
   pub readonly policy: Policy = usual_policy,
   pub readonly daily_allowance: Allowance = 100,
-  names: store.Table<Text, UserName> = store.Table(),          // by account id
-  wants_mail: store.Table<Text, Bool> = store.Table(),         // by account id
-  usage: store.Table<Text, Usage> = store.Table(),             // by account id
+  terms_began_at: Moment? = none,  // when a release that has terms first started
+  names: store.Table<Text, UserName> = store.Table(),  // by account id
+  wants_mail: store.Table<Text, Bool> = store.Table(),  // by account id
+  usage: store.Table<Text, Usage> = store.Table(),  // by account id
   maintainers: store.Table<Text, Maintainer> = store.Table(),  // by account id
 
   // By number, from 1.

@@ -153,7 +153,14 @@ fn anns_proposal() -> Proposal {
   roll["bo"] = :company("Acme")
   roll["cy"] = :company("Birch")
   wording = Wording { title: "Use tabs", body: "Everywhere." }
-  Proposal { author_id: "ann", opened_at: today, policy: usual_policy, roll, wording }
+  Proposal {
+    author_id: "ann",
+    opened_at: today,
+    policy: usual_policy,
+    term_ends_at: today + 24h * 60,
+    roll,
+    wording,
+  }
 }
 
 fn broken_by_posting(user_id: Str, tamper: fn(edit Proposal)) -> Text {
@@ -191,6 +198,7 @@ test "a proposal opens with the active maintainers, and is never deleted" {
   expect broken_by_posting("ann", new => { _ = new.endorsers.add("cy") }) == rule
   expect broken_by_posting("ann", new => { new.outcome = :passed(today) }) == rule
   expect broken_by_posting("ann", new => { new.opened_at = today - 1ms }) == rule
+  expect broken_by_posting("ann", new => { new.term_ends_at = none }) == rule
   for id in ["bo", "di", "stranger"] {
     expect broken_by_posting("ann", new => { new.roll[id] = :independent }) == rule
   }
@@ -205,6 +213,24 @@ test "a roll is fixed when its proposal opens" {
   expect broken_by_editing("chair", was, new => { new.roll["di"] = :independent }) == rule
   expect broken_by_editing("chair", was, new => { new.roll["bo"] = :independent }) == rule
   expect broken_by_editing("chair", was, new => { new.policy.comment_days = 1 }) == rule
+}
+
+test "a proposal keeps the term that it has" {
+  (rule, was) = ("a proposal keeps the term that it has", anns_proposal())
+  other_end: Moment? = each(none, some(today + 24h * 61))
+  expect broken_by_editing("chair", was, new => { new.term_ends_at = other_end }) == rule
+
+  var before = sample_state()
+  before.terms_began_at = today - 24h
+  before.proposals.put(1, Proposal { ..was, term_ends_at: none })
+  expect broken_rule("", before, db => db.proposals.put(1, was)) == rule
+  expect broken_rule("", before, db => { db.terms_began_at = today }) == rule
+
+  // A start that was cut short left this one without its term.
+  var after = copy before, tx = tx_of("")
+  for number in begin_terms(edit after, edit tx) { give_term(edit after, edit tx, number) }
+  expect after.proposals.get(1)?.term_ends_at == today + 24h * 59
+  expect broken_rule("", before, db => { db = copy after }) == ""
 }
 
 fn endorsed_by(ids: [Text], period: proposal.CommentPeriod = :stopped) -> Proposal {
@@ -619,7 +645,16 @@ test "what someone adds comes out of their allowance, and nothing else that they
 
 // ## The log
 
-type Logged = admission | retirement | reinstatement | move | rename | window | period | allowance
+type Logged =
+  | admission
+  | retirement
+  | reinstatement
+  | move
+  | rename
+  | window
+  | period
+  | term
+  | allowance
 
 // Has the chair make the change as the server would, and then tampers with its entry.
 fn broken_by_logging(kind: Logged, tamper: fn(edit State, LogEntry)) -> Text {
@@ -639,6 +674,7 @@ fn broken_by_logging(kind: Logged, tamper: fn(edit State, LogEntry)) -> Text {
       :rename => db.set_name(tx, "bo", "BO")
       :window => db.set_policy(tx, Policy { ..usual_policy, window_days: 7 })
       :period => db.set_policy(tx, Policy { ..usual_policy, comment_days: 7 })
+      :term => db.set_policy(tx, Policy { ..usual_policy, term_days: 14 })
       :allowance => db.set_allowance(tx, 20)
     }
 

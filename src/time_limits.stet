@@ -1,13 +1,14 @@
-// Reading and setting the activity window and the comment period.
+// Reading and setting the activity window, the comment period and the term.
 import calls { Edit }
 import server/backend { Staff, Tx, User }
-import ./policy { CommentDays, Policy, WindowDays }
+import ./policy { CommentDays, Policy, TermDays, WindowDays }
 import ./state { State }
 
-pub data Limits { window_days: WindowDays, comment_days: CommentDays }
+pub data Limits { window_days: WindowDays, comment_days: CommentDays, term_days: TermDays }
 
 fn Limits.new(saved: Policy) -> Limits {
-  Limits { window_days: saved.window_days, comment_days: saved.comment_days }
+  Policy { window_days, comment_days, term_days } = saved
+  Limits { window_days, comment_days, term_days }
 }
 
 export query current(user: User, db: State) -> Limits {
@@ -16,7 +17,7 @@ export query current(user: User, db: State) -> Limits {
 }
 
 export mutation change(_chair: Staff, edit db: State, edit tx: Tx, limits: Edit<Limits>) -> Limits {
-  Limits { window_days, comment_days } = limits.over(Limits(db.policy))
-  db.set_policy(tx, Policy { window_days, comment_days })
+  Limits { window_days, comment_days, term_days } = limits.over(Limits(db.policy))
+  db.set_policy(tx, Policy { window_days, comment_days, term_days })
   Limits(db.policy)
 }

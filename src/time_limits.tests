@@ -1,5 +1,6 @@
 import test_tabs { css }
 import server/scenarios { wait }
+import ./change_log { log_read_by }
 import ./main { play }
 import ./rolls
 import ./roster { listed, the_chair }
@@ -40,12 +41,41 @@ test "the chair's new limits apply to later proposals, and not to open ones"
   })
 }
 
+fn days_of_term(number: Int) -> Int? {
+  summary = the_chair().send(Server.proposals.one(number)).summary
+  (try summary.term_ends_at - summary.opened_at).ms() / 24h.ms()
+}
+
+test "the chair sets the term for later proposals, within its bounds, and that's logged"
+    with scenarios, test_tabs {
+  play(() => {
+    (ann, _, _) = three_with_a_proposal()
+    wait(24h * 5)
+    tab = the_chair().open_tab("/process")
+    for days in ["13", "366"] {
+      tab.type("Term, in days", days)
+      tab.click("Save")
+      expect tab.is_visible("Choose from 14 to 365 days.")
+    }
+
+    tab.type("Term, in days", "14")
+    tab.click("Save")
+    expect log_read_by(ann)[..2]
+      == ["Chair changed the term from 60 to 14 days", "Chair admitted Cy (Birch)"]
+    expect days_of_term(rolls.post(ann)) == 14 and days_of_term(1) == 60
+  })
+}
+
 test "a maintainer can't change the limits" with scenarios, test_tabs {
   play(() => {
     (ann, _, _) = three_with_a_proposal()
     expect not ann.open_tab("/process").is_visible("Save")
-    shorter =
-      Edit.of(ann.send(Server.time_limits.current()), Limits { window_days: 7, comment_days: 1 })
+    shorter = Edit.of(ann.send(Server.time_limits.current()), Limits {
+      window_days: 7,
+      comment_days: 1,
+      term_days: 14,
+    })
+
     expect ann.send(Server.time_limits.change(shorter)) fails e and e.kind is :forbidden
   })
 }

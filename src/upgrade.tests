@@ -1,10 +1,16 @@
 // Starting on what an earlier release saved.
 import server/members
+import server/rules
 import server/saved_state
-import server/scenarios
+import server/scenarios { checkpoint, kill, start, wait }
+import server/store
+import ./history { Event }
 import ./main
+import ./policy { usual_policy }
+import ./proposal { Proposal, Wording }
+import ./proposals
 import ./roles { Role }
-import ./roster { listed }
+import ./roster { listed, the_chair }
 import ./state { admit_unmarked_invitee, database }
 
 fn save_old_data() {
@@ -27,9 +33,62 @@ fn main_on_old_data() -> u8 {
   main.main()
 }
 
+const settings: [Str] = ["ADMIN_EMAIL=chair@example.com", "ADMIN_PASSWORD=a-password"]
+
 test "an invitee whom an earlier release admitted is listed as invited" with scenarios {
-  settings: [Str] = ["ADMIN_EMAIL=chair@example.com", "ADMIN_PASSWORD=a-password"]
   scenarios.run(main_on_old_data, settings: settings, () => {
     expect listed("di").standing is :invited
+  })
+}
+
+// Today's rules would refuse a proposal that has no term, so this has none of them.
+type EarlierState { proposals: store.Table<Int, Proposal> = store.Table() }
+
+EarlierState is store.Tables
+
+EarlierState is saved_state.Stored {
+  keeps_members = true
+  keeps_jobs = true
+
+  fn rules(_before: EarlierState, _after: EarlierState, edit _tx: saved_state.Tx) {}
+}
+
+const earlier_database = saved_state.Database<EarlierState>.new()
+
+fn save_proposal_without_term() {
+  with saved_state.Store = earlier_database.open(state.store_options) {
+    earlier_database.change(rules.no_caller(), (db, tx) => db.proposals.put(1, Proposal {
+      author_id: "ann",
+      opened_at: tx.now - 24h * 200,
+      policy: usual_policy,
+      roll: Map(),
+      wording: Wording { title: "Use tabs", body: "Everywhere." },
+    }))
+
+    earlier_database.close()
+  }
+}
+
+fn main_after_release_without_terms() -> u8 {
+  if Env.args().has("--first") {
+    save_proposal_without_term() catch _ { return 1 }
+  }
+
+  main.main()
+}
+
+test "a proposal that was already open has 60 days from the first start, however many follow"
+    with scenarios {
+  scenarios.run(main_after_release_without_terms, autostart: false, settings: settings, () => {
+    day_60 = Moment.from_ms(checkpoint().at) + 24h * 60
+    start(["--first"])
+    for _ in 0..2 {
+      wait(24h * 20)
+      kill()
+      start(["--again"])
+    }
+
+    ends_at = the_chair().send(Server.proposals.one(1)).summary.term_ends_at else panic("no term")
+    expect day_60 <= ends_at < day_60 + 1m
   })
 }

@@ -75,6 +75,7 @@ view LimitsForm(limits: Limits) {
     </hgroup>
     <Field label="Activity window, in days" inputmode="numeric" value={edit @draft.window_days}/>
     <Field label="Comment period, in days" inputmode="numeric" value={edit @draft.comment_days}/>
+    <Field label="Term, in days" inputmode="numeric" value={edit @draft.term_days}/>
     <footer><button class="primary">"Save"</button></footer>
   </form>
 }
