@@ -49,7 +49,7 @@ pub fn State.records(self, _viewer: Viewer) -> read Records {
   @maintainers
 }
 
-// The job that ends a comment period may run late, so this doesn't wait for it.
+// The job that ends a period or a term may run late, so this doesn't wait for it.
 pub fn State.proposal(self, _viewer: Viewer, number: Int, now: Moment) -> Proposal {
   var found = @proposal_as_saved(number)
   found.catch_up(@maintainers, now)
@@ -169,6 +169,7 @@ pub spec fn State.permits(self, tx: Tx, number: Int, action: Action) -> Bool {
 
   @is_insider(tx.user_id, tx.role)
     and proposal_rules.passing_time(subject, @maintainers, tx.now) is none
+    and proposal_rules.lapsing_time(subject, @maintainers, tx.now) is none
     and actions.refusal(subject, actor, action) is none
 }
 

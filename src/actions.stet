@@ -54,6 +54,7 @@ pub fn refusal(proposal: Proposal, actor: Actor, action: Action) -> Str? {
   match proposal.outcome {
     :passed(_) => return "This proposal has already passed."
     :withdrawn(_) => return "This proposal has been withdrawn."
+    :lapsed(_) => return "This proposal has lapsed."
     :open => {}
   }
 
@@ -119,9 +120,11 @@ pub fn apply(
   // Nothing that anyone does passes a proposal, so there's always time to object to it.
   claim if old proposal.outcome is :open { proposal.outcome is not :passed(_) }
 
-  // Objecting to a proposal, or rewording it, stops the clock.
+  // Objecting to a proposal, or rewording it, stops the clock. After its term, that lapses it.
   claim if old proposal.outcome is :open and action is :raise_concern(_) | :revise(_) {
-    proposal.outcome is :open and proposal.period is :stopped
+    is_after_term = proposal.term_ends_at is some(ends_at) and ends_at <= now
+    proposal.period is :stopped
+      and proposal.outcome == if is_after_term { :lapsed(now) } else { :open }
   }
 
   match action {

@@ -15,7 +15,14 @@ fn sample() -> Proposal {
   roll["ed"] = :company("Birch")
   roll["flo"] = :independent
   wording = Wording { title: "Use tabs", body: "Everywhere." }
-  Proposal { author_id: "ann", opened_at: day(0), policy: usual_policy, roll, wording }
+  Proposal {
+    author_id: "ann",
+    opened_at: day(0),
+    policy: usual_policy,
+    term_ends_at: day(60),
+    roll,
+    wording,
+  }
 }
 
 pub fn no_moves() -> Records {
@@ -51,7 +58,7 @@ test "a concern blocks until the last instant of the period, and no later" {
   var in_time = endorsed_by(["ann", "bo", "cy", "ed"]), late = copy in_time
   expect attempt(edit in_time, "flo", :raise_concern("No."), day(10) - 1ms)
   in_time.catch_up(no_moves(), day(9_000))
-  expect in_time.outcome is :open
+  expect in_time.outcome == :lapsed(day(60))
 
   expect not attempt(edit late, "flo", :raise_concern("No."), each(day(10), day(9_000)))
   expect late.outcome == :passed(day(10))
@@ -68,14 +75,14 @@ test "the period starts over once the last concern is cleared" {
   expect proposal.period == :running(day(22))
 }
 
-test "one employer's majority waits for a second employer, however long that takes" {
+test "one employer's majority waits for a second employer, for as long as its term lasts" {
   var proposal = endorsed_by(["ann", "bo", "cy", "di"])
-  proposal.catch_up(no_moves(), day(500))
+  proposal.catch_up(no_moves(), day(58))
   expect proposal.period == :complete(day(10)) and proposal.outcome is :open
-  expect attempt(edit proposal, each("ed", "flo"), :endorse, day(501))
-  expect proposal.period == :running(day(511)) and proposal.outcome is :open
+  expect attempt(edit proposal, each("ed", "flo"), :endorse, day(60) - 1ms)
+  expect proposal.period == :running(day(70) - 1ms) and proposal.outcome is :open
   proposal.catch_up(no_moves(), day(9_000))
-  expect proposal.outcome == :passed(day(511))
+  expect proposal.outcome == :passed(day(70) - 1ms)
 }
 
 test "two independents are two employers, and one is not" {
@@ -95,7 +102,13 @@ type Step = endorse(Voter) | take_back(Voter) | raise | clear_oldest | revise | 
 
 // This has no deadlines. It just counts the days in a row that had a majority and no concern, and
 // counts again if the tenth goes by before there's a second employer.
-type Model { endorsers: Set<Voter> = Set(), raised: Int = 0, cleared: Int = 0, quiet_days: Int = 0 }
+type Model {
+  endorsers: Set<Voter> = Set(),
+  raised: Int = 0,
+  cleared: Int = 0,
+  quiet_days: Int = 0,
+  days_of_term_left: Int,
+}
 
 fn Model.is_quiet(self) -> Bool { @endorsers.size >= 4 and @cleared == @raised }
 
@@ -103,8 +116,12 @@ fn Model.has_two_employers(self) -> Bool { @endorsers.has(:ed) or @endorsers.has
 
 fn Model.has_passed(self) -> Bool { @quiet_days >= 10 and @has_two_employers() }
 
+fn Model.has_lapsed(self) -> Bool {
+  @days_of_term_left <= 0 and not @has_passed() and (not @is_quiet() or @quiet_days >= 10)
+}
+
 fn Model.follow(edit self, step: Step) {
-  if @has_passed() { return }
+  if @has_passed() or @has_lapsed() { return }
 
   has_run_out = @quiet_days >= 10
   match step {
@@ -113,7 +130,10 @@ fn Model.follow(edit self, step: Step) {
     :raise => @raised += 1
     :clear_oldest => @cleared = min(@cleared + 1, @raised)
     :revise => @endorsers = Set()
-    :wait(days) => @quiet_days += days
+    :wait(days) => {
+      @quiet_days += days
+      @days_of_term_left -= days
+    }
   }
 
   if not @is_quiet() or (has_run_out and @has_two_employers()) { @quiet_days = 0 }
@@ -124,11 +144,13 @@ const acme_runs_out: List<Step> = [
   :endorse(:ann), :endorse(:bo), :endorse(:cy), :endorse(:di), :wait(10),
 ]
 
-test "a proposal passes just when a count of its quiet days says so" (
+test "a proposal passes or lapses just when a count of its quiet days says so" (
   first: List<Voter>,
   later: List<Step>,
 ) {
-  var real = sample(), model = Model {}, today = 0
+  term_days = each(14, 365)
+  var real = Proposal { ..sample(), term_ends_at: day(term_days) }
+  var model = Model { days_of_term_left: term_days }, today = 0
   opening = each(first.map(voter => Step.endorse(voter)), acme_runs_out)
   for step in opening + later {
     now = day(today)
@@ -144,6 +166,7 @@ test "a proposal passes just when a count of its quiet days says so" (
     model.follow(step)
     real.catch_up(no_moves(), day(today))
     expect (real.outcome is :passed(_)) == model.has_passed()
+    expect (real.outcome is :lapsed(_)) == model.has_lapsed()
     expect (real.period is not :stopped) == model.is_quiet()
   }
 }

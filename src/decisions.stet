@@ -1,4 +1,4 @@
-// The record of the proposals that have passed or been withdrawn.
+// The record of the proposals that have passed, lapsed or been withdrawn.
 import server/backend { Now, User }
 import ./progress { Progress, Stage }
 import ./state { State }
@@ -20,7 +20,7 @@ export query list(user: User, now: Now, db: State) -> List<Decision> {
   for number in db.proposal_numbers(viewer) {
     current = db.proposal(viewer, number, now)
     decided_at = match current.outcome {
-      :passed(at) | :withdrawn(at) => at
+      :passed(at) | :withdrawn(at) | :lapsed(at) => at
       :open => continue
     }
 

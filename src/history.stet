@@ -2,7 +2,12 @@
 import ./actions { Action }
 import ./proposal { Proposal, Wording }
 
-pub type Milestone = period_started(ends_at: Moment) | period_stopped | period_ended | passed
+pub type Milestone =
+  | period_started(ends_at: Moment)
+  | period_stopped
+  | period_ended
+  | passed
+  | lapsed
 
 pub type Happening =
   | posted(author_id: Text, wording: Wording)
@@ -18,6 +23,7 @@ pub fn Event.person_id(self) -> Text? {
   }
 }
 
+// A lapse is an entry of its own, which follows this.
 pub fn milestone_between(was: Proposal, new: Proposal) -> Milestone? {
   if was.outcome is :open and new.outcome is :passed(_) { return :passed }
   if was.period == new.period or new.outcome is :withdrawn(_) { return none }

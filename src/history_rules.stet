@@ -5,7 +5,7 @@ import ./actions { Action }
 import ./history { Event, Milestone }
 import ./maintainer { Records }
 import ./proposal { Proposal }
-import ./proposal_rules { has_quiet_majority, passing_time }
+import ./proposal_rules { has_quiet_majority, lapsing_time, passing_time }
 
 // ## Nothing is made up
 
@@ -22,8 +22,10 @@ pub fn is_true(
 
   match event.what {
     :posted(_, _) => false
-    :acted(id, action) =>
-      event.at == now and passing_time(was, records, now) is none and was_done(action, id, was, new)
+    :acted(id, action) => event.at == now
+      and passing_time(was, records, now) is none
+      and lapsing_time(was, records, now) is none
+      and was_done(action, id, was, new)
     :reached(milestone) => was_reached(milestone, event.at, was, new, records, now)
   }
 }
@@ -53,6 +55,7 @@ fn was_reached(
 ) -> Bool {
   match milestone {
     :passed => new.outcome == :passed(at)
+    :lapsed => new.outcome == :lapsed(at)
     :period_started(ends_at) =>
       at == now and new.period == :running(ends_at) and new.period != was.period
     :period_ended => was.period == :running(at)
@@ -109,7 +112,7 @@ pub fn tells_each_deed(was: Proposal, new: Proposal, is_told: fn(Topic) -> Bool)
 }
 
 // Of the entries that a change adds, the end of a period that had run out comes `first`, and
-// whatever the change led to comes `last`.
+// whatever the change led to comes `last`. That leaves out a lapse, which follows them all.
 pub fn tells_each_milestone(
   was: Proposal,
   new: Proposal,

@@ -12,7 +12,7 @@ import ./history { Happening }
 import ./mail_settings
 import ./state { database }
 
-pub type News = posted | revised | final_comment(ends_at: Moment) | passed
+pub type News = posted | revised | final_comment(ends_at: Moment) | passed | lapsed
 
 pub News is Json { is_saved = true }
 
@@ -39,6 +39,7 @@ pub fn news_of(what: Happening) -> News? {
     :acted(_, :revise(_)) => :revised
     :reached(:period_started(ends_at)) => :final_comment(ends_at)
     :reached(:passed) => :passed
+    :reached(:lapsed) => :lapsed
     else => none
   }
 }
@@ -77,6 +78,7 @@ table headline(news: News) -> Str {
   :revised          => "Revised"
   :final_comment(_) => "Final comment"
   :passed           => "Passed"
+  :lapsed           => "Lapsed"
 }
 
 fn body(letter: Letter, site_url: Href) -> Text {
@@ -86,6 +88,7 @@ fn body(letter: Letter, site_url: Href) -> Text {
     :final_comment(ends_at) =>
       "has a majority. If you have a concern, raise it before {time.format_http(ends_at)}."
     :passed => "has passed."
+    :lapsed => "has lapsed, since it didn't pass within its term."
   }
 
   link: Href = "{site_url}/proposals/{letter.number}"

@@ -8,6 +8,7 @@ import ./main { play }
 import ./proposals
 import ./roster { record_at, the_chair }
 import ./taking_part { all_endorse, outcome, three_with_a_proposal }
+import ./time_limits { set_term }
 
 fn deadline() -> Moment {
   period = the_chair().send(Server.proposals.one(1)).summary.progress.period
@@ -39,22 +40,23 @@ test "a second employer that comes during the period restarts nothing" with scen
   })
 }
 
-test "one that comes 690 days after it starts a fresh period, in which anyone can object"
+test "one that comes 340 days after it starts a fresh period, in which anyone can object"
     with scenarios {
   play(() => {
+    set_term(365)
     (ann, bo, _) = three_with_a_proposal()
     all_endorse([ann, bo])
     day_10 = deadline()
-    wait(24h * 700)
+    wait(24h * 350)
     since = checkpoint()
     all_endorse([signed_in("Cy")])
     expect outcome() is :open
-    expect all_were_mailed_once(since, "raise it before Thu, 08 Feb 2029 09:00")
-    day_710 = deadline()
+    expect all_were_mailed_once(since, "raise it before Thu, 24 Feb 2028 09:00")
+    day_360 = deadline()
     expect milestones() == [
       :reached(:period_started(day_10)),
       :reached(:period_ended),
-      :reached(:period_started(day_710)),
+      :reached(:period_started(day_360)),
     ]
 
     wait(240h - 1m)
@@ -65,7 +67,7 @@ test "one that comes 690 days after it starts a fresh period, in which anyone ca
     }
 
     wait(1m)
-    expect outcome() == if is_opposed { :open } else { :passed(day_710) }
+    expect outcome() == if is_opposed { :open } else { :passed(day_360) }
   })
 }
 

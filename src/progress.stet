@@ -14,6 +14,7 @@ pub type Stage =
   | cannot_pass
   | passed
   | withdrawn
+  | lapsed
 
 // `employers` counts those of the endorsers. While a proposal is open, that's by the roll or by the
 // records, whichever has fewer.
@@ -80,6 +81,7 @@ spec fn is_true_of(stage: Stage, current: Proposal) -> Bool {
   match stage {
     :passed => current.outcome is :passed(_)
     :withdrawn => current.outcome is :withdrawn(_)
+    :lapsed => current.outcome is :lapsed(_)
     :cannot_pass => current.outcome is :open and is_one_employers
     :blocked => may_pass and is_opposed
     :gathering => may_pass and not is_opposed and not is_quiet
@@ -186,6 +188,7 @@ fn stage_of(current: Proposal) -> Stage {
 
   if current.outcome is :passed(_) { return :passed }
   if current.outcome is :withdrawn(_) { return :withdrawn }
+  if current.outcome is :lapsed(_) { return :lapsed }
   if not spans_two_employers(current.roll) { return :cannot_pass }
   if current.is_blocked() { return :blocked }
 

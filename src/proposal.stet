@@ -1,5 +1,5 @@
-// A proposal, and how it comes to pass. These functions save nothing, and are given the chair's
-// records and the time.
+// A proposal, and how it comes to pass or lapse. These functions save nothing, and are given the
+// chair's records and the time.
 import ./maintainer { Bloc, Employer, Maintainer, Records, bloc_of }
 import ./policy { Policy }
 import ./proposal_rules
@@ -27,7 +27,7 @@ pub data Concern { author_id: Text, text: Remark, raised_at: Moment, is_live: Bo
 // An open proposal's period is complete if it ran out short of two employers.
 pub type CommentPeriod = stopped | running(ends_at: Moment) | complete(ended_at: Moment)
 
-pub type Outcome = open | passed(at: Moment) | withdrawn(at: Moment)
+pub type Outcome = open | passed(at: Moment) | withdrawn(at: Moment) | lapsed(at: Moment)
 
 pub data Proposal {
   author_id: Text,
@@ -145,10 +145,16 @@ fn Proposal.has_unopposed_majority(self) -> Bool {
   @has_majority() and not @is_blocked()
 }
 
-// ## The comment period
+// ## The comment period and the term
 
-// Ends the comment period if its time is up. The proposal is dated by that end, so the result is
-// the same however late this is called.
+// When it will next change by itself.
+pub fn Proposal.deadline(self) -> Moment? {
+  if @outcome is not :open { return none }
+  if @period is :running(ends_at) { ends_at } else { @term_ends_at }
+}
+
+// Ends the comment period and the term if their time is up. The proposal is dated by those ends, so
+// the result is the same however late this is called.
 pub fn Proposal.catch_up(edit self, records: Records, now: Moment) {
   // The rules only judge what's changed, so this claims that an earned pass happens.
   claim if old @outcome is :open and old @period is :running(deadline) and deadline <= now {
@@ -166,24 +172,45 @@ pub fn Proposal.catch_up(edit self, records: Records, now: Moment) {
     or (old @outcome is :open
       and proposal_rules.passing_time(old self, records, now) is some(at)
       and @outcome == :passed(at))
+    or (old @outcome is :open
+      and proposal_rules.lapsing_time(old self, records, now) is some(at)
+      and @outcome == :lapsed(at))
+  claim if old @outcome is :open
+      and proposal_rules.lapsing_time(old self, records, now) is some(at) {
+    @outcome == :lapsed(at)
+  }
+
   claim @period == old @period or (old @period is :running(deadline) and deadline <= now)
   claim @outcome is not :open or not proposal_rules.is_overdue(self, now)
   claim identical(self, Proposal { ..old self, period: @period, outcome: @outcome })
 
-  if @outcome is :open and @period is :running(ends_at) and ends_at <= now {
-    ended_at = copy ends_at
+  deadline = @deadline() else return
+  if now < deadline { return }
+
+  if @period is :running(_) {
     is_unopposed = @has_unopposed_majority()
-    if is_unopposed and @has_two_employers(records) { @outcome = :passed(ended_at) }
-    @period = if is_unopposed { :complete(ended_at) } else { :stopped }
+    if is_unopposed and @has_two_employers(records) { @outcome = :passed(deadline) }
+    @period = if is_unopposed { :complete(deadline) } else { :stopped }
+  }
+
+  @lapse_if_out_of_time(deadline, now)
+}
+
+// No comment period has been running since `idle_since`.
+fn Proposal.lapse_if_out_of_time(edit self, idle_since: Moment, now: Moment) {
+  if @outcome is :open and @term_ends_at is some(ends_at) and ends_at <= now {
+    @outcome = :lapsed(max(ends_at, idle_since))
   }
 }
 
-// Starts or stops the comment period after a change. No change passes a proposal.
+// Starts or stops the comment period after a change. No change passes a proposal, but one that
+// stops the period after the term lapses it.
 pub fn Proposal.reconsider(edit self, records: Records, now: Moment) {
   if @outcome is not :open { return }
 
   if not @has_unopposed_majority() {
     @period = :stopped
+    @lapse_if_out_of_time(now, now)
   } else if @period is :stopped or (@period is :complete(_) and @has_two_employers(records)) {
     @period = :running(now + @policy.comment_period())
   }

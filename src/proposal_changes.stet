@@ -76,7 +76,7 @@ pub fn State.act(edit self, edit tx: Tx, number: Int, action: Action) {
 
   claim if succeeds { @tells_deeds_of(old self, number) }
 
-  // The job that ends a comment period may run late, and that mustn't let in a late concern.
+  // The job that ends a period or a term may run late, and that mustn't let in a late action.
   catch_up(edit self, edit tx, number)
 
   was = @proposal_to_act_on(tx, number, action)
@@ -86,7 +86,7 @@ pub fn State.act(edit self, edit tx: Tx, number: Int, action: Action) {
   actions.apply(edit changed, tx.user_id, action, @maintainers, tx.now)
   @proposals.put(number, changed)
   @record(edit tx, number, Event { at: tx.now, what: :acted(tx.user_id, action) })
-  @record_milestone(edit tx, number, was, changed, tx.now)
+  @record_milestones(edit tx, number, was, changed, tx.now)
 }
 
 // A deadline comes even when the server is full, so filling it mustn't shut out an objection.
@@ -96,7 +96,7 @@ pub fn State.make_room_to_stop(self, edit tx: Tx, number: Int) {
   if @proposals.get(number)?.period is some(:running(_) | :complete(_)) { tx.allow_when_full() }
 }
 
-// A job runs this at the end of each comment period.
+// A job runs this at the end of each comment period and term.
 pub fn catch_up(edit db: State, edit tx: Tx, number: Int) {
   claim if (old db).saved(number) is some(saved)
       and saved.outcome is :open
@@ -104,13 +104,19 @@ pub fn catch_up(edit db: State, edit tx: Tx, number: Int) {
     db.saved(number)?.outcome == :passed(at)
   }
 
+  claim if (old db).saved(number) is some(saved)
+      and saved.outcome is :open
+      and proposal_rules.lapsing_time(saved, db.maintainers, tx.now) is some(at) {
+    db.saved(number)?.outcome == :lapsed(at)
+  }
+
   was = db.proposals.get(number) else return
-  :running(ends_at) = was.period else return
+  deadline = was.deadline() else return
+  if tx.now < deadline { return }
   var current = copy was
   current.catch_up(db.maintainers, tx.now)
-  if current.period == was.period { return }
   db.proposals.put(number, current)
-  db.record_milestone(edit tx, number, was, current, ends_at)
+  db.record_milestones(edit tx, number, was, current, deadline)
 }
 
 fn State.catch_up_all(edit self, edit tx: Tx) {
@@ -153,7 +159,7 @@ fn State.reconsider(edit self, edit tx: Tx, number: Int) {
   current.reconsider(@maintainers, tx.now)
   if current.period == was.period { return }
   @proposals.put(number, current)
-  @record_milestone(edit tx, number, was, current, tx.now)
+  @record_milestones(edit tx, number, was, current, tx.now)
 }
 
 // Returns the numbers of the open proposals that an earlier release left without a term.
@@ -174,9 +180,10 @@ pub fn give_term(edit db: State, edit tx: Tx, number: Int) {
   db.proposals.put(number, Proposal { ..saved, term_ends_at: began_at + saved.policy.term() })
 }
 
-pub fn State.period_ends(self) -> store.Times<Int> { @proposals.times(it => it.period_ends) }
+pub fn State.deadlines(self) -> store.Times<Int> { @proposals.times(it => it.deadlines) }
 
-fn State.record_milestone(
+// `at` is when the period changed, if it did.
+fn State.record_milestones(
   edit self,
   edit tx: Tx,
   number: Int,
@@ -184,8 +191,13 @@ fn State.record_milestone(
   new: Proposal,
   at: Moment,
 ) {
-  milestone = history.milestone_between(was, new) else return
-  @record(edit tx, number, Event { at, what: :reached(milestone) })
+  if history.milestone_between(was, new) is some(milestone) {
+    @record(edit tx, number, Event { at, what: :reached(milestone) })
+  }
+
+  if new.outcome is :lapsed(due_at) {
+    @record(edit tx, number, Event { at: due_at, what: :reached(:lapsed) })
+  }
 }
 
 fn State.record(edit self, edit tx: Tx, number: Int, take event: Event) {
@@ -223,7 +235,7 @@ pub fn State.is_still_news(self, letter: Letter) -> Bool {
     :posted | :revised => is_open
     :final_comment(ends_at) =>
       is_open and (subject.period == :running(ends_at) or subject.period == :complete(ends_at))
-    :passed => true
+    :passed | :lapsed => true
   }
 
   is_true and @hears_of(subject, letter.recipient_id)

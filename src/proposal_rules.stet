@@ -114,6 +114,45 @@ pub fn is_not_held_up(
     and has_its_due(new, records)
 }
 
+// A proposal lapses when it's due to, or as a change stops its period after its term. Either way,
+// its term is over and no period is running.
+pub fn lapses_fairly(was: Proposal, new: Proposal, records: Records, now: Moment) -> Bool {
+  :lapsed(at) = new.outcome else return true
+  is_due = if lapsing_time(was, records, now) is some(due_at) {
+    at == due_at
+  } else {
+    at == now and not has_quiet_majority(new)
+  }
+
+  is_due and is_after_term(was, at) and new.period is not :running(_)
+}
+
+// Nothing is done to a proposal that's due to lapse, and none is left to stall after its term.
+pub fn lapses_promptly(was: Proposal, new: Proposal, records: Records, now: Moment) -> Bool {
+  if lapsing_time(was, records, now) is some(at) {
+    return new == Proposal { ..was, period: new.period, outcome: :lapsed(at) }
+  }
+
+  new.outcome is not :open or new.period is :running(_) or not is_after_term(was, now)
+}
+
+pub fn is_after_term(saved: Proposal, moment: Moment) -> Bool {
+  saved.term_ends_at is some(ends_at) and ends_at <= moment
+}
+
+// The first moment, at or after the end of its term, at which no period was running. It's none if
+// that hasn't come, or if the period passed it.
+pub fn lapsing_time(saved: Proposal, records: Records, now: Moment) -> Moment? {
+  term_ends_at = try saved.term_ends_at
+  at = if saved.period is :running(ends_at) and ends_at > term_ends_at {
+    ends_at
+  } else {
+    term_ends_at
+  }
+
+  if at <= now and passing_time(saved, records, now) is none { at } else { none }
+}
+
 pub fn is_overdue(saved: Proposal, now: Moment) -> Bool {
   saved.period is :running(ends_at) and ends_at <= now
 }
@@ -133,6 +172,7 @@ pub fn is_dated_truly(was: Proposal, new: Proposal, records: Records, now: Momen
     :open => true
     :withdrawn(at) => at == now
     :passed(at) => passing_time(was, records, now) == at
+    :lapsed(at) => at == (lapsing_time(was, records, now) else now)
   }
 
   has_true_outcome

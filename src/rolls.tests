@@ -69,8 +69,10 @@ test "an invitee has no seat until they accept, which counts as joining as a res
     expect names_on(roll_of(post(ann))) == ["Ann", "Cy"]
     expect names_on(ann.send(Server.rolls.next(true))) == ["Ann", "Cy"]
     wait(24h * 100)
-    expect since.outgoing_calls("MAIL").size == 1
-    expect since.outgoing_calls("MAIL Cy@example.com").size == 1
+
+    // Cy hears of the posting, and both hear of the lapse.
+    expect since.outgoing_calls("MAIL").size == 3
+    expect ["Ann", "Cy"].map(name => since.outgoing_calls("MAIL {name}@example.com").size) == [1, 2]
 
     set_password(invitation_for("di"))  // Her first invitation only lasted a week.
     wait(24h * 50)

@@ -103,7 +103,7 @@ pub fn State.record_employer(edit self, edit tx: Tx, id: Str, change: Edit<Emplo
   employer = @as_colleagues_spell_it(id, change.over(saved.employer))
   if employer == saved.employer { return employer }
 
-  // The job that ends a comment period may run late, and that mustn't let in a late record.
+  // The job that ends a period or a term may run late, and that mustn't let in a late record.
   @catch_up_all(edit tx)
   @maintainers.put(id, Maintainer { ..saved, employer })
   @reconsider_all(edit tx)

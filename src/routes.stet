@@ -45,7 +45,7 @@ pub fn add(edit router: backend.Router) {
   router.background(() => news.send_letters())
   router.background(() => news.send_retirements())
   router.background(() => {
-    jobs.when_due(database, db => db.period_ends(), state.catch_up)
+    jobs.when_due(database, db => db.deadlines(), state.catch_up)
   })
 }
 

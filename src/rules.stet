@@ -126,7 +126,7 @@ pub State is saved_state.Stored {
     )
     proved require kept_authors
 
-    // ## Passing
+    // ## Passing and lapsing
 
     fair_periods =
       after.all_edits(before, (was, new) => proposal_rules.times_period_fairly(was, new, tx.now))
@@ -149,8 +149,23 @@ pub State is saved_state.Stored {
     kept_moving = tx.keeps_rule("a period or a pass that's earned isn't held up", move_on)
     proved require kept_moving
 
+    lapse_fairly = after.all_edits(
+      before,
+      (was, new) => proposal_rules.lapses_fairly(was, new, before.maintainers, tx.now),
+    )
+    kept_lapsing =
+      tx.keeps_rule("nothing lapses before its term ends, or while a period runs", lapse_fairly)
+    proved require kept_lapsing
+
+    lapse_promptly = after.all_edits(
+      before,
+      (was, new) => proposal_rules.lapses_promptly(was, new, before.maintainers, tx.now),
+    )
+    kept_prompt = tx.keeps_rule("a lapse that's due isn't put off", lapse_promptly)
+    proved require kept_prompt
+
     kept_moves = tx.keeps_rule(
-      "a change of job counts at once, but not for a period that has ended",
+      "a change of job counts at once, but not for a period or a term that has ended",
       after.follows_moves(before, tx),
     )
     proved require kept_moves
@@ -339,7 +354,9 @@ fn State.follows_moves(self, before: State, tx: Tx) -> Bool {
 
   nobody_moved or @open_numbers().all(number => {
     saved = @proposals.get(number) else return true
-    proposal_rules.has_its_due(saved, @maintainers) and not proposal_rules.is_overdue(saved, tx.now)
+    proposal_rules.has_its_due(saved, @maintainers)
+      and not proposal_rules.is_overdue(saved, tx.now)
+      and (saved.period is :running(_) or not proposal_rules.is_after_term(saved, tx.now))
   })
 }
 
@@ -404,7 +421,14 @@ fn State.tells_milestones(self, before: State, tx: Tx) -> Bool {
 fn State.tells_milestones_of(self, before: State, number: Int, now: Moment) -> Bool {
   was = before.proposals.get(number) else return true
   new = @proposals.get(number) else return true
-  (start, end) = (before.events.count_under(number), @events.count_under(number))
+  (start, size) = (before.events.count_under(number), @events.count_under(number))
+  has_lapsed = new.outcome is :lapsed(_)
+  if has_lapsed
+      and (size <= start or @topic_at(number, size - 1) is not some(:milestone(:lapsed))) {
+    return false
+  }
+
+  end = if has_lapsed { size - 1 } else { size }
   (first, last) =
     (@topic_at(number, start), if end > start { @topic_at(number, end - 1) } else { none })
   history_rules.tells_each_milestone(was, new, before.maintainers, now, first, last)

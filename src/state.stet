@@ -49,13 +49,13 @@ pub type State {
 
 pub State is store.Tables
 
-pub data ProposalIndexes { open_since: store.Index<Moment>, period_ends: store.Due }
+pub data ProposalIndexes { open_since: store.Index<Moment>, deadlines: store.Due }
 
 pub ProposalIndexes is store.Indexes<Int, Proposal> {
   fn add_keys(edit self, _number: Int, saved: Proposal) {
     if saved.outcome is not :open { return }
     @open_since.add(saved.opened_at)
-    if saved.period is :running(ends_at) { @period_ends.add(ends_at) }
+    @deadlines.add(saved.deadline())
   }
 }
 

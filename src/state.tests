@@ -1,6 +1,7 @@
 // These tests break each rule in rules.stet on purpose. The mutations never do, so nothing else
 // would notice if a rule were weakened or removed.
 import ./history { Happening }
+import ./proposal { Outcome }
 
 const today = Moment.epoch() + 24h * 1_000
 
@@ -383,8 +384,57 @@ test "a change of job counts at once, but not for a period that has ended" {
   }
 }
 
+fn with_term(ends_at: Moment, was: Proposal = anns_proposal()) -> Proposal {
+  Proposal { ..was, term_ends_at: ends_at }
+}
+
+fn broken_by_lapsing(was: Proposal, at: Moment = today) -> Text {
+  broken_by_editing("", was, [:reached(:lapsed)], new => { new.outcome = :lapsed(at) })
+}
+
+test "nothing lapses before its term ends, or while a period runs" {
+  rule = "nothing lapses before its term ends, or while a period runs"
+  expect broken_by_lapsing(with_term(today)) == ""
+  expect broken_by_lapsing(with_term(today + 1ms), each(today, today + 1ms)) == rule
+  expect broken_by_lapsing(with_term(today - 1h)) == rule
+  expect broken_by_lapsing(Proposal { ..anns_proposal(), term_ends_at: none }) == rule
+
+  running = with_term(today - 1h, endorsed_by(["ann", "cy"], :running(today + 1ms)))
+  expect broken_by_lapsing(running) == rule
+  expect broken_by_editing("", running, new => {
+    new.period = :stopped
+    new.outcome = :lapsed(today)
+  }) == rule
+}
+
+test "a lapse that's due isn't put off" {
+  (rule, due) = ("a lapse that's due isn't put off", with_term(today))
+  expect broken_by_editing("ann", due, new => { new.outcome = :withdrawn(today) }) == rule
+  expect broken_by_editing("bo", due, new => {
+    new.concerns.push(bos_concern())
+    new.outcome = :lapsed(today)
+  }) == rule
+
+  running = with_term(today, endorsed_by(["ann", "cy"], :running(today + 1h)))
+  expect broken_by_editing("cy", running, new => { new = with_term(today, endorsed_by(["ann"])) })
+    == rule
+
+  var before = sample_state()
+  before.proposals.put(1, due)
+  expect broken_rule("bo", before, db => db.save(due, [:acted("bo", :comment("Wait."))]))
+    == entries_rule
+  expect broken_rule("chair", before, db => {
+    db.maintainers.put("cy", active_at(today, :independent))
+    db.log_for_chair(:moved(someone("cy"), :company("Birch"), :independent))
+  }).contains("change of job")
+}
+
 test "a proposal that's decided never changes" {
-  was = Proposal { ..anns_proposal(), outcome: :withdrawn(today) }
+  was = Proposal {
+    ..anns_proposal(),
+    outcome: each(Outcome.withdrawn(today), Outcome.lapsed(today)),
+  }
+
   expect broken_by_editing("chair", was, new => { new.outcome = :open }).contains("never changes")
 }
 
@@ -452,6 +502,8 @@ fn sample_deeds() -> List<Deed> {
   started: history.Milestone = :period_started(today + 240h)
   var late = deed("cy", endorsed_by(["ann", "bo"], :running(today - 1h)), :endorse, started)
   late.told.insert(0, Event { at: today - 1h, what: :reached(:period_ended) })
+  var fatal = deed("di", with_term(today - 1h, running), :raise_concern("No."), :period_stopped)
+  fatal.told.push(Event { at: today, what: :reached(:lapsed) })
   [
     deed("cy", endorsed_by(["ann"]), :endorse, started),
     deed("cy", running, :take_back, :period_stopped),
@@ -462,6 +514,7 @@ fn sample_deeds() -> List<Deed> {
     deed("ann", running, :revise(Wording { ..fresh.wording, body: "Nowhere." }), :period_stopped),
     deed("ann", running, :withdraw("Never mind.")),
     late,
+    fatal,
   ]
 }
 
@@ -711,6 +764,15 @@ test "a proposal reads as passed from its deadline on, with no help from the job
   expect db.open_proposals(viewer, today).size == 0
 }
 
+test "a period that ends just as the term does passes its proposal, if it has two employers" {
+  (second, expected) = each(("cy", Outcome.passed(today)), ("bo", Outcome.lapsed(today)))
+  var db = sample_state()
+  db.proposals.put(1, with_term(today, endorsed_by(["ann", second], :running(today))))
+  viewer = db.let_in("bo", Role.member.rank())
+  expect db.proposal(viewer, 1, today - 1ms).outcome is :open
+  expect db.proposal(viewer, 1, each(today, today + 24h * 9_000)).outcome == expected
+}
+
 test "the end of a period goes in the history before whatever is done after it" {
   var db = sample_state(), tx = saved_state.fake_tx("cy", today)
   db.proposals.put(1, endorsed_by(["ann", "bo"], :running(today - 1h)))
@@ -730,7 +792,7 @@ test "a move stops a pass until the last instant of the period, and no later" {
   expect outcome == if ends_at == today { :passed(today) } else { :open }
 }
 
-// ## Changes of job, against a plain model
+// ## Changes of job and terms, against a plain model
 
 type Voter = ann | bo | cy
 type Job = acme | birch | independent
@@ -747,7 +809,12 @@ table Job.employer(self) -> Employer {
 const first_jobs: List<Job> = [:acme, :acme, :birch]
 
 // `days_left` is 0 once a period has run out, and none while there's no majority.
-type Model { endorsers: Set<Voter> = Set(), days_left: Int? = none, passed_on: Int? = none }
+type Model {
+  endorsers: Set<Voter> = Set(),
+  days_left: Int? = none,
+  term_days: Int,
+  outcome: Outcome = :open,
+}
 
 fn Model.spans_two(self, jobs: [Job]) -> Bool {
   [Job.acme, Job.birch].all(company => @endorsers.any(voter => jobs[Int(voter)] != company))
@@ -755,22 +822,34 @@ fn Model.spans_two(self, jobs: [Job]) -> Bool {
 
 fn Model.is_broad(self, jobs: [Job]) -> Bool { @spans_two(first_jobs) and @spans_two(jobs) }
 
-fn Model.settle(edit self, jobs: [Job]) {
-  if @passed_on is not none { return }
+fn Model.settle(edit self, day: Int, jobs: [Job]) {
+  if @outcome is not :open { return }
   if @days_left is none or (@days_left == 0 and @is_broad(jobs)) { @days_left = 10 }
   if @endorsers.size < 2 { @days_left = none }
+  @lapse_if_idle(day)
+}
+
+fn Model.lapse_if_idle(edit self, day: Int) {
+  is_idle = @days_left is none or @days_left == 0
+  if @outcome is :open and is_idle and day >= @term_days { @outcome = :lapsed(today + 24h * day) }
 }
 
 fn Model.reach_day(edit self, day: Int, jobs: [Job]) {
-  if @days_left == 1 and @is_broad(jobs) { @passed_on = day }
+  if @days_left == 1 and @is_broad(jobs) { @outcome = :passed(today + 24h * day) }
   @days_left = @days_left.map(days => max(0, days - 1))
+  @lapse_if_idle(day)
 }
 
-test "proposals pass just when a countdown says so, whoever moves and however late the job runs" (
+test "a countdown says when proposals pass or lapse, whoever moves and however late the job runs" (
   steps: [Step; 40],
+  term_days: policy.TermDays,
 ) {
-  var db = sample_state(), models = [Model {}, Model {}], jobs = copy first_jobs, day = 0
-  for number in 1..=2 { db.proposals.put(number, anns_proposal()) }
+  var db = sample_state(), jobs = copy first_jobs, day = 0
+  var models = [Model { term_days }, Model { term_days: each(14, 20, 365) }]
+  for position, model in models {
+    db.proposals.put(position + 1, with_term(today + 24h * model.term_days))
+  }
+
   for step in steps {
     before = copy db
     user_id = if step is :toggle_vote(voter, _) { voter.name } else { "chair" }
@@ -779,7 +858,12 @@ test "proposals pass just when a countdown says so, whoever moves and however la
       :toggle_vote(voter, is_second) => {
         number = if is_second { 2 } else { 1 }
         edit model = models[number - 1]
-        if model.passed_on is not none { continue }
+        if model.outcome is not :open {
+          expect db.act(edit tx, number, :comment("Hello.")) fails _
+          db = copy before
+          continue
+        }
+
         is_endorsing = model.endorsers.add(voter)
         if not is_endorsing { _ = model.endorsers.swap_remove(voter) }
         db.act(edit tx, number, if is_endorsing { :endorse } else { :take_back })
@@ -799,10 +883,9 @@ test "proposals pass just when a countdown says so, whoever moves and however la
     saved_state.run_rules(before, db, edit tx)
     expect tx.broken_rule is none
     for position, edit model in models {
-      model.settle(jobs)
+      model.settle(day, jobs)
       real = db.proposal(db.let_in("bo", 0), position + 1, today + 24h * day)
-      expect real.outcome
-        == if model.passed_on is some(on) { :passed(today + 24h * on) } else { :open }
+      expect real.outcome == model.outcome
       expect model.days_left == match real.period {
         :stopped => none
         :running(ends_at) => some((ends_at - today).ms() / 24h.ms() - day)

@@ -37,7 +37,12 @@ export mutation raise_concern(edit db: State, edit tx: Tx, number: Int, text: Re
   claim succeeds == (old db).should_accept(old tx, number, :raise_concern(text))
   claim if succeeds {
     db.saved(number) is some(saved)
-      and saved.outcome is :open
+      and saved.outcome
+        == if saved.term_ends_at is some(ends_at) and ends_at <= tx.now {
+          :lapsed(tx.now)
+        } else {
+          :open
+        }
       and saved.period is :stopped
       and saved.concerns.last()?.text == text
   }

@@ -41,6 +41,11 @@ test "the chair's new limits apply to later proposals, and not to open ones"
   })
 }
 
+pub fn set_term(term_days: TermDays) {
+  saved = the_chair().send(Server.time_limits.current())
+  _ = the_chair().send(Server.time_limits.change(Edit.of(saved, Limits { ..saved, term_days })))
+}
+
 fn days_of_term(number: Int) -> Int? {
   summary = the_chair().send(Server.proposals.one(number)).summary
   (try summary.term_ends_at - summary.opened_at).ms() / 24h.ms()

@@ -4,13 +4,13 @@ import server/rules
 import server/saved_state
 import server/scenarios { checkpoint, kill, start, wait }
 import server/store
-import ./history { Event }
 import ./main
 import ./policy { usual_policy }
 import ./proposal { Proposal, Wording }
 import ./proposals
 import ./roles { Role }
 import ./roster { listed, the_chair }
+import ./taking_part { outcome }
 import ./state { admit_unmarked_invitee, database }
 
 fn save_old_data() {
@@ -90,5 +90,9 @@ test "a proposal that was already open has 60 days from the first start, however
 
     ends_at = the_chair().send(Server.proposals.one(1)).summary.term_ends_at else panic("no term")
     expect day_60 <= ends_at < day_60 + 1m
+    wait(24h * 20 - 1m)
+    expect outcome() is :open
+    wait(2m)
+    expect outcome() == :lapsed(ends_at)
   })
 }

@@ -35,7 +35,7 @@ view DecisionsScreen() at "/decisions" in Shell {
   <header>
     <hgroup>
       <h1>"Decisions"</h1>
-      <p>"Every proposal that has passed or been withdrawn. None of these can change."</p>
+      <p>"Every proposal that has passed, lapsed or been withdrawn. None of these can change."</p>
     </hgroup>
   </header>
   <data_table.DataTable table={@table} label="All decisions" empty="Nothing has been decided yet.">

@@ -10,6 +10,7 @@ pub table stage_name(stage: Stage) -> Str {
   :cannot_pass    => "Can't pass"
   :passed         => "Passed"
   :withdrawn      => "Withdrawn"
+  :lapsed         => "Lapsed"
 }
 
 pub view StageBadge(stage: Stage) {

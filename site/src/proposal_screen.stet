@@ -70,6 +70,7 @@ view Standing(details: Details) {
       :open => <h2>"What it needs"</h2>
       :passed(at) => <h2>"Passed on {locale.moment_date(at)}"</h2>
       :withdrawn(at) => <h2>"Withdrawn on {locale.moment_date(at)}"</h2>
+      :lapsed(at) => <h2>"Lapsed on {locale.moment_date(at)}"</h2>
     }
     if @summary.outcome is not :withdrawn(_) {
       <Requirements progress={@summary.progress} roll={@summary.roll}/>

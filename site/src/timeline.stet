@@ -87,6 +87,7 @@ fn sentence_for(deed: Deed) -> Text {
     :reached(:period_stopped) => "The final comment period was reset"
     :reached(:period_ended) => "The final comment period ended, with support from only one employer"
     :reached(:passed) => "The proposal passed"
+    :reached(:lapsed) => "The proposal lapsed"
   }
 }
 
@@ -102,6 +103,7 @@ fn icon_for(deed: Deed) -> icons.Drawing {
     :cleared_concern(_, _, _) => icons.check
     :reached(:period_stopped) => icons.timer_reset
     :reached(:passed) => icons.git_merge
+    :reached(:lapsed) => icons.calendar_x
     :reached(_) => icons.hourglass
   }
 }

@@ -1,0 +1,156 @@
+// What happens at the end of a term. Days count from the posting of the first proposal.
+import server/scenarios { Checkpoint, TestClient, checkpoint, kill, move_clock, start, wait }
+import ./account { signed_in }
+import ./discussion { Deed }
+import ./main { play }
+import ./proposals
+import ./revising { revise }
+import ./rolls
+import ./roster { admitted, record_at, the_chair }
+import ./taking_part { all_endorse, outcome }
+import ./time_limits { set_term }
+
+pub const everyone: [Str] = ["Ann", "Bo", "Cy", "Di", "Ed"]
+
+// Returns the moment at which Ann posts.
+pub fn five_with_a_proposal() -> Moment {
+  (ann, _, _) = (admitted("Ann", "Acme"), admitted("Bo", "Acme"), admitted("Cy", "Birch"))
+  _ = (admitted("Di"), admitted("Ed"))
+  ann.send(Server.proposals.one(rolls.post(ann))).summary.opened_at
+}
+
+pub fn wait_until(moment: Moment) { wait(moment - Moment.from_ms(checkpoint().at)) }
+
+// A session doesn't last a term, so these sign in afresh.
+pub fn endorse(names: [Str], number: Int = 1) { all_endorse(names.map(signed_in), number) }
+
+pub fn object(name: Str, text: Str = "No.", number: Int = 1) {
+  signed_in(name).send(Server.taking_part.raise_concern(number, text))
+}
+
+pub fn period_end(number: Int = 1) -> Moment {
+  period = the_chair().send(Server.proposals.one(number)).summary.progress.period
+  :running(ends_at) = period else panic("no comment period is running")
+  ends_at
+}
+
+// How many mails with these words each of them has had.
+pub fn mails(since: Checkpoint, words: Str, names: [Str] = everyone) -> List<Int> {
+  wait(10s)
+  names.map(name => {
+    since.outgoing_calls("MAIL {name}@example.com").count(it => it.body.contains(words))
+  })
+}
+
+fn last_entries(count: Int) -> List<(Deed, Moment)> {
+  entries = the_chair().send(Server.discussion.thread(1)).entries
+  entries[entries.size - count..].map(entry => (entry.deed, entry.at))
+}
+
+fn is_refused_as_lapsed(voter: Str) -> Bool {
+  _ = endorse([voter]) catch refusal { return "{refusal}".contains("This proposal has lapsed.") }
+  false
+}
+
+test "a proposal that has stalled lapses as its term ends, and everyone is told" with scenarios {
+  play(() => {
+    day_60 = five_with_a_proposal() + 24h * 60
+    endorse(["Ann", "Cy"])
+    wait_until(day_60 - 1m)
+    expect outcome() is :open
+    since = checkpoint()
+    if each(true, false) { wait_until(day_60) } else { move_clock(1m) }
+    expect is_refused_as_lapsed("Di") and outcome() == :lapsed(day_60)
+    expect mails(since, "Proposal #1 has lapsed") == [1, 1, 1, 1, 1]
+    expect last_entries(1) == [(:reached(:lapsed), day_60)]
+    expect the_chair().send(Server.proposals.open()).is_empty()
+  })
+}
+
+test "a lapse is dated when it was due, even if the server was down" with scenarios {
+  play(() => {
+    day_0 = five_with_a_proposal()
+    endorse(["Ann", "Cy"])
+    wait_until(day_0 + 24h * 50)
+    since = checkpoint()
+    kill()
+    wait(24h * 20)
+    start([])
+    expect mails(since, "has lapsed") == [1, 1, 1, 1, 1] and since.outgoing_calls("MAIL").size == 5
+    expect outcome() == :lapsed(day_0 + 24h * 60)
+    expect last_entries(1) == [(:reached(:lapsed), day_0 + 24h * 60)]
+  })
+}
+
+test "a period that's under way can finish, and pass the proposal" with scenarios {
+  play(() => {
+    day_0 = five_with_a_proposal()
+    endorse(["Ann", "Cy"])
+    wait_until(day_0 + 24h * each(50, 55))
+    endorse(["Di"])
+    ends_at = period_end()
+    wait(24h * 11)
+    expect outcome() == :passed(ends_at)
+  })
+}
+
+type Stop = concern | taking_back | revision
+
+test "whatever stops that period is taken, and lapses the proposal at that moment" with scenarios {
+  play(() => {
+    day_0 = five_with_a_proposal()
+    endorse(["Ann", "Cy"])
+    wait_until(day_0 + 24h * 55)
+    endorse(["Di"])
+    wait_until(day_0 + 24h * 62)
+    stop = each(Stop.all)
+    match stop {
+      :concern => object("Ed")
+      :taking_back => signed_in("Cy").send(Server.taking_part.take_back(1))
+      :revision => revise(signed_in("Ann"), "Nowhere.")
+    }
+
+    at = last_entries(3)[0].1
+    expect at >= day_0 + 24h * 62 and outcome() == :lapsed(at)
+    expect last_entries(2) == [(:reached(:period_stopped), at), (:reached(:lapsed), at)]
+    expect the_chair().send(Server.discussion.thread(1)).concerns.map(it => it.author)
+      == if stop is :concern { ["Ed"] } else { [] }
+  })
+}
+
+test "a period that runs out short of two employers after the term lapses it then" with scenarios {
+  play(() => {
+    day_0 = five_with_a_proposal()
+    wait_until(day_0 + 24h * 55)
+    endorse(["Ann", "Bo", "Cy"])
+    day_65 = period_end()
+    wait(24h)
+    record_at("Cy", "Acme")
+    wait_until(day_0 + 24h * 63)
+    if each(false, true) {
+      endorse(["Di"])
+      wait_until(day_65)
+      expect outcome() == :passed(day_65)
+      return
+    }
+
+    if each(true, false) { wait(72h) } else { move_clock(72h) }
+    record_at("Cy", "Birch")
+    expect outcome() == :lapsed(day_65)
+    expect last_entries(2) == [(:reached(:period_ended), day_65), (:reached(:lapsed), day_65)]
+  })
+}
+
+test "a proposal keeps its term through a new limit and a revision" with scenarios {
+  play(() => {
+    day_0 = five_with_a_proposal()
+    wait_until(day_0 + 24h * 5)
+    set_term(14)
+    wait(24h)
+    day_6 = the_chair().send(Server.proposals.one(rolls.post(signed_in("Bo")))).summary.opened_at
+    wait_until(day_0 + 24h * 59)
+    revise(signed_in("Ann"), "Nowhere.")
+    wait(24h)
+    expect outcome(1) == :lapsed(day_0 + 24h * 60) and outcome(2) == :lapsed(day_6 + 24h * 14)
+  })
+}
