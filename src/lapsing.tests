@@ -1,4 +1,5 @@
 // What happens at the end of a term. Days count from the posting of the first proposal.
+import test_tabs { css }
 import server/scenarios { Checkpoint, TestClient, checkpoint, kill, move_clock, start, wait }
 import ./account { signed_in }
 import ./discussion { Deed }
@@ -152,5 +153,67 @@ test "a proposal keeps its term through a new limit and a revision" with scenari
     revise(signed_in("Ann"), "Nowhere.")
     wait(24h)
     expect outcome(1) == :lapsed(day_0 + 24h * 60) and outcome(2) == :lapsed(day_6 + 24h * 14)
+  })
+}
+
+// ## On the page
+
+test "a card and a page say when the term ends, and then how the proposal stood when it lapsed"
+    with scenarios, test_tabs {
+  play(() => {
+    day_0 = five_with_a_proposal()
+    endorse(["Ann", "Cy"])
+    object("Di", "It's slow.")
+    before = signed_in("Bo").open_tab("/")
+    expect before.texts(css(".needs .blocking")) == ["1 concern to clear"]
+    for address in ["/", "/proposals/1"] {
+      before.visit(address)
+      expect before.texts(css(".term")) == ["Its term ends on Apr 30, 2027, 9:00 AM."]
+    }
+
+    before.visit("/process")
+    expect before.has_text(css(".steps"), "a term of 60 days")
+    before.close()
+
+    wait_until(day_0 + 24h * 60)
+    tab = signed_in("Di").open_tab("/")
+    expect tab.is_visible("No proposals are open.")
+    tab.visit("/decisions")
+    expect tab.texts(css("td")) == ["Use tabs #1", "Lapsed", "Apr 30, 2027", "Ann", "2 of 5", "2"]
+    tab.visit("/proposals/1")
+    expect tab.is_visible("Lapsed on Apr 30, 2027") and tab.is_visible("The proposal lapsed")
+    expect tab.texts(css(".requirements p")) == [
+      "Endorsed by 2 of 5.",
+      "By its roll, it had support from 2 employers.",
+      "1 concern was never cleared.",
+      "No period was running.",
+    ]
+    expect tab.texts(css(".concern .prose")) == ["It's slow."]
+    expect tab.count(css(".term, .vote, .concern button, textarea")) == 0
+  })
+}
+
+test "after the term, they warn that stopping the period will lapse it" with scenarios, test_tabs {
+  play(() => {
+    day_0 = five_with_a_proposal()
+    wait_until(day_0 + 24h * 55)
+    endorse(["Ann", "Bo", "Cy"])
+    record_at("Cy", "Acme")
+    wait_until(day_0 + 24h * 60 - 1m)
+    tab = signed_in("Ann").open_tab("/")
+    expect tab.has_text(css(".term"), "Its term ends on")
+    wait(2m)
+    expect tab.has_text(css(".term"), "Stopping the comment period will lapse it.")
+    for address in ["/proposals/1", "/proposals/1/revise"] {
+      tab.visit(address)
+      expect tab.texts(css(".term"))
+        == ["Its term ended on Apr 30, 2027, 9:00 AM. Stopping the comment period will lapse it."]
+    }
+
+    tab.close()
+    wait(24h * 5)
+    lapsed = signed_in("Ann").open_tab("/proposals/1")
+    expect lapsed.texts(css(".is-missing h3")) == ["Two employers", "10 days of final comment"]
+    expect lapsed.has_text(css(".requirements"), "By the chair's records, it had only one.")
   })
 }

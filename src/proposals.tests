@@ -30,9 +30,9 @@ test "each open proposal shows its stage, its count and what it still needs"
       == ["Final comment", "Gathering support", "Blocked", "Needs a second employer"]
     expect tab.texts(css(".tally strong")) == ["3 of 4", "0 of 4", "1 of 4", "3 of 4"]
     expect on_card(tab, 1, "li") == ["a second employer", "a fresh comment period"]
-    expect on_card(tab, 2, "li") == ["its comment period, which ends in 3 days"]
+    expect on_card(tab, 2, "li") == ["its comment period, which ends on Mar 17, 2027, 9:00 AM"]
     expect on_card(tab, 3, "li")
-      == ["2 concerns cleared", "2 endorsements", "a second employer", "10 days of final comment"]
+      == ["2 concerns to clear", "2 endorsements", "a second employer", "10 days of final comment"]
     expect on_card(tab, 4, "li") == ["3 endorsements", "two employers", "10 days of final comment"]
     expect on_card(tab, 1, ".my-vote") == ["You haven't endorsed"]
     expect on_card(tab, 2, ".my-vote") == ["You endorse this"]

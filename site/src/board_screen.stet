@@ -10,6 +10,7 @@ import ../../src/roster
 import ./layout { Shell }
 import ./needs { NeedsInBrief, StageBadge }
 import ./roll_views { RollList, SeatMeter }
+import ./term { Term }
 
 table Filter | label: Str      | if_empty: Str {
   open       | "Open"          | "No proposals are open."
@@ -116,6 +117,7 @@ view ProposalCard(summary: Summary) {
       </span>
     </div>
     <NeedsInBrief progress={summary.progress}/>
+    if summary.term_ends_at is some(ends_at) { <Term ends_at={ends_at}/> }
   </article>
 }
 

@@ -5,14 +5,22 @@ import ../../src/discussion { LiveConcern }
 import ../../src/taking_part
 import ./prose { Prose }
 
-pub view LiveConcerns(number: Int, concerns: List<LiveConcern>) {
+pub view LiveConcerns(number: Int, concerns: List<LiveConcern>, has_lapsed: Bool) {
   <div class="stack" id="concerns">
-    <h2>"Blocked by {concerns.size.with_noun("concern", "concerns")}"</h2>
-    for concern in concerns { <ConcernCard number={number} concern={concern}/> }
+    <h2>
+      if has_lapsed {
+        "Lapsed with {concerns.size.with_noun("live concern", "live concerns")}"
+      } else {
+        "Blocked by {concerns.size.with_noun("concern", "concerns")}"
+      }
+    </h2>
+    for concern in concerns {
+      <ConcernCard number={number} concern={concern} has_lapsed={has_lapsed}/>
+    }
   </div>
 }
 
-view ConcernCard(number: Int, concern: LiveConcern) {
+view ConcernCard(number: Int, concern: LiveConcern, has_lapsed: Bool) {
   var is_clearing = false
 
   <article class="concern">
@@ -23,7 +31,7 @@ view ConcernCard(number: Int, concern: LiveConcern) {
         <button class="small end" on.click={@is_clearing = true}>
           if concern.is_mine { "Withdraw my concern…" } else { "Clear as chair…" }
         </button>
-      } else {
+      } else if not has_lapsed {
         <small class="muted end">"Only they or the chair can clear this."</small>
       }
     </div>

@@ -1,5 +1,5 @@
 // Says where a proposal stands, and what it still needs.
-import widgets/relative_time { RelativeTime }
+import locale
 import ../../src/progress { Progress, Stage }
 
 pub table stage_name(stage: Stage) -> Str {
@@ -32,7 +32,7 @@ pub view NeedsInBrief(progress: Progress) {
     <ul>
       if progress.live_concerns > 0 {
         <li class="blocking">
-          "{progress.live_concerns.with_noun("concern", "concerns")} cleared"
+          "{progress.live_concerns.with_noun("concern", "concerns")} to clear"
         </li>
       }
       if progress.endorsements_needed > 0 {
@@ -43,7 +43,7 @@ pub view NeedsInBrief(progress: Progress) {
       match progress.period {
         :stopped => <li>"{progress.comment_days.with_noun("day", "days")} of final comment"</li>
         :running(ends_at) => <li class="ticking">
-          "its comment period, which ends " <RelativeTime at={ends_at}/>
+          "its comment period, which ends on {locale.date_time(ends_at)}"
         </li>
         :complete(_) => <li>"a fresh comment period"</li>
       }

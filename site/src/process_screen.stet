@@ -46,6 +46,11 @@ view Steps(limits: Limits, daily_allowance: Allowance) {
       "If they don't, it waits for a second, and then has a fresh comment period. "
       "Each independent maintainer counts as an employer of their own."
     </Step>
+    <Step title="It lapses if it stalls">
+      "A proposal has a term of {limits.term_days} days from when it opens, which nothing extends. "
+      "It lapses when that ends, unless a comment period is running. That period can still finish and pass it, but if it's stopped or runs out short of two employers, the proposal lapses then. "
+      "A lapsed proposal is listed under Decisions, and never changes."
+    </Step>
     <Step title="Everyone has a daily allowance">
       "You can make {daily_allowance.with_commas()} proposals, revisions, comments, concerns, endorsements and renames in all, each day from midnight UTC. "
       "Your first concern on a proposal is taken even if you've used that up."

@@ -2,14 +2,16 @@
 import icons { Icon }
 import locale
 import ../../src/discussion { Thread }
+import ../../src/proposal { Outcome }
 import ../../src/proposals { Details, Summary }
 import ./concerns { LiveConcerns }
 import ./layout { Shell }
 import ./needs { StageBadge }
 import ./prose { Prose }
 import ./reply_form { ReplyForm }
-import ./requirements { Requirements }
+import ./requirements { Requirements, Shortfall }
 import ./roll_views { RollList }
+import ./term { Term }
 import ./timeline { Timeline }
 import ./voting { VoteButton }
 import ./withdrawing { WithdrawButton }
@@ -43,16 +45,16 @@ view ProposalScreen(number: Int, edit pages_back: Int = 0) at "/proposals/{numbe
     <Discussion
       number={number}
       thread={@thread}
-      is_open={@summary.outcome is :open}
+      outcome={@summary.outcome}
       on.turn={@pages_back = value}
     />
   </div>
 }
 
-view Discussion(number: Int, thread: Thread, is_open: Bool, on.turn: Int) {
+view Discussion(number: Int, thread: Thread, outcome: Outcome, on.turn: Int) {
   <div class="stack discussion" tabindex="-1">
-    if is_open and not thread.concerns.is_empty() {
-      <LiveConcerns number={number} concerns={thread.concerns}/>
+    if outcome is :open | :lapsed(_) and not thread.concerns.is_empty() {
+      <LiveConcerns number={number} concerns={thread.concerns} has_lapsed={outcome is :lapsed(_)}/>
     }
     <h2>"Discussion"</h2>
     <Timeline number={number} thread={thread} on.turn={on.turn(value)}/>
@@ -72,13 +74,16 @@ view Standing(details: Details) {
       :withdrawn(at) => <h2>"Withdrawn on {locale.moment_date(at)}"</h2>
       :lapsed(at) => <h2>"Lapsed on {locale.moment_date(at)}"</h2>
     }
-    if @summary.outcome is not :withdrawn(_) {
+    if @summary.outcome is :lapsed(_) {
+      <Shortfall progress={@summary.progress} roll={@summary.roll}/>
+    } else if @summary.outcome is not :withdrawn(_) {
       <Requirements progress={@summary.progress} roll={@summary.roll}/>
     }
     if @summary.outcome is :open {
       if not details.movers.is_empty() {
         <Movers details={details}/>
       }
+      if @summary.term_ends_at is some(ends_at) { <Term ends_at={ends_at}/> }
       <VoteButton ballot={details.ballot} my_vote={@summary.my_vote}/>
     }
   </div>

@@ -17,6 +17,57 @@ pub view Requirements(progress: Progress, roll: ShownRoll) {
   </ol>
 }
 
+// The same four, as they stood when a proposal lapsed.
+pub view Shortfall(progress: Progress, roll: ShownRoll) {
+  live concerns = progress.live_concerns
+
+  <ol class="requirements">
+    <Requirement
+      title="A majority of the roll"
+      status={if progress.endorsements_needed == 0 { :met } else { :missing }}
+    >
+      <p>"Endorsed by {progress.support} of {roll.size}."</p>
+      <SeatMeter roll={roll}/>
+    </Requirement>
+    <Requirement
+      title="Two employers"
+      status={if progress.employers >= 2 and progress.period is :stopped { :met } else { :missing }}
+    >
+      <p>
+        "By its roll, it had support from {progress.employers.with_noun("employer", "employers")}."
+
+        // With two by both counts, a period that ran its course would have passed it.
+        if progress.employers >= 2 and progress.period is :complete(_) {
+          " By the chair's records, it had only one."
+        }
+      </p>
+    </Requirement>
+    <Requirement title="No live concern" status={if @concerns == 0 { :met } else { :blocking }}>
+      <p>
+        if @concerns == 0 {
+          "Nobody was blocking it."
+        } else {
+          <a href="#concerns">
+            "{@concerns.with_noun("concern was", "concerns were")} never cleared."
+          </a>
+        }
+      </p>
+    </Requirement>
+    <Requirement
+      title="{progress.comment_days.with_noun("day", "days")} of final comment"
+      status={:missing}
+    >
+      <p>
+        if progress.period is :complete(ended_at) {
+          "Ended on {locale.date_time(ended_at)}, short of two employers."
+        } else {
+          "No period was running."
+        }
+      </p>
+    </Requirement>
+  </ol>
+}
+
 view Majority(progress: Progress, roll: ShownRoll) {
   live needed = progress.endorsements_needed
 

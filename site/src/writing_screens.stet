@@ -8,6 +8,7 @@ import ../../src/rolls { ShownRoll }
 import ../../src/taking_part
 import ./layout { Field, Shell }
 import ./roll_views { RollList }
+import ./term { Term }
 
 view NewProposalScreen() at "/new" in Shell {
   live roll = await Server.rolls.next(true)
@@ -51,6 +52,9 @@ view ReviseScreen(number: Int) at "/proposals/{number}/revise" in Shell {
     >
       <WordingFields wording={edit @draft}/>
       <drafts.Autosave name="revision"/>
+      if @details.summary.outcome is :open and @details.summary.term_ends_at is some(ends_at) {
+        <Term ends_at={ends_at}/>
+      }
       if @support > 0 {
         <p class="alert warning">
           "This will clear its {@support.with_noun("endorsement", "endorsements")} of the old words. The roll and any concerns stay."
