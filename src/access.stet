@@ -71,6 +71,12 @@ fn State.open_numbers(self) -> List<Int> { @proposals.all_by(it => it.open_since
 
 pub fn State.proposal_numbers(self, _viewer: Viewer) -> List<Int> { @proposals.all().keys() }
 
+pub fn State.reopened_as(self, _viewer: Viewer, number: Int) -> Int? { @successor_of(number) }
+
+fn State.successor_of(self, number: Int) -> Int? {
+  @proposals.all_with_key(it => it.reopens, number).keys().first()
+}
+
 // A history can be longer than a request's memory, so these never hold all of it.
 pub fn State.history_size(self, _viewer: Viewer, number: Int) -> Int { @events.count_under(number) }
 
@@ -123,6 +129,26 @@ fn State.check_may_post(self, tx: Tx) {
   if not @is_serving(tx.user_id) {
     fail calls.forbidden("Only a current maintainer can post a proposal.")
   }
+}
+
+fn State.check_may_reopen(self, tx: Tx) {
+  if not @is_serving(tx.user_id) {
+    fail calls.forbidden("Only a current maintainer can reopen a proposal.")
+  }
+}
+
+// The saved proposal has to have caught up with the time.
+fn State.proposal_to_reopen(self, number: Int) -> Proposal {
+  found = @proposal_as_saved(number)
+  if found.outcome is not :lapsed(_) {
+    fail calls.forbidden("Only a lapsed proposal can be reopened.")
+  }
+
+  if @successor_of(number) is some(successor) {
+    fail calls.forbidden("This proposal has already been reopened, as #{successor}.")
+  }
+
+  found
 }
 
 fn State.is_serving(self, id: Str) -> Bool { @maintainers.get(id)?.is_serving() == true }

@@ -98,8 +98,9 @@ pub type Cost = free | one | one_even_if_spent
 pub fn cost_of(proposal: Proposal, actor_id: Str, action: Action) -> Cost {
   match action {
     :take_back | :clear_concern(_, _) | :withdraw(_) => :free
-    :raise_concern(_) if not proposal.concerns.any(it => it.author_id == actor_id) =>
-      :one_even_if_spent
+    :raise_concern(_)
+      if not proposal.concerns.any(it => it.author_id == actor_id and not it.is_carried) =>
+        :one_even_if_spent
     :endorse | :comment(_) | :raise_concern(_) | :revise(_) => :one
   }
 }

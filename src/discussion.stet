@@ -24,6 +24,7 @@ pub data LiveConcern {
   author: Text,
   text: Text,
   raised_at: Moment,
+  is_carried: Bool,
   is_mine: Bool,
   may_clear: Bool,
 }
@@ -72,6 +73,7 @@ fn live_concerns(db: State, viewer: Viewer, current: Proposal) -> List<LiveConce
       author: db.name_of(viewer, concern.author_id),
       text: concern.text,
       raised_at: concern.raised_at,
+      is_carried: concern.is_carried,
       is_mine: concern.author_id == viewer.id,
       may_clear: actions.allows(current, db.actor(viewer), clearing),
     })

@@ -5,12 +5,13 @@ import test_tabs { css }
 import server/scenarios {
   Call, TestClient, becomes_true, checkpoint, kill, move_clock, start, wait,
 }
-import ./account
+import ./account { signed_in }
 import ./allowance { comment, set_allowance }
 import ./discussion { Deed }
 import ./main { play }
 import ./proposal { Wording }
 import ./proposals
+import ./reopening { reopening_by }
 import ./revising { revise }
 import ./rolls
 import ./roster { admitted, the_chair }
@@ -98,6 +99,20 @@ test "of two maintainers who race for a name, one gets it" (delays: [Delay; 2]) 
     racers =
       ["Ann", "Bo"].map(name => admitted(name).new_call(Server.account.rename(Edit.of(name, "Cy"))))
     expect race(racers, delays).sorted() == [200, 400]
+  })
+}
+
+test "of two maintainers who race to reopen a proposal, one does" (delays: [Delay; 2])
+    with scenarios {
+  set_time_limit(5m)
+  play(() => {
+    _ = three_with_a_proposal()
+    wait(24h * 61)
+    racers = ["Bo", "Cy"]
+      .map(signed_in)
+      .map(it => it.new_call(Server.taking_part.reopen(reopening_by(it))))
+    expect race(racers, delays).sorted() == [200, 403]
+    expect the_chair().send(Server.proposals.open()).map(it => it.number) == [2]
   })
 }
 

@@ -10,7 +10,7 @@ import ./change_log
 import ./decisions
 import ./discussion
 import ./proposal { Remark, Wording }
-import ./proposals { Ballot }
+import ./proposals { Ballot, Reopening }
 import ./rolls
 import ./roster
 import ./state { State }
@@ -33,6 +33,7 @@ pub type Query =
 pub type Mutation =
   | come_back
   | post(Wording)
+  | reopen(Seen<Reopening>)
   | endorse(Seen<Ballot>)
   | take_back(Int)
   | comment(Int, Remark)
@@ -74,6 +75,7 @@ fn refusal_to_change(edit db: State, edit tx: Tx, user: User, asked: Mutation) -
     match asked {
       :come_back => roster.come_back(edit db, edit tx)
       :post(wording) => _ = taking_part.post(edit db, edit tx, wording)
+      :reopen(seen) => _ = taking_part.reopen(user, edit db, edit tx, seen)
       :endorse(seen) => taking_part.endorse(user, edit db, edit tx, seen)
       :take_back(number) => taking_part.take_back(edit db, edit tx, number)
       :comment(number, text) => taking_part.comment(edit db, edit tx, number, text)

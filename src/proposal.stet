@@ -22,7 +22,13 @@ pub data Wording { title: Title, body: Body }
 // Each voter's employer on the day that the proposal opened, by account id.
 pub type Roll = Map<Text, Employer>
 
-pub data Concern { author_id: Text, text: Remark, raised_at: Moment, is_live: Bool = true }
+pub data Concern {
+  author_id: Text,
+  text: Remark,
+  raised_at: Moment,
+  is_live: Bool = true,
+  is_carried: Bool = false,  // over from a lapsed proposal
+}
 
 // An open proposal's period is complete if it ran out short of two employers.
 pub type CommentPeriod = stopped | running(ends_at: Moment) | complete(ended_at: Moment)
@@ -41,6 +47,7 @@ pub data Proposal {
   concerns: List<Concern> = [],
   period: CommentPeriod = :stopped,
   outcome: Outcome = :open,
+  reopened_from: Int? = none,  // the lapsed proposal's number
 }
 
 // ## Counting
@@ -138,6 +145,10 @@ pub fn spans_two_employers(people: Roll) -> Bool {
 }
 
 pub fn Proposal.is_blocked(self) -> Bool { @concerns.any(concern => concern.is_live) }
+
+pub fn Proposal.concerns_to_carry(self) -> List<Concern> {
+  @concerns.filter(it => it.is_live).map(it => Concern { ..it, is_carried: true })
+}
 
 fn Proposal.has_unopposed_majority(self) -> Bool {
   claim result == proposal_rules.has_quiet_majority(self)

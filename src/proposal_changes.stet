@@ -11,6 +11,29 @@ pub fn State.post(edit self, edit tx: Tx, take wording: Wording) -> Int {
   }
 
   @check_may_post(tx)
+  @open_proposal(edit tx, wording)
+}
+
+// Returns the new proposal's number.
+pub fn State.reopen(edit self, edit tx: Tx, number: Int) -> Int {
+  @check_may_reopen(tx)
+  catch_up(edit self, edit tx, number)
+  lapsed = @proposal_to_reopen(number)
+  @open_proposal(
+    edit tx,
+    lapsed.wording,
+    concerns: lapsed.concerns_to_carry(),
+    reopened_from: number,
+  )
+}
+
+fn State.open_proposal(
+  edit self,
+  edit tx: Tx,
+  take wording: Wording,
+  take concerns: List<Concern> = [],
+  reopened_from: Int? = none,
+) -> Int {
   @charge(tx, :one)
   @note_activity(tx)  // This puts an author who was away on their own roll.
 
@@ -24,6 +47,8 @@ pub fn State.post(edit self, edit tx: Tx, take wording: Wording) -> Int {
     term_ends_at: tx.now + @policy.term(),
     roll,
     wording,
+    concerns,
+    reopened_from,
   }
 
   prove proposal_rules.opens_fairly(new, everyone, @policy, tx.user_id, tx.now)

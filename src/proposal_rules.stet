@@ -18,7 +18,7 @@ pub fn opens_fairly(
     and new.policy == policy
     and new.term_ends_at == now + 24h * policy.term_days
     and new.endorsers.size == 0
-    and new.concerns.is_empty()
+    and (new.concerns.is_empty() or new.reopened_from is not none)
     and new.period is :stopped
     and new.outcome is :open
     and (every id, _ in new.roll { maintainers.has(id) })
@@ -30,11 +30,27 @@ pub fn opens_fairly(
     })
 }
 
+// `opens_fairly` sees to its author, its roll and its lack of endorsements.
+pub fn carries_on_from(lapsed: Proposal, new: Proposal) -> Bool {
+  owed = lapsed.concerns.filter(concern => concern.is_live)
+  lapsed.outcome is :lapsed(_)
+    and new.wording == lapsed.wording
+    and new.concerns.size == owed.size
+    and (every position, concern in new.concerns {
+      concern.is_carried and concern.is_live and is_same_concern(concern, owed[position])
+    })
+}
+
+pub fn is_same_concern(one: Concern, other: Concern) -> Bool {
+  one.author_id == other.author_id and one.text == other.text and one.raised_at == other.raised_at
+}
+
 pub fn keeps_its_roll(was: Proposal, new: Proposal) -> Bool {
   new.roll == was.roll
     and new.policy == was.policy
     and new.author_id == was.author_id
     and new.opened_at == was.opened_at
+    and new.reopened_from == was.reopened_from
 }
 
 // One that was saved without a term gets it from when terms began.
@@ -67,7 +83,7 @@ pub fn respects_concerns(was: Proposal, new: Proposal, user_id: Str, is_chair: B
         may_clear = is_chair or earlier.author_id == user_id
         concern == earlier or (may_clear and concern == Concern { ..earlier, is_live: false })
       } else {
-        concern.author_id == user_id and concern.is_live
+        concern.author_id == user_id and concern.is_live and not concern.is_carried
       }
     })
 }

@@ -55,6 +55,9 @@ export query open(user: User, now: Now, db: State) -> List<Summary> {
 // Which words someone saw when they endorsed.
 pub data Ballot { number: Int, version: Int }
 
+// A lapsed proposal, and the roll that someone saw when they reopened it.
+pub data Reopening { number: Int, roll: ShownRoll }
+
 // Someone who has left the employer that a roll has for them.
 pub data Mover { key id: Text, name: Text, employer: Employer }
 
@@ -71,6 +74,9 @@ pub data Details {
   window_days: Int,
   may_revise: Bool,
   may_withdraw: Bool,
+  reopening: Reopening?,  // if the viewer may reopen it
+  reopened_from: Int?,
+  reopened_as: Int?,
   movers: List<Mover>,
   supporters_are_now_colleagues: Bool,
 }
@@ -78,6 +84,8 @@ pub data Details {
 export query one(user: User, now: Now, db: State, number: Int) -> Details {
   viewer = db.viewer(user)
   current = db.proposal(viewer, number, now)
+  reopened_as = db.reopened_as(viewer, number)
+  may_reopen = current.outcome is :lapsed(_) and reopened_as is none and db.actor(viewer).is_serving
   Details {
     summary: summarize(db, viewer, number, current),
     ballot: Ballot { number, version: current.version },
@@ -85,6 +93,13 @@ export query one(user: User, now: Now, db: State, number: Int) -> Details {
     window_days: current.policy.window_days,
     may_revise: actions.allows(current, db.actor(viewer), :revise(current.wording)),
     may_withdraw: actions.allows(current, db.actor(viewer), :withdraw(actions.any_remark)),
+    reopening: if may_reopen {
+      some(Reopening { number, roll: rolls.show_next(db, viewer, now, true) })
+    } else {
+      none
+    },
+    reopened_from: current.reopened_from,
+    reopened_as,
     movers: movers_on(db, viewer, current.roll),
     supporters_are_now_colleagues: progress.supporters_are_now_colleagues(
       current,

@@ -48,7 +48,10 @@ pub fn show(db: State, viewer: Viewer, roll: Roll, endorsers: Set<Text>) -> Show
 // The roll that a proposal would have if it opened now. With `as_author`, it's the user's proposal,
 // so they're on it even if they've been away.
 export query next(user: User, now: Now, db: State, as_author: Bool) -> ShownRoll {
-  viewer = db.viewer(user)
+  show_next(db, db.viewer(user), now, as_author)
+}
+
+pub fn show_next(db: State, viewer: Viewer, now: Moment, as_author: Bool) -> ShownRoll {
   var maintainers = db.all_maintainers(viewer)
   if as_author and edit maintainers.get(viewer.id) is some(author) { author.last_active_at = now }
   show(db, viewer, proposal.roll_of(maintainers, db.policy, now), Set())

@@ -15,7 +15,7 @@ pub fn post(author: TestClient, title: Str = "Use tabs") -> Int {
 
 fn roll_of(number: Int) -> ShownRoll { the_chair().send(Server.proposals.one(number)).summary.roll }
 
-fn names_on(roll: ShownRoll) -> List<Text> {
+pub fn names_on(roll: ShownRoll) -> List<Text> {
   roll.delegations.flat_map(it => it.seats.map(seat => seat.name)).sorted()
 }
 

@@ -89,6 +89,22 @@ pub State is saved_state.Stored {
     kept_terms = tx.keeps_rule("a proposal keeps the term that it has", begin_once and keep_terms)
     proved require kept_terms
 
+    // ## Reopening
+
+    kept_reopening = tx.keeps_rule(
+      "a reopening has a lapsed proposal's words and live concerns",
+      after.reopens_fairly(before),
+    )
+    proved require kept_reopening
+
+    reopen_once = proposals.all_new_values(
+      before.proposals,
+      new => new.reopened_from,
+      lapsed => proposals.count_by(it => it.reopens, lapsed else return true) == 1,
+    )
+    kept_single = tx.keeps_rule("no proposal is reopened twice", reopen_once)
+    proved require kept_single
+
     // ## Taking part
 
     own_endorsements = after.all_edits(
@@ -346,6 +362,15 @@ fn State.opens_proposals_fairly(self, before: State, tx: Tx) -> Bool {
   })
 }
 
+fn State.reopens_fairly(self, before: State) -> Bool {
+  @proposals.all_changes(before.proposals, (_, was, row) => {
+    new = row else return true
+    number = new.reopened_from else return true
+    was is not none
+      or (@proposals.get(number) is some(lapsed) and proposal_rules.carries_on_from(lapsed, new))
+  })
+}
+
 // The other rules only look at the proposals that were edited.
 fn State.follows_moves(self, before: State, tx: Tx) -> Bool {
   nobody_moved = @maintainers.all_changes(before.maintainers, (_, was, row) => {
@@ -469,7 +494,8 @@ fn State.charges_fairly(self, before: State, tx: Tx) -> Bool {
 }
 
 fn State.has_no_concern_by(self, number: Int, id: Str) -> Bool {
-  @proposals.get(number) is some(subject) and subject.concerns.all(it => it.author_id != id)
+  @proposals.get(number) is some(subject)
+    and subject.concerns.all(it => it.author_id != id or it.is_carried)
 }
 
 fn State.has_used_one(self, before: State, tx: Tx) -> Bool {

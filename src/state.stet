@@ -22,7 +22,7 @@ import ./log_entry { Change, Limit, LogEntry, Named }
 import ./maintainer { Employer, Maintainer, Records, Standing, bloc_of, company_key }
 import ./news { Letter, Outbox, Retirement, Retirements }
 import ./policy { Allowance, Policy, Usage, usual_policy }
-import ./proposal { Proposal, Wording }
+import ./proposal { Concern, Proposal, Wording }
 import ./proposal_rules
 import ./roles { Role }
 
@@ -49,10 +49,15 @@ pub type State {
 
 pub State is store.Tables
 
-pub data ProposalIndexes { open_since: store.Index<Moment>, deadlines: store.Due }
+pub data ProposalIndexes {
+  open_since: store.Index<Moment>,
+  deadlines: store.Due,
+  reopens: store.Index<Int>,
+}
 
 pub ProposalIndexes is store.Indexes<Int, Proposal> {
   fn add_keys(edit self, _number: Int, saved: Proposal) {
+    if saved.reopened_from is some(lapsed) { @reopens.add_unique(lapsed) }
     if saved.outcome is not :open { return }
     @open_since.add(saved.opened_at)
     @deadlines.add(saved.deadline())

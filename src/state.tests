@@ -265,6 +265,8 @@ test "a concern stands until its author or a chair clears it" {
   expect broken_by_editing("ann", was, new => new.concerns.push(bos_concern())) == rule
   already_cleared = proposal.Concern { ..bos_concern(), is_live: false }
   expect broken_by_editing("bo", was, new => new.concerns.push(already_cleared)) == rule
+  as_if_carried = Concern { ..bos_concern(), is_carried: true }
+  expect broken_by_editing("bo", was, new => new.concerns.push(as_if_carried)) == rule
 }
 
 test "only a current maintainer or someone on the roll objects, and a chair can also comment" {
@@ -488,6 +490,48 @@ test "only its author revises a proposal, and they or a chair withdraw it" {
   told: List<Happening> = [:acted("chair", :withdraw("Superseded."))]
   expect broken_by_editing("chair", was, told, new => { new.outcome = :withdrawn(today) }) == ""
   expect broken_by_editing("bo", was, new => { new.outcome = :withdrawn(today) }) == rule
+}
+
+// ## Reopening
+
+// Bo's concern was live at the lapse, and Cy's had been cleared.
+fn state_with_lapse() -> State {
+  var db = sample_state()
+  cleared = Concern { ..bos_concern(), author_id: "cy", is_live: false }
+  concerns = [cleared, Concern { ..bos_concern(), raised_at: today - 1h }]
+  db.proposals.put(1, with_term(today, Proposal { ..endorsed_by(["ann"]), concerns }))
+  db
+}
+
+fn broken_by_reopening(tamper: fn(edit Proposal)) -> Text {
+  var tx = tx_of("cy")
+  broken_rule("cy", state_with_lapse(), db => {
+    expect db.proposals.update(db.reopen(edit tx, 1), new => tamper(edit new))
+  })
+}
+
+test "a reopening has a lapsed proposal's words and live concerns, and no endorsement" {
+  rule = "a reopening has a lapsed proposal's words and live concerns"
+  expect broken_by_reopening(_ => {}) == ""
+  expect broken_by_reopening(new => new.concerns.clear()) == rule
+  expect broken_by_reopening(new => new.concerns.push(copy new.concerns[0])) == rule
+  expect broken_by_reopening(new => { new.concerns[0].is_live = false }) == rule
+  expect broken_by_reopening(new => { new.concerns[0].is_carried = false }) == rule
+  expect broken_by_reopening(new => { new.concerns[0].author_id = "cy" }) == rule
+  expect broken_by_reopening(new => { new.concerns[0].text = "Yes." }) == rule
+  expect broken_by_reopening(new => { new.concerns[0].raised_at = today }) == rule
+  expect broken_by_reopening(new => { new.wording.body = "Nowhere." }) == rule
+  expect broken_by_reopening(new => { new.reopened_from = each(2, 3) }) == rule
+  expect broken_by_reopening(new => { new.reopened_from = none }).contains("a proposal opens")
+  expect broken_by_reopening(new => { _ = new.endorsers.add("ann") }).contains("a proposal opens")
+}
+
+test "no proposal is reopened twice" {
+  var before = state_with_lapse(), tx = tx_of("cy")
+  second = before.proposals.get(before.reopen(edit tx, 1)) else panic("it was saved")
+  expect broken_rule("cy", before, db => db.proposals.put(3, second))
+    == "no proposal is reopened twice"
+  expect broken_by_editing("cy", second, new => { new.reopened_from = none }).contains("is fixed")
 }
 
 // ## Histories

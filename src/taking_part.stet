@@ -2,11 +2,22 @@
 import calls { Edit, Seen }
 import server/backend { Tx, User }
 import ./proposal { Remark, Wording }
-import ./proposals { Ballot }
+import ./proposals { Ballot, Reopening }
+import ./rolls
 import ./state { State }
 
 export mutation post(edit db: State, edit tx: Tx, wording: Wording) -> Int {
   db.post(edit tx, wording)
+}
+
+// Returns the new proposal's number.
+export mutation reopen(user: User, edit db: State, edit tx: Tx, seen: Seen<Reopening>) -> Int {
+  // There's only one reopening, so it's undone if the roll isn't the one that was shown.
+  number = db.reopen(edit tx, seen.value.number)
+  viewer = db.viewer(user)
+  roll = rolls.show(db, viewer, db.proposal(viewer, number, tx.now).roll, Set())
+  seen.check_unchanged(Reopening { number: seen.value.number, roll })
+  number
 }
 
 export mutation endorse(user: User, edit db: State, edit tx: Tx, seen: Seen<Ballot>) {
@@ -50,7 +61,9 @@ export mutation raise_concern(edit db: State, edit tx: Tx, number: Int, text: Re
   // The allowance never stops anyone's first concern on a proposal.
   claim if (old db).permits(old tx, number, :raise_concern(text))
       and (old db).saved(number) is some(was)
-      and (every concern in was.concerns { concern.author_id != tx.user_id }) {
+      and (every concern in was.concerns {
+        concern.author_id != tx.user_id or concern.is_carried
+      }) {
     succeeds
   }
 
