@@ -1,5 +1,6 @@
 // Reopening a lapsed proposal. Days count from the posting of the first one.
 import calls { Seen }
+import test_tabs { css }
 import server/scenarios { TestClient, checkpoint, move_clock, wait }
 import ./account { joined, signed_in }
 import ./allowance { set_allowance }
@@ -157,5 +158,41 @@ test "a reopening is refused if the roll isn't the one that was shown" with scen
     signed_in("Cy").send(Server.roster.come_back())
     expect bo.send(Server.taking_part.reopen(Seen.of(shown))) fails e and e.kind is :invalid
     expect names_on(details(reopen("Bo")).summary.roll) == ["Bo", "Cy", "Flo"]
+  })
+}
+
+test "someone who is away sees the roll and reopens, and the two pages link to each other"
+    with scenarios, test_tabs {
+  play(() => {
+    _ = lapsed_with_a_concern()
+    tab = signed_in("Bo").open_tab("/proposals/1")
+    tab.click("Reopen…")
+    expect tab.texts(css("dialog .roll dd")) == ["Bo", "Flo"]
+    expect tab.has_text(css("dialog"), "It will need 2 of these 2.")
+    tab.click("Reopen proposal")
+    expect tab.address() == "/proposals/2"
+    expect tab.texts(css(".concern .row > *"))[..3] == ["Di", "Mar 2, 2027", "Carried over"]
+
+    tab.click("Reopened from #1")
+    expect tab.is_visible("Lapsed with 1 live concern") and not tab.is_visible("Reopen…")
+    expect not tab.is_visible("Carried over")
+    tab.click("Reopened as #2")
+    expect tab.is_visible("Blocked by 1 concern")
+  })
+}
+
+test "whoever is second to press Reopen is told the new proposal's number"
+    with scenarios, test_tabs {
+  play(() => {
+    _ = lapsed_with_a_concern()
+    tab = signed_in("Flo").open_tab("/proposals/1")
+    tab.click("Reopen…")
+    expect tab.has_text(css("dialog"), "a proposal that's reopened now can't pass")
+    tab.set_network(:offline)
+    tab.click("Reopen proposal")
+    _ = reopen("Bo")
+    tab.set_network(:ok)
+    wait(20s)
+    expect tab.has_text(css("body"), "This proposal has already been reopened, as #2.")
   })
 }

@@ -1,4 +1,5 @@
 // The concerns that are blocking a proposal, and the form that clears one.
+import locale
 import widgets/dialog
 import widgets/relative_time { RelativeTime }
 import ../../src/discussion { LiveConcern }
@@ -26,7 +27,12 @@ view ConcernCard(number: Int, concern: LiveConcern, has_lapsed: Bool) {
   <article class="concern">
     <div class="row">
       <strong>{concern.author}</strong>
-      <RelativeTime class="muted" at={concern.raised_at} is_past={true}/>
+      if concern.is_carried {
+        <span class="muted">{locale.moment_date(concern.raised_at)}</span>
+        <span class="badge">"Carried over"</span>
+      } else {
+        <RelativeTime class="muted" at={concern.raised_at} is_past={true}/>
+      }
       if concern.may_clear {
         <button class="small end" on.click={@is_clearing = true}>
           if concern.is_mine { "Withdraw my concern…" } else { "Clear as chair…" }

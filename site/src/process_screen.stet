@@ -51,8 +51,13 @@ view Steps(limits: Limits, daily_allowance: Allowance) {
       "It lapses when that ends, unless a comment period is running. That period can still finish and pass it, but if it's stopped or runs out short of two employers, the proposal lapses then. "
       "A lapsed proposal is listed under Decisions, and never changes."
     </Step>
+    <Step title="Any maintainer can reopen it, once">
+      "Reopening a lapsed proposal posts its final words as a new one of yours, with that day's roll and limits, and no endorsements. "
+      "Each concern that was live is carried over, even if its author has left, and blocks it until they or the chair clear it. "
+      "A proposal that passed or was withdrawn can't be reopened."
+    </Step>
     <Step title="Everyone has a daily allowance">
-      "You can make {daily_allowance.with_commas()} proposals, revisions, comments, concerns, endorsements and renames in all, each day from midnight UTC. "
+      "You can make {daily_allowance.with_commas()} proposals, reopenings, revisions, comments, concerns, endorsements and renames in all, each day from midnight UTC. "
       "Your first concern on a proposal is taken even if you've used that up."
     </Step>
   </ol>

@@ -8,6 +8,7 @@ import ./concerns { LiveConcerns }
 import ./layout { Shell }
 import ./needs { StageBadge }
 import ./prose { Prose }
+import ./reopening { ReopenButton }
 import ./reply_form { ReplyForm }
 import ./requirements { Requirements, Shortfall }
 import ./roll_views { RollList }
@@ -29,6 +30,9 @@ view ProposalScreen(number: Int, edit pages_back: Int = 0) at "/proposals/{numbe
         <StageBadge stage={@summary.progress.stage}/>
         " Posted by {@summary.author} on {locale.moment_date(@summary.opened_at)}"
         if @details.ballot.version > 1 { " · version {@details.ballot.version}" }
+        if @details.reopened_from is some(lapsed) {
+          " · " <a href="/proposals/{lapsed}">"Reopened from #{lapsed}"</a>
+        }
       </p>
     </hgroup>
     if @details.may_withdraw { <WithdrawButton number={number}/> }
@@ -85,6 +89,10 @@ view Standing(details: Details) {
       }
       if @summary.term_ends_at is some(ends_at) { <Term ends_at={ends_at}/> }
       <VoteButton ballot={details.ballot} my_vote={@summary.my_vote}/>
+    }
+    if details.reopening is some(reopening) { <ReopenButton reopening={reopening}/> }
+    if details.reopened_as is some(successor) {
+      <a class="button" href="/proposals/{successor}">"Reopened as #{successor}"</a>
     }
   </div>
 }
