@@ -104,7 +104,7 @@ test "whatever stops that period is taken, and lapses the proposal at that momen
     wait_until(day_0 + 24h * 55)
     endorse(["Di"])
     wait_until(day_0 + 24h * 62)
-    stop = each(Stop.all)
+    (stop, since) = (each(Stop.all), checkpoint())
     match stop {
       :concern => object("Ed")
       :taking_back => signed_in("Cy").send(Server.taking_part.take_back(1))
@@ -116,6 +116,8 @@ test "whatever stops that period is taken, and lapses the proposal at that momen
     expect last_entries(2) == [(:reached(:period_stopped), at), (:reached(:lapsed), at)]
     expect the_chair().send(Server.discussion.thread(1)).concerns.map(it => it.author)
       == if stop is :concern { ["Ed"] } else { [] }
+    expect mails(since, "has lapsed") == [1, 1, 1, 1, 1]
+    expect mails(since, "concern", ["Ann"]) == [if stop is :concern { 1 } else { 0 }]
   })
 }
 

@@ -8,11 +8,18 @@ import time
 import server/jobs
 import server/mail
 import server/members { Member }
-import ./history { Happening }
+import ./history { Event }
 import ./mail_settings
 import ./state { database }
 
-pub type News = posted | revised | final_comment(ends_at: Moment) | passed | lapsed
+pub type News =
+  | posted
+  | revised
+  | final_comment(ends_at: Moment)
+  | passed
+  | lapsed
+  | concern_raised(objector_id: Text, at: Moment)
+  | concern_cleared(position: Int)
 
 pub News is Json { is_saved = true }
 
@@ -33,10 +40,12 @@ pub fn News.line(self) -> Str {
 }
 
 // Returns none for what isn't worth a mail.
-pub fn news_of(what: Happening) -> News? {
-  match what {
+pub fn news_of(event: Event) -> News? {
+  match event.what {
     :posted(_, _) => :posted
     :acted(_, :revise(_)) => :revised
+    :acted(id, :raise_concern(_)) => :concern_raised(id, event.at)
+    :acted(_, :clear_concern(position, _)) => :concern_cleared(position)
     :reached(:period_started(ends_at)) => :final_comment(ends_at)
     :reached(:passed) => :passed
     :reached(:lapsed) => :lapsed
@@ -74,11 +83,13 @@ fn send_to(member: Member, subject: Str, text: Str, idempotency_key: Str) {
 }
 
 table headline(news: News) -> Str {
-  :posted           => "New proposal"
-  :revised          => "Revised"
-  :final_comment(_) => "Final comment"
-  :passed           => "Passed"
-  :lapsed           => "Lapsed"
+  :posted               => "New proposal"
+  :revised              => "Revised"
+  :final_comment(_)     => "Final comment"
+  :passed               => "Passed"
+  :lapsed               => "Lapsed"
+  :concern_raised(_, _) => "New concern"
+  :concern_cleared(_)   => "Your concern was cleared"
 }
 
 fn body(letter: Letter, site_url: Href) -> Text {
@@ -89,6 +100,9 @@ fn body(letter: Letter, site_url: Href) -> Text {
       "has a majority. If you have a concern, raise it before {time.format_http(ends_at)}."
     :passed => "has passed."
     :lapsed => "has lapsed, since it didn't pass within its term."
+    :concern_raised(_, _) => "has a new blocking concern."
+    :concern_cleared(_) =>
+      "no longer has your concern against it. A chair cleared that, and says why on its page."
   }
 
   link: Href = "{site_url}/proposals/{letter.number}"

@@ -155,6 +155,36 @@ fn mail_after_outage(name: Str) -> List<Text> {
   since.outgoing_calls("MAIL {name}@example.com").map(sent => sent.body)
 }
 
+test "an author hears of others' concerns, and an objector of others' clearing theirs"
+    with scenarios {
+  play(() => {
+    (ann, bo, cy) = three_with_a_proposal()
+    wait(1m)
+    since = checkpoint()
+    for objector in [ann, bo, cy] { objector.send(Server.taking_part.raise_concern(1, "No.")) }
+    expect ["Ann", "Bo", "Cy"].map(name => mail_count(name, since)) == [2, 0, 0]
+    expect last_mail("Ann", since).starts_with("Proposal #1 has a new blocking concern.")
+
+    bo.send(Server.taking_part.clear_concern(1, 1, none))
+    the_chair().send(Server.taking_part.clear_concern(1, 2, "Settled."))
+    expect ["Ann", "Bo", "Cy"].map(name => mail_count(name, since)) == [2, 0, 1]
+    expect last_mail("Cy", since).contains("A chair cleared that")
+  })
+}
+
+test "the mail about a concern is dropped once that's cleared, or its proposal is withdrawn"
+    with scenarios {
+  play(() => {
+    (ann, bo, cy) = three_with_a_proposal()
+    set_peer("smtp", :down)
+    for objector in [bo, cy] { objector.send(Server.taking_part.raise_concern(1, "No.")) }
+    cy.send(Server.taking_part.clear_concern(1, 1, none))
+    is_withdrawn = each(false, true)
+    if is_withdrawn { ann.send(Server.taking_part.withdraw(1, "Never mind.")) }
+    expect mail_after_outage("Ann").size == if is_withdrawn { 0 } else { 1 }
+  })
+}
+
 test "no backlog of other news holds up the notice of a comment period" with scenarios {
   play(() => {
     (ann, bo, _) = (admitted("ann"), admitted("bo"), admitted("cy"))

@@ -231,10 +231,10 @@ fn State.record(edit self, edit tx: Tx, number: Int, take event: Event) {
 }
 
 fn State.announce(self, edit tx: Tx, number: Int, event: Event) {
-  item = news.news_of(event.what) else return
+  item = news.news_of(event) else return
   subject = @proposals.get(number) else panic("a proposal is saved before its events")
   for id in @maintainers.all().keys() {
-    if @hears_of(subject, id) and event.person_id() != id {
+    if @hears_of(subject, item, id) and event.person_id() != id {
       Outbox {}.add(edit tx, item.line(), Letter {
         recipient_id: id,
         number,
@@ -245,11 +245,16 @@ fn State.announce(self, edit tx: Tx, number: Int, event: Event) {
   }
 }
 
-// News is for everyone who could still object, including those who are away.
-fn State.hears_of(self, subject: Proposal, id: Str) -> Bool {
-  (@is_serving(id) or subject.roll.has(id))
-    and @gets_mail(id)
-    and @maintainers.get(id)?.is_invited != true
+fn State.hears_of(self, subject: Proposal, item: News, id: Text) -> Bool {
+  is_for_them = match item {
+    // These are for everyone who could still object, including those who are away.
+    :posted | :revised | :final_comment(_) | :passed | :lapsed =>
+      @is_serving(id) or subject.roll.has(id)
+    :concern_raised(_, _) => subject.author_id == id
+    :concern_cleared(position) => subject.concerns[position].author_id == id
+  }
+
+  is_for_them and @gets_mail(id) and @maintainers.get(id)?.is_invited != true
 }
 
 // A letter can wait for days, and by then it may be untrue or unwanted.
@@ -260,8 +265,10 @@ pub fn State.is_still_news(self, letter: Letter) -> Bool {
     :posted | :revised => is_open
     :final_comment(ends_at) =>
       is_open and (subject.period == :running(ends_at) or subject.period == :complete(ends_at))
-    :passed | :lapsed => true
+    :concern_raised(id, at) => subject.outcome is not :withdrawn(_)
+      and subject.concerns.any(it => it.is_live and it.author_id == id and it.raised_at == at)
+    :passed | :lapsed | :concern_cleared(_) => true
   }
 
-  is_true and @hears_of(subject, letter.recipient_id)
+  is_true and @hears_of(subject, letter.news, letter.recipient_id)
 }

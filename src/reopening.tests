@@ -85,7 +85,9 @@ test "a retiree's concern is carried through every reopening, once" with scenari
     expect concerns(3).map(it => (it.author, it.raised_at)) == [("Di", concerns(1)[0].raised_at)]
     expect reopen("Flo", 1) fails e
       and e.message == "This proposal has already been reopened, as #2."
+    since = checkpoint()
     the_chair().send(Server.taking_part.clear_concern(3, 0, "Di has left."))
+    expect mails(since, "Proposal #3 no longer has your concern") == [0, 0, 0, 1, 0]
     expect concerns(3).is_empty()
   })
 }

@@ -20,7 +20,7 @@ import ./history { Event }
 import ./history_rules
 import ./log_entry { Change, Limit, LogEntry, Named }
 import ./maintainer { Employer, Maintainer, Records, Standing, bloc_of, company_key }
-import ./news { Letter, Outbox, Retirement, Retirements }
+import ./news { Letter, News, Outbox, Retirement, Retirements }
 import ./policy { Allowance, Policy, Usage, usual_policy }
 import ./proposal { Concern, Proposal, Wording }
 import ./proposal_rules

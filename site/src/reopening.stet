@@ -13,7 +13,9 @@ pub view ReopenButton(reopening: Reopening) {
   <button class="primary" on.click={@is_asking = true}>
     <Icon name={icons.rotate_ccw}/>"Reopen…"
   </button>
-  if @is_asking { <ReopenDialog reopening={reopening} on.close={@is_asking = false}/> }
+  if @is_asking {
+    <ReopenDialog reopening={reopening} on.close={@is_asking = false}/>
+  }
 }
 
 view ReopenDialog(reopening: Reopening, on.close) {
