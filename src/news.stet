@@ -20,6 +20,7 @@ pub type News =
   | lapsed
   | concern_raised(objector_id: Text, at: Moment)
   | concern_cleared(position: Int)
+  | reminder(term_ends_at: Moment)
 
 pub News is Json { is_saved = true }
 
@@ -34,9 +35,13 @@ pub Outbox is jobs.Queue {
   Value = Letter
 }
 
-// Lines take turns, so no flood of posts or revisions holds up the notice of a deadline.
+// Lines take turns, so no flood of posts, revisions or reminders holds up the notice of a deadline.
 pub fn News.line(self) -> Str {
-  if self is :final_comment(_) { "deadlines" } else { "maintainers" }
+  match self {
+    :final_comment(_) => "deadlines"
+    :reminder(_) => "reminders"
+    else => "maintainers"
+  }
 }
 
 // Returns none for what isn't worth a mail.
@@ -58,7 +63,7 @@ pub fn send_letters() { Outbox {}.run_calls(database, :one_peer, send) }
 
 fn send(job: jobs.Job<Letter>) {
   letter = job.value
-  if not database.state().is_still_news(letter) { return }
+  if not database.state().is_still_news(letter, Clock.now()) { return }
   member = database.members().get(letter.recipient_id) else return
   if member.disabled { return }
   subject: Text = "{headline(letter.news)}: {letter.title}"
@@ -90,6 +95,7 @@ table headline(news: News) -> Str {
   :lapsed               => "Lapsed"
   :concern_raised(_, _) => "New concern"
   :concern_cleared(_)   => "Your concern was cleared"
+  :reminder(_)          => "Lapsing soon"
 }
 
 fn body(letter: Letter, site_url: Href) -> Text {
@@ -103,6 +109,7 @@ fn body(letter: Letter, site_url: Href) -> Text {
     :concern_raised(_, _) => "has a new blocking concern."
     :concern_cleared(_) =>
       "no longer has your concern against it. A chair cleared that, and says why on its page."
+    :reminder(ends_at) => "will lapse on {time.format_http(ends_at)}, unless its final comment period is running by then."
   }
 
   link: Href = "{site_url}/proposals/{letter.number}"

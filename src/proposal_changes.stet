@@ -40,11 +40,12 @@ fn State.open_proposal(
   number = @proposals.size() + 1
   everyone = @maintainers.all().to_map()
   roll = proposal.roll_of(everyone, @policy, tx.now)
+  term_ends_at = tx.now + @policy.term()
   new = Proposal {
     author_id: tx.user_id,
     opened_at: tx.now,
     policy: @policy,
-    term_ends_at: tx.now + @policy.term(),
+    term_ends_at,
     roll,
     wording,
     concerns,
@@ -54,6 +55,7 @@ fn State.open_proposal(
   prove proposal_rules.opens_fairly(new, everyone, @policy, tx.user_id, tx.now)
 
   @proposals.insert(number, new)
+  @plan_reminder(number, term_ends_at)
   @record(edit tx, number, Event { at: tx.now, what: :posted(tx.user_id, wording) })
   number
 }
@@ -202,7 +204,9 @@ pub fn give_term(edit db: State, edit tx: Tx, number: Int) {
   db.reconsider(edit tx, number)
   saved = db.proposals.get(number) else panic("a proposal is never deleted")
   if saved.outcome is not :open or saved.term_ends_at is not none { return }
-  db.proposals.put(number, Proposal { ..saved, term_ends_at: began_at + saved.policy.term() })
+  term_ends_at = began_at + saved.policy.term()
+  db.proposals.put(number, Proposal { ..saved, term_ends_at })
+  db.plan_reminder(number, term_ends_at)
 }
 
 pub fn State.deadlines(self) -> store.Times<Int> { @proposals.times(it => it.deadlines) }
@@ -233,8 +237,12 @@ fn State.record(edit self, edit tx: Tx, number: Int, take event: Event) {
 fn State.announce(self, edit tx: Tx, number: Int, event: Event) {
   item = news.news_of(event) else return
   subject = @proposals.get(number) else panic("a proposal is saved before its events")
+  @tell(edit tx, number, subject, item, except: event.person_id())
+}
+
+fn State.tell(self, edit tx: Tx, number: Int, subject: Proposal, item: News, except: Text? = none) {
   for id in @maintainers.all().keys() {
-    if @hears_of(subject, item, id) and event.person_id() != id {
+    if @hears_of(subject, item, id) and except != id {
       Outbox {}.add(edit tx, item.line(), Letter {
         recipient_id: id,
         number,
@@ -252,14 +260,22 @@ fn State.hears_of(self, subject: Proposal, item: News, id: Text) -> Bool {
       @is_serving(id) or subject.roll.has(id)
     :concern_raised(_, _) => subject.author_id == id
     :concern_cleared(position) => subject.concerns[position].author_id == id
+    :reminder(_) => @is_waiting_on(subject, id)
   }
 
   is_for_them and @gets_mail(id) and @maintainers.get(id)?.is_invited != true
 }
 
+// Mail may be due before the job that ends a period or a term has run.
+fn State.proposal_at(self, number: Int, now: Moment) -> Proposal {
+  var found = @proposals.get(number) else panic("a proposal is never deleted")
+  found.catch_up(@maintainers, now)
+  found
+}
+
 // A letter can wait for days, and by then it may be untrue or unwanted.
-pub fn State.is_still_news(self, letter: Letter) -> Bool {
-  subject = @proposals.get(letter.number) else panic("a proposal is never deleted")
+pub fn State.is_still_news(self, letter: Letter, now: Moment) -> Bool {
+  subject = @proposal_at(letter.number, now)
   is_open = subject.outcome is :open
   is_true = match letter.news {
     :posted | :revised => is_open
@@ -267,6 +283,7 @@ pub fn State.is_still_news(self, letter: Letter) -> Bool {
       is_open and (subject.period == :running(ends_at) or subject.period == :complete(ends_at))
     :concern_raised(id, at) => subject.outcome is not :withdrawn(_)
       and subject.concerns.any(it => it.is_live and it.author_id == id and it.raised_at == at)
+    :reminder(_) => is_open and subject.period is not :running(_)
     :passed | :lapsed | :concern_cleared(_) => true
   }
 

@@ -70,9 +70,9 @@ test "an invitee has no seat until they accept, which counts as joining as a res
     expect names_on(ann.send(Server.rolls.next(true))) == ["Ann", "Cy"]
     wait(24h * 100)
 
-    // Cy hears of the posting, and both hear of the lapse.
-    expect since.outgoing_calls("MAIL").size == 3
-    expect ["Ann", "Cy"].map(name => since.outgoing_calls("MAIL {name}@example.com").size) == [1, 2]
+    // Cy hears of the posting, and both get its reminder and hear of its lapse.
+    expect since.outgoing_calls("MAIL").size == 5
+    expect ["Ann", "Cy"].map(name => since.outgoing_calls("MAIL {name}@example.com").size) == [2, 3]
 
     set_password(invitation_for("di"))  // Her first invitation only lasted a week.
     wait(24h * 50)

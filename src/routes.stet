@@ -47,6 +47,10 @@ pub fn add(edit router: backend.Router) {
   router.background(() => {
     jobs.when_due(database, db => db.deadlines(), state.catch_up)
   })
+
+  router.background(() => {
+    jobs.when_due(database, db => db.reminder_times(), state.remind)
+  })
 }
 
 // Says who sent each request.

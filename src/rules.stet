@@ -18,6 +18,7 @@ pub State is saved_state.Stored {
       usage,
       proposals,
       maintainers,
+      reminders: _,  // They only say when to send a mail.
       events,
       log,
     } = after

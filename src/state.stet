@@ -4,6 +4,7 @@ part access            // who may see and do what
 part roster_changes    // changes to maintainers
 part proposal_changes  // changes to proposals
 part period_steps      // for the proofs of those
+part reminders         // the mail before a term ends
 part spending          // the daily allowance
 part rules             // what has to be true of every change
 part log_rules         // what those rules ask of the log
@@ -22,6 +23,7 @@ import ./log_entry { Change, Limit, LogEntry, Named }
 import ./maintainer { Employer, Maintainer, Records, Standing, bloc_of, company_key }
 import ./news { Letter, News, Outbox, Retirement, Retirements }
 import ./policy { Allowance, Policy, Usage, usual_policy }
+import ./progress
 import ./proposal { Concern, Proposal, Wording }
 import ./proposal_rules
 import ./roles { Role }
@@ -41,6 +43,9 @@ pub type State {
 
   // By number, from 1.
   proposals: store.Table<Int, Proposal, store.InMemory, ProposalIndexes> = store.Table(),
+
+  // When each proposal's reminder is due, by its number, until then.
+  reminders: store.Table<Int, Moment, store.InMemory, ReminderIndexes> = store.Table(),
 
   // By the proposal's number, and then in order from 0.
   events: store.Table<(Int, Int), Event> = store.Table(),
@@ -62,6 +67,12 @@ pub ProposalIndexes is store.Indexes<Int, Proposal> {
     @open_since.add(saved.opened_at)
     @deadlines.add(saved.deadline())
   }
+}
+
+pub data ReminderIndexes { due: store.Due }
+
+pub ReminderIndexes is store.Indexes<Int, Moment> {
+  fn add_keys(edit self, _number: Int, due_at: Moment) { @due.add(due_at) }
 }
 
 pub const database = saved_state.Database<State>.new()

@@ -2,7 +2,7 @@
 import server/members
 import server/rules
 import server/saved_state
-import server/scenarios { checkpoint, kill, start, wait }
+import server/scenarios { checkpoint, kill, start, stored_rows, wait }
 import server/store
 import ./main
 import ./policy { usual_policy }
@@ -90,6 +90,7 @@ test "a proposal that was already open has 60 days from the first start, however
 
     ends_at = the_chair().send(Server.proposals.one(1)).summary.term_ends_at else panic("no term")
     expect day_60 <= ends_at < day_60 + 1m
+    expect stored_rows("reminders").size == 1
     wait(24h * 20 - 1m)
     expect outcome() is :open
     wait(2m)

@@ -36,8 +36,8 @@ view MailSwitch(wants_mail: Bool) {
       "Email me about proposals"
     </label>
     <p class="muted">
-      "Maintainers hear when one is posted or revised, enters final comment, or passes. "
-      "They also hear if they're retired."
+      "Maintainers hear when one is posted or revised, enters final comment, passes or lapses, and a week before one that waits on them would lapse. "
+      "They also hear of concerns on their own proposals, if a chair clears a concern of theirs, and if they're retired."
     </p>
   </div>
 }

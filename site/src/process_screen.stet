@@ -39,7 +39,8 @@ view Steps(limits: Limits, daily_allowance: Allowance) {
     </Step>
     <Step title="Any maintainer can block it">
       "A concern resets the comment period, which can't start again while one is live. "
-      "Only the concern's author or the chair can clear it, and the chair has to say why."
+      "Only the concern's author or the chair can clear it, and the chair has to say why. "
+      "The proposal's author is emailed about a concern, and its own author if the chair clears it."
     </Step>
     <Step title="No employer decides alone">
       "It passes when the period ends, if its endorsers have at least two employers between them, both by its roll and by the chair's records. "
@@ -49,6 +50,7 @@ view Steps(limits: Limits, daily_allowance: Allowance) {
     <Step title="It lapses if it stalls">
       "A proposal has a term of {limits.term_days} days from when it opens, which nothing extends. "
       "It lapses when that ends, unless a comment period is running. That period can still finish and pass it, but if it's stopped or runs out short of two employers, the proposal lapses then. "
+      "Seven days before the term ends, unless a period is running, a reminder goes to its author, to anyone with a live concern, and to anyone whose endorsement it's waiting for. "
       "A lapsed proposal is listed under Decisions, and never changes."
     </Step>
     <Step title="Any maintainer can reopen it, once">
