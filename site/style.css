@@ -112,6 +112,8 @@ textarea.tall { min-height: 18rem }
 .discussion { --gap: 1.5rem }
 .prose { display: grid; grid-template-columns: minmax(0, 1fr); gap: .75em; overflow-wrap: anywhere }
 .prose > * { margin: 0 }
+.prose h3 { font-size: 1.15em }
+.prose h4 { font-size: 1em }
 .prose p { white-space: pre-wrap }
 .concern { display: grid; gap: .5rem; padding: .9rem 1rem; border-radius: var(--radius); background: var(--destructive-soft) }
 .concern button { background: var(--background) }

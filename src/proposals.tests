@@ -90,3 +90,21 @@ test "someone who was away comes back, and counts toward the next roll" with sce
       and not tab.is_visible("I'm back")
   })
 }
+
+test "a proposal's headings, bold and web links are formatted" with scenarios, test_tabs {
+  play(() => {
+    body = """
+      ## Why
+      It's **slow**, as [the benchmark](https://example.org/bench) shows. [x](javascript:alert(1))
+      """
+    ann = admitted("Ann")
+    _ = ann.send(Server.taking_part.post(Wording { title: "Use tabs", body }))
+    tab = ann.open_tab("/proposals/1")
+    expect tab.texts(css(".wording h3")) == ["Why"]
+      and tab.texts(css(".wording strong")) == ["slow"]
+    expect tab.texts(css(".wording a")) == ["the benchmark"]
+    expect tab.attribute(css(".wording a"), "href") == "https://example.org/bench"
+    expect tab.texts(css(".wording p"))
+      == ["It's slow, as the benchmark shows. [x](javascript:alert(1))"]
+  })
+}

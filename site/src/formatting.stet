@@ -1,11 +1,18 @@
-// Reads the little formatting that a proposal needs: paragraphs, bullets, code and links.
+// Reads the little formatting that a proposal needs: headings, paragraphs, bullets, bold, code and
+// links.
 pub type Block =
+  | heading(level: Int, words: Text)
   | paragraph(Text)
   | bullets(List<Text>)
   | code(language: Text, source: Text)
   | plain(Text)
 
-pub type Piece = words(Text) | code(Text) | link(Text)
+pub type Piece =
+  | words(Text)
+  | code(Text)
+  | link(Text)
+  | bold(List<Piece>)
+  | labeled_link(label: List<Piece>, address: Text)
 
 // A text with far more formatting than anyone would write is left plain. Otherwise a few comments
 // could freeze the screen on which people object.
@@ -18,11 +25,19 @@ pub fn blocks_of(text: Str) -> List<Block> {
 // This is roughly in elements. A block of code has a frame and a button.
 fn cost_to_draw(block: Block) -> Int {
   match block {
-    :paragraph(words) => 1 + pieces_of(words).size
-    :bullets(items) => items.sum(item => 1 + pieces_of(item).size)
+    :heading(_, words) | :paragraph(words) => 1 + count_all(pieces_of(words))
+    :bullets(items) => items.sum(item => 1 + count_all(pieces_of(item)))
     :code(_, source) => 20 + source.lines().size
     :plain(_) => 1
   }
+}
+
+fn count_all(pieces: [Piece]) -> Int {
+  pieces.sum(piece => if piece is :bold(inner) | :labeled_link(inner, _) {
+    1 + count_all(inner)
+  } else {
+    1
+  })
 }
 
 fn split_into_blocks(text: Str) -> List<Block> {
@@ -49,12 +64,16 @@ fn first_block(lines: [Str]) -> (Block, Int) {
     return (:code(language.trim(), source.join("\n")), source.size + 2)
   }
 
+  if heading_in(lines[0]) is some(heading) { return (heading, 1) }
   if is_bullet(lines[0]) {
     items = until(lines, line => not is_bullet(line))
     return (:bullets(items.map(item => Text(item[2..]))), items.size)
   }
 
-  plain = until(lines, line => line.is_blank() or is_bullet(line) or line.starts_with(fence))
+  plain = until(lines, line => {
+    line.is_blank() or is_bullet(line) or line.starts_with(fence) or heading_in(line) is not none
+  })
+
   (:paragraph(plain.join("\n")), plain.size)
 }
 
@@ -62,12 +81,103 @@ const fence = "```"
 
 fn is_bullet(line: Str) -> Bool { line.starts_with("- ") or line.starts_with("* ") }
 
+// The space tells a heading from a proposal's number, such as #12.
+fn heading_in(line: Str) -> Block? {
+  (hashes, rest) = line.cut(' ')
+  words = (try rest).trim()
+  if not (1 <= hashes.size <= 6) or hashes.bytes.any(it => it != '#') or words.is_empty() {
+    return none
+  }
+
+  :heading(hashes.size, words)
+}
+
 fn until(lines: [Str], is_end: fn(Str) -> Bool) -> List<Text> {
   end = lines.find_where(is_end) else lines.size
   lines[..end].map(line => Text(line))
 }
 
 pub fn pieces_of(text: Str) -> List<Piece> {
+  marks = with_code_hidden(text)
+  var pieces = List<Piece>(), done = 0, at = 0
+  while at < text.size {
+    found = match marks[at] {
+      '*' => bold_starting(text[at..], marks[at..])
+      '[' => labeled_link_starting(text[at..], marks[at..])
+      else => none
+    }
+
+    if found is some((piece, length)) {
+      pieces.append(unmarked_pieces(text[done..at]))
+      pieces.push(piece)
+      at += length
+      done = at
+    } else {
+      at += 1
+    }
+  }
+
+  pieces + unmarked_pieces(text[done..])
+}
+
+// Stars and brackets mean nothing in code, so this has a backtick for each of its bytes.
+fn with_code_hidden(text: Str) -> List<u8> {
+  last_tick = text.bytes.find_last('`') else 0
+  var marks = List<u8>(), is_code = false
+  for position, byte in text.bytes {
+    if byte == '`' { is_code = not is_code and position < last_tick }
+    marks.push(if is_code { '`' } else { byte })
+  }
+
+  marks
+}
+
+// These two also return how many bytes the piece takes up.
+fn bold_starting(text: Str, marks: [u8]) -> (Piece, Int)? {
+  length = try (try marks.strip_prefix("**")).find_bytes("**")
+  words = text[2..length + 2]
+  if words.is_empty() or words.trim() != words { return none }
+  (:bold(pieces_of(words)), length + 4)
+}
+
+const brackets = ascii_set("[]")
+
+fn labeled_link_starting(text: Str, marks: [u8]) -> (Piece, Int)? {
+  label = text[1..1 + try marks[1..].find_in(brackets)]
+  address = try up_to_closing_parenthesis(try text[label.size + 1..].strip_prefix("]("))
+  if label.is_blank() or not is_web_address(address) { return none }
+  (:labeled_link(without_links(pieces_of(label)), address), label.size + address.size + 4)
+}
+
+fn up_to_closing_parenthesis(text: Str) -> Text? {
+  var depth = 0
+  for position, byte in text.bytes {
+    if ends_a_link.has(byte) or byte is '[' | '`' { return none }
+    if byte == ')' and depth == 0 { return Text(text[..position]) }
+    if byte == '(' { depth += 1 }
+    if byte == ')' { depth -= 1 }
+  }
+
+  none
+}
+
+// `safe_href` alone would also take a path on this site, or a mailto: address.
+fn is_web_address(address: Str) -> Bool {
+  address.cut_text("://").0.lower_ascii() is "http" | "https"
+    and address.contains("://")
+    and safe_href(address) is not none
+}
+
+// One link can't be inside another.
+fn without_links(pieces: [Piece]) -> List<Piece> {
+  pieces.map(piece => match piece {
+    :link(address) => Piece.words(address)
+    :bold(inner) => Piece.bold(without_links(inner))
+    else => copy piece
+  })
+}
+
+fn unmarked_pieces(text: Str) -> List<Piece> {
   parts = text.split('`').list()
   var pieces = List<Piece>()
   for position, part in parts {

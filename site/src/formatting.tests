@@ -18,24 +18,84 @@ test "a link leaves out its sentence's punctuation, and isn't looked for in code
     == [:code("https://a.example"), :words(" or "), :words("`b")]
 }
 
-type Token = fence | tick | bullet | newline | space | scheme | stop | letter
+test "a heading has up to six hashes and a space, and ends a paragraph" {
+  expect blocks_of("One\n## Why\ntwo\n###### é ")
+    == [:paragraph("One"), :heading(2, "Why"), :paragraph("two"), :heading(6, "é")]
+  line = each("#12 is older", "####### Seven", "## ", " Why", "C# is fine")
+  expect blocks_of(line) == [:paragraph(line)]
+}
+
+test "bold and a link's label can hold each other, and code" {
+  expect pieces_of("It's **slow**.") == [:words("It's "), :bold([:words("slow")]), :words(".")]
+  expect pieces_of("**[`a[0]`](HTTP://a.example/Go_(game))**")
+    == [:bold([:labeled_link([:code("a[0]")], "HTTP://a.example/Go_(game)")])]
+  expect pieces_of("[**https://a.example**](https://b.example)")
+    == [:labeled_link([:bold([:words("https://a.example")])], "https://b.example")]
+}
+
+test "stars that aren't around words, or are in code, aren't bold" {
+  text = each("2 ** 3 ** 4", "**args and **more", "****", "**open")
+  expect pieces_of(text) == [:words(text)]
+  expect pieces_of("`**a**`") == [:code("**a**")]
+}
+
+test "only an http or https address makes a link, and any other is shown as typed" {
+  address = each(
+    "javascript:alert(1)",
+    "javascript://a.example/%0Aalert(1)",
+    "data:text/html,hi",
+    "mailto:ann@a.example",
+    "/people",
+    "//a.example",
+    "https",
+    "http://",
+    "http://a.example@b.example",
+    "http://a.example/ and more",
+  )
+  expect pieces_of("[x]({address})") == [:words("[x]({address})")]
+}
+
+type Token =
+  | fence
+  | tick
+  | bullet
+  | newline
+  | space
+  | scheme
+  | stop
+  | letter
+  | hash
+  | stars
+  | bracket
+  | target
+  | parenthesis
 
 table spelling(token: Token) -> Str {
-  :fence   => "```"
-  :tick    => "`"
-  :bullet  => "- "
-  :newline => "\n"
-  :space   => " "
-  :scheme  => "https://"
-  :stop    => "."
-  :letter  => "é"
+  :fence       => "```"
+  :tick        => "`"
+  :bullet      => "- "
+  :newline     => "\n"
+  :space       => " "
+  :scheme      => "https://"
+  :stop        => "."
+  :letter      => "é"
+  :hash        => "# "
+  :stars       => "**"
+  :bracket     => "["
+  :target      => "](http://a.example/"
+  :parenthesis => ")"
 }
 
 fn letters_in(text: Str) -> Int { text.split_text("é").list().size - 1 }
 
-fn letters_shown(text: Str) -> Int {
-  pieces_of(text).sum(piece => match piece {
+fn letters_shown(text: Str) -> Int { letters_of(pieces_of(text)) }
+
+// A link's address is shown as its tooltip.
+fn letters_of(pieces: [Piece]) -> Int {
+  pieces.sum(piece => match piece {
     :words(shown) | :code(shown) | :link(shown) => letters_in(shown)
+    :bold(inner) => letters_of(inner)
+    :labeled_link(label, address) => letters_of(label) + letters_in(address)
   })
 }
 
@@ -43,7 +103,7 @@ fn letters_shown(text: Str) -> Int {
 test "no letter is lost, however the formatting is jumbled" (tokens: List<Token>) {
   text = tokens.map(token => Text(spelling(token))).join("")
   shown = blocks_of(text).sum(block => match block {
-    :paragraph(words) => letters_shown(words)
+    :heading(_, words) | :paragraph(words) => letters_shown(words)
     :bullets(items) => items.sum(item => letters_shown(item))
     :code(language, source) => letters_in(language) + letters_in(source)
     :plain(words) => letters_in(words)
@@ -57,8 +117,8 @@ test "no comment has too much to draw, whatever it repeats" (tokens: [Token; 4])
   blocks = blocks_of(pattern.repeat(5_000 / pattern.char_count()))
   expect blocks.count(block => block is :code(_, _)) <= 50
   parts = blocks.sum(block => match block {
-    :paragraph(words) => pieces_of(words).size
-    :bullets(items) => items.sum(item => max(1, pieces_of(item).size))
+    :heading(_, words) | :paragraph(words) => count_all(pieces_of(words))
+    :bullets(items) => items.sum(item => max(1, count_all(pieces_of(item))))
     :code(_, source) => source.lines().size
     :plain(_) => 1
   })

@@ -1,15 +1,18 @@
 // Shows what people have written.
 import extra/code_view
-import ./formatting
+import ./formatting { Piece, pieces_of }
 
 pub view Prose(text: Str) {
   <div class="prose">
     for position, block in formatting.blocks_of(text) key position {
       match block {
-        :paragraph(words) => <p><Inline text={words}/></p>
+        // The screen's own headings are above these.
+        :heading(1..=2, words) => <h3><Inline pieces={pieces_of(words)}/></h3>
+        :heading(_, words) => <h4><Inline pieces={pieces_of(words)}/></h4>
+        :paragraph(words) => <p><Inline pieces={pieces_of(words)}/></p>
         :plain(words) => <p>{words}</p>
         :bullets(items) => <ul>
-          for index, item in items key index { <li><Inline text={item}/></li> }
+          for index, item in items key index { <li><Inline pieces={pieces_of(item)}/></li> }
         </ul>
         :code(language, source) => <code_view.Code
           text={source}
@@ -22,12 +25,20 @@ pub view Prose(text: Str) {
   </div>
 }
 
-view Inline(text: Str) {
-  for position, piece in formatting.pieces_of(text) key position {
+view Inline(pieces: List<Piece>) {
+  for position, piece in pieces key position {
     match piece {
       :words(words) => "{words}"
       :code(source) => <code>{source}</code>
       :link(address) => <a href={safe_href(address)} rel="noreferrer">{address}</a>
+      :bold(inner) => <strong><Inline pieces={inner}/></strong>
+      :labeled_link(label, address) => <a
+        href={safe_href(address)}
+        title={address}
+        rel="noreferrer"
+      >
+        <Inline pieces={label}/>
+      </a>
     }
   }
 }

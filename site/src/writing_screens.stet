@@ -89,7 +89,7 @@ view WordingFields(edit wording: Draft<Wording>) {
       ></textarea>
     </label>
     <small class="muted" id="formatting-hint">
-      "You can use links, lists that start with “- ”, `code`, and blocks between lines of ```."
+      "You can use ## headings, **bold**, [links](https://…), lists that start with “- ”, `code`, and blocks between lines of ```."
     </small>
   </div>
 }
