@@ -31,6 +31,11 @@ pub fn State.own_standing(self, user: User, now: Moment) -> Standing? {
 
 pub fn State.name_of(self, _viewer: Viewer, id: Str) -> Text { @name(id) }
 
+// For someone who has taken part. Only maintainers and chairs can, and no maintainer is deleted.
+pub fn State.is_former_chair(self, _viewer: Viewer, id: Str) -> Bool {
+  not @maintainers.has(id) and not @chairs.has(id)
+}
+
 pub fn State.name_for_chair(self, _chair: Staff, id: Str) -> Text { @name(id) }
 
 pub fn State.has_admitted(self, _chair: Staff, id: Str) -> Bool { @maintainers.has(id) }

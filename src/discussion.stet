@@ -16,8 +16,8 @@ pub type Deed =
   | withdrew(reason: Text)
   | reached(Milestone)
 
-// `who` is "" for a milestone.
-pub data Entry { key position: Int, at: Moment, who: Text, deed: Deed }
+// `who` is "" for a milestone. A former chair is marked, since they can take anyone's name.
+pub data Entry { key position: Int, at: Moment, who: Text, is_former_chair: Bool, deed: Deed }
 
 pub data LiveConcern {
   key position: Int,
@@ -104,7 +104,8 @@ fn entries(
     }
 
     who = event.person_id().map(id => db.name_of(viewer, id)) else ""
-    found.push(Entry { position, at: event.at, who, deed })
+    is_former_chair = event.person_id() is some(id) and db.is_former_chair(viewer, id)
+    found.push(Entry { position, at: event.at, who, is_former_chair, deed })
   }
 
   found

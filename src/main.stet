@@ -28,6 +28,7 @@ fn main() {
     earlier_pages.remember(edit page, database.upload_folder().path)
     people.add_first_chair()
     database.change(rules.no_caller(), state.mark_invitees)
+    database.change(rules.no_caller(), state.note_chairs)
     for number in database.change(rules.no_caller(), state.begin_terms) {
       database.change(rules.no_caller(), (db, tx) => state.give_term(edit db, edit tx, number))
     }

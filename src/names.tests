@@ -8,6 +8,7 @@ import ./people { admitted_invitee, id_of }
 import ./roles { Role }
 import ./roster { listed, the_chair }
 import ./taking_part { three_with_a_proposal }
+import ./discussion
 
 const taken = "Another maintainer or chair has that name, or one that looks like it."
 
@@ -71,5 +72,23 @@ test "a name that's already shared stays" with scenarios {
     start(["ADMIN_EMAIL=spare@example.com"])
     rename_to(signed_in("spare"), "Chair")
     expect the_chair().send(Server.people.list()).map(it => it.name) == ["Chair", "Chair"]
+  })
+}
+
+test "a discussion marks a former chair who was never a maintainer, whatever name they take"
+    with scenarios, test_tabs {
+  play(() => {
+    ((ann, _, _), chair) = (three_with_a_proposal(), the_chair())
+    ((_, mal_id), ann_id) = (people.invited("mal", :chair), id_of(chair, "Ann"))
+    chair.send(Server.people.set_role(ann_id, :chair))
+    for name in ["mal", "chair", "Ann"] {
+      signed_in(name).send(Server.taking_part.comment(1, "Me too."))
+    }
+
+    expect ann.send(Server.discussion.thread(1)).entries.all(it => not it.is_former_chair)
+    for id in [mal_id, ann_id] { chair.send(Server.people.set_role(id, :member)) }
+    rename_to(signed_in("mal"), "Cy")
+    expect signed_in("Bo").open_tab("/proposals/1").texts(css(".deed"))[1..]
+      == ["Cy former chair commented", "Chair commented", "Ann commented"]
   })
 }

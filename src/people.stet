@@ -63,6 +63,7 @@ Invitation is backend.Change {
     member = password_reset.invite(edit tx, @email, members.as_staff(chair), database)
     db.check_name_for_role(tx, member.id, @name, @role)
     members.set_role(edit tx, member.id, @role.rank(), members.as_staff(chair), database)
+    db.note_role(tx, member.id)
     db.set_name(tx, member.id, @name)
   }
 }
@@ -76,6 +77,7 @@ export mutation withdraw(chair: Staff, edit db: State, edit tx: Tx, id: Text) {
 export mutation set_role(chair: Staff, edit db: State, edit tx: Tx, id: Text, role: Role) {
   db.check_name_for_role(tx, id, db.name_for_chair(chair, id), role)
   members.set_role(edit tx, id, role.rank(), members.as_staff(chair), database)
+  db.note_role(tx, id)
 }
 
 // For someone who has left. They're signed out and can't sign in, and their rows stay.

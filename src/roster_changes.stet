@@ -43,6 +43,19 @@ fn State.is_maintainer_or_chair(self, tx: Tx, id: Str) -> Bool {
   @maintainers.has(id) or (tx.members.get(id) is some(member) and roles.is_chair(member.role))
 }
 
+// Call this after setting a role.
+pub fn State.note_role(edit self, tx: Tx, id: Str) {
+  is_chair = tx.members.get(id) is some(member) and roles.is_chair(member.role)
+  if is_chair == @chairs.has(id) { return }
+  if is_chair { @chairs.put(id, ()) } else { @chairs.remove(id) }
+}
+
+// The server runs this as it starts, for ADMIN_EMAIL's chair and for those of earlier releases.
+pub fn note_chairs(edit db: State, edit tx: Tx) {
+  tx.allow_when_full()
+  for id in db.names.all().keys() { db.note_role(tx, id) }
+}
+
 pub fn State.choose_mail(edit self, tx: Tx, is_wanted: Bool) {
   @wants_mail.put(tx.user_id, is_wanted)
 }
@@ -54,6 +67,7 @@ pub fn State.forget_invitee(edit self, id: Str) {
   }
 
   @names.remove(id)
+  @chairs.remove(id)
 }
 
 pub fn State.set_policy(edit self, tx: Tx, limits: Policy) {

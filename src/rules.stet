@@ -18,6 +18,7 @@ pub State is saved_state.Stored {
       usage,
       proposals,
       maintainers,
+      chairs,
       reminders: _,  // They only say when to send a mail.
       events,
       log,
@@ -40,6 +41,12 @@ pub State is saved_state.Stored {
     kept_choices =
       tx.keeps_rule("people choose for themselves whether to get mail", only_own_choice)
     proved require kept_choices
+
+    lists_truly = chairs.all_changes(before.chairs, (id, _, row) => {
+      (row is not none) == (tx.members.get(id) is some(member) and member.role >= Role.chair.rank())
+    })
+
+    tx.guard_rule("the list of chairs follows their accounts", lists_truly)
 
     // ## Maintainers
 

@@ -41,6 +41,9 @@ pub type State {
   usage: store.Table<Text, Usage> = store.Table(),  // by account id
   maintainers: store.Table<Text, Maintainer> = store.Table(),  // by account id
 
+  // By account id. This copies their accounts' role, which a query can't read.
+  chairs: store.Table<Text, ()> = store.Table(),
+
   // By number, from 1.
   proposals: store.Table<Int, Proposal, store.InMemory, ProposalIndexes> = store.Table(),
 

@@ -59,6 +59,10 @@ test "people choose for themselves whether to get mail" {
   expect broken_rule("chair", db => db.wants_mail.put("ann", false)).contains("mail")
 }
 
+test "the list of chairs follows their accounts" {
+  expect broken_rule("chair", db => db.chairs.put("ann", ())).contains("list of chairs")
+}
+
 test "only a chair admits or retires a maintainer, or records an employer" {
   (id, row, change) = each(
     ("ed", active_at(today, :independent), Change.admitted(someone("ed"), :independent)),

@@ -24,7 +24,11 @@ view Entries(number: Int, entries: List<Entry>) {
         <span class="marker is-{tone_of(entry.deed)}"><Icon name={icon_for(entry.deed)}/></span>
         <div>
           <p class="line">
-            <span class="deed"><strong>{entry.who}</strong>" {sentence_for(entry.deed)}"</span>
+            <span class="deed">
+              <strong>{entry.who}</strong>
+              if entry.is_former_chair { " " <span class="badge">"former chair"</span> }
+              " {sentence_for(entry.deed)}"
+            </span>
             <span class="muted">{locale.date_time(entry.at)}</span>
           </p>
           <Words deed={entry.deed}/>
