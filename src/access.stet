@@ -142,9 +142,8 @@ fn State.check_may_reopen(self, tx: Tx) {
   }
 }
 
-// The saved proposal has to have caught up with the time.
-fn State.proposal_to_reopen(self, number: Int) -> Proposal {
-  found = @proposal_as_saved(number)
+fn State.proposal_to_reopen(self, tx: Tx, number: Int) -> Proposal {
+  found = @proposal(@let_in(tx.user_id, tx.role), number, tx.now)
   if found.outcome is not :lapsed(_) {
     fail calls.forbidden("Only a lapsed proposal can be reopened.")
   }
@@ -202,6 +201,14 @@ pub spec fn State.permits(self, tx: Tx, number: Int, action: Action) -> Bool {
     and proposal_rules.passing_time(subject, @maintainers, tx.now) is none
     and proposal_rules.lapsing_time(subject, @maintainers, tx.now) is none
     and actions.refusal(subject, actor, action) is none
+}
+
+spec fn State.should_reopen(self, tx: Tx, number: Int) -> Bool {
+  subject = @saved(number) else return false
+  @is_current(tx.user_id)
+    and @has_allowance(tx)
+    and (every other: Int { @saved(other)?.reopened_from != number })
+    and proposal_rules.has_lapsed(subject, @maintainers, tx.now)
 }
 
 pub spec fn State.has_recorded(self, before: State, tx: Tx, number: Int, action: Action) -> Bool {

@@ -30,7 +30,7 @@ pub fn is_true(
   }
 }
 
-fn was_done(action: Action, id: Str, was: Proposal, new: Proposal) -> Bool {
+pub fn was_done(action: Action, id: Str, was: Proposal, new: Proposal) -> Bool {
   match action {
     :endorse => not was.endorsers.has(id) and new.endorsers.has(id)
     :take_back => was.endorsers.has(id) and not new.endorsers.has(id) and new.version == was.version

@@ -1,5 +1,6 @@
 // A proposal, and how it comes to pass or lapse. These functions save nothing, and are given the
 // chair's records and the time.
+import ./history_steps
 import ./maintainer { Bloc, Employer, Maintainer, Records, bloc_of }
 import ./policy { Policy }
 import ./proposal_rules
@@ -193,6 +194,10 @@ pub fn Proposal.catch_up(edit self, records: Records, now: Moment) {
 
   claim @period == old @period or (old @period is :running(deadline) and deadline <= now)
   claim @outcome is not :open or not proposal_rules.is_overdue(self, now)
+  claim @outcome is not :open
+    or @period is :running(_)
+    or not proposal_rules.is_after_term(self, now)
+  claim identical(self, old self) or history_steps.has_ended(old self, self, records, now)
   claim identical(self, Proposal { ..old self, period: @period, outcome: @outcome })
 
   deadline = @deadline() else return

@@ -16,9 +16,22 @@ pub fn State.post(edit self, edit tx: Tx, take wording: Wording) -> Int {
 
 // Returns the new proposal's number.
 pub fn State.reopen(edit self, edit tx: Tx, number: Int) -> Int {
+  claim succeeds == (old self).should_reopen(old tx, number)
+  claim if succeeds {
+    (old self).saved(number) is some(was)
+      and @saved(result) is some(new)
+      and new.reopened_from == number
+      and new.endorsers.size == 0
+      // Reopening is no way to be rid of an objection.
+      and every concern in was.concerns {
+        not concern.is_live or any carried in new.concerns {
+          carried.is_live and proposal_rules.is_same_concern(carried, concern)
+        }
+      }
+  }
+
   @check_may_reopen(tx)
-  catch_up(edit self, edit tx, number)
-  lapsed = @proposal_to_reopen(number)
+  lapsed = @proposal_to_reopen(tx, number)
   @open_proposal(
     edit tx,
     lapsed.wording,
@@ -34,6 +47,8 @@ fn State.open_proposal(
   take concerns: List<Concern> = [],
   reopened_from: Int? = none,
 ) -> Int {
+  proved require @is_current(tx.user_id) and (concerns.is_empty() or reopened_from is not none)
+
   @charge(tx, :one)
   @note_activity(tx)  // This puts an author who was away on their own roll.
 
@@ -67,25 +82,8 @@ pub fn State.act(edit self, edit tx: Tx, number: Int, action: Action) {
     fails calls.CallError(e) and identical(e, not_admitted())
   }
 
-  // These rules are slow to prove, so that's done once here, and not for each mutation. The
-  // claims before `tells_milestones_of` and `tells_deeds_of` are steps toward them.
-  claim if succeeds {
-    (start, end) = ((old @events).count_in(:under(number)), @events.count_in(:under(number)))
-    (old self).saved(number) is some(was)
-      and @saved(number) is some(new)
-      and start < end
-      and @events.row((number, start)) is some(first)
-      and @events.row((number, end - 1)) is some(last)
-      and history_rules.tells_each_milestone(
-        was,
-        new,
-        old @maintainers,
-        tx.now,
-        history_rules.topic_of(first),
-        history_rules.topic_of(last),
-      )
-  }
-
+  // These rules are slow to prove, so that's done once here, and not for each mutation. The two
+  // claims before `tells_deeds_of` are steps toward it.
   claim if succeeds { @tells_milestones_of(old self, number, tx.now) }
   claim if succeeds {
     topic = history_rules.topic_of(Event { at: tx.now, what: :acted(tx.user_id, action) })
@@ -95,25 +93,65 @@ pub fn State.act(edit self, edit tx: Tx, number: Int, action: Action) {
   }
 
   claim if succeeds {
+    topic = history_rules.topic_of(Event { at: tx.now, what: :acted(tx.user_id, action) })
+    @has_new_entry(old self, number, topic)
+  }
+
+  claim if succeeds { @tells_deeds_of(old self, number) }
+  claim if succeeds {
     every position: Int {
       identical(@events.row((number, position)), (old @events).row((number, position)))
         or @has_true_entry(old self, number, position, tx.now)
     }
   }
 
-  claim if succeeds { @tells_deeds_of(old self, number) }
-
   // The job that ends a period or a term may run late, and that mustn't let in a late action.
   catch_up(edit self, edit tx, number)
+  spec ended = self
+  prove @has_at_most_ended(old self, number, tx.now)
 
   was = @proposal_to_act_on(tx, number, action)
   @charge(tx, actions.cost_of(was, tx.user_id, action))
   @note_activity(tx)
   var changed = copy was
   actions.apply(edit changed, tx.user_id, action, @maintainers, tx.now)
-  @proposals.put(number, changed)
+  spec deed = Event { at: tx.now, what: :acted(tx.user_id, action) }
+  prove history_steps.is_result_of(deed, was, changed)
+  prove history_rules.tells_each_deed(was, changed, told => told == history_rules.topic_of(deed))
+  @save_action(edit tx, number, action, was, changed)
+  proof acting_keeps_rules(old self, ended, self, number, deed, was, changed)
+}
+
+fn State.save_action(
+  edit self,
+  edit tx: Tx,
+  number: Int,
+  action: Action,
+  was: Proposal,
+  new: Proposal,
+) {
+  spec deed = Event { at: (old tx).now, what: :acted((old tx).user_id, action) }
+  claim tx.user_id == old tx.user_id and tx.role == old tx.role and tx.now == old tx.now
+  claim identical(@saved(number), some(new))
+  claim @has_only_added(
+    old self,
+    number,
+    [deed] + history_steps.milestones_between(was, new, tx.now),
+  )
+  claim @has_recorded(old self, old tx, number, action)
+
+  @proposals.put(number, new)
   @record(edit tx, number, Event { at: tx.now, what: :acted(tx.user_id, action) })
-  @record_milestones(edit tx, number, was, changed, tx.now)
+  spec done = self
+  @record_milestones(edit tx, number, was, new, tx.now)
+  proof entries_add_up(
+    old self,
+    done,
+    self,
+    number,
+    [deed],
+    history_steps.milestones_between(was, new, tx.now),
+  )
 }
 
 // A deadline comes even when the server is full, so filling it mustn't shut out an objection.
@@ -137,6 +175,11 @@ pub fn catch_up(edit db: State, edit tx: Tx, number: Int) {
     db.saved(number)?.outcome == :lapsed(at)
   }
 
+  claim db.has_at_most_ended(old db, number, tx.now)
+  claim db.is_caught_up(number, tx.now)
+  claim if (old db).is_caught_up(number, tx.now) { db.has_left_alone(old db, number) }
+  claim every other: Int { other == number or db.has_left_alone(old db, other) }
+
   was = db.proposals.get(number) else return
   deadline = was.deadline() else return
   if tx.now < deadline { return }
@@ -152,15 +195,24 @@ fn State.catch_up_all(edit self, edit tx: Tx) {
 
   numbers = @open_numbers()
   for done, number in numbers {
+    invariant identical(@maintainers, old @maintainers)
     invariant every other: Int { @has_at_most_ended(old self, other, tx.now) }
     invariant every i in 0..done { @is_caught_up(numbers[i], tx.now) }
 
     spec earlier = self
     catch_up(edit self, edit tx, number)
-    prove @is_caught_up(number, tx.now)
-    prove every other: Int { other == number or @has_left_alone(earlier, other) }
-    prove @has_at_most_ended(earlier, number, tx.now)
+    prove earlier.has_left_alone(old self, number) or earlier.is_caught_up(number, tx.now)
+    prove @has_at_most_ended(old self, number, tx.now) by {
+      cases earlier.is_caught_up(number, tx.now)
+    }
   }
+
+  prove every number: Int {
+    numbers.has(number) or (old self).saved(number)?.outcome is not some(:open)
+  }
+
+  prove every number: Int { numbers.has(number) or @has_left_alone(old self, number) }
+  prove every number in numbers { @is_caught_up(number, tx.now) }
 }
 
 // After a change of job, which may have supplied a second employer.
@@ -220,6 +272,9 @@ fn State.record_milestones(
   new: Proposal,
   at: Moment,
 ) {
+  claim @has_only_added(old self, number, history_steps.milestones_between(was, new, at))
+  claim every other: Int { other == number or @has_left_alone(old self, other) }
+
   if history.milestone_between(was, new) is some(milestone) {
     @record(edit tx, number, Event { at, what: :reached(milestone) })
   }

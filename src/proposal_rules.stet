@@ -33,8 +33,7 @@ pub fn opens_fairly(
 // `opens_fairly` sees to its author, its roll and its lack of endorsements.
 pub fn carries_on_from(lapsed: Proposal, new: Proposal) -> Bool {
   owed = lapsed.concerns.filter(concern => concern.is_live)
-  lapsed.outcome is :lapsed(_)
-    and new.wording == lapsed.wording
+  new.wording == lapsed.wording
     and new.concerns.size == owed.size
     and (every position, concern in new.concerns {
       concern.is_carried and concern.is_live and is_same_concern(concern, owed[position])
@@ -95,6 +94,14 @@ pub fn has_a_say(subject: Proposal, user_id: Str, record: Maintainer?) -> Bool {
 
 // With this, a period is only ever complete after its whole length with a majority and no concern.
 pub fn times_period_fairly(was: Proposal, new: Proposal, now: Moment) -> Bool {
+  // No change saves a period that lacks a quiet majority, but a proof starts from any row at all.
+  if new.outcome is :lapsed(_)
+      and was.period is :complete(_)
+      and not has_quiet_majority(was)
+      and new.period == was.period {
+    return true
+  }
+
   match new.period {
     :stopped => true
     :running(ends_at) => has_quiet_majority(new)
@@ -150,6 +157,12 @@ pub fn lapses_promptly(was: Proposal, new: Proposal, records: Records, now: Mome
   }
 
   new.outcome is not :open or new.period is :running(_) or not is_after_term(was, now)
+}
+
+// Once a lapse is due, `lapses_promptly` lets nothing else happen, even before it's saved.
+pub fn has_lapsed(saved: Proposal, records: Records, now: Moment) -> Bool {
+  saved.outcome is :lapsed(_)
+    or (saved.outcome is :open and lapsing_time(saved, records, now) is not none)
 }
 
 pub fn is_after_term(saved: Proposal, moment: Moment) -> Bool {

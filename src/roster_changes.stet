@@ -113,15 +113,25 @@ pub fn mark_invitees(edit db: State, edit tx: Tx) {
 
 // Returns the employer as it was saved.
 pub fn State.record_employer(edit self, edit tx: Tx, id: Str, change: Edit<Employer>) -> Employer {
+  claim if succeeds and result != (old @maintainers).row(id)?.employer {
+    every number: Int { @has_fairly_moved_on(old self, number, tx.now) }
+  }
+
   saved = @maintainer_to_change(tx, id)
   employer = @as_colleagues_spell_it(id, change.over(saved.employer))
   if employer == saved.employer { return employer }
 
   // The job that ends a period or a term may run late, and that mustn't let in a late record.
   @catch_up_all(edit tx)
+  spec ended = self
   @maintainers.put(id, Maintainer { ..saved, employer })
-  @reconsider_all(edit tx)
   @add_to_log(tx, :moved(@named(id), saved.employer, employer))
+  spec moved = self
+  @reconsider_all(edit tx)
+  prove every number: Int { @has_fairly_moved_on(old self, number, tx.now) } by {
+    moving_keeps_rules(old self, ended, moved, self, number, tx.now)
+  }
+
   employer
 }
 

@@ -101,7 +101,7 @@ pub State is saved_state.Stored {
 
     kept_reopening = tx.keeps_rule(
       "a reopening has a lapsed proposal's words and live concerns",
-      after.reopens_fairly(before),
+      after.reopens_fairly(before, tx),
     )
     proved require kept_reopening
 
@@ -370,12 +370,14 @@ fn State.opens_proposals_fairly(self, before: State, tx: Tx) -> Bool {
   })
 }
 
-fn State.reopens_fairly(self, before: State) -> Bool {
+fn State.reopens_fairly(self, before: State, tx: Tx) -> Bool {
   @proposals.all_changes(before.proposals, (_, was, row) => {
     new = row else return true
     number = new.reopened_from else return true
     was is not none
-      or (@proposals.get(number) is some(lapsed) and proposal_rules.carries_on_from(lapsed, new))
+      or (@proposals.get(number) is some(lapsed)
+        and proposal_rules.carries_on_from(lapsed, new)
+        and proposal_rules.has_lapsed(lapsed, before.maintainers, tx.now))
   })
 }
 
