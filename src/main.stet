@@ -2,6 +2,7 @@
 // STET_BEHIND_PROXY, ADMIN_EMAIL, ADMIN_PASSWORD and those in mail_settings.stet.
 
 import cores
+import logging
 import settings
 import system
 import server/backend
@@ -29,9 +30,7 @@ fn main() {
     people.add_first_chair()
     database.change(rules.no_caller(), state.mark_invitees)
     database.change(rules.no_caller(), state.note_chairs)
-    for number in database.change(rules.no_caller(), state.begin_terms) {
-      database.change(rules.no_caller(), (db, tx) => state.give_term(edit db, edit tx, number))
-    }
+    give_terms()
 
     // Up to four cores serve requests. They share what's provided above, and each has its own
     // copy of anything that's created inside this call (stet doc SERVICE.cores).
@@ -52,5 +51,16 @@ fn main() {
         order: compression.Gzipped(),
       )
     })
+  }
+}
+
+// A proposal that the store has no room to save again mustn't keep the server from starting.
+pub fn give_terms() {
+  for number in database.change(rules.no_caller(), state.begin_terms) {
+    database.change(rules.no_caller(), (db, tx) => {
+      state.give_term(edit db, edit tx, number)
+    }) catch e {
+      logging.warn("proposal #{number} has no term yet, so the next start will try again: {e}")
+    }
   }
 }

@@ -2,11 +2,11 @@
 import server/members
 import server/rules
 import server/saved_state
-import server/scenarios { checkpoint, kill, start, stored_rows, wait }
+import server/scenarios { checkpoint, kill, server_log, start, stored_rows, wait }
 import server/store
 import ./main
 import ./policy { usual_policy }
-import ./proposal { Proposal, Wording }
+import ./proposal { Concern, Proposal, Wording }
 import ./proposals
 import ./roles { Role }
 import ./roster { listed, the_chair }
@@ -55,7 +55,8 @@ EarlierState is saved_state.Stored {
 
 const earlier_database = saved_state.Database<EarlierState>.new()
 
-fn save_proposal_without_term() {
+fn save_proposal_without_term(concern_count: Int = 0) {
+  concern = Concern { author_id: "bo", text: "🦀".repeat(5_000), raised_at: Moment.epoch() }
   with saved_state.Store = earlier_database.open(state.store_options) {
     earlier_database.change(rules.no_caller(), (db, tx) => db.proposals.put(1, Proposal {
       author_id: "ann",
@@ -63,6 +64,7 @@ fn save_proposal_without_term() {
       policy: usual_policy,
       roll: Map(),
       wording: Wording { title: "Use tabs", body: "Everywhere." },
+      concerns: List.filled(concern_count, concern),
     }))
 
     earlier_database.close()
@@ -95,5 +97,27 @@ test "a proposal that was already open has 60 days from the first start, however
     expect outcome() is :open
     wait(2m)
     expect outcome() == :lapsed(ends_at)
+  })
+}
+
+fn main_after_start_with_no_room() -> u8 {
+  save_proposal_without_term(concern_count: 100) catch _ { return 1 }
+  give_terms_with_no_room() catch _ { return 1 }
+  main.main()
+}
+
+fn give_terms_with_no_room() {
+  options = saved_state.Options { ..state.store_options, max_change_bytes: 1_500_000 }
+  with saved_state.Store = database.open(options) {
+    main.give_terms()
+    database.close()
+  }
+}
+
+test "a proposal that there's no room to save doesn't stop a start, and gets its term at the next"
+    with scenarios {
+  scenarios.run(main_after_start_with_no_room, settings: settings, () => {
+    expect server_log().any(line => line.contains("proposal #1 has no term yet"))
+    expect the_chair().send(Server.proposals.one(1)).summary.term_ends_at is not none
   })
 }
