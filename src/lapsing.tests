@@ -187,7 +187,7 @@ test "a card and a page say when the term ends, and then how the proposal stood 
     expect tab.texts(css(".requirements p")) == [
       "Endorsed by 2 of 5.",
       "By its roll, it had support from 2 employers.",
-      "1 concern was never cleared.",
+      "1 concern was still live.",
       "No period was running.",
     ]
     expect tab.texts(css(".concern .prose")) == ["It's slow."]

@@ -29,7 +29,7 @@ view Steps(limits: Limits, daily_allowance: Allowance) {
   <ol class="steps">
     <Step title="Its roll is fixed when it opens">
       "The roll is every maintainer who joined or took part in the last {limits.window_days} days. "
-      "Posting, endorsing, commenting and raising or clearing a concern all count. "
+      "Posting, reopening, endorsing, commenting and raising or clearing a concern all count. "
       "If you come back later, you can join the discussion, and you'll be on the next roll."
     </Step>
     <Step title="A majority starts the final comment period">
@@ -40,18 +40,18 @@ view Steps(limits: Limits, daily_allowance: Allowance) {
     <Step title="Any maintainer can block it">
       "A concern resets the comment period, which can't start again while one is live. "
       "Only the concern's author or the chair can clear it, and the chair has to say why. "
-      "The proposal's author is emailed about a concern, and its own author if the chair clears it."
+      "A proposal's author is emailed when someone raises one, and whoever raised it is emailed if the chair clears it."
     </Step>
     <Step title="No employer decides alone">
       "It passes when the period ends, if its endorsers have at least two employers between them, both by its roll and by the chair's records. "
-      "If they don't, it waits for a second, and then has a fresh comment period. "
+      "If they don't, it waits for a second while its term lasts, and then has a fresh comment period. "
       "Each independent maintainer counts as an employer of their own."
     </Step>
     <Step title="It lapses if it stalls">
       "A proposal has a term of {limits.term_days} days from when it opens, which nothing extends. "
       "It lapses when that ends, unless a comment period is running. That period can still finish and pass it, but if it's stopped or runs out short of two employers, the proposal lapses then. "
       "Seven days before the term ends, unless a period is running, a reminder goes to its author, to anyone with a live concern, and to anyone whose endorsement it's waiting for. "
-      "A lapsed proposal is listed under Decisions, and never changes."
+      "A lapse is announced as a pass is. The proposal is then listed under Decisions, and never changes."
     </Step>
     <Step title="Any maintainer can reopen it, once">
       "Reopening a lapsed proposal posts its final words as a new one of yours, with that day's roll and limits, and no endorsements. "

@@ -48,7 +48,7 @@ pub view Shortfall(progress: Progress, roll: ShownRoll) {
           "Nobody was blocking it."
         } else {
           <a href="#concerns">
-            "{@concerns.with_noun("concern was", "concerns were")} never cleared."
+            "{@concerns.with_noun("concern was", "concerns were")} still live."
           </a>
         }
       </p>
