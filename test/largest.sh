@@ -71,6 +71,7 @@ with tempfile.TemporaryDirectory() as folder:
         assert len(call("proposals/open")) == 50
         assert len(call("decisions/list")) == 250
         assert call("proposals/one", number=300)["wording"] == wording
+        assert all("term_ends_at" in it for it in call("proposals/open"))
         concerns = call("discussion/thread", number=300)["concerns"]
         assert [concern["text"] for concern in concerns] == [remark] * 100
         assert call("discussion/thread", number=299)["may_raise_concern"]
