@@ -71,7 +71,7 @@ fn State.open_proposal(
 
   @proposals.insert(number, new)
   @plan_reminder(number, term_ends_at)
-  @record(edit tx, number, Event { at: tx.now, what: :posted(tx.user_id, wording) })
+  @record(edit tx, number, new, Event { at: tx.now, what: :posted(tx.user_id, wording) })
   number
 }
 
@@ -141,7 +141,7 @@ fn State.save_action(
   claim @has_recorded(old self, old tx, number, action)
 
   @proposals.put(number, new)
-  @record(edit tx, number, Event { at: tx.now, what: :acted(tx.user_id, action) })
+  @record(edit tx, number, new, Event { at: tx.now, what: :acted(tx.user_id, action) })
   spec done = self
   @record_milestones(edit tx, number, was, new, tx.now)
   proof entries_add_up(
@@ -276,26 +276,31 @@ fn State.record_milestones(
   claim every other: Int { other == number or @has_left_alone(old self, other) }
 
   if history.milestone_between(was, new) is some(milestone) {
-    @record(edit tx, number, Event { at, what: :reached(milestone) })
+    @record(edit tx, number, new, Event { at, what: :reached(milestone) })
   }
 
   if new.outcome is :lapsed(due_at) {
-    @record(edit tx, number, Event { at: due_at, what: :reached(:lapsed) })
+    @record(edit tx, number, new, Event { at: due_at, what: :reached(:lapsed) })
   }
 }
 
-fn State.record(edit self, edit tx: Tx, number: Int, take event: Event) {
-  @announce(edit tx, number, event)
+// `subject` is the proposal as it has just been saved.
+fn State.record(edit self, edit tx: Tx, number: Int, subject: Proposal, take event: Event) {
+  if news.news_of(event) is some(item) {
+    @announce(edit tx, number, subject, item, except: event.person_id())
+  }
+
   @events.insert((number, @events.count_under(number)), event)
 }
 
-fn State.announce(self, edit tx: Tx, number: Int, event: Event) {
-  item = news.news_of(event) else return
-  subject = @proposals.get(number) else panic("a proposal is saved before its events")
-  @tell(edit tx, number, subject, item, except: event.person_id())
-}
-
-fn State.tell(self, edit tx: Tx, number: Int, subject: Proposal, item: News, except: Text? = none) {
+fn State.announce(
+  self,
+  edit tx: Tx,
+  number: Int,
+  subject: Proposal,
+  item: News,
+  except: Text? = none,
+) {
   for id in @maintainers.all().keys() {
     if @hears_of(subject, item, id) and except != id {
       Outbox {}.add(edit tx, item.line(), Letter {

@@ -16,7 +16,7 @@ pub fn remind(edit db: State, edit tx: Tx, number: Int) {
   subject = db.proposal_at(number, tx.now)
   was_running = subject.period is :running(ends_at) | :complete(ends_at) and ends_at > due_at
   if subject.outcome is :open and not was_running {
-    db.tell(edit tx, number, subject, :reminder(due_at + notice_of_lapse))
+    db.announce(edit tx, number, subject, :reminder(due_at + notice_of_lapse))
   }
 }
 
