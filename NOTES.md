@@ -2,11 +2,12 @@
 
 ## Open questions about the spec
 
-Each has an answer for now, which the owner may want to change.
+Each has an answer for now, which the owner may want to change. The ticket lets a writer correct "something in a discussion", and the first three are where that meets a rule that must always hold, which wins.
 
-1. **Does a concern that lapses a proposal get a mail of its own?** Yes. The author is mailed about the concern as well as the lapse, since it's still live and would carry over.
-2. **Is someone whose account is disabled told that their concern was cleared?** No. The ticket mails "even a retired one", and disabling retires, but a disabled account gets no news of proposals.
-3. **Is a reminder out of date once a comment period has begun?** Yes, if it's still waiting to be sent. So is one to someone who has since endorsed or cleared their concern, and has no other reason to get it.
+1. **Can a concern be corrected?** No, since a concern is never reworded. Its author can raise another and withdraw the first. A comment can be corrected, and so can the note or reason given for clearing a concern.
+2. **Can an entry be corrected once its proposal is decided?** No, even within the 24 hours, since a decided proposal never changes. So the reason for withdrawing one never can.
+3. **Can someone who has since retired correct their words?** Only where they could still comment, since correcting is taking part. That's on a proposal whose roll they're on, or as a chair.
+4. **Can an optional note be corrected to nothing, or added afterward?** No. A correction replaces words with words.
 
 ## Rules that must always hold
 
@@ -53,6 +54,12 @@ Each has an answer for now, which the owner may want to change.
 - A proposal's history has all that was done to it, each start, reset and end of its comment period, and its passing or lapse. It has nothing else, and nothing twice.
 - Every opening, concern, decision and entry is dated when it happened. A pass is dated by the end of its period, and a lapse by when it was due.
 
+### Corrections
+
+- Only its writer corrects an entry, and only within 24 hours of first writing it. A correction doesn't extend that, and at exactly 24 it's too late.
+- A corrected entry's earlier words can always be read, by anyone who can read the entry.
+- A correction leaves the endorsements, the comment period and the term alone.
+
 ### The log
 
 - Every maintainer and chair can read the log. It has each admission, retirement (also by disabling) and reinstatement, and each change to an employer, a limit, or a maintainer's or chair's name. Each is in it once, and a request that changes nothing adds nothing.
@@ -60,7 +67,7 @@ Each has an answer for now, which the owner may want to change.
 
 ### The allowance
 
-- Each account has a daily allowance. Each accepted proposal, reopening, revision, comment, concern, endorsement and rename uses one, and once it's spent those are refused. Taking back, clearing and withdrawing are free.
+- Each account has a daily allowance. Each accepted proposal, reopening, revision, comment, correction, concern, endorsement and rename uses one, and once it's spent those are refused. Taking back, clearing and withdrawing are free.
 - The allowance never stops anyone's first concern on a proposal. One that was carried over uses none of theirs, and isn't their first.
 - It renews at midnight UTC, and not on a restart.
 
@@ -70,7 +77,7 @@ Each has an answer for now, which the owner may want to change.
 - The term starts at 60 days, and a chair can set it from 14 to 365. A proposal that was open before there were terms has 60 days from when this version first started.
 - The allowance starts at 100. A chair can set it for everyone, from 20 to 100,000, and that applies at once. A refusal says when it renews, and keeps what was typed.
 - A first concern uses one too, even if it goes over. Saving the same words or name uses none. A chair who invites someone again under another name uses one of their own.
-- Taking part means posting, reopening, revising or withdrawing a proposal, endorsing or taking that back, raising or clearing a concern, or commenting. Reading and signing in don't count, and nor does having a concern carried over.
+- Taking part means posting, reopening, revising or withdrawing a proposal, endorsing or taking that back, raising or clearing a concern, commenting, or making a correction. Reading and signing in don't count, and nor does having a concern carried over.
 - A maintainer who is away can also press "I'm back", which counts as joining again. It puts them on later rolls only.
 - Posting a proposal doesn't endorse it.
 - The chair records an unaffiliated volunteer as independent, and each independent counts as an employer of their own.
@@ -88,13 +95,16 @@ Each has an answer for now, which the owner may want to change.
 - A former chair who was never a maintainer is a newcomer again, and can take any name. A discussion marks them as "former chair".
 - What people write can have headings, bold, lists, code and links. Only an http or https address makes a link, and any other is shown as typed.
 - A discussion is shown 50 entries at a time, and opens at the newest. A text with far more formatting than anyone would write, such as a comment with 50 code blocks, is shown plain.
+- A corrected entry keeps its place and its date, shows its newest words and is marked "corrected". Its earlier words open 50 at a time, newest first, each with the time at which they were written.
+- Each correction adds a line to the discussion, with who made it and when, and sends no mail. The new words have the same limits as the first. Saving them unchanged adds no line, and isn't taking part. A refusal says why, and keeps what was typed.
 - The log is shown 50 entries at a time, newest first. An entry keeps the names that people had then, and each limit that changes gets its own. Changes from before there was a log aren't in it.
 - Whoever is retired is mailed, even if they've been disabled, or reinstated before it's sent. That's unless their mail is off, or they're an invitee.
 - A decided proposal takes no more comments.
 - Every maintainer who could object, even one who is away, is emailed when someone else posts, reopens or revises a proposal, when its comment period begins and when it passes or lapses.
 - Seven days before a term ends, unless a period is running then, one reminder goes to the author, to anyone with a live concern, and to anyone who has the proposal in "For you". If the server was down, it goes late, unless the proposal has been decided.
-- An author is mailed when someone else raises a concern. A concern's author, even a retired one, is mailed when someone else clears it.
-- Anyone can turn their mail off. A mail that's held up is dropped if it's unwanted or out of date by then, as is one about a concern that has been cleared.
+- An author is mailed when someone else raises a concern. If that lapses the proposal, they're mailed about both, since the concern is still live and would carry over.
+- A concern's author, even a retired one, is mailed when someone else clears it. One whose account is disabled isn't, since they get no news of proposals.
+- Anyone can turn their mail off. A mail that's held up is dropped if it's unwanted or out of date by then, as is one about a concern that has been cleared. So is a reminder once a comment period has begun, or if its reader has since endorsed or cleared their concern, and has no other reason to get it.
 - An admitted invitee is listed as invited, and gets no news, until they accept. One who already has a seat keeps it, since rolls are fixed. One who is retired is listed as retired, and accepting doesn't undo that.
 - An invitation can't be deleted once the invitee has been admitted as a maintainer.
 - Disabling an account also retires its maintainer. Their seats, endorsements and concerns stay.
