@@ -1,5 +1,6 @@
 // People acting at the same moment, stale screens, bad networks and crashes.
 import calls { Edit, Seen }
+import sim
 import tasks
 import test_tabs { css }
 import server/scenarios {
@@ -152,14 +153,30 @@ test "a concern is too late even if the job that passes the proposal hasn't run 
   })
 }
 
+// One simulation only tries 110 single faults, and a concern with its mail has more. So two tests
+// share the kinds out. If `stet test --thorough` calls either "partly tested", split it again.
+const crashes_and_errors: [sim.FaultKind] = [:crash, :power_loss, :error]
+
 test "a concern is saved once, even if the server crashes or its disk fails" with scenarios {
+  check_concern_is_saved_once(only: crashes_and_errors)
+}
+
+test "a concern is saved once through every other kind of fault" with scenarios {
+  set_time_limit(5m)
+  check_concern_is_saved_once(except: crashes_and_errors)
+}
+
+fn check_concern_is_saved_once(
+  only: [sim.FaultKind] = sim.FaultKind.all,
+  except: [sim.FaultKind] = [],
+) {
   play(() => {
     (ann, bo, cy) = three_with_a_proposal()
     all_endorse([ann, cy])
     wait(1m)
     (same_call, raising) =
       (bo.with_header("idempotency-key", "k1"), Server.taking_part.raise_concern(1, "No."))
-    _ = simulate(() => same_call.post_call(raising))
+    _ = simulate(only: only, except: except, () => same_call.post_call(raising))
     same_call.send(raising)
     kill()
     start([])
