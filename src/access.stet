@@ -89,6 +89,19 @@ pub fn State.event(self, _viewer: Viewer, number: Int, position: Int) -> Event {
   @events.get((number, position)) else panic("a history has no gaps")
 }
 
+// The positions of an entry's corrections, oldest first.
+pub fn State.corrections_of(self, _viewer: Viewer, number: Int, position: Int) -> List<Int> {
+  @events.all_with_key(it => it.corrects, (number, position)).keys().map(key => key.1)
+}
+
+// Returns none unless it's an entry with words that can be corrected.
+pub fn State.newest_words(self, viewer: Viewer, number: Int, position: Int) -> Remark? {
+  newest = @corrections_of(viewer, number, position).last()
+    else return @events.get((number, position))?.first_words()
+  :acted(_, :correct(_, words)) = @event(viewer, number, newest).what else panic("it's indexed")
+  words
+}
+
 pub fn State.revisions_from(self, _viewer: Viewer, number: Int, position: Int) -> Int {
   var count = 0
   for row in @events.all().under(number).from((number, position)) {
@@ -126,8 +139,38 @@ pub fn State.actor(self, viewer: Viewer) -> Actor {
 fn State.proposal_to_act_on(self, tx: Tx, number: Int, action: Action) -> Proposal {
   viewer = @let_in(tx.user_id, tx.role)
   found = @proposal_as_saved(number)
-  if actions.refusal(found, @actor(viewer), action) is some(reason) { fail calls.forbidden(reason) }
+  if @refusal(viewer, number, found, action, tx.now) is some(reason) {
+    fail calls.forbidden(reason)
+  }
+
   found
+}
+
+// Returns why the viewer may not do this, or none if they may.
+pub fn State.refusal(
+  self,
+  viewer: Viewer,
+  number: Int,
+  subject: Proposal,
+  action: Action,
+  now: Moment,
+) -> Text? {
+  if actions.refusal(subject, @actor(viewer), action) is some(reason) { return reason }
+  :correct(position, _) = action else return none
+  try history.correction_refusal(@events.get((number, position)), viewer.id, now)
+}
+
+// Returns the entry's newest words, if the viewer may correct them.
+pub fn State.words_to_correct(
+  self,
+  viewer: Viewer,
+  number: Int,
+  position: Int,
+  now: Moment,
+) -> Remark {
+  (subject, action) = (@proposal(viewer, number, now), Action.correct(position, actions.any_remark))
+  if @refusal(viewer, number, subject, action, now) is some(reason) { fail calls.forbidden(reason) }
+  @newest_words(viewer, number, position) else panic("an entry with no words is refused")
 }
 
 fn State.check_may_post(self, tx: Tx) {
@@ -198,6 +241,9 @@ pub spec fn State.permits(self, tx: Tx, number: Int, action: Action) -> Bool {
   }
 
   @is_insider(tx.user_id, tx.role)
+    and (if action is :correct(position, _) {
+      history_rules.is_theirs_to_correct(@events.row((number, position)), tx.user_id, tx.now)
+    })
     and proposal_rules.passing_time(subject, @maintainers, tx.now) is none
     and proposal_rules.lapsing_time(subject, @maintainers, tx.now) is none
     and actions.refusal(subject, actor, action) is none

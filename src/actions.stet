@@ -6,6 +6,7 @@ pub type Action =
   | endorse
   | take_back
   | comment(Remark)
+  | correct(position: Int, words: Remark)  // of the entry at that position in the history
   | raise_concern(Remark)
   | clear_concern(position: Int, note: Remark?)
   | revise(Wording)
@@ -15,12 +16,13 @@ pub type Action =
 pub data Actor { id: Text, is_chair: Bool, is_serving: Bool }
 
 // Returns why the actor may not do this, or none if they may. The page's buttons come from this
-// too, so it offers only what the server would allow.
+// too, so it offers only what the server would allow. A correction also depends on its entry
+// (history.correction_refusal).
 pub fn refusal(proposal: Proposal, actor: Actor, action: Action) -> Str? {
   // Nobody on an open proposal's roll is ever silenced, or held to an endorsement.
   claim if proposal.outcome is :open and proposal.roll.has(actor.id) {
     match action {
-      :comment(_) | :raise_concern(_) => result is none
+      :comment(_) | :correct(_, _) | :raise_concern(_) => result is none
       :endorse => (result is none) == (not proposal.endorsers.has(actor.id))
       :take_back => (result is none) == proposal.endorsers.has(actor.id)
       else => true
@@ -30,7 +32,7 @@ pub fn refusal(proposal: Proposal, actor: Actor, action: Action) -> Str? {
   // Nor is a current maintainer who has no seat.
   claim if proposal.outcome is :open
       and actor.is_serving
-      and action is :comment(_) | :raise_concern(_) {
+      and action is :comment(_) | :correct(_, _) | :raise_concern(_) {
     result is none
   }
 
@@ -69,6 +71,8 @@ pub fn refusal(proposal: Proposal, actor: Actor, action: Action) -> Str? {
       "Only a current maintainer can raise a concern."
     :comment(_) if not (is_on_roll or actor.is_serving or actor.is_chair) =>
       "Only a current maintainer can comment."
+    :correct(_, _) if not (is_on_roll or actor.is_serving or actor.is_chair) =>
+      "Only a current maintainer can make a correction."
     :clear_concern(position, note) => clearing_refusal(proposal, actor, position, note is not none)
     :revise(_) if not is_author => "Only its author can revise a proposal."
     :withdraw(_) if not is_author and not actor.is_chair =>
@@ -101,7 +105,7 @@ pub fn cost_of(proposal: Proposal, actor_id: Str, action: Action) -> Cost {
     :raise_concern(_)
       if not proposal.concerns.any(it => it.author_id == actor_id and not it.is_carried) =>
         :one_even_if_spent
-    :endorse | :comment(_) | :raise_concern(_) | :revise(_) => :one
+    :endorse | :comment(_) | :correct(_, _) | :raise_concern(_) | :revise(_) => :one
   }
 }
 
@@ -131,7 +135,7 @@ pub fn apply(
   match action {
     :endorse => _ = proposal.endorsers.add(actor_id)
     :take_back => _ = proposal.endorsers.swap_remove(actor_id)
-    :comment(_) => {}  // It only goes in the history.
+    :comment(_) | :correct(_, _) => {}  // These only go in the history.
     :raise_concern(text) =>
       proposal.concerns.push(Concern { author_id: actor_id, text, raised_at: now })
     :clear_concern(position, _) => proposal.concerns[position].is_live = false

@@ -10,6 +10,7 @@ pub type Deed =
   | endorsed
   | took_back
   | commented(Text)
+  | corrected
   | raised_concern(Text)
   | cleared_concern(whose: Text?, text: Text, note: Text?)  // `whose` is none for their own.
   | revised(version: Int)
@@ -17,7 +18,15 @@ pub type Deed =
   | reached(Milestone)
 
 // `who` is "" for a milestone. A former chair is marked, since they can take anyone's name.
-pub data Entry { key position: Int, at: Moment, who: Text, is_former_chair: Bool, deed: Deed }
+pub data Entry {
+  key position: Int,
+  at: Moment,
+  who: Text,
+  is_former_chair: Bool,
+  deed: Deed,  // with its newest words
+  is_corrected: Bool,
+  may_correct: Bool,
+}
 
 pub data LiveConcern {
   key position: Int,
@@ -48,7 +57,7 @@ export query thread(user: User, now: Now, db: State, number: Int, pages_back: In
   shown_page = max(0, min(pages_back, (db.history_size(viewer, number) - 1) / page_size))
   Thread {
     concerns: live_concerns(db, viewer, current),
-    entries: entries(db, viewer, number, current, shown_page),
+    entries: entries(db, viewer, number, current, shown_page, now),
     pages_back: shown_page,
     may_comment: actions.allows(current, actor, :comment(actions.any_remark)),
     may_raise_concern: actions.allows(current, actor, :raise_concern(actions.any_remark)),
@@ -88,6 +97,7 @@ fn entries(
   number: Int,
   current: Proposal,
   pages_back: Int,
+  now: Moment,
 ) -> List<Entry> {
   claim result.size <= page_size
 
@@ -97,15 +107,25 @@ fn entries(
   for position in start..end {
     event = db.event(viewer, number, position)
     if event.what is :acted(_, :revise(_)) { version += 1 }
+    words = db.newest_words(viewer, number, position)
     deed: Deed = match event.what {
       :posted(_, _) => :posted
-      :acted(actor_id, action) => deed_for(db, viewer, current, version, actor_id, action)
+      :acted(actor_id, action) => deed_for(db, viewer, current, version, actor_id, action, words)
       :reached(milestone) => :reached(milestone)
     }
 
     who = event.person_id().map(id => db.name_of(viewer, id)) else ""
     is_former_chair = event.person_id() is some(id) and db.is_former_chair(viewer, id)
-    found.push(Entry { position, at: event.at, who, is_former_chair, deed })
+    correcting: Action = :correct(position, actions.any_remark)
+    found.push(Entry {
+      position,
+      at: event.at,
+      who,
+      is_former_chair,
+      deed,
+      is_corrected: not db.corrections_of(viewer, number, position).is_empty(),
+      may_correct: db.refusal(viewer, number, current, correcting, now) is none,
+    })
   }
 
   found
@@ -118,15 +138,17 @@ fn deed_for(
   version: Int,
   actor_id: Str,
   action: Action,
+  newest_words: Text?,
 ) -> Deed {
   match action {
     :endorse => :endorsed
     :take_back => :took_back
-    :comment(text) => :commented(text)
+    :comment(_) => :commented(newest_words else panic("a comment has words"))
+    :correct(_, _) => :corrected
     :raise_concern(text) => :raised_concern(text)
     :revise(_) => :revised(version)
     :withdraw(reason) => :withdrew(reason)
-    :clear_concern(position, note) => {
+    :clear_concern(position, _) => {
       concern = current.concerns[position]
       whose = if concern.author_id == actor_id {
         none
@@ -134,7 +156,7 @@ fn deed_for(
         some(db.name_of(viewer, concern.author_id))
       }
 
-      :cleared_concern(whose, concern.text, note)
+      :cleared_concern(whose, concern.text, newest_words)
     }
   }
 }

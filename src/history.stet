@@ -1,6 +1,6 @@
 // The record of all that has happened to a proposal.
 import ./actions { Action }
-import ./proposal { Proposal, Wording }
+import ./proposal { Proposal, Remark, Wording }
 
 pub type Milestone =
   | period_started(ends_at: Moment)
@@ -21,6 +21,29 @@ pub fn Event.person_id(self) -> Text? {
     :posted(id, _) | :acted(id, _) => id
     :reached(_) => none
   }
+}
+
+// The words of an entry that can be corrected. A concern is never reworded, and nothing changes
+// after a withdrawal.
+pub fn Event.first_words(self) -> Remark? {
+  match @what {
+    :acted(_, :comment(words) | :clear_concern(_, some(words))) => words
+    else => none
+  }
+}
+
+const time_to_correct = 24h
+
+// Returns why they may not correct this entry, or none if they may.
+pub fn correction_refusal(entry: Event?, actor_id: Str, now: Moment) -> Str? {
+  event = entry else return "There's no such entry."
+  if event.first_words() is none {
+    return "Only a comment, or a note on clearing a concern, can be corrected."
+  }
+
+  if event.person_id() != actor_id { return "Only its writer can correct an entry." }
+  if now < event.at + time_to_correct { return none }
+  "It's too late to correct this. An entry can only be corrected for 24 hours after it's written."
 }
 
 // A lapse is an entry of its own, which follows this.

@@ -34,7 +34,7 @@ pub fn was_done(action: Action, id: Str, was: Proposal, new: Proposal) -> Bool {
   match action {
     :endorse => not was.endorsers.has(id) and new.endorsers.has(id)
     :take_back => was.endorsers.has(id) and not new.endorsers.has(id) and new.version == was.version
-    :comment(_) => true  // Its entry is all that there is of it.
+    :comment(_) | :correct(_, _) => true  // Its entry is all that there is of it.
     :raise_concern(text) => new.concerns.get(was.concerns.size)?.text == text
     :clear_concern(position, note) => was.concerns.get(position) is some(concern)
       and concern.is_live
@@ -69,6 +69,14 @@ fn was_reached(
   }
 }
 
+// Whether `entry` has words of theirs that they may still correct.
+pub fn is_theirs_to_correct(entry: Event?, user_id: Str, now: Moment) -> Bool {
+  entry is some(event)
+    and event.what is :acted(writer_id, :comment(_) | :clear_concern(_, some(_)))
+    and writer_id == user_id
+    and now < event.at + 24h
+}
+
 // ## Nothing is left out
 
 // What an entry is about. `is_true` sees to its details.
@@ -77,6 +85,7 @@ pub type Topic =
   | endorsement
   | taking_back
   | comment
+  | correction
   | concern
   | clearing(position: Int)
   | revision
@@ -89,6 +98,7 @@ pub fn topic_of(event: Event) -> Topic {
     :acted(_, :endorse) => :endorsement
     :acted(_, :take_back) => :taking_back
     :acted(_, :comment(_)) => :comment
+    :acted(_, :correct(_, _)) => :correction
     :acted(_, :raise_concern(_)) => :concern
     :acted(_, :clear_concern(position, _)) => :clearing(position)
     :acted(_, :revise(_)) => :revision

@@ -10,7 +10,7 @@ import ./account { signed_in }
 import ./allowance { comment, set_allowance }
 import ./discussion { Deed }
 import ./main { play }
-import ./proposal { Wording }
+import ./proposal { Remark, Wording }
 import ./proposals
 import ./reopening { reopening_by }
 import ./revising { revise }
@@ -91,6 +91,23 @@ test "of three comments that race for the last of an allowance, one is taken" (d
     comment(bo, times: 19)
     racers = List.filled_by(3, _ => bo.new_call(Server.taking_part.comment(1, "Me too.")))
     expect race(racers, delays).sorted() == [200, 403, 403]
+  })
+}
+
+test "of two corrections that race, one is taken and the other is told" (delays: [Delay; 2])
+    with scenarios {
+  set_time_limit(5m)
+  play(() => {
+    (_, bo, _) = three_with_a_proposal()
+    comment(bo)
+    tries: [Remark] = ["Not me.", "Nor me."]
+    statuses = race(
+      tries.map(words => bo.new_call(Server.taking_part.correct(1, 1, Edit.of("Me too.", words)))),
+      delays,
+    )
+    expect statuses.sorted() == [200, 400]
+    winner = if statuses[0] == 200 { 0 } else { 1 }
+    expect deeds(bo) == [:posted, :commented(tries[winner]), :corrected]
   })
 }
 

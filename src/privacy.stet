@@ -37,6 +37,7 @@ pub type Mutation =
   | endorse(Seen<Ballot>)
   | take_back(Int)
   | comment(Int, Remark)
+  | correct(Int, Int, Edit<Remark>)
   | raise_concern(Int, Remark)
   | clear_concern(Int, Int, Remark?)
   | revise(Int, Edit<Wording>)
@@ -79,6 +80,8 @@ fn refusal_to_change(edit db: State, edit tx: Tx, user: User, asked: Mutation) -
       :endorse(seen) => taking_part.endorse(user, edit db, edit tx, seen)
       :take_back(number) => taking_part.take_back(edit db, edit tx, number)
       :comment(number, text) => taking_part.comment(edit db, edit tx, number, text)
+      :correct(number, position, change) =>
+        _ = taking_part.correct(user, edit db, edit tx, number, position, change)
       :raise_concern(number, text) => taking_part.raise_concern(edit db, edit tx, number, text)
       :clear_concern(number, position, note) =>
         taking_part.clear_concern(edit db, edit tx, number, position, note)

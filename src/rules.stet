@@ -235,13 +235,22 @@ pub State is saved_state.Stored {
     // ## Who is in the record
 
     may_speak = events.all_changes(before.events, ((number, _), _, row) => {
-      row?.what is not some(:acted(_, :comment(_)))
+      row?.what is not some(:acted(_, :comment(_) | :correct(_, _)))
         or is_chair
         or before.gives_a_say(number, tx.user_id)
     })
 
     kept_speakers = tx.keeps_rule("only a chair or someone who could object comments", may_speak)
     proved require kept_speakers
+
+    correct_own = events.all_changes(before.events, ((number, _), _, row) => {
+      some(:acted(_, :correct(position, _))) = row?.what else return true
+      history_rules.is_theirs_to_correct(before.events.get((number, position)), tx.user_id, tx.now)
+    })
+
+    kept_corrections =
+      tx.keeps_rule("only its writer corrects an entry, and only within 24 hours", correct_own)
+    proved require kept_corrections
 
     // Every way of taking part leaves an entry, so this covers them all.
     notes_activity = events.all_new_values(
@@ -494,7 +503,8 @@ fn State.charges_fairly(self, before: State, tx: Tx) -> Bool {
   charges_renames and @events.all_changes(before.events, ((number, _), _, row) => {
     event = row else return true
     match event.what {
-      :posted(_, _) | :acted(_, :revise(_) | :comment(_) | :endorse) => is_charged and had_some
+      :posted(_, _) | :acted(_, :revise(_) | :comment(_) | :correct(_, _) | :endorse) =>
+        is_charged and had_some
       :acted(_, :raise_concern(_)) =>
         is_charged and (had_some or before.has_no_concern_by(number, tx.user_id))
       :acted(_, :take_back | :clear_concern(_, _) | :withdraw(_)) => @count_for_today(tx) == used

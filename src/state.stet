@@ -24,7 +24,7 @@ import ./maintainer { Employer, Maintainer, Records, Standing, bloc_of, company_
 import ./news { Letter, News, Outbox, Retirement, Retirements }
 import ./policy { Allowance, Policy, Usage, usual_policy }
 import ./progress
-import ./proposal { Concern, Proposal, Wording }
+import ./proposal { Concern, Proposal, Remark, Wording }
 import ./proposal_rules
 import ./roles { Role }
 
@@ -51,7 +51,7 @@ pub type State {
   reminders: store.Table<Int, Moment, store.InMemory, ReminderIndexes> = store.Table(),
 
   // By the proposal's number, and then in order from 0.
-  events: store.Table<(Int, Int), Event> = store.Table(),
+  events: store.Table<(Int, Int), Event, store.InMemory, EventIndexes> = store.Table(),
   log: store.Table<Int, LogEntry> = store.Table(),  // in order from 0
 }
 
@@ -76,6 +76,14 @@ pub data ReminderIndexes { due: store.Due }
 
 pub ReminderIndexes is store.Indexes<Int, Moment> {
   fn add_keys(edit self, _number: Int, due_at: Moment) { @due.add(due_at) }
+}
+
+pub data EventIndexes { corrects: store.Index<(Int, Int)> }
+
+pub EventIndexes is store.Indexes<(Int, Int), Event> {
+  fn add_keys(edit self, key: (Int, Int), event: Event) {
+    if event.what is :acted(_, :correct(position, _)) { @corrects.add((key.0, position)) }
+  }
 }
 
 pub const database = saved_state.Database<State>.new()

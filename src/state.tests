@@ -292,6 +292,75 @@ test "only a current maintainer or someone on the roll objects, and a chair can 
 
   silenced = broken_rule(id, before, db => db.save(anns_proposal(), [:acted(id, :comment("Hi."))]))
   expect if id is "bo" | "di" | "chair" { silenced == "" } else { silenced.contains("comments") }
+
+  before.events.put((1, 0), Event { at: today, what: :acted(id, :comment("Hi.")) })
+  expect broken_by_correcting(id, before, 0) == silenced
+}
+
+fn broken_by_correcting(user_id: Str, before: State, position: Int) -> Text {
+  correction = Event { at: today, what: :acted(user_id, :correct(position, "Not so.")) }
+  broken_rule(user_id, before, db => {
+    db.events.put((1, db.events.count_under(1)), correction)
+    db.charge(tx_of(user_id), :one)
+  })
+}
+
+// Proposal 1's history has just this deed of Bo's.
+fn state_with_entry(
+  action: Action,
+  at: Moment = today,
+  subject: Proposal = anns_proposal(),
+) -> State {
+  var db = sample_state()
+  db.proposals.put(1, subject)
+  db.events.put((1, 0), Event { at, what: :acted("bo", action) })
+  db
+}
+
+test "only its writer corrects an entry, and only within 24 hours" {
+  rule = "only its writer corrects an entry, and only within 24 hours"
+  action: Action = each(:comment("So."), :clear_concern(0, "So."))
+  in_time = state_with_entry(action, today - 24h + 1ms)
+  expect broken_by_correcting("bo", in_time, 0) == ""
+  expect broken_by_correcting("bo", state_with_entry(action, today - 24h), 0) == rule
+  for id in ["ann", "chair"] { expect broken_by_correcting(id, in_time, 0) == rule }
+  for position in [-1, 1] { expect broken_by_correcting("bo", in_time, position) == rule }
+
+  // Correcting a correction would extend the 24 hours.
+  fixed: [Action] = [:raise_concern("So."), :correct(0, "So."), :clear_concern(0, none), :endorse]
+  for other in fixed {
+    expect broken_by_correcting("bo", state_with_entry(other), 0) == rule
+  }
+}
+
+test "a correction is taken until the last instant of the 24 hours, and no later" {
+  age = each(0ms, 24h - 1ms, 24h, 24h * 9_000)
+  var db = state_with_entry(:comment("So."), today - age), tx = tx_of("bo")
+  is_taken = {
+    db.act(edit tx, 1, :correct(0, "Not so."))
+    true
+  } catch _ {
+    false
+  }
+
+  expect is_taken == (age < 24h)
+}
+
+test "a correction isn't free, nor made to a proposal that's decided or due to be" {
+  correction = Event { at: today, what: :acted("bo", :correct(0, "Not so.")) }
+  expect broken_rule(
+    "bo",
+    state_with_entry(:comment("So.")),
+    db => db.events.put((1, 1), correction),
+  ) == "what someone adds comes out of their allowance"
+
+  closed = each(
+    Proposal { ..anns_proposal(), outcome: :withdrawn(today) },
+    with_term(today),
+    endorsed_by(["ann", "cy"], :running(today)),
+  )
+  expect broken_by_correcting("bo", state_with_entry(:comment("So."), today, closed), 0)
+    == entries_rule
 }
 
 test "a comment period runs in full, with a majority and no concern" {

@@ -44,6 +44,20 @@ export mutation comment(edit db: State, edit tx: Tx, number: Int, text: Remark) 
   db.act(edit tx, number, :comment(text))
 }
 
+export mutation correct(
+  user: User,
+  edit db: State,
+  edit tx: Tx,
+  number: Int,
+  position: Int,
+  change: Edit<Remark>,
+) -> Remark {
+  saved = db.words_to_correct(db.viewer(user), number, position, tx.now)
+  words = change.over(saved)
+  if words != saved { db.act(edit tx, number, :correct(position, words)) }
+  words
+}
+
 export mutation raise_concern(edit db: State, edit tx: Tx, number: Int, text: Remark) {
   claim succeeds == (old db).should_accept(old tx, number, :raise_concern(text))
   claim if succeeds {

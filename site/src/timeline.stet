@@ -83,6 +83,7 @@ fn sentence_for(deed: Deed) -> Text {
     :endorsed => "endorsed it"
     :took_back => "took back their endorsement"
     :commented(_) => "commented"
+    :corrected => "made a correction"
     :raised_concern(_) => "raised a concern"
     :cleared_concern(none, _, _) => "withdrew their concern"
     :cleared_concern(some(whose), _, _) => "cleared {whose}'s concern, as chair"
@@ -103,6 +104,7 @@ fn icon_for(deed: Deed) -> icons.Drawing {
     :endorsed => icons.thumbs_up
     :took_back => icons.undo_2
     :commented(_) => icons.message_square
+    :corrected => icons.spell_check
     :raised_concern(_) => icons.octagon_alert
     :cleared_concern(_, _, _) => icons.check
     :reached(:period_stopped) => icons.timer_reset

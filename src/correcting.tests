@@ -1,0 +1,175 @@
+// Correcting what one wrote in a discussion. Hours and days count from the posting of #1.
+import calls { Edit }
+import server/scenarios { TestClient, stored_rows, wait }
+import ./account { joined, signed_in }
+import ./allowance { comment, set_allowance }
+import ./discussion { Deed, Entry }
+import ./lapsing { endorse, five_with_a_proposal, object, period_end, wait_until }
+import ./main { play }
+import ./proposal { Remark }
+import ./proposals
+import ./rolls
+import ./roster { admitted, listed, the_chair }
+import ./taking_part { outcome }
+
+fn entries(number: Int = 1) -> List<Entry> {
+  the_chair().send(Server.discussion.thread(number)).entries
+}
+
+// Returns the comment's position.
+fn say(writer: TestClient, text: Remark, number: Int = 1) -> Int {
+  writer.send(Server.taking_part.comment(number, text))
+  entries(number).last()?.position else panic("it was saved")
+}
+
+pub fn correct(writer: TestClient, position: Int, was: Remark, new: Remark, number: Int = 1) {
+  saved = writer.send(Server.taking_part.correct(number, position, Edit.of(was, new)))
+  expect saved == new
+}
+
+fn may_correct(reader: TestClient, position: Int) -> Bool {
+  reader.send(Server.discussion.thread(1)).entries[position].may_correct
+}
+
+test "only its writer corrects a comment, within a comment's limits" with scenarios {
+  play(() => {
+    _ = five_with_a_proposal()
+    (bo, newcomer) = (signed_in("Bo"), joined("Mal"))
+    position = say(bo, "A")
+    wait(1h)
+    for other in ["Ann", "Cy", "chair"].map(signed_in) {
+      expect not may_correct(other, position)
+      expect correct(other, position, "A", each("A", "B")) fails e
+        and e.message == "Only its writer can correct an entry."
+    }
+
+    for (number, at, guess) in [(1, position, "A"), (1, position, "Z"), (1, 9, "A"), (9, 1, "A")] {
+      expect correct(newcomer, at, Remark(guess), "B", number) fails e
+        and e.message == "The chair hasn't admitted you as a maintainer yet."
+    }
+
+    for (words, status) in [("   ", 400), ("x".repeat(5_001), 400), ("x".repeat(5_000), 200)] {
+      body = "\{\"number\":1,\"position\":1,\"change\":\{\"was\":\"A\",\"now\":\"{words}\"}}"
+      expect bo.post("/_calls/taking_part/correct", body).status() == status
+    }
+
+    expect entries().map(it => it.deed) == [:posted, :commented("x".repeat(5_000)), :corrected]
+  })
+}
+
+test "a correction uses one of the allowance, unless it changes nothing" with scenarios {
+  play(() => {
+    hour_0 = five_with_a_proposal()
+    set_allowance(20)
+    bo = signed_in("Bo")
+    comment(bo, times: 19)
+    correct(bo, 1, "Me too.", "Me too.")
+    correct(bo, 1, "Me too.", "Not me.")
+    expect correct(bo, 1, "Not me.", "Nor me.") fails e and e.message.contains("today's allowance")
+
+    (was, active_at) = (entries(), listed("Bo").last_active_at)
+    wait(1h)
+    correct(bo, 1, "Not me.", "Not me.")
+    expect entries() == was and listed("Bo").last_active_at == active_at
+
+    wait_until(hour_0 + 16h)
+    correct(bo, 1, "Not me.", "Nor me.")
+    expect entries()[1].deed == :commented("Nor me.")
+    expect entries().count(it => it.deed is :corrected) == 2
+  })
+}
+
+test "a correction after the term leaves the endorsements and the period alone" with scenarios {
+  play(() => {
+    day_0 = five_with_a_proposal()
+    wait_until(day_0 + 24h * 55)
+    endorse(["Ann", "Cy", "Di"])
+    wait_until(day_0 + 24h * 62)
+    (ann, ends_at) = (signed_in("Ann"), period_end())
+    position = say(ann, "A")
+    wait(1h)
+    was = stored_rows("proposals")
+    correct(ann, position, "A", "B")
+    expect stored_rows("proposals") == was
+    expect outcome() is :open and ann.send(Server.proposals.one(1)).summary.progress.support == 3
+    wait_until(day_0 + 24h * 65 + 1m)
+    expect outcome() == :passed(ends_at)
+  })
+}
+
+test "a correction counts as taking part" with scenarios {
+  play(() => {
+    day_0 = five_with_a_proposal()
+    position = say(signed_in("Bo"), "A")
+    wait_until(day_0 + 20h)
+    correct(signed_in("Bo"), position, "A", "B")
+    wait_until(day_0 + 24h * 90 + 10h)
+    flo = admitted("Flo", "Cedar")
+    roll = flo.send(Server.proposals.one(rolls.post(flo))).summary.roll
+    expect roll.delegations.flat_map(it => it.seats.map(seat => seat.name)).sorted()
+      == ["Bo", "Flo"]
+  })
+}
+
+test "a note on clearing a concern can be corrected, but the concern can't" with scenarios {
+  play(() => {
+    _ = five_with_a_proposal()
+    (bo, chair) = (signed_in("Bo"), the_chair())
+    for text in ["One.", "Two.", "Three."] { object("Bo", text) }
+    bo.send(Server.taking_part.clear_concern(1, 0, "Fixed."))
+    chair.send(Server.taking_part.clear_concern(1, 1, "Stale."))
+    bo.send(Server.taking_part.clear_concern(1, 2, none))
+    correct(bo, 4, "Fixed.", "Mended.")
+    correct(chair, 5, "Stale.", "Settled.")
+    expect entries()[4].deed == :cleared_concern(none, "One.", "Mended.")
+    expect entries()[5].deed == :cleared_concern("Bo", "Two.", "Settled.")
+
+    expect entries().filter(it => may_correct(bo, it.position)).map(it => it.position) == [4]
+    expect correct(bo, 5, "Settled.", "No.") fails e and e.message.contains("Only its writer")
+    for position in [0, 1, 6, 7] {
+      expect correct(bo, position, "One.", "No.") fails e and e.message.contains("Only a comment")
+    }
+
+    expect correct(bo, each(-1, 9), "One.", "No.") fails e and e.message == "There's no such entry."
+  })
+}
+
+test "nothing is corrected once its proposal is decided" with scenarios {
+  play(() => {
+    day_0 = five_with_a_proposal()
+    ending = each("passed", "lapsed", "been withdrawn")
+    wait_until(day_0 + 24h * 50)
+    if ending == "passed" { endorse(["Ann", "Cy", "Di"]) }
+    wait_until(day_0 + 24h * 60 - 1h)
+    ann = signed_in("Ann")
+    position = say(ann, "A")
+    if ending == "been withdrawn" { ann.send(Server.taking_part.withdraw(1, "A")) }
+    wait(2h)
+    expect not ann.send(Server.discussion.thread(1)).entries.any(it => it.may_correct)
+    expect correct(ann, position, "A", "B") fails e and e.message.ends_with("{ending}.")
+  })
+}
+
+test "a retiree only makes corrections where they have a seat" with scenarios {
+  play(() => {
+    _ = five_with_a_proposal()
+    (bo, flo) = (signed_in("Bo"), admitted("Flo"))
+    (his, hers) = (say(bo, "A"), say(flo, "A"))
+    for name in ["Bo", "Flo"] { the_chair().send(Server.roster.retire(listed(name).id)) }
+    correct(bo, his, "A", "B")
+    expect not may_correct(flo, hers)
+    expect correct(flo, hers, "A", "B") fails e and e.message.contains("Only a current maintainer")
+  })
+}
+
+test "a correction changes only its own entry, on its own proposal" with scenarios {
+  play(() => {
+    _ = five_with_a_proposal()
+    bo = signed_in("Bo")
+    other = rolls.post(bo)
+    expect [say(bo, "A"), say(bo, "A"), say(bo, "A", other)] == [1, 2, 1]
+    correct(bo, 1, "A", "B")
+    expect entries().map(it => it.is_corrected) == [false, true, false, false]
+    expect entries()[2].deed == :commented("A") and entries(other)[1].deed == :commented("A")
+  })
+}
