@@ -95,7 +95,7 @@ Each has an answer for now, which the owner may want to change. The ticket lets 
 - A former chair who was never a maintainer is a newcomer again, and can take any name. A discussion marks them as "former chair".
 - What people write can have headings, bold, lists, code and links. Only an http or https address makes a link, and any other is shown as typed.
 - A discussion is shown 50 entries at a time, and opens at the newest. A text with far more formatting than anyone would write, such as a comment with 50 code blocks, is shown plain.
-- A corrected entry keeps its place and its date, shows its newest words and is marked "corrected". Its earlier words open 50 at a time, newest first, each with the time at which they were written.
+- A corrected entry keeps its place and its date, shows its newest words and is marked "corrected". Its earlier words open 50 at a time, oldest first, each with the time at which they were written.
 - Each correction adds a line to the discussion, with who made it and when, and sends no mail. The new words have the same limits as the first. Saving them unchanged adds no line, and isn't taking part. A refusal says why, and keeps what was typed.
 - The log is shown 50 entries at a time, newest first. An entry keeps the names that people had then, and each limit that changes gets its own. Changes from before there was a log aren't in it.
 - Whoever is retired is mailed, even if they've been disabled, or reinstated before it's sent. That's unless their mail is off, or they're an invitee.

@@ -94,12 +94,9 @@ pub fn State.corrections_of(self, _viewer: Viewer, number: Int, position: Int) -
   @events.all_with_key(it => it.corrects, (number, position)).keys().map(key => key.1)
 }
 
-// Returns none unless it's an entry with words that can be corrected.
 pub fn State.newest_words(self, viewer: Viewer, number: Int, position: Int) -> Remark? {
-  newest = @corrections_of(viewer, number, position).last()
-    else return @events.get((number, position))?.first_words()
-  :acted(_, :correct(_, words)) = @event(viewer, number, newest).what else panic("it's indexed")
-  words
+  newest = @corrections_of(viewer, number, position).last() else position
+  @events.get((number, newest))?.words()
 }
 
 pub fn State.revisions_from(self, _viewer: Viewer, number: Int, position: Int) -> Int {

@@ -1,10 +1,11 @@
 // Correcting what one wrote in a discussion. Hours and days count from the posting of #1.
 import calls { Edit }
-import server/scenarios { TestClient, stored_rows, wait }
+import test_tabs { css }
+import server/scenarios { TestClient, checkpoint, kill, start, stored_rows, wait }
 import ./account { joined, signed_in }
 import ./allowance { comment, set_allowance }
 import ./discussion { Deed, Entry }
-import ./lapsing { endorse, five_with_a_proposal, object, period_end, wait_until }
+import ./lapsing { endorse, five_with_a_proposal, mails, object, period_end, wait_until }
 import ./main { play }
 import ./proposal { Remark }
 import ./proposals
@@ -171,5 +172,76 @@ test "a correction changes only its own entry, on its own proposal" with scenari
     correct(bo, 1, "A", "B")
     expect entries().map(it => it.is_corrected) == [false, true, false, false]
     expect entries()[2].deed == :commented("A") and entries(other)[1].deed == :commented("A")
+  })
+}
+
+test "the pages of earlier words have each version once, even after a decision" with scenarios {
+  play(() => {
+    (_, count) = (five_with_a_proposal(), each(0, 1, 50, 51))
+    bo = signed_in("Bo")
+    position = say(bo, "0")
+    for done in 0..count { correct(bo, position, "{done}", "{done + 1}") }
+    the_chair().send(Server.taking_part.withdraw(1, "Never mind."))
+    the_chair().send(Server.roster.retire(listed("Di").id))
+    wait(24h * 400)
+
+    di = signed_in("Di")
+    pages = [1, 2, -1, 1 << 50].map(it => di.send(Server.discussion.earlier_words(1, position, it)))
+    last = if count > 50 { 2 } else { 1 }
+    expect pages.map(it => it.page) == [1, last, 1, last] and pages[0].page_count == last
+    expect pages[..last].flat_map(it => it.versions.map(version => Text(version.words)))
+      == List.filled_by(count, done => "{done}")
+    expect joined("Mal").send(Server.discussion.earlier_words(1, position)) fails e
+      and e.kind is :forbidden
+  })
+}
+
+// ## Through the page
+
+test "a corrected comment keeps its place and its date, and its first words can be opened"
+    with scenarios, test_tabs {
+  play(() => {
+    hour_0 = five_with_a_proposal()
+    position = say(signed_in("Bo"), "This will break old builds.")
+    wait_until(hour_0 + 1h)
+    _ = say(signed_in("Cy"), "Agreed.")
+    wait_until(hour_0 + 2h)
+    since = checkpoint()
+    new: Remark = "This will **not** break old builds."
+    correct(signed_in("Bo"), position, "This will break old builds.", new)
+    if each(false, true) {
+      kill()
+      start([])
+    }
+
+    tab = signed_in("Di").open_tab("/proposals/1")
+    expect tab.texts(css(".deed"))
+      == ["Ann posted this proposal", "Bo commented", "Cy commented", "Bo made a correction"]
+    times = tab.texts(css(".line .muted"))
+    expect times[1].contains(" 9:00") and times[3].contains(" 11:00")
+    expect tab.texts(css(".said")) == ["This will not break old builds.", "Agreed."]
+    expect tab.texts(css(".said strong")) == ["not"]
+    expect tab.texts(css(".timeline .badge")) == ["corrected"]
+    expect tab.has_text(css(".timeline > li:nth-child(2)"), "corrected")
+
+    tab.click("Earlier words")
+    expect tab.texts(css(".earlier .prose")) == ["This will break old builds."]
+    expect tab.texts(css(".earlier small")) == ["Written {times[1]}"]
+    expect mails(since, "") == [0, 0, 0, 0, 0] and since.outgoing_calls("MAIL").is_empty()
+  })
+}
+
+test "many earlier words are read a page at a time" with scenarios, test_tabs {
+  play(() => {
+    _ = five_with_a_proposal()
+    bo = signed_in("Bo")
+    position = say(bo, "0")
+    for done in 0..52 { correct(bo, position, "{done}", "{done + 1}") }
+    tab = signed_in("Di").open_tab("/proposals/1")
+    tab.click("Earlier entries")
+    tab.click("Earlier words")
+    expect tab.texts(css(".said")) == ["52"] and tab.count(css(".earlier .prose")) == 50
+    tab.click("Next page")
+    expect tab.texts(css(".earlier .prose")) == ["50", "51"]
   })
 }

@@ -2,7 +2,7 @@
 import server/backend { Now, User }
 import ./actions { Action }
 import ./history { Milestone }
-import ./proposal { Proposal, Wording }
+import ./proposal { Proposal, Remark, Wording }
 import ./state { State, Viewer }
 
 pub type Deed =
@@ -70,6 +70,36 @@ export query revision(user: User, db: State, number: Int, version: Int) -> Revis
   viewer = db.viewer(user)
   after = db.wording_of(viewer, number, version)
   Revision { before: db.wording_of(viewer, number, version - 1), after }
+}
+
+pub data Version { key position: Int, at: Moment, words: Remark }
+
+// `versions` has the oldest first, and `page` counts from 1.
+pub data EarlierWords { versions: List<Version>, page: Size, page_count: Size }
+
+// An entry can be corrected more often than one reply has room for, so these come in pages too.
+export query earlier_words(
+  user: User,
+  db: State,
+  number: Int,
+  position: Int,
+  page: Int = 1,
+) -> EarlierWords {
+  claim if succeeds { result.versions.size <= 50 }
+
+  viewer = db.viewer(user)
+  corrections = db.corrections_of(viewer, number, position)
+  page_count = max(1, corrections.size.ceil_div(page_size))
+  shown = page.clamp(1, page_count)
+  start = (shown - 1) * page_size
+  versions = List.filled_by(min(corrections.size - start, page_size), offset => {
+    // Each correction replaced the words before it.
+    replaced = if start + offset == 0 { position } else { corrections[start + offset - 1] }
+    event = db.event(viewer, number, replaced)
+    Version { position: replaced, at: event.at, words: event.words() else panic("it has words") }
+  })
+
+  EarlierWords { versions, page: shown, page_count }
 }
 
 fn live_concerns(db: State, viewer: Viewer, current: Proposal) -> List<LiveConcern> {

@@ -32,6 +32,11 @@ pub fn Event.first_words(self) -> Remark? {
   }
 }
 
+// What a writer wrote here, at first or as a correction.
+pub fn Event.words(self) -> Remark? {
+  if @what is :acted(_, :correct(_, words)) { words } else { @first_words() }
+}
+
 const time_to_correct = 24h
 
 // Returns why they may not correct this entry, or none if they may.

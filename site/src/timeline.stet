@@ -5,6 +5,7 @@ import extra/diff_view
 import extra/prose_diff { Paragraph, Span }
 import ../../src/discussion { Deed, Entry, Thread }
 import ../../src/proposal { Wording }
+import ./corrections { EarlierWords }
 import ./prose { Prose }
 
 pub view Timeline(number: Int, thread: Thread, on.turn: Int) {
@@ -30,8 +31,10 @@ view Entries(number: Int, entries: List<Entry>) {
               " {sentence_for(entry.deed)}"
             </span>
             <span class="muted">{locale.date_time(entry.at)}</span>
+            if entry.is_corrected { <span class="badge">"corrected"</span> }
           </p>
           <Words deed={entry.deed}/>
+          if entry.is_corrected { <EarlierWords number={number} position={entry.position}/> }
           if entry.deed is :revised(version) { <Changes number={number} version={version}/> }
         </div>
       </li>
