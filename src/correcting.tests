@@ -1,7 +1,7 @@
 // Correcting what one wrote in a discussion. Hours and days count from the posting of #1.
 import calls { Edit }
-import test_tabs { css }
-import server/scenarios { TestClient, checkpoint, kill, start, stored_rows, wait }
+import test_tabs { BrowserTab, css }
+import server/scenarios { TestClient, becomes_true, checkpoint, kill, start, stored_rows, wait }
 import ./account { joined, signed_in }
 import ./allowance { comment, set_allowance }
 import ./discussion { Deed, Entry }
@@ -243,5 +243,124 @@ test "many earlier words are read a page at a time" with scenarios, test_tabs {
     expect tab.texts(css(".said")) == ["52"] and tab.count(css(".earlier .prose")) == 50
     tab.click("Next page")
     expect tab.texts(css(".earlier .prose")) == ["50", "51"]
+  })
+}
+
+fn correct_by_form(tab: BrowserTab, words: Str) {
+  tab.click("Correct")
+  tab.type("Your words", "")
+  tab.paste("Your words", words)
+  tab.click("Save correction")
+}
+
+test "corrections don't extend the 24 hours, and a late one keeps what was typed"
+    with scenarios, test_tabs {
+  play(() => {
+    _ = five_with_a_proposal()
+    bo = signed_in("Bo")
+    position = say(bo, "A")
+    hour_0 = entries()[position].at
+    wait_until(hour_0 + 23h)
+    tab = bo.open_tab("/proposals/1")
+    correct_by_form(tab, "B")
+    expect tab.texts(css(".said")) == ["B"] and not tab.is_visible("Save correction")
+    wait_until(hour_0 + 24h - 1m)
+    correct_by_form(tab, "A")
+    tab.click("Earlier words")
+    expect tab.texts(css(".said")) == ["A"] and tab.texts(css(".earlier .prose")) == ["A", "B"]
+    times = tab.texts(css(".earlier small"))
+    expect times[0].contains("Mar 1, 2027, 9:00") and times[1].contains("Mar 2, 2027, 8:00")
+
+    tab.click("Correct")
+    expect tab.value("Your words") == "A"
+    tab.type("Your words", "C")
+    wait_until(hour_0 + 24h)
+    if each(false, true) {
+      comment(signed_in("Cy"))
+      expect becomes_true(10s, () => tab.count(css(".said")) == 2)
+    }
+
+    tab.click("Save correction")
+    expect tab.has_text(css("dialog"), "It's too late") and tab.value("Your words") == "C"
+    tab.reload()
+    expect not tab.is_visible("Correct") and tab.texts(css(".said"))[0] == "A"
+  })
+}
+
+test "only its writer has the button, and words that don't fit are refused in the form"
+    with scenarios, test_tabs {
+  play(() => {
+    _ = five_with_a_proposal()
+    _ = say(signed_in("Bo"), "A")
+    wait(1h)
+    for name in ["Ann", "Cy", "chair"] {
+      other = signed_in(name).open_tab("/proposals/1")
+      expect other.is_visible("Bo commented") and not other.is_visible("Correct")
+    }
+
+    (tab, unfit) = (signed_in("Bo").open_tab("/proposals/1"), each("   ", "x".repeat(5_001)))
+    correct_by_form(tab, unfit)
+    expect tab.has_text(css("dialog"), "up to 5,000 characters")
+      and tab.value("Your words") == unfit
+    tab.click("Cancel")
+    tab.click("Correct")
+    expect tab.value("Your words") == "A"
+    tab.click("Save correction")
+    expect tab.texts(css(".deed")) == ["Ann posted this proposal", "Bo commented"]
+    correct_by_form(tab, "x".repeat(5_000))
+    expect tab.texts(css(".said")) == ["x".repeat(5_000)]
+  })
+}
+
+// With 49 after it, the entry is the oldest on its page, and the correction's line pushes it off.
+test "a writer sees their new words, whichever page the entry is on" with scenarios, test_tabs {
+  play(() => {
+    (_, later) = (five_with_a_proposal(), each(49, 60))
+    _ = say(signed_in("Bo"), "A")
+    comment(signed_in("Cy"), times: later)
+    wait(1h)
+    tab = signed_in("Bo").open_tab("/proposals/1")
+    if later == 60 { tab.click("Earlier entries") }
+    correct_by_form(tab, "B")
+    expect tab.texts(css(".said"))[0] == "B" and tab.is_visible("corrected")
+    tab.click("Later entries")
+    expect tab.texts(css(".deed")).last() == "Bo made a correction"
+  })
+}
+
+test "the form stays open if others push its entry off the page" with scenarios, test_tabs {
+  play(() => {
+    _ = five_with_a_proposal()
+    _ = say(signed_in("Bo"), "A")
+    comment(signed_in("Cy"), times: 49)
+    tab = signed_in("Bo").open_tab("/proposals/1")
+    tab.click("Correct")
+    tab.type("Your words", "B")
+    comment(signed_in("Cy"))
+    expect becomes_true(10s, () => not tab.texts(css(".said")).has("A"))
+    tab.click("Save correction")
+    expect tab.texts(css(".said"))[0] == "B"
+  })
+}
+
+test "a correction is saved once, whatever the network does" with scenarios, test_tabs {
+  play(() => {
+    _ = five_with_a_proposal()
+    _ = say(signed_in("Bo"), "A")
+    tab = signed_in("Bo").open_tab("/proposals/1")
+    tab.click("Correct")
+    tab.type("Your words", "B")
+    tab.set_network(each(:lost_request(1), :lost_reply(1), :repeat(5s)))
+    tab.click("Save correction")
+    wait(45s)
+    expect entries().map(it => it.deed) == [:posted, :commented("B"), :corrected]
+    expect tab.texts(css(".said")) == ["B"] and not tab.is_visible("Save correction")
+  })
+}
+
+test "the Process page says what a correction counts as" with scenarios, test_tabs {
+  play(() => {
+    tab = admitted("Ann").open_tab("/process")
+    expect tab.has_text(css(".steps"), "counts as taking part and uses one of your allowance")
   })
 }

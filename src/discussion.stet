@@ -1,4 +1,5 @@
 // A proposal's history and its live concerns, as the page shows them.
+import calls
 import server/backend { Now, User }
 import ./actions { Action }
 import ./history { Milestone }
@@ -72,6 +73,12 @@ export query revision(user: User, db: State, number: Int, version: Int) -> Revis
   Revision { before: db.wording_of(viewer, number, version - 1), after }
 }
 
+// An entry's newest words, for the form that corrects them.
+export query words(user: User, db: State, number: Int, position: Int) -> Remark {
+  db.newest_words(db.viewer(user), number, position)
+    else fail calls.not_found("There's no such entry.")
+}
+
 pub data Version { key position: Int, at: Moment, words: Remark }
 
 // `versions` has the oldest first, and `page` counts from 1.
@@ -137,10 +144,11 @@ fn entries(
   for position in start..end {
     event = db.event(viewer, number, position)
     if event.what is :acted(_, :revise(_)) { version += 1 }
-    words = db.newest_words(viewer, number, position)
+    newest_words = db.newest_words(viewer, number, position)
     deed: Deed = match event.what {
       :posted(_, _) => :posted
-      :acted(actor_id, action) => deed_for(db, viewer, current, version, actor_id, action, words)
+      :acted(actor_id, action) =>
+        deed_for(db, viewer, current, version, actor_id, action, newest_words)
       :reached(milestone) => :reached(milestone)
     }
 

@@ -22,6 +22,7 @@ pub type Query =
   | decisions
   | thread(Int, Int)
   | revision(Int, Int)
+  | words(Int, Int)
   | earlier_words(Int, Int, Int)
   | open
   | one(Int)
@@ -52,6 +53,7 @@ fn refusal_to_read(db: State, user: User, now: Now, asked: Query) -> Refusal? {
       :decisions => _ = decisions.list(user, now, db)
       :thread(number, pages_back) => _ = discussion.thread(user, now, db, number, pages_back)
       :revision(number, version) => _ = discussion.revision(user, db, number, version)
+      :words(number, position) => _ = discussion.words(user, db, number, position)
       :earlier_words(number, position, page) =>
         _ = discussion.earlier_words(user, db, number, position, page)
       :open => _ = proposals.open(user, now, db)

@@ -29,7 +29,7 @@ view Steps(limits: Limits, daily_allowance: Allowance) {
   <ol class="steps">
     <Step title="Its roll is fixed when it opens">
       "The roll is every maintainer who joined or took part in the last {limits.window_days} days. "
-      "Posting, reopening, endorsing, commenting and raising or clearing a concern all count. "
+      "Posting, reopening, endorsing, commenting, making a correction and raising or clearing a concern all count. "
       "If you come back later, you can join the discussion, and you'll be on the next roll."
     </Step>
     <Step title="A majority starts the final comment period">
@@ -58,8 +58,14 @@ view Steps(limits: Limits, daily_allowance: Allowance) {
       "Each concern that was live is carried over, even if its author has left, and blocks it until they or the chair clear it. "
       "A proposal that passed or was withdrawn can't be reopened."
     </Step>
+    <Step title="You have 24 hours to correct a comment">
+      "While a proposal is open, you can correct your own comment, or your note on clearing a concern, for 24 hours after you first wrote it. "
+      "It's marked as corrected, and its earlier words can still be read. "
+      "A correction counts as taking part and uses one of your allowance. It sends no mail, and leaves the endorsements, the comment period and the term alone. "
+      "A concern itself is never reworded."
+    </Step>
     <Step title="Everyone has a daily allowance">
-      "You can make {daily_allowance.with_commas()} proposals, reopenings, revisions, comments, concerns, endorsements and renames in all, each day from midnight UTC. "
+      "You can make {daily_allowance.with_commas()} proposals, reopenings, revisions, comments, corrections, concerns, endorsements and renames in all, each day from midnight UTC. "
       "Your first concern on a proposal is taken even if you've used that up."
     </Step>
   </ol>

@@ -5,6 +5,7 @@ import ../../src/discussion { Thread }
 import ../../src/proposal { Outcome }
 import ../../src/proposals { Details, Summary }
 import ./concerns { LiveConcerns }
+import ./corrections { CorrectionDialog }
 import ./layout { Shell }
 import ./needs { StageBadge }
 import ./prose { Prose }
@@ -21,6 +22,9 @@ view ProposalScreen(number: Int, edit pages_back: Int = 0) at "/proposals/{numbe
   live details = await Server.proposals.one(number)
   live thread = await Server.discussion.thread(number, @pages_back)
   live summary = @details.summary
+
+  // An entry's position. New entries can push it to an earlier page, as its own correction's can.
+  var correcting: Int? = none
 
   <title>"#{number} {@summary.title}"</title>
   <header class="proposal-heading">
@@ -51,17 +55,35 @@ view ProposalScreen(number: Int, edit pages_back: Int = 0) at "/proposals/{numbe
       thread={@thread}
       outcome={@summary.outcome}
       on.turn={@pages_back = value}
+      on.correct={@correcting = value}
     />
   </div>
+  if @correcting is some(position) {
+    <CorrectionDialog
+      number={number}
+      position={position}
+      on.saved={
+        @correcting = none
+        is_shown = @thread.entries.any(it => it.position == position)
+        if not is_shown { @pages_back = @thread.pages_back + 1 }
+      }
+      on.close={@correcting = none}
+    />
+  }
 }
 
-view Discussion(number: Int, thread: Thread, outcome: Outcome, on.turn: Int) {
+view Discussion(number: Int, thread: Thread, outcome: Outcome, on.turn: Int, on.correct: Int) {
   <div class="stack discussion" tabindex="-1">
     if outcome is :open | :lapsed(_) and not thread.concerns.is_empty() {
       <LiveConcerns number={number} concerns={thread.concerns} has_lapsed={outcome is :lapsed(_)}/>
     }
     <h2>"Discussion"</h2>
-    <Timeline number={number} thread={thread} on.turn={on.turn(value)}/>
+    <Timeline
+      number={number}
+      thread={thread}
+      on.turn={on.turn(value)}
+      on.correct={on.correct(value)}
+    />
     if thread.may_comment {
       <ReplyForm number={number} may_raise_concern={thread.may_raise_concern} on.sent={on.turn(0)}/>
     }

@@ -8,17 +8,17 @@ import ../../src/proposal { Wording }
 import ./corrections { EarlierWords }
 import ./prose { Prose }
 
-pub view Timeline(number: Int, thread: Thread, on.turn: Int) {
+pub view Timeline(number: Int, thread: Thread, on.turn: Int, on.correct: Int) {
   if thread.entries.first()?.position != 0 {
     <button on.click={on.turn(thread.pages_back + 1)}>"Earlier entries"</button>
   }
-  <Entries number={number} entries={thread.entries}/>
+  <Entries number={number} entries={thread.entries} on.correct={on.correct(value)}/>
   if thread.pages_back > 0 {
     <button on.click={on.turn(thread.pages_back - 1)}>"Later entries"</button>
   }
 }
 
-view Entries(number: Int, entries: List<Entry>) {
+view Entries(number: Int, entries: List<Entry>, on.correct: Int) {
   <ol class="timeline">
     for entry in entries {
       <li>
@@ -32,9 +32,14 @@ view Entries(number: Int, entries: List<Entry>) {
             </span>
             <span class="muted">{locale.date_time(entry.at)}</span>
             if entry.is_corrected { <span class="badge">"corrected"</span> }
+            if entry.may_correct {
+              <button class="link end" on.click={on.correct(entry.position)}>"Correct"</button>
+            }
           </p>
           <Words deed={entry.deed}/>
-          if entry.is_corrected { <EarlierWords number={number} position={entry.position}/> }
+          if entry.is_corrected {
+            <EarlierWords number={number} position={entry.position}/>
+          }
           if entry.deed is :revised(version) { <Changes number={number} version={version}/> }
         </div>
       </li>
