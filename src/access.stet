@@ -94,8 +94,13 @@ pub fn State.corrections_of(self, _viewer: Viewer, number: Int, position: Int) -
   @events.all_with_key(it => it.corrects, (number, position)).keys().map(key => key.1)
 }
 
+pub fn State.last_correction_of(self, _viewer: Viewer, number: Int, position: Int) -> Int? {
+  corrections = @events.all_with_key(it => it.corrects, (number, position))
+  corrections.reversed().limit(1).keys().first().map(key => key.1)
+}
+
 pub fn State.newest_words(self, viewer: Viewer, number: Int, position: Int) -> Remark? {
-  newest = @corrections_of(viewer, number, position).last() else position
+  newest = @last_correction_of(viewer, number, position) else position
   @events.get((number, newest))?.words()
 }
 

@@ -161,7 +161,7 @@ fn entries(
       who,
       is_former_chair,
       deed,
-      is_corrected: not db.corrections_of(viewer, number, position).is_empty(),
+      is_corrected: db.last_correction_of(viewer, number, position) is not none,
       may_correct: db.refusal(viewer, number, current, correcting, now) is none,
     })
   }

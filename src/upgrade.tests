@@ -4,6 +4,8 @@ import server/rules
 import server/saved_state
 import server/scenarios { checkpoint, kill, server_log, start, stored_rows, wait }
 import server/store
+import ./correcting { correct }
+import ./history { Event }
 import ./main
 import ./policy { usual_policy }
 import ./proposal { Concern, Proposal, Wording }
@@ -12,6 +14,7 @@ import ./roles { Role }
 import ./roster { listed, the_chair }
 import ./taking_part { outcome }
 import ./state { admit_unmarked_invitee, database }
+import ./discussion
 
 fn save_old_data() {
   with saved_state.Store = database.open(state.store_options) {
@@ -42,7 +45,10 @@ test "an invitee whom an earlier release admitted is listed as invited" with sce
 }
 
 // Today's rules would refuse a proposal that has no term, so this has none of them.
-type EarlierState { proposals: store.Table<Int, Proposal> = store.Table() }
+type EarlierState {
+  proposals: store.Table<Int, Proposal> = store.Table(),
+  events: store.Table<(Int, Int), Event> = store.Table(),
+}
 
 EarlierState is store.Tables
 
@@ -119,5 +125,41 @@ test "a proposal that there's no room to save doesn't stop a start, and gets its
   scenarios.run(main_after_start_with_no_room, settings: settings, () => {
     expect server_log().any(line => line.contains("proposal #1 has no term yet"))
     expect the_chair().send(Server.proposals.one(1)).summary.term_ends_at is not none
+  })
+}
+
+// The chair wrote one two days ago, and another an hour ago.
+fn save_old_comments() {
+  save_proposal_without_term()
+  with saved_state.Store = earlier_database.open(state.store_options) {
+    members.add_admin_from_env_with(
+      "ADMIN_EMAIL",
+      "ADMIN_PASSWORD",
+      earlier_database,
+      Role.chair.rank(),
+      (draft, chair) => {
+        for position, age in [48h, 1h] {
+          comment = Event { at: draft.tx.now - age, what: :acted(chair.id, :comment("A")) }
+          draft.state.events.put((1, position), comment)
+        }
+      },
+    )
+    earlier_database.close()
+  }
+}
+
+fn main_after_release_without_corrections() -> u8 {
+  save_old_comments() catch _ { return 1 }
+  main.main()
+}
+
+test "a comment that an earlier release saved can be corrected for the rest of its 24 hours"
+    with scenarios {
+  scenarios.run(main_after_release_without_corrections, settings: settings, () => {
+    chair = the_chair()
+    expect correct(chair, 0, "A", "B") fails e and e.message.contains("too late")
+    correct(chair, 1, "A", "B")
+    expect chair.send(Server.discussion.thread(1)).entries.map(it => it.deed)
+      == [:commented("A"), :commented("B"), :corrected]
   })
 }

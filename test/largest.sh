@@ -1,47 +1,9 @@
 #!/bin/sh
 # Gives the built server years' worth of the longest proposals, kills it, and reads them back.
 # Then fills another server's memory, which no scene can do.
-exec python3 - "$PROGRAM" <<'END'
-import http.cookiejar, json, os, socket, subprocess, sys, tempfile, time, urllib.request, uuid
-from contextlib import contextmanager
-
-with socket.socket() as probe:
-    probe.bind(("127.0.0.1", 0))
-    port = probe.getsockname()[1]
-
-site = f"http://127.0.0.1:{port}"
-cookies = urllib.request.HTTPCookieProcessor(http.cookiejar.CookieJar())
-browser = urllib.request.build_opener(urllib.request.ProxyHandler({}), cookies)
-email, password = "chair@example.com", str(uuid.uuid4())
-
-
-def call(name, **arguments):
-    headers = {"content-type": "application/json", "origin": site}
-    body = json.dumps(arguments, ensure_ascii=False).encode()
-    request = urllib.request.Request(f"{site}/_calls/{name}", body, headers)
-    return json.load(browser.open(request, timeout=30))
-
-
-def wait_until_up():
-    for _ in range(300):
-        try:
-            return browser.open(f"{site}/healthz", timeout=5)
-        except OSError:
-            time.sleep(0.1)
-    sys.exit("The server didn't start.")
-
-
-@contextmanager
-def running(folder, **other_settings):
-    settings = {"PORT": str(port), "DATA": folder, "ADMIN_EMAIL": email, "ADMIN_PASSWORD": password}
-    server = subprocess.Popen([sys.argv[1]], env=os.environ | settings | other_settings)
-    try:
-        wait_until_up()
-        yield
-    finally:
-        server.kill()
-        server.wait()
-
+PYTHONPATH="$(dirname "$0")/helpers" exec python3 -B - "$PROGRAM" <<'END'
+import sys, tempfile, urllib.error
+from built_server import call, email, password, running
 
 # Each of these characters takes four bytes.
 wording, remark = {"title": "🦀" * 120, "body": "🦀" * 20_000}, "🦀" * 5_000
