@@ -91,6 +91,11 @@ pub fn State.event(self, _viewer: Viewer, number: Int, position: Int) -> Event {
 
 // The positions of an entry's corrections, oldest first.
 pub fn State.corrections_of(self, _viewer: Viewer, number: Int, position: Int) -> List<Int> {
+  claim every later: Int { result.has(later) == @is_correction(number, later, position) }
+  claim every j in 0..result.size {
+    every i in 0..j { result[i] < result[j] }
+  }
+
   @events.all_with_key(it => it.corrects, (number, position)).keys().map(key => key.1)
 }
 
@@ -214,6 +219,14 @@ fn State.maintainer_to_change(self, tx: Tx, id: Str) -> Maintainer {
 // ## For claims in other modules
 
 pub spec fn State.saved(self, number: Int) -> Proposal? { @proposals.row(number) }
+
+pub spec fn State.entry(self, number: Int, position: Int) -> Event? {
+  @events.row((number, position))
+}
+
+pub spec fn State.is_correction(self, number: Int, later: Int, position: Int) -> Bool {
+  @entry(number, later)?.what is some(:acted(_, :correct(target, _))) and target == position
+}
 
 pub spec fn State.is_insider(self, id: Text, rank: Int) -> Bool {
   @maintainers.row(id) is not none or rank >= Role.chair.rank()

@@ -1,6 +1,8 @@
 // What someone can do to a proposal, who may do it, and what it changes.
+import ./history_steps
 import ./maintainer { Records }
 import ./proposal { Concern, Proposal, Remark, Wording }
+import ./proposal_rules
 
 pub type Action =
   | endorse
@@ -130,6 +132,13 @@ pub fn apply(
     is_after_term = proposal.term_ends_at is some(ends_at) and ends_at <= now
     proposal.period is :stopped
       and proposal.outcome == if is_after_term { :lapsed(now) } else { :open }
+  }
+
+  // A correction costs a proposal no endorsement and no time.
+  claim if action is :correct(_, _)
+      and proposal_rules.has_its_due(old proposal, records)
+      and history_steps.is_up_to_date(old proposal, now) {
+    identical(proposal, old proposal)
   }
 
   match action {

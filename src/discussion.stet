@@ -109,6 +109,35 @@ export query earlier_words(
   EarlierWords { versions, page: shown, page_count }
 }
 
+// Nothing calls this. It proves that no correction hides what was written before it: whoever has
+// been let in finds those words, with their time, on some page. `written` is where they're saved.
+pub fn earlier_words_can_be_read(
+  db: State,
+  user: User,
+  number: Int,
+  position: Int,
+  written: Int,
+  later: Int,
+) -> ProofOnly<Bool> {
+  proved require db.is_insider(user.id, user.role) and db.is_correction(number, later, position)
+  proved require written == position
+    or (db.is_correction(number, written, position) and written < later)
+  claim succeeds and result
+
+  viewer = db.viewer(user)
+  corrections = db.corrections_of(viewer, number, position)
+  index = if written == position { 0 } else { (corrections.find(written) else 0) + 1 }
+  page = earlier_words(user, db, number, position, index / page_size + 1)
+  event = db.event(viewer, number, written)
+  proof_only(
+    page.versions.get(index % page_size) is some(shown)
+      and shown.at == event.at
+      and event.what
+        is :acted(_, :comment(text) | :clear_concern(_, some(text)) | :correct(_, text))
+      and shown.words == text
+  )
+}
+
 fn live_concerns(db: State, viewer: Viewer, current: Proposal) -> List<LiveConcern> {
   var found = List<LiveConcern>()
   for position, concern in current.concerns {

@@ -1,5 +1,6 @@
 // The record of all that has happened to a proposal.
 import ./actions { Action }
+import ./history_rules
 import ./proposal { Proposal, Remark, Wording }
 
 pub type Milestone =
@@ -41,6 +42,8 @@ const time_to_correct = 24h
 
 // Returns why they may not correct this entry, or none if they may.
 pub fn correction_refusal(entry: Event?, actor_id: Str, now: Moment) -> Str? {
+  claim (result is none) == history_rules.is_theirs_to_correct(entry, actor_id, now)
+
   event = entry else return "There's no such entry."
   if event.first_words() is none {
     return "Only a comment, or a note on clearing a concern, can be corrected."
