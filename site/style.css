@@ -122,8 +122,9 @@ button.blocking { color: var(--destructive) }
 .timeline { padding: 0 }
 .timeline > li { position: relative; display: grid; grid-template-columns: auto minmax(0, 1fr); gap: .75rem; margin: 0; padding-bottom: .9rem }
 .timeline > li:not(:last-child)::before { content: ""; position: absolute; inset-block: 1.75rem 0; inset-inline-start: calc(.875rem - 1px); width: 2px; background: var(--border) }
-.timeline .line { display: flex; flex-wrap: wrap; gap: 0 .6rem; margin: .2rem 0 0 }
+.timeline .line { display: flex; flex-wrap: wrap; gap: 0 .6rem; max-width: none; margin: .2rem 0 0 }
 .timeline .said { margin-top: .4rem; padding: .7rem .9rem; border: 1px solid var(--border); border-radius: var(--radius) }
+.timeline .said + button { margin-top: .3rem }
 .timeline .earlier { margin-top: .4rem; padding-inline-start: .9rem; border-inline-start: 2px dashed var(--border) }
 .timeline .quoted { margin: .1rem 0 0; overflow: hidden; text-overflow: ellipsis; white-space: nowrap }
 .marker { display: grid; place-items: center; width: 1.75rem; height: 1.75rem; border-radius: 50%; background: var(--secondary); color: var(--muted-foreground) }

@@ -358,6 +358,24 @@ test "a correction is saved once, whatever the network does" with scenarios, tes
   })
 }
 
+test "a correction that can't be sent stays in its form until it can" with scenarios, test_tabs {
+  play(() => {
+    _ = five_with_a_proposal()
+    _ = say(signed_in("Bo"), "A")
+    tab = signed_in("Bo").open_tab("/proposals/1")
+    tab.click("Correct")
+    tab.type("Your words", "B")
+    tab.set_network(:offline)
+    tab.click("Save correction")
+    wait(2m)
+    expect tab.value("Your words") == "B"
+    tab.set_network(:ok)
+    wait(1m)
+    tab.click("Save correction")
+    expect entries().map(it => it.deed) == [:posted, :commented("B"), :corrected]
+  })
+}
+
 test "the Process page says what a correction counts as" with scenarios, test_tabs {
   play(() => {
     tab = admitted("Ann").open_tab("/process")

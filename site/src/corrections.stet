@@ -39,7 +39,7 @@ view CorrectionForm(number: Int, position: Int, words: Remark, on.saved, on.canc
     <hgroup>
       <h2>"Correct your words"</h2>
       <p>
-        "You can for 24 hours after you first wrote them. Your earlier words can still be read."
+        "You have 24 hours from when you first wrote them. Others can still read the earlier ones."
       </p>
     </hgroup>
     <div>
