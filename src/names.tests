@@ -3,10 +3,12 @@ import test_tabs { css }
 import server/scenarios { kill, start }
 import ./account { joined, rename_to, signed_in }
 import ./change_log { log_read_by }
+import ./lapsing { endorse, five_with_a_proposal }
 import ./main { play }
 import ./people { admitted_invitee, id_of }
 import ./roles { Role }
-import ./roster { listed, the_chair }
+import ./rolls
+import ./roster { listed, record_at, the_chair }
 import ./taking_part { three_with_a_proposal }
 import ./discussion
 
@@ -90,5 +92,38 @@ test "a discussion marks a former chair who was never a maintainer, whatever nam
     rename_to(signed_in("mal"), "Cy")
     expect signed_in("Bo").open_tab("/proposals/1").texts(css(".deed"))[1..]
       == ["Cy former chair commented", "Chair commented", "Ann commented"]
+  })
+}
+
+// ## The direction of text
+
+// Its letters are n, n and A, and a browser that obeyed it would draw "Ann".
+const backward_ann = "\u{202e}nnA\u{202c}"
+
+test "Ed can't read as Ann by turning his name around" with scenarios, test_tabs {
+  play(() => {
+    _ = five_with_a_proposal()
+    (ed, di) = (signed_in("Ed"), signed_in("Di"))
+    rename_to(ed, each(backward_ann, "\u{202e}nnA"))
+    ed.send(Server.taking_part.comment(1, "I've changed my mind."))
+    endorse(["Ed"])
+
+    tab = di.open_tab("/proposals/1")
+    expect tab.texts(css(".deed"))[1..] == ["nnA commented", "nnA endorsed it"]
+    expect tab.texts(css(".roll .name")).sorted() == ["Ann", "Bo", "Cy", "Di", "nnA"]
+    tab.visit("/maintainers")
+    expect tab.texts(css(".person .name")) == ["Ann", "Bo", "Cy", "Di", "nnA"]
+    expect log_read_by(di)[0] == "Ed renamed “Ed” to “nnA”"
+  })
+}
+
+test "nor can an employer read as Acme" with scenarios, test_tabs {
+  play(() => {
+    (ann, _, _) = three_with_a_proposal()
+    record_at("Bo", "\u{202e}emcA\u{202c}")
+    expect ann.open_tab("/maintainers").texts(css(".employer")) == ["Acme", "emcA", "Birch"]
+    expect log_read_by(ann)[0] == "Chair changed Bo's employer from Acme to emcA"
+    tab = ann.open_tab("/proposals/{rolls.post(ann)}")
+    expect tab.texts(css(".roll .employer")) == ["Acme", "emcA", "Birch"]
   })
 }
