@@ -1,6 +1,6 @@
 // No maintainer or chair takes another's name.
-import test_tabs { css }
-import server/scenarios { kill, start }
+import test_tabs { BrowserTab, css }
+import server/scenarios { checkpoint, kill, last_as_reply, start, wait }
 import ./account { joined, rename_to, signed_in }
 import ./change_log { log_read_by }
 import ./lapsing { endorse, five_with_a_proposal }
@@ -125,5 +125,92 @@ test "nor can an employer read as Acme" with scenarios, test_tabs {
     expect log_read_by(ann)[0] == "Chair changed Bo's employer from Acme to emcA"
     tab = ann.open_tab("/proposals/{rolls.post(ann)}")
     expect tab.texts(css(".roll .employer")) == ["Acme", "emcA", "Birch"]
+  })
+}
+
+// Unicode's twelve direction marks, and what ends a paragraph or a segment for its bidi algorithm.
+const turning: [Char] = [
+  '\u{61c}', '\u{200e}', '\u{200f}', '\u{202a}', '\u{202b}', '\u{202c}', '\u{202d}', '\u{202e}',
+  '\u{2066}', '\u{2067}', '\u{2068}', '\u{2069}', '\u{1c}', '\u{1d}', '\u{1e}', '\u{1f}', '\u{85}',
+  '\u{2029}',
+]
+
+type Script = latin | hebrew | arabic
+
+table Script.letter(self) -> Char {
+  :latin  => 'é'
+  :hebrew => 'ש'
+  :arabic => 'س'
+}
+
+fn right_to_left_letters(text: Str) -> Int { text.chars.list().count(it => it is 'ש' | 'س') }
+
+// Leaves out each stretch that's between Unicode's two isolating marks, and has no other mark.
+fn outside_isolates(text: Str) -> Text {
+  parts = text.split_text("\u{2068}").list()
+  Text(parts[0])
+    + parts[1..]
+      .map(part => {
+        (inside, after) = part.cut_text("\u{2069}")
+        expect not inside.chars.list().any(it => turning.has(it))
+        Text(after else panic("an isolate isn't closed"))
+      })
+      .join("")
+}
+
+// A letter that reads from right to left pulls the words around it along, unless it's isolated.
+fn expect_nothing_turned(tab: BrowserTab) {
+  words = outside_isolates(tab.texts(css("body")).join(""))
+  expect not words.chars.list().any(it => turning.has(it))
+  expect not outside_isolates(tab.screen()).chars.list().any(it => turning.has(it))
+  expect right_to_left_letters(words) == tab.texts(css("bdi, .avatar")).sum(right_to_left_letters)
+}
+
+test "no name can turn any words around, on any screen or in a mail" with scenarios, test_tabs {
+  set_time_limit(2m)
+  play(() => {
+    ((ann, bo, cy), newcomer, chair) = (three_with_a_proposal(), joined("new"), the_chair())
+    (bo_id, cy_id, letter) = (listed("Bo").id, listed("Cy").id, each(Script.all).letter())
+    name = Text.from_chars(turning.flat_map(mark => [mark, letter]))
+    record_at("Bo", "{name}1")
+    for number, person in [bo, newcomer, chair] { rename_to(person, "{name}{number}") }
+    for _ in 0..2 { bo.send(Server.taking_part.raise_concern(1, "No.")) }
+    chair.send(Server.taking_part.clear_concern(1, 0, "Settled."))
+    bo.send(Server.taking_part.withdraw(rolls.post(bo), "Never mind."))
+    _ = rolls.post(bo)
+    chair.send(Server.roster.admit(id_of(chair, "new"), :company("{name}2")))
+    rename_to(joined("newer"), "{name}3")
+    since = checkpoint()
+    for id in [bo_id, cy_id] { chair.send(Server.roster.retire(id)) }
+    chair.send(Server.roster.reinstate(bo_id))
+
+    tab = chair.open_tab("/")
+    for screen in ["/", "/decisions", "/people", "/log", "/account", "/proposals/3"] {
+      tab.visit(screen)
+      expect_nothing_turned(tab)
+    }
+
+    tab.hover(css(".seat:first-child"))
+    wait(2s)
+    expect_nothing_turned(tab)
+    tab.visit("/proposals/1")
+    tab.click("Clear as chair…")
+    expect_nothing_turned(tab)
+
+    bos_menu = css("tbody tr:has(.color-2) button[aria-haspopup]")
+    for steps in [[bos_menu, "Retire…"], [bos_menu, "Change employer…"]] {
+      tab.visit("/maintainers")
+      for step in steps { tab.click(step) }
+      expect_nothing_turned(tab)
+    }
+
+    tab.visit("/maintainers")
+    tab.click(css(".list li:last-child button"))
+    tab.click("An employer")
+    tab.type("Employer's name", "1")
+    expect_nothing_turned(tab)
+
+    mail = outside_isolates(last_as_reply(since.outgoing_calls("MAIL Cy@example.com")).body)
+    expect not mail.chars.list().any(it => turning.has(it)) and right_to_left_letters(mail) == 0
   })
 }
