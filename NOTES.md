@@ -2,12 +2,7 @@
 
 ## Open questions about the spec
 
-Each has an answer for now, which the owner may want to change. The ticket lets a writer correct "something in a discussion", and the first three are where that meets a rule that must always hold, which wins.
-
-1. **Can a concern be corrected?** No, since a concern is never reworded. Its author can raise another and withdraw the first. A comment can be corrected, and so can the note or reason given for clearing a concern.
-2. **Can an entry be corrected once its proposal is decided?** No, even within the 24 hours, since a decided proposal never changes. So the reason for withdrawing one never can.
-3. **Can someone who has since retired correct their words?** Only where they could still comment, since correcting is taking part. That's on a proposal whose roll they're on, or as a chair.
-4. **Can an optional note be corrected to nothing, or added afterward?** No. A correction replaces words with words.
+None.
 
 ## Rules that must always hold
 
@@ -95,6 +90,10 @@ Each has an answer for now, which the owner may want to change. The ticket lets 
 - A former chair who was never a maintainer is a newcomer again, and can take any name. A discussion marks them as "former chair".
 - What people write can have headings, bold, lists, code and links. Only an http or https address makes a link, and any other is shown as typed.
 - A discussion is shown 50 entries at a time, and opens at the newest. A text with far more formatting than anyone would write, such as a comment with 50 code blocks, is shown plain.
+- A comment can be corrected, and so can the note or reason given for clearing a concern. A concern can't, but its author can raise another and withdraw the first.
+- No entry can be corrected once its proposal is decided, even within the 24 hours. So the reason for withdrawing one never can.
+- Someone who has retired can only correct their words where they could still comment. That's on a proposal whose roll they're on, or as a chair.
+- A correction replaces words with words. So an optional note can't be corrected to nothing, or added afterward.
 - A corrected entry keeps its place and its date, shows its newest words and is marked "corrected". Its earlier words open 50 at a time, oldest first, each with the time at which they were written.
 - Each correction adds a line to the discussion, with who made it and when, and sends no mail. The new words have the same limits as the first. Saving them unchanged adds no line, and isn't taking part. A refusal says why, and keeps what was typed.
 - The log is shown 50 entries at a time, newest first. An entry keeps the names that people had then, and each limit that changes gets its own. Changes from before there was a log aren't in it.
