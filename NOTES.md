@@ -13,6 +13,7 @@ None.
 - A **retired** maintainer can still read everything, but only takes part in proposals whose roll they're already on. They can always clear a concern of their own.
 - Only a **chair** admits, retires or reinstates a maintainer, records an employer, or changes the three time limits or the allowance. Only a chair sees email addresses. Being chair gives no vote, but a chair can also be a maintainer.
 - A maintainer's or chair's rename, or an admission, is refused if another maintainer (even a retired one) or chair has that name. Names are compared as employers are. A newcomer's own choice is never refused for this, and names already shared stay.
+- However a person's or employer's name is typed, it can't reorder its own letters or the words around it, on a screen or in a mail. That includes names that are already saved. Hebrew and Arabic still read from right to left.
 
 ### The roll
 
@@ -85,6 +86,7 @@ None.
 - A chair has to give a reason for clearing someone else's concern, and anyone has to for withdrawing a proposal.
 - "For you" lists the proposals to which your endorsement would add something that's missing: a vote toward the majority, or a second employer by the roll or by the records. Nobody is asked for an employer while the whole roll has only one, by either count.
 - An open proposal shows the smaller of its two counts of employers, and names everyone on its roll who has moved. A decided one shows the roll's count, whoever moves later.
+- A name is accepted with characters that set the direction of text, and is shown without them or any control character. One that has nothing else is shown as "?". Saving a name or an employer that differs only by those changes nothing.
 - When someone changes their name, old rolls and discussions show the new one.
 - A newcomer can't be made a chair under a name that's taken. ADMIN_EMAIL is never refused, so it can add a second "Chair".
 - A former chair who was never a maintainer is a newcomer again, and can take any name. A discussion marks them as "former chair".

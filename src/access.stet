@@ -21,7 +21,7 @@ fn not_admitted() -> calls.CallError {
 }
 
 // These three are all that a newcomer may see.
-pub fn State.own_name(self, user: User) -> UserName { @name(user.id) }
+pub fn State.own_name(self, user: User) -> UserName { @shown_name(user.id) }
 
 pub fn State.own_mail_choice(self, user: User) -> Bool { @gets_mail(user.id) }
 
@@ -29,18 +29,20 @@ pub fn State.own_standing(self, user: User, now: Moment) -> Standing? {
   @maintainers.get(user.id)?.standing(@policy, now)
 }
 
-pub fn State.name_of(self, _viewer: Viewer, id: Str) -> Text { @name(id) }
+pub fn State.name_of(self, _viewer: Viewer, id: Str) -> Text { @shown_name(id) }
 
 // For someone who has taken part. Only maintainers and chairs can, and no maintainer is deleted.
 pub fn State.is_former_chair(self, _viewer: Viewer, id: Str) -> Bool {
   not @maintainers.has(id) and not @chairs.has(id)
 }
 
-pub fn State.name_for_chair(self, _chair: Staff, id: Str) -> Text { @name(id) }
+pub fn State.name_for_chair(self, _chair: Staff, id: Str) -> Text { @shown_name(id) }
 
 pub fn State.has_admitted(self, _chair: Staff, id: Str) -> Bool { @maintainers.has(id) }
 
 fn State.name(self, id: Str) -> UserName { @names.get(id) else "Someone" }
+
+fn State.shown_name(self, id: Str) -> UserName { plain(@name(id)) }
 
 fn State.gets_mail(self, id: Str) -> Bool { @wants_mail.get(id) != false }
 

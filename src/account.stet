@@ -29,7 +29,7 @@ export mutation rename(
 ) -> UserName {
   name = change.over(db.own_name(user))
   db.set_name(tx, user.id, name)
-  name
+  db.own_name(user)
 }
 
 export mutation choose_mail(edit db: State, edit tx: Tx, is_wanted: Bool) {

@@ -1,5 +1,6 @@
 // Reading the log.
 import server/backend { User }
+import ../share/names { plain }
 import ./log_entry { Change }
 import ./state { State }
 
@@ -19,7 +20,7 @@ export query page(user: User, db: State, number: Int) -> LogPage {
   entries = List.filled_by(min(end, page_size), back => {
     position = end - 1 - back
     entry = db.log_entry(viewer, position)
-    LogLine { position, at: entry.at, who: entry.actor.name, change: entry.change }
+    LogLine { position, at: entry.at, who: plain(entry.actor.name), change: entry.change.shown() }
   })
 
   LogPage { entries, number: shown, page_count }

@@ -1,4 +1,5 @@
 // An entry in the log of changes to the maintainers, their names and the limits.
+import ../share/names { plain }
 import ./maintainer { Employer }
 
 // The name is the one that they had just before the change, so no later rename alters an entry.
@@ -15,3 +16,16 @@ pub type Change =
   | set_limit(limit: Limit, was: Int, new: Int)
 
 pub data LogEntry { at: Moment, actor: Named, change: Change }
+
+pub fn Change.shown(self) -> Change {
+  match self {
+    :admitted(person, employer) => :admitted(person.shown(), employer.shown())
+    :retired(person) => :retired(person.shown())
+    :reinstated(person) => :reinstated(person.shown())
+    :moved(person, was, new) => :moved(person.shown(), was.shown(), new.shown())
+    :renamed(person, new) => :renamed(person.shown(), plain(new))
+    :set_limit(_, _, _) => self
+  }
+}
+
+fn Named.shown(self) -> Named { Named { id: @id, name: plain(@name) } }

@@ -1,6 +1,7 @@
 // A maintainer, who they work for, and whether they're active.
 import unicode
 import server/store
+import ../share/names
 import ./policy { Policy }
 
 pub type CompanyName = Text
@@ -8,6 +9,10 @@ pub type CompanyName = Text
     "Enter an employer of up to 60 characters."
 
 pub type Employer = company(CompanyName) | independent
+
+pub fn Employer.shown(self) -> Employer {
+  if self is :company(name) { :company(names.plain(name)) } else { :independent }
+}
 
 // Those who count as one employer: a company's people, or an independent by themselves.
 pub type Bloc = company(Text) | person(Text)

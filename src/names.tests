@@ -1,10 +1,12 @@
 // No maintainer or chair takes another's name.
 import test_tabs { BrowserTab, css }
 import server/scenarios { checkpoint, kill, last_as_reply, start, wait }
+import ../share/names { plain }
 import ./account { joined, rename_to, signed_in }
 import ./change_log { log_read_by }
 import ./lapsing { endorse, five_with_a_proposal }
 import ./main { play }
+import ./maintainer { company_key }
 import ./people { admitted_invitee, id_of }
 import ./roles { Role }
 import ./rolls
@@ -213,4 +215,39 @@ test "no name can turn any words around, on any screen or in a mail" with scenar
     mail = outside_isolates(last_as_reply(since.outgoing_calls("MAIL Cy@example.com")).body)
     expect not mail.chars.list().any(it => turning.has(it)) and right_to_left_letters(mail) == 0
   })
+}
+
+test "a form has the name as it's read, and saving that changes nothing" with scenarios, test_tabs {
+  play(() => {
+    (ann, bo, _) = three_with_a_proposal()
+    rename_to(bo, backward_ann)
+    record_at("nnA", "\u{202e}emcA")
+    (log, own, office) =
+      (log_read_by(ann), bo.open_tab("/account"), the_chair().open_tab("/maintainers"))
+    expect own.value("Your name") == "nnA"
+    own.click("Change name")
+    office.click("Change nnA")
+    office.click("Change employer…")
+    expect office.value("Employer's name") == "emcA"
+    office.click("Save")
+    expect office.count(css("dialog")) == 0 and log_read_by(ann) == log
+
+    own.type("Your name", "שרה")
+    own.click("Change name")
+    record_at("שרה", "Acme")
+    expect log_read_by(ann)[..2]
+      == ["Chair changed שרה's employer from emcA to Acme", "nnA renamed “nnA” to “שרה”"]
+  })
+}
+
+test "a name keeps its letters, joiners and spaces, and is never shown as nothing" {
+  name = each("שרה כהן", "علی\u{200c}رضا", "O'Neill  (2)", "👩\u{200d}💻")
+  expect plain(name) == name
+  expect plain("Ann\nLee") == "Ann Lee" and plain("\u{202e} \u{202c}") == "?"
+}
+
+// So the names that were kept apart when they were saved are still apart when they're read.
+test "a name is shown with the letters by which it's compared" (name: Text, marks: List<u8>) {
+  typed = Text.from_chars(marks.map(it => turning[Int(it) % turning.size])) + name
+  expect company_key(plain(typed)) == company_key(typed)
 }

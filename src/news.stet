@@ -8,6 +8,7 @@ import time
 import server/jobs
 import server/mail
 import server/members { Member }
+import ../share/names
 import ./history { Event }
 import ./mail_settings
 import ./state { database }
@@ -139,9 +140,10 @@ fn tell_retiree(job: jobs.Job<Retirement>) {
   if not database.state().still_wants(job.value) { return }
   member = database.members().get(retiree_id) else return
 
+  chair = names.isolated(names.plain(chair_name))
   link: Href = "{mail_settings.site_url()}/log"
   text: Text = """
-    {chair_name} retired you as a maintainer on {time.format_http(at)}.
+    {chair} retired you as a maintainer on {time.format_http(at)}.
 
     While you're retired, new voting rolls leave you out. You keep the seats that you have.
 

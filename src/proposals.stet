@@ -64,7 +64,7 @@ pub data Mover { key id: Text, name: Text, employer: Employer }
 fn movers_on(db: State, viewer: Viewer, roll: Roll) -> List<Mover> {
   db.all_maintainers(viewer)
     .filter((id, it) => roll.get(id) is some(was) and bloc_of(id, was) != bloc_of(id, it.employer))
-    .map((id, it) => Mover { id, name: db.name_of(viewer, id), employer: it.employer })
+    .map((id, it) => Mover { id, name: db.name_of(viewer, id), employer: it.employer.shown() })
 }
 
 pub data Details {

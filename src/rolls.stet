@@ -24,7 +24,7 @@ pub fn show(db: State, viewer: Viewer, roll: Roll, endorsers: Set<Text>) -> Show
   for id, employer in roll {
     group = bloc_of("", employer)  // Leaving out the id lists the independents together.
     edit delegation = by_employer.get_or_insert(group, Delegation {
-      employer,
+      employer: employer.shown(),
       color: palette.of(employer),
       seats: [],
     })

@@ -21,7 +21,7 @@ export query list(user: User, now: Now, db: State) -> List<ListedMaintainer> {
   db.all_maintainers(viewer).map((id, saved) => ListedMaintainer {
     id,
     name: db.name_of(viewer, id),
-    employer: saved.employer,
+    employer: saved.employer.shown(),
     color: palette.of(saved.employer),
     standing: saved.standing(db.policy, now),
     last_active_at: saved.last_active_at,
@@ -41,7 +41,7 @@ export mutation record_employer(
   id: Text,
   employer: Edit<Employer>,
 ) -> Employer {
-  db.record_employer(edit tx, id, employer)
+  db.record_employer(edit tx, id, employer).shown()
 }
 
 export mutation retire(_chair: Staff, edit db: State, edit tx: Tx, id: Text) {

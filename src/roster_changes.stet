@@ -6,7 +6,8 @@ import server/jobs { Queue }
 pub fn State.name_new_account(edit self, id: Str, take name: UserName) { @names.insert(id, name) }
 
 pub fn State.set_name(edit self, tx: Tx, id: Str, take name: UserName) {
-  if @names.get(id) is some(saved) and saved != name {
+  if @names.get(id) is some(saved) {
+    if plain(saved) == plain(name) { return }
     @charge(tx, :one)
     if @is_maintainer_or_chair(tx, id) {
       @check_name_is_free(tx, id, name)
@@ -118,8 +119,8 @@ pub fn State.record_employer(edit self, edit tx: Tx, id: Str, change: Edit<Emplo
   }
 
   saved = @maintainer_to_change(tx, id)
-  employer = @as_colleagues_spell_it(id, change.over(saved.employer))
-  if employer == saved.employer { return employer }
+  employer = @as_colleagues_spell_it(id, change.over(saved.employer.shown()))
+  if employer.shown() == saved.employer.shown() { return saved.employer }
 
   // The job that ends a period or a term may run late, and that mustn't let in a late record.
   @catch_up_all(edit tx)

@@ -16,6 +16,7 @@ import server/backend { Staff, User }
 import server/members
 import server/saved_state { Tx }
 import server/store
+import ../share/names { plain }
 import ./actions { Action, Actor, Cost }
 import ./history { Event }
 import ./history_rules

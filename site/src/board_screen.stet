@@ -102,7 +102,7 @@ view ProposalCard(summary: Summary) {
       <StageBadge stage={summary.progress.stage}/>
     </div>
     <p class="muted byline">
-      "#{summary.number} by {summary.author}, "
+      "#{summary.number} by " <bdi>{summary.author}</bdi> ", "
       <RelativeTime at={summary.opened_at} is_past={true}/>
     </p>
     <div class="tally">

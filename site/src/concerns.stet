@@ -26,7 +26,7 @@ view ConcernCard(number: Int, concern: LiveConcern, has_lapsed: Bool) {
 
   <article class="concern">
     <div class="row">
-      <strong>{concern.author}</strong>
+      <strong><bdi>{concern.author}</bdi></strong>
       if concern.is_carried {
         <span class="muted">{locale.moment_date(concern.raised_at)}</span>
         <span class="badge">"Carried over"</span>
@@ -58,7 +58,11 @@ view ClearDialog(number: Int, concern: LiveConcern, on.close) {
       }
     >
       <h2>
-        if concern.is_mine { "Withdraw your concern" } else { "Clear {concern.author}'s concern" }
+        if concern.is_mine {
+          "Withdraw your concern"
+        } else {
+          "Clear " <bdi>{concern.author}</bdi> "'s concern"
+        }
       </h2>
       <div>
         <label>

@@ -52,7 +52,7 @@ view DecisionCell(decision: Decision, field: Str) {
     }
     "outcome" => <StageBadge stage={decision.stage}/>
     "decision.decided_at" => "{locale.moment_date(decision.decided_at)}"
-    "decision.author" => "{decision.author}"
+    "decision.author" => <bdi>{decision.author}</bdi>
     "decision.support" => "{decision.support} of {decision.roll_size}"
     else => "{decision.employers}"
   }

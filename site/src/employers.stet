@@ -12,7 +12,7 @@ pub fn employer_name(employer: Employer) -> Text {
 }
 
 pub view EmployerTag(employer: Employer, color: Int) {
-  <span class="employer color-{color}">{employer_name(employer)}</span>
+  <span class="employer color-{color}"><bdi>{employer_name(employer)}</bdi></span>
 }
 
 // Suggesting the `companies` that are in use keeps one from being entered under two names.
@@ -39,7 +39,7 @@ pub view EmployerFields(edit employer: Draft<Employer>, companies: List<Text>) {
         on.input={editing.enter(edit @employer.company, value)}
         on.pick={editing.enter(edit @employer.company, value)}
       >
-        view row(name) { {name} }
+        view row(name) { <bdi>{name}</bdi> }
       </combobox.Combobox>
     </div>
   } else if @employer.value() is some(:independent) {

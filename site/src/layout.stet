@@ -76,7 +76,7 @@ pub view Shell(children: view()) in Layout {
       </nav>
       <div class="row">
         <a class="button ghost" href="/account" aria-label="Your account">
-          <Avatar name={@me.name}/><span class="my-name">{@me.name}</span>
+          <Avatar name={@me.name}/><bdi class="my-name">{@me.name}</bdi>
         </a>
         // This waits for unfinished saves itself, and holds even if the tab is closed meanwhile.
         <button class="ghost" on.click={Server.sign_out("/")}>"Sign out"</button>

@@ -23,7 +23,9 @@ view LogScreen(edit page: Int = 1) at "/log" in Shell {
       for entry in @shown.entries {
         <li>
           <div>
-            <span class="change"><strong>{entry.who}</strong>" {sentence_for(entry.change)}"</span>
+            <span class="change">
+              <strong><bdi>{entry.who}</bdi></strong> " " <Sentence change={entry.change}/>
+            </span>
             <small>{locale.date_time(entry.at)}</small>
           </div>
         </li>
@@ -35,19 +37,27 @@ view LogScreen(edit page: Int = 1) at "/log" in Shell {
   }
 }
 
-fn sentence_for(change: Change) -> Text {
+view Sentence(change: Change) {
   match change {
-    :admitted(person, employer) => "admitted {person.name} ({employer_name(employer)})"
-    :retired(person) => "retired {person.name}"
-    :reinstated(person) => "reinstated {person.name}"
-    :moved(person, was, new) =>
-      "changed {person.name}'s employer from {employer_name(was)} to {employer_name(new)}"
-    :renamed(person, new) => "renamed “{person.name}” to “{new}”"
+    :admitted(person, employer) => {
+      "admitted " <bdi>{person.name}</bdi> " (" <bdi>{employer_name(employer)}</bdi> ")"
+    }
+    :retired(person) => { "retired " <bdi>{person.name}</bdi> }
+    :reinstated(person) => { "reinstated " <bdi>{person.name}</bdi> }
+    :moved(person, was, new) => {
+      "changed " <bdi>{person.name}</bdi> "'s employer from " <bdi>{employer_name(was)}</bdi>
+      " to " <bdi>{employer_name(new)}</bdi>
+    }
+    :renamed(person, new) => {
+      "renamed “" <bdi>{person.name}</bdi> "” to “" <bdi>{new}</bdi> "”"
+    }
     :set_limit(:window_days, was, new) => "changed the activity window from {was} to {new} days"
-    :set_limit(:comment_days, was, new) =>
-      "changed the comment period from {was} to {new.with_noun("day", "days")}"
+    :set_limit(
+      :comment_days, was, new,
+    ) => "changed the comment period from {was} to {new.with_noun("day", "days")}"
     :set_limit(:term_days, was, new) => "changed the term from {was} to {new} days"
-    :set_limit(:daily_allowance, was, new) =>
-      "changed the daily allowance from {was.with_commas()} to {new.with_commas()}"
+    :set_limit(
+      :daily_allowance, was, new,
+    ) => "changed the daily allowance from {was.with_commas()} to {new.with_commas()}"
   }
 }

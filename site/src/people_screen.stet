@@ -30,7 +30,7 @@ view PeopleScreen() at "/people" in Shell {
 view PersonRow(person: Person) {
   <li tabindex="-1">
     <Avatar name={person.name}/>
-    <div>{person.name} <small>{person.email}</small></div>
+    <div><bdi>{person.name}</bdi> <small>{person.email}</small></div>
     if person.role is :chair { <span class="badge primary">"Chair"</span> }
     if person.is_invited { <span class="badge">"Invited"</span> }
     if person.is_disabled { <span class="badge danger">"Disabled"</span> }

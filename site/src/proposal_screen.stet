@@ -32,7 +32,8 @@ view ProposalScreen(number: Int, edit pages_back: Int = 0) at "/proposals/{numbe
       <h1>"{@summary.title} " <span class="muted">"#{number}"</span></h1>
       <p>
         <StageBadge stage={@summary.progress.stage}/>
-        " Posted by {@summary.author} on {locale.moment_date(@summary.opened_at)}"
+        " Posted by " <bdi>{@summary.author}</bdi>
+        " on {locale.moment_date(@summary.opened_at)}"
         if @details.ballot.version > 1 { " · version {@details.ballot.version}" }
         if @details.reopened_from is some(lapsed) {
           " · " <a href="/proposals/{lapsed}">"Reopened from #{lapsed}"</a>
@@ -124,9 +125,10 @@ view Movers(details: Details) {
     <p>
       if details.supporters_are_now_colleagues { "Its endorsers now all work for one employer. " }
       for mover in details.movers {
+        <bdi>{mover.name}</bdi>
         match mover.employer {
-          :company(name) => "{mover.name} now works for {name}. "
-          :independent => "{mover.name} is now independent. "
+          :company(name) => { " now works for " <bdi>{name}</bdi> ". " }
+          :independent => " is now independent. "
         }
       }
       "It needs two employers both by its roll and by today's records."

@@ -1,5 +1,6 @@
 // Two ways to draw a roll.
 import icons { Icon }
+import ../../share/names { isolated }
 import ../../src/rolls { Seat, ShownRoll }
 import ./employers { EmployerTag, employer_name }
 
@@ -27,7 +28,7 @@ pub view SeatMeter(roll: ShownRoll) {
         class="seat color-{it.color}"
         class.filled={it.seat.has_endorsed}
         class.makes-majority={position + 1 == roll.majority}
-        data-tip="{it.seat.name} · {it.employer}"
+        data-tip="{isolated(it.seat.name)} · {isolated(it.employer)}"
       ></span>
     }
   </div>
@@ -46,7 +47,7 @@ pub view RollList(roll: ShownRoll) {
             if seat.has_endorsed {
               <Icon name={icons.check}/><span class="sr-only">"Endorsed by "</span>
             }
-            <span class="name">{seat.name}</span>
+            <bdi class="name">{seat.name}</bdi>
           </dd>
         }
       </div>

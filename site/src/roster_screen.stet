@@ -50,7 +50,7 @@ view Newcomers(companies: List<Text>) {
           <li>
             <Avatar name={person.name}/>
             <div>
-              {person.name}
+              <bdi>{person.name}</bdi>
               <small>
                 {person.email}
                 if person.is_invited { " · invited" }

@@ -6,6 +6,7 @@ import locale
 import extra/data_table
 import widgets/dialog
 import widgets/menus
+import ../../share/names { isolated }
 import ../../src/maintainer { Standing }
 import ../../src/roster { ListedMaintainer }
 import ./employers { EmployerTag, employer_name }
@@ -62,7 +63,7 @@ pub view RosterTable(maintainers: List<ListedMaintainer>, companies: List<Text>,
       person = maintainers.first_where(it => it.id == row.id) else return
       match field {
         "name" => <span class="person">
-          <Avatar name={row.name}/><span class="name">{row.name}</span>
+          <Avatar name={row.name}/><bdi class="name">{row.name}</bdi>
         </span>
         "employer" => <EmployerTag employer={person.employer} color={person.color}/>
         "standing" => <StandingCell person={person}/>
@@ -93,7 +94,7 @@ view ChairMenu(person: ListedMaintainer, on.change_employer) {
 
     detail =
       "They'll be left off new rolls, and keep their seats on the ones that are already fixed."
-    if await dialog.confirm("Retire {person.name}?", detail: detail, accept: "Retire") {
+    if await dialog.confirm("Retire {isolated(person.name)}?", detail: detail, accept: "Retire") {
       await Server.roster.retire(person.id)
     }
   }

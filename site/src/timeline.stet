@@ -26,9 +26,9 @@ view Entries(number: Int, entries: List<Entry>, on.correct: Int) {
         <div>
           <p class="line">
             <span class="deed">
-              <strong>{entry.who}</strong>
+              <strong><bdi>{entry.who}</bdi></strong>
               if entry.is_former_chair { " " <span class="badge">"former chair"</span> }
-              " {sentence_for(entry.deed)}"
+              " " <Sentence deed={entry.deed}/>
             </span>
             <span class="muted">{locale.date_time(entry.at)}</span>
             if entry.is_corrected { <span class="badge">"corrected"</span> }
@@ -83,7 +83,7 @@ fn paragraphs_of(wording: Wording) -> List<Paragraph> {
   paragraphs
 }
 
-fn sentence_for(deed: Deed) -> Text {
+view Sentence(deed: Deed) {
   match deed {
     :posted => "posted this proposal"
     :revised(_) => "revised it, which cleared any endorsements"
@@ -94,9 +94,10 @@ fn sentence_for(deed: Deed) -> Text {
     :corrected => "made a correction"
     :raised_concern(_) => "raised a concern"
     :cleared_concern(none, _, _) => "withdrew their concern"
-    :cleared_concern(some(whose), _, _) => "cleared {whose}'s concern, as chair"
-    :reached(:period_started(ends_at)) =>
-      "The final comment period began, to end on {locale.moment_date(ends_at)}"
+    :cleared_concern(some(whose), _, _) => { "cleared " <bdi>{whose}</bdi> "'s concern, as chair" }
+    :reached(
+      :period_started(ends_at)
+    ) => "The final comment period began, to end on {locale.moment_date(ends_at)}"
     :reached(:period_stopped) => "The final comment period was reset"
     :reached(:period_ended) => "The final comment period ended, with support from only one employer"
     :reached(:passed) => "The proposal passed"
