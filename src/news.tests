@@ -2,6 +2,7 @@ import calls { Edit }
 import test_tabs
 import server/scenarios { Checkpoint, checkpoint, kill, last_as_reply, set_peer, start, wait }
 import ./account { joined }
+import ./lapsing { endorse, five_with_a_proposal, mails }
 import ./main { play }
 import ./people
 import ./revising { revise }
@@ -244,4 +245,66 @@ test "so does someone who is disabled, but not an invitee, or someone whose mail
 // A mail's subject can't have one, so an author could otherwise keep a proposal quiet.
 test "a title can't have a line break" {
   expect proposal.Title.of(each("One\ntwo", "One\rtwo")) is none
+}
+
+// ## Long outages
+
+// Ends the outage, and returns when it did, an hour later.
+fn relay_returns() -> Checkpoint {
+  since = checkpoint()
+  set_peer("smtp", :ok)
+  wait(1h)
+  since
+}
+
+fn endorse_and_retire_in_outage() {
+  _ = five_with_a_proposal()
+  wait(1m)
+  set_peer("smtp", :down)
+  endorse(["Ann", "Bo", "Cy"])
+  the_chair().send(Server.roster.retire(listed("Ed").id))
+}
+
+test "after an outage of 96 hours, everyone hears of the deadline, and Ed of his retirement"
+    with scenarios {
+  play(() => {
+    endorse_and_retire_in_outage()
+    wait(80h)
+    if each(false, true) {
+      kill()
+      start([])
+    }
+
+    wait(16h)
+    since = relay_returns()
+    expect mails(since, "raise it before Thu, 11 Mar 2027 09:01") == [1, 1, 1, 1, 1]
+    expect mails(since, "retired you") == [0, 0, 0, 0, 1]
+    wait(24h)
+    expect mails(since, "") == [1, 1, 1, 1, 2]
+  })
+}
+
+test "after one of 40 days, they hear that it has passed, and not of the deadline" with scenarios {
+  play(() => {
+    endorse_and_retire_in_outage()
+    wait(24h * 40)
+    since = relay_returns()
+    expect mails(since, "Proposal #1 has passed.") == [1, 1, 1, 1, 1]
+    expect mails(since, "retired you") == [0, 0, 0, 0, 1]
+    expect mails(since, "") == [1, 1, 1, 1, 2]
+  })
+}
+
+test "mail that the relay refuses for good is given up" with scenarios {
+  play(() => {
+    endorse_and_retire_in_outage()
+    wait(each(1m, 96h))
+    set_peer("smtp", :status(550))
+    wait(1h)
+    since = relay_returns()
+    kill()
+    start([])
+    wait(24h)
+    expect mails(since, "") == [0, 0, 0, 0, 0]
+  })
 }
