@@ -1,8 +1,10 @@
 import calls { Edit }
 import test_tabs
-import server/scenarios { Checkpoint, checkpoint, kill, last_as_reply, set_peer, start, wait }
-import ./account { joined }
-import ./lapsing { endorse, five_with_a_proposal, mails }
+import server/scenarios {
+  Checkpoint, PeerResponse, checkpoint, kill, last_as_reply, set_peer, start, wait,
+}
+import ./account { joined, signed_in }
+import ./lapsing { endorse, five_with_a_proposal, mails, object }
 import ./main { play }
 import ./people
 import ./revising { revise }
@@ -306,5 +308,51 @@ test "mail that the relay refuses for good is given up" with scenarios {
     start([])
     wait(24h)
     expect mails(since, "") == [0, 0, 0, 0, 0]
+  })
+}
+
+type Trouble = down | silent | hanging_up | deferring | over_quota
+
+table Trouble.response(self) -> PeerResponse {
+  :down       => :down
+  :silent     => :stall
+  :hanging_up => :drop
+  :deferring  => :status(451)
+  :over_quota => :status(554)
+}
+
+// Every kind of mail is held up. #1 passes on day 10, and #2 has its reminder on day 53 and lapses
+// on day 60.
+test "no outage loses a notice that's still true, or sends one that isn't" with scenarios {
+  set_time_limit(5m)
+  play(() => {
+    _ = five_with_a_proposal()
+    (ann, chair) = (signed_in("Ann"), the_chair())
+    wait(1m)
+    set_peer("smtp", each(Trouble.all).response())
+    endorse(["Ann", "Bo", "Cy"])
+    revise(ann, "Nearly everywhere.", rolls.post(ann))
+    for name in ["Di", "Ed"] { object(name, number: 2) }
+    chair.send(Server.taking_part.clear_concern(2, 1, "Settled."))
+    chair.send(Server.roster.retire(listed("Ed").id))
+    days = each(3, 9, 10, 59, 60, 1_000)
+    wait(24h * days + 1h)
+
+    notices: [(Str, Bool, List<Int>)] = [
+      ("#1 has a majority", days < 10, [1, 1, 1, 1, 1]),
+      ("#1 has passed", days >= 10, [1, 1, 1, 1, 1]),
+      ("#2 is open", days < 60, [0, 1, 1, 1, 1]),
+      ("#2 has been revised", days < 60, [0, 1, 1, 1, 1]),
+      ("#2 has a new blocking concern", true, [1, 0, 0, 0, 0]),
+      ("#2 no longer has your concern", true, [0, 0, 0, 0, 1]),
+      ("#2 will lapse", 53 <= days < 60, [1, 1, 1, 1, 1]),
+      ("#2 has lapsed", days >= 60, [1, 1, 1, 1, 1]),
+      ("retired you", true, [0, 0, 0, 0, 1]),
+    ]
+    since = relay_returns()
+    for (words, is_true, readers) in notices {
+      expect (words, mails(since, words))
+        == (words, if is_true { readers } else { [0, 0, 0, 0, 0] })
+    }
   })
 }
