@@ -61,6 +61,10 @@ None.
 - Every maintainer and chair can read the log. It has each admission, retirement (also by disabling) and reinstatement, and each change to an employer, a limit, or a maintainer's or chair's name. Each is in it once, and a request that changes nothing adds nothing.
 - An entry says who did it, to whom and when, with the old and new values, and no email address. None is ever altered or removed.
 
+### Mail
+
+- No mail outage loses a notice that's still true and wanted. However long it lasts, held-up mail about proposals and retirements goes out once, within an hour of the relay's return.
+
 ### The allowance
 
 - Each account has a daily allowance. Each accepted proposal, reopening, revision, comment, correction, concern, endorsement and rename uses one, and once it's spent those are refused. Taking back, clearing and withdrawing are free.
@@ -106,6 +110,7 @@ None.
 - An author is mailed when someone else raises a concern. If that lapses the proposal, they're mailed about both, since the concern is still live and would carry over.
 - A concern's author, even a retired one, is mailed when someone else clears it. One whose account is disabled isn't, since they get no news of proposals.
 - Anyone can turn their mail off. A mail that's held up is dropped if it's unwanted or out of date by then, as is one about a concern that has been cleared. So is a reminder once a comment period has begun, or if its reader has since endorsed or cleared their concern, and has no other reason to get it.
+- A mail is given up if the relay refuses its address or its contents for good. A refusal that could mean a spent quota or a wrong setting, such as a bare 554, counts as an outage.
 - An admitted invitee is listed as invited, and gets no news, until they accept. One who already has a seat keeps it, since rolls are fixed. One who is retired is listed as retired, and accepting doesn't undo that.
 - An invitation can't be deleted once the invitee has been admitted as a maintainer.
 - Disabling an account also retires its maintainer. Their seats, endorsements and concerns stay.

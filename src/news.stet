@@ -59,8 +59,13 @@ pub fn news_of(event: Event) -> News? {
   }
 }
 
+// No outage is too long to wait out. `:not_ever` would also retry a mail that's refused for good.
+const patiently = jobs.Options { give_up: :after(forever) }
+
 // Sends what's in the outbox until the server stops.
-pub fn send_letters() { Outbox {}.run_calls(database, :one_peer, send) }
+pub fn send_letters() {
+  Outbox {}.run_calls(database, :one_peer, send, options: patiently)
+}
 
 fn send(job: jobs.Job<Letter>) {
   letter = job.value
@@ -132,7 +137,9 @@ pub Retirements is jobs.Queue {
 }
 
 // Tells retirees until the server stops.
-pub fn send_retirements() { Retirements {}.run_calls(database, :one_peer, tell_retiree) }
+pub fn send_retirements() {
+  Retirements {}.run_calls(database, :one_peer, tell_retiree, options: patiently)
+}
 
 // This goes even to someone who has since been reinstated or disabled, or a chair could hide it.
 fn tell_retiree(job: jobs.Job<Retirement>) {
