@@ -10,7 +10,7 @@ import ./people
 import ./revising { revise }
 import ./rolls
 import ./roster { admitted, listed, the_chair }
-import ./taking_part { all_endorse, three_with_a_proposal }
+import ./taking_part { all_endorse, outcome, three_with_a_proposal }
 import ./time_limits { Limits }
 import ./proposal
 
@@ -354,5 +354,17 @@ test "no outage loses a notice that's still true, or sends one that isn't" with 
       expect (words, mails(since, words))
         == (words, if is_true { readers } else { [0, 0, 0, 0, 0] })
     }
+  })
+}
+
+test "a deadline that has gone by isn't mailed, though its proposal is still open" with scenarios {
+  play(() => {
+    (ann, bo, _) = three_with_a_proposal()
+    wait(1m)
+    set_peer("smtp", :down)
+    all_endorse([ann, bo])
+    wait(24h * 10 + 6h)
+    expect outcome() is :open
+    expect mails(relay_returns(), "", ["Ann", "Bo", "Cy"]) == [0, 0, 0]
   })
 }
