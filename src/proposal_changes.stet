@@ -335,6 +335,9 @@ fn State.proposal_at(self, number: Int, now: Moment) -> Proposal {
 
 // A letter can wait for days, and by then it may be untrue or unwanted.
 pub fn State.is_still_news(self, letter: Letter, now: Moment) -> Bool {
+  // Nobody is told to act by a time that has gone by.
+  claim if result and letter.news is :final_comment(deadline) { now < deadline }
+
   subject = @proposal_at(letter.number, now)
   is_open = subject.outcome is :open
   is_true = match letter.news {
