@@ -109,7 +109,7 @@ None.
 - Seven days before a term ends, unless a period is running then, one reminder goes to the author, to anyone with a live concern, and to anyone who has the proposal in "For you". If the server was down, it goes late, unless the proposal has been decided.
 - An author is mailed when someone else raises a concern. If that lapses the proposal, they're mailed about both, since the concern is still live and would carry over.
 - A concern's author, even a retired one, is mailed when someone else clears it. One whose account is disabled isn't, since they get no news of proposals.
-- Anyone can turn their mail off. A mail that's held up is dropped if it's unwanted or out of date by then, as is one about a concern that has been cleared. So is a reminder once a comment period has begun, or if its reader has since endorsed or cleared their concern, and has no other reason to get it.
+- Anyone can turn their mail off. A mail that's held up is dropped if it's unwanted or out of date by then, as is one about a concern that has been cleared, or a comment period that has ended. So is a reminder once a comment period has begun, or if its reader has since endorsed or cleared their concern, and has no other reason to get it.
 - A mail is given up if the relay refuses its address or its contents for good. A refusal that could mean a spent quota or a wrong setting, such as a bare 554, counts as an outage.
 - An admitted invitee is listed as invited, and gets no news, until they accept. One who already has a seat keeps it, since rolls are fixed. One who is retired is listed as retired, and accepting doesn't undo that.
 - An invitation can't be deleted once the invitee has been admitted as a maintainer.

@@ -342,8 +342,7 @@ pub fn State.is_still_news(self, letter: Letter, now: Moment) -> Bool {
   is_open = subject.outcome is :open
   is_true = match letter.news {
     :posted | :revised => is_open
-    :final_comment(ends_at) =>
-      is_open and (subject.period == :running(ends_at) or subject.period == :complete(ends_at))
+    :final_comment(ends_at) => is_open and subject.period == :running(ends_at)
     :concern_raised(id, at) => subject.outcome is not :withdrawn(_)
       and subject.concerns.any(it => it.is_live and it.author_id == id and it.raised_at == at)
     :reminder(_) => is_open and subject.period is not :running(_)
