@@ -86,6 +86,8 @@ table spelling(token: Token) -> Str {
   :parenthesis => ")"
 }
 
+fn spelled(tokens: [Token]) -> Text { tokens.map(token => Text(spelling(token))).join("") }
+
 fn letters_in(text: Str) -> Int { text.split_text("é").list().size - 1 }
 
 fn letters_shown(text: Str) -> Int { letters_of(pieces_of(text)) }
@@ -101,7 +103,7 @@ fn letters_of(pieces: [Piece]) -> Int {
 
 // People endorse what they're shown, so formatting mustn't hide any of it.
 test "no letter is lost, however the formatting is jumbled" (tokens: List<Token>) {
-  text = tokens.map(token => Text(spelling(token))).join("")
+  text = spelled(tokens)
   shown = blocks_of(text).sum(block => match block {
     :heading(_, words) | :paragraph(words) => letters_shown(words)
     :bullets(items) => items.sum(item => letters_shown(item))
@@ -112,8 +114,38 @@ test "no letter is lost, however the formatting is jumbled" (tokens: List<Token>
   expect shown == letters_in(text)
 }
 
+type Indent = Int where 0 <= it <= 9
+
+// Each line of the code is typed behind the block's indent, or if it starts with a letter, perhaps
+// behind less.
+test "code is shown as it was written, however it's indented and whatever comes before it" (
+  code: List<(List<Token>, Indent)>,
+  opening: Indent,
+  closing: Indent,
+) {
+  var lines = List<Text>(), typed = List<Text>()
+  for (tokens, missing) in code {
+    line = spelled(tokens).replace("\n", "\t")
+    if line.trim() == "```" { continue }
+    indent = if line.starts_with("é") { max(0, opening - missing) } else { opening }
+    lines.push(line)
+    typed.push(" ".repeat(indent) + line + "\n")
+  }
+
+  before = each("", "Words\n", "- An item\n", "# A heading\n", "```one``` line\n")
+  block = " ".repeat(opening) + "```sh\n" + typed.join("") + " ".repeat(closing) + "```\n"
+  expect split_into_blocks("{before}{block}End")
+    == split_into_blocks(before) + [:code("sh", lines.join("\n")), :paragraph("End")]
+}
+
+test "no other line opens a block" (indent: Indent, one: List<Token>, other: List<Token>) {
+  (start, end) = (spelled(one).replace("\n", " "), spelled(other).replace("\n", " "))
+  line = " ".repeat(indent) + each("```{start}`{end}", "é{start}```{end}", "\t```{end}", "``é{end}")
+  expect not split_into_blocks("{line}\nEnd").any(block => block is :code(_, _))
+}
+
 test "no comment has too much to draw, whatever it repeats" (tokens: [Token; 4]) {
-  pattern = tokens.map(token => Text(spelling(token))).join("")
+  pattern = spelled(tokens)
   blocks = blocks_of(pattern.repeat(5_000 / pattern.char_count()))
   expect blocks.count(block => block is :code(_, _)) <= 50
   parts = blocks.sum(block => match block {
