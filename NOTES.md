@@ -95,6 +95,7 @@ None.
 - A newcomer can't be made a chair under a name that's taken. ADMIN_EMAIL is never refused, so it can add a second "Chair".
 - A former chair who was never a maintainer is a newcomer again, and can take any name. A discussion marks them as "former chair".
 - What people write can have headings, bold, lists, code and links. Only an http or https address makes a link, and any other is shown as typed.
+- A block of code opens at a line that starts, after any spaces, with three backticks and has no others. It closes at a line of just three backticks, or at the end of the text. Each of its lines loses up to as many leading spaces as the opening line has, and is otherwise as typed.
 - A discussion is shown 50 entries at a time, and opens at the newest. A text with far more formatting than anyone would write, such as a comment with 50 code blocks, is shown plain.
 - A comment can be corrected, and so can the note or reason given for clearing a concern. A concern can't, but its author can raise another and withdraw the first.
 - No entry can be corrected once its proposal is decided, even within the 24 hours. So the reason for withdrawing one never can.

@@ -59,9 +59,11 @@ fn split_into_blocks(text: Str) -> List<Block> {
 
 // Also returns how many lines the block takes up. Code with no closing fence runs to the end.
 fn first_block(lines: [Str]) -> (Block, Int) {
-  if lines[0].strip_prefix(fence) is some(language) {
-    source = until(lines[1..], line => line.trim() == fence)
-    return (:code(language.trim(), source.join("\n")), source.size + 2)
+  if language_opened_by(lines[0]) is some(language) {
+    indent = indent_of(lines[0])
+    typed = until(lines[1..], line => line.trim() == fence)
+    source = typed.map(line => Text(line[min(indent, indent_of(line))..]))
+    return (:code(language, source.join("\n")), source.size + 2)
   }
 
   if heading_in(lines[0]) is some(heading) { return (heading, 1) }
@@ -71,13 +73,25 @@ fn first_block(lines: [Str]) -> (Block, Int) {
   }
 
   plain = until(lines, line => {
-    line.is_blank() or is_bullet(line) or line.starts_with(fence) or heading_in(line) is not none
+    line.is_blank()
+      or is_bullet(line)
+      or language_opened_by(line) is not none
+      or heading_in(line) is not none
   })
 
   (:paragraph(plain.join("\n")), plain.size)
 }
 
 const fence = "```"
+const space = ascii_set(" ")
+
+fn indent_of(line: Str) -> Int { line.bytes.skip(0, space) }
+
+// A line with more backticks is a sentence that starts with code.
+fn language_opened_by(line: Str) -> Text? {
+  language = try line[indent_of(line)..].strip_prefix(fence)
+  if language.has('`') { none } else { Text(language.trim()) }
+}
 
 fn is_bullet(line: Str) -> Bool { line.starts_with("- ") or line.starts_with("* ") }
 
