@@ -1,0 +1,69 @@
+// Nobody is shut out unseen.
+import tasks
+import test_tabs { css }
+import server/scenarios { checkpoint, set_peer, wait }
+import ./account { joined, signed_in }
+import ./change_log { log_read_by }
+import ./lapsing { endorse, five_with_a_proposal, mails }
+import ./main { play }
+import ./people { id_of }
+import ./roster { listed, the_chair }
+import ./taking_part { outcome }
+
+fn set_disabled(name: Str, is_disabled: Bool) {
+  chair = the_chair()
+  chair.send(Server.people.set_disabled(id_of(chair, name), is_disabled))
+}
+
+test "a retiree who is disabled while a proposal passes is told, and so is the log"
+    with scenarios, test_tabs {
+  play(() => {
+    _ = five_with_a_proposal()
+    the_chair().send(Server.roster.retire(listed("Di").id))
+    wait(1m)
+    since = checkpoint()
+    for _ in 0..2 { set_disabled("Di", true) }
+    endorse(["Ann", "Bo", "Cy"])
+    wait(24h * 11)
+    expect outcome() is :passed(_)
+    set_disabled("Di", false)
+
+    tab = signed_in("Di").open_tab("/log")
+    expect tab.texts(css(".change"))[..3]
+      == ["Chair enabled Di's account", "Chair disabled Di's account", "Chair retired Di"]
+    expect tab.texts(css(".log small"))[..2] == ["Mar 12, 2027, 9:01 AM", "Mar 1, 2027, 9:01 AM"]
+    expect mails(since, "", ["Di"]) == [1] and mails(since, "you can't sign in", ["Di"]) == [1]
+    expect mails(since, "Chair disabled your account on Mon, 01 Mar 2027 09:01", ["Di"]) == [1]
+    expect listed("Di").standing is :retired
+  })
+}
+
+test "a current maintainer is also retired, and gets one mail, even if enabled before it's sent"
+    with scenarios, test_tabs {
+  play(() => {
+    (_, wants_mail) = (five_with_a_proposal(), each(true, false))
+    signed_in("Ed").send(Server.account.choose_mail(wants_mail))
+    wait(1m)
+    set_peer("smtp", :down, optional: not wants_mail)
+    set_disabled("Ed", true)
+    expect log_read_by(signed_in("Di"))[..3]
+      == ["Chair disabled Ed's account", "Chair retired Ed", "Chair admitted Ed (Independent)"]
+
+    set_disabled("Ed", false)
+    since = checkpoint()
+    set_peer("smtp", :ok, optional: not wants_mail)
+    wait(1h)
+    expected = if wants_mail { 1 } else { 0 }
+    expect mails(since, "") == [0, 0, 0, 0, expected]
+    expect mails(since, "you can't sign in", ["Ed"]) == [expected]
+  })
+}
+
+test "someone who isn't a maintainer is neither logged nor mailed about" with scenarios, test_tabs {
+  play(() => {
+    _ = people.invited("new", each(:member, :chair))
+    since = checkpoint()
+    for is_disabled in [true, false] { set_disabled("new", is_disabled) }
+    expect log_read_by(the_chair()).is_empty() and mails(since, "", ["new"]) == [0]
+  })
+}
