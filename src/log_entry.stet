@@ -14,6 +14,8 @@ pub type Change =
   | moved(person: Named, was: Employer, new: Employer)
   | renamed(person: Named, new: Text)
   | set_limit(limit: Limit, was: Int, new: Int)
+  | disabled(Named)
+  | enabled(Named)
 
 pub data LogEntry { at: Moment, actor: Named, change: Change }
 
@@ -25,6 +27,8 @@ pub fn Change.shown(self) -> Change {
     :moved(person, was, new) => :moved(person.shown(), was.shown(), new.shown())
     :renamed(person, new) => :renamed(person.shown(), plain(new))
     :set_limit(_, _, _) => self
+    :disabled(person) => :disabled(person.shown())
+    :enabled(person) => :enabled(person.shown())
   }
 }
 

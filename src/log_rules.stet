@@ -10,19 +10,20 @@ fn State.has_true_log(self, before: State, tx: Tx) -> Bool {
     before.log.size() <= position < @log.size()
       and entry.at == tx.now
       and entry.actor == before.known_as(tx.user_id)
-      and @has_made(entry.change, before)
+      and @has_made(entry.change, before, tx)
   })
 }
 
 fn State.known_as(self, id: Text) -> Named { Named { id, name: @names.get(id) else "Someone" } }
 
-fn State.has_made(self, change: Change, before: State) -> Bool {
+fn State.has_made(self, change: Change, before: State, tx: Tx) -> Bool {
   match change {
     :admitted(person, _) | :retired(person) | :reinstated(person) =>
       @change_of_standing(before, person.id) == change
     :moved(person, _, _) => @change_of_job(before, person.id) == change
     :renamed(person, _) => @change_of_name(before, person.id) == change
     :set_limit(limit, _, _) => @change_of_limit(before, limit) == change
+    :disabled(person) | :enabled(person) => before.access_of(tx, person.id) == change
   }
 }
 
@@ -55,6 +56,15 @@ fn State.logs_limits(self, before: State) -> Bool {
   Limit.all.all(limit => @has_logged(@change_of_limit(before, limit), before))
 }
 
+// A rule only sees the accounts as they are after a change, so `people.set_disabled` claims this.
+pub spec fn State.logs_access(self, before: State, tx: Tx, id: Text, was_disabled: Bool?) -> Bool {
+  if tx.members.get(id)?.disabled != was_disabled and before.access_of(tx, id) is some(change) {
+    @has_logged(change, before)
+  } else {
+    identical(@log, before.log)
+  }
+}
+
 fn State.has_logged(self, change: Change?, before: State) -> Bool {
   change is none
     or any position in before.log.size()..@log.size() { @log.get(position)?.change == change }
@@ -78,6 +88,16 @@ fn State.change_of_job(self, before: State, id: Text) -> Change? {
 fn State.change_of_name(self, before: State, id: Text) -> Change? {
   (was, new) = (try before.names.get(id), try @names.get(id))
   if was == new { none } else { :renamed(before.known_as(id), new) }
+}
+
+// The entry that would say how a maintainer's account now stands.
+fn State.access_of(self, tx: Tx, id: Text) -> Change? {
+  if not @maintainers.has(id) { return none }
+  if tx.members.get(id)?.disabled == true {
+    :disabled(@known_as(id))
+  } else {
+    :enabled(@known_as(id))
+  }
 }
 
 fn State.change_of_limit(self, before: State, limit: Limit) -> Change? {

@@ -11,12 +11,16 @@ import server/compression
 import server/config
 import server/earlier_pages
 import server/http
+import server/members
 import server/rules
 import server/saved_state
 import ./people
 import ./privacy  // so that its claims are proved
 import ./routes
 import ./state { database }
+
+claim never uses members.disable except [people.set_disabled]
+claim never uses members.enable except [people.set_disabled]
 
 fn main() {
   system.private_file_modes()  // so that this machine's other users can't read what it saves

@@ -88,6 +88,11 @@ export mutation set_disabled(
   id: Text,
   is_disabled: Bool,
 ) {
+  // Nobody is shut out or let back in unseen. main.stet claims that no other code does either.
+  claim if succeeds {
+    db.logs_access(old db, tx, id, (old tx).members.get(id)?.disabled)
+  }
+
   if is_disabled {
     members.disable(edit tx, id, members.as_staff(chair), database)
     db.retire(edit tx, id)  // so that new rolls don't wait for someone who can't sign in

@@ -871,6 +871,11 @@ test "each change is logged once, truly and for good" {
   expect broken_by_logging(kind, (db, _) => db.log_for_chair(:retired(someone("ann")))) == untrue
 }
 
+test "the log can't say that an account is disabled when it isn't, or tell of a newcomer's" {
+  change: Change = each(:disabled(someone("ann")), :enabled(someone("new")))
+  expect broken_rule("chair", db => db.log_for_chair(change)).contains("and is true")
+}
+
 // ## Before the job has run
 
 test "a proposal reads as passed from its deadline on, with no help from the job" {

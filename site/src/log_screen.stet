@@ -44,6 +44,8 @@ view Sentence(change: Change) {
     }
     :retired(person) => { "retired " <bdi>{person.name}</bdi> }
     :reinstated(person) => { "reinstated " <bdi>{person.name}</bdi> }
+    :disabled(person) => { "disabled " <bdi>{person.name}</bdi> "'s account" }
+    :enabled(person) => { "enabled " <bdi>{person.name}</bdi> "'s account" }
     :moved(person, was, new) => {
       "changed " <bdi>{person.name}</bdi> "'s employer from " <bdi>{employer_name(was)}</bdi>
       " to " <bdi>{employer_name(new)}</bdi>
