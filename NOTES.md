@@ -2,7 +2,9 @@
 
 ## Open questions about the spec
 
-None.
+Each has an answer for now, which the owner may want to change.
+
+1. **Is disabling a chair who isn't a maintainer logged, or mailed about?** No. The ticket only names maintainers and newcomers, and such a chair has no seat or vote.
 
 ## Rules that must always hold
 
@@ -58,12 +60,13 @@ None.
 
 ### The log
 
-- Every maintainer and chair can read the log. It has each admission, retirement (also by disabling) and reinstatement, and each change to an employer, a limit, or a maintainer's or chair's name. Each is in it once, and a request that changes nothing adds nothing.
+- Every maintainer and chair can read the log. It has each admission, retirement (also by disabling) and reinstatement, each disabling and enabling of a maintainer's account, retired or not, and each change to an employer, a limit, or a maintainer's or chair's name. Each is in it once, and a request that changes nothing adds nothing.
+- Nobody stops a maintainer from signing in, by disabling them, without an entry in the log.
 - An entry says who did it, to whom and when, with the old and new values, and no email address. None is ever altered or removed.
 
 ### Mail
 
-- No mail outage loses a notice that's still true and wanted. However long it lasts, held-up mail about proposals and retirements goes out once, within an hour of the relay's return.
+- No mail outage loses a notice that's still true and wanted. However long it lasts, held-up mail about proposals, retirements and disablings goes out once, within an hour of the relay's return.
 
 ### The allowance
 
@@ -103,8 +106,9 @@ None.
 - A correction replaces words with words. So an optional note can't be corrected to nothing, or added afterward.
 - A corrected entry keeps its place and its date, shows its newest words and is marked "corrected". Its earlier words open 50 at a time, oldest first, each with the time at which they were written.
 - Each correction adds a line to the discussion, with who made it and when, and sends no mail. The new words have the same limits as the first. Saving them unchanged adds no line, and isn't taking part. A refusal says why, and keeps what was typed.
-- The log is shown 50 entries at a time, newest first. An entry keeps the names that people had then, and each limit that changes gets its own. Changes from before there was a log aren't in it.
+- The log is shown 50 entries at a time, newest first. An entry keeps the names that people had then, and each limit that changes gets its own. Changes from before there was a log aren't in it, and nor are disablings and enablings from before it had those.
 - Whoever is retired is mailed, even if they've been disabled, or reinstated before it's sent. That's unless their mail is off, or they're an invitee.
+- A maintainer who is disabled, retired or not, gets one mail on the same terms, even if they're enabled before it's sent. It says who did it, when, and that they can't sign in. It replaces the mail about the retirement that the disabling causes, but not about an earlier one.
 - A decided proposal takes no more comments.
 - Every maintainer who could object, even one who is away, is emailed when someone else posts, reopens or revises a proposal, when its comment period begins and when it passes or lapses.
 - Seven days before a term ends, unless a period is running then, one reminder goes to the author, to anyone with a live concern, and to anyone who has the proposal in "For you". If the server was down, it goes late, unless the proposal has been decided.
@@ -114,4 +118,4 @@ None.
 - A mail is given up if the relay refuses its address or its contents for good. A refusal that could mean a spent quota or a wrong setting, such as a bare 554, counts as an outage.
 - An admitted invitee is listed as invited, and gets no news, until they accept. One who already has a seat keeps it, since rolls are fixed. One who is retired is listed as retired, and accepting doesn't undo that.
 - An invitation can't be deleted once the invitee has been admitted as a maintainer.
-- Disabling an account also retires its maintainer. Their seats, endorsements and concerns stay.
+- Disabling an account also retires its maintainer. Their seats, endorsements and concerns stay, and comment periods run on. Enabling sends no mail and reinstates nobody. A newcomer's account is neither logged nor mailed about.

@@ -72,6 +72,7 @@ test "disabling, renaming and inviting again are logged, unless they change noth
       "Ann renamed “Ann” to “Anna”",
       "Chair renamed “Chair” to “Maya”",
       "Chair renamed “di” to “Diana”",
+      "Chair disabled Bo's account",
       "Chair retired Bo",
       "Chair admitted di (Independent)",
       "Chair admitted Bo (Acme)",

@@ -1,5 +1,4 @@
 // Nobody is shut out unseen.
-import tasks
 import test_tabs { css }
 import server/scenarios { checkpoint, set_peer, wait }
 import ./account { joined, signed_in }
@@ -9,6 +8,7 @@ import ./main { play }
 import ./people { id_of }
 import ./roster { listed, the_chair }
 import ./taking_part { outcome }
+import ./proposals
 
 fn set_disabled(name: Str, is_disabled: Bool) {
   chair = the_chair()
@@ -56,6 +56,18 @@ test "a current maintainer is also retired, and gets one mail, even if enabled b
     expected = if wants_mail { 1 } else { 0 }
     expect mails(since, "") == [0, 0, 0, 0, expected]
     expect mails(since, "you can't sign in", ["Ed"]) == [expected]
+  })
+}
+
+test "a disabling leaves seats and a running period alone" with scenarios {
+  play(() => {
+    _ = five_with_a_proposal()
+    endorse(["Ann", "Bo", "Cy"])
+    before = the_chair().send(Server.proposals.one(1))
+    for is_disabled in [true, false] {
+      set_disabled("Cy", is_disabled)
+      expect the_chair().send(Server.proposals.one(1)) == before
+    }
   })
 }
 

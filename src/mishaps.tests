@@ -9,14 +9,17 @@ import server/scenarios {
 import ./account { signed_in }
 import ./allowance { comment, set_allowance }
 import ./discussion { Deed }
+import ./lapsing { mails }
 import ./main { play }
+import ./people
 import ./proposal { Remark, Wording }
 import ./proposals
 import ./reopening { reopening_by }
 import ./revising { revise }
 import ./rolls
-import ./roster { admitted, the_chair }
+import ./roster { admitted, listed, the_chair }
 import ./taking_part { all_endorse, outcome, three_with_a_proposal }
+import ./change_log
 
 fn deeds(reader: TestClient) -> List<Deed> {
   reader.send(Server.discussion.thread(1)).entries.map(entry => entry.deed)
@@ -247,5 +250,19 @@ test "someone whose concern arrives too late is told, and keeps their words"
     wait(20s)
     expect tab.has_text(css("body"), "This proposal has already passed.")
     expect tab.has_text(css("body"), "One more thing.")
+  })
+}
+
+test "two chairs who disable someone at once leave one entry, and send one mail" (
+  delays: [Delay; 2],
+) with scenarios {
+  set_time_limit(5m)
+  play(() => {
+    (_, chairs) = (admitted("Di"), [the_chair(), people.invited("mal", :chair).0])
+    (disabling, since) = (Server.people.set_disabled(listed("Di").id, true), checkpoint())
+    expect race(chairs.map(it => it.new_call(disabling)), delays) == [200, 200]
+    log = the_chair().send(Server.change_log.page(1)).entries.map(it => it.change)
+    expect log is [:disabled(_), :retired(_), :admitted(_, _)]
+    expect mails(since, "", ["Di"]) == [1]
   })
 }

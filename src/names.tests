@@ -1,6 +1,6 @@
 // No maintainer or chair takes another's name.
 import test_tabs { BrowserTab, css }
-import server/scenarios { checkpoint, kill, last_as_reply, start, wait }
+import server/scenarios { checkpoint, kill, start, wait }
 import ../share/names { plain }
 import ./account { joined, rename_to, signed_in }
 import ./change_log { log_read_by }
@@ -172,7 +172,7 @@ test "no name can turn any words around, on any screen or in a mail" with scenar
   set_time_limit(2m)
   play(() => {
     ((ann, bo, cy), newcomer, chair) = (three_with_a_proposal(), joined("new"), the_chair())
-    (bo_id, cy_id, letter) = (listed("Bo").id, listed("Cy").id, each(Script.all).letter())
+    (bo_id, letter) = (listed("Bo").id, each(Script.all).letter())
     name = Text.from_chars(turning.flat_map(mark => [mark, letter]))
     record_at("Bo", "{name}1")
     for number, person in [bo, newcomer, chair] { rename_to(person, "{name}{number}") }
@@ -183,7 +183,8 @@ test "no name can turn any words around, on any screen or in a mail" with scenar
     chair.send(Server.roster.admit(id_of(chair, "new"), :company("{name}2")))
     rename_to(joined("newer"), "{name}3")
     since = checkpoint()
-    for id in [bo_id, cy_id] { chair.send(Server.roster.retire(id)) }
+    chair.send(Server.roster.retire(bo_id))
+    for is_disabled in [true, false] { chair.send(Server.people.set_disabled(bo_id, is_disabled)) }
     chair.send(Server.roster.reinstate(bo_id))
 
     tab = chair.open_tab("/")
@@ -212,7 +213,9 @@ test "no name can turn any words around, on any screen or in a mail" with scenar
     tab.type("Employer's name", "1")
     expect_nothing_turned(tab)
 
-    mail = outside_isolates(last_as_reply(since.outgoing_calls("MAIL Cy@example.com")).body)
+    notices = since.outgoing_calls("MAIL Bo@example.com").filter(it => it.body.contains("{letter}"))
+    expect notices.size == 2
+    mail = outside_isolates(notices.map(it => it.body).join(""))
     expect not mail.chars.list().any(it => turning.has(it)) and right_to_left_letters(mail) == 0
   })
 }

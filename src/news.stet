@@ -1,6 +1,6 @@
 // The mail that tells maintainers about a proposal. Volunteers don't look in every day, and a
-// comment period is no use to someone who doesn't know that it has begun. Whoever is retired is
-// told too.
+// comment period is no use to someone who doesn't know that it has begun. Whoever is retired or
+// disabled is told too.
 import error
 import json { Json }
 import smtp
@@ -125,7 +125,8 @@ fn body(letter: Letter, site_url: Href) -> Text {
 
 // ## Retirements
 
-pub data Retirement { retiree_id: Text, chair_name: Text, at: Moment }
+// Whoever is disabled is retired too, if they weren't already, and one mail tells them of both.
+pub data Retirement { retiree_id: Text, chair_name: Text, at: Moment, is_disabling: Bool = false }
 
 pub Retirement is Json { is_saved = true }
 
@@ -141,13 +142,24 @@ pub fn send_retirements() {
   Retirements {}.run_calls(database, :one_peer, tell_retiree, options: patiently)
 }
 
-// This goes even to someone who has since been reinstated or disabled, or a chair could hide it.
+// This goes even to someone who has since been reinstated, disabled or enabled, or a chair could
+// hide it.
 fn tell_retiree(job: jobs.Job<Retirement>) {
-  Retirement { retiree_id, chair_name, at } = job.value
+  Retirement { retiree_id, chair_name, at, is_disabling } = job.value
   if not database.state().still_wants(job.value) { return }
   member = database.members().get(retiree_id) else return
 
   chair = names.isolated(names.plain(chair_name))
+  if is_disabling {
+    text: Text = """
+      {chair} disabled your account on {time.format_http(at)}, so you can't sign in.
+
+      Only a chair can enable it again. You then stay retired until a chair reinstates you.
+
+      """
+    return send_to(member, "Your account was disabled", text, job.idempotency_key)
+  }
+
   link: Href = "{mail_settings.site_url()}/log"
   text: Text = """
     {chair} retired you as a maintainer on {time.format_http(at)}.

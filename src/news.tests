@@ -239,7 +239,7 @@ test "so does someone who is disabled, but not an invitee, or someone whose mail
     later.send(Server.account.choose_mail(false))
 
     since = checkpoint()
-    expect mail_after_outage("gone").map(it => it.starts_with("Chair retired you")) == [true]
+    expect mail_after_outage("gone").map(it => it.starts_with("Chair disabled your")) == [true]
     expect names.map(name => mail_count(name, since)) == [1, 0, 0, 0, 0]
   })
 }
@@ -335,6 +335,10 @@ test "no outage loses a notice that's still true, or sends one that isn't" with 
     for name in ["Di", "Ed"] { object(name, number: 2) }
     chair.send(Server.taking_part.clear_concern(2, 1, "Settled."))
     chair.send(Server.roster.retire(listed("Ed").id))
+    for is_disabled in [true, false] {
+      chair.send(Server.people.set_disabled(listed("Cy").id, is_disabled))
+    }
+
     days = each(3, 9, 10, 59, 60, 1_000)
     wait(24h * days + 1h)
 
@@ -348,6 +352,7 @@ test "no outage loses a notice that's still true, or sends one that isn't" with 
       ("#2 will lapse", 53 <= days < 60, [1, 1, 1, 1, 1]),
       ("#2 has lapsed", days >= 60, [1, 1, 1, 1, 1]),
       ("retired you", true, [0, 0, 0, 0, 1]),
+      ("disabled your account", true, [0, 0, 1, 0, 0]),
     ]
     since = relay_returns()
     for (words, is_true, readers) in notices {

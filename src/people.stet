@@ -93,10 +93,12 @@ export mutation set_disabled(
     db.logs_access(old db, tx, id, (old tx).members.get(id)?.disabled)
   }
 
+  was_disabled = tx.members.get(id)?.disabled
   if is_disabled {
     members.disable(edit tx, id, members.as_staff(chair), database)
-    db.retire(edit tx, id)  // so that new rolls don't wait for someone who can't sign in
   } else {
     members.enable(edit tx, id, members.as_staff(chair), database)
   }
+
+  if tx.members.get(id)?.disabled != was_disabled { db.note_access(edit tx, id) }
 }

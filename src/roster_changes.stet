@@ -138,15 +138,35 @@ pub fn State.record_employer(edit self, edit tx: Tx, id: Str, change: Edit<Emplo
 
 // Does nothing to someone who has already retired, or was never a maintainer.
 pub fn State.retire(edit self, edit tx: Tx, id: Str) {
+  if @mark_retired(tx, id) { @queue_notice(edit tx, id, is_disabling: false) }
+}
+
+// Call this after disabling or enabling an account.
+pub fn State.note_access(edit self, edit tx: Tx, id: Str) {
+  if not @maintainers.has(id) { return }
+  if tx.members.get(id)?.disabled == true {
+    _ = @mark_retired(tx, id)  // so that new rolls don't wait for someone who can't sign in
+    @add_to_log(tx, :disabled(@named(id)))
+    @queue_notice(edit tx, id, is_disabling: true)
+  } else {
+    @add_to_log(tx, :enabled(@named(id)))
+  }
+}
+
+// Returns whether that changed anything.
+fn State.mark_retired(edit self, tx: Tx, id: Str) -> Bool {
   check_is_chair(tx)
-  saved = @maintainers.get(id) else return
-  if saved.is_retired { return }
+  saved = @maintainers.get(id) else return false
+  if saved.is_retired { return false }
   @maintainers.put(id, Maintainer { ..saved, is_retired: true })
   @add_to_log(tx, :retired(@named(id)))
-  if @gets_mail(id) {
-    notice = Retirement { retiree_id: id, chair_name: @name(tx.user_id), at: tx.now }
-    Retirements {}.add(edit tx, id, notice)
-  }
+  true
+}
+
+fn State.queue_notice(self, edit tx: Tx, id: Str, is_disabling: Bool) {
+  if not @gets_mail(id) { return }
+  notice = Retirement { retiree_id: id, chair_name: @name(tx.user_id), at: tx.now, is_disabling }
+  Retirements {}.add(edit tx, id, notice)
 }
 
 pub fn State.still_wants(self, notice: Retirement) -> Bool { @gets_mail(notice.retiree_id) }

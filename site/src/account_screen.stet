@@ -37,7 +37,7 @@ view MailSwitch(wants_mail: Bool) {
     </label>
     <p class="muted">
       "Maintainers hear when one is posted or revised, enters final comment, passes or lapses, and a week before one that waits on them would lapse. "
-      "They also hear of concerns on their own proposals, if a chair clears a concern of theirs, and if they're retired."
+      "They also hear of concerns on their own proposals, if a chair clears a concern of theirs, and if they're retired or disabled."
     </p>
   </div>
 }
