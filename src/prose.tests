@@ -48,3 +48,29 @@ test "a line that starts with a command in three backticks opens no block"
     expect tab.texts(css(".wording h3")) == ["Why"]
   })
 }
+
+test "a bare address is one link, without its sentence's punctuation" with scenarios, test_tabs {
+  play(() => {
+    archived = "https://web.archive.org/web/2020/https://example.org/policy"
+    forwarded = "https://example.org/login?next=https://example.org/docs"
+    (typed, address) = each(
+      (archived, archived),
+      (forwarded, forwarded),
+      ("(see https://en.wikipedia.org/wiki/Go_(game)).", "https://en.wikipedia.org/wiki/Go_(game)"),
+      ("'https://example.org/a'", "https://example.org/a"),
+      ("“https://example.org/a”,", "https://example.org/a"),
+      ("See http://example.org/old.", "http://example.org/old"),
+    )
+    tab = page_with(typed)
+    expect tab.texts(css(".wording a")) == [address] and tab.texts(css(".wording p")) == [typed]
+    expect tab.attribute(css(".wording a"), "href") == address
+  })
+}
+
+test "what wouldn't be a link with a label isn't one without" with scenarios, test_tabs {
+  play(() => {
+    typed = each("ftp://example.org/a", "[x](http://a.example@b.example)", "https://a@b.example")
+    tab = page_with(typed)
+    expect tab.count(css(".wording a")) == 0 and tab.texts(css(".wording p")) == [typed]
+  })
+}
