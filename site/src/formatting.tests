@@ -144,6 +144,61 @@ test "no other line opens a block" (indent: Indent, one: List<Token>, other: Lis
   expect not split_into_blocks("{line}\nEnd").any(block => block is :code(_, _))
 }
 
+// What an address can have, even at its end.
+const path_parts: [Str] = [
+  "a",
+  "é",
+  "/",
+  "?next=https://b.example/",
+  "/http://b.example",
+  "_(game)",
+  "[0]",
+  "\{id}",
+  "（注）",
+  "((a)b)",
+  ")a",
+  "'s",
+  "’s",
+  ".html",
+  ",b",
+  "**b**",
+  "[x](https://b.example)",
+]
+
+// What a sentence can put after one.
+const closing_marks: [Str] = [
+  ".", ",", ";", ":", "!", "?", "'", "‘", "’", "“", "”", ")", "]", "}", "）",
+]
+
+fn drawn(choices: [Str], picks: [u8]) -> Text {
+  picks.map(pick => Text(choices[Int(pick) % choices.size])).join("")
+}
+
+test "a bare address is one link, whatever it holds and whatever is around it" (
+  path: List<u8>,
+  marks: List<u8>,
+) {
+  address: Text = each("https", "http", "HTTPS") + "://a.example/" + drawn(path_parts, path)
+  before = each("", "See ", "(", "[“")
+  after =
+    drawn(closing_marks, marks) + each("", " b", "\nb", "\u{a0}b", "\u{3000}b", "<b", ">b", "\"b")
+  expect pieces_of(before + address + after)
+    == [Piece.words(before), Piece.link(address), Piece.words(after)].filter(it => it != :words(""))
+}
+
+test "no part is a link of an address that wouldn't be one with a label" (path: List<u8>) {
+  start = each(
+    "https://",
+    "http://a@b.example",
+    "https://a.example:port",
+    "https://a.example/\\",
+    "https://a.example/`b`",
+  )
+  address: Text = "{start}/{drawn(path_parts, path)}"
+  expect not pieces_of("[x]({address})").any(it => it == :labeled_link([:words("x")], address))
+  expect not pieces_of(address).any(it => it is :link(_))
+}
+
 test "no comment has too much to draw, whatever it repeats" (tokens: [Token; 4]) {
   pattern = spelled(tokens)
   blocks = blocks_of(pattern.repeat(5_000 / pattern.char_count()))
