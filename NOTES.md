@@ -5,6 +5,7 @@
 Each has an answer for now, which the owner may want to change.
 
 1. **Is disabling a chair who isn't a maintainer logged, or mailed about?** No. The ticket only names maintainers and newcomers, and such a chair has no seat or vote.
+2. **Is a bare address with a `[`, or an unclosed `(`, a link?** Yes, though it can't be given a label, which uses those marks itself. The ticket keeps a closing bracket that has a partner, so `https://example.org/?a[]=1` is one link.
 
 ## Rules that must always hold
 

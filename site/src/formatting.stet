@@ -1,5 +1,7 @@
 // Reads the little formatting that a proposal needs: headings, paragraphs, bullets, bold, code and
 // links.
+import unicode
+
 pub type Block =
   | heading(level: Int, words: Text)
   | paragraph(Text)
@@ -113,16 +115,21 @@ fn until(lines: [Str], is_end: fn(Str) -> Bool) -> List<Text> {
 
 pub fn pieces_of(text: Str) -> List<Piece> {
   marks = with_code_hidden(text)
-  var pieces = List<Piece>(), done = 0, at = 0
+  var pieces = List<Piece>(), done = 0, at = 0, address_end = 0
   while at < text.size {
     found = match marks[at] {
       '*' => bold_starting(text[at..], marks[at..])
       '[' => labeled_link_starting(text[at..], marks[at..])
+      'h' | 'H' if at >= address_end and starts_with_scheme(text[at..]) => {
+        address = bare_address_starting(text[at..])
+        address_end = at + address.size  // If this is no link, nor is an address inside it.
+        if is_web_address(address) { some((Piece.link(address), address.size)) } else { none }
+      }
       else => none
     }
 
     if found is some((piece, length)) {
-      pieces.append(unmarked_pieces(text[done..at]))
+      pieces.append(words_and_code(text[done..at]))
       pieces.push(piece)
       at += length
       done = at
@@ -131,7 +138,7 @@ pub fn pieces_of(text: Str) -> List<Piece> {
     }
   }
 
-  pieces + unmarked_pieces(text[done..])
+  pieces + words_and_code(text[done..])
 }
 
 // Stars and brackets mean nothing in code, so this has a backtick for each of its bytes.
@@ -155,6 +162,7 @@ fn bold_starting(text: Str, marks: [u8]) -> (Piece, Int)? {
 }
 
 const brackets = ascii_set("[]")
+const ends_a_link = ascii_set(" \t\r\n<>\"")
 
 fn labeled_link_starting(text: Str, marks: [u8]) -> (Piece, Int)? {
   label = text[1..1 + try marks[1..].find_in(brackets)]
@@ -175,11 +183,10 @@ fn up_to_closing_parenthesis(text: Str) -> Text? {
   none
 }
 
-// `safe_href` alone would also take a path on this site, or a mailto: address.
+// `safe_href` alone would also take a path on this site, or a mailto: address. A backtick belongs
+// to code.
 fn is_web_address(address: Str) -> Bool {
-  address.cut_text("://").0.lower_ascii() is "http" | "https"
-    and address.contains("://")
-    and safe_href(address) is not none
+  starts_with_scheme(address) and not address.has('`') and safe_href(address) is not none
 }
 
 // One link can't be inside another.
@@ -191,40 +198,53 @@ fn without_links(pieces: [Piece]) -> List<Piece> {
   })
 }
 
-fn unmarked_pieces(text: Str) -> List<Piece> {
+fn words_and_code(text: Str) -> List<Piece> {
   parts = text.split('`').list()
   var pieces = List<Piece>()
   for position, part in parts {
     if position % 2 == 0 {
-      pieces.append(words_and_links(part))
+      if not part.is_empty() { pieces.push(:words(part)) }
     } else if position + 1 < parts.size {
       pieces.push(:code(part))
     } else {
-      pieces.append(words_and_links("`{part}"))  // This backtick is never closed.
+      pieces.push(:words("`{part}"))  // This backtick is never closed.
     }
   }
 
   pieces
 }
 
-const scheme = "https://"
-const ends_a_link = ascii_set(" \t\r\n<>\"")
-
-fn words_and_links(text: Str) -> List<Piece> {
-  var pieces = List<Piece>()
-  for position, part in text.split_text(scheme).list() {
-    length = if position == 0 { 0 } else { link_length(part) }
-    if position > 0 { pieces.push(:link("{scheme}{part[..length]}")) }
-    if length < part.size { pieces.push(:words(part[length..])) }
-  }
-
-  pieces
+fn starts_with_scheme(text: Str) -> Bool {
+  start = text.first_bytes(8).lower_ascii()
+  start.starts_with("http://") or start.starts_with("https://")
 }
 
-// Leaves out the punctuation of the sentence that the link is in.
-fn link_length(text: Str) -> Int {
-  var length = text.bytes.find_in(ends_a_link) else text.size
-  punctuation = if text[..length].has('(') { ".,;:!?" } else { ".,;:!?)" }
-  while length > 0 and punctuation.bytes.has(text[length - 1]) { length -= 1 }
-  length
+// Leaves out the punctuation of the sentence that the address is in.
+fn bare_address_starting(text: Str) -> Str {
+  var length = 0, unclosed = Map<Int, Int>()  // how many of each opening bracket
+  for (position, character) in unicode.char_indices(text) {
+    if character.is_space() or character is '<' | '>' | '"' { break }
+    if character is '.' | ',' | ';' | ':' | '!' | '?' | '\'' | '\u{2018}'..='\u{201f}' { continue }
+    if is_opening_bracket(character) { unclosed.get_or_insert(Int(character), 0) += 1 }
+    if unicode.category(character) is :close_punctuation {
+      edit partners = unclosed.get_or_insert(partner_of(character), 0)
+      if partners == 0 { continue }
+      partners -= 1
+    }
+
+    length = position + character.utf8_size()
+  }
+
+  text[..length]
+}
+
+fn is_opening_bracket(character: Char) -> Bool { unicode.category(character) is :open_punctuation }
+
+// Unicode has an opening bracket just before its closing one, or with one between, as in `[\]`.
+fn partner_of(closing: Char) -> Int {
+  if Char.of(Int(closing) - 1) is some(it) and is_opening_bracket(it) {
+    Int(it)
+  } else {
+    Int(closing) - 2
+  }
 }

@@ -50,9 +50,17 @@ test "only an http or https address makes a link, and any other is shown as type
     "https",
     "http://",
     "http://a.example@b.example",
-    "http://a.example/ and more",
   )
   expect pieces_of("[x]({address})") == [:words("[x]({address})")]
+}
+
+test "an address with a space takes no label, and its first word is a bare address" {
+  expect pieces_of("[x](http://a.example/ and more)")
+    == [:words("[x]("), :link("http://a.example/"), :words(" and more)")]
+}
+
+test "a bare address ends with the bold that it's in" {
+  expect pieces_of("**http://a.example/b**") == [:bold([:link("http://a.example/b")])]
 }
 
 type Token =
