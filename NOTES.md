@@ -94,7 +94,7 @@ Each has an answer for now, which the owner may want to change.
 - A chair has to give a reason for clearing someone else's concern, and anyone has to for withdrawing a proposal.
 - "For you" lists the proposals to which your endorsement would add something that's missing: a vote toward the majority, or a second employer by the roll or by the records. Nobody is asked for an employer while the whole roll has only one, by either count.
 - An open proposal shows the smaller of its two counts of employers, and names everyone on its roll who has moved. A decided one shows the roll's count, whoever moves later.
-- A name is accepted with characters that set the direction of text, and is shown without them or any control character. One that has nothing else is shown as "?". Saving a name or an employer that differs only by those changes nothing.
+- A name is accepted with characters that set the direction of text, and is shown without them or any control character. One that has nothing else is shown as "?". Saving a name or an employer that differs only by those changes nothing. A name that mixes Hebrew or Arabic with other letters is laid out from the left.
 - When someone changes their name, old rolls and discussions show the new one.
 - A newcomer can't be made a chair under a name that's taken. ADMIN_EMAIL is never refused, so it can add a second "Chair".
 - A former chair who was never a maintainer is a newcomer again, and can take any name. A discussion marks them as "former chair".

@@ -16,10 +16,19 @@ pub fn plain(name: Str) -> Text {
   if unicode.trim(shown).is_empty() { "?" } else { shown }
 }
 
-// Hebrew or Arabic would pull the words beside it into its own order. In markup a <bdi> stops that,
+// A name that has any other letter is laid out from the left. Otherwise a barely visible Hebrew
+// mark between each two Latin letters would reverse them.
+pub fn reads_right_to_left(name: Str) -> Bool {
+  characters = name.chars.list()
+  characters.any(is_right_to_left)
+    and characters.all(it => is_right_to_left(it) or not unicode.is_letter(it))
+}
+
+// Hebrew or Arabic would pull the words beside it into its own order. The page's `Name` stops that,
 // and this does where there can only be text, as in a tooltip or a mail.
 pub fn isolated(name: Str) -> Text {
-  if name.chars.list().any(is_right_to_left) { "\u{2068}{name}\u{2069}" } else { name }
+  if not name.chars.list().any(is_right_to_left) { return name }
+  if reads_right_to_left(name) { "\u{2067}{name}\u{2069}" } else { "\u{2066}{name}\u{2069}" }
 }
 
 // These are the blocks that Unicode sets aside for such scripts.

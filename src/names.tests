@@ -1,7 +1,7 @@
 // No maintainer or chair takes another's name.
 import test_tabs { BrowserTab, css }
 import server/scenarios { checkpoint, kill, start, wait }
-import ../share/names { plain }
+import ../share/names { isolated, plain }
 import ./account { joined, rename_to, signed_in }
 import ./change_log { log_read_by }
 import ./lapsing { endorse, five_with_a_proposal }
@@ -149,7 +149,7 @@ fn right_to_left_letters(text: Str) -> Int { text.chars.list().count(it => it is
 
 // Leaves out each stretch that's between Unicode's two isolating marks, and has no other mark.
 fn outside_isolates(text: Str) -> Text {
-  parts = text.split_text("\u{2068}").list()
+  parts = text.split_text("\u{2067}").list()
   Text(parts[0])
     + parts[1..]
       .map(part => {
@@ -240,6 +240,21 @@ test "a form has the name as it's read, and saving that changes nothing" with sc
     record_at("שרה", "Acme")
     expect log_read_by(ann)[..2]
       == ["Chair changed שרה's employer from emcA to Acme", "nnA renamed “nnA” to “שרה”"]
+  })
+}
+
+test "only a name with no other letters is laid out from the right" with scenarios, test_tabs {
+  play(() => {
+    (ann, _, _) = three_with_a_proposal()
+    (name, direction, isolate) = each(
+      ("שרה כ.", "rtl", '\u{2067}'),
+      ("سارة 2", "rtl", '\u{2067}'),
+      ("\u{5f3}n\u{5f3}n\u{5f3}A", "ltr", '\u{2066}'),
+      ("\u{70f}n\u{70f}n\u{70f}A", "ltr", '\u{2066}'),
+    )
+    rename_to(ann, name)
+    expect ann.open_tab("/proposals/1").attribute(css(".deed bdi"), "dir") == direction
+    expect isolated(name) == "{isolate}{name}\u{2069}"
   })
 }
 

@@ -8,6 +8,7 @@ import ../../src/proposals { Summary }
 import ../../src/rolls { ShownRoll }
 import ../../src/roster
 import ./layout { Shell }
+import ./name { Name }
 import ./needs { NeedsInBrief, StageBadge }
 import ./roll_views { RollList, SeatMeter }
 import ./term { Term }
@@ -102,7 +103,7 @@ view ProposalCard(summary: Summary) {
       <StageBadge stage={summary.progress.stage}/>
     </div>
     <p class="muted byline">
-      "#{summary.number} by " <bdi>{summary.author}</bdi> ", "
+      "#{summary.number} by " <Name name={summary.author}/> ", "
       <RelativeTime at={summary.opened_at} is_past={true}/>
     </p>
     <div class="tally">

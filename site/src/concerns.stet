@@ -4,6 +4,7 @@ import widgets/dialog
 import widgets/relative_time { RelativeTime }
 import ../../src/discussion { LiveConcern }
 import ../../src/taking_part
+import ./name { Name }
 import ./prose { Prose }
 
 pub view LiveConcerns(number: Int, concerns: List<LiveConcern>, has_lapsed: Bool) {
@@ -26,7 +27,7 @@ view ConcernCard(number: Int, concern: LiveConcern, has_lapsed: Bool) {
 
   <article class="concern">
     <div class="row">
-      <strong><bdi>{concern.author}</bdi></strong>
+      <strong><Name name={concern.author}/></strong>
       if concern.is_carried {
         <span class="muted">{locale.moment_date(concern.raised_at)}</span>
         <span class="badge">"Carried over"</span>
@@ -61,7 +62,7 @@ view ClearDialog(number: Int, concern: LiveConcern, on.close) {
         if concern.is_mine {
           "Withdraw your concern"
         } else {
-          "Clear " <bdi>{concern.author}</bdi> "'s concern"
+          "Clear " <Name name={concern.author}/> "'s concern"
         }
       </h2>
       <div>

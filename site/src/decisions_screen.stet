@@ -4,6 +4,7 @@ import locale
 import extra/data_table
 import ../../src/decisions { Decision }
 import ./layout { Shell }
+import ./name { Name }
 import ./needs { StageBadge, stage_name }
 
 // The outcome is here in words, which is how the table's filter lists it.
@@ -52,7 +53,7 @@ view DecisionCell(decision: Decision, field: Str) {
     }
     "outcome" => <StageBadge stage={decision.stage}/>
     "decision.decided_at" => "{locale.moment_date(decision.decided_at)}"
-    "decision.author" => <bdi>{decision.author}</bdi>
+    "decision.author" => <Name name={decision.author}/>
     "decision.support" => "{decision.support} of {decision.roll_size}"
     else => "{decision.employers}"
   }

@@ -3,6 +3,7 @@ import editing { Draft }
 import text_search
 import widgets/combobox
 import ../../src/maintainer { Employer }
+import ./name { Name }
 
 pub fn employer_name(employer: Employer) -> Text {
   match employer {
@@ -12,7 +13,7 @@ pub fn employer_name(employer: Employer) -> Text {
 }
 
 pub view EmployerTag(employer: Employer, color: Int) {
-  <span class="employer color-{color}"><bdi>{employer_name(employer)}</bdi></span>
+  <span class="employer color-{color}"><Name name={employer_name(employer)}/></span>
 }
 
 // Suggesting the `companies` that are in use keeps one from being entered under two names.
@@ -39,7 +40,7 @@ pub view EmployerFields(edit employer: Draft<Employer>, companies: List<Text>) {
         on.input={editing.enter(edit @employer.company, value)}
         on.pick={editing.enter(edit @employer.company, value)}
       >
-        view row(name) { <bdi>{name}</bdi> }
+        view row(name) { <Name name={name}/> }
       </combobox.Combobox>
     </div>
   } else if @employer.value() is some(:independent) {

@@ -7,6 +7,7 @@ import widgets/dialog
 import widgets/toasts
 import widgets/tooltips
 import ../../src/account
+import ./name { Name }
 import ./sign_in { SignInAgain }
 
 // Goes around every screen.
@@ -76,7 +77,7 @@ pub view Shell(children: view()) in Layout {
       </nav>
       <div class="row">
         <a class="button ghost" href="/account" aria-label="Your account">
-          <Avatar name={@me.name}/><bdi class="my-name">{@me.name}</bdi>
+          <Avatar name={@me.name}/><Name class="my-name" name={@me.name}/>
         </a>
         // This waits for unfinished saves itself, and holds even if the tab is closed meanwhile.
         <button class="ghost" on.click={Server.sign_out("/")}>"Sign out"</button>

@@ -5,6 +5,7 @@ import ../../src/change_log
 import ../../src/log_entry { Change }
 import ./employers { employer_name }
 import ./layout { Shell }
+import ./name { Name }
 
 view LogScreen(edit page: Int = 1) at "/log" in Shell {
   live shown = await Server.change_log.page(@page)
@@ -24,7 +25,7 @@ view LogScreen(edit page: Int = 1) at "/log" in Shell {
         <li>
           <div>
             <span class="change">
-              <strong><bdi>{entry.who}</bdi></strong> " " <Sentence change={entry.change}/>
+              <strong><Name name={entry.who}/></strong> " " <Sentence change={entry.change}/>
             </span>
             <small>{locale.date_time(entry.at)}</small>
           </div>
@@ -40,18 +41,18 @@ view LogScreen(edit page: Int = 1) at "/log" in Shell {
 view Sentence(change: Change) {
   match change {
     :admitted(person, employer) => {
-      "admitted " <bdi>{person.name}</bdi> " (" <bdi>{employer_name(employer)}</bdi> ")"
+      "admitted " <Name name={person.name}/> " (" <Name name={employer_name(employer)}/> ")"
     }
-    :retired(person) => { "retired " <bdi>{person.name}</bdi> }
-    :reinstated(person) => { "reinstated " <bdi>{person.name}</bdi> }
-    :disabled(person) => { "disabled " <bdi>{person.name}</bdi> "'s account" }
-    :enabled(person) => { "enabled " <bdi>{person.name}</bdi> "'s account" }
+    :retired(person) => { "retired " <Name name={person.name}/> }
+    :reinstated(person) => { "reinstated " <Name name={person.name}/> }
+    :disabled(person) => { "disabled " <Name name={person.name}/> "'s account" }
+    :enabled(person) => { "enabled " <Name name={person.name}/> "'s account" }
     :moved(person, was, new) => {
-      "changed " <bdi>{person.name}</bdi> "'s employer from " <bdi>{employer_name(was)}</bdi>
-      " to " <bdi>{employer_name(new)}</bdi>
+      "changed " <Name name={person.name}/> "'s employer from " <Name name={employer_name(was)}/>
+      " to " <Name name={employer_name(new)}/>
     }
     :renamed(person, new) => {
-      "renamed “" <bdi>{person.name}</bdi> "” to “" <bdi>{new}</bdi> "”"
+      "renamed “" <Name name={person.name}/> "” to “" <Name name={new}/> "”"
     }
     :set_limit(:window_days, was, new) => "changed the activity window from {was} to {new} days"
     :set_limit(

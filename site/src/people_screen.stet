@@ -5,6 +5,7 @@ import widgets/menus
 import ../../src/people { Person }
 import ../../src/roles { Role }
 import ./layout { Field, Shell }
+import ./name { Name }
 
 view PeopleScreen() at "/people" in Shell {
   live everyone = await Server.people.list()
@@ -30,7 +31,7 @@ view PeopleScreen() at "/people" in Shell {
 view PersonRow(person: Person) {
   <li tabindex="-1">
     <Avatar name={person.name}/>
-    <div><bdi>{person.name}</bdi> <small>{person.email}</small></div>
+    <div><Name name={person.name}/> <small>{person.email}</small></div>
     if person.role is :chair { <span class="badge primary">"Chair"</span> }
     if person.is_invited { <span class="badge">"Invited"</span> }
     if person.is_disabled { <span class="badge danger">"Disabled"</span> }

@@ -7,6 +7,7 @@ import ../../src/proposals { Details, Summary }
 import ./concerns { LiveConcerns }
 import ./corrections { CorrectionDialog }
 import ./layout { Shell }
+import ./name { Name }
 import ./needs { StageBadge }
 import ./prose { Prose }
 import ./reopening { ReopenButton }
@@ -32,7 +33,7 @@ view ProposalScreen(number: Int, edit pages_back: Int = 0) at "/proposals/{numbe
       <h1>"{@summary.title} " <span class="muted">"#{number}"</span></h1>
       <p>
         <StageBadge stage={@summary.progress.stage}/>
-        " Posted by " <bdi>{@summary.author}</bdi>
+        " Posted by " <Name name={@summary.author}/>
         " on {locale.moment_date(@summary.opened_at)}"
         if @details.ballot.version > 1 { " · version {@details.ballot.version}" }
         if @details.reopened_from is some(lapsed) {
@@ -125,9 +126,9 @@ view Movers(details: Details) {
     <p>
       if details.supporters_are_now_colleagues { "Its endorsers now all work for one employer. " }
       for mover in details.movers {
-        <bdi>{mover.name}</bdi>
+        <Name name={mover.name}/>
         match mover.employer {
-          :company(name) => { " now works for " <bdi>{name}</bdi> ". " }
+          :company(name) => { " now works for " <Name name={name}/> ". " }
           :independent => " is now independent. "
         }
       }

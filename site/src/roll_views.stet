@@ -3,6 +3,7 @@ import icons { Icon }
 import ../../share/names { isolated }
 import ../../src/rolls { Seat, ShownRoll }
 import ./employers { EmployerTag, employer_name }
+import ./name { Name }
 
 data ColoredSeat { seat: Seat, employer: Text, color: Int }
 
@@ -47,7 +48,7 @@ pub view RollList(roll: ShownRoll) {
             if seat.has_endorsed {
               <Icon name={icons.check}/><span class="sr-only">"Endorsed by "</span>
             }
-            <bdi class="name">{seat.name}</bdi>
+            <Name class="name" name={seat.name}/>
           </dd>
         }
       </div>

@@ -5,6 +5,7 @@ import ../../src/maintainer { Employer }
 import ../../src/people { Person }
 import ../../src/roster { ListedMaintainer }
 import ./employers { EmployerFields }
+import ./name { Name }
 
 pub view AdmitDialog(person: Person, companies: List<Text>, on.close) {
   var draft = Draft<Employer>.blank()
@@ -19,7 +20,7 @@ pub view AdmitDialog(person: Person, companies: List<Text>, on.close) {
       }
     >
       <hgroup>
-        <h2>"Admit " <bdi>{person.name}</bdi> " as a maintainer"</h2>
+        <h2>"Admit " <Name name={person.name}/> " as a maintainer"</h2>
         if person.is_invited {
           <p>"They'll be on the roll of proposals that open once they've accepted."</p>
         } else {
@@ -48,7 +49,7 @@ pub view EmployerDialog(person: ListedMaintainer, companies: List<Text>, on.clos
       }
     >
       <hgroup>
-        <h2><bdi>{person.name}</bdi> "'s employer"</h2>
+        <h2><Name name={person.name}/> "'s employer"</h2>
         <p>"Open proposals keep their rolls, but need two employers by this record too."</p>
       </hgroup>
       <EmployerFields employer={edit @draft} companies={companies}/>

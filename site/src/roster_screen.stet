@@ -4,6 +4,7 @@ import ../../src/account
 import ../../src/people
 import ../../src/roster { ListedMaintainer }
 import ./layout { Shell }
+import ./name { Name }
 import ./roster_dialogs { AdmitDialog }
 import ./roster_table { RosterTable }
 
@@ -50,7 +51,7 @@ view Newcomers(companies: List<Text>) {
           <li>
             <Avatar name={person.name}/>
             <div>
-              <bdi>{person.name}</bdi>
+              <Name name={person.name}/>
               <small>
                 {person.email}
                 if person.is_invited { " · invited" }

@@ -10,6 +10,7 @@ import ../../share/names { isolated }
 import ../../src/maintainer { Standing }
 import ../../src/roster { ListedMaintainer }
 import ./employers { EmployerTag, employer_name }
+import ./name { Name }
 import ./roster_dialogs { EmployerDialog }
 
 // What the table sorts, searches and filters by.
@@ -63,7 +64,7 @@ pub view RosterTable(maintainers: List<ListedMaintainer>, companies: List<Text>,
       person = maintainers.first_where(it => it.id == row.id) else return
       match field {
         "name" => <span class="person">
-          <Avatar name={row.name}/><bdi class="name">{row.name}</bdi>
+          <Avatar name={row.name}/><Name class="name" name={row.name}/>
         </span>
         "employer" => <EmployerTag employer={person.employer} color={person.color}/>
         "standing" => <StandingCell person={person}/>

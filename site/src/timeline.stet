@@ -6,6 +6,7 @@ import extra/prose_diff { Paragraph, Span }
 import ../../src/discussion { Deed, Entry, Thread }
 import ../../src/proposal { Wording }
 import ./corrections { EarlierWords }
+import ./name { Name }
 import ./prose { Prose }
 
 pub view Timeline(number: Int, thread: Thread, on.turn: Int, on.correct: Int) {
@@ -26,7 +27,7 @@ view Entries(number: Int, entries: List<Entry>, on.correct: Int) {
         <div>
           <p class="line">
             <span class="deed">
-              <strong><bdi>{entry.who}</bdi></strong>
+              <strong><Name name={entry.who}/></strong>
               if entry.is_former_chair { " " <span class="badge">"former chair"</span> }
               " " <Sentence deed={entry.deed}/>
             </span>
@@ -94,7 +95,7 @@ view Sentence(deed: Deed) {
     :corrected => "made a correction"
     :raised_concern(_) => "raised a concern"
     :cleared_concern(none, _, _) => "withdrew their concern"
-    :cleared_concern(some(whose), _, _) => { "cleared " <bdi>{whose}</bdi> "'s concern, as chair" }
+    :cleared_concern(some(whose), _, _) => { "cleared " <Name name={whose}/> "'s concern, as chair" }
     :reached(
       :period_started(ends_at)
     ) => "The final comment period began, to end on {locale.moment_date(ends_at)}"
