@@ -55,12 +55,12 @@ view Sentence(change: Change) {
       "renamed “" <Name name={person.name}/> "” to “" <Name name={new}/> "”"
     }
     :set_limit(:window_days, was, new) => "changed the activity window from {was} to {new} days"
-    :set_limit(
-      :comment_days, was, new,
-    ) => "changed the comment period from {was} to {new.with_noun("day", "days")}"
+    :set_limit(:comment_days, was, new) => {
+      "changed the comment period from {was} to {new.with_noun("day", "days")}"
+    }
     :set_limit(:term_days, was, new) => "changed the term from {was} to {new} days"
-    :set_limit(
-      :daily_allowance, was, new,
-    ) => "changed the daily allowance from {was.with_commas()} to {new.with_commas()}"
+    :set_limit(:daily_allowance, was, new) => {
+      "changed the daily allowance from {was.with_commas()} to {new.with_commas()}"
+    }
   }
 }

@@ -2,5 +2,7 @@
 import ../../share/names
 
 pub view Name(name: Str, ...bdi) {
-  <bdi dir={if names.reads_right_to_left(name) { "rtl" } else { "ltr" }} ...>{name}</bdi>
+  <bdi dir={if names.reads_right_to_left(name) { "rtl" } else { "ltr" }} ...>
+    {name}
+  </bdi>
 }

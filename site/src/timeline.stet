@@ -95,10 +95,12 @@ view Sentence(deed: Deed) {
     :corrected => "made a correction"
     :raised_concern(_) => "raised a concern"
     :cleared_concern(none, _, _) => "withdrew their concern"
-    :cleared_concern(some(whose), _, _) => { "cleared " <Name name={whose}/> "'s concern, as chair" }
-    :reached(
-      :period_started(ends_at)
-    ) => "The final comment period began, to end on {locale.moment_date(ends_at)}"
+    :cleared_concern(some(whose), _, _) => {
+      "cleared " <Name name={whose}/> "'s concern, as chair"
+    }
+    :reached(:period_started(ends_at)) => {
+      "The final comment period began, to end on {locale.moment_date(ends_at)}"
+    }
     :reached(:period_stopped) => "The final comment period was reset"
     :reached(:period_ended) => "The final comment period ended, with support from only one employer"
     :reached(:passed) => "The proposal passed"
