@@ -2,14 +2,11 @@
 import server/access_test { Customer }
 import server/scenarios { TestClient, anonymous, checkpoint }
 import server/two_worlds
-import ./account { joined, mailed_code }
 import ./main { play }
-import ./people { id_of }
-import ./revising { revise }
-import ./rolls
-import ./roster { admitted, the_chair }
-import ./taking_part { all_endorse }
+import ./people
 import ./reset
+import ./scenes { admitted, all_endorse, id_of, joined, mailed_code, post, revise, the_chair }
+import ./taking_part
 
 // Maintainers all work on the same data, so what's tested is who is kept out of it.
 test "each route refuses those that it isn't for" with scenarios {
@@ -93,9 +90,9 @@ fn set_up_users(name: Str) -> Customer {
 
 // Gives each route a proposal or a concern to work on.
 fn take_part(author: TestClient) {
-  number = rolls.post(author)
+  number = post(author)
   revise(author, "Nowhere.", number)
   all_endorse([author], number)
   author.send(Server.taking_part.raise_concern(number, "No."))
-  _ = rolls.post(author)
+  _ = post(author)
 }

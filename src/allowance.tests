@@ -1,24 +1,14 @@
 import test_tabs { css }
-import server/scenarios { TestClient, checkpoint, kill, start, wait }
-import ./account { joined, rename_to }
-import ./change_log { log_read_by }
+import server/scenarios { checkpoint, kill, start, wait }
 import ./main { play }
 import ./proposals
-import ./revising { revise }
-import ./rolls
-import ./roster { the_chair }
-import ./taking_part { all_endorse, three_with_a_proposal }
+import ./scenes {
+  all_endorse, comment, joined, log_read_by, post, rename_to, revise, set_allowance, the_chair,
+  three_with_a_proposal,
+}
+import ./taking_part
 
 const spent = "You've used up today's allowance. It renews at midnight UTC."
-
-pub fn set_allowance(new: Allowance) {
-  saved = the_chair().send(Server.allowance.current())
-  _ = the_chair().send(Server.allowance.change(Edit.of(saved, new)))
-}
-
-pub fn comment(client: TestClient, times: Int = 1) {
-  for _ in 0..times { client.send(Server.taking_part.comment(1, "Me too.")) }
-}
 
 fn until_midnight() -> Duration { Duration.from_ms(24h.ms() - checkpoint().at % 24h.ms()) }
 
@@ -61,7 +51,7 @@ test "six kinds of request each use one if they're accepted, and the rest are fr
     ann.send(Server.taking_part.take_back(1))
     ann.send(Server.taking_part.clear_concern(1, 0, none))
     expect comment(ann) fails e and e.message == spent
-    expect rolls.post(ann) fails e and e.message == spent
+    expect post(ann) fails e and e.message == spent
     expect revise(ann, "Somewhere.") fails e and e.message == spent
     expect rename_to(ann, "Ann") fails e and e.message == spent
     expect all_endorse([ann]) fails e and e.message == spent
@@ -69,8 +59,8 @@ test "six kinds of request each use one if they're accepted, and the rest are fr
     ann.send(Server.taking_part.withdraw(1, "Never mind."))
 
     set_allowance(21)
-    _ = rolls.post(ann)
-    expect rolls.post(ann) fails e and e.message == spent
+    _ = post(ann)
+    expect post(ann) fails e and e.message == spent
     ann.send(Server.taking_part.raise_concern(2, "No."))
   })
 }

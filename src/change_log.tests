@@ -1,24 +1,19 @@
 import calls { Edit }
 import test_tabs { css }
-import server/scenarios { TestClient, wait }
-import ./account { joined, rename_to }
+import server/scenarios { wait }
 import ./main { play }
-import ./people { admitted_invitee }
-import ./roster { admitted, listed, record_at, the_chair }
-import ./taking_part { three_with_a_proposal }
+import ./people
+import ./roster
+import ./scenes {
+  admitted, admitted_invitee, joined, listed, log_read_by, record_at, rename_to, the_chair,
+  three_with_a_proposal,
+}
 import ./time_limits { Limits }
 
 fn set_limits(window_days: Int, comment_days: Int) {
   saved = the_chair().send(Server.time_limits.current())
   _ = the_chair()
     .send(Server.time_limits.change(Edit.of(saved, Limits { ..saved, window_days, comment_days })))
-}
-
-pub fn log_read_by(reader: TestClient) -> List<Text> {
-  tab = reader.open_tab("/log")
-  sentences = tab.texts(css(".change"))
-  tab.close()
-  sentences
 }
 
 test "maintainers see what the chair did to the roster and the limits" with scenarios, test_tabs {

@@ -1,17 +1,17 @@
 // Correcting what one wrote in a discussion. Hours and days count from the posting of #1.
-import calls { Edit }
+import calls
 import test_tabs { BrowserTab, css }
 import server/scenarios { TestClient, becomes_true, checkpoint, kill, start, stored_rows, wait }
-import ./account { joined, signed_in }
-import ./allowance { comment, set_allowance }
-import ./discussion { Deed, Entry }
-import ./lapsing { endorse, five_with_a_proposal, mails, object, period_end, wait_until }
+import ./discussion { Entry }
 import ./main { play }
 import ./proposal { Remark }
 import ./proposals
-import ./rolls
-import ./roster { admitted, listed, the_chair }
-import ./taking_part { outcome }
+import ./roster
+import ./scenes {
+  admitted, comment, correct, endorse, five_with_a_proposal, joined, listed, mails, object, outcome,
+  period_end, post, set_allowance, signed_in, the_chair, wait_until,
+}
+import ./taking_part
 
 fn entries(number: Int = 1) -> List<Entry> {
   the_chair().send(Server.discussion.thread(number)).entries
@@ -21,11 +21,6 @@ fn entries(number: Int = 1) -> List<Entry> {
 fn say(writer: TestClient, text: Remark, number: Int = 1) -> Int {
   writer.send(Server.taking_part.comment(number, text))
   entries(number).last()?.position else panic("it was saved")
-}
-
-pub fn correct(writer: TestClient, position: Int, was: Remark, new: Remark, number: Int = 1) {
-  saved = writer.send(Server.taking_part.correct(number, position, Edit.of(was, new)))
-  expect saved == new
 }
 
 fn may_correct(reader: TestClient, position: Int) -> Bool {
@@ -106,7 +101,7 @@ test "a correction counts as taking part" with scenarios {
     correct(signed_in("Bo"), position, "A", "B")
     wait_until(day_0 + 24h * 90 + 10h)
     flo = admitted("Flo", "Cedar")
-    roll = flo.send(Server.proposals.one(rolls.post(flo))).summary.roll
+    roll = flo.send(Server.proposals.one(post(flo))).summary.roll
     expect roll.delegations.flat_map(it => it.seats.map(seat => seat.name)).sorted()
       == ["Bo", "Flo"]
   })
@@ -167,7 +162,7 @@ test "a correction changes only its own entry, on its own proposal" with scenari
   play(() => {
     _ = five_with_a_proposal()
     bo = signed_in("Bo")
-    other = rolls.post(bo)
+    other = post(bo)
     expect [say(bo, "A"), say(bo, "A"), say(bo, "A", other)] == [1, 2, 1]
     correct(bo, 1, "A", "B")
     expect entries().map(it => it.is_corrected) == [false, true, false, false]

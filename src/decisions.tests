@@ -1,9 +1,8 @@
 import test_tabs { css }
 import server/scenarios { wait }
 import ./main { play }
-import ./rolls
-import ./roster { admitted }
-import ./taking_part { all_endorse }
+import ./scenes { admitted, all_endorse, post }
+import ./taking_part
 
 test "the record lists what has been decided, newest first, and nothing that's open"
     with scenarios, test_tabs {
@@ -14,7 +13,7 @@ test "the record lists what has been decided, newest first, and nothing that's o
     expect at_first.has_text(css("main"), "Nothing has been decided yet.")
     at_first.close()
 
-    _ = (rolls.post(bo, "Use spaces"), rolls.post(ann, "Use tabs"), rolls.post(cy, "Use both"))
+    _ = (post(bo, "Use spaces"), post(ann, "Use tabs"), post(cy, "Use both"))
     all_endorse([ann, bo, cy], 2)
     wait(48h)
     bo.send(Server.taking_part.withdraw(1, "Tabs are winning."))

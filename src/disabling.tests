@@ -1,14 +1,15 @@
 // Nobody is shut out unseen.
 import test_tabs { css }
 import server/scenarios { checkpoint, set_peer, wait }
-import ./account { joined, signed_in }
-import ./change_log { log_read_by }
-import ./lapsing { endorse, five_with_a_proposal, mails }
+import ./account
 import ./main { play }
-import ./people { id_of }
-import ./roster { listed, the_chair }
-import ./taking_part { outcome }
+import ./people
 import ./proposals
+import ./roster
+import ./scenes {
+  endorse, five_with_a_proposal, id_of, invited, listed, log_read_by, mails, outcome, signed_in,
+  the_chair,
+}
 
 fn set_disabled(name: Str, is_disabled: Bool) {
   chair = the_chair()
@@ -73,7 +74,7 @@ test "a disabling leaves seats and a running period alone" with scenarios {
 
 test "someone who isn't a maintainer is neither logged nor mailed about" with scenarios, test_tabs {
   play(() => {
-    _ = people.invited("new", each(:member, :chair))
+    _ = invited("new", each(:member, :chair))
     since = checkpoint()
     for is_disabled in [true, false] { set_disabled("new", is_disabled) }
     expect log_read_by(the_chair()).is_empty() and mails(since, "", ["new"]) == [0]

@@ -1,12 +1,12 @@
 import test_tabs { BrowserTab, css }
 import server/scenarios { becomes_true, wait }
-import ./allowance { set_allowance }
 import ./main { play }
 import ./proposals
-import ./revising { revise }
-import ./rolls
-import ./roster { listed, the_chair }
-import ./taking_part { all_endorse, three_with_a_proposal }
+import ./roster
+import ./scenes {
+  all_endorse, listed, post, revise, set_allowance, the_chair, three_with_a_proposal,
+}
+import ./taking_part
 
 test "a comment keeps its author active, and doesn't hold up the period" with scenarios {
   play(() => {
@@ -29,7 +29,7 @@ test "the chair can comment, but a retiree can't on a proposal that opened witho
   play(() => {
     (ann, bo, _) = three_with_a_proposal()
     the_chair().send(Server.roster.retire(listed("Bo").id))
-    commenting = Server.taking_part.comment(rolls.post(ann), "Hello.")
+    commenting = Server.taking_part.comment(post(ann), "Hello.")
     the_chair().send(commenting)
     expect bo.send(commenting) fails e and e.message == "Only a current maintainer can comment."
     expect not bo.send(Server.discussion.thread(2)).may_comment
@@ -54,7 +54,7 @@ test "a history's pages have each entry once, with the right versions" with scen
     ((ann, _, _), size) = (three_with_a_proposal(), each(1, 50, 51, 101))
     set_allowance(200)
     for version in 2..=size { revise(ann, "Version {version}.") }
-    _ = rolls.post(ann)
+    _ = post(ann)
     revise(ann, "Another proposal's.", number: 2)
 
     pages = List.filled_by(size.ceil_div(50), back => ann.send(Server.discussion.thread(1, back)))

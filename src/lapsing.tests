@@ -1,47 +1,14 @@
 // What happens at the end of a term. Days count from the posting of the first proposal.
 import test_tabs { css }
-import server/scenarios { Checkpoint, TestClient, checkpoint, kill, move_clock, start, wait }
-import ./account { signed_in }
+import server/scenarios { checkpoint, kill, move_clock, start, wait }
 import ./discussion { Deed }
 import ./main { play }
 import ./proposals
-import ./revising { revise }
-import ./rolls
-import ./roster { admitted, record_at, the_chair }
-import ./taking_part { all_endorse, outcome }
-import ./time_limits { set_term }
-
-pub const everyone: [Str] = ["Ann", "Bo", "Cy", "Di", "Ed"]
-
-// Returns the moment at which Ann posts.
-pub fn five_with_a_proposal() -> Moment {
-  (ann, _, _) = (admitted("Ann", "Acme"), admitted("Bo", "Acme"), admitted("Cy", "Birch"))
-  _ = (admitted("Di"), admitted("Ed"))
-  ann.send(Server.proposals.one(rolls.post(ann))).summary.opened_at
+import ./scenes {
+  endorse, five_with_a_proposal, mails, object, outcome, period_end, post, record_at, revise,
+  set_term, signed_in, the_chair, wait_until,
 }
-
-pub fn wait_until(moment: Moment) { wait(moment - Moment.from_ms(checkpoint().at)) }
-
-// A session doesn't last a term, so these sign in afresh.
-pub fn endorse(names: [Str], number: Int = 1) { all_endorse(names.map(signed_in), number) }
-
-pub fn object(name: Str, text: Str = "No.", number: Int = 1) {
-  signed_in(name).send(Server.taking_part.raise_concern(number, text))
-}
-
-pub fn period_end(number: Int = 1) -> Moment {
-  period = the_chair().send(Server.proposals.one(number)).summary.progress.period
-  :running(ends_at) = period else panic("no comment period is running")
-  ends_at
-}
-
-// How many mails with these words each of them has had.
-pub fn mails(since: Checkpoint, words: Str, names: [Str] = everyone) -> List<Int> {
-  wait(10s)
-  names.map(name => {
-    since.outgoing_calls("MAIL {name}@example.com").count(it => it.body.contains(words))
-  })
-}
+import ./taking_part
 
 fn last_entries(count: Int) -> List<(Deed, Moment)> {
   entries = the_chair().send(Server.discussion.thread(1)).entries
@@ -150,7 +117,7 @@ test "a proposal keeps its term through a new limit and a revision" with scenari
     wait_until(day_0 + 24h * 5)
     set_term(14)
     wait(24h)
-    day_6 = the_chair().send(Server.proposals.one(rolls.post(signed_in("Bo")))).summary.opened_at
+    day_6 = the_chair().send(Server.proposals.one(post(signed_in("Bo")))).summary.opened_at
     wait_until(day_0 + 24h * 59)
     revise(signed_in("Ann"), "Nowhere.")
     wait(24h)

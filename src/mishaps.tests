@@ -6,20 +6,18 @@ import test_tabs { css }
 import server/scenarios {
   Call, TestClient, becomes_true, checkpoint, kill, move_clock, start, wait,
 }
-import ./account { signed_in }
-import ./allowance { comment, set_allowance }
+import ./account
+import ./change_log
 import ./discussion { Deed }
-import ./lapsing { mails }
 import ./main { play }
 import ./people
 import ./proposal { Remark, Wording }
 import ./proposals
-import ./reopening { reopening_by }
-import ./revising { revise }
-import ./rolls
-import ./roster { admitted, listed, the_chair }
-import ./taking_part { all_endorse, outcome, three_with_a_proposal }
-import ./change_log
+import ./scenes {
+  admitted, all_endorse, comment, invited, listed, mails, outcome, post, reopening_by, revise,
+  set_allowance, signed_in, the_chair, three_with_a_proposal,
+}
+import ./taking_part
 
 fn deeds(reader: TestClient) -> List<Deed> {
   reader.send(Server.discussion.thread(1)).entries.map(entry => entry.deed)
@@ -50,7 +48,7 @@ test "five people endorse at once, and the period begins once" (delays: [Delay; 
   set_time_limit(5m)
   play(() => {
     voters = ["Ann", "Bo", "Cy", "Di", "Ed"].map(name => admitted(name))
-    _ = rolls.post(voters[0])
+    _ = post(voters[0])
     expect race(voters.map(endorsement), delays).all(status => status == 200)
     expect voters[0].send(Server.proposals.one(1)).summary.progress.support == 5
     expect deeds(voters[0]).count(deed => deed is :reached(_)) == 1
@@ -258,7 +256,7 @@ test "two chairs who disable someone at once leave one entry, and send one mail"
 ) with scenarios {
   set_time_limit(5m)
   play(() => {
-    (_, chairs) = (admitted("Di"), [the_chair(), people.invited("mal", :chair).0])
+    (_, chairs) = (admitted("Di"), [the_chair(), invited("mal", :chair).0])
     (disabling, since) = (Server.people.set_disabled(listed("Di").id, true), checkpoint())
     expect race(chairs.map(it => it.new_call(disabling)), delays) == [200, 200]
     log = the_chair().send(Server.change_log.page(1)).entries.map(it => it.change)

@@ -2,17 +2,17 @@
 import test_tabs { BrowserTab, css }
 import server/scenarios { checkpoint, kill, start, wait }
 import ../share/names { isolated, plain }
-import ./account { joined, rename_to, signed_in }
-import ./change_log { log_read_by }
-import ./lapsing { endorse, five_with_a_proposal }
+import ./discussion
 import ./main { play }
 import ./maintainer { company_key }
-import ./people { admitted_invitee, id_of }
+import ./people
 import ./roles { Role }
-import ./rolls
-import ./roster { listed, record_at, the_chair }
-import ./taking_part { three_with_a_proposal }
-import ./discussion
+import ./roster
+import ./scenes {
+  admitted_invitee, endorse, five_with_a_proposal, id_of, invited, joined, listed, log_read_by,
+  post, record_at, rename_to, signed_in, the_chair, three_with_a_proposal,
+}
+import ./taking_part
 
 const taken = "Another maintainer or chair has that name, or one that looks like it."
 
@@ -83,7 +83,7 @@ test "a discussion marks a former chair who was never a maintainer, whatever nam
     with scenarios, test_tabs {
   play(() => {
     ((ann, _, _), chair) = (three_with_a_proposal(), the_chair())
-    ((_, mal_id), ann_id) = (people.invited("mal", :chair), id_of(chair, "Ann"))
+    ((_, mal_id), ann_id) = (invited("mal", :chair), id_of(chair, "Ann"))
     chair.send(Server.people.set_role(ann_id, :chair))
     for name in ["mal", "chair", "Ann"] {
       signed_in(name).send(Server.taking_part.comment(1, "Me too."))
@@ -125,7 +125,7 @@ test "nor can an employer read as Acme" with scenarios, test_tabs {
     record_at("Bo", "\u{202e}emcA\u{202c}")
     expect ann.open_tab("/maintainers").texts(css(".employer")) == ["Acme", "emcA", "Birch"]
     expect log_read_by(ann)[0] == "Chair changed Bo's employer from Acme to emcA"
-    tab = ann.open_tab("/proposals/{rolls.post(ann)}")
+    tab = ann.open_tab("/proposals/{post(ann)}")
     expect tab.texts(css(".roll .employer")) == ["Acme", "emcA", "Birch"]
   })
 }
@@ -178,8 +178,8 @@ test "no name can turn any words around, on any screen or in a mail" with scenar
     for number, person in [bo, newcomer, chair] { rename_to(person, "{name}{number}") }
     for _ in 0..2 { bo.send(Server.taking_part.raise_concern(1, "No.")) }
     chair.send(Server.taking_part.clear_concern(1, 0, "Settled."))
-    bo.send(Server.taking_part.withdraw(rolls.post(bo), "Never mind."))
-    _ = rolls.post(bo)
+    bo.send(Server.taking_part.withdraw(post(bo), "Never mind."))
+    _ = post(bo)
     chair.send(Server.roster.admit(id_of(chair, "new"), :company("{name}2")))
     rename_to(joined("newer"), "{name}3")
     since = checkpoint()

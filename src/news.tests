@@ -3,16 +3,17 @@ import test_tabs
 import server/scenarios {
   Checkpoint, PeerResponse, checkpoint, kill, last_as_reply, set_peer, start, wait,
 }
-import ./account { joined, signed_in }
-import ./lapsing { endorse, five_with_a_proposal, mails, object }
+import ./account
 import ./main { play }
 import ./people
-import ./revising { revise }
-import ./rolls
-import ./roster { admitted, listed, the_chair }
-import ./taking_part { all_endorse, outcome, three_with_a_proposal }
-import ./time_limits { Limits }
 import ./proposal
+import ./roster
+import ./scenes {
+  admitted, admitted_invitee, all_endorse, endorse, five_with_a_proposal, id_of, joined, listed,
+  mails, object, outcome, post, revise, signed_in, the_chair, three_with_a_proposal,
+}
+import ./taking_part
+import ./time_limits { Limits }
 
 fn mail_count(name: Str, since: Checkpoint) -> Int {
   wait(10s)
@@ -30,7 +31,7 @@ test "a maintainer who is away hears of a proposal, its revision, its final comm
     _ = admitted("away")
     wait(24h * 100)
     (ann, bo, since) = (admitted("ann"), admitted("bo"), checkpoint())
-    _ = rolls.post(ann, "Use tabs — everywhere")
+    _ = post(ann, "Use tabs — everywhere")
     expect last_mail("away", since).contains("https://app.example/proposals/1")
     revise(ann, "Nearly everywhere.")
     expect last_mail("away", since).contains("has been revised")
@@ -46,7 +47,7 @@ test "no news goes to a newcomer, a disabled account, or someone who has turned 
     with scenarios, test_tabs {
   play(() => {
     (ann, quiet, _, _) = (admitted("ann"), admitted("quiet"), admitted("gone"), joined("new"))
-    _ = rolls.post(ann)
+    _ = post(ann)
     quiet.open_tab("/account").click("Email me about proposals")
     the_chair().send(Server.people.set_disabled(listed("gone").id, true))
     wait(1m)
@@ -62,10 +63,10 @@ test "no news goes to an address that isn't confirmed, or to a retiree with no s
     (ann, _, _, chair) = (admitted("ann"), admitted("bo"), admitted("old"), the_chair())
     chair.send(Server.roster.retire(listed("old").id))
     chair.send(Server.people.invite("typo", "typo@example.com", :member))
-    chair.send(Server.roster.admit(people.id_of(chair, "typo"), :independent))
+    chair.send(Server.roster.admit(id_of(chair, "typo"), :independent))
     wait(1m)
     since = checkpoint()
-    _ = rolls.post(ann)
+    _ = post(ann)
     expect ["bo", "old", "typo"].map(name => mail_count(name, since)) == [1, 0, 0]
   })
 }
@@ -73,7 +74,7 @@ test "no news goes to an address that isn't confirmed, or to a retiree with no s
 test "a retiree who still has a seat hears that its comment period has begun" with scenarios {
   play(() => {
     (ann, bo, _) = (admitted("ann"), admitted("bo"), admitted("old"))
-    _ = rolls.post(ann)
+    _ = post(ann)
     the_chair().send(Server.roster.retire(listed("old").id))
     wait(1m)
     since = checkpoint()
@@ -86,7 +87,7 @@ test "news waits through a mail outage and a restart" with scenarios {
   play(() => {
     (ann, _) = (admitted("ann"), admitted("bo"))
     set_peer("smtp", :down)
-    _ = rolls.post(ann)
+    _ = post(ann)
     wait(1m)
     kill()
     set_peer("smtp", :ok)
@@ -101,7 +102,7 @@ test "turning mail off also stops what's waiting to be sent" with scenarios {
   play(() => {
     (ann, bo) = (admitted("ann"), admitted("bo"))
     set_peer("smtp", :down)
-    _ = rolls.post(ann)
+    _ = post(ann)
     bo.send(Server.account.choose_mail(false))
     expect mail_after_outage("bo").is_empty()
   })
@@ -114,7 +115,7 @@ test "news that was held up is sent only if it's still true and wanted" with sce
     (ann, bo, chair) = (admitted("ann"), admitted("bo"), the_chair())
     limits = chair.send(Server.time_limits.current())
     _ = chair.send(Server.time_limits.change(Edit.of(limits, Limits { ..limits, comment_days: 1 })))
-    _ = rolls.post(ann)
+    _ = post(ann)
     cy = admitted("cy")
     set_peer("smtp", :down)
     revise(ann, "Nearly everywhere.")
@@ -191,15 +192,11 @@ test "the mail about a concern is dropped once that's cleared, or its proposal i
 test "no backlog of other news holds up the notice of a comment period" with scenarios {
   play(() => {
     (ann, bo, _) = (admitted("ann"), admitted("bo"), admitted("cy"))
-    for _ in 0..2 { all_endorse([bo], rolls.post(ann)) }
+    for _ in 0..2 { all_endorse([bo], post(ann)) }
     set_peer("smtp", :slow(20s))
     (since, floods_by_posting) = (checkpoint(), each(false, true))
     for round in 0..80 {
-      if floods_by_posting {
-        _ = rolls.post(ann)
-      } else {
-        revise(ann, "Version {round}.", number: 2)
-      }
+      if floods_by_posting { _ = post(ann) } else { revise(ann, "Version {round}.", number: 2) }
 
       if round == 40 { all_endorse([ann]) }
     }
@@ -227,12 +224,12 @@ test "so does someone who is disabled, but not an invitee, or someone whose mail
     with scenarios {
   play(() => {
     (_, quiet, later, _) = (admitted("gone"), admitted("quiet"), admitted("later"), joined("new"))
-    (_, chair) = (people.admitted_invitee("typo"), the_chair())
+    (_, chair) = (admitted_invitee("typo"), the_chair())
     quiet.send(Server.account.choose_mail(false))
     set_peer("smtp", :down)
     names = ["gone", "quiet", "later", "new", "typo"]
     for name in ["gone", "new"] {
-      chair.send(Server.people.set_disabled(people.id_of(chair, name), true))
+      chair.send(Server.people.set_disabled(id_of(chair, name), true))
     }
 
     for name in ["quiet", "later", "typo"] { chair.send(Server.roster.retire(listed(name).id)) }
@@ -331,7 +328,7 @@ test "no outage loses a notice that's still true, or sends one that isn't" with 
     wait(1m)
     set_peer("smtp", each(Trouble.all).response())
     endorse(["Ann", "Bo", "Cy"])
-    revise(ann, "Nearly everywhere.", rolls.post(ann))
+    revise(ann, "Nearly everywhere.", post(ann))
     for name in ["Di", "Ed"] { object(name, number: 2) }
     chair.send(Server.taking_part.clear_concern(2, 1, "Settled."))
     chair.send(Server.roster.retire(listed("Ed").id))

@@ -1,14 +1,14 @@
 // How a proposal gets its second employer, and what that does to its comment period.
 import test_tabs { css }
 import server/scenarios { Checkpoint, checkpoint, move_clock, wait }
-import ./account { signed_in }
 import ./decisions
 import ./discussion { Deed }
 import ./main { play }
 import ./proposals
-import ./roster { record_at, the_chair }
-import ./taking_part { all_endorse, outcome, three_with_a_proposal }
-import ./time_limits { set_term }
+import ./scenes {
+  all_endorse, outcome, record_at, set_term, signed_in, the_chair, three_with_a_proposal,
+}
+import ./taking_part
 
 fn deadline() -> Moment {
   period = the_chair().send(Server.proposals.one(1)).summary.progress.period

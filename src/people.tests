@@ -1,39 +1,9 @@
-import test_tabs { open_tab }
-import server/scenarios { TestClient, anonymous, checkpoint }
-import ./account { mailed_code, signed_in }
+import test_tabs
+import server/scenarios { anonymous, checkpoint }
 import ./main { play }
-import ./people
 import ./reset
-import ./roles { Role }
 import ./roster
-
-// Returns someone whom the chair has invited, and their account's id.
-pub fn invited(name: Str, role: Role = :member) -> (TestClient, Text) {
-  set_password(invitation_for(name, role))
-  (signed_in(name), id_of(signed_in("chair"), name))
-}
-
-// Returns the code in their invitation, which they haven't used.
-pub fn admitted_invitee(name: Str) -> Text {
-  (chair, code) = (signed_in("chair"), invitation_for(name))
-  chair.send(Server.roster.admit(id_of(chair, name), :independent))
-  code
-}
-
-pub fn invitation_for(name: Str, role: Role = :member) -> Text {
-  since = checkpoint()
-  signed_in("chair").send(Server.people.invite(name, "{name}@example.com", role))
-  mailed_code(name, since)
-}
-
-pub fn set_password(code: Str) {
-  anonymous().send(Server.reset.set_password(code, "a-password"))
-}
-
-pub fn id_of(chair: TestClient, name: Str) -> Text {
-  everyone = chair.send(Server.people.list())
-  copy (everyone.first_where(it => it.email == "{name}@example.com") else panic("not listed")).id
-}
+import ./scenes { id_of, invited, mailed_code, signed_in }
 
 test "a chair invites someone as chair, demotes them, and disables them" with scenarios, test_tabs {
   play(() => {

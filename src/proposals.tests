@@ -1,10 +1,9 @@
 // Reads back what the first screen shows.
 import test_tabs { BrowserTab, css }
 import server/scenarios { becomes_true, wait }
-import ./account { signed_in }
 import ./main { play }
-import ./roster { admitted, the_chair }
-import ./taking_part { all_endorse, three_with_a_proposal }
+import ./scenes { admitted, all_endorse, post, signed_in, the_chair, three_with_a_proposal }
+import ./taking_part
 
 fn on_card(tab: BrowserTab, number: Int, selector: Str) -> List<Text> {
   tab.texts(css("#proposal-{number} {selector}"))
@@ -15,7 +14,7 @@ test "each open proposal shows its stage, its count and what it still needs"
   play(() => {
     (ann, bo, cy) = (admitted("Ann", "Acme"), admitted("Bo", "Acme"), admitted("Cy", "Acme"))
     di = admitted("Di")
-    for title in ["Acme's own", "Closing", "Contested", "Fresh"] { _ = rolls.post(ann, title) }
+    for title in ["Acme's own", "Closing", "Contested", "Fresh"] { _ = post(ann, title) }
     all_endorse([ann, bo, cy], 1)
     wait(24h * 6)
     all_endorse([ann, bo, di], 2)
@@ -56,7 +55,7 @@ test "a proposal isn't waiting on someone whose endorsement would add nothing" w
   play(() => {
     staff = ["Ann", "Bo", "Cy", "Di"].map(name => admitted(name, "Acme"))
     ed = admitted("Ed")
-    all_endorse(staff[..3], rolls.post(ed))
+    all_endorse(staff[..3], post(ed))
     expect not staff[3].send(Server.proposals.open())[0].would_gain_from_me
     expect ed.send(Server.proposals.open())[0].would_gain_from_me
     ed.send(Server.taking_part.withdraw(1, "Never mind."))

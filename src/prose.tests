@@ -3,7 +3,7 @@ import test_tabs { BrowserTab, css }
 import server/scenarios
 import ./main { play }
 import ./proposal { Wording }
-import ./roster { admitted }
+import ./scenes { admitted }
 import ./taking_part
 
 // Ann posts these words, and also makes them a comment.

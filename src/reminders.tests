@@ -1,9 +1,11 @@
 import server/scenarios { Checkpoint, checkpoint, kill, set_peer, start, wait }
-import ./account { signed_in }
-import ./lapsing { endorse, five_with_a_proposal, mails, object, wait_until }
+import ./account
 import ./main { play }
-import ./reopening { lapsed_with_a_concern, reopen }
-import ./roster { listed, record_at, the_chair }
+import ./roster
+import ./scenes {
+  endorse, five_with_a_proposal, lapsed_with_a_concern, listed, mails, object, record_at, reopen,
+  signed_in, the_chair, wait_until,
+}
 import ./taking_part
 
 fn reminded(since: Checkpoint) -> List<Int> { mails(since, "will lapse on") }

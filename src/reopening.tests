@@ -1,45 +1,22 @@
 // Reopening a lapsed proposal. Days count from the posting of the first one.
 import calls { Seen }
 import test_tabs { css }
-import server/scenarios { TestClient, checkpoint, move_clock, wait }
-import ./account { joined, signed_in }
-import ./allowance { set_allowance }
+import server/scenarios { checkpoint, move_clock, wait }
 import ./discussion { LiveConcern }
-import ./lapsing { endorse, five_with_a_proposal, mails, object, period_end, wait_until }
 import ./main { play }
-import ./proposals { Details, Reopening }
-import ./revising { revise }
-import ./rolls { names_on }
-import ./roster { admitted, listed, the_chair }
-import ./taking_part { outcome }
-
-pub fn reopening_by(client: TestClient, number: Int = 1) -> Seen<Reopening> {
-  Seen.of(Reopening { number, roll: client.send(Server.rolls.next(true)) })
+import ./proposals { Details }
+import ./roster
+import ./scenes {
+  endorse, five_with_a_proposal, joined, lapsed_with_a_concern, listed, mails, names_on, object,
+  outcome, period_end, post, reopen, reopening_by, revise, set_allowance, signed_in, the_chair,
+  wait_until,
 }
-
-pub fn reopen(name: Str, number: Int = 1) -> Int {
-  client = signed_in(name)
-  client.send(Server.taking_part.reopen(reopening_by(client, number)))
-}
+import ./taking_part
 
 fn details(number: Int) -> Details { the_chair().send(Server.proposals.one(number)) }
 
 fn concerns(number: Int) -> List<LiveConcern> {
   the_chair().send(Server.discussion.thread(number)).concerns
-}
-
-// On day 100, #1 has lapsed with Di's concern live, and only Flo is active. Returns day 0.
-pub fn lapsed_with_a_concern() -> Moment {
-  day_0 = five_with_a_proposal()
-  endorse(["Ann", "Cy"])
-  wait(24h)
-  object("Di", "It's slow.")
-  object("Ed")
-  signed_in("Ed").send(Server.taking_part.clear_concern(1, 1, none))
-  wait_until(day_0 + 24h * 80)
-  _ = admitted("Flo", "Cedar")
-  wait_until(day_0 + 24h * 100)
-  day_0
 }
 
 test "a reopened proposal has a fresh roll, and is blocked by the concern that was live"
@@ -98,8 +75,8 @@ test "only a lapsed proposal is reopened, with its final words, even before the 
     day_0 = five_with_a_proposal()
     ann = signed_in("Ann")
     revise(ann, "Nowhere.")
-    endorse(["Ann", "Cy", "Di"], rolls.post(ann))
-    ann.send(Server.taking_part.withdraw(rolls.post(ann), "Never mind."))
+    endorse(["Ann", "Cy", "Di"], post(ann))
+    ann.send(Server.taking_part.withdraw(post(ann), "Never mind."))
     wait_until(day_0 + 24h * 60 - 1m)
     for number in 1..=3 {
       expect reopen("Bo", number) fails e and e.message == "Only a lapsed proposal can be reopened."
@@ -137,7 +114,7 @@ test "reopening uses the reopener's allowance, and a carried concern isn't its a
     _ = lapsed_with_a_concern()
     set_allowance(20)
     (bo, di) = (signed_in("Bo"), signed_in("Di"))
-    other = rolls.post(signed_in("Flo"))
+    other = post(signed_in("Flo"))
     for round in 0..20 {
       bo.send(Server.taking_part.comment(other, "Me too."))
       if round > 0 { di.send(Server.taking_part.comment(other, "Me too.")) }

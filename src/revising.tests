@@ -1,17 +1,11 @@
 // Revising and withdrawing a proposal.
-import calls { Edit, Seen }
+import calls { Seen }
 import test_tabs { css }
-import server/scenarios { TestClient, wait }
+import server/scenarios { wait }
 import ./main { play }
-import ./proposal { Wording }
 import ./proposals
-import ./roster { the_chair }
-import ./taking_part { all_endorse, outcome, three_with_a_proposal }
-
-pub fn revise(author: TestClient, body: Str, number: Int = 1) {
-  seen = author.send(Server.proposals.one(number)).wording
-  _ = author.send(Server.taking_part.revise(number, Edit.of(seen, Wording { ..seen, body })))
-}
+import ./scenes { all_endorse, outcome, revise, the_chair, three_with_a_proposal }
+import ./taking_part
 
 test "a revision clears the endorsements but no concern, and shows what changed"
     with scenarios, test_tabs {

@@ -1,23 +1,15 @@
 import calls { Edit }
-import server/scenarios { TestClient, anonymous, checkpoint, wait }
-import ./account { mailed_code, signed_in }
+import server/scenarios { anonymous, checkpoint, wait }
 import ./main { play }
-import ./people { admitted_invitee, invitation_for, set_password }
-import ./proposal { Wording }
 import ./proposals
 import ./reset
-import ./roster { admitted, listed, the_chair }
-import ./taking_part
-
-pub fn post(author: TestClient, title: Str = "Use tabs") -> Int {
-  author.send(Server.taking_part.post(Wording { title, body: "Everywhere." }))
+import ./roster
+import ./scenes {
+  admitted, admitted_invitee, invitation_for, listed, mailed_code, names_on, post, set_password,
+  signed_in, the_chair,
 }
 
 fn roll_of(number: Int) -> ShownRoll { the_chair().send(Server.proposals.one(number)).summary.roll }
-
-pub fn names_on(roll: ShownRoll) -> List<Text> {
-  roll.delegations.flat_map(it => it.seats.map(seat => seat.name)).sorted()
-}
 
 test "a roll has those who recently joined or took part, and its author" with scenarios {
   play(() => {

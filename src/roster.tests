@@ -1,17 +1,10 @@
 import test_tabs { css }
-import server/scenarios { TestClient, becomes_true, wait }
-import ./account { joined, signed_in }
+import server/scenarios { becomes_true, wait }
+import ./account
 import ./main { play }
-import ./people { admitted_invitee, id_of, set_password }
-
-pub fn the_chair() -> TestClient { signed_in("chair") }
-
-// Has someone join, and the chair admit them. With no company, they're independent.
-pub fn admitted(name: Str, company: Str? = none) -> TestClient {
-  (newcomer, chair) = (joined(name), the_chair())
-  employer: Employer = if company is some(named) { :company(named) } else { :independent }
-  chair.send(Server.roster.admit(id_of(chair, name), employer))
-  newcomer
+import ./people
+import ./scenes {
+  admitted, admitted_invitee, id_of, joined, listed, set_password, signed_in, the_chair,
 }
 
 test "a newcomer sees the maintainers only once the chair admits them" with scenarios, test_tabs {
@@ -27,18 +20,6 @@ test "a newcomer sees the maintainers only once the chair admits them" with scen
     expect chair.send(admitting) fails e and e.message == "They've already been admitted."
     expect chair.send(Server.roster.admit("nobody", :independent)) fails e and e.kind is :not_found
   })
-}
-
-// This signs in afresh, since a session only lasts 30 days.
-pub fn listed(name: Str) -> ListedMaintainer {
-  everyone = the_chair().send(Server.roster.list())
-  copy (everyone.first_where(it => it.name == name) else panic("not a maintainer"))
-}
-
-pub fn record_at(name: Str, company: Str) {
-  mover = listed(name)
-  new_job = Edit.of(mover.employer, :company(company))
-  _ = the_chair().send(Server.roster.record_employer(mover.id, new_job))
 }
 
 test "a maintainer is away after 90 days, however often they look in, until they come back"

@@ -1,26 +1,8 @@
-import server/scenarios { TestClient, kill, move_clock, start, wait }
+import server/scenarios { kill, move_clock, start, wait }
 import ./main { play }
-import ./proposal { Outcome }
-import ./rolls
-import ./roster { admitted, listed, the_chair }
-
-// Proposal 1 is Ann's. She and Bo work for Acme, and Cy for Birch.
-pub fn three_with_a_proposal() -> (TestClient, TestClient, TestClient) {
-  (ann, bo, cy) = (admitted("Ann", "Acme"), admitted("Bo", "Acme"), admitted("Cy", "Birch"))
-  _ = rolls.post(ann)
-  (ann, bo, cy)
-}
-
-pub fn all_endorse(voters: [TestClient], number: Int = 1) {
-  for voter in voters {
-    ballot = voter.send(Server.proposals.one(number)).ballot
-    voter.send(Server.taking_part.endorse(Seen.of(ballot)))
-  }
-}
-
-pub fn outcome(number: Int = 1) -> Outcome {
-  the_chair().send(Server.proposals.one(number)).summary.outcome
-}
+import ./proposals
+import ./roster
+import ./scenes { admitted, all_endorse, listed, outcome, the_chair, three_with_a_proposal }
 
 test "a proposal passes ten days after it gets a majority from two employers" with scenarios {
   play(() => {
@@ -43,7 +25,7 @@ test "two colleagues can't pass a proposal by a zero-width space in their employ
     with scenarios {
   play(() => {
     (ann, bo) = (admitted("Ann", "Red Hat"), admitted("Bo", "Red\u{200b}Hat"))
-    all_endorse([ann, bo], rolls.post(ann))
+    all_endorse([ann, bo], scenes.post(ann))
     wait(24h * 11)
     expect outcome() is :open
   })
@@ -53,7 +35,7 @@ test "nor by a curly apostrophe, a comma or a Cyrillic letter that looks Latin" 
   play(() => {
     (hers, his) = each(("O'Reilly", "O’Reilly"), ("Acme, Inc.", "Acme Inc"), ("Acme", "A\u{441}me"))
     (ann, bo) = (admitted("Ann", hers), admitted("Bo", his))
-    all_endorse([ann, bo], rolls.post(ann))
+    all_endorse([ann, bo], scenes.post(ann))
     wait(24h * 11)
     expect outcome() is :open
   })
@@ -105,7 +87,7 @@ test "a later arrival can block but not endorse, and a retiree keeps their seat"
     the_chair().send(Server.roster.retire(listed("Bo").id))
     all_endorse([bo])
     expect all_endorse([bo]) fails e and e.message == "You've already endorsed this proposal."
-    blocking = Server.taking_part.raise_concern(rolls.post(ann), "No.")
+    blocking = Server.taking_part.raise_concern(scenes.post(ann), "No.")
     expect bo.send(blocking) fails e
       and e.message == "Only a current maintainer can raise a concern."
   })

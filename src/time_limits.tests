@@ -1,11 +1,10 @@
 import test_tabs { css }
 import server/scenarios { wait }
-import ./change_log { log_read_by }
 import ./main { play }
-import ./rolls
-import ./roster { listed, the_chair }
-import ./taking_part { all_endorse, outcome, three_with_a_proposal }
 import ./proposals
+import ./scenes {
+  all_endorse, listed, log_read_by, outcome, post, the_chair, three_with_a_proposal,
+}
 
 test "the chair's new limits apply to later proposals, and not to open ones"
     with scenarios, test_tabs {
@@ -23,7 +22,7 @@ test "the chair's new limits apply to later proposals, and not to open ones"
     tab.close()
 
     all_endorse([ann, cy], 1)
-    all_endorse([ann, cy], rolls.post(ann))
+    all_endorse([ann, cy], post(ann))
 
     // The second ends sooner.
     expect ann.send(Server.proposals.open()).map(it => it.number) == [2, 1]
@@ -39,11 +38,6 @@ test "the chair's new limits apply to later proposals, and not to open ones"
     expect outcome(1) is :open and outcome(2) is :passed(_)
     expect listed("Bo").standing is :away
   })
-}
-
-pub fn set_term(term_days: TermDays) {
-  saved = the_chair().send(Server.time_limits.current())
-  _ = the_chair().send(Server.time_limits.change(Edit.of(saved, Limits { ..saved, term_days })))
 }
 
 fn days_of_term(number: Int) -> Int? {
@@ -67,7 +61,7 @@ test "the chair sets the term for later proposals, within its bounds, and that's
     tab.click("Save")
     expect log_read_by(ann)[..2]
       == ["Chair changed the term from 60 to 14 days", "Chair admitted Cy (Birch)"]
-    expect days_of_term(rolls.post(ann)) == 14 and days_of_term(1) == 60
+    expect days_of_term(post(ann)) == 14 and days_of_term(1) == 60
   })
 }
 

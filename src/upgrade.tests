@@ -4,17 +4,15 @@ import server/rules
 import server/saved_state
 import server/scenarios { checkpoint, kill, server_log, start, stored_rows, wait }
 import server/store
-import ./correcting { correct }
+import ./discussion
 import ./history { Event }
 import ./main
 import ./policy { usual_policy }
 import ./proposal { Concern, Proposal, Wording }
 import ./proposals
 import ./roles { Role }
-import ./roster { listed, the_chair }
-import ./taking_part { outcome }
+import ./scenes { correct, listed, outcome, the_chair }
 import ./state { admit_unmarked_invitee, database }
-import ./discussion
 
 fn save_old_data() {
   with saved_state.Store = database.open(state.store_options) {

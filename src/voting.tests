@@ -3,10 +3,9 @@ import calls
 import test_tabs { css }
 import server/scenarios { becomes_true, wait }
 import ./main { play }
-import ./roster { admitted, listed, the_chair }
-import ./taking_part { all_endorse, outcome, three_with_a_proposal }
-import ./rolls
 import ./proposals
+import ./roster
+import ./scenes { admitted, all_endorse, listed, outcome, post, the_chair, three_with_a_proposal }
 
 test "a proposal is posted, endorsed and passed, and shows its needs all the way"
     with scenarios, test_tabs {
@@ -68,7 +67,7 @@ test "one employer can't pass a proposal, which then needs a fresh period as wel
 test "another of the same employer's people doesn't start that fresh period" with scenarios {
   play(() => {
     (staff, ed) = (["Ann", "Bo", "Cy", "Di"].map(name => admitted(name, "Acme")), admitted("Ed"))
-    all_endorse(staff[..3], rolls.post(ed))
+    all_endorse(staff[..3], post(ed))
     wait(24h * 11)
     all_endorse(staff[3..])
     expect ed.send(Server.proposals.one(1)).summary.progress.stage is :needs_employer
@@ -79,7 +78,7 @@ test "a roll with one employer is pointed out before posting and after" with sce
   play(() => {
     (ann, _) = (admitted("Ann", "Acme"), admitted("Bo", "acme"))
     expect ann.open_tab("/new").has_text(css("aside"), "a proposal that's posted now can't pass")
-    number = rolls.post(ann)
+    number = post(ann)
     tab = admitted("Cy").open_tab("/proposals/{number}")
     expect tab.texts(css(".stage")) == ["Can't pass"]
     expect tab.texts(css(".is-blocking h3")) == ["Two employers"] and not tab.is_visible("Endorse")
