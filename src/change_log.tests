@@ -1,19 +1,12 @@
-import calls { Edit }
+import calls
 import test_tabs { css }
 import server/scenarios { wait }
 import ./main { play }
 import ./people
 import ./roster
 import ./scenes {
-  admitted, admitted_invitee, joined, listed, log_read_by, record_at, rename_to, the_chair,
-  three_with_a_proposal,
-}
-import ./time_limits { Limits }
-
-fn set_limits(window_days: Int, comment_days: Int) {
-  saved = the_chair().send(Server.time_limits.current())
-  _ = the_chair()
-    .send(Server.time_limits.change(Edit.of(saved, Limits { ..saved, window_days, comment_days })))
+  admitted, admitted_invitee, joined, listed, log_read_by, record_at, rename_to, set_limits,
+  the_chair, three_with_a_proposal,
 }
 
 test "maintainers see what the chair did to the roster and the limits" with scenarios, test_tabs {
@@ -23,7 +16,7 @@ test "maintainers see what the chair did to the roster and the limits" with scen
     chair.send(Server.roster.retire(listed("Bo").id))
     chair.send(Server.roster.reinstate(listed("Bo").id))
     record_at("Cy", "Cedar")
-    for _ in 0..2 { set_limits(90, 3) }
+    for _ in 0..2 { set_limits(window_days: 90, comment_days: 3) }
 
     expect log_read_by(ann) == [
       "Chair changed the comment period from 10 to 3 days",
@@ -54,7 +47,7 @@ test "disabling, renaming and inviting again are logged, unless they change noth
       rename_to(chair, "Maya")
       rename_to(ann, "Anna")
       rename_to(ann, "Ann")
-      set_limits(7, 1)
+      set_limits(window_days: 7, comment_days: 1)
     }
 
     rename_to(joined("Mal"), "Mallory")

@@ -8,8 +8,8 @@ import ./proposal { Remark }
 import ./proposals
 import ./roster
 import ./scenes {
-  admitted, comment, correct, endorse, five_with_a_proposal, joined, listed, mails, object, outcome,
-  period_end, post, set_allowance, signed_in, the_chair, wait_until,
+  admitted, comment, correct, endorse, five_with_a_proposal, joined, listed, mails, names_on,
+  object, outcome, period_end, post, set_allowance, signed_in, the_chair, wait_until,
 }
 import ./taking_part
 
@@ -102,8 +102,7 @@ test "a correction counts as taking part" with scenarios {
     wait_until(day_0 + 24h * 90 + 10h)
     flo = admitted("Flo", "Cedar")
     roll = flo.send(Server.proposals.one(post(flo))).summary.roll
-    expect roll.delegations.flat_map(it => it.seats.map(seat => seat.name)).sorted()
-      == ["Bo", "Flo"]
+    expect names_on(roll) == ["Bo", "Flo"]
   })
 }
 

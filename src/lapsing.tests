@@ -6,7 +6,7 @@ import ./main { play }
 import ./proposals
 import ./scenes {
   endorse, five_with_a_proposal, mails, object, outcome, period_end, post, record_at, revise,
-  set_term, signed_in, the_chair, wait_until,
+  set_limits, signed_in, the_chair, wait_until,
 }
 import ./taking_part
 
@@ -115,7 +115,7 @@ test "a proposal keeps its term through a new limit and a revision" with scenari
   play(() => {
     day_0 = five_with_a_proposal()
     wait_until(day_0 + 24h * 5)
-    set_term(14)
+    set_limits(term_days: 14)
     wait(24h)
     day_6 = the_chair().send(Server.proposals.one(post(signed_in("Bo")))).summary.opened_at
     wait_until(day_0 + 24h * 59)

@@ -14,8 +14,8 @@ import ./people
 import ./proposal { Remark, Wording }
 import ./proposals
 import ./scenes {
-  admitted, all_endorse, comment, invited, listed, mails, outcome, post, reopening_by, revise,
-  set_allowance, signed_in, the_chair, three_with_a_proposal,
+  admitted, all_endorse, comment, invited, listed, mails, outcome, period_end, post, reopening_by,
+  revise, set_allowance, signed_in, the_chair, three_with_a_proposal, wait_until,
 }
 import ./taking_part
 
@@ -142,9 +142,8 @@ test "a concern that races the deadline either blocks the proposal or is refused
   play(() => {
     (ann, bo, cy) = three_with_a_proposal()
     all_endorse([ann, cy])
-    :running(ends_at) =
-      ann.send(Server.proposals.one(1)).summary.progress.period else panic("it has a majority")
-    wait(ends_at - Moment.from_ms(checkpoint().at) - 8ms)
+    ends_at = period_end()
+    wait_until(ends_at - 8ms)
     statuses = race([bo.new_call(Server.taking_part.raise_concern(1, "Stop!"))], delays)
     wait(1m)
 

@@ -10,7 +10,7 @@ import ./roles { Role }
 import ./roster
 import ./scenes {
   admitted_invitee, endorse, five_with_a_proposal, id_of, invited, joined, listed, log_read_by,
-  post, record_at, rename_to, signed_in, the_chair, three_with_a_proposal,
+  mail_to, post, record_at, rename_to, signed_in, the_chair, three_with_a_proposal,
 }
 import ./taking_part
 
@@ -213,9 +213,9 @@ test "no name can turn any words around, on any screen or in a mail" with scenar
     tab.type("Employer's name", "1")
     expect_nothing_turned(tab)
 
-    notices = since.outgoing_calls("MAIL Bo@example.com").filter(it => it.body.contains("{letter}"))
+    notices = mail_to("Bo", since).filter(it => it.contains("{letter}"))
     expect notices.size == 2
-    mail = outside_isolates(notices.map(it => it.body).join(""))
+    mail = outside_isolates(notices.join(""))
     expect not mail.chars.list().any(it => turning.has(it)) and right_to_left_letters(mail) == 0
   })
 }

@@ -1,8 +1,6 @@
-import calls { Edit }
+import calls
 import test_tabs
-import server/scenarios {
-  Checkpoint, PeerResponse, checkpoint, kill, last_as_reply, set_peer, start, wait,
-}
+import server/scenarios { Checkpoint, PeerResponse, checkpoint, kill, set_peer, start, wait }
 import ./account
 import ./main { play }
 import ./people
@@ -10,19 +8,14 @@ import ./proposal
 import ./roster
 import ./scenes {
   admitted, admitted_invitee, all_endorse, endorse, five_with_a_proposal, id_of, joined, listed,
-  mails, object, outcome, post, revise, signed_in, the_chair, three_with_a_proposal,
+  mail_to, mails, object, outcome, post, relay_returns, revise, set_limits, signed_in, the_chair,
+  three_with_a_proposal,
 }
 import ./taking_part
-import ./time_limits { Limits }
-
-fn mail_count(name: Str, since: Checkpoint) -> Int {
-  wait(10s)
-  since.outgoing_calls("MAIL {name}@example.com").size
-}
 
 fn last_mail(name: Str, since: Checkpoint) -> Text {
   wait(10s)
-  copy last_as_reply(since.outgoing_calls("MAIL {name}@example.com")).body
+  mail_to(name, since).last() else panic("none was sent")
 }
 
 test "a maintainer who is away hears of a proposal, its revision, its final comment and its passing"
@@ -39,7 +32,7 @@ test "a maintainer who is away hears of a proposal, its revision, its final comm
     expect last_mail("away", since).contains("raise it before Sat, 19 Jun 2027 09:00")
     wait(240h)
     expect last_mail("away", since).contains("Proposal #1 has passed.")
-    expect mail_count("away", since) == 4 and mail_count("ann", since) == 2
+    expect mails(since, "", ["away", "ann"]) == [4, 2]
   })
 }
 
@@ -53,7 +46,7 @@ test "no news goes to a newcomer, a disabled account, or someone who has turned 
     wait(1m)
     since = checkpoint()
     all_endorse([ann, quiet])
-    expect ["ann", "quiet", "gone", "new"].map(name => mail_count(name, since)) == [1, 0, 0, 0]
+    expect mails(since, "", ["ann", "quiet", "gone", "new"]) == [1, 0, 0, 0]
   })
 }
 
@@ -67,7 +60,7 @@ test "no news goes to an address that isn't confirmed, or to a retiree with no s
     wait(1m)
     since = checkpoint()
     _ = post(ann)
-    expect ["bo", "old", "typo"].map(name => mail_count(name, since)) == [1, 0, 0]
+    expect mails(since, "", ["bo", "old", "typo"]) == [1, 0, 0]
   })
 }
 
@@ -79,7 +72,7 @@ test "a retiree who still has a seat hears that its comment period has begun" wi
     wait(1m)
     since = checkpoint()
     all_endorse([ann, bo])
-    expect mail_count("old", since) == 1
+    expect mails(since, "", ["old"]) == [1]
   })
 }
 
@@ -94,7 +87,7 @@ test "news waits through a mail outage and a restart" with scenarios {
     since = checkpoint()
     start([])
     wait(15m)
-    expect mail_count("bo", since) == 1
+    expect mails(since, "", ["bo"]) == [1]
   })
 }
 
@@ -104,7 +97,7 @@ test "turning mail off also stops what's waiting to be sent" with scenarios {
     set_peer("smtp", :down)
     _ = post(ann)
     bo.send(Server.account.choose_mail(false))
-    expect mail_after_outage("bo").is_empty()
+    expect mail_to("bo", relay_returns(then_wait: 15m)).is_empty()
   })
 }
 
@@ -113,8 +106,7 @@ type Meanwhile = nothing | mail_off | retirement | concern | new_period | withdr
 test "news that was held up is sent only if it's still true and wanted" with scenarios {
   play(() => {
     (ann, bo, chair) = (admitted("ann"), admitted("bo"), the_chair())
-    limits = chair.send(Server.time_limits.current())
-    _ = chair.send(Server.time_limits.change(Edit.of(limits, Limits { ..limits, comment_days: 1 })))
+    set_limits(comment_days: 1)
     _ = post(ann)
     cy = admitted("cy")
     set_peer("smtp", :down)
@@ -146,17 +138,9 @@ test "news that was held up is sent only if it's still true and wanted" with sce
       }
     }
 
-    got = mail_after_outage("cy")
+    got = mail_to("cy", relay_returns(then_wait: 15m))
     expect got.size == expected.size and expected.all(words => got.any(it => it.contains(words)))
   })
-}
-
-fn mail_after_outage(name: Str) -> List<Text> {
-  wait(1m)
-  since = checkpoint()
-  set_peer("smtp", :ok)
-  wait(15m)
-  since.outgoing_calls("MAIL {name}@example.com").map(sent => sent.body)
 }
 
 test "an author hears of others' concerns, and an objector of others' clearing theirs"
@@ -166,12 +150,12 @@ test "an author hears of others' concerns, and an objector of others' clearing t
     wait(1m)
     since = checkpoint()
     for objector in [ann, bo, cy] { objector.send(Server.taking_part.raise_concern(1, "No.")) }
-    expect ["Ann", "Bo", "Cy"].map(name => mail_count(name, since)) == [2, 0, 0]
+    expect mails(since, "", ["Ann", "Bo", "Cy"]) == [2, 0, 0]
     expect last_mail("Ann", since).starts_with("Proposal #1 has a new blocking concern.")
 
     bo.send(Server.taking_part.clear_concern(1, 1, none))
     the_chair().send(Server.taking_part.clear_concern(1, 2, "Settled."))
-    expect ["Ann", "Bo", "Cy"].map(name => mail_count(name, since)) == [2, 0, 1]
+    expect mails(since, "", ["Ann", "Bo", "Cy"]) == [2, 0, 1]
     expect last_mail("Cy", since).contains("A chair cleared that")
   })
 }
@@ -185,7 +169,7 @@ test "the mail about a concern is dropped once that's cleared, or its proposal i
     cy.send(Server.taking_part.clear_concern(1, 1, none))
     is_withdrawn = each(false, true)
     if is_withdrawn { ann.send(Server.taking_part.withdraw(1, "Never mind.")) }
-    expect mail_after_outage("Ann").size == if is_withdrawn { 0 } else { 1 }
+    expect mail_to("Ann", relay_returns(then_wait: 15m)).size == if is_withdrawn { 0 } else { 1 }
   })
 }
 
@@ -202,8 +186,7 @@ test "no backlog of other news holds up the notice of a comment period" with sce
     }
 
     wait(90s)
-    expect since.outgoing_calls("MAIL cy@example.com")
-      .any(sent => sent.body.starts_with("Proposal #1 has a majority."))
+    expect mail_to("cy", since).any(text => text.starts_with("Proposal #1 has a majority."))
   })
 }
 
@@ -214,7 +197,7 @@ test "whoever is retired gets one mail, even if they're reinstated before it's s
     set_peer("smtp", :down)
     for _ in 0..2 { chair.send(Server.roster.retire(listed("bo").id)) }
     chair.send(Server.roster.reinstate(listed("bo").id))
-    expect mail_after_outage("bo")
+    expect mail_to("bo", relay_returns(then_wait: 15m))
         .map(it => it.contains("retired you as a maintainer on Mon, 01 Mar 2027"))
       == [true]
   })
@@ -235,9 +218,9 @@ test "so does someone who is disabled, but not an invitee, or someone whose mail
     for name in ["quiet", "later", "typo"] { chair.send(Server.roster.retire(listed(name).id)) }
     later.send(Server.account.choose_mail(false))
 
-    since = checkpoint()
-    expect mail_after_outage("gone").map(it => it.starts_with("Chair disabled your")) == [true]
-    expect names.map(name => mail_count(name, since)) == [1, 0, 0, 0, 0]
+    since = relay_returns(then_wait: 15m)
+    expect mail_to("gone", since).map(it => it.starts_with("Chair disabled your")) == [true]
+    expect mails(since, "", names) == [1, 0, 0, 0, 0]
   })
 }
 
@@ -247,14 +230,6 @@ test "a title can't have a line break" {
 }
 
 // ## Long outages
-
-// Ends the outage, and returns when it did, an hour later.
-fn relay_returns() -> Checkpoint {
-  since = checkpoint()
-  set_peer("smtp", :ok)
-  wait(1h)
-  since
-}
 
 fn endorse_and_retire_in_outage() {
   _ = five_with_a_proposal()

@@ -1,38 +1,28 @@
 // How a proposal gets its second employer, and what that does to its comment period.
 import test_tabs { css }
-import server/scenarios { Checkpoint, checkpoint, move_clock, wait }
+import server/scenarios { checkpoint, move_clock, wait }
 import ./decisions
 import ./discussion { Deed }
 import ./main { play }
 import ./proposals
 import ./scenes {
-  all_endorse, outcome, record_at, set_term, signed_in, the_chair, three_with_a_proposal,
+  all_endorse, mails, outcome, period_end, record_at, set_limits, signed_in, the_chair,
+  three_with_a_proposal,
 }
 import ./taking_part
 
-fn deadline() -> Moment {
-  period = the_chair().send(Server.proposals.one(1)).summary.progress.period
-  :running(ends_at) = period else panic("no comment period is running")
-  ends_at
-}
+const the_three: [Str] = ["Ann", "Bo", "Cy"]
 
 fn milestones() -> List<Deed> {
   entries = the_chair().send(Server.discussion.thread(1)).entries
   entries.map(entry => entry.deed).filter(deed => deed is :reached(_))
 }
 
-fn all_were_mailed_once(since: Checkpoint, words: Str) -> Bool {
-  wait(10s)
-  ["Ann", "Bo", "Cy"].all(name => {
-    since.outgoing_calls("MAIL {name}@example.com").map(it => it.body.contains(words)) == [true]
-  })
-}
-
 test "a second employer that comes during the period restarts nothing" with scenarios {
   play(() => {
     (ann, bo, cy) = three_with_a_proposal()
     all_endorse([ann, bo])
-    day_10 = deadline()
+    day_10 = period_end()
     wait(24h * 9)
     all_endorse([cy])
     wait(24h)
@@ -43,16 +33,17 @@ test "a second employer that comes during the period restarts nothing" with scen
 test "one that comes 340 days after it starts a fresh period, in which anyone can object"
     with scenarios {
   play(() => {
-    set_term(365)
+    set_limits(term_days: 365)
     (ann, bo, _) = three_with_a_proposal()
     all_endorse([ann, bo])
-    day_10 = deadline()
+    day_10 = period_end()
     wait(24h * 350)
     since = checkpoint()
     all_endorse([signed_in("Cy")])
     expect outcome() is :open
-    expect all_were_mailed_once(since, "raise it before Thu, 24 Feb 2028 09:00")
-    day_360 = deadline()
+    expect mails(since, "raise it before Thu, 24 Feb 2028 09:00", the_three) == [1, 1, 1]
+    expect mails(since, "", the_three) == [1, 1, 1]
+    day_360 = period_end()
     expect milestones() == [
       :reached(:period_started(day_10)),
       :reached(:period_ended),
@@ -78,7 +69,7 @@ test "endorsers who have become colleagues wait for a second employer, and then 
   play(() => {
     (ann, bo, cy) = three_with_a_proposal()
     all_endorse([ann, cy])
-    day_10 = deadline()
+    day_10 = period_end()
     wait(24h * 4)
     record_at("Cy", "Acme")
     wait(24h * 6)
@@ -95,8 +86,9 @@ test "endorsers who have become colleagues wait for a second employer, and then 
     wait(48h)
     since = checkpoint()
     record_at("Cy", "Birch")
-    expect all_were_mailed_once(since, "raise it before Tue, 23 Mar 2027 09:00")
-    day_22 = deadline()
+    expect mails(since, "raise it before Tue, 23 Mar 2027 09:00", the_three) == [1, 1, 1]
+    expect mails(since, "", the_three) == [1, 1, 1]
+    day_22 = period_end()
     wait(240h)
     expect outcome() == :passed(day_22)
     expect milestones() == [
@@ -112,7 +104,7 @@ test "a move that's undone during the period restarts nothing" with scenarios {
   play(() => {
     (ann, _, cy) = three_with_a_proposal()
     all_endorse([ann, cy])
-    day_10 = deadline()
+    day_10 = period_end()
     for company in ["Acme", "Cedar"] {
       wait(24h * 4)
       record_at("Cy", company)
@@ -128,7 +120,7 @@ test "a move that's recorded after the deadline is too late, whether or not the 
   play(() => {
     (ann, _, cy) = three_with_a_proposal()
     all_endorse([ann, cy])
-    day_10 = deadline()
+    day_10 = period_end()
     if each(true, false) { wait(240h) } else { move_clock(240h) }
     record_at("Cy", "Acme")
     expect outcome() == :passed(day_10)

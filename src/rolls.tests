@@ -5,8 +5,8 @@ import ./proposals
 import ./reset
 import ./roster
 import ./scenes {
-  admitted, admitted_invitee, invitation_for, listed, mailed_code, names_on, post, set_password,
-  signed_in, the_chair,
+  admitted, admitted_invitee, invitation_for, listed, mail_to, mailed_code, names_on, post,
+  set_password, signed_in, the_chair,
 }
 
 fn roll_of(number: Int) -> ShownRoll { the_chair().send(Server.proposals.one(number)).summary.roll }
@@ -64,7 +64,7 @@ test "an invitee has no seat until they accept, which counts as joining as a res
 
     // Cy hears of the posting, and both get its reminder and hear of its lapse.
     expect since.outgoing_calls("MAIL").size == 5
-    expect ["Ann", "Cy"].map(name => since.outgoing_calls("MAIL {name}@example.com").size) == [2, 3]
+    expect ["Ann", "Cy"].map(name => mail_to(name, since).size) == [2, 3]
 
     set_password(invitation_for("di"))  // Her first invitation only lasted a week.
     wait(24h * 50)

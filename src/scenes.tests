@@ -6,14 +6,15 @@
 import calls { Edit, Seen }
 import test_tabs { BrowserTab, css }
 import server/scenarios {
-  Checkpoint, Reply, TestClient, anonymous, as_user, becomes_true, checkpoint, last_as_reply, wait,
+  Checkpoint, Reply, TestClient, anonymous, as_user, becomes_true, checkpoint, last_as_reply,
+  set_peer, wait,
 }
 import ../share/joining { anyone_may_join }
 import ./account
 import ./allowance
 import ./maintainer { Employer }
 import ./people
-import ./policy { Allowance, TermDays }
+import ./policy { Allowance }
 import ./proposal { Outcome, Remark, Wording }
 import ./proposals { Reopening }
 import ./reset
@@ -156,9 +157,17 @@ pub fn record_at(name: Str, company: Str) {
   _ = the_chair().send(Server.roster.record_employer(mover.id, new_job))
 }
 
-pub fn set_term(term_days: TermDays) {
-  saved = the_chair().send(Server.time_limits.current())
-  _ = the_chair().send(Server.time_limits.change(Edit.of(saved, Limits { ..saved, term_days })))
+// Any that's left out stays as it is.
+pub fn set_limits(window_days: Int? = none, comment_days: Int? = none, term_days: Int? = none) {
+  chair = the_chair()
+  saved = chair.send(Server.time_limits.current())
+  new = Limits {
+    window_days: window_days else saved.window_days,
+    comment_days: comment_days else saved.comment_days,
+    term_days: term_days else saved.term_days,
+  }
+
+  _ = chair.send(Server.time_limits.change(Edit.of(saved, new)))
 }
 
 pub fn set_allowance(new: Allowance) {
@@ -234,8 +243,7 @@ pub fn names_on(roll: ShownRoll) -> List<Text> {
 
 // ## Mail
 
-// Returns the code in the newest mail to them, which starts with that or with a link that ends in
-// it.
+// Their newest mail starts with a code, or with a link that ends in one.
 pub fn mailed_code(name: Str, since: Checkpoint) -> Text {
   to_them: Text = "MAIL {name.lower_ascii()}@example.com"
   expect becomes_true(20s, () => not since.outgoing_calls(to_them).is_empty())
@@ -243,10 +251,23 @@ pub fn mailed_code(name: Str, since: Checkpoint) -> Text {
   Text(line.cut('#').1 else line)
 }
 
-// How many mails with these words each of them has had.
+// The text of each mail that they've had, oldest first.
+pub fn mail_to(name: Str, since: Checkpoint) -> List<Text> {
+  since.outgoing_calls("MAIL {name}@example.com").map(sent => sent.body)
+}
+
+// Lets what's on its way arrive, and counts the mails with these words that each of them has had.
+// With "", it counts them all.
 pub fn mails(since: Checkpoint, words: Str, names: [Str] = all_five) -> List<Int> {
   wait(10s)
-  names.map(name => {
-    since.outgoing_calls("MAIL {name}@example.com").count(it => it.body.contains(words))
-  })
+  names.map(name => mail_to(name, since).count(text => text.contains(words)))
+}
+
+// Ends an outage once what's waiting has been tried, and waits. Returns when it ended.
+pub fn relay_returns(then_wait: Duration = 1h) -> Checkpoint {
+  wait(1m)
+  since = checkpoint()
+  set_peer("smtp", :ok)
+  wait(then_wait)
+  since
 }

@@ -2,7 +2,9 @@ import server/scenarios { kill, move_clock, start, wait }
 import ./main { play }
 import ./proposals
 import ./roster
-import ./scenes { admitted, all_endorse, listed, outcome, the_chair, three_with_a_proposal }
+import ./scenes {
+  admitted, all_endorse, listed, outcome, period_end, the_chair, three_with_a_proposal,
+}
 
 test "a proposal passes ten days after it gets a majority from two employers" with scenarios {
   play(() => {
@@ -108,8 +110,7 @@ test "a period that ends while the server is down is dated by its deadline" with
   play(() => {
     (ann, _, cy) = three_with_a_proposal()
     all_endorse([ann, cy])
-    :running(ends_at) =
-      ann.send(Server.proposals.one(1)).summary.progress.period else panic("it has a majority")
+    ends_at = period_end()
     kill()
     move_clock(24h * 14)
     start([])

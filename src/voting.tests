@@ -4,8 +4,7 @@ import test_tabs { css }
 import server/scenarios { becomes_true, wait }
 import ./main { play }
 import ./proposals
-import ./roster
-import ./scenes { admitted, all_endorse, listed, outcome, post, the_chair, three_with_a_proposal }
+import ./scenes { admitted, all_endorse, outcome, post, record_at, three_with_a_proposal }
 
 test "a proposal is posted, endorsed and passed, and shows its needs all the way"
     with scenarios, test_tabs {
@@ -94,23 +93,21 @@ test "the page warns when a change of job leaves all the support with one employ
     all_endorse([ann])
     expect not bo.send(Server.proposals.one(1)).supporters_are_now_colleagues
     all_endorse([cy])
-    (tab, mover) = (bo.open_tab("/proposals/1"), listed("Cy"))
+    tab = bo.open_tab("/proposals/1")
     expect not tab.has_text(css("aside"), "now all work for one employer")
-    new_job = calls.Edit.of(mover.employer, :company("Acme"))
-    _ = the_chair().send(Server.roster.record_employer(mover.id, new_job))
+    record_at("Cy", "Acme")
     expect becomes_true(10s, () => tab.has_text(css("aside"), "now all work for one employer"))
   })
 }
 
 test "the page says who has moved, even if they haven't endorsed" with scenarios, test_tabs {
   play(() => {
-    ((ann, bo, cy), mover) = (three_with_a_proposal(), listed("Cy"))
+    (ann, bo, cy) = three_with_a_proposal()
     earlier = bo.open_tab("/proposals/1")
     expect earlier.count(css("aside .alert")) == 0
     earlier.close()
 
-    new_job = calls.Edit.of(mover.employer, :company("Acme"))
-    _ = the_chair().send(Server.roster.record_employer(mover.id, new_job))
+    record_at("Cy", "Acme")
     all_endorse([ann, bo])
     wait(each(0s, 24h * 11))
     for reader in [bo, cy] {
