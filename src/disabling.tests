@@ -3,17 +3,11 @@ import test_tabs { css }
 import server/scenarios { checkpoint, set_peer, wait }
 import ./account
 import ./main { play }
-import ./people
 import ./proposals
 import ./roster
 import ./scenes {
-  endorse, five_with_a_proposal, id_of, invited, listed, log_read_by, mails, outcome, signed_in,
-  the_chair,
-}
-
-fn set_disabled(name: Str, is_disabled: Bool) {
-  chair = the_chair()
-  chair.send(Server.people.set_disabled(id_of(chair, name), is_disabled))
+  endorse, five_with_a_proposal, invited, listed, log_read_by, mails, outcome, set_disabled,
+  signed_in, the_chair,
 }
 
 test "a retiree who is disabled while a proposal passes is told, and so is the log"

@@ -5,8 +5,8 @@ import ./discussion { Deed }
 import ./main { play }
 import ./proposals
 import ./scenes {
-  endorse, five_with_a_proposal, mails, object, outcome, period_end, post, record_at, revise,
-  set_limits, signed_in, the_chair, wait_until,
+  admitted, all_endorse, endorse, five_with_a_proposal, mails, object, outcome, period_end, post,
+  record_at, revise, set_limits, signed_in, the_chair, three_with_a_proposal, wait_until,
 }
 import ./taking_part
 
@@ -184,5 +184,34 @@ test "after the term, they warn that stopping the period will lapse it" with sce
     lapsed = signed_in("Ann").open_tab("/proposals/1")
     expect lapsed.texts(css(".is-missing h3")) == ["Two employers", "10 days of final comment"]
     expect lapsed.has_text(css(".requirements"), "By the chair's records, it had only one.")
+  })
+}
+
+test "a proposal that lapsed short of two employers says so" with scenarios, test_tabs {
+  play(() => {
+    (ann, bo, _) = three_with_a_proposal()
+    all_endorse([ann, bo])
+    wait(24h * 61)
+    tab = signed_in("Cy").open_tab("/proposals/1")
+    expect tab.is_visible("Lapsed on Apr 30, 2027")
+    expect tab.texts(css(".requirements p")) == [
+      "Endorsed by 2 of 3.",
+      "By its roll, it had support from 1 employer.",
+      "Nobody was blocking it.",
+      "Ended on Mar 11, 2027, 9:00 AM, short of two employers.",
+    ]
+    expect tab.texts(css(".is-met h3")) == ["A majority of the roll", "No live concern"]
+  })
+}
+
+test "so does one whose roll had only one, without the advice to post it again"
+    with scenarios, test_tabs {
+  play(() => {
+    _ = post(admitted("Ann", "Acme"))
+    wait(24h * 61)
+    tab = signed_in("Ann").open_tab("/proposals/1")
+    expect tab.texts(css(".requirements p"))[1] == "By its roll, it had support from 0 employers."
+    expect tab.texts(css(".is-missing h3"))
+      == ["A majority of the roll", "Two employers", "10 days of final comment"]
   })
 }

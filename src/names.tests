@@ -97,6 +97,23 @@ test "a discussion marks a former chair who was never a maintainer, whatever nam
   })
 }
 
+test "a decided proposal shows its author's new name, and the log keeps the old one"
+    with scenarios, test_tabs {
+  play(() => {
+    _ = five_with_a_proposal()
+    endorse(["Ann", "Bo", "Cy"])
+    wait(24h * 11)
+    ann = signed_in("Ann")
+    rename_to(ann, "Anna")
+    tab = ann.open_tab("/decisions")
+    expect tab.texts(css("td")) == ["Use tabs #1", "Passed", "Mar 11, 2027", "Anna", "3 of 5", "2"]
+    tab.visit("/proposals/1")
+    expect tab.texts(css(".roll .name")) == ["Anna", "Bo", "Cy", "Di", "Ed"]
+    expect tab.texts(css(".deed"))[0] == "Anna posted this proposal"
+    expect log_read_by(ann).last() == "Chair admitted Ann (Acme)"
+  })
+}
+
 // ## The direction of text
 
 // Its letters are n, n and A, and a browser that obeyed it would draw "Ann".

@@ -8,8 +8,8 @@ import ./proposal
 import ./roster
 import ./scenes {
   admitted, admitted_invitee, all_endorse, endorse, five_with_a_proposal, id_of, joined, listed,
-  mail_to, mails, object, outcome, post, relay_returns, revise, set_limits, signed_in, the_chair,
-  three_with_a_proposal,
+  mail_to, mails, object, outcome, post, relay_returns, revise, set_disabled, set_limits, signed_in,
+  the_chair, three_with_a_proposal,
 }
 import ./taking_part
 
@@ -88,6 +88,36 @@ test "news waits through a mail outage and a restart" with scenarios {
     start([])
     wait(15m)
     expect mails(since, "", ["bo"]) == [1]
+  })
+}
+
+test "notices wait through them too, and each mail has its subject" with scenarios {
+  play(() => {
+    _ = (admitted("Ann", "Acme"), admitted("Bo", "Acme"), admitted("Cy", "Birch"))
+    _ = (admitted("Di"), admitted("Ed"))
+    set_peer("smtp", :down)
+    endorse(["Ann", "Bo", "Cy"], post(signed_in("Ann")))
+    the_chair().send(Server.roster.retire(listed("Di").id))
+    set_disabled("Ed", true)
+    kill()
+    set_peer("smtp", :ok)
+    since = checkpoint()
+    start([])
+    wait(1h)
+
+    subjects = ["Ann", "Bo", "Cy", "Di", "Ed"].map(name => {
+      since.outgoing_calls("MAIL {name}@example.com").map(it => it.header("subject")).sorted()
+    })
+
+    (posted, closing) = ("New proposal: Use tabs", "Final comment: Use tabs")
+    expect since.outgoing_calls("MAIL").size == 9
+      and subjects == [
+        [closing],
+        [closing, posted],
+        [closing, posted],
+        [closing, posted, "You were retired as a maintainer"],
+        ["Your account was disabled"],
+      ]
   })
 }
 

@@ -4,7 +4,10 @@ import test_tabs { css }
 import server/scenarios { wait }
 import ./main { play }
 import ./proposals
-import ./scenes { all_endorse, outcome, revise, the_chair, three_with_a_proposal }
+import ./scenes {
+  all_endorse, five_with_a_proposal, object, outcome, revise, signed_in, the_chair,
+  three_with_a_proposal,
+}
 import ./taking_part
 
 test "a revision clears the endorsements but no concern, and shows what changed"
@@ -74,5 +77,18 @@ test "a proposal that's withdrawn in its comment period doesn't pass" with scena
     ann.send(Server.taking_part.withdraw(1, "On second thoughts."))
     wait(24h * 11)
     expect outcome() is :withdrawn(_)
+  })
+}
+
+test "a withdrawn proposal's page has its discussion, and nothing left to do"
+    with scenarios, test_tabs {
+  play(() => {
+    _ = five_with_a_proposal()
+    object("Di", "It's slow.")
+    signed_in("Ann").send(Server.taking_part.withdraw(1, "Agreed."))
+    tab = signed_in("Bo").open_tab("/proposals/1")
+    expect tab.is_visible("Withdrawn on Mar 1, 2027") and not tab.is_visible("Reopen…")
+    expect tab.count(css(".requirements, .concern, textarea")) == 0
+    expect tab.texts(css(".said")) == ["It's slow.", "Agreed."]
   })
 }

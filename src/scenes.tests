@@ -123,6 +123,11 @@ pub fn id_of(chair: TestClient, name: Str) -> Text {
   copy (everyone.first_where(it => it.email == "{name}@example.com") else panic("not listed")).id
 }
 
+pub fn set_disabled(name: Str, is_disabled: Bool) {
+  chair = the_chair()
+  chair.send(Server.people.set_disabled(id_of(chair, name), is_disabled))
+}
+
 pub fn rename_to(client: TestClient, name: Str) {
   saved = client.send(Server.account.me()).name
   _ = client.send(Server.account.rename(Edit.of(saved, name)))

@@ -1,9 +1,10 @@
 import server/scenarios { kill, move_clock, start, wait }
 import ./main { play }
+import ./people
 import ./proposals
 import ./roster
 import ./scenes {
-  admitted, all_endorse, listed, outcome, period_end, the_chair, three_with_a_proposal,
+  admitted, all_endorse, listed, object, outcome, period_end, the_chair, three_with_a_proposal,
 }
 
 test "a proposal passes ten days after it gets a majority from two employers" with scenarios {
@@ -103,6 +104,25 @@ test "a retiree with no seat can still withdraw a concern that they raised" with
     di.send(Server.taking_part.clear_concern(1, 0, none))
     expect di.send(Server.proposals.one(1)).summary.progress.live_concerns == 0
     expect listed("Di").standing is :retired
+  })
+}
+
+test "a retired chair with no seat can comment, clear and withdraw, but not object or endorse"
+    with scenarios {
+  play(() => {
+    (ann, _, _) = (admitted("Ann", "Acme"), admitted("Bo", "Acme"), admitted("Cy", "Birch"))
+    (_, ed, chair) = (admitted("Di"), admitted("Ed"), the_chair())
+    chair.send(Server.people.set_role(listed("Ed").id, :chair))
+    chair.send(Server.roster.retire(listed("Ed").id))
+    _ = scenes.post(ann)
+    object("Di")
+
+    ed.send(Server.taking_part.comment(1, "Hello."))
+    ed.send(Server.taking_part.clear_concern(1, 0, "Settled."))
+    expect object("Ed") fails e and e.message == "Only a current maintainer can raise a concern."
+    expect all_endorse([ed]) fails e and e.message.contains("aren't on this proposal's roll")
+    ed.send(Server.taking_part.withdraw(1, "It's superseded."))
+    expect outcome() is :withdrawn(_) and listed("Ed").standing is :retired
   })
 }
 

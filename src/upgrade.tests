@@ -1,4 +1,6 @@
 // Starting on what an earlier release saved.
+import json { Json }
+import server/jobs { Queue }
 import server/members
 import server/rules
 import server/saved_state
@@ -11,7 +13,7 @@ import ./policy { usual_policy }
 import ./proposal { Concern, Proposal, Wording }
 import ./proposals
 import ./roles { Role }
-import ./scenes { correct, listed, outcome, the_chair }
+import ./scenes { correct, listed, mail_to, outcome, the_chair }
 import ./state { admit_unmarked_invitee, database }
 
 fn save_old_data() {
@@ -160,4 +162,72 @@ test "a comment that an earlier release saved can be corrected for the rest of i
     expect chair.send(Server.discussion.thread(1)).entries.map(it => it.deed)
       == [:commented("A"), :commented("B"), :corrected]
   })
+}
+
+// ## Mail that was waiting
+
+data EarlierRetirements {}
+
+EarlierRetirements is jobs.Queue {
+  name = "retirements"
+  Value = EarlierRetirement
+}
+
+// The first releases that sent these left out `is_disabling`.
+data EarlierRetirement { retiree_id: Text, chair_name: Text, at: Moment, is_disabling: Bool? }
+
+EarlierRetirement is Json { is_saved = true }
+
+fn save_waiting_notices() {
+  with saved_state.Store = earlier_database.open(state.store_options) {
+    members.add_admin_from_env_with(
+      "ADMIN_EMAIL",
+      "ADMIN_PASSWORD",
+      earlier_database,
+      Role.chair.rank(),
+      (draft, reader) => {
+        for (chair_name, is_disabling) in [("A", none), ("B", some(false)), ("C", some(true))] {
+          EarlierRetirements {}.add(edit draft.tx, reader.id, EarlierRetirement {
+            retiree_id: reader.id,
+            chair_name,
+            at: Moment.epoch(),
+            is_disabling,
+          })
+        }
+      },
+    )
+    earlier_database.close()
+  }
+}
+
+fn main_with_waiting_notices() -> u8 {
+  save_waiting_notices() catch _ { return 1 }
+  main.main()
+}
+
+test "a notice that an earlier release queued is sent, as the kind that it was" with scenarios {
+  scenarios.run(
+    main_with_waiting_notices,
+    autostart: false,
+    settings: main.usual_settings(),
+    () => {
+      since = checkpoint()
+      start([])
+      wait(1m)
+      retired = """
+        retired you as a maintainer on Thu, 01 Jan 1970 00:00:00 GMT.
+
+        While you're retired, new voting rolls leave you out. You keep the seats that you have.
+
+        https://app.example/log
+        """
+      disabled = """
+        disabled your account on Thu, 01 Jan 1970 00:00:00 GMT, so you can't sign in.
+
+        Only a chair can enable it again. You then stay retired until a chair reinstates you.
+        """
+      expect mail_to("chair", since).map(it => it.lines().join("\n")).sorted()
+        == ["A {retired}", "B {retired}", "C {disabled}"]
+    },
+  )
 }
