@@ -44,8 +44,6 @@ fn State.name(self, id: Str) -> UserName { @names.get(id) else "Someone" }
 
 fn State.shown_name(self, id: Str) -> UserName { plain(@name(id)) }
 
-fn State.gets_mail(self, id: Str) -> Bool { @wants_mail.get(id) != false }
-
 pub fn State.all_maintainers(self, _viewer: Viewer) -> Map<Text, Maintainer> {
   @maintainers.all().to_map()
 }

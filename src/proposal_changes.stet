@@ -1,8 +1,6 @@
 // Changes to proposals.
 part of state
 
-import server/jobs { Queue }
-
 // Returns its number.
 pub fn State.post(edit self, edit tx: Tx, take wording: Wording) -> Int {
   claim succeeds == ((old self).is_current(tx.user_id) and (old self).has_allowance(old tx))
@@ -291,63 +289,4 @@ fn State.record(edit self, edit tx: Tx, number: Int, subject: Proposal, take eve
   }
 
   @events.insert((number, @events.count_under(number)), event)
-}
-
-fn State.announce(
-  self,
-  edit tx: Tx,
-  number: Int,
-  subject: Proposal,
-  item: News,
-  except: Text? = none,
-) {
-  for id in @maintainers.all().keys() {
-    if @hears_of(subject, item, id) and except != id {
-      Outbox {}.add(edit tx, item.line(), Letter {
-        recipient_id: id,
-        number,
-        title: subject.wording.title,
-        news: item,
-      })
-    }
-  }
-}
-
-fn State.hears_of(self, subject: Proposal, item: News, id: Text) -> Bool {
-  is_for_them = match item {
-    // These are for everyone who could still object, including those who are away.
-    :posted | :revised | :final_comment(_) | :passed | :lapsed =>
-      @is_serving(id) or subject.roll.has(id)
-    :concern_raised(_, _) => subject.author_id == id
-    :concern_cleared(position) => subject.concerns[position].author_id == id
-    :reminder(_) => @is_waiting_on(subject, id)
-  }
-
-  is_for_them and @gets_mail(id) and @maintainers.get(id)?.is_invited != true
-}
-
-// Mail may be due before the job that ends a period or a term has run.
-fn State.proposal_at(self, number: Int, now: Moment) -> Proposal {
-  var found = @proposals.get(number) else panic("a proposal is never deleted")
-  found.catch_up(@maintainers, now)
-  found
-}
-
-// A letter can wait for days, and by then it may be untrue or unwanted.
-pub fn State.is_still_news(self, letter: Letter, now: Moment) -> Bool {
-  // Nobody is told to act by a time that has gone by.
-  claim if result and letter.news is :final_comment(deadline) { now < deadline }
-
-  subject = @proposal_at(letter.number, now)
-  is_open = subject.outcome is :open
-  is_true = match letter.news {
-    :posted | :revised => is_open
-    :final_comment(ends_at) => is_open and subject.period == :running(ends_at)
-    :concern_raised(id, at) => subject.outcome is not :withdrawn(_)
-      and subject.concerns.any(it => it.is_live and it.author_id == id and it.raised_at == at)
-    :reminder(_) => is_open and subject.period is not :running(_)
-    :passed | :lapsed | :concern_cleared(_) => true
-  }
-
-  is_true and @hears_of(subject, letter.news, letter.recipient_id)
 }

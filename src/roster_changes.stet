@@ -1,8 +1,6 @@
 // Changes to people's own settings, to the list of maintainers, and to the time limits.
 part of state
 
-import server/jobs { Queue }
-
 pub fn State.name_new_account(edit self, id: Str, take name: UserName) { @names.insert(id, name) }
 
 pub fn State.set_name(edit self, tx: Tx, id: Str, take name: UserName) {
@@ -55,10 +53,6 @@ pub fn State.note_role(edit self, tx: Tx, id: Str) {
 pub fn note_chairs(edit db: State, edit tx: Tx) {
   tx.allow_when_full()
   for id in db.names.all().keys() { db.note_role(tx, id) }
-}
-
-pub fn State.choose_mail(edit self, tx: Tx, is_wanted: Bool) {
-  @wants_mail.put(tx.user_id, is_wanted)
 }
 
 // Rolls and histories refer to maintainers, so only someone who was never one can be forgotten.
@@ -162,14 +156,6 @@ fn State.mark_retired(edit self, tx: Tx, id: Str) -> Bool {
   @add_to_log(tx, :retired(@named(id)))
   true
 }
-
-fn State.queue_notice(self, edit tx: Tx, id: Str, is_disabling: Bool) {
-  if not @gets_mail(id) { return }
-  notice = Retirement { retiree_id: id, chair_name: @name(tx.user_id), at: tx.now, is_disabling }
-  Retirements {}.add(edit tx, id, notice)
-}
-
-pub fn State.still_wants(self, notice: Retirement) -> Bool { @gets_mail(notice.retiree_id) }
 
 pub fn State.reinstate(edit self, tx: Tx, id: Str) {
   saved = @maintainer_to_change(tx, id)

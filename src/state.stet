@@ -4,7 +4,7 @@ part access            // who may see and do what
 part roster_changes    // changes to maintainers
 part proposal_changes  // changes to proposals
 part period_steps      // for the proofs of those
-part reminders         // the mail before a term ends
+part mailing           // who hears of what
 part spending          // the daily allowance
 part rules             // what has to be true of every change
 part log_rules         // what those rules ask of the log
