@@ -1,5 +1,6 @@
-// Who hears of what. That's asked as a mail is queued, and again as it's sent. news.stet words and
-// sends it.
+// Who hears of what. That's asked as a mail is queued, and again as it's sent. news.stet and
+// notices.stet have the words. Only the sending can see the accounts, so that's where news for a
+// disabled account is dropped, and any mail for an invitee.
 part of state
 
 import server/jobs { Queue }
@@ -100,10 +101,12 @@ pub fn remind(edit db: State, edit tx: Tx, number: Int) {
 
 // ## Notices of a retirement or a disabling
 
-fn State.queue_notice(self, edit tx: Tx, id: Str, is_disabling: Bool) {
+fn State.notify(self, edit tx: Tx, id: Str, kind: NoticeKind) {
   if not @gets_mail(id) { return }
-  notice = Retirement { retiree_id: id, chair_name: @name(tx.user_id), at: tx.now, is_disabling }
-  Retirements {}.add(edit tx, id, notice)
+  notice = Notice { recipient_id: id, kind, chair_name: @name(tx.user_id), at: tx.now }
+  Notices {}.add(edit tx, id, notice)
 }
 
-pub fn State.still_wants(self, notice: Retirement) -> Bool { @gets_mail(notice.retiree_id) }
+// It goes even to someone who has since been reinstated, disabled or enabled, or a chair could hide
+// it.
+pub fn State.is_notice_wanted(self, notice: Notice) -> Bool { @gets_mail(notice.recipient_id) }

@@ -1,15 +1,11 @@
 // The mail that tells maintainers about a proposal. Volunteers don't look in every day, and a
-// comment period is no use to someone who doesn't know that it has begun. Whoever is retired or
-// disabled is told too.
-import error
+// comment period is no use to someone who doesn't know that it has begun. mailing.stet says who
+// gets it.
 import json { Json }
-import smtp
 import time
 import server/jobs
-import server/mail
-import server/members { Member }
-import ../share/names
 import ./history { Event }
+import ./mail_delivery { patiently, send_to }
 import ./mail_settings
 import ./state { database }
 
@@ -59,9 +55,6 @@ pub fn news_of(event: Event) -> News? {
   }
 }
 
-// No outage is too long to wait out. `:not_ever` would also retry a mail that's refused for good.
-const patiently = jobs.Options { give_up: :after(forever) }
-
 // Sends what's in the outbox until the server stops.
 pub fn send_letters() {
   Outbox {}.run_calls(database, :one_peer, send, options: patiently)
@@ -74,23 +67,6 @@ fn send(job: jobs.Job<Letter>) {
   if member.disabled { return }
   subject: Text = "{headline(letter.news)}: {letter.title}"
   send_to(member, subject, body(letter, mail_settings.site_url()), job.idempotency_key)
-}
-
-fn send_to(member: Member, subject: Str, text: Str, idempotency_key: Str) {
-  // An invitee hasn't yet shown that the address is theirs.
-  if member.invited { return }
-
-  mailer = mail_settings.mailer()
-  address =
-    smtp.Address.parse_international(member.name) else fail jobs.give_up(error.other("bad address"))
-  message = smtp.Mail {
-    sender: smtp.Mailbox { name: "Consensus", address: mailer.sender },
-    to: [smtp.Mailbox { name: "", address }],
-    subject,
-    text,
-  }
-
-  jobs.require_sent(mail.try_send_smtp(mailer.relay, idempotency_key, message))
 }
 
 table headline(news: News) -> Str {
@@ -121,53 +97,4 @@ fn body(letter: Letter, site_url: Href) -> Text {
   link: Href = "{site_url}/proposals/{letter.number}"
   account: Href = "{site_url}/account"
   "Proposal #{letter.number} {sentence}\n\n{link}\n\nTo stop these emails, go to {account}\n"
-}
-
-// ## Retirements
-
-// Whoever is disabled is retired too, if they weren't already, and one mail tells them of both.
-pub data Retirement { retiree_id: Text, chair_name: Text, at: Moment, is_disabling: Bool = false }
-
-pub Retirement is Json { is_saved = true }
-
-pub data Retirements {}
-
-pub Retirements is jobs.Queue {
-  name = "retirements"
-  Value = Retirement
-}
-
-// Tells retirees until the server stops.
-pub fn send_retirements() {
-  Retirements {}.run_calls(database, :one_peer, tell_retiree, options: patiently)
-}
-
-// This goes even to someone who has since been reinstated, disabled or enabled, or a chair could
-// hide it.
-fn tell_retiree(job: jobs.Job<Retirement>) {
-  Retirement { retiree_id, chair_name, at, is_disabling } = job.value
-  if not database.state().still_wants(job.value) { return }
-  member = database.members().get(retiree_id) else return
-
-  chair = names.isolated(names.plain(chair_name))
-  if is_disabling {
-    text: Text = """
-      {chair} disabled your account on {time.format_http(at)}, so you can't sign in.
-
-      Only a chair can enable it again. You then stay retired until a chair reinstates you.
-
-      """
-    return send_to(member, "Your account was disabled", text, job.idempotency_key)
-  }
-
-  link: Href = "{mail_settings.site_url()}/log"
-  text: Text = """
-    {chair} retired you as a maintainer on {time.format_http(at)}.
-
-    While you're retired, new voting rolls leave you out. You keep the seats that you have.
-
-    {link}
-
-    """
-  send_to(member, "You were retired as a maintainer", text, job.idempotency_key)
 }

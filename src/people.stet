@@ -100,5 +100,5 @@ export mutation set_disabled(
     members.enable(edit tx, id, members.as_staff(chair), database)
   }
 
-  if tx.members.get(id)?.disabled != was_disabled { db.note_access(edit tx, id) }
+  if tx.members.get(id)?.disabled != was_disabled { db.record_disabling_or_enabling(edit tx, id) }
 }

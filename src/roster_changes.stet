@@ -132,16 +132,16 @@ pub fn State.record_employer(edit self, edit tx: Tx, id: Str, change: Edit<Emplo
 
 // Does nothing to someone who has already retired, or was never a maintainer.
 pub fn State.retire(edit self, edit tx: Tx, id: Str) {
-  if @mark_retired(tx, id) { @queue_notice(edit tx, id, is_disabling: false) }
+  if @mark_retired(tx, id) { @notify(edit tx, id, :retirement) }
 }
 
-// Call this after disabling or enabling an account.
-pub fn State.note_access(edit self, edit tx: Tx, id: Str) {
+// Call this once the account itself has been changed.
+pub fn State.record_disabling_or_enabling(edit self, edit tx: Tx, id: Str) {
   if not @maintainers.has(id) { return }
   if tx.members.get(id)?.disabled == true {
     _ = @mark_retired(tx, id)  // so that new rolls don't wait for someone who can't sign in
     @add_to_log(tx, :disabled(@named(id)))
-    @queue_notice(edit tx, id, is_disabling: true)
+    @notify(edit tx, id, :disabling)  // This stands for the retirement's notice too.
   } else {
     @add_to_log(tx, :enabled(@named(id)))
   }

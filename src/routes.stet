@@ -9,6 +9,7 @@ import ./change_log
 import ./decisions
 import ./discussion
 import ./news
+import ./notices
 import ./people
 import ./proposals
 import ./reset
@@ -43,7 +44,7 @@ pub fn add(edit router: backend.Router) {
   router.background(() => account_mail.send_codes(database))
   router.background(() => account_mail.send_links(database))
   router.background(() => news.send_letters())
-  router.background(() => news.send_retirements())
+  router.background(() => notices.send_notices())
   router.background(() => {
     jobs.when_due(database, db => db.deadlines(), state.catch_up)
   })

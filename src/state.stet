@@ -22,7 +22,8 @@ import ./history { Event }
 import ./history_rules
 import ./log_entry { Change, Limit, LogEntry, Named }
 import ./maintainer { Employer, Maintainer, Records, Standing, bloc_of, company_key }
-import ./news { Letter, News, Outbox, Retirement, Retirements }
+import ./news { Letter, News, Outbox }
+import ./notices { Notice, NoticeKind, Notices }
 import ./policy { Allowance, Policy, Usage, usual_policy }
 import ./progress
 import ./proposal { Concern, Proposal, Remark, Wording }
