@@ -2,7 +2,6 @@
 // STET_BEHIND_PROXY, ADMIN_EMAIL, ADMIN_PASSWORD and those in mail_settings.stet.
 
 import cores
-import logging
 import settings
 import system
 import server/backend
@@ -12,7 +11,6 @@ import server/config
 import server/earlier_pages
 import server/http
 import server/members
-import server/rules
 import server/saved_state
 import ./people
 import ./privacy  // so that its claims are proved
@@ -32,9 +30,7 @@ fn main() {
     // After a deploy, a returning visitor then downloads only what has changed in the scripts.
     earlier_pages.remember(edit page, database.upload_folder().path)
     people.add_first_chair()
-    database.change(rules.no_caller(), state.mark_invitees)
-    database.change(rules.no_caller(), state.note_chairs)
-    give_terms()
+    state.upgrade_saved_data()
 
     // Up to four cores serve requests. They share what's provided above, and each has its own
     // copy of anything that's created inside this call (stet doc SERVICE.cores).
@@ -55,16 +51,5 @@ fn main() {
         order: compression.Gzipped(),
       )
     })
-  }
-}
-
-// A proposal that the store has no room to save again mustn't keep the server from starting.
-pub fn give_terms() {
-  for number in database.change(rules.no_caller(), state.begin_terms) {
-    database.change(rules.no_caller(), (db, tx) => {
-      state.give_term(edit db, edit tx, number)
-    }) catch e {
-      logging.warn("proposal #{number} has no term yet, so the next start will try again: {e}")
-    }
   }
 }

@@ -40,7 +40,7 @@ pub data Proposal {
   author_id: Text,
   opened_at: Moment,
   policy: Policy,                // as it was when this opened
-  term_ends_at: Moment? = none,  // Earlier releases saved none (see `give_term`).
+  term_ends_at: Moment? = none,  // Earlier releases saved none (see upgrade.stet).
   roll: Roll,
   wording: Wording,
   version: Int = 1,

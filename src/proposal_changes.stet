@@ -239,26 +239,6 @@ fn State.reconsider(edit self, edit tx: Tx, number: Int) {
   @record_milestones(edit tx, number, was, current, tx.now)
 }
 
-// Returns the numbers of the open proposals that an earlier release left without a term.
-pub fn begin_terms(edit db: State, edit tx: Tx) -> List<Int> {
-  tx.allow_when_full()
-  if db.terms_began_at is none { db.terms_began_at = tx.now }
-  db.open_numbers().filter(number => db.proposals.get(number)?.term_ends_at is none)
-}
-
-// Each has a change of its own, since together they may be more than one change can save.
-pub fn give_term(edit db: State, edit tx: Tx, number: Int) {
-  tx.allow_when_full()
-  began_at = db.terms_began_at else panic("begin_terms comes first")
-  catch_up(edit db, edit tx, number)
-  db.reconsider(edit tx, number)
-  saved = db.proposals.get(number) else panic("a proposal is never deleted")
-  if saved.outcome is not :open or saved.term_ends_at is not none { return }
-  term_ends_at = began_at + saved.policy.term()
-  db.proposals.put(number, Proposal { ..saved, term_ends_at })
-  db.plan_reminder(number, term_ends_at)
-}
-
 pub fn State.deadlines(self) -> store.Times<Int> { @proposals.times(it => it.deadlines) }
 
 // `at` is when the period changed, if it did.

@@ -49,12 +49,6 @@ pub fn State.note_role(edit self, tx: Tx, id: Str) {
   if is_chair { @chairs.put(id, ()) } else { @chairs.remove(id) }
 }
 
-// The server runs this as it starts, for ADMIN_EMAIL's chair and for those of earlier releases.
-pub fn note_chairs(edit db: State, edit tx: Tx) {
-  tx.allow_when_full()
-  for id in db.names.all().keys() { db.note_role(tx, id) }
-}
-
 // Rolls and histories refer to maintainers, so only someone who was never one can be forgotten.
 pub fn State.forget_invitee(edit self, id: Str) {
   if @maintainers.has(id) {
@@ -92,18 +86,6 @@ pub fn State.accept_invitation(edit self, tx: Tx) {
   saved = @maintainers.get(tx.user_id) else return
   if not saved.is_invited { return }
   @maintainers.put(tx.user_id, Maintainer { ..saved, is_invited: false, last_active_at: tx.now })
-}
-
-// Earlier releases admitted invitees without marking them, so the server runs this as it starts.
-pub fn mark_invitees(edit db: State, edit tx: Tx) {
-  tx.allow_when_full()
-  for id in db.maintainers.all().keys() {
-    invariant every other: Text { db.maintainers.has(other) == (old db).maintainers.has(other) }
-
-    if is_invitee(tx, id) and db.maintainers.get(id) is some(saved) and not saved.is_invited {
-      db.maintainers.put(id, Maintainer { ..saved, is_invited: true })
-    }
-  }
 }
 
 // Returns the employer as it was saved.

@@ -6,6 +6,7 @@ part proposal_changes  // changes to proposals
 part period_steps      // for the proofs of those
 part mailing           // who hears of what
 part spending          // the daily allowance
+part upgrade           // what a start does to old data
 part rules             // what has to be true of every change
 part log_rules         // what those rules ask of the log
 

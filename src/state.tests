@@ -122,25 +122,6 @@ test "only an invitee is listed as invited, and only they accept, which counts a
   expect broken_rule("chair", before, db => db.maintainers.put("di", joined)).contains("activity")
 }
 
-// The first release had no mark for an invitee.
-pub fn admit_unmarked_invitee(edit db: State, edit tx: Tx, name: Str) {
-  invitee = members.add_account(edit tx, "{name}@example.com", members.no_password(), database)
-  db.names.put(invitee.id, name)
-  db.maintainers.put(invitee.id, active_at(tx.now, :independent))
-  db.add_to_log(tx, :admitted(someone(invitee.id), :independent))
-}
-
-test "nobody gets a seat before they've accepted their invitation" {
-  var before = sample_state(), tx = tx_of("ann")
-  admit_unmarked_invitee(edit before, edit tx, "ed")
-  is_marked = each(false, true)
-  if is_marked { mark_invitees(edit before, edit tx) }
-  var after = copy before
-  _ = after.post(edit tx, anns_proposal().wording)
-  saved_state.run_rules(before, after, edit tx)
-  expect (tx.broken_rule is none) == is_marked
-}
-
 test "only a chair changes the time limits" {
   expect broken_rule("chair", db => db.set_policy(tx_of("chair"), Policy {
     ..usual_policy,

@@ -1,23 +1,23 @@
 // Starting on what an earlier release saved.
 import json { Json }
-import server/jobs { Queue }
-import server/members
-import server/rules
-import server/saved_state
 import server/scenarios { checkpoint, kill, server_log, start, stored_rows, wait }
-import server/store
 import ./discussion
-import ./history { Event }
 import ./main
-import ./policy { usual_policy }
-import ./proposal { Concern, Proposal, Wording }
 import ./proposals
-import ./roles { Role }
 import ./scenes { correct, listed, mail_to, outcome, the_chair }
-import ./state { admit_unmarked_invitee, database }
+
+// ## Invitees
+
+// The first release had no mark for an invitee.
+fn admit_unmarked_invitee(edit db: State, edit tx: Tx, name: Str) {
+  invitee = members.add_account(edit tx, "{name}@example.com", members.no_password(), database)
+  db.names.put(invitee.id, name)
+  db.maintainers.put(invitee.id, active_at(tx.now, :independent))
+  db.add_to_log(tx, :admitted(someone(invitee.id), :independent))
+}
 
 fn save_old_data() {
-  with saved_state.Store = database.open(state.store_options) {
+  with saved_state.Store = database.open(store_options) {
     members.add_admin_from_env_with(
       "ADMIN_EMAIL",
       "ADMIN_PASSWORD",
@@ -44,6 +44,19 @@ test "an invitee whom an earlier release admitted is listed as invited" with sce
   })
 }
 
+test "nobody gets a seat before they've accepted their invitation" {
+  var before = sample_state(), tx = tx_of("ann")
+  admit_unmarked_invitee(edit before, edit tx, "ed")
+  is_marked = each(false, true)
+  if is_marked { mark_invitees(edit before, edit tx) }
+  var after = copy before
+  _ = after.post(edit tx, anns_proposal().wording)
+  saved_state.run_rules(before, after, edit tx)
+  expect (tx.broken_rule is none) == is_marked
+}
+
+// ## Terms
+
 // Today's rules would refuse a proposal that has no term, so this has none of them.
 type EarlierState {
   proposals: store.Table<Int, Proposal> = store.Table(),
@@ -63,7 +76,7 @@ const earlier_database = saved_state.Database<EarlierState>.new()
 
 fn save_proposal_without_term(concern_count: Int = 0) {
   concern = Concern { author_id: "bo", text: "🦀".repeat(5_000), raised_at: Moment.epoch() }
-  with saved_state.Store = earlier_database.open(state.store_options) {
+  with saved_state.Store = earlier_database.open(store_options) {
     earlier_database.change(rules.no_caller(), (db, tx) => db.proposals.put(1, Proposal {
       author_id: "ann",
       opened_at: tx.now - 24h * 200,
@@ -113,9 +126,9 @@ fn main_after_start_with_no_room() -> u8 {
 }
 
 fn give_terms_with_no_room() {
-  options = saved_state.Options { ..state.store_options, max_change_bytes: 1_500_000 }
+  options = saved_state.Options { ..store_options, max_change_bytes: 1_500_000 }
   with saved_state.Store = database.open(options) {
-    main.give_terms()
+    give_terms()
     database.close()
   }
 }
@@ -128,10 +141,12 @@ test "a proposal that there's no room to save doesn't stop a start, and gets its
   })
 }
 
+// ## Corrections
+
 // The chair wrote one two days ago, and another an hour ago.
 fn save_old_comments() {
   save_proposal_without_term()
-  with saved_state.Store = earlier_database.open(state.store_options) {
+  with saved_state.Store = earlier_database.open(store_options) {
     members.add_admin_from_env_with(
       "ADMIN_EMAIL",
       "ADMIN_PASSWORD",
@@ -179,7 +194,7 @@ data EarlierRetirement { retiree_id: Text, chair_name: Text, at: Moment, is_disa
 EarlierRetirement is Json { is_saved = true }
 
 fn save_waiting_notices() {
-  with saved_state.Store = earlier_database.open(state.store_options) {
+  with saved_state.Store = earlier_database.open(store_options) {
     members.add_admin_from_env_with(
       "ADMIN_EMAIL",
       "ADMIN_PASSWORD",
