@@ -1,12 +1,6 @@
 // The daily allowance, which keeps one account from filling the server.
 part of state
 
-pub fn State.set_allowance(edit self, tx: Tx, allowance: Allowance) {
-  check_is_chair(tx)
-  @log_limit(tx, :daily_allowance, @daily_allowance, allowance)
-  @daily_allowance = allowance
-}
-
 fn State.charge(edit self, tx: Tx, cost: Cost) {
   if cost is :free { return }
 

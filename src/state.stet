@@ -1,9 +1,12 @@
 // What the server saves. The tables are private to this module, so all other code goes through its
 // parts.
 part access            // who may see and do what
+part account_changes   // changes to names and roles
 part roster_changes    // changes to maintainers
+part limit_changes     // changes to the limits
 part proposal_changes  // changes to proposals
 part period_steps      // for the proofs of those
+part log_writing       // the log's entries
 part mailing           // who hears of what
 part spending          // the daily allowance
 part upgrade           // what a start does to old data
