@@ -1,5 +1,6 @@
 // The rules in NOTES.md. They run after every change, whichever mutation or job made it, and if one
 // is broken, nothing is saved. Each `proved require` also has `stet prove` show that none can be.
+// This file lists them, and leaves the longer ones to the files whose names end in _rules.
 part of state
 
 pub State is saved_state.Stored {
@@ -308,6 +309,8 @@ pub State is saved_state.Stored {
   }
 }
 
+// ## Handing the table of proposals to proposal_rules.stet
+
 // Whether `rule` holds of each proposal that was edited, as it was and as it is now.
 fn State.all_edits(self, before: State, rule: fn(Proposal, Proposal) -> Bool) -> Bool {
   @proposals.all_changes(before.proposals, (_, old_row, new_row) => {
@@ -320,55 +323,6 @@ fn State.all_edits(self, before: State, rule: fn(Proposal, Proposal) -> Bool) ->
 fn State.gives_a_say(self, number: Int, id: Str) -> Bool {
   @proposals.get(number) is some(subject)
     and proposal_rules.has_a_say(subject, id, @maintainers.get(id))
-}
-
-fn State.speaks_here(self, tx: Tx, id: Text) -> Bool {
-  @maintainers.has(id) or (tx.members.get(id) is some(member) and member.role >= Role.chair.rank())
-}
-
-fn State.keeps_names_apart(self, before: State, tx: Tx) -> Bool {
-  by_renaming = @names.all_changes(before.names, (id, was, _) => {
-    was is none or not @speaks_here(tx, id) or @has_own_name(tx, id)
-  })
-
-  by_renaming
-    and @maintainers.all_changes(
-      before.maintainers,
-      (id, was, _) => was is not none or @has_own_name(tx, id),
-    )
-}
-
-fn State.has_own_name(self, tx: Tx, id: Text) -> Bool {
-  claim result
-    or (@names.row(id) is some(own) and any other: Text {
-      @names.row(other) is some(theirs)
-        and other != id
-        and @speaks_here(tx, other)
-        and company_key(theirs) == company_key(own)
-    })
-
-  name = @names.get(id) else return true
-  @names.all().to_map().all((other, theirs) => {
-    other == id or not @speaks_here(tx, other) or company_key(theirs) != company_key(name)
-  })
-}
-
-fn State.has_same_roster(self, before: State) -> Bool {
-  @maintainers.all_changes(before.maintainers, (_, was, row) => {
-    was?.employer == row?.employer and was?.is_retired == row?.is_retired
-  })
-}
-
-fn State.has_true_activity(self, before: State, tx: Tx) -> Bool {
-  @maintainers.all_changes(before.maintainers, (id, was, row) => {
-    saved = row else return false
-    is_accepting = was?.is_invited == true and not saved.is_invited
-    if is_accepting { return saved.last_active_at == tx.now and id == tx.user_id }
-    is_joining = was?.is_retired != false and not saved.is_retired
-    if is_joining { return saved.last_active_at == tx.now }
-    was?.last_active_at == saved.last_active_at
-      or (saved.last_active_at == tx.now and id == tx.user_id)
-  })
 }
 
 fn State.opens_proposals_fairly(self, before: State, tx: Tx) -> Bool {
@@ -402,130 +356,4 @@ fn State.follows_moves(self, before: State, tx: Tx) -> Bool {
       and not proposal_rules.is_overdue(saved, tx.now)
       and (saved.period is :running(_) or not proposal_rules.is_after_term(saved, tx.now))
   })
-}
-
-fn State.only_adds_own_entries(self, before: State, tx: Tx) -> Bool {
-  @events.all_old_rows(before.events, _ => false)
-    and @events.all_new_values(
-      before.events,
-      event => event.person_id(),
-      id => id is none or id == tx.user_id,
-    )
-}
-
-fn State.has_true_entries(self, before: State, tx: Tx) -> Bool {
-  @events.all_changes(before.events, ((number, position), _, _) => {
-    @has_true_entry(before, number, position, tx.now)
-  })
-}
-
-fn State.has_true_entry(self, before: State, number: Int, position: Int, now: Moment) -> Bool {
-  event = @events.get((number, position)) else return true
-  new = @proposals.get(number) else return false
-  before.events.count_under(number) <= position < @events.count_under(number)
-    and history_rules.is_true(event, before.proposals.get(number), new, before.maintainers, now)
-}
-
-fn State.repeats_no_entry(self, before: State) -> Bool {
-  @events.all_changes(before.events, ((number, position), _, _) => {
-    not @has_repeat_at(number, before.events.count_under(number), position)
-  })
-}
-
-fn State.has_repeat_at(self, number: Int, start: Int, position: Int) -> Bool {
-  // No change adds more than three entries, and spelling those out keeps each route's proof short.
-  claim if result and position <= start + 2 {
-    row = @events.row((number, position))
-    (position > start and @events.row((number, start)) == row)
-      or (position > start + 1 and @events.row((number, position - 1)) == row)
-  }
-
-  any earlier in start..position {
-    @events.get((number, earlier)) == @events.get((number, position))
-  }
-}
-
-fn State.tells_deeds(self, before: State) -> Bool {
-  @proposals.all_changes(before.proposals, (number, _, _) => @tells_deeds_of(before, number))
-}
-
-fn State.tells_deeds_of(self, before: State, number: Int) -> Bool {
-  new = @proposals.get(number) else return true
-  was = before.proposals.get(number) else return @has_new_entry(before, number, :posting)
-  history_rules.tells_each_deed(was, new, topic => @has_new_entry(before, number, topic))
-}
-
-fn State.tells_milestones(self, before: State, tx: Tx) -> Bool {
-  @proposals.all_changes(
-    before.proposals,
-    (number, _, _) => @tells_milestones_of(before, number, tx.now),
-  )
-}
-
-fn State.tells_milestones_of(self, before: State, number: Int, now: Moment) -> Bool {
-  was = before.proposals.get(number) else return true
-  new = @proposals.get(number) else return true
-  (start, size) = (before.events.count_under(number), @events.count_under(number))
-  has_lapsed = new.outcome is :lapsed(_)
-  if has_lapsed
-      and (size <= start or @topic_at(number, size - 1) is not some(:milestone(:lapsed))) {
-    return false
-  }
-
-  end = if has_lapsed { size - 1 } else { size }
-  (first, last) =
-    (@topic_at(number, start), if end > start { @topic_at(number, end - 1) } else { none })
-  history_rules.tells_each_milestone(was, new, before.maintainers, now, first, last)
-}
-
-fn State.has_new_entry(self, before: State, number: Int, topic: history_rules.Topic) -> Bool {
-  claim result
-    or every position in before.events.count_in(:under(number))..@events.count_in(:under(number)) {
-      @events.row((number, position)).map(history_rules.topic_of) != topic
-    }
-
-  any position in before.events.count_under(number)..@events.count_under(number) {
-    @topic_at(number, position) == topic
-  }
-}
-
-fn State.topic_at(self, number: Int, position: Int) -> history_rules.Topic? {
-  history_rules.topic_of(try @events.get((number, position)))
-}
-
-fn State.charges_fairly(self, before: State, tx: Tx) -> Bool {
-  used = before.count_for_today(tx)
-  (is_charged, had_some) = (@has_used_one(before, tx), used < before.daily_allowance)
-  charges_renames = @names.all_changes(before.names, (_, was, row) => {
-    was is none or row is none or (is_charged and had_some)
-  })
-
-  charges_renames and @events.all_changes(before.events, ((number, _), _, row) => {
-    event = row else return true
-    match event.what {
-      :posted(_, _) | :acted(_, :revise(_) | :comment(_) | :correct(_, _) | :endorse) =>
-        is_charged and had_some
-      :acted(_, :raise_concern(_)) =>
-        is_charged and (had_some or before.has_no_concern_by(number, tx.user_id))
-      :acted(_, :take_back | :clear_concern(_, _) | :withdraw(_)) => @count_for_today(tx) == used
-      :reached(_) => true
-    }
-  })
-}
-
-fn State.has_no_concern_by(self, number: Int, id: Str) -> Bool {
-  @proposals.get(number) is some(subject)
-    and subject.concerns.all(it => it.author_id != id or it.is_carried)
-}
-
-fn State.has_used_one(self, before: State, tx: Tx) -> Bool {
-  i128(@count_for_today(tx)) == i128(before.count_for_today(tx)) + 1
-}
-
-fn State.count_for_today(self, tx: Tx) -> Int {
-  if @usage.get(tx.user_id) is some(saved) and saved.day == time.date(tx.now) {
-    saved.count
-  } else {
-    0
-  }
 }
