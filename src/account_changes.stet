@@ -24,13 +24,13 @@ pub fn State.check_name_for_role(self, tx: Tx, id: Str, name: Str, role: Role) {
 fn State.check_name_is_free(self, tx: Tx, id: Str, name: Str) {
   claim succeeds == every other: Text {
     if @names.row(other) is some(theirs) and other != id and @speaks_here(tx, other) {
-      company_key(theirs) != company_key(name)
+      comparison_key(theirs) != comparison_key(name)
     }
   }
 
-  key = company_key(name)
+  key = comparison_key(name)
   is_taken = @names.all().to_map().any((other, theirs) => {
-    other != id and @is_maintainer_or_chair(tx, other) and company_key(theirs) == key
+    other != id and @is_maintainer_or_chair(tx, other) and comparison_key(theirs) == key
   })
 
   if is_taken {

@@ -1,5 +1,5 @@
 // Shows that the entries which a change adds to a history are a true account of it. These know
-// nothing of the tables, which keeps each proof short. period_steps.stet does the rest.
+// nothing of the tables, which keeps each proof short. history_table_steps.stet does the rest.
 //
 // Counting employers isn't known to return, and a proof learns nothing from what follows it in an
 // `and`. So whatever needs the records comes last.

@@ -4,7 +4,7 @@ import server/scenarios { checkpoint, kill, start, wait }
 import ../share/names { isolated, plain }
 import ./discussion
 import ./main { play }
-import ./maintainer { company_key }
+import ./name_comparison { comparison_key }
 import ./people
 import ./roles { Role }
 import ./roster
@@ -284,5 +284,5 @@ test "a name keeps its letters, joiners and spaces, and is never shown as nothin
 // So the names that were kept apart when they were saved are still apart when they're read.
 test "a name is shown with the letters by which it's compared" (name: Text, marks: List<u8>) {
   typed = Text.from_chars(marks.map(it => turning[Int(it) % turning.size])) + name
-  expect company_key(plain(typed)) == company_key(typed)
+  expect comparison_key(plain(typed)) == comparison_key(typed)
 }

@@ -1,7 +1,8 @@
 // The rules about a change to one proposal, which rules.stet applies. They're written from
 // NOTES.md, and on purpose don't call the functions that they check, so that one slip can't change
-// both. They do share `company_key`, which has a claim of its own.
-import ./maintainer { Employer, Maintainer, Records, bare_letters, company_key }
+// both. They do share `comparison_key`, which has a claim of its own.
+import ./maintainer { Employer, Maintainer, Records }
+import ./name_comparison { bare_letters, comparison_key }
 import ./policy { Policy }
 import ./proposal { Concern, Proposal }
 
@@ -266,7 +267,7 @@ pub fn recorded(id: Text, on_roll: Employer, records: Records) -> Employer {
 pub fn share_an_employer(one: Str, first: Employer, other: Str, second: Employer) -> Bool {
   match first {
     :company(name) => second is :company(other_name)
-      and (name == other_name or company_key(name) == company_key(other_name))
+      and (name == other_name or comparison_key(name) == comparison_key(other_name))
     :independent => second is :independent and one == other
   }
 }

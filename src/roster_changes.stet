@@ -103,7 +103,7 @@ fn State.as_colleagues_spell_it(self, id: Str, typed: Employer) -> Employer {
   }
 
   :company(name) = typed else return :independent
-  if company_key(name).is_empty() { fail calls.invalid("Enter the employer's name.") }
+  if comparison_key(name).is_empty() { fail calls.invalid("Enter the employer's name.") }
 
   bloc = bloc_of(id, typed)
   for other_id, other in @maintainers.all().to_map() {

@@ -22,12 +22,12 @@ fn State.has_own_name(self, tx: Tx, id: Text) -> Bool {
       @names.row(other) is some(theirs)
         and other != id
         and @speaks_here(tx, other)
-        and company_key(theirs) == company_key(own)
+        and comparison_key(theirs) == comparison_key(own)
     })
 
   name = @names.get(id) else return true
   @names.all().to_map().all((other, theirs) => {
-    other == id or not @speaks_here(tx, other) or company_key(theirs) != company_key(name)
+    other == id or not @speaks_here(tx, other) or comparison_key(theirs) != comparison_key(name)
   })
 }
 

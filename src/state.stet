@@ -5,7 +5,7 @@ part account_changes      // changes to names and roles
 part roster_changes       // changes to maintainers
 part limit_changes        // changes to the limits
 part proposal_changes     // changes to proposals
-part period_steps         // for the proofs of those
+part history_table_steps  // for the proofs of those
 part log_writing          // the log's entries
 part mailing              // who hears of what
 part spending             // the daily allowance
@@ -28,7 +28,8 @@ import ./actions { Action, Actor, Cost }
 import ./history { Event }
 import ./history_rules
 import ./log_entry { Change, Limit, LogEntry, Named }
-import ./maintainer { Employer, Maintainer, Records, Standing, bloc_of, company_key }
+import ./maintainer { Employer, Maintainer, Records, Standing, bloc_of }
+import ./name_comparison { comparison_key }
 import ./news { Letter, News, Outbox }
 import ./notices { Notice, NoticeKind, Notices }
 import ./policy { Allowance, Policy, Usage, usual_policy }

@@ -1,5 +1,6 @@
-// What each step of a change may do to one proposal, for the proofs that changes keep the rules. A
-// change of job loops over them all, so it needs these for its invariants.
+// What each step of a change may add to one proposal's history, and do to its period and outcome,
+// for the proofs that changes keep the rules. This ties history_steps.stet to the tables. A change
+// of job loops over all the proposals, so it needs these for its invariants.
 part of state
 
 import server/backend { Now }
