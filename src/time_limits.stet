@@ -4,6 +4,8 @@ import server/backend { Staff, Tx, User }
 import ./policy { CommentDays, Policy, TermDays, WindowDays }
 import ./state { State }
 
+// This is the page's, and `Policy` is what's saved. That gives the term a default, for the rows of
+// earlier releases, so a request that left the term out would silently set it to 60 days.
 pub data Limits { window_days: WindowDays, comment_days: CommentDays, term_days: TermDays }
 
 fn Limits.new(saved: Policy) -> Limits {

@@ -78,3 +78,14 @@ test "a maintainer can't change the limits" with scenarios, test_tabs {
     expect ann.send(Server.time_limits.change(shorter)) fails e and e.kind is :forbidden
   })
 }
+
+test "a change that leaves out the term is refused" with scenarios {
+  play(() => {
+    was = `{"window_days":90,"comment_days":10,"term_days":60}`
+    without_term = `{"window_days":7,"comment_days":10}`
+    for (new, status) in [(without_term, 400), (was, 200)] {
+      body = "\{\"limits\":\{\"was\":{was},\"now\":{new}}}"
+      expect the_chair().post("/_calls/time_limits/change", body).status() == status
+    }
+  })
+}

@@ -39,7 +39,6 @@ with tempfile.TemporaryDirectory() as folder:
         assert call("discussion/thread", number=299)["may_raise_concern"]
         assert len(call("change_log/page", number=1)["entries"]) == 3
 
-
 def fill_with_comments(number, text):
     for _ in range(20_000):
         try:
@@ -49,8 +48,7 @@ def fill_with_comments(number, text):
             return
     sys.exit("The server didn't fill up.")
 
-
-# The store's reserve only takes small changes, so these proposals aren't the longest (NOTES.md).
+# A full store keeps a reserve for stopping a comment period, which only takes small changes.
 # A chair may always use it, so Ann is demoted once she has admitted herself.
 with tempfile.TemporaryDirectory() as folder:
     with running(folder, ADMIN_EMAIL="ann@example.com"):

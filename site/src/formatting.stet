@@ -162,7 +162,7 @@ fn bold_starting(text: Str, marks: [u8]) -> (Piece, Int)? {
 }
 
 const brackets = ascii_set("[]")
-const ends_a_link = ascii_set(" \t\r\n<>\"")
+const ends_a_labeled_link = ascii_set(" \t\r\n<>\"")
 
 fn labeled_link_starting(text: Str, marks: [u8]) -> (Piece, Int)? {
   label = text[1..1 + try marks[1..].find_in(brackets)]
@@ -174,7 +174,7 @@ fn labeled_link_starting(text: Str, marks: [u8]) -> (Piece, Int)? {
 fn up_to_closing_parenthesis(text: Str) -> Text? {
   var depth = 0
   for position, byte in text.bytes {
-    if ends_a_link.has(byte) or byte is '[' | '`' { return none }
+    if ends_a_labeled_link.has(byte) or byte is '[' | '`' { return none }
     if byte == ')' and depth == 0 { return Text(text[..position]) }
     if byte == '(' { depth += 1 }
     if byte == ')' { depth -= 1 }

@@ -49,7 +49,7 @@ view ProposalScreen(number: Int, edit pages_back: Int = 0) at "/proposals/{numbe
   <div class="with-sidebar proposal">
     <div class="wording"><Prose text={@details.wording.body}/></div>
     <aside class="stack">
-      <Standing details={@details}/>
+      <OutcomeCard details={@details}/>
       <VotingRoll summary={@summary} window_days={@details.window_days}/>
     </aside>
     <Discussion
@@ -92,7 +92,8 @@ view Discussion(number: Int, thread: Thread, outcome: Outcome, on.turn: Int, on.
   </div>
 }
 
-view Standing(details: Details) {
+// What a proposal still needs, or how it ended.
+view OutcomeCard(details: Details) {
   live summary = details.summary
 
   <div class="card stack">
