@@ -9,7 +9,6 @@ import server/scenarios {
   Checkpoint, Reply, TestClient, anonymous, as_user, becomes_true, checkpoint, last_as_reply,
   set_peer, wait,
 }
-import ../share/joining { anyone_may_join }
 import ./account
 import ./allowance
 import ./maintainer { Employer }
@@ -69,7 +68,6 @@ pub fn signed_in(name: Str) -> TestClient {
 pub fn the_chair() -> TestClient { signed_in("chair") }
 
 pub fn joined(name: Str, called: Str? = none) -> TestClient {
-  if not anyone_may_join { return invited(name).0 }
   since = checkpoint()
   _ = post_join(name, none, called)
   as_user(name).with_login(post_join(name, mailed_code(name, since), called))
@@ -81,11 +79,6 @@ pub fn post_join(name: Str, code: Text?, called: Str? = none) -> Reply {
 }
 
 pub fn join_by_form(tab: BrowserTab, name: Str) {
-  if not anyone_may_join {
-    _ = invited(name)
-    return sign_in_by_form(tab, name, "a-password")
-  }
-
   tab.click("Create an account")
   tab.type("Email", "{name}@example.com")
   tab.type("Name", name)
