@@ -28,6 +28,9 @@ test "a revision clears the endorsements but no concern, and shows what changed"
 
     tab.click("What changed in version 3")
     expect tab.has_text(css("del"), "all") and tab.has_text(css("ins"), "new")
+    expect tab.texts(css(".timeline [aria-expanded=true]")) == ["What changed in version 3"]
+    tab.click("What changed in version 3")
+    expect tab.count(css("del, ins, .timeline [aria-expanded=true]")) == 0
   })
 }
 

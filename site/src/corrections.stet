@@ -68,15 +68,6 @@ view CorrectionForm(number: Int, position: Int, words: Remark, on.saved, on.canc
 }
 
 pub view EarlierWords(number: Int, position: Int) {
-  var is_shown = false
-
-  <button class="link" aria-expanded={@is_shown} on.click={@is_shown = not @is_shown}>
-    "Earlier words"
-  </button>
-  if @is_shown { <Versions number={number} position={position}/> }
-}
-
-view Versions(number: Int, position: Int) {
   var page = 1
   live earlier = Server.discussion.earlier_words(number, position, @page)
 

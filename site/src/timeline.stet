@@ -6,6 +6,7 @@ import extra/prose_diff { Paragraph, Span }
 import ../../src/discussion { Deed, Entry, Thread }
 import ../../src/proposal { Wording }
 import ./corrections { EarlierWords }
+import ./disclosure { Disclosure }
 import ./name { Name }
 import ./prose { Prose }
 
@@ -39,9 +40,15 @@ view Entries(number: Int, entries: List<Entry>, on.correct: Int) {
           </p>
           <Words deed={entry.deed}/>
           if entry.is_corrected {
-            <EarlierWords number={number} position={entry.position}/>
+            <Disclosure label="Earlier words">
+              <EarlierWords number={number} position={entry.position}/>
+            </Disclosure>
           }
-          if entry.deed is :revised(version) { <Changes number={number} version={version}/> }
+          if entry.deed is :revised(version) {
+            <Disclosure label="What changed in version {version}">
+              <Comparison number={number} version={version}/>
+            </Disclosure>
+          }
         </div>
       </li>
     }
@@ -59,15 +66,6 @@ view Words(deed: Deed) {
     }
     else => {}
   }
-}
-
-view Changes(number: Int, version: Int) {
-  var is_shown = false
-
-  <button class="link" aria-expanded={@is_shown} on.click={@is_shown = not @is_shown}>
-    "What changed in version {version}"
-  </button>
-  if @is_shown { <Comparison number={number} version={version}/> }
 }
 
 view Comparison(number: Int, version: Int) {
