@@ -12,7 +12,7 @@ import ./needs { StageBadge }
 import ./prose { Prose }
 import ./reopening { ReopenButton }
 import ./reply_form { ReplyForm }
-import ./requirements { Requirements, Shortfall }
+import ./requirements { Requirements }
 import ./roll_views { RollList }
 import ./term { Term }
 import ./timeline { Timeline }
@@ -103,9 +103,7 @@ view OutcomeCard(details: Details) {
       :withdrawn(at) => <h2>"Withdrawn on {locale.moment_date(at)}"</h2>
       :lapsed(at) => <h2>"Lapsed on {locale.moment_date(at)}"</h2>
     }
-    if @summary.outcome is :lapsed(_) {
-      <Shortfall progress={@summary.progress} roll={@summary.roll}/>
-    } else if @summary.outcome is not :withdrawn(_) {
+    if @summary.outcome is not :withdrawn(_) {
       <Requirements progress={@summary.progress} roll={@summary.roll}/>
     }
     if @summary.outcome is :open {

@@ -1,4 +1,4 @@
-// The four things that a proposal has to have, each with how far it has got.
+// The four things that a proposal has to have, each with how far it has got, or had when it lapsed.
 import icons { Icon }
 import locale
 import widgets/relative_time { RelativeTime }
@@ -11,60 +11,9 @@ type Status = met | missing | under_way | blocking
 pub view Requirements(progress: Progress, roll: ShownRoll) {
   <ol class="requirements">
     <Majority progress={progress} roll={roll}/>
-    <TwoEmployers employers={progress.employers} is_possible={roll.has_two_employers}/>
-    <NoConcern live_concerns={progress.live_concerns}/>
+    <TwoEmployers progress={progress} is_possible={roll.has_two_employers}/>
+    <NoConcern progress={progress}/>
     <FullPeriod progress={progress}/>
-  </ol>
-}
-
-// The same four, as they stood when a proposal lapsed.
-pub view Shortfall(progress: Progress, roll: ShownRoll) {
-  live concerns = progress.live_concerns
-
-  <ol class="requirements">
-    <Requirement
-      title="A majority of the roll"
-      status={if progress.endorsements_needed == 0 { :met } else { :missing }}
-    >
-      <p>"Endorsed by {progress.support} of {roll.size}."</p>
-      <SeatMeter roll={roll}/>
-    </Requirement>
-    <Requirement
-      title="Two employers"
-      status={if progress.employers >= 2 and progress.period is :stopped { :met } else { :missing }}
-    >
-      <p>
-        "By its roll, it had support from {progress.employers.with_noun("employer", "employers")}."
-
-        // With two by both counts, a period that ran its course would have passed it.
-        if progress.employers >= 2 and progress.period is :complete(_) {
-          " By the chair's records, it had only one."
-        }
-      </p>
-    </Requirement>
-    <Requirement title="No live concern" status={if @concerns == 0 { :met } else { :blocking }}>
-      <p>
-        if @concerns == 0 {
-          "Nobody was blocking it."
-        } else {
-          <a href="#concerns">
-            "{@concerns.with_noun("concern was", "concerns were")} still live."
-          </a>
-        }
-      </p>
-    </Requirement>
-    <Requirement
-      title="{progress.comment_days.with_noun("day", "days")} of final comment"
-      status={:missing}
-    >
-      <p>
-        if progress.period is :complete(ended_at) {
-          "Ended on {locale.date_time(ended_at)}, short of two employers."
-        } else {
-          "No period was running."
-        }
-      </p>
-    </Requirement>
   </ol>
 }
 
@@ -74,16 +23,21 @@ view Majority(progress: Progress, roll: ShownRoll) {
   <Requirement title="A majority of the roll" status={if @needed == 0 { :met } else { :missing }}>
     <p>
       "Endorsed by {progress.support} of {roll.size}."
-      if @needed > 0 { " It needs {@needed} more." }
+      if @needed > 0 and progress.stage is not :lapsed { " It needs {@needed} more." }
     </p>
     <SeatMeter roll={roll}/>
   </Requirement>
 }
 
-view TwoEmployers(employers: Int, is_possible: Bool) {
-  live status: Status = if employers >= 2 {
+view TwoEmployers(progress: Progress, is_possible: Bool) {
+  live employers = progress.employers
+  live has_lapsed = progress.stage is :lapsed
+
+  // With two by both counts, a period that ran its course would have passed it.
+  live was_short_by_records = @has_lapsed and @employers >= 2 and progress.period is :complete(_)
+  live status: Status = if @employers >= 2 and not @was_short_by_records {
     :met
-  } else if is_possible {
+  } else if is_possible or @has_lapsed {
     :missing
   } else {
     :blocking
@@ -91,27 +45,37 @@ view TwoEmployers(employers: Int, is_possible: Bool) {
 
   <Requirement title="Two employers" status={@status}>
     <p>
-      if not is_possible {
+      if @has_lapsed {
+        "By its roll, it had support from {@employers.with_noun("employer", "employers")}."
+        if @was_short_by_records { " By the chair's records, it had only one." }
+      } else if not is_possible {
         "Its roll has only one employer. Post it again once someone from another is active."
-      } else if employers == 0 {
+      } else if @employers == 0 {
         "None supports it yet."
-      } else if employers == 1 {
+      } else if @employers == 1 {
         "All its support is from one employer."
       } else {
-        "Its support comes from {employers} employers."
+        "Its support comes from {@employers} employers."
       }
     </p>
   </Requirement>
 }
 
-view NoConcern(live_concerns: Int) {
-  <Requirement title="No live concern" status={if live_concerns == 0 { :met } else { :blocking }}>
+view NoConcern(progress: Progress) {
+  live count = progress.live_concerns
+  live has_lapsed = progress.stage is :lapsed
+
+  <Requirement title="No live concern" status={if @count == 0 { :met } else { :blocking }}>
     <p>
-      if live_concerns == 0 {
-        "Nobody is blocking it."
+      if @count == 0 {
+        if @has_lapsed { "Nobody was blocking it." } else { "Nobody is blocking it." }
       } else {
         <a href="#concerns">
-          "{live_concerns.with_noun("concern has", "concerns have")} to be cleared."
+          if @has_lapsed {
+            "{@count.with_noun("concern was", "concerns were")} still live."
+          } else {
+            "{@count.with_noun("concern has", "concerns have")} to be cleared."
+          }
         </a>
       }
     </p>
@@ -131,9 +95,13 @@ view FullPeriod(progress: Progress) {
   >
     <p>
       match progress.period {
+        :stopped if progress.stage is :lapsed => "No period was running."
         :stopped => "Starts once it has a majority and no concern."
         :running(ends_at) => {
           "Ends " <RelativeTime at={ends_at}/> ", on {locale.date_time(ends_at)}."
+        }
+        :complete(ended_at) if progress.stage is :lapsed => {
+          "Ended on {locale.date_time(ended_at)}, short of two employers."
         }
         :complete(ended_at) => {
           "Ended on {locale.date_time(ended_at)}."
