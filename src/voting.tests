@@ -1,10 +1,37 @@
 // Posting a proposal and voting on it, through the page.
 import calls
-import test_tabs { css }
+import test_tabs { css, open_tab }
 import server/scenarios { becomes_true, wait }
 import ./main { play }
 import ./proposals
-import ./scenes { admitted, all_endorse, outcome, post, record_at, three_with_a_proposal }
+import ./scenes {
+  admitted, all_endorse, join_by_form, outcome, post, record_at, sign_in_by_form,
+  three_with_a_proposal,
+}
+
+test "README.md's example reaches the final comment period" with scenarios, test_tabs {
+  set_time_limit(2m)
+  play(() => {
+    (chair, ann) = (open_tab("/"), open_tab("/", browser: "private"))
+    sign_in_by_form(chair, "chair", "a-password")
+    join_by_form(ann, "Ann")
+
+    chair.click("Maintainers")
+    for step in ["Admit Ann", "An employer"] { chair.click(step) }
+    chair.type("Employer's name", "Acme")
+    for step in ["Admit", "Admit Chair", "They're independent", "Admit"] { chair.click(step) }
+
+    expect becomes_true(15s, () => ann.is_visible("New proposal"))
+    ann.click("New proposal")
+    ann.type("Title", "Use tabs")
+    ann.type("What do you propose, and why?", "They're smaller.")
+    for step in ["Post proposal", "Endorse"] { ann.click(step) }
+
+    for step in ["Proposals", "Use tabs", "Endorse"] { chair.click(step) }
+    expect chair.texts(css(".stage")) == ["Final comment"]
+    expect chair.has_text(css(".is-under_way"), "on Mar 11, 2027")
+  })
+}
 
 test "a proposal is posted, endorsed and passed, and shows its needs all the way"
     with scenarios, test_tabs {
