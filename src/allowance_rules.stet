@@ -2,6 +2,27 @@
 // for themselves, and don't call the functions that charge for things.
 part of state
 
+fn State.check_allowance(self, before: State, edit tx: Tx) {
+  is_chair = roles.is_chair(tx.role)
+
+  kept_allowance = tx.keeps_rule(
+    "only a chair changes the allowance",
+    is_chair or @daily_allowance == before.daily_allowance,
+  )
+  proved require kept_allowance
+
+  uses_own = @usage.all_changes(before.usage, (id, _, _) => {
+    id == tx.user_id and @has_used_one(before, tx)
+  })
+
+  kept_usage = tx.keeps_rule("an allowance is only used by its owner, one at a time", uses_own)
+  proved require kept_usage
+
+  kept_charges =
+    tx.keeps_rule("what someone adds comes out of their allowance", @charges_fairly(before, tx))
+  proved require kept_charges
+}
+
 fn State.charges_fairly(self, before: State, tx: Tx) -> Bool {
   used = before.count_for_today(tx)
   (is_charged, had_some) = (@has_used_one(before, tx), used < before.daily_allowance)

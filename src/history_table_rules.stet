@@ -2,6 +2,71 @@
 // change added, and history_rules.stet says whether those tell what happened.
 part of state
 
+fn State.check_histories(self, before: State, edit tx: Tx) {
+  kept_history = tx.keeps_rule(
+    "history is only added to, and in one's own name",
+    @only_adds_own_entries(before, tx),
+  )
+  proved require kept_history
+
+  kept_entries = tx.keeps_rule(
+    "each new entry in a history comes last, and is true",
+    @has_true_entries(before, tx),
+  )
+  proved require kept_entries
+
+  kept_once = tx.keeps_rule("nothing goes in a history twice", @repeats_no_entry(before))
+  proved require kept_once
+
+  kept_deeds =
+    tx.keeps_rule("whatever is done to a proposal goes in its history", @tells_deeds(before))
+  proved require kept_deeds
+
+  kept_milestones =
+    tx.keeps_rule("each milestone goes in its proposal's history", @tells_milestones(before, tx))
+  proved require kept_milestones
+}
+
+fn State.check_speakers(self, before: State, edit tx: Tx) {
+  is_chair = roles.is_chair(tx.role)
+
+  may_speak = @events.all_changes(before.events, ((number, _), _, row) => {
+    row?.what is not some(:acted(_, :comment(_) | :correct(_, _)))
+      or is_chair
+      or before.gives_a_say(number, tx.user_id)
+  })
+
+  kept_speakers = tx.keeps_rule("only a chair or someone who could object comments", may_speak)
+  proved require kept_speakers
+
+  correct_own = @events.all_changes(before.events, ((number, _), _, row) => {
+    some(:acted(_, :correct(position, _))) = row?.what else return true
+    history_rules.is_theirs_to_correct(before.events.get((number, position)), tx.user_id, tx.now)
+  })
+
+  kept_corrections =
+    tx.keeps_rule("only its writer corrects an entry, and only within 24 hours", correct_own)
+  proved require kept_corrections
+
+  // Every way of taking part leaves an entry, so this covers them all.
+  notes_activity = @events.all_new_values(
+    before.events,
+    event => event.person_id(),
+    person => {
+      id = person else return true
+      saved = @maintainers.get(id) else return true
+      saved.last_active_at == tx.now
+    },
+  )
+  kept_active = tx.keeps_rule("whoever takes part is recorded as active", notes_activity)
+  proved require kept_active
+}
+
+fn State.gives_a_say(self, number: Int, id: Str) -> Bool {
+  @proposals.get(number) is some(subject)
+    and proposal_rules.has_a_say(subject, id, @maintainers.get(id))
+}
+
 // ## Nothing is made up
 
 fn State.only_adds_own_entries(self, before: State, tx: Tx) -> Bool {

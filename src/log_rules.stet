@@ -2,6 +2,24 @@
 // tables, and don't call the functions that write the log.
 part of state
 
+fn State.check_log(self, before: State, edit tx: Tx) {
+  kept_log = tx.keeps_rule("the log is only added to", @log.all_old_rows(before.log, _ => false))
+  proved require kept_log
+
+  kept_true_log =
+    tx.keeps_rule("each new entry in the log comes last, and is true", @has_true_log(before, tx))
+  proved require kept_true_log
+
+  kept_logged_once = tx.keeps_rule("nothing is logged twice", @logs_nothing_twice(before))
+  proved require kept_logged_once
+
+  kept_all_logged = tx.keeps_rule(
+    "each change to the roster, a name or a limit is logged",
+    @logs_roster(before) and @logs_names(before, tx) and @logs_limits(before),
+  )
+  proved require kept_all_logged
+}
+
 // ## Nothing is made up
 
 fn State.has_true_log(self, before: State, tx: Tx) -> Bool {

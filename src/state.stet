@@ -1,20 +1,21 @@
 // What the server saves. The tables are private to this module, so all other code goes through its
 // parts.
-part access               // who may see and do what
-part account_changes      // changes to names and roles
-part roster_changes       // changes to maintainers
-part limit_changes        // changes to the limits
-part proposal_changes     // changes to proposals
-part history_table_steps  // for the proofs of those
-part log_writing          // the log's entries
-part mailing              // who hears of what
-part spending             // the daily allowance
-part upgrade              // what a start does to old data
-part rules                // what has to be true of every change
-part roster_rules         // what those rules ask of names and the roster
-part history_table_rules  // of histories
-part allowance_rules      // of the allowance
-part log_rules            // and of the log
+part access                // who may see and do what
+part account_changes       // changes to names and roles
+part roster_changes        // changes to maintainers
+part limit_changes         // changes to the limits
+part proposal_changes      // changes to proposals
+part history_table_steps   // for the proofs of those
+part log_writing           // the log's entries
+part mailing               // who hears of what
+part spending              // the daily allowance
+part upgrade               // what a start does to old data
+part rules                 // what has to be true of every change
+part roster_rules          // what those rules ask of accounts and the roster
+part proposal_table_rules  // of proposals
+part history_table_rules   // of histories
+part allowance_rules       // of the allowance
+part log_rules             // and of the log
 
 import calls { Edit }
 import time
