@@ -28,6 +28,8 @@ pub State is saved_state.Stored {
     after.check_accounts(before, edit tx)
     after.check_roster(before, edit tx)
 
+    // Keep a `proved require` here. Only a function that has one hands those of its helpers on to
+    // each change, which is where they can be proved.
     kept_policy = tx.keeps_rule(
       "only a chair changes the time limits",
       roles.is_chair(tx.role) or policy == before.policy,
