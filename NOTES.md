@@ -122,7 +122,7 @@ There are none.
 
 ### Who is mailed
 
-- Anyone can turn their mail off. An invitee gets none but the invitation until they accept, and someone whose account is disabled gets no news of proposals.
+- Anyone can turn their mail off. An invitee gets none of what follows until they accept, and someone whose account is disabled gets no news of proposals.
 - Every maintainer who could object, even one who is away, is mailed when someone else posts, reopens or revises a proposal, when its comment period begins and when it passes or lapses.
 - Seven days before a term ends, unless a period is running then, one reminder goes to the author, to anyone with a live concern, and to anyone who has the proposal in "For you". If the server was down, it goes late, unless the proposal has been decided.
 - An author is mailed when someone else raises a concern. If that lapses the proposal, they're mailed about both, since the concern is still live and would carry over. A concern's author, even a retired one, is mailed when someone else clears it.
